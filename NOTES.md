@@ -1,0 +1,65 @@
+# Notes
+
+## Open questions
+The brief leaves these open. Each says what the app does today.
+
+1. **Does a prized cut's weight count toward a village's kilograms?** It does, since the brief divides
+   all of the meat by household count. Weight has no say in who gets a prized cut.
+2. **Does the rotation start again each season?** No. If it did, the villages at the end of the line
+   would get nothing in every season that has few prized cuts.
+3. **Does a prized cut that never arrives use up the village's turn?** It does, since the brief says
+   "offered". Its weight is made up from later harvests.
+4. **May a village be left out for a while,** as when its road is flooded? The committee may pause
+   it. "Every village" in the rules below means every village that isn't paused.
+5. **May one person have two jobs?** Yes. The committee can enter harvests, and a ranger or a
+   committee member can be appointed to represent a village. Every member can see who did what.
+
+## Rules that must always hold
+
+### Sharing
+- No village is offered a second prized cut before every village has been offered one. That holds
+  between any two of its turns, across harvests and across seasons.
+- Other portions go, heaviest first, to the village with the least per household this season.
+- Every portion that a ranger enters is offered once, to one village. Nobody can choose which.
+- A ranger offers just the proposal that they were looking at.
+- Once a harvest has been offered, nobody can change it or take it back.
+
+### Deliveries
+- Only a village's own representative can confirm its delivery. Not even the committee can.
+- A confirmation gives one weight for each portion that the village was offered.
+
+### Villages and seasons
+- Only the committee changes villages, household counts, representatives and seasons, and every such
+  change is written in a record that all members can read and nobody can edit.
+- A season that has ended takes no more harvests, and keeps the household counts that it ended with.
+
+### Who may see and do what
+| Person | Sees | Does |
+|-|-|-|
+| A visitor | The sign-in form | Joins |
+| Someone waiting to be let in | Their own account | Changes their name, phone number and password |
+| A member | Every season, village, offered harvest and delivery, and the record | The same |
+| A village's representative | The same as a member | Confirms that village's deliveries |
+| A ranger | Also harvests that are being entered, and representatives' phone numbers | Enters and offers harvests |
+| The committee | Also people's email addresses | What a ranger does. Lets people in, gives roles, and keeps the villages and seasons |
+
+## Other rules that a user would notice
+- Prized cuts are handed out first, heaviest first, each to the village that has waited longest.
+  Villages that have never had one go first, in the order that they were added.
+- If villages have the same per household, the one with more households gets the portion, and then
+  the one that was added first. Portions of the same weight go in the order that they were entered.
+- Kilograms per household are compared exactly. They're only rounded for showing.
+- A portion counts at the ranger's weight until its delivery is confirmed, and then at the weight
+  that arrived. So a village that was short catches up in later harvests.
+- A representative has to say what happened if the weights differ from what was sent.
+- A delivery can be confirmed late, even after its season has ended. A confirmation can be corrected
+  until then, and the correction goes in the record.
+- A village has one representative, and a person represents one village. Someone whose account is
+  disabled stops being a representative.
+- A new household count applies to the whole of the current season.
+- A village that's added or resumed partway through a season catches up on weight. One that's paused
+  keeps its place in the rotation, and is left out of how even the season is.
+- A harvest belongs to the season in which it's offered. Its date can't be after today in Namibia.
+- Rangers share the harvests that are being entered, so one can finish what another began.
+- Weights are to a tenth of a kilogram. A portion weighs up to 500 kg, a harvest has up to 200
+  portions, and a village has from 1 to 10,000 households.
