@@ -1,0 +1,3 @@
+// What the conservancy counts and weighs. A form shows the message that follows each `where`.
+
+pub type Households = Int where 1 <= it <= 10_000, "Enter from 1 to 10,000 households."
