@@ -1,3 +1,6 @@
 // What the conservancy counts and weighs. A form shows the message that follows each `where`.
 
 pub type Households = Int where 1 <= it <= 10_000, "Enter from 1 to 10,000 households."
+
+pub type Kg = Decimal(1)
+pub type Weight = Kg where 0 < it <= 500, "Enter a weight from 0.1 to 500 kg."

@@ -1,0 +1,111 @@
+fn plain(weight: Weight) -> Portion { Portion { number: 0, cut: "Ribs", weight, is_prized: false } }
+fn prized(weight: Weight) -> Portion { Portion { ..plain(weight), is_prized: true } }
+
+// Villages 1, 2 and so on, with these households and kilograms.
+fn ledger_of(villages: [(Households, Kg)], turns: List<Int> = []) -> Ledger {
+  var standings = List<Standing>()
+  for i, village in villages {
+    standings.push(Standing { village_id: i + 1, households: village.0, kg: village.1 })
+  }
+
+  Ledger { standings, turns }
+}
+
+fn villages_for(ledger: Ledger, portions: [Portion]) -> List<Int> {
+  propose(ledger, portions).map(offer => offer.to.village_id)
+}
+
+test "portions go heaviest first to the least per household, and not the least in all" {
+  // These start with 2, 1 and 3 kg per household.
+  offers = propose(ledger_of([(10, 20), (40, 40), (5, 15)]), [plain(5), plain(60), plain(12)])
+  expect offers.map(it => it.portion.weight.units) == [600, 120, 50]
+  expect offers.map(it => it.to.village_id) == [2, 1, 2]
+  expect offers.map(it => it.to.kg.units) == [400, 200, 1000]
+}
+
+test "a tie goes to the larger village, and then to the one that was added first" {
+  ledger = ledger_of([(10, 0), (30, 0), (30, 0)])
+  expect villages_for(ledger, [plain(9), plain(9), plain(9)]) == [2, 3, 1]
+}
+
+test "portions of one weight keep the order that they were entered in" {
+  portions = [Portion { ..plain(9), number: 1 }, Portion { ..plain(9), number: 2 }]
+  expect propose(ledger_of([(1, 0)]), portions).map(it => it.portion.number) == [1, 2]
+}
+
+test "a difference too small to show still decides" {
+  expect villages_for(ledger_of([(10_000, 10_000.1), (9_999, 9_999)]), [plain(1)]) == [2]
+}
+
+test "prized cuts take turns, whatever the villages have had by weight" {
+  ledger = ledger_of([(1, 900), (50, 0), (50, 0)])
+  expect villages_for(ledger, [prized(1), prized(4), prized(3), prized(2)]) == [1, 2, 3, 1]
+}
+
+test "the rotation goes on from earlier harvests, and a newcomer goes first" {
+  ledger = ledger_of([(9, 0), (9, 0), (9, 0), (9, 0)], turns: [1, 2, 3, 1])
+  expect ledger.rotation().map(it => it.village_id) == [4, 2, 3, 1]
+  expect villages_for(ledger, [prized(2), prized(2)]) == [4, 2]
+}
+
+test "a prized cut's weight counts when the other portions are shared" {
+  expect villages_for(ledger_of([(10, 0), (10, 0)]), [plain(20), prized(3)]) == [1, 2]
+}
+
+test "a lone village gets everything, and an empty harvest offers nothing" {
+  expect villages_for(ledger_of([(3, 0)]), [prized(1), prized(1), plain(500)]) == [1, 1, 1]
+  expect villages_for(ledger_of([(3, 0)]), []).is_empty()
+}
+
+test "villages that start level stay within one portion of each other" (
+  first: Households,
+  others: List<Households>,
+  weights: List<Weight>,
+) {
+  ledger = ledger_of(([first] + others).map(households => (households, Kg.units(0))))
+  offers = propose(ledger, weights.map(plain))
+  heaviest = weights.max() else return
+  for ahead in ledger.standings {
+    for behind in ledger.standings {
+      without_one = kg_for(ahead, offers) - heaviest
+      expect without_one * behind.households <= kg_for(behind, offers) * ahead.households
+    }
+  }
+}
+
+fn kg_for(village: Standing, offers: [Offer]) -> Kg {
+  offers.filter(it => it.to.village_id == village.village_id).sum(it => it.portion.weight)
+}
+
+test "over any run of harvests, no village is two prized cuts ahead of another" (
+  harvests: List<List<Portion>>,
+) {
+  var ledger = ledger_of([(3, 0), (70, 0), (12, 0), (12, 0)])
+  for portions in harvests {
+    for offer in propose(ledger, portions) { ledger.record(offer.to.village_id, offer.portion) }
+    counts = [1, 2, 3, 4].map(id => ledger.turns.count(it => it == id))
+    expect counts.all(a => counts.all(b => a - b <= 1))
+  }
+}
+
+// ## The rules refuse unfair offers
+
+fn offer(portion: Portion, village_id: Int, kg: Kg) -> Offer {
+  Offer { portion, to: Standing { village_id, households: 10, kg } }
+}
+
+test "a second prized cut is unfair while another village waits" {
+  ledger = ledger_of([(10, 0), (10, 0)])
+  claim fairness.is_fair(ledger, [offer(prized(2), 1, 0), offer(prized(2), 2, 0)])
+  claim not fairness.is_fair(ledger, [offer(prized(2), 1, 0), offer(prized(2), 1, 2)])
+  claim not fairness.is_fair(Ledger { ..ledger, turns: [2, 1] }, [offer(prized(2), 1, 0)])
+}
+
+test "a portion is unfair if it skips the least, jumps a heavier one, or misstates a village" {
+  ledger = ledger_of([(10, 0), (10, 1)])
+  claim fairness.is_fair(ledger, [offer(plain(8), 1, 0), offer(plain(5), 2, 1)])
+  claim not fairness.is_fair(ledger, [offer(plain(8), 2, 1)])
+  claim not fairness.is_fair(ledger, [offer(plain(5), 1, 0), offer(plain(8), 2, 1)])
+  claim not fairness.is_fair(ledger, [offer(plain(8), 2, 0)])
+  claim not fairness.is_fair(ledger, [offer(plain(8), 3, 0)])
+}
