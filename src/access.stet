@@ -2,11 +2,16 @@
 // test the user themselves. An export that's only for the committee takes `Staff`.
 import calls
 import server/backend { User }
+import server/members
 import ./roles { Role }
-import ./state { State, Village }
+import ./state { Entry, State, Village }
 
 pub fn is_member(user: User) -> Bool { user.role >= Role.member.rank() }
 pub fn is_committee(user: User) -> Bool { user.role >= Role.committee.rank() }
+
+pub fn may_represent(person: members.Member) -> Bool {
+  person.role >= Role.member.rank() and not person.disabled
+}
 
 fn check_member(user: User) {
   if not is_member(user) {
@@ -19,4 +24,9 @@ fn check_member(user: User) {
 pub fn villages(db: State, user: User) -> List<(Int, Village)> {
   check_member(user)
   db.villages.all().to_list()
+}
+
+pub fn record(db: State, user: User) -> List<(Int, Entry)> {
+  check_member(user)
+  db.record.all().to_list()
 }

@@ -25,7 +25,9 @@ spec fn is_true_standing(ledger: Ledger, earlier: [Offer], to: Standing) -> Bool
 pub spec fn has_waited(village_id: Int, villages: [Standing], turns: [Int]) -> Bool {
   every turn in 0..turns.size {
     if turns[turn] == village_id {
-      every other in villages { any since in turn..turns.size { turns[since] == other.village_id } }
+      every other in villages {
+        any since in turn..turns.size { turns[since] == other.village_id }
+      }
     }
   }
 }
@@ -39,7 +41,9 @@ spec fn has_least(ledger: Ledger, earlier: [Offer], to: Standing) -> Bool {
 
 // They go heaviest first.
 spec fn follows_heavier(earlier: [Offer], offer: Offer) -> Bool {
-  every other in earlier { other.portion.is_prized or other.portion.weight >= offer.portion.weight }
+  every other in earlier {
+    other.portion.is_prized or other.portion.weight >= offer.portion.weight
+  }
 }
 
 // Whether `now` is how `village` stands once these offers have been made.
@@ -51,8 +55,11 @@ pub spec fn stands_at(village: Standing, offers: [Offer], now: Standing) -> Bool
 
 // This is in tenths of a kilogram.
 spec fn weight_after(village: Standing, offers: [Offer]) -> Int {
-  village.kg.units
-    + offers.sum(it => if it.to.village_id == village.village_id { it.portion.weight.units } else { 0 })
+  village.kg.units + offers.sum(it => if it.to.village_id == village.village_id {
+    it.portion.weight.units
+  } else {
+    0
+  })
 }
 
 pub spec fn turns_after(ledger: Ledger, offers: [Offer]) -> [Int] {

@@ -7,12 +7,14 @@ import calls
 import server/backend { After, Staff, Tx }
 import server/members
 import server/password_reset
+import ./access
 import ./account
 import ./account { UserName }
 import ./account_mail
 import ./roles
 import ./roles { Role }
 import ./state { database, State }
+import ./villages
 
 // If the role went to whoever joined first, a stranger could take over a new server. If none of the
 // committee can sign in, a new ADMIN_EMAIL adds another, who can then disable the old ones.
@@ -37,7 +39,16 @@ pub data Person {
 }
 
 export query list(staff: Staff) -> List<Person> {
-  database.members().list().items.map(member => Person {
+  database.members().list().items.map(member => listed(staff, member))
+}
+
+// Those whom the committee may appoint to represent a village.
+export query candidates(staff: Staff) -> List<Person> {
+  database.members().list().items.filter(access.may_represent).map(member => listed(staff, member))
+}
+
+fn listed(staff: Staff, member: members.Member) -> Person {
+  Person {
     id: member.id,
     name: account.name_of(database.state(), member.id),
     email: member.name,
@@ -45,7 +56,7 @@ export query list(staff: Staff) -> List<Person> {
     is_invited: member.invited,
     is_disabled: member.disabled,
     may_change: member.id != staff.id,
-  })
+  }
 }
 
 // Adds a member, and mails them a link. Until they've used it, inviting them again sends a new one.
@@ -70,6 +81,7 @@ Invitation is backend.Change {
 // Removes someone who hasn't accepted, which ends their link and frees their address.
 export mutation withdraw(staff: Staff, edit db: State, edit tx: Tx, id: Text) {
   members.withdraw_invitation(edit tx, id, members.as_staff(staff), database)
+  villages.dismiss_representative(edit db, tx, id)
   db.names.remove(id)
 }
 
@@ -88,13 +100,14 @@ fn check_can_give(role: Role) {
 // For someone who has left. They're signed out and can't sign in, and their rows stay.
 export mutation set_disabled(
   staff: Staff,
-  edit _db: State,
+  edit db: State,
   edit tx: Tx,
   id: Text,
   is_disabled: Bool,
 ) {
   if is_disabled {
     members.disable(edit tx, id, members.as_staff(staff), database)
+    villages.dismiss_representative(edit db, tx, id)
   } else {
     members.enable(edit tx, id, members.as_staff(staff), database)
   }

@@ -15,3 +15,17 @@ fn guard_villages(before: State, after: State, edit tx: Tx) {
   kept_none_removed = tx.keeps_rule("a village is never removed", none_removed)
   proved require kept_none_removed
 }
+
+fn guard_record(before: State, after: State, edit tx: Tx) {
+  has_new_entry = after.record.size() > before.record.size()
+  is_recorded = after.villages.all_changes(before.villages, (_, _, _) => has_new_entry)
+  kept_is_recorded = tx.keeps_rule("every change to a village is recorded", is_recorded)
+  proved require kept_is_recorded
+
+  only_grows = after.record.all_changes(before.record, (_, old_entry, new_entry) => {
+    old_entry is none and new_entry?.author_id == tx.user_id
+  })
+
+  kept_only_grows = tx.keeps_rule("the record is only added to, in one's own name", only_grows)
+  proved require kept_only_grows
+}

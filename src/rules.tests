@@ -3,9 +3,12 @@
 
 const east = Village { name: "East", households: 10 }
 
+fn entry_by(author_id: Str) -> Entry { Entry { at: Moment.epoch(), author_id, text: "A change." } }
+
 fn conservancy() -> State {
   var db = State {}
   db.villages.insert(1, east)
+  db.record.insert(1, entry_by("chair"))
   db
 }
 
@@ -25,10 +28,28 @@ test "only the committee can set someone else's name" {
     == "only the committee can set someone else's name"
 }
 
+// The same, for an edit that comes with a line in the record.
+fn recorded_refusal(role: Role, make_edit: fn(edit State)) -> Text? {
+  refusal("bo", role, db => {
+    make_edit(edit db)
+    db.record.insert(2, entry_by("bo"))
+  })
+}
+
 test "only the committee changes a village, and nobody removes one" {
   larger = Village { ..east, households: 99 }
-  expect refusal("bo", :committee, db => db.villages.put(1, larger)) is none
-  expect refusal("bo", :ranger, db => db.villages.put(each(1, 2), larger))
+  expect recorded_refusal(:committee, db => db.villages.put(1, larger)) is none
+  expect recorded_refusal(:ranger, db => db.villages.put(each(1, 9), larger))
     == "only the committee changes a village"
-  expect refusal("bo", :committee, db => db.villages.remove(1)) == "a village is never removed"
+  expect recorded_refusal(:committee, db => db.villages.remove(1)) == "a village is never removed"
+}
+
+test "a village isn't changed off the record, and the record isn't rewritten" {
+  expect refusal("bo", :committee, db => db.villages.put(1, Village { ..east, is_paused: true }))
+    == "every change to a village is recorded"
+
+  only_grows = "the record is only added to, in one's own name"
+  expect refusal("bo", :committee, db => db.record.remove(1)) == only_grows
+  expect refusal("bo", :committee, db => db.record.put(1, entry_by("bo"))) == only_grows
+  expect refusal("bo", :committee, db => db.record.put(2, entry_by("chair"))) == only_grows
 }

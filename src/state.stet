@@ -15,13 +15,31 @@ pub type UserName = Text
 pub type Name = Text
   where not it.is_blank() and it.char_count() <= 40, "Enter a name of up to 40 characters."
 
-pub data Village { name: Name, households: Households }
+// A village that's paused is offered nothing.
+pub data Village {
+  name: Name,
+  households: Households,
+  representative_id: Text? = none,
+  is_paused: Bool = false,
+}
+
+pub data VillageIndexes { representative: store.Index<Text> }
+
+pub VillageIndexes is store.Indexes<Int, Village> {
+  fn add_keys(edit self, _id: Int, village: Village) {
+    if village.representative_id is some(person_id) { @representative.add_unique(person_id) }
+  }
+}
+
+// One line of the record of changes.
+pub data Entry { at: Moment, author_id: Text, text: Text }
 
 pub type State {
   // By user id. Others are shown these, and not email addresses.
   pub names: store.Table<Text, UserName> = store.Table(),
-  // Numbered from 1 as they're added.
-  pub villages: store.Table<Int, Village> = store.Table(),
+  // These are numbered from 1 as they're added.
+  pub villages: store.Table<Int, Village, store.InMemory, VillageIndexes> = store.Table(),
+  pub record: store.Table<Int, Entry> = store.Table(),
 }
 
 pub State is store.Tables
@@ -47,7 +65,7 @@ pub State is saved_state.Stored {
   // nothing is saved.
   fn rules(before: State, after: State, edit tx: saved_state.Tx) {
     // A new table won't compile until it's listed here, as a reminder to give it a rule.
-    State { names, villages: _ } = after
+    State { names, villages: _, record: _ } = after
 
     // One proved rule has to be written here, or the prover doesn't carry the others' proofs out to
     // the mutations.
@@ -59,5 +77,6 @@ pub State is saved_state.Stored {
     proved require kept_names
 
     guard_villages(before, after, edit tx)
+    guard_record(before, after, edit tx)
   }
 }

@@ -1,29 +1,80 @@
 // The villages that share the meat, which the committee keeps.
-import calls
+import calls { Edit }
+import fields
 import unicode
-import server/backend { Staff, User }
+import server/backend { Staff, Tx, User }
 import ../share/measures { Households }
 import ./access
+import ./account
+import ./record
 import ./state { Name, State, Village }
 
-// What the committee types about a village.
-pub data Details { name: Name, households: Households }
+// What the committee decides about a village.
+pub data Details {
+  name: Name,
+  households: Households,
+  representative_id: Text? = none,
+  is_paused: Bool = false,
+}
 
-pub data ListedVillage { key id: Int, details: Details }
+pub data ListedVillage { key id: Int, details: Details, representative: Text? }
+
+pub ListedVillage is fields.Fields
+pub Details is fields.Fields
 
 export query list(user: User, db: State) -> List<ListedVillage> {
-  access.villages(db, user).map(((id, village)) => ListedVillage { id, details: details(village) })
+  access.villages(db, user).map(((id, village)) => ListedVillage {
+    id,
+    details: details_of(village),
+    representative: village.representative_id.map(it => account.name_of(db, it)),
+  })
 }
 
-fn details(village: Village) -> Details {
-  Details { name: village.name, households: village.households }
-}
-
-export mutation add(_: Staff, edit db: State, new: Details) -> Int {
+export mutation add(_: Staff, edit db: State, edit tx: Tx, details: Details) -> Int {
   id = db.villages.size() + 1
-  check_name_is_free(db, id, new.name)
-  db.villages.insert(id, Village { name: new.name, households: new.households })
+  village = checked_village(db, tx, id, details)
+  db.villages.insert(id, village)
+  record.write(edit db, tx, describe_new(db, village))
   id
+}
+
+export mutation update(
+  _: Staff,
+  edit db: State,
+  edit tx: Tx,
+  id: Int,
+  change: Edit<Details>,
+) -> Details {
+  saved = db.villages.get(id) else fail calls.not_found("There's no such village.")
+  village = checked_village(db, tx, id, change.over(details_of(saved)))
+  replace_village(edit db, tx, id, saved, village)
+  details_of(village)
+}
+
+// Ends the appointment of someone who can no longer sign in, so that the vacancy shows.
+pub fn dismiss_representative(edit db: State, tx: Tx, person_id: Str) {
+  (id, saved) = db.villages.find(it => it.representative, person_id) else return
+  replace_village(edit db, tx, id, saved, Village { ..saved, representative_id: none })
+}
+
+fn replace_village(edit db: State, tx: Tx, id: Int, saved: Village, village: Village) {
+  if village == saved { return }
+  db.villages.put(id, village)
+  record.write(edit db, tx, describe_change(db, saved, village))
+}
+
+fn details_of(village: Village) -> Details {
+  Village { name, households, representative_id, is_paused } = village
+  Details { name, households, representative_id, is_paused }
+}
+
+// ## Checking what was typed
+
+fn checked_village(db: State, tx: Tx, id: Int, details: Details) -> Village {
+  Details { name, households, representative_id, is_paused } = details
+  check_name_is_free(db, id, name)
+  if representative_id is some(person_id) { check_can_represent(db, tx, id, person_id) }
+  Village { name, households, representative_id, is_paused }
 }
 
 // A village that was entered twice would get two shares.
@@ -33,4 +84,52 @@ fn check_name_is_free(db: State, id: Int, name: Str) {
       fail calls.invalid("There's already a village called {other.name}.", field: "name")
     }
   }
+}
+
+fn check_can_represent(db: State, tx: Tx, id: Int, person_id: Str) {
+  if not (tx.members.get(person_id) is some(person) and access.may_represent(person)) {
+    fail calls.invalid("Choose someone who has been let in.", field: "representative_id")
+  }
+
+  (other_id, other) = db.villages.find(it => it.representative, person_id) else return
+  if other_id != id {
+    name = account.name_of(db, person_id)
+    fail calls.invalid("{name} already represents {other.name}.", field: "representative_id")
+  }
+}
+
+// ## What the record says
+
+fn describe_new(db: State, village: Village) -> Text {
+  households = village.households.with_noun("household", "households")
+  var text: Text = "Added {village.name}, with {households}."
+  if village.representative_id is some(id) { text += " {describe_appointment(db, id, village)}" }
+  if village.is_paused { text += " Paused {village.name}." }
+  text
+}
+
+fn describe_change(db: State, was: Village, now: Village) -> Text {
+  var sentences = List<Text>()
+  if now.name != was.name { sentences.push("Renamed {was.name} to {now.name}.") }
+  if now.households != was.households {
+    sentences.push("Changed {now.name} from {was.households} to {now.households} households.")
+  }
+
+  if now.representative_id != was.representative_id {
+    if was.representative_id is some(id) {
+      sentences.push("{account.name_of(db, id)} no longer represents {now.name}.")
+    }
+
+    if now.representative_id is some(id) { sentences.push(describe_appointment(db, id, now)) }
+  }
+
+  if now.is_paused != was.is_paused {
+    sentences.push(if now.is_paused { "Paused {now.name}." } else { "Resumed {now.name}." })
+  }
+
+  sentences.join(" ")
+}
+
+fn describe_appointment(db: State, person_id: Str, village: Village) -> Text {
+  "Appointed {account.name_of(db, person_id)} to represent {village.name}."
 }

@@ -1,29 +1,95 @@
-import test_tabs { css, wait }
+import test_tabs { css, role, wait }
 import server/scenarios
-import ./account { signed_in }
+import ./account { joined, signed_in }
 import ./main { play }
-import ./people { invited }
+import ./people { id_of, invited }
+
+const east = Details { name: "East", households: 10 }
 
 test "the committee adds a village, and a member sees it at once" with scenarios, test_tabs {
   play(() => {
-    (office, home) = (signed_in("admin").open_tab("/"), invited("ann").0.open_tab("/"))
+    (office, home) = (signed_in("admin").open_tab("/"), invited("Ann").0.open_tab("/"))
+    expect home.is_visible("The committee hasn't added a village yet.")
+    office.click("Add a village")
     office.type("Name", "Omatendeka")
     office.type("Households", "0")
     office.click("Add village")
     expect office.is_visible("Enter from 1 to 10,000 households.")
     office.type("Households", "40")
+    office.type("Representative", "an")
+    office.click(role(:option, "Ann (ann@example.com)"))
     office.click("Add village")
     wait(2s)
-    expect home.texts(css("main li")) == ["Omatendeka: 40 households"]
-    expect not home.is_visible("Add village")
+    expect home.texts(css("tbody td")) == ["Omatendeka", "40", "Ann"]
+    expect home.is_visible("40 households in 1 village")
+    expect not home.is_visible("Add a village") and not home.is_visible("Edit Omatendeka")
+  })
+}
+
+test "a member reads each of the committee's changes in the record" with scenarios, test_tabs {
+  play(() => {
+    (admin, (ann, ann_id)) = (signed_in("admin"), invited("Ann"))
+    _ = admin.send(Server.villages.add(Details { ..east, representative_id: ann_id }))
+    office = admin.open_tab("/")
+    office.click("Edit East")
+    office.type("Name", "Far East")
+    office.type("Households", "12")
+    office.type("Representative", "")
+    office.click("Pause, and offer it no meat for now")
+    office.click("Save")
+    expect office.texts(css("tbody td")) == ["Far East Paused", "12", "Nobody yet", "Edit"]
+    expect ann.open_tab("/record").texts(css("tbody td")) == [
+      "Renamed East to Far East. Changed Far East from 10 to 12 households. "
+        + "Ann no longer represents Far East. Paused Far East.",
+      "Committee",
+      "1 Mar 2027",
+      "Added East, with 10 households. Appointed Ann to represent East.",
+      "Committee",
+      "1 Mar 2027",
+    ]
   })
 }
 
 test "a village can't be added twice, however it's typed" with scenarios {
   play(() => {
     admin = signed_in("admin")
-    _ = admin.send(Server.villages.add(Details { name: "Omatendeka", households: 40 }))
-    expect admin.send(Server.villages.add(Details { name: " omatendeka ", households: 9 })) fails e
-      and e.message == "There's already a village called Omatendeka."
+    _ = admin.send(Server.villages.add(east))
+    expect admin.send(Server.villages.add(Details { ..east, name: " east " })) fails e
+      and e.message == "There's already a village called East."
+  })
+}
+
+test "an edit from an old screen doesn't undo a newer one" with scenarios {
+  play(() => {
+    admin = signed_in("admin")
+    id = admin.send(Server.villages.add(east))
+    _ = admin.send(Server.villages.update(id, Edit.of(east, Details { ..east, households: 12 })))
+    renaming = Edit.of(east, Details { ..east, name: "Far East" })
+    expect admin.send(Server.villages.update(id, renaming)) fails _
+    expect admin.send(Server.villages.list())[0].details == Details { ..east, households: 12 }
+  })
+}
+
+test "a representative has to be a member who has no other village" with scenarios {
+  play(() => {
+    (admin, (_, ann_id), _) = (signed_in("admin"), invited("Ann"), joined("bo"))
+    _ = admin.send(Server.villages.add(Details { ..east, representative_id: ann_id }))
+    west = Details { ..east, name: "West" }
+    expect admin.send(Server.villages.add(Details { ..west, representative_id: ann_id })) fails e
+      and e.message == "Ann already represents East."
+    for id in [id_of(admin, "bo"), "nobody"] {
+      expect admin.send(Server.villages.add(Details { ..west, representative_id: id })) fails e
+        and e.message == "Choose someone who has been let in."
+    }
+  })
+}
+
+test "disabling a representative leaves their village without one" with scenarios {
+  play(() => {
+    (admin, (_, ann_id)) = (signed_in("admin"), invited("Ann"))
+    _ = admin.send(Server.villages.add(Details { ..east, representative_id: ann_id }))
+    admin.send(Server.people.set_disabled(ann_id, true))
+    expect admin.send(Server.villages.list())[0].representative is none
+    expect admin.send(Server.record.list())[0].text == "Ann no longer represents East."
   })
 }

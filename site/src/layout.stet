@@ -23,7 +23,6 @@ pub view Narrow(children: view()) in Layout { <main class="flow narrow">children
 // Goes around the screens that need an account.
 pub view Shell(children: view()) in Layout {
   live me = await Server.account.me()
-  live section = router.segments().first() else ""
 
   // This shows what other people do while the screen is open.
   task live { await Server.follow_changes() }
@@ -33,14 +32,11 @@ pub view Shell(children: view()) in Layout {
       <a class="brand" href="/"><Icon name={icons.scale}/>"Meat Shares"</a>
       <nav>
         if @me.is_member {
-          <a href="/" aria-current={if @section == "" { "page" }}>
-            <Icon name={icons.house}/>"Villages"
-          </a>
+          <NavLink section="" icon={icons.house} label="Villages"/>
+          <NavLink section="record" icon={icons.scroll_text} label="Record"/>
         }
         if @me.is_committee {
-          <a href="/people" aria-current={if @section == "people" { "page" }}>
-            <Icon name={icons.users}/>"People"
-          </a>
+          <NavLink section="people" icon={icons.users} label="People"/>
         }
       </nav>
       <a class="row account" href="/account" aria-label="Your account">
@@ -50,6 +46,14 @@ pub view Shell(children: view()) in Layout {
     </header>
     <main class="flow">children()</main>
   </div>
+}
+
+view NavLink(section: Str, icon: icons.Drawing, label: Str) {
+  live is_current = (router.segments().first() else "") == section
+
+  <a href="/{section}" aria-current={if @is_current { "page" }}>
+    <Icon name={icon}/>{label}
+  </a>
 }
 
 // An input and its label. If what's typed is refused, Stet puts the reason after the label, inside

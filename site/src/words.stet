@@ -1,0 +1,12 @@
+// How figures and dates are written. They read the same on every device, since people compare them
+// with each other's screens.
+import time
+import ../../share/namibia
+
+const months: [Str] = [
+  "Jan", "Feb", "Mar", "Apr", "May", "Jun", "Jul", "Aug", "Sep", "Oct", "Nov", "Dec",
+]
+
+pub fn date(day: time.Date) -> Text { "{day.day} {months[day.month - 1]} {day.year}" }
+
+pub fn moment(at: Moment) -> Text { date(namibia.date(at)) }
