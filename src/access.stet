@@ -4,7 +4,7 @@ import calls
 import server/backend { User }
 import server/members
 import ./roles { Role }
-import ./state { Entry, State, Village }
+import ./state { Entry, Season, State, Village }
 
 pub fn is_member(user: User) -> Bool { user.role >= Role.member.rank() }
 pub fn is_committee(user: User) -> Bool { user.role >= Role.committee.rank() }
@@ -24,6 +24,11 @@ fn check_member(user: User) {
 pub fn villages(db: State, user: User) -> List<(Int, Village)> {
   check_member(user)
   db.villages.all().to_list()
+}
+
+pub fn seasons(db: State, user: User) -> List<(Int, Season)> {
+  check_member(user)
+  db.seasons.all().to_list()
 }
 
 pub fn record(db: State, user: User) -> List<(Int, Entry)> {

@@ -29,7 +29,7 @@ test "only the committee can tell what a member's email address is" with scenari
 
 // Each role is refused everything but what's listed, so a route that's added later is refused too.
 const for_anyone = "/_calls/account/* /_calls/reset/* /_calls/session /_calls/sign_out"
-const for_members = "{for_anyone} /_calls/villages/list /_calls/record/list"
+const for_members = "{for_anyone} /_calls/villages/list /_calls/record/list /_calls/seasons/list"
 
 // This is called for each of two users, on one server. If the test can't make an export work, it
 // prints a line to add here.
@@ -41,7 +41,10 @@ fn set_up_users(name: Str) -> Customer {
   Customer {
     people: [copy member],
     staff: [admin],
-    staff_only: ["/_calls/people/*", "/_calls/villages/add", "/_calls/villages/update"],
+    staff_only: [
+      "/_calls/people/*", "/_calls/seasons/start", "/_calls/villages/add",
+      "/_calls/villages/update",
+    ],
     refused: [
       (signed_out, "/_calls/account/me"),
       (leaver, "/_calls/account/me /_calls/people/* /_calls/villages/*"),

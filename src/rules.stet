@@ -16,10 +16,21 @@ fn guard_villages(before: State, after: State, edit tx: Tx) {
   proved require kept_none_removed
 }
 
+fn guard_seasons(before: State, after: State, edit tx: Tx) {
+  by_committee = after.seasons.all_changes(before.seasons, (_, _, _) => is_committee(tx))
+  kept_by_committee = tx.keeps_rule("only the committee changes a season", by_committee)
+  proved require kept_by_committee
+
+  past_is_fixed = after.seasons.all_old_rows(before.seasons, season => season.ending is none)
+  kept_past_is_fixed = tx.keeps_rule("a season that has ended never changes", past_is_fixed)
+  proved require kept_past_is_fixed
+}
+
 fn guard_record(before: State, after: State, edit tx: Tx) {
   has_new_entry = after.record.size() > before.record.size()
   is_recorded = after.villages.all_changes(before.villages, (_, _, _) => has_new_entry)
-  kept_is_recorded = tx.keeps_rule("every change to a village is recorded", is_recorded)
+    and after.seasons.all_changes(before.seasons, (_, _, _) => has_new_entry)
+  kept_is_recorded = tx.keeps_rule("every change to a village or a season is recorded", is_recorded)
   proved require kept_is_recorded
 
   only_grows = after.record.all_changes(before.record, (_, old_entry, new_entry) => {

@@ -2,12 +2,16 @@
 // rule were weakened or removed.
 
 const east = Village { name: "East", households: 10 }
+const open_season = Season { name: "Dry", started_at: Moment.epoch() }
 
 fn entry_by(author_id: Str) -> Entry { Entry { at: Moment.epoch(), author_id, text: "A change." } }
 
 fn conservancy() -> State {
   var db = State {}
   db.villages.insert(1, east)
+  ending = Ending { at: Moment.epoch(), villages: [(1, east)] }
+  db.seasons.insert(1, Season { ..open_season, name: "Wet", ending })
+  db.seasons.insert(2, open_season)
   db.record.insert(1, entry_by("chair"))
   db
 }
@@ -46,10 +50,20 @@ test "only the committee changes a village, and nobody removes one" {
 
 test "a village isn't changed off the record, and the record isn't rewritten" {
   expect refusal("bo", :committee, db => db.villages.put(1, Village { ..east, is_paused: true }))
-    == "every change to a village is recorded"
+    == "every change to a village or a season is recorded"
+  expect refusal("bo", :committee, db => db.seasons.put(3, open_season))
+    == "every change to a village or a season is recorded"
 
   only_grows = "the record is only added to, in one's own name"
   expect refusal("bo", :committee, db => db.record.remove(1)) == only_grows
   expect refusal("bo", :committee, db => db.record.put(1, entry_by("bo"))) == only_grows
   expect refusal("bo", :committee, db => db.record.put(2, entry_by("chair"))) == only_grows
+}
+
+test "only the committee starts a season, and one that has ended is fixed" {
+  expect recorded_refusal(:committee, db => db.seasons.put(3, open_season)) is none
+  expect recorded_refusal(:ranger, db => db.seasons.put(3, open_season))
+    == "only the committee changes a season"
+  expect recorded_refusal(:committee, db => db.seasons.put(1, open_season))
+    == "a season that has ended never changes"
 }

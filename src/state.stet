@@ -31,6 +31,11 @@ pub VillageIndexes is store.Indexes<Int, Village> {
   }
 }
 
+pub data Season { name: Name, started_at: Moment, ending: Ending? = none }
+
+// A season keeps the villages as they last were, so later changes don't move its figures.
+pub data Ending { at: Moment, villages: List<(Int, Village)> }
+
 // One line of the record of changes.
 pub data Entry { at: Moment, author_id: Text, text: Text }
 
@@ -39,10 +44,14 @@ pub type State {
   pub names: store.Table<Text, UserName> = store.Table(),
   // These are numbered from 1 as they're added.
   pub villages: store.Table<Int, Village, store.InMemory, VillageIndexes> = store.Table(),
+  pub seasons: store.Table<Int, Season> = store.Table(),
   pub record: store.Table<Int, Entry> = store.Table(),
 }
 
 pub State is store.Tables
+
+// The newest season is the one that's open. This is 0 until the first has started.
+pub fn State.current_season(self) -> Int { @seasons.size() }
 
 pub const database = saved_state.Database<State>.new()
 
@@ -65,7 +74,7 @@ pub State is saved_state.Stored {
   // nothing is saved.
   fn rules(before: State, after: State, edit tx: saved_state.Tx) {
     // A new table won't compile until it's listed here, as a reminder to give it a rule.
-    State { names, villages: _, record: _ } = after
+    State { names, villages: _, seasons: _, record: _ } = after
 
     // One proved rule has to be written here, or the prover doesn't carry the others' proofs out to
     // the mutations.
@@ -77,6 +86,7 @@ pub State is saved_state.Stored {
     proved require kept_names
 
     guard_villages(before, after, edit tx)
+    guard_seasons(before, after, edit tx)
     guard_record(before, after, edit tx)
   }
 }

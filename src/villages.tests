@@ -8,7 +8,8 @@ const east = Details { name: "East", households: 10 }
 
 test "the committee adds a village, and a member sees it at once" with scenarios, test_tabs {
   play(() => {
-    (office, home) = (signed_in("admin").open_tab("/"), invited("Ann").0.open_tab("/"))
+    (office, home) =
+      (signed_in("admin").open_tab("/villages"), invited("Ann").0.open_tab("/villages"))
     expect home.is_visible("The committee hasn't added a village yet.")
     office.click("Add a village")
     office.type("Name", "Omatendeka")
@@ -30,7 +31,7 @@ test "a member reads each of the committee's changes in the record" with scenari
   play(() => {
     (admin, (ann, ann_id)) = (signed_in("admin"), invited("Ann"))
     _ = admin.send(Server.villages.add(Details { ..east, representative_id: ann_id }))
-    office = admin.open_tab("/")
+    office = admin.open_tab("/villages")
     office.click("Edit East")
     office.type("Name", "Far East")
     office.type("Households", "12")

@@ -7,6 +7,7 @@ import ./account_screen
 import ./people_screen
 import ./record_screen
 import ./reset_screens
+import ./season_screen
 import ./sign_in { SignInForm }
 import ./villages_screen
 

@@ -32,7 +32,8 @@ pub view Shell(children: view()) in Layout {
       <a class="brand" href="/"><Icon name={icons.scale}/>"Meat Shares"</a>
       <nav>
         if @me.is_member {
-          <NavLink section="" icon={icons.house} label="Villages"/>
+          <NavLink section="" icon={icons.chart_bar} label="Season"/>
+          <NavLink section="villages" icon={icons.house} label="Villages"/>
           <NavLink section="record" icon={icons.scroll_text} label="Record"/>
         }
         if @me.is_committee {

@@ -6,7 +6,7 @@ import ../../src/villages { ListedVillage }
 import ./layout { Shell }
 import ./village_dialogs { EditVillageDialog, NewVillageDialog }
 
-view VillagesScreen() at "/" in Shell {
+view VillagesScreen() at "/villages" in Shell {
   live me = await Server.account.me()
   live all = await Server.villages.list()
   live households = @all.sum(village => Int(village.details.households))

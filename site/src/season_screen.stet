@@ -1,0 +1,75 @@
+// The first screen, which is about one season.
+import calls
+import icons { Icon }
+import router
+import widgets/dialog { Dialog }
+import widgets/menus { Menu, MenuLink }
+import ../../share/namibia
+import ../../src/account
+import ../../src/seasons { ListedSeason }
+import ./layout { Field, Shell }
+import ./words
+
+// With no `season` in the address, this shows the current one.
+view SeasonScreen(season: Int? = none) at "/" in Shell {
+  live me = await Server.account.me()
+  live all = await Server.seasons.list()
+  live shown = @all.first_where(it => season is none or it.number == season)
+  var is_starting = false
+
+  <title>{@shown?.name else "Meat Shares"}</title>
+  <header>
+    <hgroup>
+      <h1>{@shown?.name else "No season yet"}</h1>
+      if @shown is some(current) { <p>{dates(current)}</p> }
+    </hgroup>
+    if @all.size > 1 { <SeasonMenu all={@all}/> }
+    if @me.is_committee {
+      <button on.click={@is_starting = true}>"Start a season"</button>
+    }
+  </header>
+  if @is_starting {
+    <NewSeasonDialog current={@all.first()} on.close={@is_starting = false}/>
+  }
+}
+
+fn dates(season: ListedSeason) -> Text {
+  start = words.moment(season.started_at)
+  if season.ended_at is some(end) { "{start} to {words.moment(end)}" } else { "Since {start}" }
+}
+
+view SeasonMenu(all: [ListedSeason]) {
+  <Menu>
+    view label() { "Seasons" <Icon name={icons.chevron_down}/> }
+    for season in all {
+      <MenuLink href="/?season={season.number}">{season.name}</MenuLink>
+    }
+  </Menu>
+}
+
+view NewSeasonDialog(current: ListedSeason?, on.close) {
+  live decision = calls.deciding_on(current?.number else 0)
+  var year = namibia.date(Clock.now()).year
+
+  <Dialog aria-label="New season" on.close={on.close()}>
+    <form
+      on.submit={
+        await Server.seasons.start(@decision.seen, form)
+        router.push("/")
+        on.close()
+      }
+    >
+      <h2>"New season"</h2>
+      if current is some(season) {
+        <p class="alert warning">
+          "This ends {season.name} for good. Every village starts again from 0 kg, and the line for prized cuts carries on."
+        </p>
+      }
+      <Field label="Name" name="name" value="{@year} season" required autocomplete="off"/>
+      <footer>
+        <button type="button" on.click={on.close()}>"Cancel"</button>
+        <button class="primary">"Start season"</button>
+      </footer>
+    </form>
+  </Dialog>
+}

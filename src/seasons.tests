@@ -1,0 +1,39 @@
+import tasks
+import test_tabs { css }
+import server/scenarios { move_clock }
+import ./account { signed_in }
+import ./main { play }
+import ./people { invited }
+
+test "starting a season ends the one before it" with scenarios, test_tabs {
+  play(() => {
+    tab = signed_in("admin").open_tab("/")
+    tab.click("Start a season")
+    tab.click("Start season")
+    expect tab.texts(css("hgroup > *")) == ["2027 season", "Since 1 Mar 2027"]
+
+    move_clock(38h)  // That's just after 1 a.m. on 3 March in Namibia, and still the 2nd in UTC.
+    tab.click("Start a season")
+    tab.click("Start season")
+    expect tab.is_visible("There's already a season with that name.")
+    tab.type("Name", "Dry season")
+    tab.click("Start season")
+    expect tab.texts(css("hgroup > *")) == ["Dry season", "Since 3 Mar 2027"]
+
+    tab.click("Seasons")
+    tab.click("2027 season")
+    expect tab.texts(css("hgroup > *")) == ["2027 season", "1 Mar 2027 to 3 Mar 2027"]
+  })
+}
+
+test "if two of the committee start a season at once, only one starts" with scenarios {
+  simulate(only: [], () => play(() => {
+    both = [signed_in("admin"), invited("Ann", :committee).0]
+    replies = tasks.map_index(
+      2,
+      i => both[i].post_call(Server.seasons.start(Seen.of(0), if i == 0 { "Wet" } else { "Dry" })),
+    )
+    expect replies.count(it => it.contains("Someone else has just started a new season.")) == 1
+    expect both[0].send(Server.seasons.list()).size == 1
+  }))
+}
