@@ -58,7 +58,8 @@ The brief leaves these open. Each says what the app does today.
   disabled stops being a representative.
 - A new household count applies to the whole of the current season.
 - A village that's added or resumed partway through a season catches up on weight. One that's paused
-  keeps its place in the rotation, and is left out of how even the season is.
+  keeps its place in the rotation, and is left out of how even the season is. The last village
+  that shares can't be paused.
 - A harvest belongs to the season in which it's offered. Its date can't be after today in Namibia.
 - Rangers share the harvests that are being entered, so one can finish what another began.
 - Weights are to a tenth of a kilogram. A portion weighs up to 500 kg, a harvest has up to 200

@@ -4,9 +4,10 @@ import calls
 import server/backend { User }
 import server/members
 import ./roles { Role }
-import ./state { Entry, Season, State, Village }
+import ./state { DraftHarvest, Entry, Season, State, Village }
 
 pub fn is_member(user: User) -> Bool { user.role >= Role.member.rank() }
+pub fn is_ranger(user: User) -> Bool { user.role >= Role.ranger.rank() }
 pub fn is_committee(user: User) -> Bool { user.role >= Role.committee.rank() }
 
 pub fn may_represent(person: members.Member) -> Bool {
@@ -34,4 +35,22 @@ pub fn seasons(db: State, user: User) -> List<(Int, Season)> {
 pub fn record(db: State, user: User) -> List<(Int, Entry)> {
   check_member(user)
   db.record.all().to_list()
+}
+
+// ## What rangers and the committee may see and change
+
+pub fn check_ranger(user: User) {
+  if not is_ranger(user) {
+    fail calls.forbidden("Only a ranger can enter or offer a harvest.")
+  }
+}
+
+pub fn drafts(db: State, user: User) -> List<(Text, DraftHarvest)> {
+  check_ranger(user)
+  db.drafts.all().to_list()
+}
+
+pub fn draft(db: State, user: User, id: Str) -> DraftHarvest {
+  check_ranger(user)
+  db.drafts.get(id) else fail calls.not_found("That harvest has already been offered or deleted.")
 }

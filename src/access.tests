@@ -30,6 +30,7 @@ test "only the committee can tell what a member's email address is" with scenari
 // Each role is refused everything but what's listed, so a route that's added later is refused too.
 const for_anyone = "/_calls/account/* /_calls/reset/* /_calls/session /_calls/sign_out"
 const for_members = "{for_anyone} /_calls/villages/list /_calls/record/list /_calls/seasons/list"
+const for_rangers = "{for_members} /_calls/drafts/*"
 
 // This is called for each of two users, on one server. If the test can't make an export work, it
 // prints a line to add here.
@@ -38,8 +39,9 @@ fn set_up_users(name: Str) -> Customer {
   expect signed_out.post("/_calls/sign_out", "").status() == 204
   ((member, _), (leaver, leaver_id)) = (invited(name), invited("left-{name}", :committee))
   admin.send(Server.people.set_disabled(leaver_id, true))
+  ranger = invited("ranger-{name}", :ranger).0
   Customer {
-    people: [copy member],
+    people: [copy ranger, copy member],
     staff: [admin],
     staff_only: [
       "/_calls/people/*", "/_calls/seasons/start", "/_calls/villages/add",
@@ -49,6 +51,7 @@ fn set_up_users(name: Str) -> Customer {
       (signed_out, "/_calls/account/me"),
       (leaver, "/_calls/account/me /_calls/people/* /_calls/villages/*"),
       (waiting, "/* except {for_anyone}"),
+      (ranger, "/* except {for_rangers}"),
       (member, "/* except {for_members}"),
     ],
   }

@@ -11,12 +11,13 @@ pub type UserName = state.UserName
 pub fn name_of(db: State, user_id: Str) -> Text { db.names.get(user_id) else "" }
 
 // Who is signed in, and what the page should offer them.
-pub data Me { name: UserName, is_member: Bool, is_committee: Bool }
+pub data Me { name: UserName, is_member: Bool, is_ranger: Bool, is_committee: Bool }
 
 export query me(user: User, db: State) -> Me {
   Me {
     name: db.names.get(user.id) else panic("every account has a name"),
     is_member: access.is_member(user),
+    is_ranger: access.is_ranger(user),
     is_committee: access.is_committee(user),
   }
 }

@@ -5,6 +5,7 @@ part of state
 import server/saved_state { Tx }
 
 fn is_committee(tx: Tx) -> Bool { tx.role >= Role.committee.rank() }
+fn is_ranger(tx: Tx) -> Bool { tx.role >= Role.ranger.rank() }
 
 fn guard_villages(before: State, after: State, edit tx: Tx) {
   by_committee = after.villages.all_changes(before.villages, (_, _, _) => is_committee(tx))
@@ -24,6 +25,12 @@ fn guard_seasons(before: State, after: State, edit tx: Tx) {
   past_is_fixed = after.seasons.all_old_rows(before.seasons, season => season.ending is none)
   kept_past_is_fixed = tx.keeps_rule("a season that has ended never changes", past_is_fixed)
   proved require kept_past_is_fixed
+}
+
+fn guard_harvests(before: State, after: State, edit tx: Tx) {
+  by_ranger = after.drafts.all_changes(before.drafts, (_, _, _) => is_ranger(tx))
+  kept_by_ranger = tx.keeps_rule("only a ranger enters a harvest", by_ranger)
+  proved require kept_by_ranger
 }
 
 fn guard_record(before: State, after: State, edit tx: Tx) {

@@ -1,12 +1,13 @@
 // These tests break each rule on purpose. The mutations never do, so nothing else would notice if a
 // rule were weakened or removed.
+import ./conservancy { oryx }
 
 const east = Village { name: "East", households: 10 }
 const open_season = Season { name: "Dry", started_at: Moment.epoch() }
 
 fn entry_by(author_id: Str) -> Entry { Entry { at: Moment.epoch(), author_id, text: "A change." } }
 
-fn conservancy() -> State {
+fn starting_state() -> State {
   var db = State {}
   db.villages.insert(1, east)
   ending = Ending { at: Moment.epoch(), villages: [(1, east)] }
@@ -18,7 +19,7 @@ fn conservancy() -> State {
 
 // Returns the name of the rule that stops this person from making this edit, or none if they may.
 fn refusal(user_id: Str, role: Role, make_edit: fn(edit State)) -> Text? {
-  before = conservancy()
+  before = starting_state()
   var after = copy before, tx = saved_state.fake_tx(user_id, Moment.epoch(), role.rank())
   make_edit(edit after)
   saved_state.run_rules(before, after, edit tx)
@@ -66,4 +67,11 @@ test "only the committee starts a season, and one that has ended is fixed" {
     == "only the committee changes a season"
   expect recorded_refusal(:committee, db => db.seasons.put(1, open_season))
     == "a season that has ended never changes"
+}
+
+test "only a ranger or the committee enters a harvest" {
+  draft = DraftHarvest { details: oryx(), ranger_id: "bo" }
+  expect refusal("bo", each(:ranger, :committee), db => db.drafts.put("new", draft)) is none
+  expect refusal("bo", :member, db => db.drafts.put("new", draft))
+    == "only a ranger enters a harvest"
 }

@@ -2,11 +2,13 @@
 // the reply is sent. rules.stet has the rules that every change has to follow.
 part rules
 
+import time
 import server/members
 import server/saved_state
 import server/store
-import ../share/measures { Households }
+import ../share/measures { Households, max_portions }
 import ./roles { Role }
+import ./sharing { Portion }
 
 // A form shows the message that follows each `where`.
 pub type UserName = Text
@@ -36,6 +38,24 @@ pub data Season { name: Name, started_at: Moment, ending: Ending? = none }
 // A season keeps the villages as they last were, so later changes don't move its figures.
 pub data Ending { at: Moment, villages: List<(Int, Village)> }
 
+pub type Animals = Text
+  where not it.is_blank() and it.char_count() <= 60,
+    "Say what was harvested, in up to 60 characters."
+
+pub type Permit = Text
+  where not it.is_blank() and it.char_count() <= 40,
+    "Enter the permit's number, in up to 40 characters."
+
+pub data HarvestDetails { animals: Animals, date: time.Date, permit: Permit }
+
+// A harvest that's still being entered. `last_number` is the last one given to a portion.
+pub data DraftHarvest {
+  details: HarvestDetails,
+  ranger_id: Text,
+  portions: List<Portion> = [],
+  last_number: Int = 0,
+} where portions.size <= max_portions
+
 // One line of the record of changes.
 pub data Entry { at: Moment, author_id: Text, text: Text }
 
@@ -46,6 +66,8 @@ pub type State {
   pub villages: store.Table<Int, Village, store.InMemory, VillageIndexes> = store.Table(),
   pub seasons: store.Table<Int, Season> = store.Table(),
   pub record: store.Table<Int, Entry> = store.Table(),
+
+  pub drafts: store.Table<Text, DraftHarvest> = store.Table(),  // by id
 }
 
 pub State is store.Tables
@@ -74,7 +96,7 @@ pub State is saved_state.Stored {
   // nothing is saved.
   fn rules(before: State, after: State, edit tx: saved_state.Tx) {
     // A new table won't compile until it's listed here, as a reminder to give it a rule.
-    State { names, villages: _, seasons: _, record: _ } = after
+    State { names, villages: _, seasons: _, record: _, drafts: _ } = after
 
     // One proved rule has to be written here, or the prover doesn't carry the others' proofs out to
     // the mutations.
@@ -87,6 +109,7 @@ pub State is saved_state.Stored {
 
     guard_villages(before, after, edit tx)
     guard_seasons(before, after, edit tx)
+    guard_harvests(before, after, edit tx)
     guard_record(before, after, edit tx)
   }
 }

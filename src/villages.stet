@@ -73,6 +73,7 @@ fn details_of(village: Village) -> Details {
 fn checked_village(db: State, tx: Tx, id: Int, details: Details) -> Village {
   Details { name, households, representative_id, is_paused } = details
   check_name_is_free(db, id, name)
+  if is_paused { check_another_shares(db, id) }
   if representative_id is some(person_id) { check_can_represent(db, tx, id, person_id) }
   Village { name, households, representative_id, is_paused }
 }
@@ -83,6 +84,12 @@ fn check_name_is_free(db: State, id: Int, name: Str) {
     if other_id != id and unicode.name_key(other.name) == unicode.name_key(name) {
       fail calls.invalid("There's already a village called {other.name}.", field: "name")
     }
+  }
+}
+
+fn check_another_shares(db: State, id: Int) {
+  if db.villages.all().to_list().all(((other_id, other)) => other_id == id or other.is_paused) {
+    fail calls.invalid("The meat has to go somewhere, so the last village can't be paused.")
   }
 }
 

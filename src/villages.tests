@@ -31,6 +31,7 @@ test "a member reads each of the committee's changes in the record" with scenari
   play(() => {
     (admin, (ann, ann_id)) = (signed_in("admin"), invited("Ann"))
     _ = admin.send(Server.villages.add(Details { ..east, representative_id: ann_id }))
+    _ = admin.send(Server.villages.add(Details { ..east, name: "West" }))
     office = admin.open_tab("/villages")
     office.click("Edit East")
     office.type("Name", "Far East")
@@ -38,10 +39,13 @@ test "a member reads each of the committee's changes in the record" with scenari
     office.type("Representative", "")
     office.click("Pause, and offer it no meat for now")
     office.click("Save")
-    expect office.texts(css("tbody td")) == ["Far East Paused", "12", "Nobody yet", "Edit"]
+    expect office.texts(css("tbody td"))[..4] == ["Far East Paused", "12", "Nobody yet", "Edit"]
     expect ann.open_tab("/record").texts(css("tbody td")) == [
       "Renamed East to Far East. Changed Far East from 10 to 12 households. "
         + "Ann no longer represents Far East. Paused Far East.",
+      "Committee",
+      "1 Mar 2027",
+      "Added West, with 10 households.",
       "Committee",
       "1 Mar 2027",
       "Added East, with 10 households. Appointed Ann to represent East.",
@@ -92,5 +96,15 @@ test "disabling a representative leaves their village without one" with scenario
     admin.send(Server.people.set_disabled(ann_id, true))
     expect admin.send(Server.villages.list())[0].representative is none
     expect admin.send(Server.record.list())[0].text == "Ann no longer represents East."
+  })
+}
+
+test "the last village that shares can't be paused" with scenarios {
+  play(() => {
+    admin = signed_in("admin")
+    id = admin.send(Server.villages.add(east))
+    pausing = Edit.of(east, Details { ..east, is_paused: true })
+    expect admin.send(Server.villages.update(id, pausing)) fails e
+      and e.message.ends_with("the last village can't be paused.")
   })
 }

@@ -4,6 +4,8 @@ import calls { CallError }
 import site
 import ./layout { Layout }
 import ./account_screen
+import ./draft_screen
+import ./harvests_screen
 import ./people_screen
 import ./record_screen
 import ./reset_screens

@@ -2,6 +2,7 @@
 import avatar { Avatar }
 import icons { Icon }
 import router
+import widgets/dialog
 import ../../src/account
 import ./sign_in { SignInAgain }
 
@@ -33,6 +34,7 @@ pub view Shell(children: view()) in Layout {
       <nav>
         if @me.is_member {
           <NavLink section="" icon={icons.chart_bar} label="Season"/>
+          <NavLink section="harvests" icon={icons.beef} label="Harvests"/>
           <NavLink section="villages" icon={icons.house} label="Villages"/>
           <NavLink section="record" icon={icons.scroll_text} label="Record"/>
         }
@@ -47,6 +49,7 @@ pub view Shell(children: view()) in Layout {
     </header>
     <main class="flow">children()</main>
   </div>
+  <dialog.ConfirmDialog/>
 }
 
 view NavLink(section: Str, icon: icons.Drawing, label: Str) {
@@ -60,3 +63,11 @@ view NavLink(section: Str, icon: icons.Drawing, label: Str) {
 // An input and its label. If what's typed is refused, Stet puts the reason after the label, inside
 // the div.
 pub view Field(label: Str, ...input) {<div><label>{label} <input .../></label></div>}
+
+// Ends the form in a dialog.
+pub view DialogButtons(accept: Str, on.cancel) {
+  <footer>
+    <button type="button" on.click={on.cancel()}>"Cancel"</button>
+    <button class="primary">{accept}</button>
+  </footer>
+}

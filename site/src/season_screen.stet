@@ -7,7 +7,7 @@ import widgets/menus { Menu, MenuLink }
 import ../../share/namibia
 import ../../src/account
 import ../../src/seasons { ListedSeason }
-import ./layout { Field, Shell }
+import ./layout { DialogButtons, Field, Shell }
 import ./words
 
 // With no `season` in the address, this shows the current one.
@@ -66,10 +66,7 @@ view NewSeasonDialog(current: ListedSeason?, on.close) {
         </p>
       }
       <Field label="Name" name="name" value="{@year} season" required autocomplete="off"/>
-      <footer>
-        <button type="button" on.click={on.close()}>"Cancel"</button>
-        <button class="primary">"Start season"</button>
-      </footer>
+      <DialogButtons accept="Start season" on.cancel={on.close()}/>
     </form>
   </Dialog>
 }

@@ -5,7 +5,7 @@ import widgets/combobox { Option }
 import widgets/dialog { Dialog }
 import ../../src/people
 import ../../src/villages { Details, ListedVillage }
-import ./layout { Field }
+import ./layout { DialogButtons, Field }
 
 pub view NewVillageDialog(on.close) {
   var draft = Draft<Details>.blank()
@@ -21,10 +21,7 @@ pub view NewVillageDialog(on.close) {
     >
       <h2>"New village"</h2>
       <VillageFields village={edit @draft} representative={none}/>
-      <footer>
-        <button type="button" on.click={on.close()}>"Cancel"</button>
-        <button class="primary">"Add village"</button>
-      </footer>
+      <DialogButtons accept="Add village" on.cancel={on.close()}/>
     </form>
   </Dialog>
 }
@@ -52,10 +49,7 @@ pub view EditVillageDialog(village: ListedVillage, on.close) {
         "Pause, and offer it no meat for now"
       </label>
       <p class="muted">"Every member can see these changes in the record."</p>
-      <footer>
-        <button type="button" on.click={on.close()}>"Cancel"</button>
-        <button class="primary">"Save"</button>
-      </footer>
+      <DialogButtons accept="Save" on.cancel={on.close()}/>
     </form>
   </Dialog>
 }

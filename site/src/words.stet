@@ -1,6 +1,7 @@
 // How figures and dates are written. They read the same on every device, since people compare them
 // with each other's screens.
 import time
+import ../../share/measures { Kg }
 import ../../share/namibia
 
 const months: [Str] = [
@@ -10,3 +11,7 @@ const months: [Str] = [
 pub fn date(day: time.Date) -> Text { "{day.day} {months[day.month - 1]} {day.year}" }
 
 pub fn moment(at: Moment) -> Text { date(namibia.date(at)) }
+
+pub fn kg(weight: Kg) -> Text { "{(weight.units / 10).with_commas()}.{weight.units % 10} kg" }
+
+pub fn portions(count: Int) -> Text { count.with_noun("portion", "portions") }

@@ -1,0 +1,93 @@
+import tasks
+import test_tabs { css, role }
+import server/scenarios { move_clock }
+import ./account { signed_in }
+import ./conservancy { liver, oryx, ribs, set_up }
+import ./main { play }
+import ./villages { Details }
+
+test "a ranger enters a harvest, puts right a mistake, and deletes it" with scenarios, test_tabs {
+  play(() => {
+    tab = set_up().ranger.open_tab("/harvests")
+    tab.click("New harvest")
+    expect tab.value("Date") == "2027-03-01"
+    tab.type("Animals", "2 oryx")
+    tab.type("Permit number", "P-17")
+    tab.click("Enter the portions")
+
+    tab.type("Cut", "sho")
+    tab.click(role(:option, "Shoulder"))
+    tab.type("Weight of each (kg)", "0")
+    tab.click("Add")
+    expect tab.is_visible("Enter a weight from 0.1 to 500 kg.")
+    tab.type("Weight of each (kg)", "12.5")
+    tab.type("How many", "3")
+    tab.click("Add")
+    expect tab.value("Cut") == "" and tab.value("How many") == "1"
+    tab.click("Remove portion 2")
+    tab.click("Edit")
+    tab.type("Animals", "1 oryx")
+    tab.click("Save")
+
+    tab.click("Harvests")
+    expect tab.texts(css(".drafts li")) == ["1 oryx 1 Mar 2027 · Rudi 2 portions, 25.0 kg"]
+    tab.click("1 oryx")
+    tab.click("Delete")
+    tab.click("Delete harvest")
+    expect tab.address() == "/harvests" and not tab.is_visible("Not offered yet")
+  })
+}
+
+test "a harvest needs villages and a season" with scenarios {
+  play(() => {
+    chair = signed_in("admin")
+    expect chair.send(Server.drafts.start(oryx())) fails e
+      and e.message == "The committee has to add the villages first."
+    _ = chair.send(Server.villages.add(Details { name: "East", households: 10 }))
+    expect chair.send(Server.drafts.start(oryx())) fails e
+      and e.message == "The committee has to start a season first."
+  })
+}
+
+test "a harvest may be dated in the past, but not after today in Namibia" with scenarios {
+  play(() => {
+    ranger = set_up().ranger
+    id = ranger.send(Server.drafts.start(oryx("2027-02-20")))
+    expect ranger.send(Server.drafts.start(oryx("2027-03-02"))) fails e
+      and e.message == "That day hasn't come yet."
+    expect ranger.send(
+      Server.drafts.update(id, Edit.of(oryx("2027-02-20"), oryx("2027-03-02")))
+    ) fails e and e.message == "That day hasn't come yet."
+    move_clock(14h)
+    _ = ranger.send(Server.drafts.start(oryx("2027-03-02")))
+  })
+}
+
+test "a harvest takes 200 portions and no more" with scenarios {
+  play(() => {
+    cast = set_up()
+    id = cast.enter([NewPortions { ..ribs(500), count: 199 }, liver(1)])
+    expect cast.ranger.send(Server.drafts.add_portions(id, ribs(1))) fails e
+      and e.message.starts_with("A harvest holds up to 200 portions.")
+  })
+}
+
+test "two people can add portions at once, and none is lost" with scenarios {
+  simulate(only: [], () => play(() => {
+    cast = set_up()
+    (id, both) = (cast.enter([]), [copy cast.ranger, copy cast.chair])
+    _ = tasks.map_index(4, i => both[i % 2].post_call(Server.drafts.add_portions(id, ribs(5))))
+    expect cast.ranger.send(Server.drafts.one(id)).portions.map(it => it.number) == [1, 2, 3, 4]
+  }))
+}
+
+test "a harvest isn't deleted if someone has added to it unseen" with scenarios {
+  play(() => {
+    cast = set_up()
+    id = cast.enter([])
+    seen = cast.chair.send(Server.drafts.one(id))
+    cast.ranger.send(Server.drafts.add_portions(id, ribs(5)))
+    expect cast.chair.send(Server.drafts.delete(Seen.of(seen))) fails e
+      and e.message.contains("changed since you saw it")
+  })
+}
