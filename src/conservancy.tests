@@ -1,10 +1,11 @@
 // A small conservancy for the scenes to share.
-import calls { Seen }
+import calls { Edit, Seen }
 import time
 import server/scenarios { TestClient }
 import ../share/measures { Weight }
 import ./account { signed_in }
 import ./drafts { NewPortions }
+import ./offers { Plan }
 import ./people { invited }
 import ./seasons
 import ./state { HarvestDetails }
@@ -52,4 +53,20 @@ pub fn Cast.enter(self, portions: [NewPortions]) -> Text {
   id = @ranger.send(Server.drafts.start(oryx()))
   for portion in portions { @ranger.send(Server.drafts.add_portions(id, portion)) }
   id
+}
+
+pub fn Cast.plan(self, portions: [NewPortions]) -> Plan {
+  @ranger.send(Server.offers.proposal(@enter(portions))).plan
+}
+
+// Returns the harvest's number.
+pub fn Cast.offer(self, portions: [NewPortions]) -> Int {
+  @ranger.send(Server.offers.make(Seen.of(@plan(portions))))
+}
+
+pub fn Cast.change_village(self, id: Int, change: fn(edit Details)) {
+  was = copy @chair.send(Server.villages.list())[id - 1].details
+  var now = copy was
+  change(edit now)
+  _ = @chair.send(Server.villages.update(id, Edit.of(was, now)))
 }

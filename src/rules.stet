@@ -3,6 +3,7 @@
 part of state
 
 import server/saved_state { Tx }
+import ./ledger
 
 fn is_committee(tx: Tx) -> Bool { tx.role >= Role.committee.rank() }
 fn is_ranger(tx: Tx) -> Bool { tx.role >= Role.ranger.rank() }
@@ -31,6 +32,33 @@ fn guard_harvests(before: State, after: State, edit tx: Tx) {
   by_ranger = after.drafts.all_changes(before.drafts, (_, _, _) => is_ranger(tx))
   kept_by_ranger = tx.keeps_rule("only a ranger enters a harvest", by_ranger)
   proved require kept_by_ranger
+
+  is_final = after.harvests.all_old_rows(before.harvests, _ => false)
+  kept_is_final = tx.keeps_rule("an offer is never changed or taken back", is_final)
+  proved require kept_is_final
+
+  // Only one harvest can have the next number, so two can't be shared by the same standings.
+  is_next = after.harvests.all_changes(before.harvests, (number, _, harvest) => {
+    number == before.harvests.size() + 1
+      and harvest?.season == before.current_season()
+      and harvest?.ranger_id == tx.user_id
+      and is_ranger(tx)
+  })
+
+  kept_is_next = tx.keeps_rule("a ranger offers one harvest at a time, in the open season", is_next)
+  proved require kept_is_next
+
+  as_proposed = after.harvests.all_new_values(
+    before.harvests,
+    harvest => (harvest.draft_id, harvest.offers),
+    ((draft_id, offers)) => {
+      draft = before.drafts.get(draft_id) else return false
+      not after.drafts.has(draft_id)
+        and offers == sharing.propose(ledger.current(before), draft.portions)
+    },
+  )
+  kept_as_proposed = tx.keeps_rule("a draft is offered once, just as it was proposed", as_proposed)
+  proved require kept_as_proposed
 }
 
 fn guard_record(before: State, after: State, edit tx: Tx) {

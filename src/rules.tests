@@ -1,16 +1,37 @@
 // These tests break each rule on purpose. The mutations never do, so nothing else would notice if a
 // rule were weakened or removed.
 import ./conservancy { oryx }
+import ./sharing { Standing }
 
 const east = Village { name: "East", households: 10 }
 const open_season = Season { name: "Dry", started_at: Moment.epoch() }
+const liver = Portion { number: 1, cut: "Liver", weight: 2, is_prized: true }
+
+// Bo's offer of one liver to a village that has had nothing.
+fn harvest_to(village_id: Int) -> Harvest {
+  offers: List<Offer> = [
+    Offer { portion: liver, to: Standing { village_id, households: 10, kg: 0 } },
+  ]
+  Harvest {
+    season: 2,
+    draft_id: "d",
+    details: oryx(),
+    ranger_id: "bo",
+    offered_at: Moment.epoch(),
+    offers,
+  }
+}
 
 fn entry_by(author_id: Str) -> Entry { Entry { at: Moment.epoch(), author_id, text: "A change." } }
 
+// East has had a prized cut, and another is in a draft.
 fn starting_state() -> State {
   var db = State {}
   db.villages.insert(1, east)
   ending = Ending { at: Moment.epoch(), villages: [(1, east)] }
+  db.villages.insert(2, Village { ..east, name: "West" })
+  db.harvests.insert(1, harvest_to(1))
+  db.drafts.insert("d", DraftHarvest { details: oryx(), ranger_id: "bo", portions: [liver] })
   db.seasons.insert(1, Season { ..open_season, name: "Wet", ending })
   db.seasons.insert(2, open_season)
   db.record.insert(1, entry_by("chair"))
@@ -74,4 +95,33 @@ test "only a ranger or the committee enters a harvest" {
   expect refusal("bo", each(:ranger, :committee), db => db.drafts.put("new", draft)) is none
   expect refusal("bo", :member, db => db.drafts.put("new", draft))
     == "only a ranger enters a harvest"
+}
+
+fn offer_refusal(role: Role, number: Int, harvest: Harvest) -> Text? {
+  refusal("bo", role, db => {
+    db.harvests.put(number, harvest)
+    if role is not :member { db.drafts.remove("d") }
+  })
+}
+
+test "a harvest can only be offered as it was proposed" {
+  expect offer_refusal(:ranger, 2, harvest_to(2)) is none
+
+  as_proposed = "a draft is offered once, just as it was proposed"
+  expect offer_refusal(:ranger, 2, harvest_to(1)) == as_proposed
+  expect offer_refusal(:ranger, 2, Harvest { ..harvest_to(2), offers: [] }) == as_proposed
+  expect offer_refusal(:ranger, 2, Harvest { ..harvest_to(2), draft_id: "gone" }) == as_proposed
+  expect refusal("bo", :ranger, db => db.harvests.put(2, harvest_to(2))) == as_proposed
+}
+
+test "an offer is a ranger's own, in the open season, and is final" {
+  is_next = "a ranger offers one harvest at a time, in the open season"
+  expect offer_refusal(:member, 2, harvest_to(2)) == is_next
+  expect offer_refusal(:ranger, 3, harvest_to(2)) == is_next
+  expect offer_refusal(:ranger, 2, Harvest { ..harvest_to(2), season: 1 }) == is_next
+  expect offer_refusal(:ranger, 2, Harvest { ..harvest_to(2), ranger_id: "cy" }) == is_next
+
+  is_final = "an offer is never changed or taken back"
+  expect offer_refusal(:committee, 1, harvest_to(2)) == is_final
+  expect refusal("bo", :committee, db => db.harvests.remove(1)) == is_final
 }

@@ -1,11 +1,14 @@
 // Decides which village is offered each portion. It works on plain values, and fairness.stet has
 // the rules that its answers are proved to follow.
+import fields
 import ../share/measures { Households, Kg, Weight }
 import ./fairness
 import ./state { Name }
 
 // `number` tells a portion from the others in its harvest, and can be written on its bag.
 pub data Portion { key number: Int, cut: Name, weight: Weight, is_prized: Bool }
+
+pub Portion is fields.Fields
 
 // How much a village has had this season.
 pub data Standing { village_id: Int, households: Households, kg: Kg }

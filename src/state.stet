@@ -8,7 +8,7 @@ import server/saved_state
 import server/store
 import ../share/measures { Households, max_portions }
 import ./roles { Role }
-import ./sharing { Portion }
+import ./sharing { Offer, Portion }
 
 // A form shows the message that follows each `where`.
 pub type UserName = Text
@@ -56,6 +56,26 @@ pub data DraftHarvest {
   last_number: Int = 0,
 } where portions.size <= max_portions
 
+// A harvest that has been offered. Its offers are in the order that they were decided.
+pub data Harvest {
+  season: Int,
+  draft_id: Text,
+  details: HarvestDetails,
+  ranger_id: Text,
+  offered_at: Moment,
+  offers: List<Offer>,
+}
+
+pub fn Harvest.portions_for(self, village_id: Int) -> List<Portion> {
+  @offers.filter(offer => offer.to.village_id == village_id).map(offer => offer.portion)
+}
+
+pub data HarvestIndexes { season: store.Index<Int> }
+
+pub HarvestIndexes is store.Indexes<Int, Harvest> {
+  fn add_keys(edit self, _number: Int, harvest: Harvest) { @season.add(harvest.season) }
+}
+
 // One line of the record of changes.
 pub data Entry { at: Moment, author_id: Text, text: Text }
 
@@ -65,6 +85,7 @@ pub type State {
   // These are numbered from 1 as they're added.
   pub villages: store.Table<Int, Village, store.InMemory, VillageIndexes> = store.Table(),
   pub seasons: store.Table<Int, Season> = store.Table(),
+  pub harvests: store.Table<Int, Harvest, store.InMemory, HarvestIndexes> = store.Table(),
   pub record: store.Table<Int, Entry> = store.Table(),
 
   pub drafts: store.Table<Text, DraftHarvest> = store.Table(),  // by id
@@ -74,6 +95,11 @@ pub State is store.Tables
 
 // The newest season is the one that's open. This is 0 until the first has started.
 pub fn State.current_season(self) -> Int { @seasons.size() }
+
+// This is for an id that came from a saved row.
+pub fn State.village(self, id: Int) -> Village {
+  @villages.get(id) else panic("a village is never removed")
+}
 
 pub const database = saved_state.Database<State>.new()
 
@@ -96,7 +122,7 @@ pub State is saved_state.Stored {
   // nothing is saved.
   fn rules(before: State, after: State, edit tx: saved_state.Tx) {
     // A new table won't compile until it's listed here, as a reminder to give it a rule.
-    State { names, villages: _, seasons: _, record: _, drafts: _ } = after
+    State { names, villages: _, seasons: _, harvests: _, record: _, drafts: _ } = after
 
     // One proved rule has to be written here, or the prover doesn't carry the others' proofs out to
     // the mutations.

@@ -1,0 +1,34 @@
+// Works out how the villages stand from the saved harvests. No total is saved, so none can drift
+// from the rows that it adds up.
+import ../share/measures { Kg }
+import ./sharing { Ledger, Standing }
+import ./state { Harvest, State }
+
+// What the next harvest will be shared by.
+pub fn current(db: State) -> Ledger {
+  harvests = harvests_in(db, db.current_season())
+  sharing_villages = db.villages.all().to_list().filter(((_, village)) => not village.is_paused)
+  standings = sharing_villages.map(((id, village)) => Standing {
+    village_id: id,
+    households: village.households,
+    kg: harvests.sum(((_, harvest)) => counted_kg(harvest, id)),
+  })
+
+  Ledger { standings, turns: turns(db) }
+}
+
+// Gives the oldest first.
+pub fn harvests_in(db: State, season: Int) -> List<(Int, Harvest)> {
+  db.harvests.all_with_key(it => it.season, season).to_list()
+}
+
+fn counted_kg(harvest: Harvest, village_id: Int) -> Kg {
+  harvest.portions_for(village_id).sum(portion => portion.weight)
+}
+
+// The rotation runs on through every season.
+fn turns(db: State) -> List<Int> {
+  db.harvests.all().values().flat_map(harvest => {
+    harvest.offers.filter(offer => offer.portion.is_prized).map(offer => offer.to.village_id)
+  })
+}

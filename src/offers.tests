@@ -1,0 +1,104 @@
+import tasks
+import server/scenarios { kill, start }
+import ./conservancy { Cast, liver, ribs, set_up }
+import ./drafts { NewPortions }
+import ./main { play }
+import ./seasons
+
+// The villages that these portions would go to, if they were offered now.
+fn proposed(cast: Cast, portions: [NewPortions]) -> List<Text> {
+  cast.ranger.send(Server.offers.proposal(cast.enter(portions))).offers.map(it => it.village)
+}
+
+test "each harvest goes on from those that were offered, and not from drafts" with scenarios {
+  play(() => {
+    cast = set_up()
+    expect proposed(cast, [ribs(20), ribs(60), ribs(30)]) == ["North", "West", "East"]
+    expect proposed(cast, [ribs(1)]) == ["North"]
+    _ = cast.offer([ribs(20), ribs(80), ribs(30)])  // East and North have 2 each, and West has 1.5.
+    expect proposed(cast, [ribs(11), ribs(1)]) == ["West", "North"]
+  })
+}
+
+test "a new season clears the kilograms, but not the rotation" with scenarios {
+  play(() => {
+    cast = set_up()
+    _ = cast.offer([liver(2), ribs(400)])  // East has the liver, and North the ribs.
+    cast.chair.send(Server.seasons.start(Seen.of(1), "Dry season"))
+    expect proposed(cast, [ribs(9)]) == ["North"]
+    expect proposed(cast, [liver(2), liver(2), liver(2)]) == ["West", "North", "East"]
+  })
+}
+
+test "a paused village is passed over, and is first in line when it's back" with scenarios {
+  play(() => {
+    cast = set_up()
+    cast.change_village(3, north => { north.is_paused = true })
+    expect proposed(cast, [liver(1), liver(1), liver(1), ribs(9)])
+      == ["East", "West", "East", "West"]
+    _ = cast.offer([liver(1), liver(1), liver(1)])
+    cast.change_village(3, north => { north.is_paused = false })
+    expect proposed(cast, [liver(1), liver(1)]) == ["North", "West"]
+  })
+}
+
+test "a ranger can't choose a village by changing the plan" with scenarios {
+  play(() => {
+    cast = set_up()
+    var plan = cast.plan([liver(2)])
+    plan.destinations[0].1 = 2
+    expect cast.ranger.send(Server.offers.make(Seen.of(plan))) fails e
+      and e.message.starts_with("The proposal has changed")
+  })
+}
+
+test "a plan isn't offered once a household count or the season has changed it" with scenarios {
+  play(() => {
+    cast = set_up()
+    plan = cast.plan([ribs(9)])
+    if each(true, false) {
+      cast.change_village(1, east => { east.households = 50 })
+    } else {
+      cast.chair.send(Server.seasons.start(Seen.of(1), "Dry season"))
+    }
+
+    expect cast.ranger.send(Server.offers.make(Seen.of(plan))) fails e
+      and e.message.starts_with("The proposal has changed")
+  })
+}
+
+test "two harvests that are offered at once don't give one village both turns" with scenarios {
+  simulate(only: [], () => play(() => {
+    cast = set_up()
+    (plans, both) =
+      ([cast.plan([liver(2)]), cast.plan([liver(3)])], [copy cast.ranger, copy cast.chair])
+    replies = tasks.map_index(2, i => both[i].post_call(Server.offers.make(Seen.of(plans[i]))))
+    expect replies.count(it => it.contains("The proposal has changed")) == 1
+    expect proposed(cast, [liver(1)]) == ["West"]
+  }))
+}
+
+test "a harvest is offered once, even if it's sent again after a restart" with scenarios {
+  play(() => {
+    cast = set_up()
+    offering = Server.offers.make(Seen.of(cast.plan([liver(2)])))
+    same_call = cast.ranger.with_header("idempotency-key", "k1")
+    expect same_call.send(offering) == 1
+    kill()
+    start([])
+    expect same_call.send(offering) == 1
+    expect cast.chair.send(offering) fails e
+      and e.message == "That harvest has already been offered or deleted."
+    expect proposed(cast, [liver(1)]) == ["West"]
+  })
+}
+
+test "an empty harvest can't be offered, and a representative can't offer any" with scenarios {
+  play(() => {
+    cast = set_up()
+    expect cast.ranger.send(Server.offers.make(Seen.of(cast.plan([])))) fails e
+      and e.message == "Add at least one portion first."
+    expect cast.ann.send(Server.offers.make(Seen.of(cast.plan([ribs(9)])))) fails e
+      and e.message == "Only a ranger can enter or offer a harvest."
+  })
+}
