@@ -4,7 +4,7 @@ import calls
 import server/backend { User }
 import server/members
 import ./roles { Role }
-import ./state { DraftHarvest, Entry, Season, State, Village }
+import ./state { DraftHarvest, Entry, Harvest, Season, State, Village }
 
 pub fn is_member(user: User) -> Bool { user.role >= Role.member.rank() }
 pub fn is_ranger(user: User) -> Bool { user.role >= Role.ranger.rank() }
@@ -30,6 +30,16 @@ pub fn villages(db: State, user: User) -> List<(Int, Village)> {
 pub fn seasons(db: State, user: User) -> List<(Int, Season)> {
   check_member(user)
   db.seasons.all().to_list()
+}
+
+pub fn harvests(db: State, user: User) -> List<(Int, Harvest)> {
+  check_member(user)
+  db.harvests.all().to_list()
+}
+
+pub fn harvest(db: State, user: User, number: Int) -> Harvest {
+  check_member(user)
+  db.harvests.get(number) else fail calls.not_found("There's no such harvest.")
 }
 
 pub fn record(db: State, user: User) -> List<(Int, Entry)> {

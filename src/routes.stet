@@ -4,6 +4,7 @@ import server/http
 import ./account
 import ./account_mail
 import ./drafts
+import ./harvests
 import ./offers
 import ./people
 import ./record
@@ -23,6 +24,7 @@ pub fn config() -> http.Config {
 pub fn add(edit router: backend.Router) {
   account.add_routes(edit router)
   drafts.add_routes(edit router)
+  harvests.add_routes(edit router)
   offers.add_routes(edit router)
   people.add_routes(edit router)
   record.add_routes(edit router)

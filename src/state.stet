@@ -96,9 +96,13 @@ pub State is store.Tables
 // The newest season is the one that's open. This is 0 until the first has started.
 pub fn State.current_season(self) -> Int { @seasons.size() }
 
-// This is for an id that came from a saved row.
+// These two are for an id that came from a saved row.
 pub fn State.village(self, id: Int) -> Village {
   @villages.get(id) else panic("a village is never removed")
+}
+
+pub fn State.season(self, number: Int) -> Season {
+  @seasons.get(number) else panic("a season is never removed")
 }
 
 pub const database = saved_state.Database<State>.new()

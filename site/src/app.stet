@@ -5,6 +5,7 @@ import site
 import ./layout { Layout }
 import ./account_screen
 import ./draft_screen
+import ./harvest_screen
 import ./harvests_screen
 import ./people_screen
 import ./record_screen

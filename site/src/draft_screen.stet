@@ -1,32 +1,39 @@
-// Where a ranger enters a harvest's portions.
+// Where a ranger enters a harvest's portions, sees where they would go, and offers them.
 import calls
 import router
+import extra/data_table
 import widgets/dialog
+import widgets/toasts
 import ../../src/drafts { ShownDraft }
+import ../../src/offers { Outcome, Plan }
 import ./harvest_dialogs { EditHarvestDialog }
 import ./layout { Shell }
+import ./offer_table { OfferTable }
 import ./portion_form { PortionForm }
 import ./words
 
 view DraftScreen(id: Text) at "/harvests/drafts/{id}" in Shell {
   live draft = await Server.drafts.one(id)
+  live proposal = await Server.offers.proposal(id)
 
   <title>{@draft.details.animals}</title>
   <DraftHeader draft={@draft}/>
   <PortionForm draft_id={id}/>
-  <ul class="list">
-    for portion in @draft.portions {
-      <li>
-        <p>"{portion.number}. {portion.cut}, {words.kg(portion.weight)}"</p>
-        <button
-          aria-label="Remove portion {portion.number}"
-          on.click={await Server.drafts.remove_portion(id, portion.number)}
-        >
-          "Remove"
-        </button>
-      </li>
-    }
-  </ul>
+  <div class="columns">
+    <section class="wide">
+      <h2>"Proposal"</h2>
+      <OfferTable
+        offers={@proposal.offers}
+        may_remove={true}
+        on.remove={await Server.drafts.remove_portion(id, value)}
+      />
+    </section>
+    <section>
+      <h2>"What each village gets"</h2>
+      <OutcomeTable outcomes={@proposal.outcomes}/>
+      <OfferButton plan={@proposal.plan}/>
+    </section>
+  </div>
 }
 
 view DraftHeader(draft: ShownDraft) {
@@ -58,4 +65,51 @@ view DraftHeader(draft: ShownDraft) {
   if @is_editing {
     <EditHarvestDialog harvest={draft} on.close={@is_editing = false}/>
   }
+}
+
+view OutcomeTable(outcomes: List<Outcome>) {
+  live columns = [
+    data_table.column("village", "Village"),
+    data_table.column("kg", "Gets", numeric: true),
+    data_table.column("after", "Kg a household", numeric: true),
+  ]
+  live table = data_table.table(outcomes, it => "{it.village_id}", @columns, is_paged: false)
+
+  <data_table.Table table={@table} label="What each village gets" class="outcomes" cards={false}>
+    view cell(outcome, field) {
+      match field {
+        "village" => "{outcome.village}"
+        "kg" => "{words.kg(outcome.kg)}"
+        else => {
+          <span class="muted">"{outcome.before} → "</span>
+          "{outcome.after}"
+        }
+      }
+    }
+  </data_table.Table>
+}
+
+view OfferButton(plan: Plan) {
+  live decision = calls.deciding_on(plan)
+  live count = words.portions(plan.destinations.size)
+  live weight = words.kg(plan.destinations.sum(((portion, _)) => portion.weight))
+
+  <button
+    class="primary offer"
+    disabled={plan.destinations.is_empty()}
+    on.click={
+      detail = "Check the weights first. An offer can't be changed or taken back."
+      if await dialog.confirm(
+        "Offer {@count}, {@weight} in all?",
+        detail: detail,
+        accept: "Offer",
+      ) {
+        number = await Server.offers.make(@decision.seen)
+        router.replace("/harvests/{number}")
+        toasts.show("Offered. The villages can now see what's coming.", kind: :success)
+      }
+    }
+  >
+    "Offer to the villages"
+  </button>
 }

@@ -1,13 +1,16 @@
 // The list of harvests.
 import icons { Icon }
+import extra/data_table { DataTable }
 import ../../src/account
 import ../../src/drafts
+import ../../src/harvests { ListedHarvest }
 import ./harvest_dialogs { NewHarvestDialog }
 import ./layout { Shell }
 import ./words
 
 view HarvestsScreen() at "/harvests" in Shell {
   live me = await Server.account.me()
+  live all = await Server.harvests.list()
   var is_starting = false
 
   <title>"Harvests"</title>
@@ -20,6 +23,7 @@ view HarvestsScreen() at "/harvests" in Shell {
     }
   </header>
   if @me.is_ranger { <Drafts/> }
+  <HarvestTable rows={@all}/>
   if @is_starting { <NewHarvestDialog on.close={@is_starting = false}/> }
 }
 
@@ -42,4 +46,28 @@ view Drafts() {
       </ul>
     </div>
   }
+}
+
+view HarvestTable(rows: List<ListedHarvest>) {
+  live columns = [
+    data_table.column("animals", "Harvest", also_shows: ["number"]),
+    data_table.column("date", "Date", searchable: false),
+    data_table.column("season", "Season", filter: true),
+    data_table.column("kg", "Offered", numeric: true),
+    data_table.column("prized_cuts", "Prized cuts", numeric: true),
+  ]
+  live table = data_table.table(rows, harvest => "{harvest.number}", @columns)
+
+  <DataTable table={@table} label="Harvests" empty="No harvest has been offered yet.">
+    view cell(harvest, field) {
+      match field {
+        "animals" => <a class="row-link" href="/harvests/{harvest.number}">
+          "Harvest {harvest.number}: {harvest.animals}"
+        </a>
+        "date" => "{words.date(harvest.date)}"
+        "kg" => "{words.kg(harvest.kg)}"
+        else => "{@table.cell_text(harvest, field)}"
+      }
+    }
+  </DataTable>
 }

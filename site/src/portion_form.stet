@@ -13,6 +13,7 @@ pub view PortionForm(draft_id: Str) {
   var cut = ""
   live suggestions = usual_cuts.filter(it => text_search.contains(it, @cut))
 
+  // allow(unchecked-edit): This only adds portions, and its one default is a count of 1.
   <form
     class="card portion-form"
     on.submit={

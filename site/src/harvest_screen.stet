@@ -1,0 +1,25 @@
+// One harvest that has been offered.
+import ../../src/harvests
+import ./layout { Shell }
+import ./offer_table { OfferTable }
+import ./words
+
+view HarvestScreen(number: Int) at "/harvests/{number}" in Shell {
+  live harvest = await Server.harvests.one(number)
+  live details = @harvest.details
+
+  <title>"Harvest {number}"</title>
+  <header>
+    <hgroup>
+      <h1>"Harvest {number}: {@details.animals}"</h1>
+      <p>
+        "{words.date(@details.date)} · Permit {@details.permit} · "
+        "Offered by {@harvest.ranger} on {words.moment(@harvest.offered_at)}"
+      </p>
+    </hgroup>
+  </header>
+  <section>
+    <h2>"How it was decided"</h2>
+    <OfferTable offers={@harvest.offers}/>
+  </section>
+}

@@ -1,0 +1,58 @@
+// Where each portion of a harvest goes, and why, in the order that they were decided.
+import icons { Icon }
+import extra/data_table
+import ../../src/offers { ShownOffer }
+import ../../src/sharing { Portion }
+import ./words
+
+pub view OfferTable(offers: List<ShownOffer>, may_remove: Bool = false, on.remove: Int) {
+  live columns = [
+    data_table.column("portion.cut", "Portion"),
+    data_table.column("portion.weight", "Weight", numeric: true),
+    data_table.column("village", "Goes to"),
+    data_table.column("had", "Why", sortable: false),
+    data_table.actions_column("Remove"),
+  ].filter(column => may_remove or not column.is_actions)
+  live table =
+    data_table.table(offers, offer => "{offer.portion.number}", @columns, is_paged: false)
+
+  <data_table.Table
+    table={@table}
+    label="Portions"
+    class="offers"
+    empty="Add a portion, and you'll see where it goes."
+  >
+    view cell(offer, field) {
+      match field {
+        "portion.cut" => <PortionName portion={offer.portion}/>
+        "portion.weight" => "{words.kg(offer.portion.weight)}"
+        "village" => <strong>{offer.village}</strong>
+        "had" => <span class="muted">{reason(offer)}</span>
+        else => <RemoveButton
+          number={offer.portion.number}
+          on.press={on.remove(offer.portion.number)}
+        />
+      }
+    }
+  </data_table.Table>
+}
+
+fn reason(offer: ShownOffer) -> Text {
+  if offer.portion.is_prized { "Its turn" } else { "Had least: {offer.had} kg a household" }
+}
+
+view RemoveButton(number: Int, on.press) {
+  <button class="ghost icon small" aria-label="Remove portion {number}" on.click={await on.press()}>
+    <Icon name={icons.x}/>
+  </button>
+}
+
+pub view PortionName(portion: Portion) {
+  <span class="portion">
+    <span class="tag">{portion.number}</span>
+    " {portion.cut} "
+    if portion.is_prized {
+      <span class="badge prized"><Icon name={icons.star}/>"Prized"</span>
+    }
+  </span>
+}
