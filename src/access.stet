@@ -4,6 +4,7 @@ import calls
 import server/backend { User }
 import server/members
 import ./roles { Role }
+import ./sharing { Portion }
 import ./state { DraftHarvest, Entry, Harvest, Season, State, Village }
 
 pub fn is_member(user: User) -> Bool { user.role >= Role.member.rank() }
@@ -27,6 +28,11 @@ pub fn villages(db: State, user: User) -> List<(Int, Village)> {
   db.villages.all().to_list()
 }
 
+pub fn village(db: State, user: User, id: Int) -> Village {
+  check_member(user)
+  db.villages.get(id) else fail calls.not_found("There's no such village.")
+}
+
 pub fn seasons(db: State, user: User) -> List<(Int, Season)> {
   check_member(user)
   db.seasons.all().to_list()
@@ -45,6 +51,25 @@ pub fn harvest(db: State, user: User, number: Int) -> Harvest {
 pub fn record(db: State, user: User) -> List<(Int, Entry)> {
   check_member(user)
   db.record.all().to_list()
+}
+
+// ## What a representative may do
+
+pub fn represents(user: User, place: Village) -> Bool { place.representative_id == user.id }
+
+// Returns the portions that were sent.
+pub fn delivery_to_confirm(db: State, user: User, number: Int, village_id: Int) -> List<Portion> {
+  place = village(db, user, village_id)
+  if not represents(user, place) {
+    fail calls.forbidden("Only {place.name}'s own representative can confirm its delivery.")
+  }
+
+  portions = harvest(db, user, number).portions_for(village_id)
+  if portions.is_empty() {
+    fail calls.not_found("That harvest had nothing for {place.name}.")
+  }
+
+  portions
 }
 
 // ## What rangers and the committee may see and change

@@ -2,8 +2,9 @@
 import calls { Edit, Seen }
 import time
 import server/scenarios { TestClient }
-import ../share/measures { Weight }
+import ../share/measures { ArrivedWeight, Weight }
 import ./account { signed_in }
+import ./deliveries { Line, Report }
 import ./drafts { NewPortions }
 import ./offers { Plan }
 import ./people { invited }
@@ -48,6 +49,11 @@ pub fn liver(weight: Weight) -> NewPortions {
   NewPortions { cut: "Liver", weight, is_prized: true }
 }
 
+// Each line is a portion's number and the weight that arrived.
+pub fn report(lines: [(Int, ArrivedWeight)], note: Str = "") -> Report {
+  Report { lines: lines.map(((number, arrived)) => Line { number, arrived }), note }
+}
+
 // Returns the new draft's id.
 pub fn Cast.enter(self, portions: [NewPortions]) -> Text {
   id = @ranger.send(Server.drafts.start(oryx()))
@@ -57,6 +63,11 @@ pub fn Cast.enter(self, portions: [NewPortions]) -> Text {
 
 pub fn Cast.plan(self, portions: [NewPortions]) -> Plan {
   @ranger.send(Server.offers.proposal(@enter(portions))).plan
+}
+
+// The villages that these portions would go to, if they were offered now.
+pub fn Cast.proposed(self, portions: [NewPortions]) -> List<Text> {
+  @ranger.send(Server.offers.proposal(@enter(portions))).offers.map(it => it.village)
 }
 
 // Returns the harvest's number.

@@ -1,5 +1,5 @@
-// Works out how the villages stand from the saved harvests. No total is saved, so none can drift
-// from the rows that it adds up.
+// Works out how the villages stand from the saved harvests and receipts. No total is saved, so none
+// can drift from the rows that it adds up.
 import ../share/measures { Kg }
 import ./sharing { Ledger, Standing }
 import ./state { Harvest, State }
@@ -11,7 +11,7 @@ pub fn current(db: State) -> Ledger {
   standings = sharing_villages.map(((id, village)) => Standing {
     village_id: id,
     households: village.households,
-    kg: harvests.sum(((_, harvest)) => counted_kg(harvest, id)),
+    kg: harvests.sum(((number, harvest)) => counted_kg(db, number, harvest, id)),
   })
 
   Ledger { standings, turns: turns(db) }
@@ -22,7 +22,9 @@ pub fn harvests_in(db: State, season: Int) -> List<(Int, Harvest)> {
   db.harvests.all_with_key(it => it.season, season).to_list()
 }
 
-fn counted_kg(harvest: Harvest, village_id: Int) -> Kg {
+// A delivery counts at the weight that was sent until it's confirmed, and then at what arrived.
+fn counted_kg(db: State, number: Int, harvest: Harvest, village_id: Int) -> Kg {
+  if db.receipts.get((number, village_id)) is some(receipt) { return receipt.kg() }
   harvest.portions_for(village_id).sum(portion => portion.weight)
 }
 

@@ -1,22 +1,16 @@
 import tasks
 import server/scenarios { kill, start }
-import ./conservancy { Cast, liver, ribs, set_up }
-import ./drafts { NewPortions }
+import ./conservancy { liver, ribs, set_up }
 import ./main { play }
 import ./seasons
-
-// The villages that these portions would go to, if they were offered now.
-fn proposed(cast: Cast, portions: [NewPortions]) -> List<Text> {
-  cast.ranger.send(Server.offers.proposal(cast.enter(portions))).offers.map(it => it.village)
-}
 
 test "each harvest goes on from those that were offered, and not from drafts" with scenarios {
   play(() => {
     cast = set_up()
-    expect proposed(cast, [ribs(20), ribs(60), ribs(30)]) == ["North", "West", "East"]
-    expect proposed(cast, [ribs(1)]) == ["North"]
+    expect cast.proposed([ribs(20), ribs(60), ribs(30)]) == ["North", "West", "East"]
+    expect cast.proposed([ribs(1)]) == ["North"]
     _ = cast.offer([ribs(20), ribs(80), ribs(30)])  // East and North have 2 each, and West has 1.5.
-    expect proposed(cast, [ribs(11), ribs(1)]) == ["West", "North"]
+    expect cast.proposed([ribs(11), ribs(1)]) == ["West", "North"]
   })
 }
 
@@ -25,8 +19,8 @@ test "a new season clears the kilograms, but not the rotation" with scenarios {
     cast = set_up()
     _ = cast.offer([liver(2), ribs(400)])  // East has the liver, and North the ribs.
     cast.chair.send(Server.seasons.start(Seen.of(1), "Dry season"))
-    expect proposed(cast, [ribs(9)]) == ["North"]
-    expect proposed(cast, [liver(2), liver(2), liver(2)]) == ["West", "North", "East"]
+    expect cast.proposed([ribs(9)]) == ["North"]
+    expect cast.proposed([liver(2), liver(2), liver(2)]) == ["West", "North", "East"]
   })
 }
 
@@ -34,11 +28,11 @@ test "a paused village is passed over, and is first in line when it's back" with
   play(() => {
     cast = set_up()
     cast.change_village(3, north => { north.is_paused = true })
-    expect proposed(cast, [liver(1), liver(1), liver(1), ribs(9)])
+    expect cast.proposed([liver(1), liver(1), liver(1), ribs(9)])
       == ["East", "West", "East", "West"]
     _ = cast.offer([liver(1), liver(1), liver(1)])
     cast.change_village(3, north => { north.is_paused = false })
-    expect proposed(cast, [liver(1), liver(1)]) == ["North", "West"]
+    expect cast.proposed([liver(1), liver(1)]) == ["North", "West"]
   })
 }
 
@@ -74,7 +68,7 @@ test "two harvests that are offered at once don't give one village both turns" w
       ([cast.plan([liver(2)]), cast.plan([liver(3)])], [copy cast.ranger, copy cast.chair])
     replies = tasks.map_index(2, i => both[i].post_call(Server.offers.make(Seen.of(plans[i]))))
     expect replies.count(it => it.contains("The proposal has changed")) == 1
-    expect proposed(cast, [liver(1)]) == ["West"]
+    expect cast.proposed([liver(1)]) == ["West"]
   }))
 }
 
@@ -89,7 +83,7 @@ test "a harvest is offered once, even if it's sent again after a restart" with s
     expect same_call.send(offering) == 1
     expect cast.chair.send(offering) fails e
       and e.message == "That harvest has already been offered or deleted."
-    expect proposed(cast, [liver(1)]) == ["West"]
+    expect cast.proposed([liver(1)]) == ["West"]
   })
 }
 

@@ -61,6 +61,37 @@ fn guard_harvests(before: State, after: State, edit tx: Tx) {
   proved require kept_as_proposed
 }
 
+fn guard_receipts(before: State, after: State, edit tx: Tx) {
+  by_representative = after.receipts.all_changes(before.receipts, (key, _, receipt) => {
+    (_, village_id) = key
+    before.villages.get(village_id) is some(village)
+      and village.representative_id == tx.user_id
+      and receipt?.representative_id == tx.user_id
+  })
+
+  kept_by_representative =
+    tx.keeps_rule("only a village's own representative confirms its delivery", by_representative)
+  proved require kept_by_representative
+
+  is_complete = after.receipts.all_changes(before.receipts, (key, _, receipt) => {
+    (number, village_id) = key
+    before.harvests.get(number) is some(harvest)
+      and receipt?.arrived.size == harvest.portions_for(village_id).size
+  })
+
+  kept_is_complete = tx.keeps_rule("a confirmation has a weight for each portion", is_complete)
+  proved require kept_is_complete
+
+  corrected_openly = after.receipts.all_changes(before.receipts, (key, old_receipt, _) => {
+    is_open = before.harvests.get(key.0)?.season == before.current_season()
+    old_receipt is none or (is_open and after.record.size() > before.record.size())
+  })
+
+  kept_corrected_openly =
+    tx.keeps_rule("a correction is recorded, and comes before the season ends", corrected_openly)
+  proved require kept_corrected_openly
+}
+
 fn guard_record(before: State, after: State, edit tx: Tx) {
   has_new_entry = after.record.size() > before.record.size()
   is_recorded = after.villages.all_changes(before.villages, (_, _, _) => has_new_entry)

@@ -3,7 +3,7 @@
 import ./conservancy { oryx }
 import ./sharing { Standing }
 
-const east = Village { name: "East", households: 10 }
+const east = Village { name: "East", households: 10, representative_id: "bo" }
 const open_season = Season { name: "Dry", started_at: Moment.epoch() }
 const liver = Portion { number: 1, cut: "Liver", weight: 2, is_prized: true }
 
@@ -29,7 +29,7 @@ fn starting_state() -> State {
   var db = State {}
   db.villages.insert(1, east)
   ending = Ending { at: Moment.epoch(), villages: [(1, east)] }
-  db.villages.insert(2, Village { ..east, name: "West" })
+  db.villages.insert(2, Village { name: "West", households: 10, representative_id: "cy" })
   db.harvests.insert(1, harvest_to(1))
   db.drafts.insert("d", DraftHarvest { details: oryx(), ranger_id: "bo", portions: [liver] })
   db.seasons.insert(1, Season { ..open_season, name: "Wet", ending })
@@ -38,9 +38,12 @@ fn starting_state() -> State {
   db
 }
 
-// Returns the name of the rule that stops this person from making this edit, or none if they may.
 fn refusal(user_id: Str, role: Role, make_edit: fn(edit State)) -> Text? {
-  before = starting_state()
+  refusal_from(starting_state(), user_id, role, make_edit)
+}
+
+// Returns the name of the rule that stops this person from making this edit, or none if they may.
+fn refusal_from(before: State, user_id: Str, role: Role, make_edit: fn(edit State)) -> Text? {
   var after = copy before, tx = saved_state.fake_tx(user_id, Moment.epoch(), role.rank())
   make_edit(edit after)
   saved_state.run_rules(before, after, edit tx)
@@ -63,7 +66,7 @@ fn recorded_refusal(role: Role, make_edit: fn(edit State)) -> Text? {
 }
 
 test "only the committee changes a village, and nobody removes one" {
-  larger = Village { ..east, households: 99 }
+  larger = Village { name: "East", households: 99 }
   expect recorded_refusal(:committee, db => db.villages.put(1, larger)) is none
   expect recorded_refusal(:ranger, db => db.villages.put(each(1, 9), larger))
     == "only the committee changes a village"
@@ -124,4 +127,37 @@ test "an offer is a ranger's own, in the open season, and is final" {
   is_final = "an offer is never changed or taken back"
   expect offer_refusal(:committee, 1, harvest_to(2)) == is_final
   expect refusal("bo", :committee, db => db.harvests.remove(1)) == is_final
+}
+
+fn receipt_by(representative_id: Str) -> Receipt {
+  Receipt { arrived: [2], note: "", representative_id, at: Moment.epoch() }
+}
+
+test "only a village's own representative confirms its delivery, and in full" {
+  expect refusal("bo", :member, db => db.receipts.put((1, 1), receipt_by("bo"))) is none
+
+  by_representative = "only a village's own representative confirms its delivery"
+  expect refusal("cy", :committee, db => db.receipts.put((1, 1), receipt_by("cy")))
+    == by_representative
+  expect refusal("cy", :committee, db => db.receipts.put((1, 1), receipt_by("bo")))
+    == by_representative
+  expect refusal("bo", :member, db => db.receipts.put((1, 1), receipt_by("cy")))
+    == by_representative
+
+  is_complete = "a confirmation has a weight for each portion"
+  expect refusal("cy", :member, db => db.receipts.put((1, 2), receipt_by("cy"))) == is_complete
+  expect refusal("bo", :member, db => db.receipts.put((7, 1), receipt_by("bo"))) == is_complete
+}
+
+test "a correction is recorded, and comes before the season ends" {
+  var confirmed = starting_state()
+  confirmed.receipts.insert((1, 1), receipt_by("bo"))
+  (is_recorded, has_ended) = (each(true, false), each(true, false))
+  if has_ended { confirmed.seasons.insert(3, open_season) }
+  broken_rule = refusal_from(confirmed, "bo", :member, db => {
+    db.receipts.put((1, 1), Receipt { ..receipt_by("bo"), arrived: [0] })
+    if is_recorded { db.record.insert(2, entry_by("bo")) }
+  })
+
+  expect (broken_rule is none) == (is_recorded and not has_ended)
 }

@@ -6,7 +6,7 @@ import time
 import server/members
 import server/saved_state
 import server/store
-import ../share/measures { Households, max_portions }
+import ../share/measures { ArrivedWeight, Households, Kg, max_portions }
 import ./roles { Role }
 import ./sharing { Offer, Portion }
 
@@ -76,6 +76,14 @@ pub HarvestIndexes is store.Indexes<Int, Harvest> {
   fn add_keys(edit self, _number: Int, harvest: Harvest) { @season.add(harvest.season) }
 }
 
+pub type Note = Text where it.char_count() <= 300, "Keep this to 300 characters."
+
+// A representative's confirmation. `arrived` has a weight for each of the village's portions, in
+// the harvest's order.
+pub data Receipt { arrived: List<ArrivedWeight>, note: Note, representative_id: Text, at: Moment }
+
+pub fn Receipt.kg(self) -> Kg { @arrived.sum(weight => weight) }
+
 // One line of the record of changes.
 pub data Entry { at: Moment, author_id: Text, text: Text }
 
@@ -88,7 +96,8 @@ pub type State {
   pub harvests: store.Table<Int, Harvest, store.InMemory, HarvestIndexes> = store.Table(),
   pub record: store.Table<Int, Entry> = store.Table(),
 
-  pub drafts: store.Table<Text, DraftHarvest> = store.Table(),  // by id
+  pub drafts: store.Table<Text, DraftHarvest> = store.Table(),     // by id
+  pub receipts: store.Table<(Int, Int), Receipt> = store.Table(),  // by harvest and village
 }
 
 pub State is store.Tables
@@ -126,7 +135,7 @@ pub State is saved_state.Stored {
   // nothing is saved.
   fn rules(before: State, after: State, edit tx: saved_state.Tx) {
     // A new table won't compile until it's listed here, as a reminder to give it a rule.
-    State { names, villages: _, seasons: _, harvests: _, record: _, drafts: _ } = after
+    State { names, villages: _, seasons: _, harvests: _, record: _, drafts: _, receipts: _ } = after
 
     // One proved rule has to be written here, or the prover doesn't carry the others' proofs out to
     // the mutations.
@@ -140,6 +149,7 @@ pub State is saved_state.Stored {
     guard_villages(before, after, edit tx)
     guard_seasons(before, after, edit tx)
     guard_harvests(before, after, edit tx)
+    guard_receipts(before, after, edit tx)
     guard_record(before, after, edit tx)
   }
 }

@@ -1,0 +1,150 @@
+// A delivery is one village's part of a harvest. Its representative confirms what arrived.
+import calls { Edit }
+import time
+import server/backend { Tx, User }
+import ../share/measures { ArrivedWeight, Kg }
+import ./access
+import ./account
+import ./record
+import ./sharing { Portion }
+import ./state { Harvest, Note, Receipt, State }
+
+// What a representative says arrived. It has a line for each portion, in the delivery's order.
+pub data Report { lines: List<Line>, note: Note = "" }
+pub data Line { key number: Int, arrived: ArrivedWeight }
+
+// ## Confirming
+
+export mutation confirm(
+  user: User,
+  edit db: State,
+  edit tx: Tx,
+  harvest_number: Int,
+  village_id: Int,
+  report: Report,
+) {
+  portions = access.delivery_to_confirm(db, user, harvest_number, village_id)
+  if db.receipts.has((harvest_number, village_id)) {
+    fail calls.invalid("This delivery has already been confirmed.")
+  }
+
+  db.receipts.insert((harvest_number, village_id), receipt_for(tx, portions, report))
+}
+
+export mutation correct(
+  user: User,
+  edit db: State,
+  edit tx: Tx,
+  harvest_number: Int,
+  village_id: Int,
+  change: Edit<Report>,
+) -> Report {
+  portions = access.delivery_to_confirm(db, user, harvest_number, village_id)
+  saved = db.receipts.get((harvest_number, village_id))
+    else fail calls.invalid("This delivery hasn't been confirmed yet.")
+  if db.harvests.get(harvest_number)?.season != db.current_season() {
+    fail calls.invalid("That season has ended, so this can no longer be corrected.")
+  }
+
+  report = change.over(report_of(portions, saved))
+  if report == report_of(portions, saved) { return report }
+  receipt = receipt_for(tx, portions, report)
+  db.receipts.put((harvest_number, village_id), receipt)
+  delivery = "{db.village(village_id).name}'s delivery from harvest {harvest_number}"
+  record.write(edit db, tx, "Corrected {delivery}, from {summary(saved)} to {summary(receipt)}.")
+  report
+}
+
+fn receipt_for(tx: Tx, portions: [Portion], report: Report) -> Receipt {
+  if report.lines.size != portions.size
+      or report.lines.map(it => it.number) != portions.map(it => it.number) {
+    fail calls.invalid("Give a weight for each portion in this delivery.")
+  }
+
+  arrived = report.lines.map(line => line.arrived)
+  if report.note.is_blank() and not is_as_sent(portions, arrived) {
+    fail calls.invalid("Say what happened, since this isn't what was sent.", field: "note")
+  }
+
+  Receipt { arrived, note: report.note, representative_id: tx.user_id, at: tx.now }
+}
+
+fn is_as_sent(portions: [Portion], arrived: [ArrivedWeight]) -> Bool {
+  arrived.map(weight => weight.units) == portions.map(portion => portion.weight.units)
+}
+
+fn report_of(portions: [Portion], receipt: Receipt) -> Report {
+  lines = List.filled_by(portions.size, i => Line {
+    number: portions[i].number,
+    arrived: receipt.arrived[i],
+  })
+
+  Report { lines, note: receipt.note }
+}
+
+fn summary(receipt: Receipt) -> Text {
+  if receipt.note.is_blank() { "{receipt.kg()} kg" } else { "{receipt.kg()} kg (“{receipt.note}”)" }
+}
+
+// ## Showing
+
+// `different` is for weights that differ from what was sent, but come to at least as much.
+pub type Status = awaited | arrived | different | short | missing
+
+pub data Confirmation { report: Report, kg: Kg, representative: Text, at: Moment }
+
+pub data Delivery {
+  harvest_number: Int,
+  animals: Text,
+  date: time.Date,
+  village_id: Int,
+  village: Text,
+  portions: List<Portion>,
+  kg: Kg,
+  status: Status,
+  confirmation: Confirmation?,
+  may_confirm: Bool,
+  may_correct: Bool,
+}
+
+// Returns none if this harvest had nothing for the village.
+pub fn shown(db: State, user: User, number: Int, harvest: Harvest, village_id: Int) -> Delivery? {
+  portions = harvest.portions_for(village_id)
+  if portions.is_empty() { return none }
+  (village, receipt) = (db.village(village_id), db.receipts.get((number, village_id)))
+  is_theirs = access.represents(user, village)
+  Delivery {
+    harvest_number: number,
+    animals: harvest.details.animals,
+    date: harvest.details.date,
+    village_id,
+    village: village.name,
+    portions,
+    kg: portions.sum(portion => portion.weight),
+    status: status_of(portions, receipt),
+    confirmation: receipt.map(it => Confirmation {
+      report: report_of(portions, it),
+      kg: it.kg(),
+      representative: account.name_of(db, it.representative_id),
+      at: it.at,
+    }),
+    may_confirm: is_theirs and receipt is none,
+    may_correct: is_theirs and receipt is not none and harvest.season == db.current_season(),
+  }
+}
+
+fn status_of(portions: [Portion], found: Receipt?) -> Status {
+  receipt = found else return :awaited
+  if is_as_sent(portions, receipt.arrived) { return :arrived }
+  if receipt.kg() == 0 { return :missing }
+  if receipt.kg() < portions.sum(portion => portion.weight) { :short } else { :different }
+}
+
+// Gives this season's deliveries and any older ones that are still awaited, newest first.
+export query to_village(user: User, db: State, village_id: Int) -> List<Delivery> {
+  _ = access.village(db, user, village_id)
+  access.harvests(db, user).reversed().filter_map(((number, harvest)) => {
+    is_settled = harvest.season != db.current_season() and db.receipts.has((number, village_id))
+    if is_settled { none } else { shown(db, user, number, harvest, village_id) }
+  })
+}
