@@ -57,6 +57,10 @@ pub fn record(db: State, user: User) -> List<(Int, Entry)> {
 
 pub fn represents(user: User, place: Village) -> Bool { place.representative_id == user.id }
 
+pub fn own_village(db: State, user: User) -> (Int, Village)? {
+  db.villages.find(it => it.representative, user.id)
+}
+
 // Returns the portions that were sent.
 pub fn delivery_to_confirm(db: State, user: User, number: Int, village_id: Int) -> List<Portion> {
   place = village(db, user, village_id)

@@ -4,6 +4,7 @@ import server/backend { Password, Session, User }
 import ../share/joining { anyone_may_join }
 import ./access
 import ./account_mail
+import ./ledger
 import ./state { database, State }
 
 pub type UserName = state.UserName
@@ -11,7 +12,16 @@ pub type UserName = state.UserName
 pub fn name_of(db: State, user_id: Str) -> Text { db.names.get(user_id) else "" }
 
 // Who is signed in, and what the page should offer them.
-pub data Me { name: UserName, is_member: Bool, is_ranger: Bool, is_committee: Bool }
+pub data Me {
+  name: UserName,
+  is_member: Bool,
+  is_ranger: Bool,
+  is_committee: Bool,
+  village: MyVillage?,
+}
+
+// The village that they represent, and how many of its deliveries they have yet to confirm.
+pub data MyVillage { id: Int, name: Text, awaited: Int }
 
 export query me(user: User, db: State) -> Me {
   Me {
@@ -19,7 +29,15 @@ export query me(user: User, db: State) -> Me {
     is_member: access.is_member(user),
     is_ranger: access.is_ranger(user),
     is_committee: access.is_committee(user),
+    village: my_village(db, user),
   }
+}
+
+fn my_village(db: State, user: User) -> MyVillage? {
+  (id, village) = try access.own_village(db, user)
+  harvests = access.harvests(db, user)
+  awaited = harvests.count(((number, harvest)) => ledger.awaited(db, number, harvest).has(id))
+  MyVillage { id, name: village.name, awaited }
 }
 
 // The page calls this twice: the first call mails a code, and the second brings it. Without that, a

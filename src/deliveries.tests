@@ -1,5 +1,6 @@
 import calls { Seen }
 import tasks
+import test_tabs { becomes_true, css, wait }
 import server/scenarios { anonymous, power_loss, start }
 import ./conservancy { Cast, liver, report, ribs, set_up }
 import ./main { play }
@@ -114,5 +115,66 @@ test "once a season has ended, a delivery can be confirmed but not corrected" wi
     change = Edit.of(all_arrived, report([(1, 0)], "Lost."))
     expect cast.ann.send(Server.deliveries.correct(1, 1, change)) fails e
       and e.message == "That season has ended, so this can no longer be corrected."
+  })
+}
+
+// ## Through the page
+
+test "a representative confirms a delivery, and others see it at once" with scenarios, test_tabs {
+  play(() => {
+    cast = with_a_harvest()
+    (phone, other) = (cast.ann.open_tab("/villages/1"), cast.bo.open_tab("/harvests/1"))
+    expect phone.is_visible("10 households · Represented by Ann")
+    expect phone.texts(css("nav .count")) == ["1"]
+    expect other.texts(css(".delivery h2")) == ["East", "West", "North"]
+    expect other.texts(css(".to-confirm h2")) == ["West"]
+
+    phone.click("It all arrived from harvest 1")
+    expect phone.texts(css("section h2")) == ["Confirmed this season"]
+    expect phone.count(css("nav .count")) == 0
+    wait(2s)
+    expect other.texts(css(".delivery header .badge"))
+      == ["Arrived", "Not confirmed", "Not confirmed"]
+    expect other.is_visible("Confirmed by Ann on 1 Mar 2027")
+      and not other.is_visible("Correct harvest 1")
+  })
+}
+
+test "a representative reports a shortfall, and then corrects it" with scenarios, test_tabs {
+  play(() => {
+    cast = set_up()
+    _ = cast.offer([ribs(90), ribs(50), ribs(8), ribs(6.5)])  // East gets the last two.
+    tab = cast.ann.open_tab("/villages/1")
+    tab.click("Not as sent from harvest 1")
+    tab.type("Kilograms of portion 4", "1.5")
+    tab.click("Confirm delivery")
+    expect tab.is_visible("Say what happened, since this isn't what was sent.")
+    tab.type("What happened?", "The bag was torn.")
+    tab.click("Confirm delivery")
+    expect tab.texts(css(".delivery li"))
+      == ["3 Ribs 8.0 kg", "4 Ribs 6.5 kg 1.5 kg", "Total 14.5 kg 9.5 kg"]
+    expect tab.is_visible("5.0 kg short") and tab.is_visible("“The bag was torn.”")
+
+    tab.click("Correct harvest 1")
+    expect tab.value("Kilograms of portion 4") == "1.5"
+    tab.type("Kilograms of portion 4", "6.5")
+    tab.type("What happened?", "")
+    tab.click("Save correction")
+    expect tab.is_visible("Arrived") and tab.texts(css(".total")) == ["Total 14.5 kg"]
+    expect cast.bo.send(Server.record.list())[0].text
+      == "Corrected East's delivery from harvest 1, from 9.5 kg (“The bag was torn.”) to 14.5 kg."
+  })
+}
+
+test "a confirmation on a poor connection is saved once it's back" with scenarios, test_tabs {
+  play(() => {
+    cast = with_a_harvest()
+    tab = cast.ann.open_tab("/villages/1")
+    tab.set_network(each(:lost_request(2), :lost_reply(1)), only: "/_calls/deliveries/confirm")
+    tab.click("It all arrived from harvest 1")
+    wait(5s)
+    tab.set_network(:ok)
+    expect becomes_true(20s, () => tab.is_visible("Arrived"))
+    expect not tab.has_text(css("body"), "already been confirmed")
   })
 }

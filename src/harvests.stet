@@ -5,6 +5,8 @@ import server/backend { User }
 import ../share/measures { Kg }
 import ./access
 import ./account
+import ./deliveries { Delivery }
+import ./ledger
 import ./offers { ShownOffer }
 import ./state { Harvest, HarvestDetails, State }
 
@@ -15,6 +17,7 @@ pub data ListedHarvest {
   season: Text,
   kg: Kg,
   prized_cuts: Int,
+  awaited: Int,  // how many of its deliveries haven't been confirmed
 }
 
 pub ListedHarvest is fields.Fields
@@ -32,6 +35,7 @@ fn listed(db: State, number: Int, harvest: Harvest) -> ListedHarvest {
     season: db.season(harvest.season).name,
     kg: harvest.offers.sum(offer => offer.portion.weight),
     prized_cuts: harvest.offers.count(offer => offer.portion.is_prized),
+    awaited: ledger.awaited(db, number, harvest).size,
   }
 }
 
@@ -40,6 +44,7 @@ pub data ShownHarvest {
   ranger: Text,
   offered_at: Moment,
   offers: List<ShownOffer>,
+  deliveries: List<Delivery>,
 }
 
 export query one(user: User, db: State, number: Int) -> ShownHarvest {
@@ -49,5 +54,7 @@ export query one(user: User, db: State, number: Int) -> ShownHarvest {
     ranger: account.name_of(db, harvest.ranger_id),
     offered_at: harvest.offered_at,
     offers: harvest.offers.map(offer => offers.shown(db, offer)),
+    deliveries: harvest.village_ids()
+      .filter_map(id => deliveries.shown(db, user, number, harvest, id)),
   }
 }

@@ -29,8 +29,8 @@ test "a ranger sees where each portion goes and why, and offers them" with scena
 
     home = cast.ann.open_tab("/harvests")
     expect home.texts(css("tbody tr")) == [
-      "Harvest 2: Oryx 1 Mar 2027 Wet season 37.5 kg 1",
-      "Harvest 1: Oryx 1 Mar 2027 Wet season 82.0 kg 0",
+      "Harvest 2: Oryx 1 Mar 2027 Wet season 37.5 kg 1 2 to confirm",
+      "Harvest 1: Oryx 1 Mar 2027 Wet season 82.0 kg 0 3 to confirm",
     ]
     expect not home.is_visible("New harvest")
     home.click("Harvest 2: Oryx")

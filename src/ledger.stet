@@ -34,3 +34,8 @@ fn turns(db: State) -> List<Int> {
     harvest.offers.filter(offer => offer.portion.is_prized).map(offer => offer.to.village_id)
   })
 }
+
+// The villages in a harvest whose deliveries haven't been confirmed.
+pub fn awaited(db: State, number: Int, harvest: Harvest) -> List<Int> {
+  harvest.village_ids().filter(id => not db.receipts.has((number, id)))
+}

@@ -70,6 +70,11 @@ pub fn Harvest.portions_for(self, village_id: Int) -> List<Portion> {
   @offers.filter(offer => offer.to.village_id == village_id).map(offer => offer.portion)
 }
 
+// Gives each village that was offered something, in the order that they were added.
+pub fn Harvest.village_ids(self) -> List<Int> {
+  Set.of(@offers.map(offer => offer.to.village_id)).keys().sorted()
+}
+
 pub data HarvestIndexes { season: store.Index<Int> }
 
 pub HarvestIndexes is store.Indexes<Int, Harvest> {

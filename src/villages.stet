@@ -23,11 +23,16 @@ pub ListedVillage is fields.Fields
 pub Details is fields.Fields
 
 export query list(user: User, db: State) -> List<ListedVillage> {
-  access.villages(db, user).map(((id, village)) => ListedVillage {
-    id,
-    details: details_of(village),
-    representative: village.representative_id.map(it => account.name_of(db, it)),
-  })
+  access.villages(db, user).map(((id, village)) => listed(db, id, village))
+}
+
+export query one(user: User, db: State, id: Int) -> ListedVillage {
+  listed(db, id, access.village(db, user, id))
+}
+
+fn listed(db: State, id: Int, village: Village) -> ListedVillage {
+  representative = village.representative_id.map(it => account.name_of(db, it))
+  ListedVillage { id, details: details_of(village), representative }
 }
 
 export mutation add(_: Staff, edit db: State, edit tx: Tx, details: Details) -> Int {

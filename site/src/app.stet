@@ -12,6 +12,7 @@ import ./record_screen
 import ./reset_screens
 import ./season_screen
 import ./sign_in { SignInForm }
+import ./village_screen
 import ./villages_screen
 
 // The page's settings, which an ordinary app leaves as they are.

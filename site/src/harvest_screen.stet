@@ -1,5 +1,6 @@
 // One harvest that has been offered.
 import ../../src/harvests
+import ./delivery_card { DeliveryCard }
 import ./layout { Shell }
 import ./offer_table { OfferTable }
 import ./words
@@ -18,6 +19,13 @@ view HarvestScreen(number: Int) at "/harvests/{number}" in Shell {
       </p>
     </hgroup>
   </header>
+  <div class="cards">
+    for delivery in @harvest.deliveries key delivery.village_id {
+      <DeliveryCard delivery={delivery}>
+        <h2><a href="/villages/{delivery.village_id}">{delivery.village}</a></h2>
+      </DeliveryCard>
+    }
+  </div>
   <section>
     <h2>"How it was decided"</h2>
     <OfferTable offers={@harvest.offers}/>

@@ -55,6 +55,7 @@ view HarvestTable(rows: List<ListedHarvest>) {
     data_table.column("season", "Season", filter: true),
     data_table.column("kg", "Offered", numeric: true),
     data_table.column("prized_cuts", "Prized cuts", numeric: true),
+    data_table.column("awaited", "Deliveries", searchable: false),
   ]
   live table = data_table.table(rows, harvest => "{harvest.number}", @columns)
 
@@ -66,6 +67,8 @@ view HarvestTable(rows: List<ListedHarvest>) {
         </a>
         "date" => "{words.date(harvest.date)}"
         "kg" => "{words.kg(harvest.kg)}"
+        "awaited" if harvest.awaited == 0 => <span class="status success">"All confirmed"</span>
+        "awaited" => <span class="status warning">"{harvest.awaited} to confirm"</span>
         else => "{@table.cell_text(harvest, field)}"
       }
     }

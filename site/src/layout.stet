@@ -1,10 +1,10 @@
 // What the screens share.
 import avatar { Avatar }
 import icons { Icon }
-import router
 import widgets/dialog
 import widgets/toasts
 import ../../src/account
+import ./navigation { Navigation }
 import ./sign_in { SignInAgain }
 
 // Goes around every screen, including the sign-in form.
@@ -32,17 +32,7 @@ pub view Shell(children: view()) in Layout {
   <div class="shell">
     <header>
       <a class="brand" href="/"><Icon name={icons.scale}/>"Meat Shares"</a>
-      <nav>
-        if @me.is_member {
-          <NavLink section="" icon={icons.chart_bar} label="Season"/>
-          <NavLink section="harvests" icon={icons.beef} label="Harvests"/>
-          <NavLink section="villages" icon={icons.house} label="Villages"/>
-          <NavLink section="record" icon={icons.scroll_text} label="Record"/>
-        }
-        if @me.is_committee {
-          <NavLink section="people" icon={icons.users} label="People"/>
-        }
-      </nav>
+      <Navigation me={@me}/>
       <a class="row account" href="/account" aria-label="Your account">
         <Avatar name={@me.name}/>
         <span class="wide-only">{@me.name}</span>
@@ -52,14 +42,6 @@ pub view Shell(children: view()) in Layout {
   </div>
   <dialog.ConfirmDialog/>
   <toasts.ToastList/>
-}
-
-view NavLink(section: Str, icon: icons.Drawing, label: Str) {
-  live is_current = (router.segments().first() else "") == section
-
-  <a href="/{section}" aria-current={if @is_current { "page" }}>
-    <Icon name={icon}/>{label}
-  </a>
 }
 
 // An input and its label. If what's typed is refused, Stet puts the reason after the label, inside

@@ -5,6 +5,7 @@ import ../../src/account
 import ../../src/villages { ListedVillage }
 import ./layout { Shell }
 import ./village_dialogs { EditVillageDialog, NewVillageDialog }
+import ./words
 
 view VillagesScreen() at "/villages" in Shell {
   live me = await Server.account.me()
@@ -17,9 +18,7 @@ view VillagesScreen() at "/villages" in Shell {
   <header>
     <hgroup>
       <h1>"Villages"</h1>
-      <p>
-        "{@households.with_noun("household", "households")} in {@all.size.with_noun("village", "villages")}"
-      </p>
+      <p>"{words.households(@households)} in {@all.size.with_noun("village", "villages")}"</p>
     </hgroup>
     if @me.is_committee {
       <button class="primary" on.click={@is_adding = true}>
@@ -51,7 +50,7 @@ view VillageTable(rows: List<ListedVillage>, may_edit: Bool, on.change: Int) {
     view cell(village, field) {
       match field {
         "details.name" => {
-          {village.details.name}
+          <a href="/villages/{village.id}">{village.details.name}</a>
           if village.details.is_paused { " " <span class="badge">"Paused"</span> }
         }
         "representative" if village.representative is none => <span class="status warning">

@@ -15,3 +15,5 @@ pub fn moment(at: Moment) -> Text { date(namibia.date(at)) }
 pub fn kg(weight: Kg) -> Text { "{(weight.units / 10).with_commas()}.{weight.units % 10} kg" }
 
 pub fn portions(count: Int) -> Text { count.with_noun("portion", "portions") }
+
+pub fn households(count: Int) -> Text { count.with_noun("household", "households") }

@@ -1,0 +1,117 @@
+// One village's part of one harvest, with the buttons that its representative confirms it by.
+import icons { Icon }
+import widgets/toasts
+import ../../share/measures { Kg }
+import ../../src/deliveries { Confirmation, Delivery, Line, Report, Status }
+import ../../src/sharing { Portion }
+import ./offer_table { PortionName }
+import ./report_dialogs { CorrectionDialog, DifferenceDialog }
+import ./words
+
+// `children` is the card's heading.
+pub view DeliveryCard(delivery: Delivery, children: view()) {
+  <article class="card stack delivery" class.to-confirm={delivery.may_confirm}>
+    <header class="row">
+      <hgroup>children()</hgroup>
+      <span class="badge end {tone(delivery.status)}">{status_text(delivery)}</span>
+    </header>
+    <ul>
+      for i, portion in delivery.portions key portion.number {
+        <PortionLine portion={portion} line={delivery.confirmation?.report.lines[i]}/>
+      }
+      <li class="total">
+        <span>"Total "</span>
+        <Weights sent={delivery.kg} arrived={delivery.confirmation?.kg}/>
+      </li>
+    </ul>
+    if delivery.confirmation is some(confirmation) { <Signature confirmation={confirmation}/> }
+    if delivery.may_confirm { <ConfirmButtons delivery={delivery}/> }
+    if delivery.may_correct and delivery.confirmation is some(confirmation) {
+      <CorrectButton delivery={delivery} report={confirmation.report}/>
+    }
+  </article>
+}
+
+table tone(status: Status) -> Literal {
+  :awaited             => "awaited"
+  :arrived             => "success"
+  :different or :short => "warning"
+  :missing             => "danger"
+}
+
+fn status_text(delivery: Delivery) -> Text {
+  match delivery.status {
+    :awaited => "Not confirmed"
+    :arrived => "Arrived"
+    :different => "Not as sent"
+    :short => "{words.kg(delivery.kg - (delivery.confirmation?.kg else 0))} short"
+    :missing => "Never arrived"
+  }
+}
+
+view PortionLine(portion: Portion, line: Line?) {
+  <li><PortionName portion={portion}/> <Weights sent={portion.weight} arrived={line?.arrived}/></li>
+}
+
+view Weights(sent: Kg, arrived: Kg?) {
+  <span class="number">
+    if arrived is some(kg) and kg != sent { <del>{words.kg(sent)}</del> " " }
+    {words.kg(arrived else sent)}
+  </span>
+}
+
+view Signature(confirmation: Confirmation) {
+  <div class="signature">
+    if not confirmation.report.note.is_blank() { <p>"“{confirmation.report.note}”"</p> }
+    <small class="muted">
+      "Confirmed by {confirmation.representative} on {words.moment(confirmation.at)}"
+    </small>
+  </div>
+}
+
+view ConfirmButtons(delivery: Delivery) {
+  live as_sent = Report {
+    lines: delivery.portions.map(it => Line { number: it.number, arrived: it.weight }),
+  }
+
+  var is_reporting = false
+
+  <div class="row buttons">
+    <button
+      class="primary"
+      aria-label="It all arrived from harvest {delivery.harvest_number}"
+      on.click={
+        await Server.deliveries.confirm(delivery.harvest_number, delivery.village_id, @as_sent)
+        toasts.show("Thank you. The delivery is confirmed.", kind: :success)
+      }
+    >
+      <Icon name={icons.check}/>"It all arrived"
+    </button>
+    <button
+      aria-label="Not as sent from harvest {delivery.harvest_number}"
+      on.click={@is_reporting = true}
+    >
+      "Not as sent"
+    </button>
+  </div>
+  if @is_reporting {
+    <DifferenceDialog delivery={delivery} as_sent={@as_sent} on.close={@is_reporting = false}/>
+  }
+}
+
+view CorrectButton(delivery: Delivery, report: Report) {
+  var is_correcting = false
+
+  <div class="row buttons">
+    <button
+      class="small"
+      aria-label="Correct harvest {delivery.harvest_number}"
+      on.click={@is_correcting = true}
+    >
+      "Correct"
+    </button>
+  </div>
+  if @is_correcting {
+    <CorrectionDialog delivery={delivery} saved={report} on.close={@is_correcting = false}/>
+  }
+}

@@ -1,0 +1,52 @@
+// One village's deliveries. This is where its representative confirms them.
+import ../../src/deliveries { Delivery }
+import ../../src/villages { ListedVillage }
+import ./delivery_card { DeliveryCard }
+import ./layout { Shell }
+import ./words
+
+view VillageScreen(id: Int) at "/villages/{id}" in Shell {
+  live village = await Server.villages.one(id)
+  live all = await Server.deliveries.to_village(id)
+
+  <title>{@village.details.name}</title>
+  <header>
+    <hgroup>
+      <h1>
+        {@village.details.name}
+        if @village.details.is_paused { " " <span class="badge">"Paused"</span> }
+      </h1>
+      <p>{summary(@village)}</p>
+    </hgroup>
+  </header>
+  if @all.is_empty() {
+    <p class="empty">"No meat has been offered to this village yet this season."</p>
+  }
+  <Deliveries title="To be confirmed" listed={@all.filter(it => it.status is :awaited)}/>
+  <Deliveries title="Confirmed this season" listed={@all.filter(it => it.status is not :awaited)}/>
+}
+
+fn summary(village: ListedVillage) -> Text {
+  households = words.households(village.details.households)
+  name = village.representative else return "{households} · No representative yet"
+  "{households} · Represented by {name}"
+}
+
+view Deliveries(title: Str, listed: [Delivery]) {
+  if listed.is_empty() { return }
+  <section>
+    <h2>{title}</h2>
+    <div class="cards">
+      for delivery in listed key delivery.harvest_number {
+        <DeliveryCard delivery={delivery}>
+          <h3>
+            <a href="/harvests/{delivery.harvest_number}">
+              "Harvest {delivery.harvest_number}: {delivery.animals}"
+            </a>
+          </h3>
+          <p>{words.date(delivery.date)}</p>
+        </DeliveryCard>
+      }
+    </div>
+  </section>
+}
