@@ -38,6 +38,14 @@ pub fn seasons(db: State, user: User) -> List<(Int, Season)> {
   db.seasons.all().to_list()
 }
 
+// With no number, this gives the current season, or none if the first hasn't started.
+pub fn season(db: State, user: User, number: Int?) -> (Int, Season)? {
+  check_member(user)
+  asked =
+    number else return db.seasons.get(db.current_season()).map(it => (db.current_season(), it))
+  (asked, db.seasons.get(asked) else fail calls.not_found("There's no such season."))
+}
+
 pub fn harvests(db: State, user: User) -> List<(Int, Harvest)> {
   check_member(user)
   db.harvests.all().to_list()

@@ -2,19 +2,31 @@
 // can drift from the rows that it adds up.
 import ../share/measures { Kg }
 import ./sharing { Ledger, Standing }
-import ./state { Harvest, State }
+import ./state { Harvest, State, Village }
 
 // What the next harvest will be shared by.
 pub fn current(db: State) -> Ledger {
-  harvests = harvests_in(db, db.current_season())
-  sharing_villages = db.villages.all().to_list().filter(((_, village)) => not village.is_paused)
-  standings = sharing_villages.map(((id, village)) => Standing {
+  villages = without_paused(db.villages.all().to_list())
+  Ledger {
+    standings: standings(db, villages, harvests_in(db, db.current_season())),
+    turns: turns(db),
+  }
+}
+
+pub fn without_paused(villages: [(Int, Village)]) -> List<(Int, Village)> {
+  villages.filter(((_, village)) => not village.is_paused)
+}
+
+pub fn standings(
+  db: State,
+  villages: [(Int, Village)],
+  harvests: [(Int, Harvest)],
+) -> List<Standing> {
+  villages.map(((id, village)) => Standing {
     village_id: id,
     households: village.households,
     kg: harvests.sum(((number, harvest)) => counted_kg(db, number, harvest, id)),
   })
-
-  Ledger { standings, turns: turns(db) }
 }
 
 // Gives the oldest first.
@@ -23,7 +35,7 @@ pub fn harvests_in(db: State, season: Int) -> List<(Int, Harvest)> {
 }
 
 // A delivery counts at the weight that was sent until it's confirmed, and then at what arrived.
-fn counted_kg(db: State, number: Int, harvest: Harvest, village_id: Int) -> Kg {
+pub fn counted_kg(db: State, number: Int, harvest: Harvest, village_id: Int) -> Kg {
   if db.receipts.get((number, village_id)) is some(receipt) { return receipt.kg() }
   harvest.portions_for(village_id).sum(portion => portion.weight)
 }

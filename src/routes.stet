@@ -7,6 +7,7 @@ import ./deliveries
 import ./drafts
 import ./harvests
 import ./offers
+import ./overview
 import ./people
 import ./record
 import ./reset
@@ -28,6 +29,7 @@ pub fn add(edit router: backend.Router) {
   drafts.add_routes(edit router)
   harvests.add_routes(edit router)
   offers.add_routes(edit router)
+  overview.add_routes(edit router)
   people.add_routes(edit router)
   record.add_routes(edit router)
   reset.add_routes(edit router)

@@ -76,6 +76,12 @@ fn last_turn(turns: [Int], village_id: Int) -> Int { turns.find_last(village_id)
 
 // ## Other portions
 
+pub fn least_first(standings: [Standing]) -> List<Standing> {
+  var sorted = standings.list()
+  sorted.sort_with((a, b) => a.goes_before(b))
+  sorted
+}
+
 fn Ledger.least_per_household(self) -> Standing {
   require not @standings.is_empty()
   claim @standings.has(result) and every other in @standings { has_no_more(result, other) }

@@ -1,0 +1,132 @@
+// How evenly a season has gone, which every member may see.
+import fields
+import time
+import server/backend { User }
+import ../share/measures { Kg, KgPerHousehold, per_household }
+import ./access
+import ./ledger
+import ./seasons { ListedSeason }
+import ./sharing { Standing }
+import ./state { Harvest, State, Village }
+
+// One village's season. `kg` includes what's still awaited.
+pub data Share {
+  key id: Int,
+  name: Text,
+  is_paused: Bool,
+  households: Int,
+  kg: Kg,
+  awaited_kg: Kg,
+  per_household: KgPerHousehold,
+  prized_cuts: Int,
+}
+
+pub Share is fields.Fields
+
+// Kilograms per household, among the villages that aren't paused. `evenness` is the least as a
+// percentage of the most, and is none until there's some meat to compare.
+pub data Spread {
+  least: KgPerHousehold,
+  average: KgPerHousehold,
+  most: KgPerHousehold,
+  evenness: Int?,
+}
+
+pub data Step { key harvest_number: Int, spread: Spread }
+
+// A village's place in the line for prized cuts, and the last one that it was offered.
+pub data Place { key village_id: Int, village: Text, last: LastCut? }
+pub data LastCut { cut: Text, date: time.Date }
+
+pub data Overview {
+  season: ListedSeason,
+  shares: List<Share>,  // The village with the least per household is first.
+  spread: Spread?,
+  steps: List<Step>,      // This has the spread after each harvest.
+  rotation: List<Place>,  // This is empty for a season that has ended.
+}
+
+// With no number, this gives the current season, or none if the first hasn't started.
+export query of_season(user: User, db: State, number: Int?) -> Overview? {
+  (season_number, season) = try access.season(db, user, number)
+  villages = season.ending?.villages else access.villages(db, user)
+  harvests = ledger.harvests_in(db, season_number)
+  by_need = sharing.least_first(ledger.standings(db, villages, harvests))
+  sharing_villages = ledger.without_paused(villages)
+  Overview {
+    season: seasons.listed(season_number, season),
+    shares: by_need.map(standing => share(db, villages, harvests, standing)),
+    spread: spread(ledger.standings(db, sharing_villages, harvests)),
+    steps: steps(db, sharing_villages, harvests),
+    rotation: if season.ending is none { rotation(db) } else { [] },
+  }
+}
+
+fn share(
+  db: State,
+  villages: [(Int, Village)],
+  harvests: [(Int, Harvest)],
+  standing: Standing,
+) -> Share {
+  Standing { village_id: id, households, kg } = standing
+  (_, village) = villages.first_where(it => it.0 == id) else panic("it's one of those villages")
+  awaited = harvests.filter(((number, _)) => not db.receipts.has((number, id)))
+  Share {
+    id,
+    name: village.name,
+    is_paused: village.is_paused,
+    households,
+    kg,
+    awaited_kg: awaited.sum(((_, harvest)) => harvest.portions_for(id).sum(it => it.weight)),
+    per_household: per_household(kg, households),
+    prized_cuts: harvests.sum(((_, harvest)) => harvest.portions_for(id).count(it => it.is_prized)),
+  }
+}
+
+fn spread(standings: [Standing]) -> Spread? {
+  by_need = sharing.least_first(standings)
+  (least, most) = (try by_need.first(), try by_need.last())
+  Spread {
+    least: per_household(least.kg, least.households),
+    average: per_household(standings.sum(it => it.kg), standings.sum(it => Int(it.households))),
+    most: per_household(most.kg, most.households),
+    evenness: evenness(least, most),
+  }
+}
+
+// This rounds down, so that 100 means exactly even.
+fn evenness(least: Standing, most: Standing) -> Int? {
+  if most.kg == 0 { return none }
+  100 * least.kg.units * most.households / (most.kg.units * least.households)
+}
+
+fn steps(db: State, villages: [(Int, Village)], harvests: [(Int, Harvest)]) -> List<Step> {
+  var standings = ledger.standings(db, villages, []), so_far = List<Step>()
+  for (number, harvest) in harvests {
+    for edit standing in standings {
+      standing.kg += ledger.counted_kg(db, number, harvest, standing.village_id)
+    }
+
+    if spread(standings) is some(now) { so_far.push(Step { harvest_number: number, spread: now }) }
+  }
+
+  so_far
+}
+
+fn rotation(db: State) -> List<Place> {
+  var last_cuts = Map<Int, LastCut>()
+  for harvest in db.harvests.all().values() {
+    for offer in harvest.offers.filter(it => it.portion.is_prized) {
+      last_cuts[offer.to.village_id] = LastCut {
+        cut: offer.portion.cut,
+        date: harvest.details.date,
+      }
+    }
+  }
+
+  ledger.current(db).rotation().map(standing => Place {
+    village_id: standing.village_id,
+    village: db.village(standing.village_id).name,
+    last: last_cuts.get(standing.village_id),
+  })
+}
