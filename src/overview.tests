@@ -1,5 +1,7 @@
 import calls { Seen }
+import test_tabs { css }
 import server/scenarios
+import ./account { signed_in }
 import ./conservancy { Cast, liver, report, ribs, set_up }
 import ./main { play }
 import ./villages { Details }
@@ -66,4 +68,58 @@ test "evenness is 100 only if the villages are level" {
   expect evenness(standing, Standing { ..standing, households: 30, kg: 3_000 }) == 100
   expect evenness(standing, Standing { ..standing, kg: 1_000.1 }) == 99
   expect evenness(Standing { ..standing, kg: 0 }, Standing { ..standing, kg: 0 }) is none
+}
+
+// ## Through the page
+
+test "a member reads the season's figures, bars, line and table" with scenarios, test_tabs {
+  play(() => {
+    tab = after_two_harvests().ann.open_tab("/")
+    expect tab.is_visible("East has 1 delivery for you to confirm.")
+    expect tab.texts(css(".stats > div")) == [
+      "Meat shared 110.0 kg 84.0 kg not confirmed",
+      "Even share 1.57 kg Each, for 70 households",
+      "How even 39% Least 1.10, most 2.80 kg",
+      "Next prized cut North First in line",
+    ]
+    expect tab.texts(css(".bars li")) == ["West 1.10 kg", "North 1.50 kg", "East 2.80 kg"]
+    expect tab.texts(css(".rotation div"))
+      == ["North None yet", "East Last: Liver, 1 Mar 2027", "West Last: Liver, 1 Mar 2027"]
+    expect tab.texts(css(".shares tbody tr")) == [
+      "East 10 28.0 kg 24.0 kg 2.80 kg 1",
+      "North 40 60.0 kg 60.0 kg 1.50 kg 0",
+      "West 20 22.0 kg 0.0 kg 1.10 kg 1",
+    ]
+  })
+}
+
+test "the drawings are to scale" with scenarios, test_tabs {
+  play(() => {
+    tab = after_two_harvests().bo.open_tab("/")
+    track = tab.bounding_boxes(css(".track"))[0]
+    percents =
+      tab.bounding_boxes(css(".track .bar")).map(box => (100.0 * box.width / track.width).round())
+    expect percents == [39.0, 54.0, 100.0]
+    expect tab.attribute(css("li:last-child .awaited"), "style") == "width: 85.7%;"
+    expect tab.attribute(css("li:last-child .even"), "style") == "left: 56.1%;"
+
+    // The top is 3 kg. The band goes from 0.40–1.50 kg to 1.10–2.80, and the line from 1.23 to
+    // 1.57.
+    expect tab.texts(css(".y-axis span")) == ["3 kg", "0"]
+    expect tab.attribute(css("polygon.band"), "points") == "0.0,50.0 100.0,6.7 100.0,63.3 0.0,86.7"
+    expect tab.attribute(css("polyline.even"), "points") == "0.0,59.0 100.0,47.7"
+    expect tab.texts(css(".x-axis span")) == ["Harvest 1: 26% even", "Harvest 2: 39% even"]
+  })
+}
+
+test "a new conservancy is told what to do, and a new season starts from nothing"
+    with scenarios, test_tabs {
+  play(() => {
+    tab = signed_in("admin").open_tab("/")
+    expect tab.is_visible("Set up your conservancy")
+    _ = set_up()
+    tab.reload()
+    expect tab.texts(css(".bars li")) == ["North 0.00 kg", "West 0.00 kg", "East 0.00 kg"]
+    expect not tab.is_visible("How even") and not tab.is_visible("Harvest by harvest")
+  })
 }

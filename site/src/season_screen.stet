@@ -1,72 +1,176 @@
-// The first screen, which is about one season.
-import calls
+// The first screen, which shows how evenly a season has gone.
 import icons { Icon }
-import router
-import widgets/dialog { Dialog }
-import widgets/menus { Menu, MenuLink }
-import ../../share/namibia
-import ../../src/account
-import ../../src/seasons { ListedSeason }
-import ./layout { DialogButtons, Field, Shell }
+import extra/data_table
+import ../../share/measures { KgPerHousehold }
+import ../../src/account { MyVillage }
+import ../../src/overview { Overview, Place, Share, Spread }
+import ../../src/seasons
+import ./layout { Shell }
+import ./season_header { SeasonHeader }
+import ./share_bars { ShareBars }
+import ./spread_chart { SpreadChart }
 import ./words
 
 // With no `season` in the address, this shows the current one.
 view SeasonScreen(season: Int? = none) at "/" in Shell {
   live me = await Server.account.me()
   live all = await Server.seasons.list()
-  live shown = @all.first_where(it => season is none or it.number == season)
-  var is_starting = false
+  live found = await Server.overview.of_season(season)
 
-  <title>{@shown?.name else "Meat Shares"}</title>
-  <header>
-    <hgroup>
-      <h1>{@shown?.name else "No season yet"}</h1>
-      if @shown is some(current) { <p>{dates(current)}</p> }
-    </hgroup>
-    if @all.size > 1 { <SeasonMenu all={@all}/> }
-    if @me.is_committee {
-      <button on.click={@is_starting = true}>"Start a season"</button>
-    }
-  </header>
-  if @is_starting {
-    <NewSeasonDialog current={@all.first()} on.close={@is_starting = false}/>
+  <SeasonHeader shown={@found?.season} all={@all} may_start={@me.is_committee}/>
+  if @me.village is some(village) and village.awaited > 0 { <Reminder village={village}/> }
+  if @found is some(shown) and shown.spread is some(spread) {
+    <Figures shares={shown.shares} spread={spread} next={shown.rotation.first()}/>
+    <Charts shown={shown} average={spread.average}/>
+    <section>
+      <h2>"Village by village"</h2>
+      <ShareTable shares={shown.shares}/>
+    </section>
+  } else if @me.is_committee {
+    <FirstSteps/>
+  } else {
+    <p class="empty">
+      "There's nothing to show until the committee has added the villages and started a season."
+    </p>
   }
 }
 
-fn dates(season: ListedSeason) -> Text {
-  start = words.moment(season.started_at)
-  if season.ended_at is some(end) { "{start} to {words.moment(end)}" } else { "Since {start}" }
+view Reminder(village: MyVillage) {
+  <div class="alert primary row reminder">
+    <p>
+      "{village.name} has {village.awaited.with_noun("delivery", "deliveries")} for you to confirm."
+    </p>
+    <a class="button primary end" href="/villages/{village.id}">"Say what arrived"</a>
+  </div>
 }
 
-view SeasonMenu(all: [ListedSeason]) {
-  <Menu>
-    view label() { "Seasons" <Icon name={icons.chevron_down}/> }
-    for season in all {
-      <MenuLink href="/?season={season.number}">{season.name}</MenuLink>
+view FirstSteps() {
+  <div class="card stack first-steps">
+    <h2>"Set up your conservancy"</h2>
+    <ol>
+      <li>
+        <a href="/people">"Invite people"</a>
+        ", or let in those who have joined, and say who the rangers are."
+      </li>
+      <li>
+        <a href="/villages">"Add the villages"</a>
+        ", each with its households and its representative."
+      </li>
+      <li>
+        "Start a season. Rangers can then enter harvests, and this page shows how even the shares are."
+      </li>
+    </ol>
+  </div>
+}
+
+view Figures(shares: [Share], spread: Spread, next: Place?) {
+  live awaited = shares.sum(share => share.awaited_kg)
+  live households = shares.filter(share => not share.is_paused).sum(share => share.households)
+
+  <dl class="stats">
+    <div>
+      <dt>"Meat shared"</dt>
+      <dd>{words.kg(shares.sum(share => share.kg))}</dd>
+      <dd>
+        if @awaited == 0 { "Nothing to confirm" } else { "{words.kg(@awaited)} not confirmed" }
+      </dd>
+    </div>
+    <div>
+      <dt>"Even share"</dt>
+      <dd>{words.share(spread.average)}</dd>
+      <dd>"Each, for {words.households(@households)}"</dd>
+    </div>
+    if spread.evenness is some(percent) {
+      <div>
+        <dt>"How even"</dt>
+        <dd>"{percent}%"</dd>
+        <dd>"Least {spread.least}, most {words.share(spread.most)}"</dd>
+      </div>
     }
-  </Menu>
+    if next is some(place) {
+      <div>
+        <dt>"Next prized cut"</dt><dd class="name">{place.village}</dd><dd>"First in line"</dd>
+      </div>
+    }
+  </dl>
 }
 
-view NewSeasonDialog(current: ListedSeason?, on.close) {
-  live decision = calls.deciding_on(current?.number else 0)
-  var year = namibia.date(Clock.now()).year
+view Charts(shown: Overview, average: KgPerHousehold) {
+  <div class="columns">
+    <section class="wide">
+      <hgroup>
+        <h2>"Kilograms per household"</h2>
+        if shown.season.ended_at is none {
+          <p>"The next ordinary portion goes to the village at the top."</p>
+        }
+      </hgroup>
+      <ShareBars shares={shown.shares.filter(share => not share.is_paused)} average={average}/>
+    </section>
+    if not shown.rotation.is_empty() { <Rotation places={shown.rotation}/> }
+  </div>
+  if shown.steps.size > 1 {
+    <section>
+      <hgroup>
+        <h2>"Harvest by harvest"</h2>
+        <p>"The narrower the band, the more evenly the meat has been shared."</p>
+      </hgroup>
+      <SpreadChart steps={shown.steps}/>
+    </section>
+  }
+}
 
-  <Dialog aria-label="New season" on.close={on.close()}>
-    <form
-      on.submit={
-        await Server.seasons.start(@decision.seen, form)
-        router.push("/")
-        on.close()
+view Rotation(places: [Place]) {
+  <section>
+    <hgroup>
+      <h2>"The line for prized cuts"</h2>
+      <p>"Nobody has a second until everyone has had one."</p>
+    </hgroup>
+    <ol class="list rotation">
+      for i, place in places key place.village_id {
+        <li>
+          <span class="place">
+            if i == 0 { <Icon name={icons.star} aria-label="Next"/> } else { "{i + 1}" }
+          </span>
+          <div>
+            {place.village}
+            <small>
+              if place.last is some(last) {
+                "Last: {last.cut}, {words.date(last.date)}"
+              } else {
+                "None yet"
+              }
+            </small>
+          </div>
+        </li>
       }
-    >
-      <h2>"New season"</h2>
-      if current is some(season) {
-        <p class="alert warning">
-          "This ends {season.name} for good. Every village starts again from 0 kg, and the line for prized cuts carries on."
-        </p>
+    </ol>
+  </section>
+}
+
+view ShareTable(shares: List<Share>) {
+  live columns = [
+    data_table.column("name", "Village"),
+    data_table.column("households", "Households", numeric: true),
+    data_table.column("kg", "Meat", numeric: true),
+    data_table.column("awaited_kg", "Not confirmed", numeric: true),
+    data_table.column("per_household", "Per household", numeric: true),
+    data_table.column("prized_cuts", "Prized cuts", numeric: true),
+  ]
+  live table =
+    data_table.table(shares, share => "{share.id}", @columns, default_sort: "name", is_paged: false)
+
+  <data_table.Table table={@table} label="Village by village" class="shares">
+    view cell(share, field) {
+      match field {
+        "name" => {
+          <a class="row-link" href="/villages/{share.id}">{share.name}</a>
+          if share.is_paused { " " <span class="badge">"Paused"</span> }
+        }
+        "kg" => "{words.kg(share.kg)}"
+        "awaited_kg" => "{words.kg(share.awaited_kg)}"
+        "per_household" => "{words.share(share.per_household)}"
+        else => "{@table.cell_text(share, field)}"
       }
-      <Field label="Name" name="name" value="{@year} season" required autocomplete="off"/>
-      <DialogButtons accept="Start season" on.cancel={on.close()}/>
-    </form>
-  </Dialog>
+    }
+  </data_table.Table>
 }

@@ -1,7 +1,7 @@
 // How figures and dates are written. They read the same on every device, since people compare them
 // with each other's screens.
 import time
-import ../../share/measures { Kg }
+import ../../share/measures { Kg, KgPerHousehold }
 import ../../share/namibia
 
 const months: [Str] = [
@@ -17,3 +17,5 @@ pub fn kg(weight: Kg) -> Text { "{(weight.units / 10).with_commas()}.{weight.uni
 pub fn portions(count: Int) -> Text { count.with_noun("portion", "portions") }
 
 pub fn households(count: Int) -> Text { count.with_noun("household", "households") }
+
+pub fn share(weight: KgPerHousehold) -> Text { "{weight} kg" }
