@@ -1,8 +1,22 @@
 @import "stet/look";
 
-/* The build works out the page's colors from this one. `stet doc PAGE-PARTS.look` has the other settings, and the classes. */
+/* The red earth of the Kunene, with gold for whatever is prized. */
 @palette { color: #a8481c; gray: warm }
 
+/* The text is a little larger than usual, for phones that are read in the sun. */
+:root {
+  --font-size: 16px;
+  --font-heading: "Iowan Old Style", "Palatino Linotype", "Noto Serif", Georgia, serif;
+  --gold: light-dark(#f7e3a8, #4a3a0e);
+  --gold-text: light-dark(#634500, #f5d77d);
+}
+
+/* The frame */
+.account { color: inherit; text-decoration: none }
+.refusal { padding-block: 4rem }
+h1 .badge { font-family: var(--font-sans); letter-spacing: normal; vertical-align: middle }
+
+/* Signing in */
 .sign-in { width: 100%; max-width: 24rem; margin-inline: auto }
 .signed-out { visibility: hidden }
 .sign-in-again { width: 26rem; border: 0; background: none; box-shadow: none }
@@ -11,5 +25,17 @@
 .sign-in-again::backdrop { background: var(--background) }
 fieldset[name=code] { display: contents }
 
+/* Parts that several screens use */
+.cards { display: grid; grid-template-columns: repeat(auto-fill, minmax(min(20rem, 100%), 1fr)); gap: 1rem; align-items: start }
 .legend { display: flex; flex-wrap: wrap; gap: 0.25rem 1.25rem; color: var(--muted-foreground); font-size: 0.85em }
 .legend > span { display: flex; align-items: center; gap: 0.4rem }
+
+/* Long names are common here, so a table's cells wrap where they would be cut off. */
+main td { white-space: normal; overflow-wrap: anywhere }
+
+/* A section that has a narrower one beside it, if there's room. */
+.with-aside { display: grid; grid-template-columns: minmax(0, 1fr); gap: 2rem; align-items: start }
+
+@media (width >= 70rem) {
+  .with-aside { grid-template-columns: minmax(0, 1fr) 23.5rem }
+}

@@ -130,13 +130,13 @@ test "a representative confirms a delivery, and others see it at once" with scen
     expect other.texts(css(".to-confirm h2")) == ["West"]
 
     phone.click("It all arrived from harvest 1")
-    expect phone.texts(css("section h2")) == ["Confirmed this season"]
+    expect phone.texts(css("section h2")) == ["Wet season", "Confirmed this season"]
     expect phone.count(css("nav .count")) == 0
     wait(2s)
     expect other.texts(css(".delivery header .badge"))
       == ["Arrived", "Not confirmed", "Not confirmed"]
     expect other.is_visible("Confirmed by Ann on 1 Mar 2027")
-      and not other.is_visible("Correct harvest 1")
+      and not other.is_visible("Change the weights from harvest 1")
   })
 }
 
@@ -155,7 +155,7 @@ test "a representative reports a shortfall, and then corrects it" with scenarios
       == ["3 Ribs 8.0 kg", "4 Ribs 6.5 kg 1.5 kg", "Total 14.5 kg 9.5 kg"]
     expect tab.is_visible("5.0 kg short") and tab.is_visible("“The bag was torn.”")
 
-    tab.click("Correct harvest 1")
+    tab.click("Change the weights from harvest 1")
     expect tab.value("Kilograms of portion 4") == "1.5"
     tab.type("Kilograms of portion 4", "6.5")
     tab.type("What happened?", "")

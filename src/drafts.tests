@@ -17,10 +17,10 @@ test "a ranger enters a harvest, puts right a mistake, and deletes it" with scen
 
     tab.type("Cut", "sho")
     tab.click(role(:option, "Shoulder"))
-    tab.type("Weight of each (kg)", "0")
+    tab.type("Kilograms each", "0")
     tab.click("Add")
     expect tab.is_visible("Enter a weight from 0.1 to 500 kg.")
-    tab.type("Weight of each (kg)", "12.5")
+    tab.type("Kilograms each", "12.5")
     tab.type("How many", "3")
     tab.click("Add")
     expect tab.value("Cut") == "" and tab.value("How many") == "1"

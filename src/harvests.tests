@@ -9,14 +9,14 @@ test "a ranger sees where each portion goes and why, and offers them" with scena
     _ = cast.offer([ribs(40), ribs(30), ribs(12)])  // East has 1.2 each, West 1.5 and North 1.
     tab = cast.ranger.open_tab("/harvests/drafts/{cast.enter([ribs(5), ribs(30)])}")
     tab.type("Cut", "Liver")
-    tab.type("Weight of each (kg)", "2.5")
+    tab.type("Kilograms each", "2.5")
     tab.click("Prized cut")
     tab.click("Add")
 
     decided: List<Text> = [
       "3 Liver Prized 2.5 kg East Its turn",
-      "2 Ribs 30.0 kg North Had least: 1.00 kg a household",
-      "1 Ribs 5.0 kg East Had least: 1.45 kg a household",
+      "2 Ribs 30.0 kg North Had least, at 1.00 kg each",
+      "1 Ribs 5.0 kg East Had least, at 1.45 kg each",
     ]
     expect tab.texts(css(".offers tbody tr")) == decided
     expect tab.texts(css(".outcomes tbody tr"))

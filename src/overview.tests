@@ -123,3 +123,13 @@ test "a new conservancy is told what to do, and a new season starts from nothing
     expect not tab.is_visible("How even") and not tab.is_visible("Harvest by harvest")
   })
 }
+
+test "a village's own screen has its figures and its place in the line" with scenarios, test_tabs {
+  play(() => {
+    expect after_two_harvests().ann.open_tab("/villages/2").texts(css(".stats > div")) == [
+      "Meat this season 22.0 kg",
+      "Per household 1.10 kg An even share is 1.57 kg",
+      "Prized cuts offered 1 Number 3 in the line",
+    ]
+  })
+}

@@ -105,10 +105,10 @@ view CorrectButton(delivery: Delivery, report: Report) {
   <div class="row buttons">
     <button
       class="small"
-      aria-label="Correct harvest {delivery.harvest_number}"
+      aria-label="Change the weights from harvest {delivery.harvest_number}"
       on.click={@is_correcting = true}
     >
-      "Correct"
+      "Change the weights"
     </button>
   </div>
   if @is_correcting {

@@ -19,8 +19,8 @@ view DraftScreen(id: Text) at "/harvests/drafts/{id}" in Shell {
   <title>{@draft.details.animals}</title>
   <DraftHeader draft={@draft}/>
   <PortionForm draft_id={id}/>
-  <div class="columns">
-    <section class="wide">
+  <div class="columns with-aside">
+    <section>
       <h2>"Proposal"</h2>
       <OfferTable
         offers={@proposal.offers}
@@ -45,22 +45,24 @@ view DraftHeader(draft: ShownDraft) {
       <h1>{draft.details.animals} " " <span class="badge">"Not offered yet"</span></h1>
       <p>"{words.date(draft.details.date)} · Permit {draft.details.permit}"</p>
     </hgroup>
-    <button class="ghost" on.click={@is_editing = true}>"Edit"</button>
-    <button
-      class="ghost"
-      on.click={
-        if await dialog.confirm(
-          "Delete this harvest?",
-          accept: "Delete harvest",
-          is_destructive: true,
-        ) {
-          await Server.drafts.delete(@decision.seen)
-          router.replace("/harvests")
+    <div class="row">
+      <button class="ghost" on.click={@is_editing = true}>"Edit"</button>
+      <button
+        class="ghost"
+        on.click={
+          if await dialog.confirm(
+            "Delete this harvest?",
+            accept: "Delete harvest",
+            is_destructive: true,
+          ) {
+            await Server.drafts.delete(@decision.seen)
+            router.replace("/harvests")
+          }
         }
-      }
-    >
-      "Delete"
-    </button>
+      >
+        "Delete"
+      </button>
+    </div>
   </header>
   if @is_editing {
     <EditHarvestDialog harvest={draft} on.close={@is_editing = false}/>
@@ -69,9 +71,9 @@ view DraftHeader(draft: ShownDraft) {
 
 view OutcomeTable(outcomes: List<Outcome>) {
   live columns = [
-    data_table.column("village", "Village"),
-    data_table.column("kg", "Gets", numeric: true),
-    data_table.column("after", "Kg a household", numeric: true),
+    data_table.column("village", "Village", width: 145),
+    data_table.column("kg", "Gets", width: 85, numeric: true),
+    data_table.column("after", "Per household", width: 125, numeric: true),
   ]
   live table = data_table.table(outcomes, it => "{it.village_id}", @columns, is_paged: false)
 
@@ -95,7 +97,7 @@ view OfferButton(plan: Plan) {
   live weight = words.kg(plan.destinations.sum(((portion, _)) => portion.weight))
 
   <button
-    class="primary offer"
+    class="primary"
     disabled={plan.destinations.is_empty()}
     on.click={
       detail = "Check the weights first. An offer can't be changed or taken back."

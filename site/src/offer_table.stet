@@ -7,10 +7,10 @@ import ./words
 
 pub view OfferTable(offers: List<ShownOffer>, may_remove: Bool = false, on.remove: Int) {
   live columns = [
-    data_table.column("portion.cut", "Portion"),
-    data_table.column("portion.weight", "Weight", numeric: true),
-    data_table.column("village", "Goes to"),
-    data_table.column("had", "Why", sortable: false),
+    data_table.column("portion.cut", "Portion", width: 180),
+    data_table.column("portion.weight", "Weight", width: 90, numeric: true),
+    data_table.column("village", "Goes to", width: 190),
+    data_table.column("why", "Why", width: 210, has_data: false),
     data_table.actions_column("Remove"),
   ].filter(column => may_remove or not column.is_actions)
   live table =
@@ -26,8 +26,8 @@ pub view OfferTable(offers: List<ShownOffer>, may_remove: Bool = false, on.remov
       match field {
         "portion.cut" => <PortionName portion={offer.portion}/>
         "portion.weight" => "{words.kg(offer.portion.weight)}"
-        "village" => <strong>{offer.village}</strong>
-        "had" => <span class="muted">{reason(offer)}</span>
+        "village" => "{offer.village}"
+        "why" => <span class="muted">{reason(offer)}</span>
         else => <RemoveButton
           number={offer.portion.number}
           on.press={on.remove(offer.portion.number)}
@@ -38,7 +38,7 @@ pub view OfferTable(offers: List<ShownOffer>, may_remove: Bool = false, on.remov
 }
 
 fn reason(offer: ShownOffer) -> Text {
-  if offer.portion.is_prized { "Its turn" } else { "Had least: {offer.had} kg a household" }
+  if offer.portion.is_prized { "Its turn" } else { "Had least, at {words.share(offer.had)} each" }
 }
 
 view RemoveButton(number: Int, on.press) {

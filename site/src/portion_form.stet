@@ -1,4 +1,5 @@
 // The form that a ranger fills in at the scale, once for each portion.
+import icons { Icon }
 import text_search
 import widgets/combobox { Combobox }
 import ../../src/drafts
@@ -15,7 +16,7 @@ pub view PortionForm(draft_id: Str) {
 
   // allow(unchecked-edit): This only adds portions, and its one default is a count of 1.
   <form
-    class="card portion-form"
+    class="card"
     on.submit={
       await Server.drafts.add_portions(draft_id, form)
       form.reset()
@@ -39,15 +40,11 @@ pub view PortionForm(draft_id: Str) {
         </Combobox>
       </label>
     </div>
-    <Field
-      label="Weight of each (kg)"
-      name="weight"
-      inputmode="decimal"
-      required
-      autocomplete="off"
-    />
+    <Field label="Kilograms each" name="weight" inputmode="decimal" required autocomplete="off"/>
     <Field label="How many" name="count" inputmode="numeric" value="1" required autocomplete="off"/>
-    <label><input type="checkbox" name="is_prized"/> "Prized cut"</label>
-    <button>"Add"</button>
+    <div class="row finish">
+      <label><input type="checkbox" name="is_prized"/> "Prized cut"</label>
+      <button><Icon name={icons.plus}/>"Add"</button>
+    </div>
   </form>
 }

@@ -7,7 +7,7 @@ import ./offer_table { PortionName }
 import ./words
 
 pub view DifferenceDialog(delivery: Delivery, as_sent: Report, on.close) {
-  var draft = Draft.of(as_sent)
+  var draft = Draft<Report>.blank().preset((edit report) => report.set(as_sent))
 
   <Dialog aria-label="What arrived?" on.close={on.close()}>
     <form

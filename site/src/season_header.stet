@@ -18,10 +18,12 @@ pub view SeasonHeader(shown: ListedSeason?, all: [ListedSeason], may_start: Bool
       <h1>{shown?.name else "No season yet"}</h1>
       if shown is some(season) { <p>{dates(season)}</p> }
     </hgroup>
-    if all.size > 1 { <SeasonMenu all={all}/> }
-    if may_start {
-      <button on.click={@is_starting = true}>"Start a season"</button>
-    }
+    <div class="row">
+      if all.size > 1 { <SeasonMenu all={all}/> }
+      if may_start {
+        <button on.click={@is_starting = true}>"Start a season"</button>
+      }
+    </div>
   </header>
   if @is_starting {
     <NewSeasonDialog current={all.first()} on.close={@is_starting = false}/>

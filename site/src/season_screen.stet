@@ -96,8 +96,8 @@ view Figures(shares: [Share], spread: Spread, next: Place?) {
 }
 
 view Charts(shown: Overview, average: KgPerHousehold) {
-  <div class="columns">
-    <section class="wide">
+  <div class="columns" class.with-aside={not shown.rotation.is_empty()}>
+    <section>
       <hgroup>
         <h2>"Kilograms per household"</h2>
         if shown.season.ended_at is none {
@@ -123,7 +123,7 @@ view Rotation(places: [Place]) {
   <section>
     <hgroup>
       <h2>"The line for prized cuts"</h2>
-      <p>"Nobody has a second until everyone has had one."</p>
+      <p>"Each village has a turn before any has another."</p>
     </hgroup>
     <ol class="list rotation">
       for i, place in places key place.village_id {

@@ -1,6 +1,6 @@
 .bars {
   display: grid;
-  grid-template-columns: fit-content(32%) 1fr auto;
+  grid-template-columns: fit-content(38%) 1fr auto;
   column-gap: 0.75rem;
   margin: 0;
   padding: 0;

@@ -1,5 +1,6 @@
 // One village's deliveries. This is where its representative confirms them.
 import ../../src/deliveries { Delivery }
+import ../../src/overview { Overview }
 import ../../src/villages { ListedVillage }
 import ./delivery_card { DeliveryCard }
 import ./layout { Shell }
@@ -8,6 +9,7 @@ import ./words
 view VillageScreen(id: Int) at "/villages/{id}" in Shell {
   live village = await Server.villages.one(id)
   live all = await Server.deliveries.to_village(id)
+  live season = await Server.overview.of_season(none)
 
   <title>{@village.details.name}</title>
   <header>
@@ -23,6 +25,7 @@ view VillageScreen(id: Int) at "/villages/{id}" in Shell {
     <p class="empty">"No meat has been offered to this village yet this season."</p>
   }
   <Deliveries title="To be confirmed" listed={@all.filter(it => it.status is :awaited)}/>
+  if @season is some(current) { <VillageFigures id={id} current={current}/> }
   <Deliveries title="Confirmed this season" listed={@all.filter(it => it.status is not :awaited)}/>
 }
 
@@ -30,6 +33,31 @@ fn summary(village: ListedVillage) -> Text {
   households = words.households(village.details.households)
   name = village.representative else return "{households} · No representative yet"
   "{households} · Represented by {name}"
+}
+
+view VillageFigures(id: Int, current: Overview) {
+  share = current.shares.first_where(it => it.id == id) else return
+
+  <section>
+    <h2>{current.season.name}</h2>
+    <dl class="stats">
+      <div><dt>"Meat this season"</dt><dd>{words.kg(share.kg)}</dd></div>
+      <div>
+        <dt>"Per household"</dt>
+        <dd>{words.share(share.per_household)}</dd>
+        if current.spread is some(spread) {
+          <dd>"An even share is {words.share(spread.average)}"</dd>
+        }
+      </div>
+      <div>
+        <dt>"Prized cuts offered"</dt>
+        <dd>"{share.prized_cuts}"</dd>
+        if current.rotation.find_where(it => it.village_id == id) is some(ahead) {
+          <dd>"Number {ahead + 1} in the line"</dd>
+        }
+      </div>
+    </dl>
+  </section>
 }
 
 view Deliveries(title: Str, listed: [Delivery]) {
