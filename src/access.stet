@@ -3,9 +3,10 @@
 import calls
 import server/backend { User }
 import server/members
+import server/private_rows
 import ./roles { Role }
 import ./sharing { Portion }
-import ./state { DraftHarvest, Entry, Harvest, Season, State, Village }
+import ./state { DraftHarvest, Entry, Harvest, Phone, Season, State, Village }
 
 pub fn is_member(user: User) -> Bool { user.role >= Role.member.rank() }
 pub fn is_ranger(user: User) -> Bool { user.role >= Role.ranger.rank() }
@@ -19,6 +20,20 @@ fn check_member(user: User) {
   if not is_member(user) {
     fail calls.forbidden("You've joined. Now ask the committee to let you in.")
   }
+}
+
+// Returns none if the person has given no number, or if the user may not see it.
+pub fn phone(db: State, user: User, person_id: Str) -> Phone? {
+  claim if result is not none {
+    person_id == user.id
+      or (user.role >= Role.ranger.rank()
+        and any id: Int { db.villages.row(id)?.representative_id == person_id })
+  }
+
+  is_representative = db.villages.all().values().any(it => it.representative_id == person_id)
+  if person_id != user.id and not (is_ranger(user) and is_representative) { return none }
+  stored = try db.phones.get(person_id)
+  copy stored.read(private_rows.read_as(person_id))
 }
 
 // ## What every member may see

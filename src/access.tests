@@ -28,7 +28,8 @@ test "only the committee can tell what a member's email address is" with scenari
 }
 
 // Each role is refused everything but what's listed, so a route that's added later is refused too.
-const for_anyone = "/_calls/account/* /_calls/reset/* /_calls/session /_calls/sign_out"
+const for_anyone =
+  "/_calls/account/* /_calls/profile/* /_calls/reset/* /_calls/session /_calls/sign_out"
 
 const for_members = "{for_anyone} /_calls/villages/list /_calls/villages/one /_calls/record/list /_calls/seasons/list /_calls/harvests/* /_calls/overview/* /_calls/deliveries/to_village"
 

@@ -9,7 +9,9 @@ import ./state { database, State }
 
 pub type UserName = state.UserName
 
-pub fn name_of(db: State, user_id: Str) -> Text { db.names.get(user_id) else "" }
+pub fn name_of(db: State, user_id: Str) -> UserName {
+  db.names.get(user_id) else "Someone who has left"
+}
 
 // Who is signed in, and what the page should offer them.
 pub data Me {
@@ -25,7 +27,7 @@ pub data MyVillage { id: Int, name: Text, awaited: Int }
 
 export query me(user: User, db: State) -> Me {
   Me {
-    name: db.names.get(user.id) else panic("every account has a name"),
+    name: name_of(db, user.id),
     is_member: access.is_member(user),
     is_ranger: access.is_ranger(user),
     is_committee: access.is_committee(user),

@@ -7,7 +7,7 @@ import ./access
 import ./account
 import ./record
 import ./sharing { Portion }
-import ./state { Harvest, Note, Receipt, State }
+import ./state { Harvest, Note, Receipt, State, Village }
 
 // What a representative says arrived. It has a line for each portion, in the delivery's order.
 pub data Report { lines: List<Line>, note: Note = "" }
@@ -93,6 +93,9 @@ pub type Status = awaited | arrived | different | short | missing
 
 pub data Confirmation { report: Report, kg: Kg, representative: Text, at: Moment }
 
+// Whom a ranger should call about a delivery.
+pub data Contact { name: Text, phone: Text }
+
 pub data Delivery {
   harvest_number: Int,
   animals: Text,
@@ -103,6 +106,7 @@ pub data Delivery {
   kg: Kg,
   status: Status,
   confirmation: Confirmation?,
+  contact: Contact?,
   may_confirm: Bool,
   may_correct: Bool,
 }
@@ -122,15 +126,25 @@ pub fn shown(db: State, user: User, number: Int, harvest: Harvest, village_id: I
     portions,
     kg: portions.sum(portion => portion.weight),
     status: status_of(portions, receipt),
-    confirmation: receipt.map(it => Confirmation {
-      report: report_of(portions, it),
-      kg: it.kg(),
-      representative: account.name_of(db, it.representative_id),
-      at: it.at,
-    }),
+    confirmation: receipt.map(it => confirmation(db, portions, it)),
+    contact: if receipt is none and not is_theirs { contact(db, user, village) } else { none },
     may_confirm: is_theirs and receipt is none,
     may_correct: is_theirs and receipt is not none and harvest.season == db.current_season(),
   }
+}
+
+fn confirmation(db: State, portions: [Portion], receipt: Receipt) -> Confirmation {
+  Confirmation {
+    report: report_of(portions, receipt),
+    kg: receipt.kg(),
+    representative: account.name_of(db, receipt.representative_id),
+    at: receipt.at,
+  }
+}
+
+fn contact(db: State, user: User, village: Village) -> Contact? {
+  person_id = try village.representative_id
+  Contact { name: account.name_of(db, person_id), phone: try access.phone(db, user, person_id) }
 }
 
 fn status_of(portions: [Portion], found: Receipt?) -> Status {

@@ -9,6 +9,7 @@ import ./harvests
 import ./offers
 import ./overview
 import ./people
+import ./profile
 import ./record
 import ./reset
 import ./seasons
@@ -31,6 +32,7 @@ pub fn add(edit router: backend.Router) {
   offers.add_routes(edit router)
   overview.add_routes(edit router)
   people.add_routes(edit router)
+  profile.add_routes(edit router)
   record.add_routes(edit router)
   reset.add_routes(edit router)
   seasons.add_routes(edit router)

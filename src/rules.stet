@@ -8,6 +8,15 @@ import ./ledger
 fn is_committee(tx: Tx) -> Bool { tx.role >= Role.committee.rank() }
 fn is_ranger(tx: Tx) -> Bool { tx.role >= Role.ranger.rank() }
 
+fn guard_phones(before: State, after: State, edit tx: Tx) {
+  is_own = after.phones.all_changes(before.phones, (id, _, phone) => {
+    id == tx.user_id and (phone is none or phone?.owner == id)
+  })
+
+  kept_is_own = tx.keeps_rule("nobody sets someone else's phone number", is_own)
+  proved require kept_is_own
+}
+
 fn guard_villages(before: State, after: State, edit tx: Tx) {
   by_committee = after.villages.all_changes(before.villages, (_, _, _) => is_committee(tx))
   kept_by_committee = tx.keeps_rule("only the committee changes a village", by_committee)

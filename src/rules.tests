@@ -57,7 +57,14 @@ test "only the committee can set someone else's name" {
     == "only the committee can set someone else's name"
 }
 
-// The same, for an edit that comes with a line in the record.
+test "nobody sets someone else's phone number" {
+  phone: Phone = "081 555 0101"
+  expect refusal("ann", :waiting, db => db.phones.put("ann", Private("ann", phone))) is none
+  expect refusal("bo", :committee, db => db.phones.put("ann", Private(each("ann", "bo"), phone)))
+    == "nobody sets someone else's phone number"
+}
+
+// This is `refusal`, for an edit that comes with a line in the record.
 fn recorded_refusal(role: Role, make_edit: fn(edit State)) -> Text? {
   refusal("bo", role, db => {
     make_edit(edit db)

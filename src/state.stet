@@ -4,6 +4,7 @@ part rules
 
 import time
 import server/members
+import server/private_rows { Private }
 import server/saved_state
 import server/store
 import ../share/measures { ArrivedWeight, Households, Kg, max_portions }
@@ -13,6 +14,12 @@ import ./sharing { Offer, Portion }
 // A form shows the message that follows each `where`.
 pub type UserName = Text
   where not it.is_blank() and it.char_count() <= 100, "Enter a name of up to 100 characters."
+
+pub type Phone = Text
+  where it.size <= 24
+      and it.bytes.count(c => c.is_digit()) >= 6
+      and it.bytes.all(c => c is '0'..='9' | ' ' | '+' | '-' | '(' | ')'),
+    "Enter a phone number, such as 081 234 5678."
 
 pub type Name = Text
   where not it.is_blank() and it.char_count() <= 40, "Enter a name of up to 40 characters."
@@ -95,6 +102,8 @@ pub data Entry { at: Moment, author_id: Text, text: Text }
 pub type State {
   // By user id. Others are shown these, and not email addresses.
   pub names: store.Table<Text, UserName> = store.Table(),
+  pub phones: store.Table<Text, Private<Phone>> = store.Table(),
+
   // These are numbered from 1 as they're added.
   pub villages: store.Table<Int, Village, store.InMemory, VillageIndexes> = store.Table(),
   pub seasons: store.Table<Int, Season> = store.Table(),
@@ -140,7 +149,16 @@ pub State is saved_state.Stored {
   // nothing is saved.
   fn rules(before: State, after: State, edit tx: saved_state.Tx) {
     // A new table won't compile until it's listed here, as a reminder to give it a rule.
-    State { names, villages: _, seasons: _, harvests: _, record: _, drafts: _, receipts: _ } = after
+    State {
+      names,
+      phones: _,
+      villages: _,
+      seasons: _,
+      harvests: _,
+      record: _,
+      drafts: _,
+      receipts: _,
+    } = after
 
     // One proved rule has to be written here, or the prover doesn't carry the others' proofs out to
     // the mutations.
@@ -151,6 +169,7 @@ pub State is saved_state.Stored {
     )
     proved require kept_names
 
+    guard_phones(before, after, edit tx)
     guard_villages(before, after, edit tx)
     guard_seasons(before, after, edit tx)
     guard_harvests(before, after, edit tx)

@@ -1,9 +1,12 @@
 // A user's own account.
+import editing { Draft }
+import widgets/toasts
 import ../../src/account
+import ../../src/profile { Profile }
 import ./layout { Field, Shell }
 
 view AccountScreen() at "/account" in Shell {
-  var is_changed = false
+  live mine = await Server.profile.mine()
 
   <title>"Your account"</title>
   <header>
@@ -11,13 +14,40 @@ view AccountScreen() at "/account" in Shell {
     // This waits for unfinished saves itself, and holds even if the tab is closed meanwhile.
     <button on.click={Server.sign_out("/")}>"Sign out"</button>
   </header>
+  <div class="columns">
+    <section><h2>"About you"</h2><ProfileForm saved={@mine}/></section>
+    <section><h2>"Password"</h2><PasswordForm/></section>
+  </div>
+}
+
+view ProfileForm(saved: Profile) {
+  var draft = Draft.of(saved)
+
   <form
-    class="card"
+    edits={edit @draft}
+    key={0}
     on.submit={
-      @is_changed = false
+      await Server.profile.update(form)
+      toasts.show("Saved.", kind: :success)
+    }
+  >
+    <Field label="Name" value={edit @draft.name} required autocomplete="name"/>
+    <div>
+      <Field label="Phone number" value={edit @draft.phone} type="tel" autocomplete="tel"/>
+      <small class="muted">
+        "If you represent a village, rangers and the committee can see this."
+      </small>
+    </div>
+    <button class="primary">"Save"</button>
+  </form>
+}
+
+view PasswordForm() {
+  <form
+    on.submit={
       await Server.account.change_password(form)
       form.reset()
-      @is_changed = true
+      toasts.show("Your password has been changed.", kind: :success)
     }
   >
     <Field
@@ -34,9 +64,6 @@ view AccountScreen() at "/account" in Shell {
       required
       autocomplete="new-password"
     />
-    <button class="primary">"Change password"</button>
-    <p role="status">
-      if @is_changed { "Your password has been changed." }
-    </p>
+    <button>"Change password"</button>
   </form>
 }

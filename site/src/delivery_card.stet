@@ -2,7 +2,7 @@
 import icons { Icon }
 import widgets/toasts
 import ../../share/measures { Kg }
-import ../../src/deliveries { Confirmation, Delivery, Line, Report, Status }
+import ../../src/deliveries { Confirmation, Contact, Delivery, Line, Report, Status }
 import ../../src/sharing { Portion }
 import ./offer_table { PortionName }
 import ./report_dialogs { CorrectionDialog, DifferenceDialog }
@@ -25,6 +25,7 @@ pub view DeliveryCard(delivery: Delivery, children: view()) {
       </li>
     </ul>
     if delivery.confirmation is some(confirmation) { <Signature confirmation={confirmation}/> }
+    if delivery.contact is some(contact) { <CallLink contact={contact}/> }
     if delivery.may_confirm { <ConfirmButtons delivery={delivery}/> }
     if delivery.may_correct and delivery.confirmation is some(confirmation) {
       <CorrectButton delivery={delivery} report={confirmation.report}/>
@@ -67,6 +68,12 @@ view Signature(confirmation: Confirmation) {
       "Confirmed by {confirmation.representative} on {words.moment(confirmation.at)}"
     </small>
   </div>
+}
+
+view CallLink(contact: Contact) {
+  live dialed = contact.phone.replace(" ", "")
+
+  <a href="tel:{@dialed}">"Call {contact.name} on {contact.phone}"</a>
 }
 
 view ConfirmButtons(delivery: Delivery) {

@@ -1,0 +1,60 @@
+import test_tabs { css }
+import server/scenarios { anonymous }
+import server/two_worlds
+import ./account { joined }
+import ./conservancy { liver, set_up }
+import ./main { play }
+
+const without_phone = Profile { name: "Ann", phone: none }
+
+fn giving(phone: Phone) -> Edit<Profile> {
+  Edit.of(without_phone, Profile { ..without_phone, phone })
+}
+
+test "a ranger can call a representative who has given a number" with scenarios, test_tabs {
+  play(() => {
+    cast = set_up()
+    _ = cast.offer([liver(2)])
+    own = cast.ann.open_tab("/account")
+    own.type("Phone number", "ask my son")
+    own.click("Save")
+    expect own.is_visible("Enter a phone number, such as 081 234 5678.")
+    own.type("Phone number", "081 555 0101")
+    own.click("Save")
+
+    truck = cast.ranger.open_tab("/harvests/1")
+    expect truck.attribute("Call Ann on 081 555 0101", "href") == "tel:0815550101"
+    expect not cast.bo.open_tab("/harvests/1").has_text(css("main"), "081")
+
+    own.type("Phone number", "")
+    own.click("Save")
+    truck.reload()
+    expect not truck.has_text(css("main"), "081")
+  })
+}
+
+test "other members can't tell what a representative's number is" with scenarios {
+  set_time_limit(5m)
+  two_worlds.run(play, worlds => {
+    cast = set_up()
+    _ = cast.offer([liver(2)])
+    _ = worlds.secretly_either(
+      owner: cast.ann,
+      outsiders: [copy cast.bo, joined("new"), anonymous()],
+      () => cast.ann.post_call(Server.profile.update(giving("081 555 0101"))),
+      () => cast.ann.post_call(Server.profile.update(giving("081 555 0202"))),
+    )
+  })
+}
+
+test "a member's new name goes in the record" with scenarios {
+  play(() => {
+    cast = set_up()
+    _ = cast.ann.send(Server.profile.update(Edit.of(without_phone, Profile {
+      name: "Bo",
+      phone: none,
+    })))
+
+    expect cast.bo.send(Server.record.list())[0].text == "Changed their name from Ann to Bo."
+  })
+}
