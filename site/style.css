@@ -26,12 +26,15 @@ h1 .badge { font-family: var(--font-sans); letter-spacing: normal; vertical-alig
 fieldset[name=code] { display: contents }
 
 /* Parts that several screens use */
-.cards { display: grid; grid-template-columns: repeat(auto-fill, minmax(min(20rem, 100%), 1fr)); gap: 1rem; align-items: start }
+.cards { display: grid; grid-template-columns: repeat(auto-fill, minmax(min(20rem, 100%), 1fr)); gap: 1rem }
 .legend { display: flex; flex-wrap: wrap; gap: 0.25rem 1.25rem; color: var(--muted-foreground); font-size: 0.85em }
 .legend > span { display: flex; align-items: center; gap: 0.4rem }
 
 /* Long names are common here, so a table's cells wrap where they would be cut off. */
 main td { white-space: normal; overflow-wrap: anywhere }
+.record td { font-weight: 400 }
+
+label input[role=combobox], label > :has(input[role=combobox]) { width: 100% }
 
 /* A section that has a narrower one beside it, if there's room. */
 .with-aside { display: grid; grid-template-columns: minmax(0, 1fr); gap: 2rem; align-items: start }

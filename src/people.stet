@@ -3,7 +3,8 @@
 //
 // Nothing here sets a password or an address, since whoever can do that can sign in as anyone, and
 // read what's private to them. People choose their own passwords, by a link that's mailed to them.
-import calls
+import calls { Seen }
+import fields
 import server/backend { After, Staff, Tx }
 import server/members
 import server/password_reset
@@ -37,6 +38,8 @@ pub data Person {
   is_disabled: Bool,
   may_change: Bool,
 }
+
+pub Person is fields.Fields
 
 export query list(staff: Staff) -> List<Person> {
   database.members().list().items.map(member => listed(staff, member))
@@ -85,9 +88,19 @@ export mutation withdraw(staff: Staff, edit db: State, edit tx: Tx, id: Text) {
   db.names.remove(id)
 }
 
-// Giving someone a role is also how they're let in.
-export mutation set_role(staff: Staff, edit _db: State, edit tx: Tx, id: Text, role: Role) {
+// Giving someone a role is also how they're let in. `current` keeps a late "Let in" from demoting a
+// new ranger.
+export mutation set_role(
+  staff: Staff,
+  edit _db: State,
+  edit tx: Tx,
+  id: Text,
+  current: Seen<Role>,
+  role: Role,
+) {
   check_can_give(role)
+  member = tx.members.get(id) else fail calls.not_found("That account has been removed.")
+  current.check_unchanged(roles.with_rank(member.role))
   members.set_role(edit tx, id, role.rank(), members.as_staff(staff), database)
 }
 

@@ -1,4 +1,4 @@
-import test_tabs
+import test_tabs { css }
 import server/scenarios { TestClient, anonymous, checkpoint }
 import ./account { joined, mailed_code, signed_in }
 import ./main { play }
@@ -6,6 +6,7 @@ import ./people
 import ./reset
 import ./roles { Role }
 import ./villages
+import ./record
 
 // Returns someone whom the admin has invited, and their account's id.
 pub fn invited(name: Str, role: Role = :member) -> (TestClient, Text) {
@@ -25,17 +26,22 @@ test "the committee invites someone, demotes them, and disables them" with scena
   play(() => {
     (office, since) = (signed_in("admin").open_tab("/account"), checkpoint())
     office.click("People")
+    office.click("Invite someone")
     office.type("Their name", "ann")
     office.type("Their email", "ann@example.com")
-    office.type("Their role", "committee")
+    office.type("Their role", "Committee")
     office.click("Invite")
     anonymous().send(Server.reset.set_password(mailed_code("ann", since), "a-password"))
 
     ann = signed_in("ann")
     expect ann.send(Server.people.list()).size == 2
-    office.click("Make ann@example.com member")
+    office.click("Change ann@example.com")
+    office.click("Make member")
     expect ann.send(Server.people.list()) fails e and e.kind is :forbidden
-    office.click("Disable ann@example.com")
+    office.click("Change ann@example.com")
+    office.click("Disable")
+    expect office.texts(css("tbody tr"))
+      == ["ann ann@example.com Member Disabled", "Committee admin@example.com Committee"]
     expect ann.send(Server.people.list()) fails e and e.kind is :signed_out
   })
 }
@@ -44,7 +50,7 @@ test "someone who joins sees nothing until the committee lets them in" with scen
   play(() => {
     (ann, admin) = (joined("ann"), signed_in("admin"))
     expect ann.open_tab("/").is_visible("You've joined. Now ask the committee to let you in.")
-    admin.send(Server.people.set_role(id_of(admin, "ann"), :member))
+    admin.open_tab("/people").click("Let in ann@example.com")
     expect ann.send(Server.villages.list()).is_empty()
   })
 }
@@ -54,7 +60,8 @@ test "a ranger can't invite anyone, give a role or disable anyone" with scenario
     ((ann, _), (_, bo_id)) = (invited("ann", :ranger), invited("bo"))
     inviting = Server.people.invite("cy", "cy@example.com", :member)
     expect ann.send(inviting) fails e and e.kind is :forbidden
-    expect ann.send(Server.people.set_role(bo_id, :ranger)) fails e and e.kind is :forbidden
+    expect ann.send(Server.people.set_role(bo_id, Seen.of(:member), :ranger)) fails e
+      and e.kind is :forbidden
     expect ann.send(Server.people.set_disabled(bo_id, true)) fails e and e.kind is :forbidden
   })
 }
@@ -65,5 +72,31 @@ test "one of the committee can disable another, even the first, but not themselv
     ann.send(Server.people.set_disabled(id_of(ann, "admin"), true))
     expect first.send(Server.people.list()) fails e and e.kind is :signed_out
     expect ann.send(Server.people.set_disabled(ann_id, true)) fails e and e.kind is :forbidden
+  })
+}
+
+test "a late Let in doesn't demote someone, and nobody is sent back to wait" with scenarios {
+  play(() => {
+    (admin, (_, id)) = (signed_in("admin"), invited("ann", :ranger))
+    expect admin.send(Server.people.set_role(id, Seen.of(:waiting), :member)) fails e
+      and e.message.contains("changed since you saw it")
+    expect admin.send(Server.people.set_role(id, Seen.of(:ranger), :waiting)) fails e
+      and e.message == "To keep someone out, disable their account."
+  })
+}
+
+test "withdrawing an invitation also ends its appointment" with scenarios {
+  play(() => {
+    admin = signed_in("admin")
+    admin.send(Server.people.invite("Ann", "ann@example.com", :member))
+    id = id_of(admin, "ann")
+    _ = admin.send(Server.villages.add(villages.Details {
+      name: "East",
+      households: 9,
+      representative_id: id,
+    }))
+
+    admin.send(Server.people.withdraw(id))
+    expect admin.send(Server.record.list())[0].text == "Ann no longer represents East."
   })
 }

@@ -1,5 +1,4 @@
-// The page. Each screen is a view with an address. To add one, write it in a file of its own and
-// import that file here.
+// The page. Each screen is a view with an address, in one of the files that's imported here.
 import calls { CallError }
 import site
 import ./layout { Layout }
@@ -11,11 +10,10 @@ import ./people_screen
 import ./record_screen
 import ./reset_screens
 import ./season_screen
-import ./sign_in { SignInForm }
 import ./village_screen
 import ./villages_screen
+import ./welcome { Welcome }
 
-// The page's settings, which an ordinary app leaves as they are.
 const config = site.Config {}
 
 // This takes a screen's place if there's no such address, or if a query that the screen awaits is
@@ -23,12 +21,13 @@ const config = site.Config {}
 view ErrorPage(error: CallError) at else in Layout {
   // If a session has just ended, the layout is already offering a sign-in.
   if error.kind is :signed_out and not Server.session_ended {
-    <main class="flow narrow"><SignInForm/></main>
+    <Welcome/>
   } else {
     <main class="flow narrow refusal">
       <h1>{error.message}</h1>
       <div class="row">
-        <a class="button primary" href="/">"Go to the first page"</a>
+        <a class="button primary" href="/">"Go to the season"</a>
+        if error.kind is :not_found { <a class="button" href="/harvests">"Harvests"</a> }
         <a class="button" href="/account">"Your account"</a>
       </div>
     </main>

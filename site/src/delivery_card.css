@@ -1,4 +1,4 @@
-.delivery { break-inside: avoid }
+.delivery { align-content: start; break-inside: avoid }
 .to-confirm { border-color: var(--primary); box-shadow: 0 0 0 1px var(--primary) }
 header { margin: 0; flex-wrap: nowrap; align-items: start }
 header :global(a) { color: inherit; text-decoration: none }
