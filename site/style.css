@@ -42,3 +42,8 @@ label input[role=combobox], label > :has(input[role=combobox]) { width: 100% }
 @media (width >= 70rem) {
   .with-aside { grid-template-columns: minmax(0, 1fr) 23.5rem }
 }
+
+@media print {
+  .print, .buttons { display: none }
+  .cards { grid-template-columns: 1fr 1fr }
+}

@@ -31,7 +31,7 @@ test "only the committee can tell what a member's email address is" with scenari
 const for_anyone =
   "/_calls/account/* /_calls/profile/* /_calls/reset/* /_calls/session /_calls/sign_out"
 
-const for_members = "{for_anyone} /_calls/villages/list /_calls/villages/one /_calls/record/list /_calls/seasons/list /_calls/harvests/* /_calls/overview/* /_calls/deliveries/to_village"
+const for_members = "{for_anyone} /_calls/villages/list /_calls/villages/one /_calls/record/list /_calls/seasons/list /_calls/harvests/* /_calls/report/* /_calls/overview/* /_calls/deliveries/to_village"
 
 const for_rangers = "{for_members} /_calls/drafts/* /_calls/offers/*"
 

@@ -111,8 +111,12 @@ pub data Delivery {
   may_correct: Bool,
 }
 
+pub fn of_harvest(db: State, user: User, number: Int, harvest: Harvest) -> List<Delivery> {
+  harvest.village_ids().filter_map(id => shown(db, user, number, harvest, id))
+}
+
 // Returns none if this harvest had nothing for the village.
-pub fn shown(db: State, user: User, number: Int, harvest: Harvest, village_id: Int) -> Delivery? {
+fn shown(db: State, user: User, number: Int, harvest: Harvest, village_id: Int) -> Delivery? {
   portions = harvest.portions_for(village_id)
   if portions.is_empty() { return none }
   (village, receipt) = (db.village(village_id), db.receipts.get((number, village_id)))

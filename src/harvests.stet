@@ -54,7 +54,6 @@ export query one(user: User, db: State, number: Int) -> ShownHarvest {
     ranger: account.name_of(db, harvest.ranger_id),
     offered_at: harvest.offered_at,
     offers: harvest.offers.map(offer => offers.shown(db, offer)),
-    deliveries: harvest.village_ids()
-      .filter_map(id => deliveries.shown(db, user, number, harvest, id)),
+    deliveries: deliveries.of_harvest(db, user, number, harvest),
   }
 }

@@ -1,6 +1,5 @@
 // Scenes run the real main on a simulated network, disk and clock. villages.tests has examples.
 import server/scenarios
-import ./account { joined }
 import ./whole_season { enter_hunt, play_season }  // so that stet eval has them
 
 // Starts the server and runs a scene. Put any settings that the server needs here, as in "LIMIT=5".

@@ -11,6 +11,7 @@ import ./overview
 import ./people
 import ./profile
 import ./record
+import ./report
 import ./reset
 import ./seasons
 import ./state { database }
@@ -34,6 +35,7 @@ pub fn add(edit router: backend.Router) {
   people.add_routes(edit router)
   profile.add_routes(edit router)
   record.add_routes(edit router)
+  report.add_routes(edit router)
   reset.add_routes(edit router)
   seasons.add_routes(edit router)
   villages.add_routes(edit router)

@@ -1,4 +1,5 @@
-// One harvest that has been offered.
+// One harvest that has been offered. Printed, it's the list that the truck is loaded by.
+import icons { Icon }
 import ../../src/harvests
 import ./delivery_card { DeliveryCard }
 import ./layout { Shell }
@@ -18,6 +19,7 @@ view HarvestScreen(number: Int) at "/harvests/{number}" in Shell {
         "Offered by {@harvest.ranger} on {words.moment(@harvest.offered_at)}"
       </p>
     </hgroup>
+    <button class="print" on.click={Window.print()}><Icon name={icons.printer}/>"Print"</button>
   </header>
   <div class="cards">
     for delivery in @harvest.deliveries key delivery.village_id {

@@ -4,7 +4,8 @@ import extra/data_table
 import ../../share/measures { KgPerHousehold }
 import ../../src/account { MyVillage }
 import ../../src/overview { Overview, Place, Share, Spread }
-import ../../src/seasons
+import ../../src/report
+import ../../src/seasons { ListedSeason }
 import ./layout { Shell }
 import ./season_header { SeasonHeader }
 import ./share_bars { ShareBars }
@@ -23,7 +24,10 @@ view SeasonScreen(season: Int? = none) at "/" in Shell {
     <Figures shares={shown.shares} spread={spread} next={shown.rotation.first()}/>
     <Charts shown={shown} average={spread.average}/>
     <section>
-      <h2>"Village by village"</h2>
+      <header>
+        <h2>"Village by village"</h2>
+        <DownloadButton season={shown.season}/>
+      </header>
       <ShareTable shares={shown.shares}/>
     </section>
   } else if @me.is_committee {
@@ -145,6 +149,18 @@ view Rotation(places: [Place]) {
       }
     </ol>
   </section>
+}
+
+view DownloadButton(season: ListedSeason) {
+  <button
+    class="small"
+    on.click={
+      text = await Server.report.spreadsheet(season.number)
+      Files.download(Files.from_bytes("{season.name}.csv", "text/csv", text))
+    }
+  >
+    <Icon name={icons.download}/>"Download"
+  </button>
 }
 
 view ShareTable(shares: List<Share>) {
