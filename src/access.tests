@@ -1,9 +1,17 @@
+import calls { Edit, Seen }
 import server/access_test { Customer }
-import server/scenarios { anonymous }
+import server/scenarios { TestClient, anonymous }
 import server/two_worlds
 import ./account { joined, signed_in }
+import ./conservancy { liver, oryx, report, ribs, set_up }
+import ./deliveries
+import ./drafts
 import ./main { play }
+import ./offers
+import ./overview
 import ./people { invited }
+import ./seasons
+import ./villages { Details }
 
 // The members all work on the same data, so this is about roles. It finds each export by itself,
 // and fails if someone can use one that isn't listed for their role.
@@ -12,40 +20,64 @@ test "each role is refused whatever isn't meant for it" with scenarios {
   access_test.run(play, set_up_users, [:shared("/*")])
 }
 
-// This plays a scene twice, changing only a secret, and fails if any route then sends an outsider
-// something different.
+// ## Secrets
+// Each of these plays a scene twice, changing only a secret, and fails if any route then sends an
+// outsider something different.
+
 test "only the committee can tell what a member's email address is" with scenarios {
   set_time_limit(5m)
   two_worlds.run(play, worlds => {
-    (admin, (bo, _)) = (signed_in("admin"), invited("bo", :ranger))
+    cast = set_up()
+    _ = cast.enter([])
     _ = worlds.secretly_either(
-      owner: admin,
-      outsiders: [bo, anonymous()],
-      () => admin.post_call(Server.people.invite("Ann", "ann@example.com", :member)),
-      () => admin.post_call(Server.people.invite("Ann", "amy@example.com", :member)),
+      owner: cast.chair,
+      outsiders: [copy cast.ranger, anonymous()],
+      () => cast.chair.post_call(Server.people.invite("Cy", "cy@example.com", :member)),
+      () => cast.chair.post_call(Server.people.invite("Cy", "di@example.com", :member)),
     )
   })
 }
 
+test "someone who hasn't been let in can't tell what has been offered" with scenarios {
+  set_time_limit(5m)
+  two_worlds.run(play, worlds => {
+    cast = set_up()
+    plan = cast.plan([liver(2)])
+    _ = worlds.secretly(
+      owner: cast.ranger,
+      outsiders: [joined("new"), anonymous()],
+      () => cast.ranger.post_call(Server.offers.make(Seen.of(plan))),
+    )
+  })
+}
+
+// ## Roles
+
 // Each role is refused everything but what's listed, so a route that's added later is refused too.
-const for_anyone =
-  "/_calls/account/* /_calls/profile/* /_calls/reset/* /_calls/session /_calls/sign_out"
+const for_anyone = """
+  /_calls/account/* /_calls/profile/* /_calls/reset/* /_calls/session /_calls/sign_out
+  """
 
-const for_members = "{for_anyone} /_calls/villages/list /_calls/villages/one /_calls/record/list /_calls/seasons/list /_calls/harvests/* /_calls/report/* /_calls/overview/* /_calls/deliveries/to_village"
+const for_members = """
+  {for_anyone} /_calls/deliveries/to_village /_calls/harvests/* /_calls/overview/* /_calls/record/*
+  /_calls/report/* /_calls/seasons/list /_calls/villages/list /_calls/villages/one
+  """
 
+const for_representatives = "{for_members} /_calls/deliveries/*"
 const for_rangers = "{for_members} /_calls/drafts/* /_calls/offers/*"
 
-// This is called for each of two users, on one server. If the test can't make an export work, it
+// This is called for each of two names, on one server. If the test can't make an export work, it
 // prints a line to add here.
 fn set_up_users(name: Str) -> Customer {
-  (admin, waiting, signed_out) = (signed_in("admin"), joined("new-{name}"), joined("old-{name}"))
+  (chair, waiting, signed_out) = (signed_in("admin"), joined("new-{name}"), joined("old-{name}"))
   expect signed_out.post("/_calls/sign_out", "").status() == 204
-  ((member, _), (leaver, leaver_id)) = (invited(name), invited("left-{name}", :committee))
-  admin.send(Server.people.set_disabled(leaver_id, true))
-  ranger = invited("ranger-{name}", :ranger).0
+  (leaver, leaver_id) = invited("left-{name}", :committee)
+  chair.send(Server.people.set_disabled(leaver_id, true))
+  (member, ranger) = (invited(name).0, invited("ranger-{name}", :ranger).0)
+  representative = deliver_to_new_village(name, chair, ranger)
   Customer {
-    people: [copy ranger, copy member],
-    staff: [admin],
+    people: [copy ranger, copy representative, copy member],
+    staff: [copy chair],
     staff_only: [
       "/_calls/people/*", "/_calls/seasons/start", "/_calls/villages/add",
       "/_calls/villages/update",
@@ -54,8 +86,33 @@ fn set_up_users(name: Str) -> Customer {
       (signed_out, "/_calls/account/me"),
       (leaver, "/_calls/account/me /_calls/people/* /_calls/villages/*"),
       (waiting, "/* except {for_anyone}"),
-      (ranger, "/* except {for_rangers}"),
       (member, "/* except {for_members}"),
+      (representative, "/* except {for_representatives}"),
+      (ranger, "/* except {for_rangers}"),
+      (chair, "/_calls/deliveries/confirm /_calls/deliveries/correct"),
     ],
   }
+}
+
+// Takes a prized cut all the way to a new village, which is first in line for it. Returns that
+// village's representative.
+fn deliver_to_new_village(name: Str, chair: TestClient, ranger: TestClient) -> TestClient {
+  (representative, representative_id) = invited("for-{name}")
+  details = Details { name: "{name}", households: 2, representative_id }
+  id = chair.send(Server.villages.add(details))
+  _ = chair.send(Server.villages.update(id, Edit.of(details, Details { ..details, households: 3 })))
+  chair.send(Server.seasons.start(Seen.of(chair.send(Server.seasons.list()).size), "{name}"))
+
+  draft_id = ranger.send(Server.drafts.start(oryx()))
+  ranger.send(Server.drafts.add_portions(draft_id, liver(2)))
+  number =
+    ranger.send(Server.offers.make(Seen.of(ranger.send(Server.offers.proposal(draft_id)).plan)))
+  ranger.send(Server.drafts.add_portions(ranger.send(Server.drafts.start(oryx())), ribs(9)))
+
+  representative.send(Server.deliveries.confirm(number, id, report([(1, 2)])))
+  _ = representative.send(
+    Server.deliveries.correct(number, id, Edit.of(report([(1, 2)]), report([(1, 1)], "Short.")))
+  )
+  _ = representative.send(Server.overview.of_season(1))
+  representative
 }
