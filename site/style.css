@@ -13,7 +13,7 @@
 
 /* The frame */
 .account { color: inherit; text-decoration: none }
-.refusal { padding-block: 4rem }
+.refusal { max-width: 36rem; margin-inline: auto; padding: 4rem 1rem }
 h1 .badge { font-family: var(--font-sans); letter-spacing: normal; vertical-align: middle }
 
 /* Signing in */

@@ -1,7 +1,7 @@
 import tasks
 import test_tabs { css, role }
 import server/scenarios { move_clock }
-import ./account { signed_in }
+import ./account { sign_in_by_form, signed_in }
 import ./conservancy { liver, oryx, ribs, set_up }
 import ./main { play }
 import ./villages { Details }
@@ -89,5 +89,20 @@ test "a harvest isn't deleted if someone has added to it unseen" with scenarios 
     cast.ranger.send(Server.drafts.add_portions(id, ribs(5)))
     expect cast.chair.send(Server.drafts.delete(Seen.of(seen))) fails e
       and e.message.contains("changed since you saw it")
+  })
+}
+
+test "a weight can be typed with the comma on an Afrikaans phone's keypad"
+    with scenarios, test_tabs {
+  play(() => {
+    cast = set_up()
+    tab = test_tabs.open_blank_tab()
+    tab.set_language("af-NA")
+    tab.visit("/harvests/drafts/{cast.enter([])}")
+    sign_in_by_form(tab, "rudi", "a-password")
+    tab.type("Cut", "Ribs")
+    tab.type("Kilograms each", "12,5")
+    tab.click("Add")
+    expect tab.is_visible("12.5 kg")
   })
 }

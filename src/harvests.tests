@@ -20,7 +20,7 @@ test "a ranger sees where each portion goes and why, and offers them" with scena
     ]
     expect tab.texts(css(".offers tbody tr")) == decided
     expect tab.texts(css(".outcomes tbody tr"))
-      == ["East 7.5 kg 1.20 → 1.95", "West 0.0 kg 1.50 → 1.50", "North 30.0 kg 1.00 → 1.75"]
+      == ["East 7.5 1.20 → 1.95", "West 0.0 1.50 → 1.50", "North 30.0 1.00 → 1.75"]
 
     tab.click("Offer to the villages")
     expect tab.is_visible("Offer 3 portions, 37.5 kg in all?")

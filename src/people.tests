@@ -49,9 +49,11 @@ test "the committee invites someone, demotes them, and disables them" with scena
 test "someone who joins sees nothing until the committee lets them in" with scenarios, test_tabs {
   play(() => {
     (ann, admin) = (joined("ann"), signed_in("admin"))
-    expect ann.open_tab("/").is_visible("You've joined. Now ask the committee to let you in.")
+    tab = ann.open_tab("/")
+    expect tab.is_visible("You've joined. Now ask the committee to let you in.")
     admin.open_tab("/people").click("Let in ann@example.com")
-    expect ann.send(Server.villages.list()).is_empty()
+    tab.click("Try again")
+    expect tab.is_visible("No season yet") and not tab.is_visible("Start a season")
   })
 }
 

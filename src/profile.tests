@@ -26,6 +26,11 @@ test "a ranger can call a representative who has given a number" with scenarios,
     expect truck.attribute("Call Ann on 081 555 0101", "href") == "tel:0815550101"
     expect not cast.bo.open_tab("/harvests/1").has_text(css("main"), "081")
 
+    own.type("Phone number", "+264 (81) 555-0101")
+    own.click("Save")
+    truck.reload()
+    expect truck.attribute(css(".delivery > a"), "href") == "tel:+264815550101"
+
     own.type("Phone number", "")
     own.click("Save")
     truck.reload()

@@ -37,6 +37,7 @@ test "a member reads each of the committee's changes in the record" with scenari
     office.type("Name", "Far East")
     office.type("Households", "12")
     office.type("Representative", "")
+    office.press("tab")  // The list of members covers the switch while it's open.
     office.click("Pause, and offer it no meat for now")
     office.click("Save")
     expect office.texts(css("tbody td"))[..4] == ["Far East Paused", "12", "Nobody yet", "Edit"]

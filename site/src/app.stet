@@ -23,13 +23,16 @@ view ErrorPage(error: CallError) at else in Layout {
   if error.kind is :signed_out and not Server.session_ended {
     <Welcome/>
   } else {
-    <main class="flow narrow refusal">
+    <div class="stack refusal">
       <h1>{error.message}</h1>
       <div class="row">
-        <a class="button primary" href="/">"Go to the season"</a>
-        if error.kind is :not_found { <a class="button" href="/harvests">"Harvests"</a> }
+        if error.kind is :not_found {
+          <a class="button primary" href="/harvests">"Go to the harvests"</a>
+        } else {
+          <button class="primary" on.click={Nav.reload()}>"Try again"</button>
+        }
         <a class="button" href="/account">"Your account"</a>
       </div>
-    </main>
+    </div>
   }
 }

@@ -71,9 +71,13 @@ view Signature(confirmation: Confirmation) {
 }
 
 view CallLink(contact: Contact) {
-  live dialed = contact.phone.replace(" ", "")
+  <a href={dialing(contact.phone)}>"Call {contact.name} on {contact.phone}"</a>
+}
 
-  <a href="tel:{@dialed}">"Call {contact.name} on {contact.phone}"</a>
+// A plus that's put in a link's hole gets escaped, and some phones won't dial that.
+fn dialing(phone: Str) -> Href {
+  digits = phone.bytes.filter(c => c.is_digit()).utf8_lossy()
+  if phone.starts_with("+") { "tel:+{digits}" } else { "tel:{digits}" }
 }
 
 view ConfirmButtons(delivery: Delivery) {

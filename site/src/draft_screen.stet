@@ -71,9 +71,9 @@ view DraftHeader(draft: ShownDraft) {
 
 view OutcomeTable(outcomes: List<Outcome>) {
   live columns = [
-    data_table.column("village", "Village", width: 145),
-    data_table.column("kg", "Gets", width: 85, numeric: true),
-    data_table.column("after", "Per household", width: 125, numeric: true),
+    data_table.column("village", "Village", width: 140),
+    data_table.column("kg", "Gets (kg)", width: 95, numeric: true),
+    data_table.column("after", "Per household", width: 123, numeric: true),
   ]
   live table = data_table.table(outcomes, it => "{it.village_id}", @columns, is_paged: false)
 
@@ -81,7 +81,7 @@ view OutcomeTable(outcomes: List<Outcome>) {
     view cell(outcome, field) {
       match field {
         "village" => "{outcome.village}"
-        "kg" => "{words.kg(outcome.kg)}"
+        "kg" => "{outcome.kg}"
         else => {
           <span class="muted">"{outcome.before} → "</span>
           "{outcome.after}"

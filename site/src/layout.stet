@@ -32,7 +32,7 @@ pub view Shell(children: view()) in Layout {
   <div class="shell">
     <header>
       <a class="brand" href="/"><Icon name={icons.scale}/>"Meat Shares"</a>
-      <Navigation me={@me}/>
+      if @me.is_member { <Navigation me={@me}/> }
       <a class="row account" href="/account" aria-label="Your account">
         <Avatar name={@me.name}/>
         <span class="wide-only">{@me.name}</span>

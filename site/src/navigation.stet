@@ -9,13 +9,11 @@ pub view Navigation(me: Me) {
   live current = if @is_home { none } else { some(@path.first() else "") }
 
   <nav>
-    if me.is_member {
-      <NavLink section="" current={@current} icon={icons.chart_bar} label="Season"/>
-      if me.village is some(village) { <MyVillageLink village={village} is_current={@is_home}/> }
-      <NavLink section="harvests" current={@current} icon={icons.beef} label="Harvests"/>
-      <NavLink section="villages" current={@current} icon={icons.house} label="Villages"/>
-      <NavLink section="record" current={@current} icon={icons.scroll_text} label="Record"/>
-    }
+    <NavLink section="" current={@current} icon={icons.chart_bar} label="Season"/>
+    if me.village is some(village) { <MyVillageLink village={village} is_current={@is_home}/> }
+    <NavLink section="harvests" current={@current} icon={icons.beef} label="Harvests"/>
+    <NavLink section="villages" current={@current} icon={icons.house} label="Villages"/>
+    <NavLink section="record" current={@current} icon={icons.scroll_text} label="Record"/>
     if me.is_committee {
       <NavLink section="people" current={@current} icon={icons.users} label="People"/>
     }

@@ -7,9 +7,9 @@ import ./words
 
 pub view OfferTable(offers: List<ShownOffer>, may_remove: Bool = false, on.remove: Int) {
   live columns = [
-    data_table.column("portion.cut", "Portion", width: 180),
-    data_table.column("portion.weight", "Weight", width: 90, numeric: true),
-    data_table.column("village", "Goes to", width: 190),
+    data_table.column("portion.cut", "Portion", width: 178),
+    data_table.column("portion.weight", "Weight", width: 98, numeric: true),
+    data_table.column("village", "Goes to", width: 186),
     data_table.column("why", "Why", width: 210, has_data: false),
     data_table.actions_column("Remove"),
   ].filter(column => may_remove or not column.is_actions)
