@@ -3,6 +3,7 @@ import tasks
 import test_tabs { becomes_true, css, wait }
 import server/scenarios { anonymous, power_loss, start }
 import ./conservancy { Cast, liver, report, ribs, set_up }
+import ./harvests
 import ./main { play }
 import ./people { id_of }
 import ./seasons
@@ -112,6 +113,7 @@ test "once a season has ended, a delivery can be confirmed but not corrected" wi
     expect east_status(cast) is :awaited
     cast.ann.send(Server.deliveries.confirm(1, 1, all_arrived))
     expect cast.ann.send(Server.deliveries.to_village(1)).is_empty()
+    expect not cast.ann.send(Server.harvests.one(1)).deliveries[0].may_correct
     change = Edit.of(all_arrived, report([(1, 0)], "Lost."))
     expect cast.ann.send(Server.deliveries.correct(1, 1, change)) fails e
       and e.message == "That season has ended, so this can no longer be corrected."

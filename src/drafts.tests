@@ -81,6 +81,17 @@ test "two people can add portions at once, and none is lost" with scenarios {
   }))
 }
 
+test "a late Remove can't take a newer portion, since numbers aren't used again" with scenarios {
+  play(() => {
+    cast = set_up()
+    id = cast.enter([ribs(5), ribs(6)])
+    cast.ranger.send(Server.drafts.remove_portion(id, 2))
+    cast.ranger.send(Server.drafts.add_portions(id, ribs(7)))
+    cast.chair.send(Server.drafts.remove_portion(id, 2))
+    expect cast.ranger.send(Server.drafts.one(id)).portions.map(it => it.number) == [1, 3]
+  })
+}
+
 test "a harvest isn't deleted if someone has added to it unseen" with scenarios {
   play(() => {
     cast = set_up()

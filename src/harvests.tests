@@ -1,6 +1,6 @@
 import test_tabs { css, wait }
 import server/scenarios
-import ./conservancy { liver, ribs, set_up }
+import ./conservancy { liver, report, ribs, set_up }
 import ./main { play }
 
 test "a ranger sees where each portion goes and why, and offers them" with scenarios, test_tabs {
@@ -64,5 +64,19 @@ test "an offer whose reply is lost is made once" with scenarios, test_tabs {
     tab.click("Offer")
     wait(30s)
     expect tab.address() == "/harvests/1" and cast.ann.send(Server.harvests.list()).size == 1
+  })
+}
+
+test "the list counts the deliveries that are still to be confirmed" with scenarios, test_tabs {
+  play(() => {
+    cast = set_up()
+    _ = cast.offer([liver(2)])
+    _ = cast.offer([ribs(500), ribs(400), ribs(300.5)])
+    cast.ann.send(Server.deliveries.confirm(1, 1, report([(1, 2)])))
+    cast.ann.send(Server.deliveries.confirm(2, 1, report([(3, 300.5)])))
+    expect cast.bo.open_tab("/harvests").texts(css("tbody tr")) == [
+      "Harvest 2: Oryx 1 Mar 2027 Wet season 1,200.5 kg 0 2 to confirm",
+      "Harvest 1: Oryx 1 Mar 2027 Wet season 2.0 kg 1 All confirmed",
+    ]
   })
 }
