@@ -56,8 +56,8 @@ pub fn seasons(db: State, user: User) -> List<(Int, Season)> {
 // With no number, this gives the current season, or none if the first hasn't started.
 pub fn season(db: State, user: User, number: Int?) -> (Int, Season)? {
   check_member(user)
-  asked =
-    number else return db.seasons.get(db.current_season()).map(it => (db.current_season(), it))
+  if number is none and db.current_season() == 0 { return none }
+  asked = number else db.current_season()
   (asked, db.seasons.get(asked) else fail calls.not_found("There's no such season."))
 }
 

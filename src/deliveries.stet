@@ -56,8 +56,7 @@ export mutation correct(
 }
 
 fn receipt_for(tx: Tx, portions: [Portion], report: Report) -> Receipt {
-  if report.lines.size != portions.size
-      or report.lines.map(it => it.number) != portions.map(it => it.number) {
+  if report.lines.map(it => it.number) != portions.map(it => it.number) {
     fail calls.invalid("Give a weight for each portion in this delivery.")
   }
 
@@ -83,7 +82,8 @@ fn report_of(portions: [Portion], receipt: Receipt) -> Report {
 }
 
 fn summary(receipt: Receipt) -> Text {
-  if receipt.note.is_blank() { "{receipt.kg()} kg" } else { "{receipt.kg()} kg (“{receipt.note}”)" }
+  if receipt.note.is_blank() { return "{receipt.kg()} kg" }
+  "{receipt.kg()} kg (“{receipt.note}”)"
 }
 
 // ## Showing

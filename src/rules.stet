@@ -35,6 +35,10 @@ fn guard_seasons(before: State, after: State, edit tx: Tx) {
   past_is_fixed = after.seasons.all_old_rows(before.seasons, season => season.ending is none)
   kept_past_is_fixed = tx.keeps_rule("a season that has ended never changes", past_is_fixed)
   proved require kept_past_is_fixed
+
+  none_removed = after.seasons.all_changes(before.seasons, (_, _, season) => season is not none)
+  kept_none_removed = tx.keeps_rule("a season is never removed", none_removed)
+  proved require kept_none_removed
 }
 
 fn guard_harvests(before: State, after: State, edit tx: Tx) {

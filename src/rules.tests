@@ -98,6 +98,7 @@ test "only the committee starts a season, and one that has ended is fixed" {
     == "only the committee changes a season"
   expect recorded_refusal(:committee, db => db.seasons.put(1, open_season))
     == "a season that has ended never changes"
+  expect recorded_refusal(:committee, db => db.seasons.remove(2)) == "a season is never removed"
 }
 
 test "only a ranger or the committee enters a harvest" {

@@ -59,7 +59,8 @@ view NewSeasonDialog(current: ListedSeason?, on.close) {
       <h2>"New season"</h2>
       if current is some(season) {
         <p class="alert warning">
-          "This ends {season.name} for good. Every village starts again from 0 kg, and the line for prized cuts carries on."
+          "This ends {season.name} for good. Every village starts again from 0 kg, "
+          "and the line for prized cuts carries on."
         </p>
       }
       <Field label="Name" name="name" value="{@year} season" required autocomplete="off"/>

@@ -60,9 +60,7 @@ view FirstSteps() {
         <a href="/villages">"Add the villages"</a>
         ", each with its households and its representative."
       </li>
-      <li>
-        "Start a season. Rangers can then enter harvests, and this page shows how even the shares are."
-      </li>
+      <li>"Start a season. Rangers can then enter harvests, and the shares show here."</li>
     </ol>
   </div>
 }

@@ -1,7 +1,6 @@
 // A band from the village with the least to the one with the most, after each harvest.
 import ../../share/measures { KgPerHousehold }
 import ../../src/overview { Spread, Step }
-import ./words
 
 // The drawing is 100 units each way, and is stretched to fit. Its labels are outside it, so that
 // they stay the same size on a phone.
@@ -18,7 +17,7 @@ pub view SpreadChart(steps: [Step]) {
       viewBox="0 0 100 100"
       preserveAspectRatio="none"
       role="img"
-      aria-label="After the latest harvest, villages have from {last.spread.least} to {words.share(last.spread.most)} per household."
+      aria-label="Villages now have from {last.spread.least} to {last.spread.most} kg a household."
     >
       <polygon class="band" points={(upper + lower.reversed()).join(" ")}/>
       <polyline class="even" points={points(steps, top, spread => spread.average).join(" ")}/>
