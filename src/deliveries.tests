@@ -5,6 +5,7 @@ import server/scenarios { anonymous, power_loss, start }
 import ./conservancy { Cast, liver, report, ribs, set_up }
 import ./harvests
 import ./main { play }
+import ./overview
 import ./people { id_of }
 import ./seasons
 
@@ -92,6 +93,27 @@ test "a village that was short catches up, but a lost prized cut still used its 
     expect cast.proposed([ribs(9)]) == ["East"]
     expect cast.proposed([liver(1)]) == ["North"]
   })
+}
+
+test "a delivery that arrives heavier than it was sent counts at the weight that arrived"
+    with scenarios {
+  play(() => {
+    cast = with_a_harvest()  // East has 0.3 kg a household, West 0.1 and North 0.75.
+    heavier = report([(2, 8)], "Our scale says more.")
+    cast.bo.send(Server.deliveries.confirm(1, 2, heavier))  // That's 0.4 kg a household.
+    expect tenths_by_village(cast) == [30, 80, 300]
+    expect cast.proposed([ribs(9)]) == ["East"]
+
+    lighter = report([(2, 5)], "We weighed the crate too.")  // It's still more than was sent.
+    _ = cast.bo.send(Server.deliveries.correct(1, 2, Edit.of(heavier, lighter)))
+    expect tenths_by_village(cast) == [30, 50, 300]
+    expect cast.proposed([ribs(9)]) == ["West"]
+  })
+}
+
+fn tenths_by_village(cast: Cast) -> List<Int> {
+  season = cast.bo.send(Server.overview.of_season(none)) else panic("one has started")
+  season.shares.sorted_by(it => it.id).map(it => it.kg.units)
 }
 
 test "if a representative confirms on two phones at once, one is told" with scenarios {
