@@ -1,112 +1,349 @@
-// The proofs start from a Ledger, so this checks the step before them. It plays generated seasons
-// through the server, and compares each offer and total with a model that keeps a plain queue.
-import calls { Seen }
-import server/scenarios
-import ../share/measures { ArrivedWeight, Weight }
+// Plays generated seasons through the server, and compares each offer, and every season's figures
+// after each step, with a model that keeps running totals and a plain queue.
+import calls { Edit, Seen }
+import server/scenarios { TestClient }
+import ../share/measures { ArrivedWeight, Kg, Weight, max_portions }
 import ./conservancy { Cast, liver, report, ribs, set_up }
-import ./deliveries
+import ./deliveries { Report }
 import ./main { play }
 import ./overview
 import ./harvests
+import ./people { id_of }
 import ./seasons
 import ./state { Name }
+import ./villages { Details }
 
-type Place = Int where 0 <= it <= 2          // This is a village's id, less one.
+type Pick = Int where 0 <= it <= 11          // This wraps round whatever there is to pick from.
 type FewHouseholds = Int where 1 <= it <= 5  // Small numbers make ties likely.
+type Person = ann | bo | rudi | admin
+type Cut = plain(Weight) | prized(Weight)
+type Cuts = List<Cut> where it.size <= 8  // The largest harvest has a test of its own.
+
+// A portion arrives as it was sent unless there's a weight for it here.
+type Arrivals = List<ArrivedWeight?>
 
 type Step =
-  | offer(prized: Weight?, first: Weight, second: Weight)
-  | lose_a_delivery(is_east: Bool)
-  | recount(Place, FewHouseholds)
-  | pause_or_resume_north
+  | offer(first: Cut, others: Cuts)
+  | confirm(delivery: Pick, Arrivals)
+  | lose(delivery: Pick)
+  | correct(delivery: Pick, Arrivals)
+  | add_village(FewHouseholds, is_paused: Bool)
+  | recount(village: Pick, FewHouseholds)
+  | pause_or_resume(village: Pick)
+  | appoint(village: Pick, Person?)
   | start_season
 
-data Model {
-  households: List<Int> = [10, 20, 40],
-  tenths: List<Int> = [0, 0, 0],
-  queue: List<Place> = [0, 1, 2],
-  is_north_paused: Bool = false,
-  season: Int = 1,
-  season_of_harvest: List<Int> = [],
+// A village in one season. Its place in that season's list is its id, less one.
+data Tally {
+  households: Int,
+  is_paused: Bool = false,
+  tenths: Int = 0,
+  awaited_tenths: Int = 0,
+  prized_cuts: Int = 0,
 }
 
-fn Model.shares(self, place: Int) -> Bool { place != 2 or not @is_north_paused }
+// `sent` has each portion's number and weight.
+data Delivery {
+  harvest: Int,
+  season: Int,
+  place: Int,
+  sent: List<(Int, Weight)>,
+  report: Report? = none,
+}
 
-fn Model.give_prized(edit self, weight: Weight) -> Int {
-  place = @queue.remove(@queue.find_where(it => @shares(it)) else panic("two always share"))
+data Model {
+  seasons: List<List<Tally>> = [
+    [Tally { households: 10 }, Tally { households: 20 }, Tally { households: 40 }],
+  ],
+  representatives: List<Person?> = [:ann, :bo, none],
+  never_prized: List<Int> = [0, 1, 2],  // These go ahead of the queue.
+  queue: List<Int> = [],
+  deliveries: List<Delivery> = [],
+  harvests: Int = 0,
+}
+
+fn Model.villages(self) -> edit List<Tally> { @seasons[@seasons.size - 1] }
+fn Model.shares(self, place: Int) -> Bool { not @villages()[place].is_paused }
+fn Model.line(self) -> List<Int> { (@never_prized + @queue).filter(it => @shares(it)) }
+
+fn name_of(place: Int) -> Name {
+  Name.of(["East", "West", "North"].get(place) else "Village {place + 1}") else panic("it's short")
+}
+
+fn client_of(cast: Cast, person: Person) -> TestClient {
+  match person {
+    :ann => cast.ann
+    :bo => cast.bo
+    :rudi => cast.ranger
+    :admin => cast.chair
+  }
+}
+
+// ## Offering
+
+fn Model.take_turn(edit self) -> Int {
+  place = @line()[0]
+  @never_prized.retain(it => it != place)
+  @queue.retain(it => it != place)
   @queue.push(place)
-  @tenths[place] += weight.units
+  @villages()[place].prized_cuts += 1
   place
 }
 
 // 120 is a multiple of every count of households here, so the division is exact.
-fn Model.give(edit self, weight: Weight) -> Int {
-  places = [0, 1, 2].filter(it => @shares(it))
-  place = places.sorted_by(it => (@tenths[it] * 120 / @households[it], -@households[it]))[0]
-  @tenths[place] += weight.units
-  place
+fn Model.neediest(self) -> Int {
+  @line()
+    .sorted_by(place => {
+      Tally { households, tenths, .. } = @villages()[place]
+      (tenths * 120 / households, -households, place)
+    })[0]
 }
 
-fn Model.offer(edit self, cast: Cast, prized: Weight?, first: Weight, second: Weight) {
-  var portions = [ribs(first), ribs(second)].list(), places = List<Int>()
-  if prized is some(weight) {
-    portions.push(liver(weight))
-    places.push(@give_prized(weight))
+fn Model.send(edit self, place: Int, number: Int, weight: Weight) {
+  @villages()[place].tenths += weight.units
+  @villages()[place].awaited_tenths += weight.units
+  if @deliveries.find_where(it => it.harvest == @harvests and it.place == place) is some(at) {
+    @deliveries[at].sent.push((number, weight))
+  } else {
+    season = @seasons.size
+    @deliveries.push(Delivery { harvest: @harvests, season, place, sent: [(number, weight)] })
+  }
+}
+
+fn Model.offer(edit self, cast: Cast, cuts: [Cut]) {
+  var prized = List<(Int, Weight)>(), plain = List<(Int, Weight)>()
+  for i, cut in cuts {
+    match cut {
+      :prized(weight) => prized.push((i + 1, weight))
+      :plain(weight) => plain.push((i + 1, weight))
+    }
   }
 
-  places.push(@give(max(first, second)))
-  places.push(@give(min(first, second)))
-  @season_of_harvest.push(@season)
+  @harvests += 1
+  var expected = List<(Int, Text)>()
+  for i, portion in heaviest_first(prized) + heaviest_first(plain) {
+    place = if i < prized.size { @take_turn() } else { @neediest() }
+    @send(place, portion.0, portion.1)
+    expected.push((portion.0, name_of(place)))
+  }
+
+  portions = cuts.map(cut => match cut {
+    :prized(kg) => liver(kg)
+    :plain(kg) => ribs(kg)
+  })
+
   harvest = cast.ann.send(Server.harvests.one(cast.offer(portions)))
-  expect harvest.offers.map(it => it.village)
-    == places.map(it => Text(["East", "West", "North"][it]))
+  expect harvest.offers.map(it => (it.portion.number, it.village)) == expected
 }
 
-// The oldest delivery that's awaited is lost, and it may be from an earlier season.
-fn Model.lose_a_delivery(edit self, cast: Cast, is_east: Bool) {
-  (place, representative) = if is_east { (0, copy cast.ann) } else { (1, copy cast.bo) }
-  listed = representative.send(Server.deliveries.to_village(place + 1))
-  lost = listed.last_where(it => it.may_confirm) else return
-  nothing: ArrivedWeight = 0
-  none_came = report(lost.portions.map(it => (it.number, nothing)), "It never came.")
-  representative.send(Server.deliveries.confirm(lost.harvest_number, place + 1, none_came))
-  if @season_of_harvest[lost.harvest_number - 1] == @season { @tenths[place] -= lost.kg.units }
+fn heaviest_first(portions: [(Int, Weight)]) -> List<(Int, Weight)> {
+  portions.sorted_by(((number, weight)) => (-weight.units, number))
 }
+
+// ## Confirming
+
+fn Delivery.report_of(self, arrivals: [ArrivedWeight?]) -> Report {
+  var lines = List<(Int, ArrivedWeight)>()
+  for i, portion in @sent {
+    lines.push((portion.0, (arrivals.get(i) else none) else ArrivedWeight(portion.1)))
+  }
+
+  report(lines, "Weighed here.")
+}
+
+fn tenths_in(arrived: Report) -> Int { arrived.lines.sum(line => line.arrived.units) }
+
+// It may be from any season, but its village has to have a representative.
+fn Model.pick_delivery(self, pick: Pick, is_confirmed: Bool) -> (Int, Person)? {
+  var choices = List<(Int, Person)>()
+  for at, delivery in @deliveries {
+    person = @representatives[delivery.place] else continue
+    if (delivery.report is not none) == is_confirmed { choices.push((at, person)) }
+  }
+
+  if choices.is_empty() { none } else { choices[pick % choices.size] }
+}
+
+fn Model.confirm(edit self, cast: Cast, pick: Pick, arrivals: [ArrivedWeight?]) {
+  (at, representative) = @pick_delivery(pick, false) else return
+  edit delivery = @deliveries[at]
+  arrived = delivery.report_of(arrivals)
+  confirming = Server.deliveries.confirm(delivery.harvest, delivery.place + 1, arrived)
+  for other in Person.all.filter(it => it != representative) {
+    expect client_of(cast, other).send(confirming) fails e and e.kind is :forbidden
+  }
+
+  client_of(cast, representative).send(confirming)
+  sent_tenths = delivery.sent.sum(it => it.1.units)
+  edit tally = @seasons[delivery.season - 1][delivery.place]
+  tally.tenths += tenths_in(arrived) - sent_tenths
+  tally.awaited_tenths -= sent_tenths
+  delivery.report = arrived
+}
+
+fn Model.correct(edit self, cast: Cast, pick: Pick, arrivals: [ArrivedWeight?]) {
+  (at, representative) = @pick_delivery(pick, true) else return
+  edit delivery = @deliveries[at]
+  (was, now) = (copy delivery.report else panic("it's confirmed"), delivery.report_of(arrivals))
+  correcting = Server.deliveries.correct(delivery.harvest, delivery.place + 1, Edit.of(was, now))
+  for other in Person.all.filter(it => it != representative) {
+    expect client_of(cast, other).send(correcting) fails e and e.kind is :forbidden
+  }
+
+  if delivery.season < @seasons.size {
+    expect client_of(cast, representative).send(correcting) fails e
+      and e.message.starts_with("That season has ended")
+    return
+  }
+
+  expect client_of(cast, representative).send(correcting) == now
+  @seasons[delivery.season - 1][delivery.place].tenths += tenths_in(now) - tenths_in(was)
+  delivery.report = now
+}
+
+// ## The committee's changes
+
+fn Model.add_village(edit self, cast: Cast, households: FewHouseholds, is_paused: Bool) {
+  place = @villages().size
+  details = Details { name: name_of(place), households, is_paused }
+  expect cast.chair.send(Server.villages.add(details)) == place + 1
+  @villages().push(Tally { households, is_paused })
+  @representatives.push(none)
+  @never_prized.push(place)
+}
+
+fn Model.pause_or_resume(edit self, cast: Cast, place: Int) {
+  if @line() == [place] {
+    expect cast.change_village(place + 1, village => { village.is_paused = true }) fails e
+      and e.message.ends_with("the last village can't be paused.")
+    return
+  }
+
+  cast.change_village(place + 1, village => { village.is_paused = not village.is_paused })
+  @villages()[place].is_paused = @shares(place)
+}
+
+// Someone who represents another village leaves that one first.
+fn Model.appoint(edit self, cast: Cast, place: Int, person: Person?) {
+  if person is not none and @representatives.find(person) is some(other) {
+    cast.change_village(other + 1, village => { village.representative_id = none })
+    @representatives[other] = none
+  }
+
+  id = person.map(it => id_of(cast.chair, it.name))
+  cast.change_village(place + 1, village => { village.representative_id = copy id })
+  @representatives[place] = person
+}
+
+fn Model.start_season(edit self, cast: Cast) {
+  name = Name.of("After {@seasons.size}") else panic("it's short")
+  cast.chair.send(Server.seasons.start(Seen.of(@seasons.size), name))
+  @seasons.push(@villages().map(it => Tally { households: it.households, is_paused: it.is_paused }))
+}
+
+// ## Playing
 
 fn Model.follow(edit self, cast: Cast, step: Step) {
+  count = @villages().size
   match step {
-    :offer(prized, first, second) => @offer(cast, prized, first, second)
-    :lose_a_delivery(is_east) => @lose_a_delivery(cast, is_east)
-    :recount(place, households) => {
-      cast.change_village(place + 1, village => { village.households = households })
-      @households[place] = households
+    :offer(first, others) => @offer(cast, [first] + others)
+    :confirm(pick, arrivals) => @confirm(cast, pick, arrivals)
+    :lose(pick) => @confirm(cast, pick, List.filled(max_portions, some(ArrivedWeight(0))))
+    :correct(pick, arrivals) => @correct(cast, pick, arrivals)
+    :add_village(households, is_paused) => @add_village(cast, households, is_paused)
+    :recount(pick, households) => {
+      cast.change_village(pick % count + 1, village => { village.households = households })
+      @villages()[pick % count].households = households
     }
-    :pause_or_resume_north => {
-      cast.change_village(3, north => { north.is_paused = not north.is_paused })
-      @is_north_paused = not @is_north_paused
-    }
-    :start_season => {
-      cast.chair.send(
-        Server.seasons.start(Seen.of(@season), Name.of("After {@season}") else panic("it's short"))
-      )
-      @season += 1
-      @tenths = [0, 0, 0]
-    }
+    :pause_or_resume(pick) => @pause_or_resume(cast, pick % count)
+    :appoint(pick, person) => @appoint(cast, pick % count, person)
+    :start_season => @start_season(cast)
   }
 }
 
-test "the server shares any run of seasons as a plain model does" (steps: List<Step>)
-    with scenarios {
-  set_time_limit(5m)
+// This looks again at the seasons that have ended too.
+fn Model.compare(self, cast: Cast) {
+  for i, tallies in @seasons {
+    is_open = i + 1 == @seasons.size
+    season = cast.bo.send(Server.overview.of_season(if is_open { none } else { i + 1 }))
+      else panic("it has started")
+    shown = season.shares.sorted_by(it => it.id).map(share => Tally {
+      households: share.households,
+      is_paused: share.is_paused,
+      tenths: share.kg.units,
+      awaited_tenths: share.awaited_kg.units,
+      prized_cuts: share.prized_cuts,
+    })
+
+    expect shown == tallies
+    expect season.rotation.map(it => it.village_id - 1) == if is_open { @line() } else { [] }
+  }
+}
+
+fn play_steps(steps: [Step]) {
   play(() => {
     cast = set_up()
     var model = Model {}
     for step in steps {
       model.follow(cast, step)
-      season = cast.bo.send(Server.overview.of_season(none)) else panic("one has started")
-      expect season.shares.sorted_by(it => it.id).map(it => it.kg.units) == model.tenths
-      expect season.rotation.map(it => it.village_id - 1)
-        == model.queue.filter(it => model.shares(it))
+      model.compare(cast)
     }
+  })
+}
+
+test "the server shares any run of seasons as a plain model does" (steps: List<Step>)
+    with scenarios {
+  set_time_limit(5m)
+  play_steps(steps)
+}
+
+// Generated runs are mostly short, so this one is sure to have each kind of step after the others.
+test "three eventful seasons go as the model says" with scenarios {
+  hunt = Step.offer(:plain(12), [:prized(2), :plain(30), :prized(4), :plain(12), :plain(0.1)])
+  play_steps([
+    hunt,
+    :confirm(0, [none, 5]),  // Part of it is short.
+    :add_village(2, is_paused: false),
+    :add_village(5, is_paused: true),
+    :pause_or_resume(0),
+    hunt,
+    :appoint(2, :ann),  // Ann moves from East to North.
+    :appoint(0, :admin),
+    :correct(0, [9]),  // East's new representative says that it was heavier.
+    :lose(1),
+    :start_season,
+    :recount(1, 3),
+    :pause_or_resume(4),
+    hunt,
+    :confirm(0, [1]),  // This is from the first season.
+    :correct(0, []),   // That's too late.
+    :pause_or_resume(0),
+    :appoint(3, :rudi),
+    :offer(:prized(1), List.filled(7, Cut.prized(3))),
+    :start_season,
+    :pause_or_resume(0),
+    :pause_or_resume(1),
+    :pause_or_resume(2),
+    :pause_or_resume(3),
+    :pause_or_resume(4),  // That's the last one.
+    hunt,
+    :pause_or_resume(1),
+    :confirm(5, []),
+    hunt,
+  ])
+}
+
+test "a harvest of 200 portions goes as the model says" with scenarios {
+  cuts = List.filled_by(max_portions, i => {
+    weight = Weight(Kg.units(5_000 - i * 37 % 90 * 55))
+    if i % 7 == 0 { Cut.prized(weight) } else { Cut.plain(weight) }
+  })
+
+  play(() => {
+    cast = set_up()
+    var model = Model {}
+    model.offer(cast, cuts)
+    model.confirm(cast, 1, [0, none, 500])
+    model.compare(cast)
   })
 }
