@@ -39,6 +39,14 @@ fn guard_seasons(before: State, after: State, edit tx: Tx) {
   none_removed = after.seasons.all_changes(before.seasons, (_, _, season) => season is not none)
   kept_none_removed = tx.keeps_rule("a season is never removed", none_removed)
   proved require kept_none_removed
+
+  ends_truly = after.seasons.all_changes(before.seasons, (_, _, season) => {
+    ending = season?.ending else return true
+    ending.villages == before.villages.all().to_list()
+  })
+
+  kept_ends_truly = tx.keeps_rule("a season ends with the villages as they were", ends_truly)
+  proved require kept_ends_truly
 }
 
 fn guard_harvests(before: State, after: State, edit tx: Tx) {
@@ -72,6 +80,15 @@ fn guard_harvests(before: State, after: State, edit tx: Tx) {
   )
   kept_as_proposed = tx.keeps_rule("a draft is offered once, just as it was proposed", as_proposed)
   proved require kept_as_proposed
+
+  as_entered = after.harvests.all_new_values(
+    before.harvests,
+    harvest => (harvest.draft_id, harvest.details),
+    ((draft_id, details)) => before.drafts.get(draft_id)?.details == details,
+  )
+  kept_as_entered =
+    tx.keeps_rule("a harvest keeps its draft's animals, date and permit", as_entered)
+  proved require kept_as_entered
 }
 
 fn guard_receipts(before: State, after: State, edit tx: Tx) {

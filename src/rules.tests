@@ -4,6 +4,7 @@ import ./conservancy { oryx }
 import ./sharing { Standing }
 
 const east = Village { name: "East", households: 10, representative_id: "bo" }
+const west = Village { name: "West", households: 10, representative_id: "cy" }
 const open_season = Season { name: "Dry", started_at: Moment.epoch() }
 const liver = Portion { number: 1, cut: "Liver", weight: 2, is_prized: true }
 
@@ -29,7 +30,7 @@ fn starting_state() -> State {
   var db = State {}
   db.villages.insert(1, east)
   ending = Ending { at: Moment.epoch(), villages: [(1, east)] }
-  db.villages.insert(2, Village { name: "West", households: 10, representative_id: "cy" })
+  db.villages.insert(2, west)
   db.harvests.insert(1, harvest_to(1))
   db.drafts.insert("d", DraftHarvest { details: oryx(), ranger_id: "bo", portions: [liver] })
   db.seasons.insert(1, Season { ..open_season, name: "Wet", ending })
@@ -101,6 +102,26 @@ test "only the committee starts a season, and one that has ended is fixed" {
   expect recorded_refusal(:committee, db => db.seasons.remove(2)) == "a season is never removed"
 }
 
+fn ending_refusal(villages: List<(Int, Village)>, edited_west: Village = west) -> Text? {
+  recorded_refusal(:committee, db => {
+    db.villages.put(2, edited_west)
+    db.seasons.put(2, Season { ..open_season, ending: Ending { at: Moment.epoch(), villages } })
+    db.seasons.put(3, open_season)
+  })
+}
+
+test "a season ends with the villages as they were" {
+  expect ending_refusal([(1, east), (2, west)]) is none
+
+  ends_truly = "a season ends with the villages as they were"
+  other_west = each(Village { ..west, households: 11 }, Village { ..west, is_paused: true })
+  expect ending_refusal([]) == ends_truly
+  expect ending_refusal([(1, east)]) == ends_truly
+  expect ending_refusal([(1, west), (2, east)]) == ends_truly
+  expect ending_refusal([(1, east), (2, other_west)]) == ends_truly
+  expect ending_refusal([(1, east), (2, other_west)], edited_west: other_west) == ends_truly
+}
+
 test "only a ranger or the committee enters a harvest" {
   draft = DraftHarvest { details: oryx(), ranger_id: "bo" }
   expect refusal("bo", each(:ranger, :committee), db => db.drafts.put("new", draft)) is none
@@ -123,6 +144,16 @@ test "a harvest can only be offered as it was proposed" {
   expect offer_refusal(:ranger, 2, Harvest { ..harvest_to(2), offers: [] }) == as_proposed
   expect offer_refusal(:ranger, 2, Harvest { ..harvest_to(2), draft_id: "gone" }) == as_proposed
   expect refusal("bo", :ranger, db => db.harvests.put(2, harvest_to(2))) == as_proposed
+}
+
+test "a harvest keeps its draft's animals, date and permit" {
+  details = each(HarvestDetails { ..oryx(), animals: "Kudu" }, oryx("2027-02-28"), HarvestDetails {
+    ..oryx(),
+    permit: "P-18",
+  })
+
+  expect offer_refusal(:ranger, 2, Harvest { ..harvest_to(2), details })
+    == "a harvest keeps its draft's animals, date and permit"
 }
 
 test "an offer is a ranger's own, in the open season, and is final" {
