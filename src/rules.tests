@@ -200,3 +200,25 @@ test "a correction is recorded, and comes before the season ends" {
 
   expect (broken_rule is none) == (is_recorded and not has_ended)
 }
+
+// ## The rows as a whole
+
+test "some village always shares" {
+  paused_east = Village { ..east, is_paused: true }
+  expect recorded_refusal(:committee, db => db.villages.put(1, paused_east)) is none
+  expect recorded_refusal(:committee, db => {
+    db.villages.put(1, paused_east)
+    db.villages.put(2, Village { ..west, is_paused: true })
+  }) == "some village always shares"
+
+  expect refusal_from(State {}, "bo", :committee, db => {
+    db.villages.put(1, paused_east)
+    db.record.insert(1, entry_by("bo"))
+  }) == "some village always shares"
+}
+
+test "a harvest isn't entered before there's a village for it to go to" {
+  draft = DraftHarvest { details: oryx(), ranger_id: "bo" }
+  expect refusal_from(State {}, "bo", :ranger, db => db.drafts.put("new", draft))
+    == "a draft has a village to go to"
+}

@@ -1,5 +1,6 @@
 // What the server saves. Rows are held in memory, and each change is synced to a log on disk before
 // the reply is sent. rules.stet has the rules that every change has to follow.
+part invariants
 part rules
 
 import time
@@ -175,5 +176,15 @@ pub State is saved_state.Stored {
     guard_harvests(before, after, edit tx)
     guard_receipts(before, after, edit tx)
     guard_record(before, after, edit tx)
+
+    // Only the tests that break a rule on purpose skip this.
+    if not tx.skips_proof {
+      proved require if before.is_valid() { after.is_valid() }
+    }
+  }
+
+  fn invariants(before: State, after: State, edit checks: saved_state.Checks) {
+    check_rows(after, edit checks)
+    proved require if before.is_valid() and checks.have_passed() { after.is_valid() }
   }
 }

@@ -93,6 +93,8 @@ fn check_name_is_free(db: State, id: Int, name: Str) {
 }
 
 fn check_another_shares(db: State, id: Int) {
+  claim succeeds == any other: Int { other != id and db.villages.row(other)?.is_paused == false }
+
   if db.villages.all().to_list().all(((other_id, other)) => other_id == id or other.is_paused) {
     fail calls.invalid("The meat has to go somewhere, so the last village can't be paused.")
   }
