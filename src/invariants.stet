@@ -6,7 +6,19 @@ import server/saved_state { Checks }
 
 // Other proofs start from this.
 pub spec fn State.is_valid(self) -> Bool {
-  @some_village_shares() or (@villages.count_in(:all) == 0 and @drafts.count_in(:all) == 0)
+  (@some_village_shares() or (@villages.count_in(:all) == 0 and @drafts.count_in(:all) == 0))
+    and @only_newest_season_is_open()
+    and (@seasons.count_in(:all) > 0 or @drafts.count_in(:all) == 0)
+}
+
+spec fn State.only_newest_season_is_open(self) -> Bool {
+  newest = @seasons.count_in(:all)
+  every number: Int {
+    match @seasons.row(number) {
+      some(season) => 1 <= number <= newest and (season.ending is none) == (number == newest)
+      none => number != newest or newest == 0
+    }
+  }
 }
 
 pub spec fn State.some_village_shares(self) -> Bool {
@@ -21,10 +33,24 @@ fn State.has_sharing_village(self) -> Bool {
   @villages.all().values().any(village => not village.is_paused)
 }
 
+fn State.has_one_open_season(self) -> Bool {
+  claim if result { @only_newest_season_is_open() }
+
+  newest = @seasons.size()
+  (newest == 0 or @seasons.has(newest)) and @seasons.all().to_list().all(((number, season)) => {
+    1 <= number <= newest and (season.ending is none) == (number == newest)
+  })
+}
+
 fn check_rows(after: State, edit checks: Checks) {
   claim if checks.have_passed() { after.is_valid() }
 
   some_shares = after.has_sharing_village()
   checks.guard_rule("some village always shares", some_shares or after.villages.size() == 0)
   checks.guard_rule("a draft has a village to go to", some_shares or after.drafts.size() == 0)
+  checks.guard_rule("the newest season is open, and no other is", after.has_one_open_season())
+  checks.guard_rule(
+    "a draft has a season to go in",
+    after.seasons.size() > 0 or after.drafts.size() == 0,
+  )
 }

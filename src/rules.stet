@@ -91,6 +91,15 @@ fn guard_harvests(before: State, after: State, edit tx: Tx) {
   proved require kept_as_entered
 }
 
+// This one's proof needs a valid state, so `State.rules` guards and proves it.
+fn is_offered_in_time(before: State, after: State) -> Bool {
+  after.harvests.all_new_values(
+    before.harvests,
+    harvest => harvest.season,
+    number => after.seasons.get(number) is some(season) and season.ending is none,
+  )
+}
+
 fn guard_receipts(before: State, after: State, edit tx: Tx) {
   by_representative = after.receipts.all_changes(before.receipts, (key, _, receipt) => {
     (_, village_id) = key

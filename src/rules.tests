@@ -93,10 +93,19 @@ test "a village isn't changed off the record, and the record isn't rewritten" {
   expect refusal("bo", :committee, db => db.record.put(2, entry_by("chair"))) == only_grows
 }
 
+const ended_season = Season {
+  ..open_season,
+  ending: Ending { at: Moment.epoch(), villages: [(1, east), (2, west)] },
+}
+
+fn start_next_season(edit db: State) {
+  db.seasons.put(2, ended_season)
+  db.seasons.put(3, open_season)
+}
+
 test "only the committee starts a season, and one that has ended is fixed" {
-  expect recorded_refusal(:committee, db => db.seasons.put(3, open_season)) is none
-  expect recorded_refusal(:ranger, db => db.seasons.put(3, open_season))
-    == "only the committee changes a season"
+  expect recorded_refusal(:committee, start_next_season) is none
+  expect recorded_refusal(:ranger, start_next_season) == "only the committee changes a season"
   expect recorded_refusal(:committee, db => db.seasons.put(1, open_season))
     == "a season that has ended never changes"
   expect recorded_refusal(:committee, db => db.seasons.remove(2)) == "a season is never removed"
@@ -168,6 +177,14 @@ test "an offer is a ranger's own, in the open season, and is final" {
   expect refusal("bo", :committee, db => db.harvests.remove(1)) == is_final
 }
 
+test "a season takes no harvest in the change that ends it" {
+  expect recorded_refusal(:committee, db => {
+    db.harvests.put(2, harvest_to(2))
+    db.drafts.remove("d")
+    start_next_season(edit db)
+  }) == "a season that has ended takes no more harvests"
+}
+
 fn receipt_by(representative_id: Str) -> Receipt {
   Receipt { arrived: [2], note: "", representative_id, at: Moment.epoch() }
 }
@@ -192,7 +209,7 @@ test "a correction is recorded, and comes before the season ends" {
   var confirmed = starting_state()
   confirmed.receipts.insert((1, 1), receipt_by("bo"))
   (is_recorded, has_ended) = (each(true, false), each(true, false))
-  if has_ended { confirmed.seasons.insert(3, open_season) }
+  if has_ended { start_next_season(edit confirmed) }
   broken_rule = refusal_from(confirmed, "bo", :member, db => {
     db.receipts.put((1, 1), Receipt { ..receipt_by("bo"), arrived: [0] })
     if is_recorded { db.record.insert(2, entry_by("bo")) }
@@ -217,8 +234,23 @@ test "some village always shares" {
   }) == "some village always shares"
 }
 
-test "a harvest isn't entered before there's a village for it to go to" {
+test "a harvest isn't entered before there's a village and a season" {
   draft = DraftHarvest { details: oryx(), ranger_id: "bo" }
   expect refusal_from(State {}, "bo", :ranger, db => db.drafts.put("new", draft))
     == "a draft has a village to go to"
+
+  var with_village = State {}
+  with_village.villages.insert(1, east)
+  expect refusal_from(with_village, "bo", :ranger, db => db.drafts.put("new", draft))
+    == "a draft has a season to go in"
+}
+
+test "the newest season is open, and no other is" {
+  one_open = "the newest season is open, and no other is"
+  expect recorded_refusal(:committee, db => db.seasons.put(3, open_season)) == one_open
+  expect recorded_refusal(:committee, db => db.seasons.put(2, ended_season)) == one_open
+  expect recorded_refusal(:committee, db => {
+    db.seasons.put(2, ended_season)
+    db.seasons.put(each(0, 4), open_season)
+  }) == one_open
 }

@@ -176,10 +176,13 @@ pub State is saved_state.Stored {
     guard_harvests(before, after, edit tx)
     guard_receipts(before, after, edit tx)
     guard_record(before, after, edit tx)
+    is_in_time = is_offered_in_time(before, after)
+    tx.guard_rule("a season that has ended takes no more harvests", is_in_time)
 
     // Only the tests that break a rule on purpose skip this.
     if not tx.skips_proof {
       proved require if before.is_valid() { after.is_valid() }
+      proved require if before.is_valid() { is_in_time }
     }
   }
 
