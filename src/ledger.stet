@@ -1,11 +1,17 @@
 // Works out how the villages stand from the saved harvests and receipts. No total is saved, so none
 // can drift from the rows that it adds up.
 import ../share/measures { Kg }
+import ./history
 import ./sharing { Ledger, Standing }
 import ./state { Harvest, State, Village }
 
 // What the next harvest will be shared by.
 pub fn current(db: State) -> Ledger {
+  claim history.is_true_ledger(db, db.seasons.size(), result)
+
+  // So `sharing.propose` can be given any draft.
+  claim if db.is_valid() and db.drafts.size() > 0 { not result.standings.is_empty() }
+
   villages = without_paused(db.villages.all().to_list())
   Ledger {
     standings: standings(db, villages, harvests_in(db, db.current_season())),
@@ -22,6 +28,15 @@ pub fn standings(
   villages: [(Int, Village)],
   harvests: [(Int, Harvest)],
 ) -> List<Standing> {
+  claim result.size == villages.size
+  claim every i, standing in result {
+    (id, village) = villages[i]
+    standing.village_id == id
+      and standing.households == village.households
+      and standing.kg.units
+        == harvests.sum(((number, harvest)) => history.delivery_weight(db, number, harvest, id))
+  }
+
   villages.map(((id, village)) => Standing {
     village_id: id,
     households: village.households,
@@ -31,17 +46,40 @@ pub fn standings(
 
 // Gives the oldest first.
 pub fn harvests_in(db: State, season: Int) -> List<(Int, Harvest)> {
-  db.harvests.all_with_key(it => it.season, season).to_list()
+  claim identical(result, db.harvests.entries().filter(((_, harvest)) => harvest.season == season))
+
+  found = db.harvests.all_with_key(it => it.season, season).to_list()
+
+  // The index gives the same rows as a filter would, and both are in order.
+  spec wanted = db.harvests.entries().filter(((_, harvest)) => harvest.season == season)
+  prove every row in found {
+    identical(db.harvests.row(row.0), some(row.1)) and row.1.season == season
+  }
+
+  prove every number: Int {
+    if db.harvests.row(number)?.season == season {
+      any row in found { row.0 == number }
+    }
+  }
+
+  prove every i in 1..found.size { found[i - 1].0 < found[i].0 }
+  prove every i in 1..wanted.size { wanted[i - 1].0 < wanted[i].0 }
+  proof same_members_sorted(found, wanted, (a, b) => a.0 < b.0)
+  found
 }
 
 // A delivery counts at the weight that was sent until it's confirmed, and then at what arrived.
 pub fn counted_kg(db: State, number: Int, harvest: Harvest, village_id: Int) -> Kg {
+  claim result.units == history.delivery_weight(db, number, harvest, village_id)
+
   if db.receipts.get((number, village_id)) is some(receipt) { return receipt.kg() }
   harvest.portions_for(village_id).sum(portion => portion.weight)
 }
 
 // The rotation runs on through every season.
 fn turns(db: State) -> List<Int> {
+  claim result == history.turns(db)
+
   db.harvests.all().values().flat_map(harvest => {
     harvest.offers.filter(offer => offer.portion.is_prized).map(offer => offer.to.village_id)
   })
