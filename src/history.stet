@@ -1,14 +1,16 @@
-// What the saved harvests and confirmations come to. This reads the rows themselves, and calls
-// nothing that the server runs, so that one slip can't change both.
+// What the saved harvests and confirmations come to, and the brief's two rules as they apply to
+// those rows. This calls nothing that the server runs, so that one slip can't change both.
+part proofs/history
+
 import ./sharing { Ledger, Offer, Standing }
-import ./state { Harvest, State, Village }
+import ./state { Harvest, State }
 
 // Has the village of every prized cut that was ever offered, oldest first.
 pub spec fn turns(db: State) -> [Int] {
   db.harvests.entries().flat_map(((_, harvest)) => turns_in(harvest.offers))
 }
 
-pub spec fn turns_in(offers: [Offer]) -> [Int] {
+spec fn turns_in(offers: [Offer]) -> [Int] {
   offers.filter(it => it.portion.is_prized).map(it => it.to.village_id)
 }
 
@@ -27,18 +29,18 @@ pub spec fn delivery_weight(db: State, number: Int, harvest: Harvest, village_id
   }
 }
 
-pub spec fn offered_weight(offers: [Offer], village_id: Int) -> Int {
+spec fn offered_weight(offers: [Offer], village_id: Int) -> Int {
   offers.sum(it => if it.to.village_id == village_id { it.portion.weight.units } else { 0 })
 }
 
-pub spec fn shares(db: State, village_id: Int) -> Bool {
+spec fn shares(db: State, village_id: Int) -> Bool {
   db.villages.row(village_id)?.is_paused == false
 }
 
 // Whether the ledger has just the villages that share, with their true figures for this season.
 pub spec fn is_true_ledger(db: State, season: Int, ledger: Ledger) -> Bool {
   ledger.turns == turns(db)
-    and (every standing in ledger.standings { is_true_standing(db, season, standing) })
+    and (every standing in ledger.standings { is_truly_stated(db, season, [], standing) })
     and every id: Int {
       if shares(db, id) {
         any standing in ledger.standings { standing.village_id == id }
@@ -46,8 +48,66 @@ pub spec fn is_true_ledger(db: State, season: Int, ledger: Ledger) -> Bool {
     }
 }
 
-spec fn is_true_standing(db: State, season: Int, standing: Standing) -> Bool {
+// Whether this is a village that shares, as it stands once the `earlier` offers have been added.
+spec fn is_truly_stated(db: State, season: Int, earlier: [Offer], standing: Standing) -> Bool {
   shares(db, standing.village_id)
     and db.villages.row(standing.village_id)?.households == standing.households
-    and standing.kg.units == season_weight(db, season, standing.village_id)
+    and standing.kg.units == weight_after(db, season, earlier, standing.village_id)
+}
+
+spec fn weight_after(db: State, season: Int, earlier: [Offer], village_id: Int) -> Int {
+  season_weight(db, season, village_id) + offered_weight(earlier, village_id)
+}
+
+// ## The rules for a change
+
+// state.stet proves this of every change. It doesn't mention a ledger or a proposal.
+pub spec fn is_fair_change(before: State, after: State) -> Bool {
+  keeps_rotation(before, after) and every (number, harvest) in after.harvests.entries() {
+    if before.harvests.row(number) is none {
+      has_its_drafts_portions(before, harvest) and goes_by_true_weights(before, harvest)
+    }
+  }
+}
+
+// Turns are only added. A village gets another only once every village that shares has had one
+// since its last.
+spec fn keeps_rotation(before: State, after: State) -> Bool {
+  (had, has) = (turns(before), turns(after))
+  had.size <= has.size and has[..had.size] == had and every next in had.size..has.size {
+    every last in 0..next {
+      if has[last] == has[next] {
+        every (id, other) in before.villages.entries() {
+          if not other.is_paused {
+            any since in last..next { has[since] == id }
+          }
+        }
+      }
+    }
+  }
+}
+
+spec fn has_its_drafts_portions(db: State, harvest: Harvest) -> Bool {
+  db.drafts.row(harvest.draft_id) is some(draft)
+    and is_permutation(harvest.offers.map(offer => offer.portion), draft.portions)
+}
+
+spec fn goes_by_true_weights(db: State, harvest: Harvest) -> Bool {
+  every i, offer in harvest.offers {
+    earlier = harvest.offers[..i]
+    is_truly_stated(db, harvest.season, earlier, offer.to)
+      and if not offer.portion.is_prized {
+        has_least(db, harvest.season, earlier, offer.to) and every other in earlier {
+          other.portion.is_prized or other.portion.weight >= offer.portion.weight
+        }
+      }
+  }
+}
+
+spec fn has_least(db: State, season: Int, earlier: [Offer], to: Standing) -> Bool {
+  every (id, other) in db.villages.entries() {
+    if not other.is_paused {
+      to.kg.units * other.households <= weight_after(db, season, earlier, id) * to.households
+    }
+  }
 }

@@ -9,6 +9,14 @@ pub spec fn State.is_valid(self) -> Bool {
   (@some_village_shares() or (@villages.count_in(:all) == 0 and @drafts.count_in(:all) == 0))
     and @only_newest_season_is_open()
     and (@seasons.count_in(:all) > 0 or @drafts.count_in(:all) == 0)
+    and @next_harvest_is_last()
+}
+
+// The order of the harvests' numbers is the order in which their prized cuts took turns.
+spec fn State.next_harvest_is_last(self) -> Bool {
+  every number: Int {
+    @harvests.row(number) is none or number <= @harvests.count_in(:all)
+  }
 }
 
 spec fn State.only_newest_season_is_open(self) -> Bool {
@@ -53,4 +61,7 @@ fn check_rows(after: State, edit checks: Checks) {
     "a draft has a season to go in",
     after.seasons.size() > 0 or after.drafts.size() == 0,
   )
+
+  ahead = after.harvests.all().after(after.harvests.size()).keys()
+  checks.guard_rule("no harvest is numbered ahead of its turn", ahead.is_empty())
 }

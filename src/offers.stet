@@ -4,6 +4,7 @@ import fields
 import server/backend { Tx, User }
 import ../share/measures { Kg, KgPerHousehold, per_household }
 import ./access
+import ./history
 import ./ledger
 import ./sharing { Offer, Portion, Standing }
 import ./state { DraftHarvest, Harvest, HarvestDetails, State }
@@ -49,10 +50,13 @@ export query proposal(user: User, db: State, draft_id: Text) -> Proposal {
 // The server works the offers out again, so nothing that the browser sends can choose a village.
 // Returns the harvest's number.
 export mutation make(user: User, edit db: State, edit tx: Tx, seen: Seen<Plan>) -> Int {
+  claim if succeeds and (old db).is_valid() { history.is_fair_change(old db, db) }
+
   draft_id = seen.value.draft_id
   draft = access.draft(db, user, draft_id)
   if draft.portions.is_empty() { fail calls.invalid("Add at least one portion first.") }
-  offers = sharing.propose(ledger.current(db), draft.portions)
+  current = ledger.current(db)
+  offers = sharing.propose(current, draft.portions)
   seen.check_unchanged(
     plan_of(db, draft_id, draft, offers),
     message: "The proposal has changed since you saw it. Look it over, and offer it again.",
@@ -68,8 +72,10 @@ export mutation make(user: User, edit db: State, edit tx: Tx, seen: Seen<Plan>) 
     offers,
   }
 
+  spec saved = harvest
   db.harvests.insert(number, harvest)
   db.drafts.remove(draft_id)
+  proof history.proposal_is_fair_change(old db, db, current, number, saved)
   number
 }
 

@@ -254,3 +254,10 @@ test "the newest season is open, and no other is" {
     db.seasons.put(each(0, 4), open_season)
   }) == one_open
 }
+
+test "no harvest is numbered ahead of its turn" {
+  var with_gap = starting_state()
+  with_gap.harvests.insert(3, harvest_to(2))
+  expect refusal_from(with_gap, "bo", :member, db => db.names.put("bo", "Bo"))
+    == "no harvest is numbered ahead of its turn"
+}

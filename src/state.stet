@@ -9,6 +9,7 @@ import server/private_rows { Private }
 import server/saved_state
 import server/store
 import ../share/measures { ArrivedWeight, Households, Kg, max_portions }
+import ./history
 import ./roles { Role }
 import ./sharing { Offer, Portion }
 
@@ -183,6 +184,7 @@ pub State is saved_state.Stored {
     if not tx.skips_proof {
       proved require if before.is_valid() { after.is_valid() }
       proved require if before.is_valid() { is_in_time }
+      proved require if before.is_valid() { history.is_fair_change(before, after) }
     }
   }
 

@@ -1,0 +1,92 @@
+// A rule that allowed too much would be proved too. So these check that the rules about saved
+// harvests accept a fair one and refuse each kind of unfair one.
+import ../share/measures { Households, Kg, Weight }
+import ./conservancy { oryx }
+import ./sharing { Portion }
+import ./state { DraftHarvest, Receipt, Village }
+
+fn plain(weight: Weight) -> Portion { Portion { number: 0, cut: "Ribs", weight, is_prized: false } }
+const liver = Portion { ..plain(2), is_prized: true }
+
+fn offer(portion: Portion, village_id: Int, kg: Kg, households: Households = 10) -> Offer {
+  Offer { portion, to: Standing { village_id, households, kg } }
+}
+
+fn harvest_of(offers: List<Offer>, season: Int = 2) -> Harvest {
+  Harvest {
+    season,
+    draft_id: "d",
+    details: oryx(),
+    ranger_id: "bo",
+    offered_at: Moment.epoch(),
+    offers,
+  }
+}
+
+// Village 1 had a prized cut and 50 kg last season. This season it was sent 4 kg, but 9 arrived,
+// and village 2 has been sent 6. Village 3 is paused.
+fn starting_state() -> State {
+  var db = State {}
+  db.villages.insert(1, Village { name: "East", households: 10 })
+  db.villages.insert(2, Village { name: "West", households: 10 })
+  db.villages.insert(3, Village { name: "North", households: 10, is_paused: true })
+  db.harvests.insert(1, harvest_of([offer(liver, 1, 0), offer(plain(50), 1, 2)], season: 1))
+  db.harvests.insert(2, harvest_of([offer(plain(6), 2, 0), offer(plain(4), 1, 0)]))
+  db.receipts.insert((2, 1), Receipt {
+    arrived: [9],
+    note: "",
+    representative_id: "",
+    at: Moment.epoch(),
+  })
+
+  db
+}
+
+// Gives the rows before and after a draft of just these portions is offered.
+fn offering(offers: List<Offer>) -> (State, State) {
+  var before = starting_state()
+  portions = offers.map(it => it.portion)
+  before.drafts.insert("d", DraftHarvest { details: oryx(), ranger_id: "bo", portions })
+  var after = copy before
+  after.harvests.insert(3, harvest_of(offers))
+  (before, after)
+}
+
+test "a season's weight leaves out other seasons, and counts what arrived" {
+  db = starting_state()
+  claim season_weight(db, 2, 1) == 90 and season_weight(db, 2, 2) == 60
+  claim season_weight(db, 1, 1) == 520 and turns(db) == [1]
+}
+
+test "a fair harvest is accepted" {
+  (before, after) = offering([
+    offer(liver, 2, 6),
+    offer(liver, 1, 9),
+    offer(plain(5), 2, 8),
+    offer(plain(1), 1, 11),
+  ])
+  claim is_fair_change(before, after)
+}
+
+test "an unfair harvest is refused" {
+  unfair: List<List<Offer>> = [
+    [offer(liver, 1, 9)],                      // Village 2 is still waiting.
+    [offer(liver, 2, 6), offer(liver, 2, 8)],  // Village 1 is next.
+    [offer(liver, 3, 0)],                      // That one is paused.
+    [offer(plain(5), 1, 9)],                   // Village 2 has less.
+    [offer(plain(5), 1, 4)],                   // That's what was sent, and not what arrived.
+    [offer(plain(5), 2, 6, households: 11)],
+    [offer(plain(1), 2, 6), offer(plain(2), 2, 7)],  // The heavier goes first.
+  ]
+  (before, after) = offering(unfair[each(0..7)])
+  claim not is_fair_change(before, after)
+}
+
+test "a harvest is refused if it leaves out a portion, or wipes out an earlier turn" {
+  (before, _) = offering([offer(plain(5), 2, 6)])
+  var emptied = copy before, wiped = copy before
+  emptied.harvests.insert(3, harvest_of([]))
+  wiped.harvests.remove(1)
+  claim not is_fair_change(before, emptied)
+  claim not is_fair_change(before, wiped)
+}
