@@ -52,6 +52,14 @@ export query proposal(user: User, db: State, draft_id: Text) -> Proposal {
 export mutation make(user: User, edit db: State, edit tx: Tx, seen: Seen<Plan>) -> Int {
   claim if succeeds and (old db).is_valid() { history.is_fair_change(old db, db) }
 
+  // What's saved is the plan that the ranger saw.
+  claim if succeeds {
+    db.harvests.row(result) is some(offered)
+      and (offered.draft_id, offered.details, offered.season)
+        == (seen.value.draft_id, seen.value.details, seen.value.season)
+      and offered.offers.map(it => (it.portion, it.to.village_id)) == seen.value.destinations
+  }
+
   draft_id = seen.value.draft_id
   draft = access.draft(db, user, draft_id)
   if draft.portions.is_empty() { fail calls.invalid("Add at least one portion first.") }

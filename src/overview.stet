@@ -4,6 +4,7 @@ import time
 import server/backend { User }
 import ../share/measures { Kg, KgPerHousehold, per_household }
 import ./access
+import ./history
 import ./ledger
 import ./seasons { ListedSeason }
 import ./sharing { Standing }
@@ -48,18 +49,67 @@ pub data Overview {
 
 // With no number, this gives the current season, or none if the first hasn't started.
 export query of_season(user: User, db: State, number: Int?) -> Overview? {
+  // A season that has ended is shown with the villages that it ended with.
+  spec asked = number else db.seasons.size()
+  spec its_villages = db.seasons.row(asked)?.ending?.villages else db.villages.entries()
+  claim if succeeds and result is some(overview) {
+    overview.season.number == asked and are_true(db, asked, its_villages, overview.shares)
+  }
+
   (season_number, season) = try access.season(db, user, number)
   villages = season.ending?.villages else access.villages(db, user)
   harvests = ledger.harvests_in(db, season_number)
-  by_need = sharing.least_first(ledger.standings(db, villages, harvests))
+  shares = shares_of(db, season_number, villages, harvests)
   sharing_villages = ledger.without_paused(villages)
   Overview {
     season: seasons.listed(season_number, season),
-    shares: by_need.map(standing => share(db, villages, harvests, standing)),
+    shares,
     spread: spread(ledger.standings(db, sharing_villages, harvests)),
     steps: steps(db, sharing_villages, harvests),
     rotation: if season.ending is none { rotation(db) } else { [] },
   }
+}
+
+// Each of these villages is shown once, with its households and its true weight for the season.
+spec fn are_true(db: State, season: Int, villages: [(Int, Village)], shares: [Share]) -> Bool {
+  is_permutation(
+    shares.map(share => (share.id, share.households)),
+    villages.map(((id, village)) => (id, Int(village.households))),
+  )
+    and every share in shares {
+      share.kg.units == history.season_weight(db, season, share.id)
+    }
+}
+
+fn shares_of(
+  db: State,
+  season: Int,
+  villages: [(Int, Village)],
+  harvests: [(Int, Harvest)],
+) -> List<Share> {
+  proved require identical(
+    harvests,
+    db.harvests.entries().filter(((_, harvest)) => harvest.season == season),
+  )
+  claim are_true(db, season, villages, result)
+
+  standings = ledger.standings(db, villages, harvests)
+  by_need = sharing.least_first(standings)
+  shares = by_need.map(standing => share(db, villages, harvests, standing))
+  prove every it in standings {
+    it.kg.units == history.season_weight(db, season, it.village_id)
+  }
+
+  prove every it in by_need {
+    it.kg.units == history.season_weight(db, season, it.village_id)
+  }
+
+  prove identical(
+    shares.map(share => (share.id, share.households)),
+    by_need.map(it => (it.village_id, Int(it.households))),
+  )
+  proof permutation_map(by_need, standings, it => (it.village_id, Int(it.households)))
+  shares
 }
 
 fn share(
@@ -68,6 +118,9 @@ fn share(
   harvests: [(Int, Harvest)],
   standing: Standing,
 ) -> Share {
+  claim (result.id, result.households, result.kg)
+    == (standing.village_id, standing.households, standing.kg)
+
   Standing { village_id: id, households, kg } = standing
   (_, village) = villages.first_where(it => it.0 == id) else panic("it's one of those villages")
   awaited = harvests.filter(((number, _)) => not db.receipts.has((number, id)))

@@ -3,6 +3,7 @@ part of history
 
 import ../fairness
 
+// `after` has one more harvest than `before`, and that one is fair by a true ledger.
 pub proof fn proposal_is_fair_change(
   before: State,
   after: State,
@@ -22,10 +23,9 @@ pub proof fn proposal_is_fair_change(
   claim if before.is_valid() { is_fair_change(before, after) }
 
   if not before.is_valid() { return }
+
+  // The new harvest comes last in the table, so its turns come after all the others.
   spec joined = before.harvests.entries() + [(number, harvest)]
-  prove every row in before.harvests.entries() { row.0 < number }
-  prove every i in 1..joined.size { joined[i - 1].0 < joined[i].0 }
-  prove every row in joined { identical(after.harvests.row(row.0), some(row.1)) }
   prove every n: Int {
     if after.harvests.row(n) is not none {
       any row in joined { row.0 == n }
@@ -33,7 +33,7 @@ pub proof fn proposal_is_fair_change(
   }
 
   same_members_sorted(after.harvests.entries(), joined, (a, b) => a.0 < b.0)
-  prove turns(after) == turns(before) + turns_in(harvest.offers)
+  prove turns(after) == turns(before) + turns_in(harvest.offers)  // That's what the rest needs.
 
   fair_by_turns(before, after, harvest.season, ledger, harvest.offers)
   fair_by_weight(before, ledger, harvest)
@@ -50,7 +50,6 @@ proof fn fair_by_turns(before: State, after: State, season: Int, ledger: Ledger,
   claim keeps_rotation(before, after)
 
   each_turn_has_waited(ledger, offers)
-  prove turns(after) == fairness.turns_after(ledger, offers)
 }
 
 proof fn each_turn_has_waited(ledger: Ledger, offers: [Offer]) {
