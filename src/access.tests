@@ -51,6 +51,18 @@ test "someone who hasn't been let in can't tell what has been offered" with scen
   })
 }
 
+test "only rangers and the committee can tell that a harvest is being entered" with scenarios {
+  set_time_limit(5m)
+  two_worlds.run(play, worlds => {
+    cast = set_up()
+    _ = worlds.secretly(
+      owner: cast.ranger,
+      outsiders: [copy cast.ann],
+      () => cast.ranger.post_call(Server.drafts.start(oryx())),
+    )
+  })
+}
+
 // ## Roles
 
 // Each role is refused everything but what's listed, so a route that's added later is refused too.

@@ -52,6 +52,21 @@ test "other members can't tell what a representative's number is" with scenarios
   })
 }
 
+test "once someone stops representing a village, nobody can tell that they gave a number"
+    with scenarios {
+  set_time_limit(5m)
+  two_worlds.run(play, worlds => {
+    cast = set_up()
+    _ = cast.offer([liver(2)])
+    _ = worlds.secretly(
+      owner: cast.ann,
+      outsiders: [copy cast.ranger, copy cast.chair],
+      () => cast.ann.post_call(Server.profile.update(giving("081 555 0101"))),
+    )
+    cast.change_village(1, east => { east.representative_id = none })
+  })
+}
+
 test "a member's new name goes in the record" with scenarios {
   play(() => {
     cast = set_up()
