@@ -84,6 +84,29 @@ test "a delivery's status says how it compares with what was sent" with scenario
   })
 }
 
+test "weights that differ need explaining, even if they come to what was sent" with scenarios {
+  play(() => {
+    cast = set_up()
+    _ = cast.offer([ribs(90), ribs(50), ribs(8), ribs(6)])  // East gets the last two.
+    expect cast.ann.send(Server.deliveries.confirm(1, 1, report([(3, 9), (4, 5)]))) fails e
+      and e.message == "Say what happened, since this isn't what was sent."
+    cast.ann.send(Server.deliveries.confirm(1, 1, report([(3, 9), (4, 5)], "It was repacked.")))
+    expect east_status(cast) is :different
+  })
+}
+
+test "a correction to just the note is saved and recorded" with scenarios {
+  play(() => {
+    cast = with_a_harvest()
+    (was, now) = (report([(1, 1)], "Stolen."), report([(1, 1)], "Spoiled."))
+    cast.ann.send(Server.deliveries.confirm(1, 1, was))
+    _ = cast.ann.send(Server.deliveries.correct(1, 1, Edit.of(was, now)))
+    expect cast.bo.send(Server.deliveries.to_village(1))[0].confirmation?.report == now
+    expect cast.bo.send(Server.record.list())[0].text
+      .ends_with("(“Stolen.”) to 1.0 kg (“Spoiled.”).")
+  })
+}
+
 test "a village that was short catches up, but a lost prized cut still used its turn"
     with scenarios {
   play(() => {

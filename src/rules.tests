@@ -51,6 +51,12 @@ fn refusal_from(before: State, user_id: Str, role: Role, make_edit: fn(edit Stat
   tx.broken_rule.map(rule => "{rule.text()}")
 }
 
+// The rules and the mutations both go by these, and every saved account holds one.
+test "the roles' ranks keep their meaning" {
+  expect [0, 1, 2, 5].map(roles.with_rank) == [:waiting, :member, :ranger, :committee]
+  expect [Role.waiting, :member, :ranger, :committee].map(role => role.rank()) == [0, 1, 2, 5]
+}
+
 test "only the committee can set someone else's name" {
   expect refusal("ann", :waiting, db => db.names.put("ann", "Ann")) is none
   expect refusal("bo", :committee, db => db.names.put("ann", "Ann")) is none
@@ -203,6 +209,29 @@ test "only a village's own representative confirms its delivery, and in full" {
   is_complete = "a confirmation has a weight for each portion"
   expect refusal("cy", :member, db => db.receipts.put((1, 2), receipt_by("cy"))) == is_complete
   expect refusal("bo", :member, db => db.receipts.put((7, 1), receipt_by("bo"))) == is_complete
+}
+
+test "a confirmation has no weight too few or too many" {
+  var receipt = receipt_by("bo")
+  receipt.arrived = if each(true, false) { [] } else { [1, 1] }
+  expect refusal("bo", :member, db => db.receipts.put((1, 1), receipt))
+    == "a confirmation has a weight for each portion"
+}
+
+test "nobody appoints themselves and confirms in one change, or takes a confirmation back" {
+  by_representative = "only a village's own representative confirms its delivery"
+  expect refusal("di", :committee, db => {
+    db.villages.put(1, Village { ..east, representative_id: "di" })
+    db.record.insert(2, entry_by("di"))
+    db.receipts.put((1, 1), receipt_by("di"))
+  }) == by_representative
+
+  var confirmed = starting_state()
+  confirmed.receipts.insert((1, 1), receipt_by("bo"))
+  expect refusal_from(confirmed, "bo", :committee, db => {
+    db.receipts.remove((1, 1))
+    db.record.insert(2, entry_by("bo"))
+  }) == by_representative
 }
 
 test "a correction is recorded, and comes before the season ends" {

@@ -2,8 +2,11 @@ import tasks
 import test_tabs { css }
 import server/scenarios { move_clock }
 import ./account { signed_in }
+import ./conservancy { liver, ribs, set_up }
+import ./harvests
 import ./main { play }
 import ./people { invited }
+import ./report
 
 test "starting a season ends the one before it" with scenarios, test_tabs {
   play(() => {
@@ -23,6 +26,21 @@ test "starting a season ends the one before it" with scenarios, test_tabs {
     tab.click("Seasons")
     tab.click("2027 season")
     expect tab.texts(css("hgroup > *")) == ["2027 season", "1 Mar 2027 to 3 Mar 2027"]
+  })
+}
+
+test "a harvest stays with its own season, and the record says which season ended" with scenarios {
+  play(() => {
+    cast = set_up()
+    _ = cast.offer([ribs(9)])
+    cast.chair.send(Server.seasons.start(Seen.of(1), "Dry season"))
+    _ = cast.offer([liver(2)])
+    expect cast.bo.send(Server.record.list())[0].text == "Ended Wet season. Started Dry season."
+    expect cast.bo.send(Server.harvests.list()).map(it => it.season) == ["Dry season", "Wet season"]
+    expect cast.bo.send(Server.report.spreadsheet(1)).lines()[1..]
+      == ["1,2027-03-01,Oryx,P-17,North,1,Ribs,No,9.0,,,"]
+    expect cast.bo.send(Server.report.spreadsheet(2)).lines()[1..]
+      == ["2,2027-03-01,Oryx,P-17,East,1,Liver,Yes,2.0,,,"]
   })
 }
 

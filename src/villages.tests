@@ -97,6 +97,25 @@ test "disabling a representative leaves their village without one" with scenario
     admin.send(Server.people.set_disabled(ann_id, true))
     expect admin.send(Server.villages.list())[0].representative is none
     expect admin.send(Server.record.list())[0].text == "Ann no longer represents East."
+
+    appointing = Edit.of(east, Details { ..east, representative_id: ann_id })
+    expect admin.send(Server.villages.update(1, appointing)) fails e
+      and e.message == "Choose someone who has been let in."
+  })
+}
+
+test "the record says when a village starts out paused, and when it's resumed" with scenarios {
+  play(() => {
+    (admin, paused) = (signed_in("admin"), Details { ..east, name: "West", is_paused: true })
+    _ = admin.send(Server.villages.add(east))
+    id = admin.send(Server.villages.add(paused))
+    _ = admin.send(Server.villages.update(id, Edit.of(paused, Details {
+      ..paused,
+      is_paused: false,
+    })))
+
+    expect admin.send(Server.record.list())[..2].map(it => it.text)
+      == ["Resumed West.", "Added West, with 10 households. Paused West."]
   })
 }
 
