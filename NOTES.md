@@ -22,7 +22,8 @@ The brief leaves these open. Each says what the app does today.
 - Other portions go, heaviest first, to the village with the least per household this season.
 - Every portion that a ranger enters is offered once, to one village. Nobody can choose which.
 - A ranger offers just the proposal that they were looking at.
-- Once a harvest has been offered, nobody can change it or take it back.
+- A harvest keeps the animals, date and permit that were entered. Once it has been offered, nobody
+  can change it or take it back.
 
 ### Deliveries
 - Only a village's own representative can confirm its delivery. Not even the committee can.
@@ -31,7 +32,9 @@ The brief leaves these open. Each says what the app does today.
 ### Villages and seasons
 - Only the committee changes villages, household counts, representatives and seasons, and every such
   change is written in a record that all members can read and nobody can edit.
-- A season that has ended takes no more harvests, and keeps the household counts that it ended with.
+- Only the newest season is open. One that has ended takes no more harvests, and keeps the villages
+  and household counts that it ended with.
+- Once there's a village, some village always shares, so the last one can't be paused.
 
 ### Who may see and do what
 | Person | Sees | Does |
@@ -50,7 +53,7 @@ The brief leaves these open. Each says what the app does today.
   the one that was added first. Portions of the same weight go in the order that they were entered.
 - Kilograms per household are compared exactly. They're only rounded for showing.
 - A portion counts at the ranger's weight until its delivery is confirmed, and then at the weight
-  that arrived. So a village that was short catches up in later harvests.
+  that arrived, even if that's more. So a village that was short catches up in later harvests.
 - A representative has to say what happened if the weights differ from what was sent.
 - A delivery can be confirmed late, even after its season has ended. A confirmation can be corrected
   until then, and the correction goes in the record.
@@ -59,8 +62,7 @@ The brief leaves these open. Each says what the app does today.
 - A member who changes their name is written in the record, since it shows people's current names.
 - A new household count applies to the whole of the current season.
 - A village that's added or resumed partway through a season catches up on weight. One that's paused
-  keeps its place in the rotation, and is left out of how even the season is. The last village
-  that shares can't be paused.
+  keeps its place in the rotation, and is left out of how even the season is.
 - A harvest belongs to the season in which it's offered. Its date can't be after today in Namibia.
 - Rangers share the harvests that are being entered, so one can finish what another began.
 - Weights are to a tenth of a kilogram. A portion weighs up to 500 kg, a harvest has up to 200

@@ -1,5 +1,6 @@
 // The rules that every change has to follow, whichever mutation makes it. Each is tested before the
 // change is saved. One that's followed by `proved require` is also proved for every mutation.
+// invariants.stet has the rules about the rows as a whole.
 part of state
 
 import server/saved_state { Tx }

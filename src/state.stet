@@ -180,7 +180,8 @@ pub State is saved_state.Stored {
     is_in_time = is_offered_in_time(before, after)
     tx.guard_rule("a season that has ended takes no more harvests", is_in_time)
 
-    // Only the tests that break a rule on purpose skip this.
+    // These never run, and are proved of every change. Only the tests that break a rule on purpose
+    // skip them. A new State is valid, so by the first of them, so is every later one.
     if not tx.skips_proof {
       proved require if before.is_valid() { after.is_valid() }
       proved require if before.is_valid() { is_in_time }
@@ -190,6 +191,8 @@ pub State is saved_state.Stored {
 
   fn invariants(before: State, after: State, edit checks: saved_state.Checks) {
     check_rows(after, edit checks)
+
+    // Whatever rows a release starts with, they're valid if they pass.
     proved require if before.is_valid() and checks.have_passed() { after.is_valid() }
   }
 }
