@@ -34,7 +34,6 @@ pub fn propose(ledger: Ledger, portions: [Portion]) -> List<Offer> {
   in_order = portions.sorted_by(it => (not it.is_prized, -it.weight.units))
   for done, portion in in_order {
     invariant offers.map(offer => offer.portion) == in_order[..done]
-    invariant running.standings.size == ledger.standings.size
     invariant every i, village in ledger.standings {
       fairness.stands_at(village, offers, running.standings[i])
     }
@@ -88,6 +87,7 @@ fn Ledger.least_per_household(self) -> Standing {
 
   var least = @standings[0]
   for seen, standing in @standings {
+    // `least` has the least of those seen so far.
     invariant @standings.has(least)
       and every other in @standings[..seen] { has_no_more(least, other) }
 

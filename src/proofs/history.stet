@@ -26,11 +26,6 @@ pub proof fn proposal_is_fair_change(
 
   // The new harvest comes last in the table, so its turns come after all the others.
   spec joined = before.harvests.entries() + [(number, harvest)]
-  prove every n: Int {
-    if after.harvests.row(n) is not none {
-      any row in joined { row.0 == n }
-    }
-  }
 
   same_members_sorted(after.harvests.entries(), joined, (a, b) => a.0 < b.0)
   prove turns(after) == turns(before) + turns_in(harvest.offers)  // That's what the rest needs.
