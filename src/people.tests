@@ -1,4 +1,4 @@
-import test_tabs { css }
+import test_tabs { css, wait }
 import server/scenarios { TestClient, anonymous, checkpoint }
 import ./account { joined, mailed_code, signed_in }
 import ./main { play }
@@ -84,6 +84,22 @@ test "a late Let in doesn't demote someone, and nobody is sent back to wait" wit
       and e.message.contains("changed since you saw it")
     expect admin.send(Server.people.set_role(id, Seen.of(:ranger), :waiting)) fails e
       and e.message == "To keep someone out, disable their account."
+  })
+}
+
+test "a late Turn away doesn't shut out someone who has since been let in and appointed"
+    with scenarios, test_tabs {
+  play(() => {
+    (admin, _) = (signed_in("admin"), joined("ann"))
+    (slow, other) = (admin.open_tab("/people"), admin.open_tab("/people"))
+    slow.set_network(:late_request(5s), only: "/_calls/people/set_disabled")
+    slow.click("Turn away ann@example.com")
+    other.click("Let in ann@example.com")
+    east = villages.Details { name: "East", households: 9, representative_id: id_of(admin, "ann") }
+    _ = admin.send(Server.villages.add(east))
+    wait(10s)
+    expect admin.send(Server.villages.one(1)).representative == "ann"
+    expect slow.has_text(css("body"), "changed since you saw it")
   })
 }
 
