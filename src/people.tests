@@ -1,4 +1,4 @@
-import test_tabs { css, wait }
+import test_tabs { BrowserTab, css, wait }
 import server/scenarios { TestClient, anonymous, checkpoint }
 import ./account { joined, mailed_code, signed_in }
 import ./main { play }
@@ -116,5 +116,49 @@ test "withdrawing an invitation also ends its appointment" with scenarios {
 
     admin.send(Server.people.withdraw(id))
     expect admin.send(Server.record.list())[0].text == "Ann no longer represents East."
+  })
+}
+
+// ## Two of the committee at once
+
+type Stage = waiting | invited | member | disabled
+
+// These are the decisions that the screen offers about Ann. Giving a role stands for all of them.
+table decisions(stage: Stage) -> List<Text> {
+  :waiting  => ["Let in", "Turn away"]
+  :invited  => ["Make ranger", "Disable", "Withdraw invitation"]
+  :member   => ["Make ranger", "Disable"]
+  :disabled => ["Make ranger", "Enable"]
+}
+
+fn decide(tab: BrowserTab, stage: Stage, decision: Str) {
+  if stage is :waiting { return tab.click("{decision} ann@example.com") }
+  tab.click("Change ann@example.com")
+  tab.click(decision)
+}
+
+test "a decision about someone does nothing if another has overtaken it" with scenarios, test_tabs {
+  set_time_limit(5m)
+  stage: Stage = each(:waiting, :invited, :member, :disabled)
+  choices = decisions(stage)
+  (late, first) = (each(0..choices.size), each(0..choices.size))
+  if late == first { return }
+  play(() => {
+    admin = signed_in("admin")
+    match stage {
+      :waiting => _ = joined("ann")
+      :invited => admin.send(Server.people.invite("ann", "ann@example.com", :member))
+      :member | :disabled => _ = invited("ann")
+    }
+
+    other = admin.open_tab("/people")
+    if stage is :disabled { decide(other, :member, "Disable") }
+    slow = admin.open_tab("/people")
+    slow.set_network(:late_request(5s))
+    decide(slow, stage, choices[late])
+    decide(other, stage, choices[first])
+    decided = admin.send(Server.people.list())
+    wait(10s)
+    expect admin.send(Server.people.list()) == decided
   })
 }
