@@ -59,6 +59,7 @@ The brief leaves these open. Each says what the app does today.
   until then, and the correction goes in the record.
 - A village has one representative, and a person represents one village. Someone whose account is
   disabled stops being a representative.
+- If two of the committee decide about the same person at once, the later one is told to look again.
 - A member who changes their name is written in the record, since it shows people's current names.
 - A new household count applies to the whole of the current season.
 - A village that's added or resumed partway through a season catches up on weight. One that's paused

@@ -9,7 +9,7 @@ import ./drafts
 import ./main { play }
 import ./offers
 import ./overview
-import ./people { invited }
+import ./people { id_of, invited, seen_as }
 import ./seasons
 import ./villages { Details }
 
@@ -84,7 +84,9 @@ fn set_up_users(name: Str) -> Customer {
   (chair, waiting, signed_out) = (signed_in("admin"), joined("new-{name}"), joined("old-{name}"))
   expect signed_out.post("/_calls/sign_out", "").status() == 204
   (leaver, leaver_id) = invited("left-{name}", :committee)
-  chair.send(Server.people.set_disabled(leaver_id, true))
+  chair.send(Server.people.set_disabled(leaver_id, seen_as(:committee), true))
+  chair.send(Server.people.invite("Absent", "absent-{name}@example.com", :member))
+  chair.send(Server.people.withdraw(id_of(chair, "absent-{name}"), seen_as(:member)))
   (member, ranger) = (invited(name).0, invited("ranger-{name}", :ranger).0)
   representative = deliver_to_new_village(name, chair, ranger)
   Customer {

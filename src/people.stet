@@ -81,26 +81,45 @@ Invitation is backend.Change {
   }
 }
 
+// ## Decisions about someone
+
+// How an account stood when one of the committee decided about it. Each decision takes this, so
+// that a late one can't undo another's.
+pub data Admission { role: Role, is_disabled: Bool = false }
+
+fn check_unchanged(tx: Tx, id: Str, seen: Seen<Admission>) {
+  member = tx.members.get(id) else fail calls.not_found("That account has been removed.")
+  seen.check_unchanged(Admission {
+    role: roles.with_rank(member.role),
+    is_disabled: member.disabled,
+  })
+}
+
 // Removes someone who hasn't accepted, which ends their link and frees their address.
-export mutation withdraw(staff: Staff, edit db: State, edit tx: Tx, id: Text) {
+export mutation withdraw(
+  staff: Staff,
+  edit db: State,
+  edit tx: Tx,
+  id: Text,
+  seen: Seen<Admission>,
+) {
+  check_unchanged(tx, id, seen)
   members.withdraw_invitation(edit tx, id, members.as_staff(staff), database)
   villages.dismiss_representative(edit db, tx, id)
   db.names.remove(id)
 }
 
-// Giving someone a role is also how they're let in. `current` keeps a late "Let in" from demoting a
-// new ranger.
+// Giving someone a role is also how they're let in.
 export mutation set_role(
   staff: Staff,
   edit _db: State,
   edit tx: Tx,
   id: Text,
-  current: Seen<Role>,
+  seen: Seen<Admission>,
   role: Role,
 ) {
   check_can_give(role)
-  member = tx.members.get(id) else fail calls.not_found("That account has been removed.")
-  current.check_unchanged(roles.with_rank(member.role))
+  check_unchanged(tx, id, seen)
   members.set_role(edit tx, id, role.rank(), members.as_staff(staff), database)
 }
 
@@ -116,8 +135,10 @@ export mutation set_disabled(
   edit db: State,
   edit tx: Tx,
   id: Text,
+  seen: Seen<Admission>,
   is_disabled: Bool,
 ) {
+  check_unchanged(tx, id, seen)
   if is_disabled {
     members.disable(edit tx, id, members.as_staff(staff), database)
     villages.dismiss_representative(edit db, tx, id)

@@ -22,6 +22,9 @@ pub fn id_of(staff: TestClient, name: Str) -> Text {
     else panic("not listed")).id
 }
 
+// An account that had this role, and wasn't disabled.
+pub fn seen_as(role: Role) -> Seen<Admission> { Seen.of(Admission { role }) }
+
 test "the committee invites someone, demotes them, and disables them" with scenarios, test_tabs {
   play(() => {
     (office, since) = (signed_in("admin").open_tab("/account"), checkpoint())
@@ -62,27 +65,29 @@ test "a ranger can't invite anyone, give a role or disable anyone" with scenario
     ((ann, _), (_, bo_id)) = (invited("ann", :ranger), invited("bo"))
     inviting = Server.people.invite("cy", "cy@example.com", :member)
     expect ann.send(inviting) fails e and e.kind is :forbidden
-    expect ann.send(Server.people.set_role(bo_id, Seen.of(:member), :ranger)) fails e
+    expect ann.send(Server.people.set_role(bo_id, seen_as(:member), :ranger)) fails e
       and e.kind is :forbidden
-    expect ann.send(Server.people.set_disabled(bo_id, true)) fails e and e.kind is :forbidden
+    expect ann.send(Server.people.set_disabled(bo_id, seen_as(:member), true)) fails e
+      and e.kind is :forbidden
   })
 }
 
 test "one of the committee can disable another, even the first, but not themselves" with scenarios {
   play(() => {
     ((ann, ann_id), first) = (invited("ann", :committee), signed_in("admin"))
-    ann.send(Server.people.set_disabled(id_of(ann, "admin"), true))
+    ann.send(Server.people.set_disabled(id_of(ann, "admin"), seen_as(:committee), true))
     expect first.send(Server.people.list()) fails e and e.kind is :signed_out
-    expect ann.send(Server.people.set_disabled(ann_id, true)) fails e and e.kind is :forbidden
+    expect ann.send(Server.people.set_disabled(ann_id, seen_as(:committee), true)) fails e
+      and e.kind is :forbidden
   })
 }
 
 test "a late Let in doesn't demote someone, and nobody is sent back to wait" with scenarios {
   play(() => {
     (admin, (_, id)) = (signed_in("admin"), invited("ann", :ranger))
-    expect admin.send(Server.people.set_role(id, Seen.of(:waiting), :member)) fails e
+    expect admin.send(Server.people.set_role(id, seen_as(:waiting), :member)) fails e
       and e.message.contains("changed since you saw it")
-    expect admin.send(Server.people.set_role(id, Seen.of(:ranger), :waiting)) fails e
+    expect admin.send(Server.people.set_role(id, seen_as(:ranger), :waiting)) fails e
       and e.message == "To keep someone out, disable their account."
   })
 }
@@ -114,7 +119,7 @@ test "withdrawing an invitation also ends its appointment" with scenarios {
       representative_id: id,
     }))
 
-    admin.send(Server.people.withdraw(id))
+    admin.send(Server.people.withdraw(id, seen_as(:member)))
     expect admin.send(Server.record.list())[0].text == "Ann no longer represents East."
   })
 }

@@ -2,7 +2,7 @@ import test_tabs { css, role, wait }
 import server/scenarios
 import ./account { joined, signed_in }
 import ./main { play }
-import ./people { id_of, invited }
+import ./people { id_of, invited, seen_as }
 
 const east = Details { name: "East", households: 10 }
 
@@ -94,7 +94,7 @@ test "disabling a representative leaves their village without one" with scenario
   play(() => {
     (admin, (_, ann_id)) = (signed_in("admin"), invited("Ann"))
     _ = admin.send(Server.villages.add(Details { ..east, representative_id: ann_id }))
-    admin.send(Server.people.set_disabled(ann_id, true))
+    admin.send(Server.people.set_disabled(ann_id, seen_as(:member), true))
     expect admin.send(Server.villages.list())[0].representative is none
     expect admin.send(Server.record.list())[0].text == "Ann no longer represents East."
 

@@ -5,7 +5,7 @@ import extra/data_table { DataTable }
 import widgets/dialog { Dialog }
 import widgets/menus { Menu, MenuItem }
 import widgets/toasts
-import ../../src/people { Person }
+import ../../src/people { Admission, Person }
 import ../../src/roles { Role }
 import ./layout { DialogButtons, Field, Shell }
 
@@ -47,8 +47,12 @@ view PeopleScreen() at "/people" in Shell {
 
 fn is_waiting(person: Person) -> Bool { person.role is :waiting and not person.is_disabled }
 
+fn admission(person: Person) -> Admission {
+  Admission { role: person.role, is_disabled: person.is_disabled }
+}
+
 view Newcomer(person: Person) {
-  live decision = calls.deciding_on(person.role)
+  live decision = calls.deciding_on(admission(person))
 
   <li tabindex="-1">
     <div>{person.name} <small>{person.email}</small></div>
@@ -61,7 +65,7 @@ view Newcomer(person: Person) {
     <button
       class="ghost"
       aria-label="Turn away {person.email}"
-      on.click={await Server.people.set_disabled(person.id, true)}
+      on.click={await Server.people.set_disabled(person.id, @decision.seen, true)}
     >
       "Turn away"
     </button>
@@ -98,7 +102,7 @@ view PeopleTable(rows: List<Person>) {
 }
 
 view PersonMenu(person: Person) {
-  live decision = calls.deciding_on(person.role)
+  live decision = calls.deciding_on(admission(person))
 
   <Menu class="ghost icon small" aria-label="Change {person.email}">
     view label() { <Icon name={icons.ellipsis}/> }
@@ -107,11 +111,15 @@ view PersonMenu(person: Person) {
         "Make {role.name}"
       </MenuItem>
     }
-    <MenuItem on.click={await Server.people.set_disabled(person.id, not person.is_disabled)}>
+    <MenuItem
+      on.click={await Server.people.set_disabled(person.id, @decision.seen, not person.is_disabled)}
+    >
       if person.is_disabled { "Enable" } else { "Disable" }
     </MenuItem>
     if person.is_invited {
-      <MenuItem on.click={await Server.people.withdraw(person.id)}>"Withdraw invitation"</MenuItem>
+      <MenuItem on.click={await Server.people.withdraw(person.id, @decision.seen)}>
+        "Withdraw invitation"
+      </MenuItem>
     }
   </Menu>
 }
