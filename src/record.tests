@@ -1,8 +1,9 @@
 import calls { Edit }
 import server/scenarios { TestClient }
-import ./conservancy { set_up }
+import ./conservancy { Cast, liver, report, set_up }
 import ./main { play }
 import ./profile { Profile }
+import ./deliveries
 
 // This leaves Ann's name as it was, and adds twice as many lines.
 fn rename_and_back(ann: TestClient, times: Int) {
@@ -18,5 +19,49 @@ test "one member can't make the record too large for the others to open" with sc
     cast = set_up()
     rename_and_back(cast.ann, 100)
     expect cast.bo.post_call(Server.record.list()).body.size < 5_000
+  })
+}
+
+// These are all that someone who isn't a ranger or on the committee can save again and again.
+fn repeat_changes(ann: TestClient, times: Int) {
+  rename_and_back(ann, times)
+  (whole, short) = (report([(1, 2)]), report([(1, 1)], "Short."))
+  for _ in 0..times {
+    _ = ann.send(Server.deliveries.correct(1, 1, Edit.of(whole, short)))
+    _ = ann.send(Server.deliveries.correct(1, 1, Edit.of(short, whole)))
+  }
+}
+
+fn reply_sizes(cast: Cast) -> List<Int> {
+  queries: List<(Text, Text)> = [
+    ("account/me", "\{}"),
+    ("deliveries/to_village", `{"village_id":1}`),
+    ("harvests/list", "\{}"),
+    ("harvests/one", `{"number":1}`),
+    ("overview/of_season", "\{}"),
+    ("record/list", "\{}"),
+    ("report/spreadsheet", `{"season":1}`),
+    ("seasons/list", "\{}"),
+    ("villages/list", "\{}"),
+  ]
+
+  queries.map(((name, body)) => {
+    reply = cast.bo.post("/_calls/{name}", body)
+    expect reply.status() == 200
+    Int(reply.body.size)
+  })
+}
+
+test "nothing that a member can repeat makes the other members' screens keep growing"
+    with scenarios {
+  play(() => {
+    cast = set_up()
+    cast.ann.send(Server.deliveries.confirm(cast.offer([liver(2)]), 1, report([(1, 2)])))
+    repeat_changes(cast.ann, 30)
+    before = reply_sizes(cast)
+    repeat_changes(cast.ann, 30)
+
+    // A time may be written with a few more digits, but a line of the record takes over 100 bytes.
+    for i, size in reply_sizes(cast) { expect size < before[i] + 100 }
   })
 }
