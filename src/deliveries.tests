@@ -102,7 +102,7 @@ test "a correction to just the note is saved and recorded" with scenarios {
     cast.ann.send(Server.deliveries.confirm(1, 1, was))
     _ = cast.ann.send(Server.deliveries.correct(1, 1, Edit.of(was, now)))
     expect cast.bo.send(Server.deliveries.to_village(1))[0].confirmation?.report == now
-    expect cast.bo.send(Server.record.list())[0].text
+    expect cast.bo.send(Server.record.list()).rows[0].text
       .ends_with("(“Stolen.”) to 1.0 kg (“Spoiled.”).")
   })
 }
@@ -208,7 +208,7 @@ test "a representative reports a shortfall, and then corrects it" with scenarios
     tab.type("What happened?", "")
     tab.click("Save correction")
     expect tab.is_visible("Arrived") and tab.texts(css(".total")) == ["Total 14.5 kg"]
-    expect cast.bo.send(Server.record.list())[0].text
+    expect cast.bo.send(Server.record.list()).rows[0].text
       == "Corrected East's delivery from harvest 1, from 9.5 kg (“The bag was torn.”) to 14.5 kg."
   })
 }

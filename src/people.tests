@@ -120,7 +120,7 @@ test "withdrawing an invitation also ends its appointment" with scenarios {
     }))
 
     admin.send(Server.people.withdraw(id, seen_as(:member)))
-    expect admin.send(Server.record.list())[0].text == "Ann no longer represents East."
+    expect admin.send(Server.record.list()).rows[0].text == "Ann no longer represents East."
   })
 }
 

@@ -75,6 +75,6 @@ test "a member's new name goes in the record" with scenarios {
       phone: none,
     })))
 
-    expect cast.bo.send(Server.record.list())[0].text == "Changed their name from Ann to Bo."
+    expect cast.bo.send(Server.record.list()).rows[0].text == "Changed their name from Ann to Bo."
   })
 }

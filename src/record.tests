@@ -1,4 +1,5 @@
 import calls { Edit }
+import test_tabs { css, role, wait }
 import server/scenarios { TestClient }
 import ./conservancy { Cast, liver, report, set_up }
 import ./main { play }
@@ -22,6 +23,51 @@ test "one member can't make the record too large for the others to open" with sc
   })
 }
 
+test "a line that's buried can be found by its page, its words or its author"
+    with scenarios, test_tabs {
+  play(() => {
+    cast = set_up()
+    rename_and_back(cast.ann, 13)
+    tab = cast.bo.open_tab("/record")
+    lines = css("tbody td:first-child")
+    (newest, oldest) = (
+      "Changed their name from Zoë to Ann.",
+      "Added East, with 10 households. Appointed Ann to represent East.",
+    )
+    expect tab.count(lines) == 25 and tab.texts(lines)[0] == newest
+    tab.click("Next page")
+    expect tab.count(lines) == 5 and tab.texts(lines)[4] == oldest
+
+    tab.type("Search", "east COMMITTEE")
+    wait(1s)
+    expect tab.texts(lines) == [oldest]
+    tab.type("Search", "")
+    wait(1s)
+    tab.click("When")
+    expect tab.texts(lines)[0] == oldest
+    tab.click("By")
+    expect tab.texts(lines)[0] == "Changed their name from Ann to Zoë."
+
+    tab.click("Filter by By")
+    tab.click(role(:checkbox, "Committee"))
+    expect tab.texts(css("tbody td:nth-child(2)")) == List.filled(4, Text("Committee"))
+  })
+}
+
+test "a search of the record has up to 4,000 bytes, with its filter and order" with scenarios {
+  play(() => {
+    (bo, longest) = (set_up().bo, "east ".repeat(800))
+    expect bo.send(Server.record.list(Query { search: longest })).total == 1
+    for query in [
+      Query { search: longest + "e" },
+      Query { search: "e", filter: longest },
+      Query { search: "e", sort: longest },
+    ] {
+      expect bo.send(Server.record.list(query)) fails e and e.message == "That search is too long."
+    }
+  })
+}
+
 // These are all that someone who isn't a ranger or on the committee can save again and again.
 fn repeat_changes(ann: TestClient, times: Int) {
   rename_and_back(ann, times)
@@ -39,6 +85,7 @@ fn reply_sizes(cast: Cast) -> List<Int> {
     ("harvests/list", "\{}"),
     ("harvests/one", `{"number":1}`),
     ("overview/of_season", "\{}"),
+    ("record/authors", "\{}"),
     ("record/list", "\{}"),
     ("report/spreadsheet", `{"season":1}`),
     ("seasons/list", "\{}"),

@@ -35,7 +35,8 @@ test "a harvest stays with its own season, and the record says which season ende
     _ = cast.offer([ribs(9)])
     cast.chair.send(Server.seasons.start(Seen.of(1), "Dry season"))
     _ = cast.offer([liver(2)])
-    expect cast.bo.send(Server.record.list())[0].text == "Ended Wet season. Started Dry season."
+    expect cast.bo.send(Server.record.list()).rows[0].text
+      == "Ended Wet season. Started Dry season."
     expect cast.bo.send(Server.harvests.list()).map(it => it.season) == ["Dry season", "Wet season"]
     expect cast.bo.send(Server.report.spreadsheet(1)).lines()[1..]
       == ["1,2027-03-01,Oryx,P-17,North,1,Ribs,No,9.0,,,"]

@@ -96,7 +96,7 @@ test "disabling a representative leaves their village without one" with scenario
     _ = admin.send(Server.villages.add(Details { ..east, representative_id: ann_id }))
     admin.send(Server.people.set_disabled(ann_id, seen_as(:member), true))
     expect admin.send(Server.villages.list())[0].representative is none
-    expect admin.send(Server.record.list())[0].text == "Ann no longer represents East."
+    expect admin.send(Server.record.list()).rows[0].text == "Ann no longer represents East."
 
     appointing = Edit.of(east, Details { ..east, representative_id: ann_id })
     expect admin.send(Server.villages.update(1, appointing)) fails e
@@ -114,7 +114,7 @@ test "the record says when a village starts out paused, and when it's resumed" w
       is_paused: false,
     })))
 
-    expect admin.send(Server.record.list())[..2].map(it => it.text)
+    expect admin.send(Server.record.list()).rows[..2].map(it => it.text)
       == ["Resumed West.", "Added West, with 10 households. Paused West."]
   })
 }
