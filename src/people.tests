@@ -124,6 +124,22 @@ test "withdrawing an invitation also ends its appointment" with scenarios {
   })
 }
 
+test "inviting a representative again under another name goes in the record" with scenarios {
+  play(() => {
+    admin = signed_in("admin")
+    admin.send(Server.people.invite("Ann", "ann@example.com", :member))
+    east = villages.Details { name: "East", households: 9, representative_id: id_of(admin, "ann") }
+    _ = admin.send(Server.villages.add(east))
+    admin.send(Server.people.invite("Ann", "ann@example.com", :member))
+    admin.send(Server.people.invite("Zed", "ann@example.com", :member))
+    expect admin.send(Server.villages.one(1)).representative == "Zed"
+    expect admin.send(Server.record.list()).rows.map(it => it.text) == [
+      "Invited Ann again, under the name Zed.",
+      "Added East, with 9 households. Appointed Ann to represent East.",
+    ]
+  })
+}
+
 // ## Two of the committee at once
 
 type Stage = waiting | invited | member | disabled
