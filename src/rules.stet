@@ -139,6 +139,15 @@ fn guard_record(before: State, after: State, edit tx: Tx) {
   kept_is_recorded = tx.keeps_rule("every change to a village or a season is recorded", is_recorded)
   proved require kept_is_recorded
 
+  // The record shows people's current names. Someone who is still waiting isn't in it.
+  is_renamed_openly = after.names.all_changes(before.names, (id, old_name, new_name) => {
+    is_waiting = id == tx.user_id and tx.role < Role.member.rank()
+    old_name is none or new_name is none or old_name == new_name or is_waiting or has_new_entry
+  })
+
+  kept_is_renamed_openly = tx.keeps_rule("a member's new name is recorded", is_renamed_openly)
+  proved require kept_is_renamed_openly
+
   only_grows = after.record.all_changes(before.record, (_, old_entry, new_entry) => {
     old_entry is none and new_entry?.author_id == tx.user_id
   })

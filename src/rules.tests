@@ -64,6 +64,20 @@ test "only the committee can set someone else's name" {
     == "only the committee can set someone else's name"
 }
 
+test "a member's new name is recorded, whoever gives it" {
+  var named = starting_state()
+  named.names.insert("ann", "Ann")
+  expect refusal_from(named, "ann", :waiting, db => db.names.put("ann", "Zed")) is none
+
+  (user_id, role) = each(("ann", Role.member), ("bo", Role.committee))
+  expect refusal_from(named, user_id, role, db => db.names.put("ann", "Zed"))
+    == "a member's new name is recorded"
+  expect refusal_from(named, user_id, role, db => {
+    db.names.put("ann", "Zed")
+    db.record.insert(2, entry_by(user_id))
+  }) is none
+}
+
 test "nobody sets someone else's phone number" {
   phone: Phone = "081 555 0101"
   expect refusal("ann", :waiting, db => db.phones.put("ann", Private("ann", phone))) is none
