@@ -12,6 +12,7 @@ import ./access
 import ./account
 import ./account { UserName }
 import ./account_mail
+import ./record
 import ./roles
 import ./roles { Role }
 import ./state { database, State }
@@ -77,6 +78,12 @@ Invitation is backend.Change {
     check_can_give(@role)
     member = password_reset.invite(edit tx, @email, members.as_staff(staff), database)
     members.set_role(edit tx, member.id, @role.rank(), members.as_staff(staff), database)
+
+    // They may already have been appointed under the earlier name.
+    if db.names.get(member.id) is some(earlier) and earlier != @name {
+      record.write(edit db, tx, "Invited {earlier} again, under the name {@name}.")
+    }
+
     db.names.put(member.id, @name)
   }
 }
