@@ -107,6 +107,23 @@ test "a correction to just the note is saved and recorded" with scenarios {
   })
 }
 
+test "a correction that keeps the total says which weights it changed, and whose they were"
+    with scenarios {
+  play(() => {
+    cast = set_up()
+    _ = cast.offer([ribs(90), ribs(50), ribs(8), ribs(6)])  // East gets the last two.
+    (was, now) = (report([(3, 0), (4, 6)], "Lost."), report([(3, 6), (4, 0)], "Lost."))
+    cast.ann.send(Server.deliveries.confirm(1, 1, was))
+    rudi_id = id_of(cast.chair, "rudi")
+    cast.change_village(1, east => { east.representative_id = copy rudi_id })
+    _ = cast.ranger.send(Server.deliveries.correct(1, 1, Edit.of(was, now)))
+    expect cast.bo.send(Server.record.list()).rows[0].text
+      == "Corrected East's delivery from harvest 1, from 6.0 kg (“Lost.”) to 6.0 kg (“Lost.”). "
+        + "Portion 3 went from 0.0 to 6.0 kg. Portion 4 went from 6.0 to 0.0 kg. "
+        + "Ann gave the earlier report."
+  })
+}
+
 test "a village that was short catches up, but a lost prized cut still used its turn"
     with scenarios {
   play(() => {
