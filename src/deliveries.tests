@@ -124,6 +124,39 @@ test "a correction that keeps the total says which weights it changed, and whose
   })
 }
 
+// Reads the weight that a portion had before this line of the record, if the line gives one.
+fn earlier_weight(line: Str, portion_number: Int) -> Kg? {
+  rest = try line.cut_text("Portion {portion_number} went from ").1
+  Kg.read(rest.cut(' ').0)
+}
+
+test "whatever a correction replaces can be read back from the record" (
+  first: (ArrivedWeight, ArrivedWeight),
+  changes: (ArrivedWeight?, ArrivedWeight?),
+  is_by_successor: Bool,
+) with scenarios {
+  set_time_limit(2m)
+  play(() => {
+    cast = set_up()
+    _ = cast.offer([ribs(90), ribs(50), ribs(8), ribs(6)])  // East gets the last two.
+    was = report([(3, first.0), (4, first.1)], "By eye.")
+    now = report([(3, changes.0 else first.0), (4, changes.1 else first.1)], "By the scale.")
+    cast.ann.send(Server.deliveries.confirm(1, 1, was))
+    if is_by_successor {
+      rudi_id = id_of(cast.chair, "rudi")
+      cast.change_village(1, east => { east.representative_id = copy rudi_id })
+    }
+
+    corrector = if is_by_successor { copy cast.ranger } else { copy cast.ann }
+    _ = corrector.send(Server.deliveries.correct(1, 1, Edit.of(was, now)))
+    entry = copy cast.bo.send(Server.record.list()).rows[0]
+    expect now.lines.map(it => earlier_weight(entry.text, it.number) else Kg(it.arrived))
+      == was.lines.map(it => Kg(it.arrived))
+    expect entry.text.contains("By eye.")
+    expect entry.author == "Ann" or entry.text.contains("Ann")
+  })
+}
+
 test "a village that was short catches up, but a lost prized cut still used its turn"
     with scenarios {
   play(() => {
