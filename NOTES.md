@@ -56,7 +56,7 @@ The brief leaves these open. Each says what the app does today.
   that arrived, even if that's more. So a village that was short catches up in later harvests.
 - A representative has to say what happened if the weights differ from what was sent.
 - A delivery can be confirmed late, even after its season has ended. A confirmation can be corrected
-  until then, and the correction goes in the record.
+  until then. The record keeps the weights and the note that a correction replaced, and who gave them.
 - A village has one representative, and a person represents one village. Someone whose account is
   disabled stops being a representative.
 - If two of the committee decide about the same person at once, the later one is told to look again.

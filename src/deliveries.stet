@@ -51,7 +51,7 @@ export mutation correct(
   receipt = receipt_for(tx, portions, report)
   db.receipts.put((harvest_number, village_id), receipt)
   delivery = "{db.village(village_id).name}'s delivery from harvest {harvest_number}"
-  record.write(edit db, tx, "Corrected {delivery}, from {summary(saved)} to {summary(receipt)}.")
+  record.write(edit db, tx, "Corrected {delivery}, {describe_change(db, portions, saved, receipt)}")
   report
 }
 
@@ -79,6 +79,22 @@ fn report_of(portions: [Portion], receipt: Receipt) -> Report {
   })
 
   Report { lines, note: receipt.note }
+}
+
+// The earlier receipt is replaced, so this is all that's left of it.
+fn describe_change(db: State, portions: [Portion], was: Receipt, now: Receipt) -> Text {
+  var text: Text = "from {summary(was)} to {summary(now)}."
+  for i, portion in portions {
+    if was.arrived[i] != now.arrived[i] {
+      text += " Portion {portion.number} went from {was.arrived[i]} to {now.arrived[i]} kg."
+    }
+  }
+
+  if was.representative_id != now.representative_id {
+    text += " {account.name_of(db, was.representative_id)} gave the earlier report."
+  }
+
+  text
 }
 
 fn summary(receipt: Receipt) -> Text {

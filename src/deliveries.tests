@@ -260,6 +260,7 @@ test "a representative reports a shortfall, and then corrects it" with scenarios
     expect tab.is_visible("Arrived") and tab.texts(css(".total")) == ["Total 14.5 kg"]
     expect cast.bo.send(Server.record.list()).rows[0].text
       == "Corrected East's delivery from harvest 1, from 9.5 kg (“The bag was torn.”) to 14.5 kg."
+        + " Portion 4 went from 1.5 to 6.5 kg."
   })
 }
 
