@@ -45,6 +45,20 @@ test "a harvest stays with its own season, and the record says which season ende
   })
 }
 
+test "an ended season's spreadsheet has the names that its villages ended with" with scenarios {
+  play(() => {
+    cast = set_up()
+    _ = cast.offer([liver(2), liver(1)])
+    cast.chair.send(Server.seasons.start(Seen.of(1), "Dry season"))
+    cast.change_village(1, east => { east.name = "Far East" })
+    cast.change_village(2, west => { west.name = "East" })
+    expect cast.bo.send(Server.report.spreadsheet(1)).lines()[1..] == [
+      "1,2027-03-01,Oryx,P-17,East,1,Liver,Yes,2.0,,,",
+      "1,2027-03-01,Oryx,P-17,West,2,Liver,Yes,1.0,,,",
+    ]
+  })
+}
+
 test "if two of the committee start a season at once, only one starts" with scenarios {
   simulate(only: [], () => play(() => {
     both = [signed_in("admin"), invited("Ann", :committee).0]
