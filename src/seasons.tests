@@ -1,12 +1,15 @@
 import tasks
 import test_tabs { css }
 import server/scenarios { move_clock }
+import ../share/measures { Households }
 import ./account { signed_in }
-import ./conservancy { liver, ribs, set_up }
+import ./conservancy { Cast, liver, ribs, set_up }
 import ./harvests
 import ./main { play }
+import ./overview
 import ./people { invited }
 import ./report
+import ./villages { Details }
 
 test "starting a season ends the one before it" with scenarios, test_tabs {
   play(() => {
@@ -56,6 +59,59 @@ test "an ended season's spreadsheet has the names that its villages ended with" 
       "1,2027-03-01,Oryx,P-17,East,1,Liver,Yes,2.0,,,",
       "1,2027-03-01,Oryx,P-17,West,2,Liver,Yes,1.0,,,",
     ]
+  })
+}
+
+type VillageId = Int where 1 <= it <= 3
+
+type Later =
+  | rename(VillageId)
+  | recount(VillageId, Households)
+  | dismiss(VillageId)
+  | pause_or_resume_east
+  | add_village
+  | offer
+  | start_season
+
+fn make_change(cast: Cast, change: Later, unused_name: Name) {
+  match change {
+    :rename(id) => cast.change_village(id, it => { it.name = copy unused_name })
+    :recount(id, households) => cast.change_village(id, it => { it.households = households })
+    :dismiss(id) => cast.change_village(id, it => { it.representative_id = none })
+    :pause_or_resume_east => cast.change_village(1, it => { it.is_paused = not it.is_paused })
+    :add_village =>
+      _ = cast.chair.send(Server.villages.add(Details { name: unused_name, households: 5 }))
+    :offer => _ = cast.offer([liver(1), ribs(9)])
+    :start_season => {
+      current = cast.chair.send(Server.seasons.list()).size
+      cast.chair.send(Server.seasons.start(Seen.of(current), unused_name))
+    }
+  }
+}
+
+// These are the replies about the first season, to someone who has no delivery to confirm.
+fn first_season(cast: Cast) -> List<Text> {
+  [
+    cast.ranger.post_call(Server.overview.of_season(1)).body,
+    cast.ranger.post_call(Server.harvests.one(1)).body,
+    cast.ranger.post_call(Server.report.spreadsheet(1)).body,
+  ]
+}
+
+test "nothing that the committee or a ranger does later changes how an ended season reads" (
+  changes: List<Later>,
+) with scenarios {
+  set_time_limit(2m)
+  play(() => {
+    cast = set_up()
+    _ = cast.offer([liver(2), liver(1), ribs(30)])
+    cast.chair.send(Server.seasons.start(Seen.of(1), "Dry season"))
+    at_end = first_season(cast)
+    for i, change in changes {
+      make_change(cast, change, Name.of("Name {i}") else panic("it's short"))
+    }
+
+    expect first_season(cast) == at_end
   })
 }
 
