@@ -32,8 +32,8 @@ The brief leaves these open. Each says what the app does today.
 ### Villages and seasons
 - Only the committee changes villages, household counts, representatives and seasons, and every such
   change is written in a record that all members can read and nobody can edit.
-- Only the newest season is open. One that has ended takes no more harvests, and keeps the villages
-  and household counts that it ended with.
+- Only the newest season is open. One that has ended takes no more harvests, and keeps the villages,
+  with the names and household counts that it ended with.
 - Once there's a village, some village always shares, so the last one can't be paused.
 
 ### Who may see and do what

@@ -142,7 +142,7 @@ fn shown(db: State, user: User, number: Int, harvest: Harvest, village_id: Int) 
     animals: harvest.details.animals,
     date: harvest.details.date,
     village_id,
-    village: village.name,
+    village: db.village_name(harvest.season, village_id),
     portions,
     kg: portions.sum(portion => portion.weight),
     status: status_of(portions, receipt),

@@ -53,7 +53,7 @@ export query one(user: User, db: State, number: Int) -> ShownHarvest {
     details: harvest.details,
     ranger: account.name_of(db, harvest.ranger_id),
     offered_at: harvest.offered_at,
-    offers: harvest.offers.map(offer => offers.shown(db, offer)),
+    offers: harvest.offers.map(offer => offers.shown(db, harvest.season, offer)),
     deliveries: deliveries.of_harvest(db, user, number, harvest),
   }
 }

@@ -42,7 +42,7 @@ export query proposal(user: User, db: State, draft_id: Text) -> Proposal {
   offers = sharing.propose(current, draft.portions)
   Proposal {
     plan: plan_of(db, draft_id, draft, offers),
-    offers: offers.map(it => shown(db, it)),
+    offers: offers.map(it => shown(db, db.current_season(), it)),
     outcomes: current.standings.map(standing => outcome(db, standing, offers)),
   }
 }
@@ -96,10 +96,10 @@ fn plan_of(db: State, draft_id: Str, draft: DraftHarvest, offers: [Offer]) -> Pl
   }
 }
 
-pub fn shown(db: State, offer: Offer) -> ShownOffer {
+pub fn shown(db: State, season: Int, offer: Offer) -> ShownOffer {
   ShownOffer {
     portion: offer.portion,
-    village: db.village(offer.to.village_id).name,
+    village: db.village_name(season, offer.to.village_id),
     had: per_household(offer.to.kg, offer.to.households),
   }
 }

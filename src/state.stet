@@ -130,6 +130,14 @@ pub fn State.season(self, number: Int) -> Season {
   @seasons.get(number) else panic("a season is never removed")
 }
 
+// A season that has ended goes by the names that its villages ended with.
+pub fn State.village_name(self, season: Int, id: Int) -> Name {
+  ending = @season(season).ending else return @village(id).name
+  (_, village) = ending.villages.first_where(it => it.0 == id)
+    else panic("a season ends with all of its villages")
+  village.name
+}
+
 pub const database = saved_state.Database<State>.new()
 
 // Users sign in with an email address that they've shown is theirs. Their session is in a cookie.
