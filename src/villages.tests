@@ -65,6 +65,15 @@ test "a village can't be added twice, however it's typed" with scenarios {
   })
 }
 
+test "a village can't be added twice with an extra space between its words" with scenarios {
+  play(() => {
+    admin = signed_in("admin")
+    _ = admin.send(Server.villages.add(Details { ..east, name: "Far East" }))
+    expect admin.send(Server.villages.add(Details { ..east, name: "Far  East" })) fails e
+      and e.message == "There's already a village called Far East."
+  })
+}
+
 test "an edit from an old screen doesn't undo a newer one" with scenarios {
   play(() => {
     admin = signed_in("admin")
