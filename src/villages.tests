@@ -1,7 +1,9 @@
+import calls { Seen }
 import test_tabs { css, role, wait }
 import server/scenarios
 import ./account { joined, signed_in }
 import ./main { play }
+import ./seasons
 import ./people { id_of, invited, seen_as }
 
 const east = Details { name: "East", households: 10 }
@@ -71,6 +73,46 @@ test "a village can't be added twice with an extra space between its words" with
     _ = admin.send(Server.villages.add(Details { ..east, name: "Far East" }))
     expect admin.send(Server.villages.add(Details { ..east, name: "Far  East" })) fails e
       and e.message == "There's already a village called Far East."
+  })
+}
+
+// What can slip into a name, from a keypad or a pasted message, without showing on a screen.
+table Unseen       | text: Str {
+  space            | " "
+  tab              | "\t"
+  no_break_space   | "\u{a0}"
+  zero_width_space | "\u{200b}"
+  direction_mark   | "\u{200e}"
+  soft_hyphen      | "\u{ad}"
+}
+
+type Slips = List<Unseen> where it.size <= 3
+
+fn text_of(slips: [Unseen]) -> Text { slips.map(it => Text(it.text)).join("") }
+
+test "no two villages, and no two seasons, have names that look the same" (
+  before: Slips,
+  between: Slips,
+  after: Slips,
+  is_no_break: Bool,
+) with scenarios {
+  set_time_limit(2m)
+  gap = if is_no_break { "\u{a0}" } else { " " }
+  alike = Name.of("{text_of(before)}far{gap}{text_of(between)}EAST{text_of(after)}")
+    else panic("it's short")
+  play(() => {
+    (admin, other) = (signed_in("admin"), Details { ..east, name: "Fareast" })
+    _ = admin.send(Server.villages.add(Details { ..east, name: "Far East" }))
+    id = admin.send(Server.villages.add(other))
+    taken = "There's already a village called Far East."
+    twin = Details { ..east, name: alike }
+    expect admin.send(Server.villages.add(twin)) fails e and e.message == taken
+    expect admin.send(Server.villages.update(id, Edit.of(other, twin))) fails e
+      and e.message == taken
+
+    admin.send(Server.seasons.start(Seen.of(0), "Far East"))
+    expect admin.send(Server.seasons.start(Seen.of(1), alike)) fails e
+      and e.message == "There's already a season with that name."
   })
 }
 
