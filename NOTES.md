@@ -62,6 +62,7 @@ The brief leaves these open. Each says what the app does today.
 - If two of the committee decide about the same person at once, the later one is told to look again.
 - A member's new name is written in the record, since it shows people's current names. That includes
   someone who is invited again under another name.
+- Two villages, or two seasons, can't have names that differ only in case, spacing or unseen marks.
 - A new household count applies to the whole of the current season.
 - A village that's added or resumed partway through a season catches up on weight. One that's paused
   keeps its place in the rotation, and is left out of how even the season is.

@@ -1,8 +1,8 @@
 // Seasons. Kilograms per household are counted afresh in each.
 import calls { Seen }
-import unicode
 import server/backend { Staff, Tx, User }
 import ./access
+import ./naming
 import ./record
 import ./state { Ending, Name, Season, State }
 
@@ -42,7 +42,7 @@ export mutation start(_: Staff, edit db: State, edit tx: Tx, current: Seen<Int>,
 }
 
 fn check_name_is_free(db: State, name: Str) {
-  if db.seasons.all().values().any(it => unicode.name_key(it.name) == unicode.name_key(name)) {
+  if db.seasons.all().values().any(it => naming.look_alike(it.name, name)) {
     fail calls.invalid("There's already a season with that name.", field: "name")
   }
 }

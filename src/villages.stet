@@ -1,11 +1,11 @@
 // The villages that share the meat, which the committee keeps.
 import calls { Edit }
 import fields
-import unicode
 import server/backend { Staff, Tx, User }
 import ../share/measures { Households }
 import ./access
 import ./account
+import ./naming
 import ./record
 import ./state { Name, State, Village }
 
@@ -86,7 +86,7 @@ fn checked_village(db: State, tx: Tx, id: Int, details: Details) -> Village {
 // A village that was entered twice would get two shares.
 fn check_name_is_free(db: State, id: Int, name: Str) {
   for (other_id, other) in db.villages.all().to_list() {
-    if other_id != id and unicode.name_key(other.name) == unicode.name_key(name) {
+    if other_id != id and naming.look_alike(other.name, name) {
       fail calls.invalid("There's already a village called {other.name}.", field: "name")
     }
   }
