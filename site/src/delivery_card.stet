@@ -74,11 +74,18 @@ view CallLink(contact: Contact) {
   <a href={dialing(contact.phone)}>"Call {contact.name} on {contact.phone}"</a>
 }
 
-// A plus that's put in a link's hole gets escaped, and some phones won't dial that.
 fn dialing(phone: Str) -> Href {
-  digits = phone.bytes.filter(c => c.is_digit()).utf8_lossy()
-  if phone.starts_with("+") { "tel:+{digits}" } else { "tel:{digits}" }
+  has_plus = phone.bytes.first_where(c => c.is_digit() or c == '+') == '+'
+
+  // In +264 (0)81, the 0 is for callers who leave out the country's code.
+  has_country = has_plus or digits_in(phone).starts_with("00")
+  digits = if has_country { digits_in(phone.replace("(0)", "")) } else { digits_in(phone) }
+
+  // A plus that's put in a link's hole gets escaped, and some phones won't dial that.
+  if has_plus { "tel:+{digits}" } else { "tel:{digits}" }
 }
+
+fn digits_in(phone: Str) -> Text { phone.bytes.filter(c => c.is_digit()).utf8_lossy() }
 
 view ConfirmButtons(delivery: Delivery) {
   live as_sent = Report {
