@@ -1,5 +1,7 @@
 import test_tabs
 import server/scenarios
+import ./conservancy { liver, set_up }
+import ./drafts { NewPortions }
 import ./main { play }
 import ./overview { after_two_harvests }
 
@@ -16,5 +18,15 @@ test "a member downloads a row for each portion of a season" with scenarios, tes
       "1,2027-03-01,Oryx,P-17,North,3,Ribs,No,60.0,,,",
       "2,2027-03-01,Oryx,P-17,East,1,Ribs,No,24.0,,,",
     ]
+  })
+}
+
+test "a cut or a note that looks like a date is marked as text" with scenarios {
+  play(() => {
+    cast = set_up()
+    _ = cast.offer([NewPortions { ..liver(2), cut: "1/2" }])
+    cast.ann.send(Server.deliveries.confirm(1, 1, conservancy.report([(1, 1)], "3-4")))
+    expect cast.bo.send(Server.report.spreadsheet(1)).lines()[1]
+      == "1,2027-03-01,Oryx,P-17,East,1,'1/2,Yes,2.0,1.0,Ann,'3-4"
   })
 }
