@@ -6,16 +6,27 @@ import ./deliveries { Delivery }
 import ./ledger
 import ./state { Harvest, State }
 
-const headings: List<Text> = [
-  "Harvest", "Date", "Animals", "Permit", "Village", "Portion", "Cut", "Prized", "Kg offered",
-  "Kg arrived", "Confirmed by", "Note",
+// Whatever people type is in a column of words, so that a spreadsheet won't take it for a date.
+const columns: List<(Text, csv.ColumnFormat)> = [
+  ("Harvest", :general),
+  ("Date", :general),
+  ("Animals", :words),
+  ("Permit", :words),
+  ("Village", :words),
+  ("Portion", :general),
+  ("Cut", :words),
+  ("Prized", :general),
+  ("Kg offered", :general),
+  ("Kg arrived", :general),
+  ("Confirmed by", :words),
+  ("Note", :words),
 ]
 
 // There's a row for each portion, so that the weights can be added up in any way.
 export query spreadsheet(user: User, db: State, season: Int) -> Text {
   _ = access.season(db, user, season)
-  var sheet = csv.Writer.for_people(',', [:general, :general, :words, :words, :words])
-  sheet.write_row(headings)
+  var sheet = csv.Writer.for_people(',', columns.map(((_, format)) => format))
+  sheet.write_row(columns.map(((heading, _)) => heading))
   for (number, harvest) in ledger.harvests_in(db, season) {
     for delivery in deliveries.of_harvest(db, user, number, harvest) {
       for i in 0..delivery.portions.size { sheet.write_row(row(harvest, delivery, i)) }

@@ -27,6 +27,6 @@ test "a cut or a note that looks like a date is marked as text" with scenarios {
     _ = cast.offer([NewPortions { ..liver(2), cut: "1/2" }])
     cast.ann.send(Server.deliveries.confirm(1, 1, conservancy.report([(1, 1)], "3-4")))
     expect cast.bo.send(Server.report.spreadsheet(1)).lines()[1]
-      == "1,2027-03-01,Oryx,P-17,East,1,'1/2,Yes,2.0,1.0,Ann,'3-4"
+      == `"1","2027-03-01","Oryx","P-17","East","1","'1/2","Yes","2.0","1.0","Ann","'3-4"`
   })
 }
