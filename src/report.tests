@@ -11,6 +11,11 @@ test "a member downloads a row for each portion of a season" with scenarios, tes
     tab.click("Download")
     file = copy tab.downloads()[0]
     expect file.name == "Wet season.csv"
+    expect file.text()
+      .lines()[0]
+      .ends_with(
+        "Harvest,Date,Animals,Permit,Village,Portion,Cut,Prized,Kg offered,Kg arrived,Confirmed by,Note"
+      )
     expect file.text().lines()[1..] == [
       "1,2027-03-01,Oryx,P-17,East,1,Liver,Yes,4.0,4.0,Ann,",
       "1,2027-03-01,Oryx,P-17,West,2,Liver,Yes,2.0,2.0,Bo,Some had spoiled.",
