@@ -10,7 +10,7 @@ pub spec fn is_fair(ledger: Ledger, offers: [Offer]) -> Bool {
 pub spec fn is_fair_offer(ledger: Ledger, earlier: [Offer], offer: Offer) -> Bool {
   is_true_standing(ledger, earlier, offer.to)
     and if offer.portion.is_prized {
-      has_waited(offer.to.village_id, ledger.standings, turns_after(ledger, earlier))
+      has_the_turn(ledger, earlier, offer.to.village_id)
     } else {
       has_least(ledger, earlier, offer.to) and follows_heavier(earlier, offer)
     }
@@ -21,13 +21,26 @@ spec fn is_true_standing(ledger: Ledger, earlier: [Offer], to: Standing) -> Bool
   any village in ledger.standings { stands_at(village, earlier, to) }
 }
 
-// No village is offered a second prized cut before every village has been offered one.
-pub spec fn has_waited(village_id: Int, villages: [Standing], turns: [Int]) -> Bool {
+spec fn has_the_turn(ledger: Ledger, earlier: [Offer], village_id: Int) -> Bool {
+  every other in ledger.standings {
+    may_go_before(
+      turns_after(ledger, earlier),
+      (village_id, count_after(ledger, earlier, village_id)),
+      (other.village_id, count_after(ledger, earlier, other.village_id)),
+    )
+  }
+}
+
+// A village that has had a prized cut isn't offered another while the other has had none, or has
+// had fewer turns, or has had as many and waited longer. Each is given as its id and its count.
+pub spec fn may_go_before(turns: [Int], village: (Int, Int), other: (Int, Int)) -> Bool {
   every turn in 0..turns.size {
-    if turns[turn] == village_id {
-      every other in villages {
-        any since in turn..turns.size { turns[since] == other.village_id }
-      }
+    if turns[turn] == village.0 {
+      turns.has(other.0)
+        and village.1 <= other.1
+        and if village.1 == other.1 {
+          any since in turn..turns.size { turns[since] == other.0 }
+        }
     }
   }
 }
@@ -64,4 +77,14 @@ spec fn weight_after(village: Standing, offers: [Offer]) -> Int {
 
 pub spec fn turns_after(ledger: Ledger, offers: [Offer]) -> [Int] {
   ledger.turns + offers.filter(it => it.portion.is_prized).map(it => it.to.village_id)
+}
+
+// Whether these are the counts of turns once those offers have been made.
+pub spec fn are_counts_after(ledger: Ledger, offers: [Offer], counts: Map<Int, Int>) -> Bool {
+  every id: Int { (counts.get(id) else 0) == count_after(ledger, offers, id) }
+}
+
+spec fn count_after(ledger: Ledger, offers: [Offer], village_id: Int) -> Int {
+  (ledger.counts.get(village_id) else 0)
+    + offers.count(it => it.portion.is_prized and it.to.village_id == village_id)
 }

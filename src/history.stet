@@ -14,6 +14,35 @@ spec fn turns_in(offers: [Offer]) -> [Int] {
   offers.filter(it => it.portion.is_prized).map(it => it.to.village_id)
 }
 
+// These are the turns that have been offered since the counting began.
+spec fn counted_turns(db: State) -> [Int] {
+  db.harvests.entries()
+    .flat_map(((_, harvest)) => if harvest.counts_turns { turns_in(harvest.offers) } else { [] })
+}
+
+spec fn turn_count(db: State, village_id: Int) -> Int {
+  (db.villages.row(village_id)?.starting_turns else 0)
+    + counted_turns(db).count(it => it == village_id)
+}
+
+// Whether there's a count for just the saved villages, and each is true.
+pub spec fn are_true_counts(db: State, counts: Map<Int, Int>) -> Bool {
+  every id: Int {
+    if db.villages.row(id) is none {
+      not counts.has(id)
+    } else {
+      counts.get(id) is some(count) and count == turn_count(db, id)
+    }
+  }
+}
+
+// A village that's added starts one turn below the highest count, and never below zero.
+pub spec fn is_fair_start(db: State, start: Int) -> Bool {
+  start >= 0
+    and (every (id, _) in db.villages.entries() { turn_count(db, id) <= start + 1 })
+    and (start == 0 or any (id, _) in db.villages.entries() { turn_count(db, id) == start + 1 })
+}
+
 // Weights here are in tenths of a kilogram.
 pub spec fn season_weight(db: State, season: Int, village_id: Int) -> Int {
   db.harvests.entries().sum(((number, harvest)) => {
@@ -40,6 +69,7 @@ spec fn shares(db: State, village_id: Int) -> Bool {
 // Whether the ledger has just the villages that share, with their true figures for this season.
 pub spec fn is_true_ledger(db: State, season: Int, ledger: Ledger) -> Bool {
   ledger.turns == turns(db)
+    and are_true_counts(db, ledger.counts)
     and (every standing in ledger.standings { is_truly_stated(db, season, [], standing) })
     and every id: Int {
       if shares(db, id) {
@@ -63,28 +93,52 @@ spec fn weight_after(db: State, season: Int, earlier: [Offer], village_id: Int) 
 
 // state.stet proves this of every change. It doesn't mention a ledger or a proposal.
 pub spec fn is_fair_change(before: State, after: State) -> Bool {
-  keeps_rotation(before, after) and every (number, harvest) in after.harvests.entries() {
+  keeps_turns(before, after) and every (number, harvest) in after.harvests.entries() {
     if before.harvests.row(number) is none {
-      has_its_drafts_portions(before, harvest) and goes_by_true_weights(before, harvest)
+      has_its_drafts_portions(before, harvest)
+        and goes_by_turns(before, harvest)
+        and goes_by_true_weights(before, harvest)
     }
   }
 }
 
-// Turns are only added. A village gets another only once every village that shares has had one
-// since its last.
-spec fn keeps_rotation(before: State, after: State) -> Bool {
+// Turns are only added, and each new one is counted.
+spec fn keeps_turns(before: State, after: State) -> Bool {
   (had, has) = (turns(before), turns(after))
-  had.size <= has.size and has[..had.size] == had and every next in had.size..has.size {
-    every last in 0..next {
-      if has[last] == has[next] {
-        every (id, other) in before.villages.entries() {
-          if not other.is_paused {
-            any since in last..next { has[since] == id }
-          }
+  had.size <= has.size
+    and has[..had.size] == had
+    and counted_turns(after) == counted_turns(before) + has[had.size..]
+}
+
+spec fn goes_by_turns(db: State, harvest: Harvest) -> Bool {
+  every i, offer in harvest.offers {
+    if offer.portion.is_prized { has_the_turn(db, harvest.offers[..i], offer.to.village_id) }
+  }
+}
+
+// A village gets another prized cut only if every village that shares has had one, none has had
+// fewer turns, and each that has had as many has had one since.
+spec fn has_the_turn(db: State, earlier: [Offer], village_id: Int) -> Bool {
+  so_far = turns(db) + turns_in(earlier)
+  every last in 0..so_far.size {
+    if so_far[last] == village_id {
+      every (id, other) in db.villages.entries() {
+        lead = count_after(db, earlier, village_id) - count_after(db, earlier, id)
+        if not other.is_paused {
+          so_far.has(id)
+            and lead <= 0
+            and if lead == 0 {
+              any since in last..so_far.size { so_far[since] == id }
+            }
         }
       }
     }
   }
+}
+
+spec fn count_after(db: State, earlier: [Offer], village_id: Int) -> Int {
+  turn_count(db, village_id)
+    + earlier.count(it => it.portion.is_prized and it.to.village_id == village_id)
 }
 
 spec fn has_its_drafts_portions(db: State, harvest: Harvest) -> Bool {

@@ -20,6 +20,7 @@ fn harvest_of(offers: List<Offer>, season: Int = 2) -> Harvest {
     ranger_id: "bo",
     offered_at: Moment.epoch(),
     offers,
+    counts_turns: true,
   }
 }
 
@@ -43,8 +44,8 @@ fn starting_state() -> State {
 }
 
 // Gives the rows before and after a draft of just these portions is offered.
-fn offering(offers: List<Offer>) -> (State, State) {
-  var before = starting_state()
+fn offering(offers: List<Offer>, from: State = starting_state()) -> (State, State) {
+  var before = copy from
   portions = offers.map(it => it.portion)
   before.drafts.insert("d", DraftHarvest { details: oryx(), ranger_id: "bo", portions })
   var after = copy before
@@ -89,4 +90,36 @@ test "a harvest is refused if it leaves out a portion, or wipes out an earlier t
   wiped.harvests.remove(1)
   claim not is_fair_change(before, emptied)
   claim not is_fair_change(before, wiped)
+}
+
+// Village 2 has now had a cut too, and so has waited less than village 1.
+fn both_have_had_one(first_started_at: Int) -> State {
+  var db = starting_state()
+  db.harvests.put(1, harvest_of([offer(liver, 1, 0), offer(liver, 2, 0)], season: 1))
+  db.villages.put(1, Village { name: "East", households: 10, starting_turns: first_started_at })
+  db
+}
+
+test "a cut is only fair for the village with the fewest turns, and then the longest wait" {
+  (first_started_at, next) = each((0, 1), (1, 2))
+  to = each(offer(liver, 1, 9), offer(liver, 2, 6))
+  is_its_turn = to.to.village_id == next
+  (before, after) = offering([to], from: both_have_had_one(first_started_at))
+  claim is_fair_change(before, after) == is_its_turn
+}
+
+test "a new harvest's turns have to be counted" {
+  offers: List<Offer> = [offer(liver, 2, 6)]
+  (before, _) = offering(offers)
+  var after = copy before
+  after.harvests.insert(3, Harvest { ..harvest_of(offers), counts_turns: false })
+  claim not is_fair_change(before, after)
+}
+
+test "a village starts one below the highest count, even a paused village's, or else at zero" {
+  var db = starting_state()
+  db.villages.put(3, Village { name: "North", households: 10, is_paused: true, starting_turns: 4 })
+  start = each(-1..6)
+  claim is_fair_start(db, start) == (start == 3)
+  claim is_fair_start(State {}, start) == (start == 0)
 }

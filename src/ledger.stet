@@ -16,6 +16,7 @@ pub fn current(db: State) -> Ledger {
   Ledger {
     standings: standings(db, villages, harvests_in(db, db.current_season())),
     turns: turns(db),
+    counts: turn_counts(db),
   }
 }
 
@@ -80,9 +81,28 @@ pub fn counted_kg(db: State, number: Int, harvest: Harvest, village_id: Int) -> 
 fn turns(db: State) -> List<Int> {
   claim result == history.turns(db)
 
-  db.harvests.all().values().flat_map(harvest => {
-    harvest.offers.filter(offer => offer.portion.is_prized).map(offer => offer.to.village_id)
-  })
+  db.harvests.all().values().flat_map(turns_in)
+}
+
+fn turns_in(harvest: Harvest) -> List<Int> {
+  harvest.offers.filter(offer => offer.portion.is_prized).map(offer => offer.to.village_id)
+}
+
+fn turn_counts(db: State) -> Map<Int, Int> {
+  claim history.are_true_counts(db, result)
+
+  counted = db.harvests.all().values().filter(harvest => harvest.counts_turns).flat_map(turns_in)
+  Map.of(
+    db.villages.all().to_list(),
+    ((id, village)) => (id, village.starting_turns + counted.count(it => it == id)),
+  )
+}
+
+// The count of turns that a village starts from, if it's added now.
+pub fn starting_turns(db: State) -> Int {
+  claim history.is_fair_start(db, result)
+
+  sharing.par(turn_counts(db))
 }
 
 // The villages in a harvest whose deliveries haven't been confirmed.

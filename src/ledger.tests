@@ -57,14 +57,19 @@ data Model {
   ],
   representatives: List<Person?> = [:ann, :bo, none],
   never_prized: List<Int> = [0, 1, 2],  // These go ahead of the queue.
-  queue: List<Int> = [],
+  queue: List<Int> = [],                // This has the longest wait first.
+  turns: List<Int> = [0, 0, 0],
   deliveries: List<Delivery> = [],
   harvests: Int = 0,
 }
 
 fn Model.villages(self) -> edit List<Tally> { @seasons[@seasons.size - 1] }
 fn Model.shares(self, place: Int) -> Bool { not @villages()[place].is_paused }
-fn Model.line(self) -> List<Int> { (@never_prized + @queue).filter(it => @shares(it)) }
+fn Model.most_turns(self) -> Int { @turns.max() else panic("there are villages") }
+
+fn Model.line(self) -> List<Int> {
+  (@never_prized + @queue.sorted_by(place => @turns[place])).filter(it => @shares(it))
+}
 
 fn name_of(place: Int) -> Name {
   Name.of(["East", "West", "North"].get(place) else "Village {place + 1}") else panic("it's short")
@@ -86,6 +91,7 @@ fn Model.take_turn(edit self) -> Int {
   @never_prized.retain(it => it != place)
   @queue.retain(it => it != place)
   @queue.push(place)
+  @turns[place] += 1
   @villages()[place].prized_cuts += 1
   place
 }
@@ -210,6 +216,7 @@ fn Model.add_village(edit self, cast: Cast, households: FewHouseholds, is_paused
   @villages().push(Tally { households, is_paused })
   @representatives.push(none)
   @never_prized.push(place)
+  @turns.push(max(0, @most_turns() - 1))
 }
 
 fn Model.pause_or_resume(edit self, cast: Cast, place: Int) {

@@ -78,6 +78,7 @@ export mutation make(user: User, edit db: State, edit tx: Tx, seen: Seen<Plan>) 
     ranger_id: user.id,
     offered_at: tx.now,
     offers,
+    counts_turns: true,
   }
 
   spec saved = harvest

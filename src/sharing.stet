@@ -17,6 +17,7 @@ pub data Standing { village_id: Int, households: Households, kg: Kg }
 pub data Ledger {
   standings: List<Standing>,  // These are the villages that share, in the order they were added.
   turns: List<Int>,  // This has the village of every prized cut ever offered, oldest first.
+  counts: Map<Int, Int>,  // This has each village's count of turns, even if it's paused.
 }
 
 // `to` is how the village stood just before the offer, which lets anyone check it later.
@@ -39,6 +40,7 @@ pub fn propose(ledger: Ledger, portions: [Portion]) -> List<Offer> {
     }
 
     invariant running.turns == fairness.turns_after(ledger, offers)
+    invariant fairness.are_counts_after(ledger, offers, running.counts)
     invariant fairness.is_fair(ledger, offers)
 
     to = if portion.is_prized { running.next_in_turn() } else { running.least_per_household() }
@@ -50,7 +52,11 @@ pub fn propose(ledger: Ledger, portions: [Portion]) -> List<Offer> {
 }
 
 fn Ledger.record(edit self, village_id: Int, portion: Portion) {
-  if portion.is_prized { @turns.push(village_id) }
+  if portion.is_prized {
+    @turns.push(village_id)
+    @counts.get_or_insert(village_id, 0) += 1
+  }
+
   for edit standing in @standings {
     if standing.village_id == village_id { standing.kg += portion.weight }
   }
@@ -58,20 +64,34 @@ fn Ledger.record(edit self, village_id: Int, portion: Portion) {
 
 // ## Prized cuts
 
-// The villages in the order that they'll be offered prized cuts.
+// The villages in the order that they'll next be offered a prized cut.
 pub fn Ledger.rotation(self) -> List<Standing> {
-  @standings.sorted_by(standing => last_turn(@turns, standing.village_id))
+  @standings.sorted_by(standing => @place_in_line(standing.village_id))
 }
+
+// Those that have never had a cut are first. The rest go by their turns, and then by their wait.
+fn Ledger.place_in_line(self, village_id: Int) -> (Bool, Int, Int) {
+  last_turn = @turns.find_last(village_id) else return (false, 0, 0)
+  (true, @count_of(village_id), last_turn)
+}
+
+fn Ledger.count_of(self, village_id: Int) -> Int { @counts.get(village_id) else 0 }
 
 fn Ledger.next_in_turn(self) -> Standing {
   require not @standings.is_empty()
-  claim @standings.has(result) and fairness.has_waited(result.village_id, @standings, @turns)
+  claim @standings.has(result) and every other in @standings {
+    fairness.may_go_before(
+      @turns,
+      (result.village_id, @count_of(result.village_id)),
+      (other.village_id, @count_of(other.village_id)),
+    )
+  }
 
   @rotation()[0]
 }
 
-// A village that has never had a turn has waited longer than any that has.
-fn last_turn(turns: [Int], village_id: Int) -> Int { turns.find_last(village_id) else -1 }
+// The count of a village that has missed nothing, but has yet to have its turn in the latest round.
+pub fn par(counts: Map<Int, Int>) -> Int { max(0, (counts.values().max() else 0) - 1) }
 
 // ## Other portions
 

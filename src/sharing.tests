@@ -8,7 +8,7 @@ fn ledger_of(villages: [(Households, Kg)], turns: List<Int> = []) -> Ledger {
     standings.push(Standing { village_id: i + 1, households: village.0, kg: village.1 })
   }
 
-  Ledger { standings, turns }
+  Ledger { standings, turns, counts: Map.of(turns, id => (id, Int(turns.count(it => it == id)))) }
 }
 
 fn villages_for(ledger: Ledger, portions: [Portion]) -> List<Int> {
@@ -46,6 +46,13 @@ test "the rotation goes on from earlier harvests, and a newcomer goes first" {
   ledger = ledger_of([(9, 0), (9, 0), (9, 0), (9, 0)], turns: [1, 2, 3, 1])
   expect ledger.rotation().map(it => it.village_id) == [4, 2, 3, 1]
   expect villages_for(ledger, [prized(2), prized(2)]) == [4, 2]
+}
+
+test "the fewest turns go first, then the longest wait, but not before a village with no cut" {
+  var ledger = ledger_of([(9, 0), (9, 0), (9, 0), (9, 0)], turns: [2, 3, 2, 3, 3, 2, 1])
+  ledger.counts[4] = 2
+  expect ledger.rotation().map(it => it.village_id) == [4, 1, 3, 2]
+  expect villages_for(ledger, List.filled(7, prized(2))) == [4, 1, 1, 3, 2, 4, 1]
 }
 
 test "a prized cut's weight counts when the other portions are shared" {
@@ -88,6 +95,34 @@ test "over any run of harvests, no village is two prized cuts ahead of another" 
   }
 }
 
+type UpToThree = Int where 1 <= it <= 3
+type Step = add_village | offer_cuts(UpToThree)
+
+// The `earlier` cuts were offered before turns were counted.
+test "if nobody is paused, cuts go round a plain queue that newcomers join at the front" (
+  earlier: List<UpToThree>,
+  steps: List<Step>,
+) {
+  var ledger = ledger_of([(9, 0), (9, 0), (9, 0)])
+  ledger.turns = earlier.map(id => Int(id))
+  for step in steps {
+    :offer_cuts(count) = step else {
+      village_id = ledger.standings.size + 1
+      ledger.counts[village_id] = par(ledger.counts)
+      ledger.standings.push(Standing { village_id, households: 9, kg: 0 })
+      continue
+    }
+
+    for _ in 0..count {
+      queue = ledger.standings
+        .map(it => it.village_id)
+        .sorted_by(id => ledger.turns.find_last(id) else -1)
+      expect villages_for(ledger, [prized(2)]) == [queue[0]]
+      ledger.record(queue[0], prized(2))
+    }
+  }
+}
+
 // ## The rules refuse unfair offers
 
 fn offer(portion: Portion, village_id: Int, kg: Kg) -> Offer {
@@ -99,6 +134,18 @@ test "a second prized cut is unfair while another village waits" {
   claim fairness.is_fair(ledger, [offer(prized(2), 1, 0), offer(prized(2), 2, 0)])
   claim not fairness.is_fair(ledger, [offer(prized(2), 1, 0), offer(prized(2), 1, 2)])
   claim not fairness.is_fair(Ledger { ..ledger, turns: [2, 1] }, [offer(prized(2), 1, 0)])
+}
+
+test "a prized cut is unfair while another village has had fewer turns, or has never had one" {
+  ledger = ledger_of([(10, 0), (10, 0)], turns: [1, 1, 2])
+  claim fairness.is_fair(ledger, [offer(prized(2), 2, 0), offer(prized(2), 1, 0)])
+  claim not fairness.is_fair(ledger, [offer(prized(2), 1, 0)])
+  claim not fairness.is_fair(ledger, [offer(prized(2), 2, 0), offer(prized(2), 2, 2)])
+
+  var with_newcomer = ledger_of([(10, 0), (10, 0)], turns: [1])
+  with_newcomer.counts[2] = 5
+  claim fairness.is_fair(with_newcomer, [offer(prized(2), 2, 0)])
+  claim not fairness.is_fair(with_newcomer, [offer(prized(2), 1, 0)])
 }
 
 test "a portion is unfair if it skips the least, jumps a heavier one, or misstates a village" {

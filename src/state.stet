@@ -26,12 +26,14 @@ pub type Phone = Text
 pub type Name = Text
   where not it.is_blank() and it.char_count() <= 40, "Enter a name of up to 40 characters."
 
-// A village that's paused is offered nothing.
+// A village that's paused is offered nothing. Its count of turns at prized cuts begins at
+// `starting_turns`, so that it isn't owed those from before it was added.
 pub data Village {
   name: Name,
   households: Households,
   representative_id: Text? = none,
   is_paused: Bool = false,
+  starting_turns: Int = 0,
 }
 
 pub data VillageIndexes { representative: store.Index<Text> }
@@ -66,6 +68,8 @@ pub data DraftHarvest {
 } where portions.size <= max_portions
 
 // A harvest that has been offered. Its offers are in the order that they were decided.
+// `counts_turns` is only false if it was saved before turns were counted, which is how the villages
+// of that time all start level.
 pub data Harvest {
   season: Int,
   draft_id: Text,
@@ -73,6 +77,7 @@ pub data Harvest {
   ranger_id: Text,
   offered_at: Moment,
   offers: List<Offer>,
+  counts_turns: Bool = false,
 }
 
 pub fn Harvest.portions_for(self, village_id: Int) -> List<Portion> {

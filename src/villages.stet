@@ -5,6 +5,7 @@ import server/backend { Staff, Tx, User }
 import ../share/measures { Households }
 import ./access
 import ./account
+import ./ledger
 import ./naming
 import ./record
 import ./state { Name, State, Village }
@@ -37,7 +38,7 @@ fn listed(db: State, id: Int, village: Village) -> ListedVillage {
 
 export mutation add(_: Staff, edit db: State, edit tx: Tx, details: Details) -> Int {
   id = db.villages.size() + 1
-  village = checked_village(db, tx, id, details)
+  village = checked_village(db, tx, id, details, ledger.starting_turns(db))
   db.villages.insert(id, village)
   record.write(edit db, tx, describe_new(db, village))
   id
@@ -51,7 +52,7 @@ export mutation update(
   change: Edit<Details>,
 ) -> Details {
   saved = db.villages.get(id) else fail calls.not_found("There's no such village.")
-  village = checked_village(db, tx, id, change.over(details_of(saved)))
+  village = checked_village(db, tx, id, change.over(details_of(saved)), saved.starting_turns)
   replace_village(edit db, tx, id, saved, village)
   details_of(village)
 }
@@ -69,18 +70,18 @@ fn replace_village(edit db: State, tx: Tx, id: Int, saved: Village, village: Vil
 }
 
 fn details_of(village: Village) -> Details {
-  Village { name, households, representative_id, is_paused } = village
+  Village { name, households, representative_id, is_paused, starting_turns: _ } = village
   Details { name, households, representative_id, is_paused }
 }
 
 // ## Checking what was typed
 
-fn checked_village(db: State, tx: Tx, id: Int, details: Details) -> Village {
+fn checked_village(db: State, tx: Tx, id: Int, details: Details, starting_turns: Int) -> Village {
   Details { name, households, representative_id, is_paused } = details
   check_name_is_free(db, id, name)
   if is_paused { check_another_shares(db, id) }
   if representative_id is some(person_id) { check_can_represent(db, tx, id, person_id) }
-  Village { name, households, representative_id, is_paused }
+  Village { name, households, representative_id, is_paused, starting_turns }
 }
 
 // A village that was entered twice would get two shares.

@@ -125,7 +125,7 @@ view Rotation(places: [Place]) {
   <section>
     <hgroup>
       <h2>"The line for prized cuts"</h2>
-      <p>"Each village has a turn before any has another."</p>
+      <p>"Any that has had none goes first, and then the one with the fewest turns."</p>
     </hgroup>
     <ol class="list rotation">
       for i, place in places key place.village_id {

@@ -19,7 +19,7 @@ pub proof fn proposal_is_fair_change(
 
   require is_true_ledger(before, harvest.season, ledger)
     and fairness.is_fair(ledger, harvest.offers)
-  require has_its_drafts_portions(before, harvest)
+  require has_its_drafts_portions(before, harvest) and harvest.counts_turns
   claim if before.is_valid() { is_fair_change(before, after) }
 
   if not before.is_valid() { return }
@@ -28,9 +28,10 @@ pub proof fn proposal_is_fair_change(
   spec joined = before.harvests.entries() + [(number, harvest)]
 
   same_members_sorted(after.harvests.entries(), joined, (a, b) => a.0 < b.0)
-  prove turns(after) == turns(before) + turns_in(harvest.offers)  // That's what the rest needs.
+  prove turns(after) == turns(before) + turns_in(harvest.offers)
+  prove counted_turns(after) == counted_turns(before) + turns_in(harvest.offers)
 
-  fair_by_turns(before, after, harvest.season, ledger, harvest.offers)
+  fair_by_turns(before, ledger, harvest)
   fair_by_weight(before, ledger, harvest)
 }
 
@@ -39,21 +40,7 @@ proof fn fair_by_weight(db: State, ledger: Ledger, harvest: Harvest) {
   claim goes_by_true_weights(db, harvest)
 }
 
-proof fn fair_by_turns(before: State, after: State, season: Int, ledger: Ledger, offers: [Offer]) {
-  require is_true_ledger(before, season, ledger) and fairness.is_fair(ledger, offers)
-  require turns(after) == turns(before) + turns_in(offers)
-  claim keeps_rotation(before, after)
-
-  each_turn_has_waited(ledger, offers)
-}
-
-proof fn each_turn_has_waited(ledger: Ledger, offers: [Offer]) {
-  require fairness.is_fair(ledger, offers)
-
-  spec all = fairness.turns_after(ledger, offers)
-  claim every next in ledger.turns.size..all.size {
-    fairness.has_waited(all[next], ledger.standings, all[..next])
-  }
-
-  if offers.size > 0 { each_turn_has_waited(ledger, offers[..offers.size - 1]) }
+proof fn fair_by_turns(db: State, ledger: Ledger, harvest: Harvest) {
+  require is_true_ledger(db, harvest.season, ledger) and fairness.is_fair(ledger, harvest.offers)
+  claim goes_by_turns(db, harvest)
 }

@@ -1,0 +1,116 @@
+// Turns at prized cuts, and making up those that a paused village missed.
+import calls { Seen }
+import server/scenarios { kill, start }
+import ./account { signed_in }
+import ./conservancy { Cast, liver }
+import ./harvests
+import ./main { play }
+import ./people { invited }
+import ./seasons
+import ./villages { Details }
+
+const north = 1
+const east = 2
+const west = 3
+
+// North, East and West were added in that order, and have each been offered one prized cut.
+fn after_one_round() -> Cast {
+  chair = signed_in("admin")
+  _ = chair.send(Server.villages.add(Details { name: "North", households: 40 }))
+  _ = chair.send(Server.villages.add(Details { name: "East", households: 10 }))
+  _ = chair.send(Server.villages.add(Details { name: "West", households: 20 }))
+  chair.send(Server.seasons.start(Seen.of(0), "Wet season"))
+  cast = Cast {
+    chair,
+    ranger: invited("Rudi", :ranger).0,
+    ann: invited("Ann").0,
+    bo: invited("Bo").0,
+  }
+
+  expect offer_cuts(cast, 3) == "North East West"
+  cast
+}
+
+// Returns the villages that they went to, in order.
+fn offer_cuts(cast: Cast, count: Int, per_harvest: Int? = none) -> Text {
+  var names = List<Text>()
+  while names.size < count {
+    number = cast.offer(List.filled(per_harvest else count, liver(2)))
+    names += cast.chair.send(Server.harvests.one(number)).offers.map(it => it.village)
+  }
+
+  names.join(" ")
+}
+
+fn pause(cast: Cast, id: Int) {
+  cast.change_village(id, it => { it.is_paused = true })
+}
+
+fn resume(cast: Cast, id: Int) {
+  cast.change_village(id, it => { it.is_paused = false })
+}
+
+type Meanwhile = nothing | new_season | restart
+
+test "a resumed village makes up its turns, even in a new season or after a restart"
+    with scenarios {
+  (meanwhile, per_harvest) = (each(Meanwhile.nothing, :new_season, :restart), each(1, 5))
+  play(() => {
+    cast = after_one_round()
+    pause(cast, north)
+    expect offer_cuts(cast, 4) == "East West East West"
+    match meanwhile {
+      :nothing => {}
+      :new_season => cast.chair.send(Server.seasons.start(Seen.of(1), "Dry season"))
+      :restart => {
+        kill()
+        start([])
+      }
+    }
+
+    resume(cast, north)
+    expect offer_cuts(cast, 5, per_harvest: per_harvest) == "North North East West North"
+  })
+}
+
+test "two resumed villages take their missed turns by turns" with scenarios {
+  play(() => {
+    cast = after_one_round()
+    for id in [north, west] { pause(cast, id) }
+    expect offer_cuts(cast, 4) == "East East East East"
+    for id in [north, west] { resume(cast, id) }
+    expect offer_cuts(cast, 9) == "North West North West North West North West East"
+  })
+}
+
+test "a new village goes ahead of one that's owed, and has no turns to make up" with scenarios {
+  play(() => {
+    cast = after_one_round()
+    pause(cast, north)
+    expect offer_cuts(cast, 4) == "East West East West"
+    south = cast.chair.send(Server.villages.add(Details { name: "South", households: 5 }))
+    if each(false, true) {
+      cast.change_village(south, it => { it.households = 6 })
+    }
+
+    resume(cast, north)
+    expect offer_cuts(cast, 7) == "South North North East West South North"
+  })
+}
+
+test "one of six villages that's paused for seven of fifteen animals ends level" with scenarios {
+  play(() => {
+    cast = after_one_round()
+    _ = cast.chair.send(Server.villages.add(Details { name: "South", households: 5 }))
+    _ = cast.chair.send(Server.villages.add(Details { name: "Hill", households: 5 }))
+    _ = cast.chair.send(Server.villages.add(Details { name: "River", households: 5 }))
+    expect offer_cuts(cast, 3) == "South Hill River"
+    pause(cast, east)
+    meanwhile = offer_cuts(cast, 14, per_harvest: 2)
+    resume(cast, east)
+    all = "{meanwhile} {offer_cuts(cast, 16, per_harvest: 2)}"
+    for name in ["North", "East", "West", "South", "Hill", "River"] {
+      expect all.words().list().count(it => it == name) == 5
+    }
+  })
+}
