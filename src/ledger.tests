@@ -59,6 +59,7 @@ data Model {
   never_prized: List<Int> = [0, 1, 2],  // These go ahead of the queue.
   queue: List<Int> = [],                // This has the longest wait first.
   turns: List<Int> = [0, 0, 0],
+  ever_paused: List<Int> = [],
   deliveries: List<Delivery> = [],
   harvests: Int = 0,
 }
@@ -67,8 +68,15 @@ fn Model.villages(self) -> edit List<Tally> { @seasons[@seasons.size - 1] }
 fn Model.shares(self, place: Int) -> Bool { not @villages()[place].is_paused }
 fn Model.most_turns(self) -> Int { @turns.max() else panic("there are villages") }
 
+fn Model.owed(self, place: Int) -> Int { max(0, @most_turns() - @turns[place] - 1) }
+
 fn Model.line(self) -> List<Int> {
   (@never_prized + @queue.sorted_by(place => @turns[place])).filter(it => @shares(it))
+}
+
+// Gives each village that's owed turns, and how many.
+fn Model.debts(self) -> List<(Int, Int)> {
+  List.filled_by(@turns.size, place => (Int(place), @owed(place))).filter(((_, owed)) => owed > 0)
 }
 
 fn name_of(place: Int) -> Name {
@@ -217,6 +225,7 @@ fn Model.add_village(edit self, cast: Cast, households: FewHouseholds, is_paused
   @representatives.push(none)
   @never_prized.push(place)
   @turns.push(max(0, @most_turns() - 1))
+  if is_paused { @ever_paused.push(place) }
 }
 
 fn Model.pause_or_resume(edit self, cast: Cast, place: Int) {
@@ -228,6 +237,7 @@ fn Model.pause_or_resume(edit self, cast: Cast, place: Int) {
 
   cast.change_village(place + 1, village => { village.is_paused = not village.is_paused })
   @villages()[place].is_paused = @shares(place)
+  @ever_paused.push(place)
 }
 
 // Someone who represents another village leaves that one first.
@@ -284,6 +294,14 @@ fn Model.compare(self, cast: Cast) {
 
     expect shown == tallies
     expect season.rotation.map(it => it.village_id - 1) == if is_open { @line() } else { [] }
+
+    owed = (season.rotation + season.paused_and_owed)
+      .filter(it => it.owed != 0)
+      .map(it => (it.village_id - 1, it.owed))
+    expect owed.sorted() == if is_open { @debts() } else { [] }
+
+    // Whatever the rule, a village that has always shared mustn't fall behind.
+    expect owed.all(((place, _)) => @ever_paused.has(place))
   }
 }
 

@@ -7,7 +7,7 @@ import ./access
 import ./history
 import ./ledger
 import ./seasons { ListedSeason }
-import ./sharing { Standing }
+import ./sharing { Ledger, Standing }
 import ./state { Harvest, State, Village }
 
 // One village's season. `kg` includes what's still awaited.
@@ -35,8 +35,9 @@ pub data Spread {
 
 pub data Step { key harvest_number: Int, spread: Spread }
 
-// A village's place in the line for prized cuts, and the last one that it was offered.
-pub data Place { key village_id: Int, village: Text, last: LastCut? }
+// A village's place in the line for prized cuts, the last one that it was offered, and how many
+// turns it's owed.
+pub data Place { key village_id: Int, village: Text, last: LastCut?, owed: Int }
 pub data LastCut { cut: Text, date: time.Date }
 
 pub data Overview {
@@ -44,7 +45,8 @@ pub data Overview {
   shares: List<Share>,  // The village with the least per household is first.
   spread: Spread?,
   steps: List<Step>,      // This has the spread after each harvest.
-  rotation: List<Place>,  // This is empty for a season that has ended.
+  rotation: List<Place>,  // This and the next are empty for a season that has ended.
+  paused_and_owed: List<Place>,
 }
 
 // With no number, this gives the current season, or none if the first hasn't started.
@@ -61,12 +63,14 @@ export query of_season(user: User, db: State, number: Int?) -> Overview? {
   harvests = ledger.harvests_in(db, season_number)
   shares = shares_of(db, season_number, villages, harvests)
   sharing_villages = ledger.without_paused(villages)
+  (rotation, paused_and_owed) = if season.ending is none { places(db) } else { ([], []) }
   Overview {
     season: seasons.listed(season_number, season),
     shares,
     spread: spread(ledger.standings(db, sharing_villages, harvests)),
     steps: steps(db, sharing_villages, harvests),
-    rotation: if season.ending is none { rotation(db) } else { [] },
+    rotation,
+    paused_and_owed,
   }
 }
 
@@ -166,20 +170,32 @@ fn steps(db: State, villages: [(Int, Village)], harvests: [(Int, Harvest)]) -> L
   so_far
 }
 
-fn rotation(db: State) -> List<Place> {
-  var last_cuts = Map<Int, LastCut>()
+// Gives the villages that are in line, and then those that are paused but are owed turns.
+fn places(db: State) -> (List<Place>, List<Place>) {
+  (current, cuts) = (ledger.current(db), last_cuts(db))
+  paused = db.villages.all().to_list().filter(((_, village)) => village.is_paused)
+  (
+    current.rotation().map(standing => place(db, current, cuts, standing.village_id)),
+    paused.map(((id, _)) => place(db, current, cuts, id)).filter(it => it.owed > 0),
+  )
+}
+
+fn place(db: State, current: Ledger, cuts: Map<Int, LastCut>, village_id: Int) -> Place {
+  Place {
+    village_id,
+    village: db.village(village_id).name,
+    last: cuts.get(village_id),
+    owed: current.turns_owed(village_id),
+  }
+}
+
+fn last_cuts(db: State) -> Map<Int, LastCut> {
+  var cuts = Map<Int, LastCut>()
   for harvest in db.harvests.all().values() {
     for offer in harvest.offers.filter(it => it.portion.is_prized) {
-      last_cuts[offer.to.village_id] = LastCut {
-        cut: offer.portion.cut,
-        date: harvest.details.date,
-      }
+      cuts[offer.to.village_id] = LastCut { cut: offer.portion.cut, date: harvest.details.date }
     }
   }
 
-  ledger.current(db).rotation().map(standing => Place {
-    village_id: standing.village_id,
-    village: db.village(standing.village_id).name,
-    last: last_cuts.get(standing.village_id),
-  })
+  cuts
 }

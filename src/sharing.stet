@@ -93,6 +93,10 @@ fn Ledger.next_in_turn(self) -> Standing {
 // The count of a village that has missed nothing, but has yet to have its turn in the latest round.
 pub fn par(counts: Map<Int, Int>) -> Int { max(0, (counts.values().max() else 0) - 1) }
 
+pub fn Ledger.turns_owed(self, village_id: Int) -> Int {
+  max(0, par(@counts) - @count_of(village_id))
+}
+
 // ## Other portions
 
 pub fn least_first(standings: [Standing]) -> List<Standing> {

@@ -1,10 +1,12 @@
 // Turns at prized cuts, and making up those that a paused village missed.
 import calls { Seen }
+import test_tabs { css, wait }
 import server/scenarios { kill, start }
 import ./account { signed_in }
 import ./conservancy { Cast, liver }
 import ./harvests
 import ./main { play }
+import ./overview
 import ./people { invited }
 import ./seasons
 import ./villages { Details }
@@ -50,6 +52,14 @@ fn resume(cast: Cast, id: Int) {
   cast.change_village(id, it => { it.is_paused = false })
 }
 
+// Gives each village that the line shows as owed, and how many turns.
+fn owed(cast: Cast) -> List<(Text, Int)> {
+  season = cast.chair.send(Server.overview.of_season(none)) else panic("it has started")
+  (season.rotation + season.paused_and_owed)
+    .filter(it => it.owed > 0)
+    .map(it => (it.village, it.owed))
+}
+
 type Meanwhile = nothing | new_season | restart
 
 test "a resumed village makes up its turns, even in a new season or after a restart"
@@ -68,6 +78,7 @@ test "a resumed village makes up its turns, even in a new season or after a rest
       }
     }
 
+    expect owed(cast) == [("North", 1)]
     resume(cast, north)
     expect offer_cuts(cast, 5, per_harvest: per_harvest) == "North North East West North"
   })
@@ -93,6 +104,7 @@ test "a new village goes ahead of one that's owed, and has no turns to make up" 
       cast.change_village(south, it => { it.households = 6 })
     }
 
+    expect owed(cast) == [("North", 1)]
     resume(cast, north)
     expect offer_cuts(cast, 7) == "South North North East West South North"
   })
@@ -112,5 +124,31 @@ test "one of six villages that's paused for seven of fifteen animals ends level"
     for name in ["North", "East", "West", "South", "Hill", "River"] {
       expect all.words().list().count(it => it == name) == 5
     }
+  })
+}
+
+// ## Through the page
+
+test "the line shows what a village is owed, while it's paused and once it's back"
+    with scenarios, test_tabs {
+  play(() => {
+    cast = after_one_round()
+    (tab, last) = (cast.ann.open_tab("/"), "Last: Liver, 1 Mar 2027")
+    pause(cast, north)
+    _ = offer_cuts(cast, 2)
+    wait(2s)
+    expect tab.texts(css(".rotation li")) == ["East {last}", "2 West {last}"]
+
+    _ = offer_cuts(cast, 2)
+    wait(2s)
+    expect tab.texts(css(".rotation li"))
+      == ["East {last}", "2 West {last}", "North Paused {last} Owed 1 turn"]
+    expect tab.texts(css(".stats .name")) == ["East"]
+
+    _ = offer_cuts(cast, 1)
+    resume(cast, north)
+    wait(2s)
+    expect tab.texts(css(".rotation li"))
+      == ["North {last} Owed 2 turns", "2 West {last}", "3 East {last}"]
   })
 }

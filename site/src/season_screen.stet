@@ -108,7 +108,9 @@ view Charts(shown: Overview, average: KgPerHousehold) {
       </hgroup>
       <ShareBars shares={shown.shares.filter(share => not share.is_paused)} average={average}/>
     </section>
-    if not shown.rotation.is_empty() { <Rotation places={shown.rotation}/> }
+    if not shown.rotation.is_empty() {
+      <Rotation places={shown.rotation} paused={shown.paused_and_owed}/>
+    }
   </div>
   if shown.steps.size > 1 {
     <section>
@@ -121,7 +123,7 @@ view Charts(shown: Overview, average: KgPerHousehold) {
   }
 }
 
-view Rotation(places: [Place]) {
+view Rotation(places: [Place], paused: [Place]) {
   <section>
     <hgroup>
       <h2>"The line for prized cuts"</h2>
@@ -133,20 +135,34 @@ view Rotation(places: [Place]) {
           <span class="place">
             if i == 0 { <Icon name={icons.star} aria-label="Next"/> } else { "{i + 1}" }
           </span>
-          <div>
-            {place.village}
-            <small>
-              if place.last is some(last) {
-                "Last: {last.cut}, {words.date(last.date)}"
-              } else {
-                "None yet"
-              }
-            </small>
-          </div>
+          <PlaceDetails place={place}/>
+        </li>
+      }
+      for place in paused {
+        <li>
+          <span class="place"><Icon name={icons.pause}/></span>
+          <PlaceDetails place={place} is_paused={true}/>
         </li>
       }
     </ol>
   </section>
+}
+
+view PlaceDetails(place: Place, is_paused: Bool = false) {
+  <div>
+    {place.village}
+    if is_paused { " " <span class="badge">"Paused"</span> }
+    <small>
+      if place.last is some(last) {
+        "Last: {last.cut}, {words.date(last.date)}"
+      } else {
+        "None yet"
+      }
+    </small>
+  </div>
+  if place.owed > 0 {
+    <span class="badge warning">"Owed {place.owed.with_noun("turn", "turns")}"</span>
+  }
 }
 
 view DownloadButton(season: ListedSeason) {
