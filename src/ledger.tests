@@ -134,11 +134,12 @@ fn Model.offer(edit self, cast: Cast, cuts: [Cut]) {
   }
 
   @harvests += 1
-  var expected = List<(Int, Text)>()
+  var expected = List<(Int, Text, Bool)>()
   for i, portion in heaviest_first(prized) + heaviest_first(plain) {
+    makes_up_turn = i < prized.size and @owed(@line()[0]) > 0
     place = if i < prized.size { @take_turn() } else { @neediest() }
     @send(place, portion.0, portion.1)
-    expected.push((portion.0, name_of(place)))
+    expected.push((portion.0, name_of(place), makes_up_turn))
   }
 
   portions = cuts.map(cut => match cut {
@@ -147,7 +148,7 @@ fn Model.offer(edit self, cast: Cast, cuts: [Cut]) {
   })
 
   harvest = cast.ann.send(Server.harvests.one(cast.offer(portions)))
-  expect harvest.offers.map(it => (it.portion.number, it.village)) == expected
+  expect harvest.offers.map(it => (it.portion.number, it.village, it.makes_up_turn)) == expected
 }
 
 fn heaviest_first(portions: [(Int, Weight)]) -> List<(Int, Weight)> {

@@ -19,7 +19,7 @@ pub data Plan {
 }
 
 // `had` is what the village had just before this portion.
-pub data ShownOffer { portion: Portion, village: Text, had: KgPerHousehold }
+pub data ShownOffer { portion: Portion, village: Text, had: KgPerHousehold, makes_up_turn: Bool }
 
 pub ShownOffer is fields.Fields
 
@@ -102,6 +102,7 @@ pub fn shown(db: State, season: Int, offer: Offer) -> ShownOffer {
     portion: offer.portion,
     village: db.village_name(season, offer.to.village_id),
     had: per_household(offer.to.kg, offer.to.households),
+    makes_up_turn: offer.makes_up_turn,
   }
 }
 

@@ -21,7 +21,8 @@ pub data Ledger {
 }
 
 // `to` is how the village stood just before the offer, which lets anyone check it later.
-pub data Offer { portion: Portion, to: Standing }
+// `makes_up_turn` is for a prized cut to a village that was owed one.
+pub data Offer { portion: Portion, to: Standing, makes_up_turn: Bool = false }
 
 // Prized cuts go first, so that the other portions can even out their weight.
 pub fn propose(ledger: Ledger, portions: [Portion]) -> List<Offer> {
@@ -44,7 +45,8 @@ pub fn propose(ledger: Ledger, portions: [Portion]) -> List<Offer> {
     invariant fairness.is_fair(ledger, offers)
 
     to = if portion.is_prized { running.next_in_turn() } else { running.least_per_household() }
-    offers.push(Offer { portion, to })
+    makes_up_turn = portion.is_prized and running.turns_owed(to.village_id) > 0
+    offers.push(Offer { portion, to, makes_up_turn })
     running.record(to.village_id, portion)
   }
 

@@ -33,12 +33,13 @@ fn after_one_round() -> Cast {
   cast
 }
 
-// Returns the villages that they went to, in order.
+// Returns the villages that they went to, in order, with a * for each cut that makes up a turn.
 fn offer_cuts(cast: Cast, count: Int, per_harvest: Int? = none) -> Text {
   var names = List<Text>()
   while names.size < count {
     number = cast.offer(List.filled(per_harvest else count, liver(2)))
-    names += cast.chair.send(Server.harvests.one(number)).offers.map(it => it.village)
+    names += cast.chair.send(Server.harvests.one(number)).offers
+      .map(it => if it.makes_up_turn { "{it.village}*" } else { it.village })
   }
 
   names.join(" ")
@@ -80,7 +81,7 @@ test "a resumed village makes up its turns, even in a new season or after a rest
 
     expect owed(cast) == [("North", 1)]
     resume(cast, north)
-    expect offer_cuts(cast, 5, per_harvest: per_harvest) == "North North East West North"
+    expect offer_cuts(cast, 5, per_harvest: per_harvest) == "North* North East West North"
   })
 }
 
@@ -90,7 +91,7 @@ test "two resumed villages take their missed turns by turns" with scenarios {
     for id in [north, west] { pause(cast, id) }
     expect offer_cuts(cast, 4) == "East East East East"
     for id in [north, west] { resume(cast, id) }
-    expect offer_cuts(cast, 9) == "North West North West North West North West East"
+    expect offer_cuts(cast, 9) == "North* West* North* West* North* West* North West East"
   })
 }
 
@@ -106,7 +107,7 @@ test "a new village goes ahead of one that's owed, and has no turns to make up" 
 
     expect owed(cast) == [("North", 1)]
     resume(cast, north)
-    expect offer_cuts(cast, 7) == "South North North East West South North"
+    expect offer_cuts(cast, 7) == "South North* North East West South North"
   })
 }
 
@@ -122,7 +123,7 @@ test "one of six villages that's paused for seven of fifteen animals ends level"
     resume(cast, east)
     all = "{meanwhile} {offer_cuts(cast, 16, per_harvest: 2)}"
     for name in ["North", "East", "West", "South", "Hill", "River"] {
-      expect all.words().list().count(it => it == name) == 5
+      expect all.words().list().count(it => it.starts_with(name)) == 5
     }
   })
 }
@@ -150,5 +151,25 @@ test "the line shows what a village is owed, while it's paused and once it's bac
     wait(2s)
     expect tab.texts(css(".rotation li"))
       == ["North {last} Owed 2 turns", "2 West {last}", "3 East {last}"]
+  })
+}
+
+test "a proposal says which cut makes up a missed turn, and so does its harvest"
+    with scenarios, test_tabs {
+  play(() => {
+    cast = after_one_round()
+    pause(cast, north)
+    _ = offer_cuts(cast, 4)
+    resume(cast, north)
+    tab = cast.ranger.open_tab("/harvests/drafts/{cast.enter([liver(3), liver(2), liver(1)])}")
+    decided: List<Text> = [
+      "1 Liver Prized 3.0 kg North Makes up a missed turn",
+      "2 Liver Prized 2.0 kg North Its turn",
+      "3 Liver Prized 1.0 kg East Its turn",
+    ]
+    expect tab.texts(css(".offers tbody tr")) == decided
+    tab.click("Offer to the villages")
+    tab.click("Offer")
+    expect cast.ann.open_tab("/harvests/3").texts(css(".offers tbody tr")) == decided
   })
 }
