@@ -1,11 +1,11 @@
 // Turns at prized cuts, and making up those that a paused village missed.
 import calls { Seen }
 import test_tabs { css, wait }
-import server/scenarios { kill, start }
+import server/scenarios { TestClient, kill, start }
 import ./account { signed_in }
 import ./conservancy { Cast, liver }
 import ./harvests
-import ./main { play }
+import ./main { play, play_with }
 import ./overview
 import ./people { invited }
 import ./seasons
@@ -22,15 +22,13 @@ fn after_one_round() -> Cast {
   _ = chair.send(Server.villages.add(Details { name: "East", households: 10 }))
   _ = chair.send(Server.villages.add(Details { name: "West", households: 20 }))
   chair.send(Server.seasons.start(Seen.of(0), "Wet season"))
-  cast = Cast {
-    chair,
-    ranger: invited("Rudi", :ranger).0,
-    ann: invited("Ann").0,
-    bo: invited("Bo").0,
-  }
-
+  cast = with_people(chair)
   expect offer_cuts(cast, 3) == "North East West"
   cast
+}
+
+fn with_people(chair: TestClient) -> Cast {
+  Cast { chair, ranger: invited("Rudi", :ranger).0, ann: invited("Ann").0, bo: invited("Bo").0 }
 }
 
 // Returns the villages that they went to, in order, with a * for each cut that makes up a turn.
@@ -125,6 +123,46 @@ test "one of six villages that's paused for seven of fifteen animals ends level"
     for name in ["North", "East", "West", "South", "Hill", "River"] {
       expect all.words().list().count(it => it.starts_with(name)) == 5
     }
+  })
+}
+
+// ## Data from before turns were counted
+
+// Commit a3079d7's server saved these, and only the zeros that padded state.1 have been cut. North,
+// East and West each had a prized cut. North was paused, four went to East, West, East and West,
+// and North was resumed. There's also a draft of one kudu, which is dated in the year 27.
+const old_spare_log: [u8] = embed "../test/before_turns/state.0"
+const old_log: [u8] = embed "../test/before_turns/state.1"
+const old_log_end: [u8] = embed "../test/before_turns/state.end"
+
+pub fn play_on_old_data(scene: fn(Cast)) {
+  files: [(Str, [u8])] = [
+    ("data/state.0", old_spare_log),
+    ("data/state.1", old_log),
+    ("data/state.end", old_log_end),
+  ]
+  play_with(files, () => scene(with_people(signed_in("admin"))))
+}
+
+test "villages that were already saved start level, and keep their order" with scenarios {
+  play_on_old_data(cast => {
+    expect cast.ann.send(Server.harvests.one(2)).offers.map(it => it.village)
+      == ["East", "West", "East", "West"]
+    expect owed(cast).is_empty()
+    expect offer_cuts(cast, 5) == "North East West North East"
+  })
+}
+
+test "among villages that were already saved, a new one goes first, and a new pause is made up"
+    with scenarios {
+  play_on_old_data(cast => {
+    _ = cast.chair.send(Server.villages.add(Details { name: "South", households: 5 }))
+    pause(cast, north)
+    expect offer_cuts(cast, 6) == "South East West South East West"
+    kill()
+    start([])
+    resume(cast, north)
+    expect offer_cuts(cast, 3) == "North* North South"
   })
 }
 

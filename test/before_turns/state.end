@@ -1,0 +1,2 @@
+
+2584440627 13151 21 2 5197
