@@ -21,7 +21,7 @@ spec fn is_true_standing(ledger: Ledger, earlier: [Offer], to: Standing) -> Bool
   any village in ledger.standings { stands_at(village, earlier, to) }
 }
 
-spec fn has_the_turn(ledger: Ledger, earlier: [Offer], village_id: Int) -> Bool {
+pub spec fn has_the_turn(ledger: Ledger, earlier: [Offer], village_id: Int) -> Bool {
   every other in ledger.standings {
     may_go_before(
       turns_after(ledger, earlier),

@@ -14,15 +14,18 @@ spec fn turns_in(offers: [Offer]) -> [Int] {
   offers.filter(it => it.portion.is_prized).map(it => it.to.village_id)
 }
 
-// These are the turns that have been offered since the counting began.
-spec fn counted_turns(db: State) -> [Int] {
-  db.harvests.entries()
-    .flat_map(((_, harvest)) => if harvest.counts_turns { turns_in(harvest.offers) } else { [] })
+// Cuts that were offered before turns were counted are left out.
+pub spec fn turn_count(db: State, village_id: Int) -> Int {
+  (db.villages.row(village_id)?.starting_turns else 0)
+    + db.harvests.entries().sum(((_, harvest)) => if harvest.counts_turns {
+      cuts_to(harvest.offers, village_id)
+    } else {
+      0
+    })
 }
 
-spec fn turn_count(db: State, village_id: Int) -> Int {
-  (db.villages.row(village_id)?.starting_turns else 0)
-    + counted_turns(db).count(it => it == village_id)
+spec fn cuts_to(offers: [Offer], village_id: Int) -> Int {
+  offers.count(it => it.portion.is_prized and it.to.village_id == village_id)
 }
 
 // Whether there's a count for just the saved villages, and each is true.
@@ -93,25 +96,37 @@ spec fn weight_after(db: State, season: Int, earlier: [Offer], village_id: Int) 
 
 // state.stet proves this of every change. It doesn't mention a ledger or a proposal.
 pub spec fn is_fair_change(before: State, after: State) -> Bool {
-  keeps_turns(before, after) and every (number, harvest) in after.harvests.entries() {
-    if before.harvests.row(number) is none {
-      has_its_drafts_portions(before, harvest)
-        and goes_by_turns(before, harvest)
-        and goes_by_true_weights(before, harvest)
+  keeps_turns(before, after)
+    and keeps_starts(before, after)
+    and every (number, harvest) in after.harvests.entries() {
+      if before.harvests.row(number) is none {
+        has_its_drafts_portions(before, harvest)
+          and goes_by_turns(before, harvest)
+          and goes_by_true_weights(before, harvest)
+      }
+    }
+}
+
+// Turns are only added.
+spec fn keeps_turns(before: State, after: State) -> Bool {
+  (had, has) = (turns(before), turns(after))
+  had.size <= has.size and has[..had.size] == had
+}
+
+// A village's starting count is set as it's added, and never changes.
+spec fn keeps_starts(before: State, after: State) -> Bool {
+  every id: Int {
+    if after.villages.row(id) is some(village) {
+      match before.villages.row(id) {
+        some(was) => village.starting_turns == was.starting_turns
+        none => is_fair_start(before, village.starting_turns)
+      }
     }
   }
 }
 
-// Turns are only added, and each new one is counted.
-spec fn keeps_turns(before: State, after: State) -> Bool {
-  (had, has) = (turns(before), turns(after))
-  had.size <= has.size
-    and has[..had.size] == had
-    and counted_turns(after) == counted_turns(before) + has[had.size..]
-}
-
 spec fn goes_by_turns(db: State, harvest: Harvest) -> Bool {
-  every i, offer in harvest.offers {
+  harvest.counts_turns and every i, offer in harvest.offers {
     if offer.portion.is_prized { has_the_turn(db, harvest.offers[..i], offer.to.village_id) }
   }
 }
@@ -137,8 +152,7 @@ spec fn has_the_turn(db: State, earlier: [Offer], village_id: Int) -> Bool {
 }
 
 spec fn count_after(db: State, earlier: [Offer], village_id: Int) -> Int {
-  turn_count(db, village_id)
-    + earlier.count(it => it.portion.is_prized and it.to.village_id == village_id)
+  turn_count(db, village_id) + cuts_to(earlier, village_id)
 }
 
 spec fn has_its_drafts_portions(db: State, harvest: Harvest) -> Bool {

@@ -123,3 +123,12 @@ test "a village starts one below the highest count, even a paused village's, or 
   claim is_fair_start(db, start) == (start == 3)
   claim is_fair_start(State {}, start) == (start == 0)
 }
+
+test "a village is added with that count, and its start never changes" {
+  var before = starting_state()
+  before.villages.put(1, Village { name: "East", households: 10, starting_turns: 2 })  // It has 3.
+  (id, starting_turns) = (each(2, 4), each(0..4))
+  var after = copy before
+  after.villages.put(id, Village { name: "Other", households: 10, starting_turns })
+  claim is_fair_change(before, after) == (starting_turns == if id == 4 { 2 } else { 0 })
+}

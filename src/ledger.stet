@@ -81,21 +81,32 @@ pub fn counted_kg(db: State, number: Int, harvest: Harvest, village_id: Int) -> 
 fn turns(db: State) -> List<Int> {
   claim result == history.turns(db)
 
-  db.harvests.all().values().flat_map(turns_in)
-}
-
-fn turns_in(harvest: Harvest) -> List<Int> {
-  harvest.offers.filter(offer => offer.portion.is_prized).map(offer => offer.to.village_id)
+  db.harvests.all().values().flat_map(harvest => {
+    harvest.offers.filter(offer => offer.portion.is_prized).map(offer => offer.to.village_id)
+  })
 }
 
 fn turn_counts(db: State) -> Map<Int, Int> {
   claim history.are_true_counts(db, result)
 
-  counted = db.harvests.all().values().filter(harvest => harvest.counts_turns).flat_map(turns_in)
-  Map.of(
-    db.villages.all().to_list(),
-    ((id, village)) => (id, village.starting_turns + counted.count(it => it == id)),
-  )
+  (villages, harvests) = (db.villages.all().to_list(), db.harvests.all().to_list())
+  var counts = Map<Int, Int>()
+  for done, (id, village) in villages {
+    invariant every it, count in counts {
+      db.villages.row(it) is not none and count == history.turn_count(db, it)
+    }
+
+    invariant every (it, _) in villages[..done] { counts.has(it) }
+
+    counts[id] = village.starting_turns + harvests.sum(((_, harvest)) => counted_turns(harvest, id))
+  }
+
+  counts
+}
+
+fn counted_turns(harvest: Harvest, village_id: Int) -> Int {
+  if not harvest.counts_turns { return 0 }
+  harvest.offers.count(offer => offer.portion.is_prized and offer.to.village_id == village_id)
 }
 
 // The count of turns that a village starts from, if it's added now.

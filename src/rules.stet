@@ -26,14 +26,6 @@ fn guard_villages(before: State, after: State, edit tx: Tx) {
   none_removed = after.villages.all_changes(before.villages, (_, _, village) => village is not none)
   kept_none_removed = tx.keeps_rule("a village is never removed", none_removed)
   proved require kept_none_removed
-
-  starts_at_par = after.villages.all_changes(before.villages, (_, old_village, village) => {
-    village?.starting_turns == (old_village?.starting_turns else ledger.starting_turns(before))
-  })
-
-  kept_starts_at_par =
-    tx.keeps_rule("a village's starting turns are set as it's added", starts_at_par)
-  proved require kept_starts_at_par
 }
 
 fn guard_seasons(before: State, after: State, edit tx: Tx) {

@@ -102,20 +102,6 @@ test "only the committee changes a village, and nobody removes one" {
   expect recorded_refusal(:committee, db => db.villages.remove(1)) == "a village is never removed"
 }
 
-test "a village's starting turns are set as it's added" {
-  var ahead = starting_state()
-  ahead.villages.put(1, Village { ..east, starting_turns: 2 })  // With its cut, East has three.
-  (id, starting_turns) = (each(2, 3), each(0..4))
-  broken_rule = refusal_from(ahead, "bo", :committee, db => {
-    db.villages.put(id, Village { name: "Other", households: 10, starting_turns })
-    db.record.insert(2, entry_by("bo"))
-  })
-
-  is_right = starting_turns == if id == 3 { 2 } else { 0 }
-  expect broken_rule
-    == if is_right { none } else { "a village's starting turns are set as it's added" }
-}
-
 test "a village isn't changed off the record, and the record isn't rewritten" {
   expect refusal("bo", :committee, db => db.villages.put(1, Village { ..east, is_paused: true }))
     == "every change to a village or a season is recorded"

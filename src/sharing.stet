@@ -45,6 +45,7 @@ pub fn propose(ledger: Ledger, portions: [Portion]) -> List<Offer> {
     invariant fairness.is_fair(ledger, offers)
 
     to = if portion.is_prized { running.next_in_turn() } else { running.least_per_household() }
+    prove if portion.is_prized { fairness.has_the_turn(ledger, offers, to.village_id) }
     makes_up_turn = portion.is_prized and running.turns_owed(to.village_id) > 0
     offers.push(Offer { portion, to, makes_up_turn })
     running.record(to.village_id, portion)

@@ -17,6 +17,7 @@ pub proof fn proposal_is_fair_change(
     other == number or identical(after.harvests.row(other), before.harvests.row(other))
   }
 
+  require identical(after.villages, before.villages)
   require is_true_ledger(before, harvest.season, ledger)
     and fairness.is_fair(ledger, harvest.offers)
   require has_its_drafts_portions(before, harvest) and harvest.counts_turns
@@ -29,7 +30,6 @@ pub proof fn proposal_is_fair_change(
 
   same_members_sorted(after.harvests.entries(), joined, (a, b) => a.0 < b.0)
   prove turns(after) == turns(before) + turns_in(harvest.offers)
-  prove counted_turns(after) == counted_turns(before) + turns_in(harvest.offers)
 
   fair_by_turns(before, ledger, harvest)
   fair_by_weight(before, ledger, harvest)
@@ -42,5 +42,6 @@ proof fn fair_by_weight(db: State, ledger: Ledger, harvest: Harvest) {
 
 proof fn fair_by_turns(db: State, ledger: Ledger, harvest: Harvest) {
   require is_true_ledger(db, harvest.season, ledger) and fairness.is_fair(ledger, harvest.offers)
+  require harvest.counts_turns
   claim goes_by_turns(db, harvest)
 }
