@@ -8,7 +8,7 @@ import ./deliveries { Report }
 import ./main { play }
 import ./overview
 import ./harvests
-import ./people { id_of }
+import ./people { id_of, invited }
 import ./seasons
 import ./state { Name }
 import ./villages { Details }
@@ -62,6 +62,8 @@ data Model {
   ever_paused: List<Int> = [],
   deliveries: List<Delivery> = [],
   harvests: Int = 0,
+  // This is another of the committee, who is invited when they're needed.
+  deputy: TestClient? = none,
 }
 
 fn Model.villages(self) -> edit List<Tally> { @seasons[@seasons.size - 1] }
@@ -249,7 +251,17 @@ fn Model.appoint(edit self, cast: Cast, place: Int, person: Person?) {
   }
 
   id = person.map(it => id_of(cast.chair, it.name))
-  cast.change_village(place + 1, village => { village.representative_id = copy id })
+  var committee = copy cast
+  if person == :admin {
+    expect cast.change_village(place + 1, village => {
+      village.representative_id = copy id
+    }) fails e and e.message.starts_with("You can't appoint yourself.")
+
+    committee.chair = copy @deputy else invited("Deputy", :committee).0
+    @deputy = committee.chair
+  }
+
+  committee.change_village(place + 1, village => { village.representative_id = copy id })
   @representatives[place] = person
 }
 

@@ -132,6 +132,16 @@ fn guard_receipts(before: State, after: State, edit tx: Tx) {
   proved require kept_corrected_openly
 }
 
+fn guard_appointments(before: State, after: State, edit tx: Tx) {
+  by_another = after.villages.all_new_values(
+    before.villages,
+    village => village.representative_id,
+    id => id != tx.user_id,
+  )
+  kept_by_another = tx.keeps_rule("nobody appoints themselves", by_another)
+  proved require kept_by_another
+}
+
 fn guard_record(before: State, after: State, edit tx: Tx) {
   has_new_entry = after.record.size() > before.record.size()
   is_recorded = after.villages.all_changes(before.villages, (_, _, _) => has_new_entry)

@@ -102,6 +102,20 @@ test "only the committee changes a village, and nobody removes one" {
   expect recorded_refusal(:committee, db => db.villages.remove(1)) == "a village is never removed"
 }
 
+test "nobody appoints themselves, but a representative may stay or step down" {
+  expect recorded_refusal(:committee, db => db.villages.put(1, Village { ..east, households: 11 }))
+    is none
+  expect recorded_refusal(:committee, db => db.villages.put(1, Village {
+    ..east,
+    representative_id: none,
+  })) is none
+
+  expect recorded_refusal(:committee, db => {
+    db.villages.put(1, Village { ..east, representative_id: none })
+    db.villages.put(each(2, 3), Village { ..west, representative_id: "bo" })
+  }) == "nobody appoints themselves"
+}
+
 test "a village isn't changed off the record, and the record isn't rewritten" {
   expect refusal("bo", :committee, db => db.villages.put(1, Village { ..east, is_paused: true }))
     == "every change to a village or a season is recorded"
@@ -272,9 +286,9 @@ test "some village always shares" {
     db.villages.put(2, Village { ..west, is_paused: true })
   }) == "some village always shares"
 
-  expect refusal_from(State {}, "bo", :committee, db => {
+  expect refusal_from(State {}, "chair", :committee, db => {
     db.villages.put(1, paused_east)
-    db.record.insert(1, entry_by("bo"))
+    db.record.insert(1, entry_by("chair"))
   }) == "some village always shares"
 }
 

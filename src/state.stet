@@ -189,6 +189,7 @@ pub State is saved_state.Stored {
     guard_seasons(before, after, edit tx)
     guard_harvests(before, after, edit tx)
     guard_receipts(before, after, edit tx)
+    guard_appointments(before, after, edit tx)
     guard_record(before, after, edit tx)
     is_in_time = is_offered_in_time(before, after)
     tx.guard_rule("a season that has ended takes no more harvests", is_in_time)

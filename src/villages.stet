@@ -102,6 +102,14 @@ fn check_another_shares(db: State, id: Int) {
 }
 
 fn check_can_represent(db: State, tx: Tx, id: Int, person_id: Str) {
+  // Otherwise they could confirm a delivery that nobody had trusted them with.
+  if person_id == tx.user_id and db.villages.get(id)?.representative_id != person_id {
+    fail calls.invalid(
+      "You can't appoint yourself. Another of the committee has to make this appointment.",
+      field: "representative_id",
+    )
+  }
+
   if not (tx.members.get(person_id) is some(person) and access.may_represent(person)) {
     fail calls.invalid("Choose someone who has been let in.", field: "representative_id")
   }

@@ -2,6 +2,8 @@ import calls { Seen }
 import test_tabs { css, role, wait }
 import server/scenarios
 import ./account { joined, signed_in }
+import ./conservancy { report, ribs, set_up }
+import ./deliveries
 import ./main { play }
 import ./seasons
 import ./people { id_of, invited, seen_as }
@@ -138,6 +140,53 @@ test "a representative has to be a member who has no other village" with scenari
       expect admin.send(Server.villages.add(Details { ..west, representative_id: id })) fails e
         and e.message == "Choose someone who has been let in."
     }
+  })
+}
+
+const not_yourself =
+  "You can't appoint yourself. Another of the committee has to make this appointment."
+
+test "one of the committee only represents a village if another appoints them" with scenarios {
+  play(() => {
+    (cast, (ada, ada_id), (ben, _)) =
+      (set_up(), invited("Ada", :committee), invited("Ben", :committee))
+    north = Details { name: "North", households: 40 }
+    hers = Details { ..north, representative_id: ada_id }
+    (listed, lines) = (ada.send(Server.villages.list()), ada.send(Server.record.list()).total)
+    expect ada.send(Server.villages.add(Details { ..hers, name: "South" })) fails e
+      and e.message == not_yourself
+    expect ada.send(Server.villages.update(3, Edit.of(north, hers))) fails e
+      and e.message == not_yourself
+    expect ada.send(Server.villages.list()) == listed
+    expect ada.send(Server.record.list()).total == lines
+
+    _ = ben.send(Server.villages.update(3, Edit.of(north, hers)))
+    ada.send(Server.deliveries.confirm(cast.offer([ribs(9)]), 3, report([(1, 9)])))
+    larger = Details { ..hers, households: 41 }
+    expect ada.send(Server.villages.update(3, Edit.of(hers, larger))) == larger
+    vacant = Details { ..larger, representative_id: none }
+    expect ada.send(Server.villages.update(3, Edit.of(larger, vacant))) == vacant
+    expect ada.send(Server.villages.update(3, Edit.of(vacant, larger))) fails e
+      and e.message == not_yourself
+
+    // Nor does it help to say that she saw herself there.
+    expect ada.send(Server.villages.update(3, Edit.of(larger, hers))) fails _
+    expect ada.send(Server.villages.one(3)).details == vacant
+  })
+}
+
+test "both village forms say beside the field that another has to appoint you"
+    with scenarios, test_tabs {
+  (opener, accept) = each(("Add a village", "Add village"), ("Edit North", "Save"))
+  play(() => {
+    office = set_up().chair.open_tab("/villages")
+    office.click(opener)
+    office.type("Name", "South")
+    office.type("Households", "5")
+    office.type("Representative", "admin")
+    office.click(role(:option, "Committee (admin@example.com)"))
+    office.click(accept)
+    expect office.has_text(css("dialog form > div:has([role=combobox])"), not_yourself)
   })
 }
 
