@@ -1,5 +1,5 @@
 // What the committee does to other people's accounts, including each other's. Nobody can change
-// their own, so one of them is always left.
+// their own, so one of them is always left. Each change goes in the record, by name and role.
 //
 // Nothing here sets a password or an address, since whoever can do that can sign in as anyone, and
 // read what's private to them. People choose their own passwords, by a link that's mailed to them.
@@ -79,11 +79,7 @@ Invitation is backend.Change {
     member = password_reset.invite(edit tx, @email, members.as_staff(staff), database)
     members.set_role(edit tx, member.id, @role.rank(), members.as_staff(staff), database)
 
-    // They may already have been appointed under the earlier name.
-    if db.names.get(member.id) is some(earlier) and earlier != @name {
-      record.write(edit db, tx, "Invited {earlier} again, under the name {@name}.")
-    }
-
+    record.write(edit db, tx, describe_invitation(db, member, self))
     db.names.put(member.id, @name)
   }
 }
@@ -94,12 +90,12 @@ Invitation is backend.Change {
 // that a late one can't undo another's.
 pub data Admission { role: Role, is_disabled: Bool = false }
 
-fn check_unchanged(tx: Tx, id: Str, seen: Seen<Admission>) {
+// Returns how the account stands.
+fn check_unchanged(tx: Tx, id: Str, seen: Seen<Admission>) -> Admission {
   member = tx.members.get(id) else fail calls.not_found("That account has been removed.")
-  seen.check_unchanged(Admission {
-    role: roles.with_rank(member.role),
-    is_disabled: member.disabled,
-  })
+  admission = Admission { role: roles.with_rank(member.role), is_disabled: member.disabled }
+  seen.check_unchanged(admission)
+  admission
 }
 
 // Removes someone who hasn't accepted, which ends their link and frees their address.
@@ -110,8 +106,13 @@ export mutation withdraw(
   id: Text,
   seen: Seen<Admission>,
 ) {
-  check_unchanged(tx, id, seen)
+  was = check_unchanged(tx, id, seen)
   members.withdraw_invitation(edit tx, id, members.as_staff(staff), database)
+  record.write(
+    edit db,
+    tx,
+    "Withdrew {account.name_of(db, id)}'s invitation to be {title(was.role)}.",
+  )
   villages.dismiss_representative(edit db, tx, id)
   db.names.remove(id)
 }
@@ -119,15 +120,18 @@ export mutation withdraw(
 // Giving someone a role is also how they're let in.
 export mutation set_role(
   staff: Staff,
-  edit _db: State,
+  edit db: State,
   edit tx: Tx,
   id: Text,
   seen: Seen<Admission>,
   role: Role,
 ) {
   check_can_give(role)
-  check_unchanged(tx, id, seen)
+  was = check_unchanged(tx, id, seen)
   members.set_role(edit tx, id, role.rank(), members.as_staff(staff), database)
+  if role != was.role {
+    record.write(edit db, tx, describe_role(account.name_of(db, id), was, role))
+  }
 }
 
 fn check_can_give(role: Role) {
@@ -145,11 +149,56 @@ export mutation set_disabled(
   seen: Seen<Admission>,
   is_disabled: Bool,
 ) {
-  check_unchanged(tx, id, seen)
+  was = check_unchanged(tx, id, seen)
   if is_disabled {
     members.disable(edit tx, id, members.as_staff(staff), database)
-    villages.dismiss_representative(edit db, tx, id)
   } else {
     members.enable(edit tx, id, members.as_staff(staff), database)
   }
+
+  // Members aren't told of someone who only asked to join.
+  if is_disabled != was.is_disabled and was.role is not :waiting {
+    verb = if is_disabled { "Disabled" } else { "Enabled" }
+    record.write(edit db, tx, "{verb} {account.name_of(db, id)}, {title(was.role)}.")
+  }
+
+  if is_disabled { villages.dismiss_representative(edit db, tx, id) }
+}
+
+// ## What the record says
+
+table title(role: Role) -> Str {
+  :waiting   => "someone who is waiting"
+  :member    => "a member"
+  :ranger    => "a ranger"
+  :committee => "one of the committee"
+}
+
+// `member` is their account as it was before this invitation's role was given.
+fn describe_invitation(db: State, member: members.Member, invitation: Invitation) -> Text {
+  Invitation { name, role, email: _ } = invitation
+  earlier = db.names.get(member.id) else return "Invited {name} to be {title(role)}."
+
+  // They may already have been appointed under the earlier name.
+  var text: Text = if earlier == name {
+    "Invited {name} again."
+  } else {
+    "Invited {earlier} again, under the name {name}."
+  }
+
+  was = Admission { role: roles.with_rank(member.role) }
+  if role != was.role { text += " {describe_role(name, was, role)}" }
+  text
+}
+
+fn describe_role(name: Str, was: Admission, role: Role) -> Text {
+  if was.role is not :waiting {
+    return "Changed {name} from {title(was.role)} to {title(role)}."
+  }
+
+  if was.is_disabled {
+    return "Let {name} in as {title(role)}, with their account still disabled."
+  }
+
+  "Let {name} in as {title(role)}."
 }

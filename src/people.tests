@@ -135,8 +135,121 @@ test "inviting a representative again under another name goes in the record" wit
     expect admin.send(Server.villages.one(1)).representative == "Zed"
     expect admin.send(Server.record.list()).rows.map(it => it.text) == [
       "Invited Ann again, under the name Zed.",
+      "Invited Ann again.",
       "Added East, with 9 households. Appointed Ann to represent East.",
+      "Invited Ann to be a member.",
     ]
+  })
+}
+
+// ## The record
+
+// Gives each line and its author, oldest first.
+fn record_lines(reader: TestClient) -> List<Text> {
+  reader.send(Server.record.list()).rows.reversed().map(it => "{it.author}: {it.text}")
+}
+
+test "a member reads who let someone in, promoted, disabled and enabled them"
+    with scenarios, test_tabs {
+  play(() => {
+    ((ann, _), (bo, _), _, _) =
+      (invited("Ann", :committee), invited("Bo"), joined("cleo"), joined("dan"))
+    office = ann.open_tab("/people")
+    office.click("Let in cleo@example.com")
+    office.click("Turn away dan@example.com")
+    for decision in ["Make ranger", "Disable", "Enable"] {
+      office.click("Change cleo@example.com")
+      office.click(decision)
+    }
+
+    expect bo.open_tab("/record").texts(css("tbody tr")) == [
+      "Enabled cleo, a ranger. Ann 1 Mar 2027",
+      "Disabled cleo, a ranger. Ann 1 Mar 2027",
+      "Changed cleo from a member to a ranger. Ann 1 Mar 2027",
+      "Let cleo in as a member. Ann 1 Mar 2027",
+      "Invited Bo to be a member. Committee 1 Mar 2027",
+      "Invited Ann to be one of the committee. Committee 1 Mar 2027",
+    ]
+  })
+}
+
+test "the record has a role that a second invitation gives, and its withdrawal" with scenarios {
+  play(() => {
+    admin = signed_in("admin")
+    admin.send(Server.people.invite("Ann", "ann@example.com", :member))
+    admin.send(Server.people.invite("Ann", "ann@example.com", :committee))
+    admin.send(Server.people.withdraw(id_of(admin, "ann"), seen_as(:committee)))
+    expect record_lines(admin) == [
+      "Committee: Invited Ann to be a member.",
+      "Committee: Invited Ann again. Changed Ann from a member to one of the committee.",
+      "Committee: Withdrew Ann's invitation to be one of the committee.",
+    ]
+  })
+}
+
+test "someone who was turned away is only in the record once they're given a role" with scenarios {
+  play(() => {
+    (admin, _) = (signed_in("admin"), joined("dan"))
+    (id, turned_away) =
+      (id_of(admin, "dan"), Seen.of(Admission { role: :waiting, is_disabled: true }))
+    admin.send(Server.people.set_disabled(id, seen_as(:waiting), true))
+    admin.send(Server.people.set_disabled(id, turned_away, false))
+    admin.send(Server.people.set_disabled(id, seen_as(:waiting), true))
+    expect record_lines(admin).is_empty()
+    admin.send(Server.people.set_role(id, turned_away, :ranger))
+    expect record_lines(admin)
+      == ["Committee: Let dan in as a ranger, with their account still disabled."]
+  })
+}
+
+type Subject = asked | absent | accepted | stranger
+type Act = invite(Role) | give(Role) | disable | enable | withdraw
+
+fn listing(admin: TestClient, subject: Subject) -> Person? {
+  admin.send(Server.people.list()).first_where(it => it.email == "{subject.name}@example.com")
+}
+
+// Returns whether the server took it.
+fn try_act(admin: TestClient, subject: Subject, act: Act) -> Bool {
+  person = listing(admin, subject)
+  id = copy person?.id else "nobody"
+  seen = Seen.of(Admission {
+    role: person?.role else :waiting,
+    is_disabled: person?.is_disabled == true,
+  })
+
+  reply = match act {
+    :invite(role) =>
+      admin.post_call(Server.people.invite(subject.name, "{subject.name}@example.com", role))
+    :give(role) => admin.post_call(Server.people.set_role(id, seen, role))
+    :disable => admin.post_call(Server.people.set_disabled(id, seen, true))
+    :enable => admin.post_call(Server.people.set_disabled(id, seen, false))
+    :withdraw => admin.post_call(Server.people.withdraw(id, seen))
+  }
+
+  expect reply.status() < 500
+  reply.status() < 300
+}
+
+test "whatever the committee does to an account is recorded, unless they were never let in" (
+  steps: List<(Subject, Act)>,
+) with scenarios {
+  set_time_limit(2m)
+  play(() => {
+    (admin, _, _) = (signed_in("admin"), joined("asked"), invited("accepted"))
+    admin.send(Server.people.invite("absent", "absent@example.com", :member))
+    for (subject, act) in steps {
+      (was, lines) = (listing(admin, subject), admin.send(Server.record.list()).total)
+      is_invitation = try_act(admin, subject, act) and act is :invite(_)
+      (now, found) = (listing(admin, subject), admin.send(Server.record.list()))
+      is_news = (is_invitation or now != was) and now?.role != :waiting
+      expect found.total == lines + if is_news { 1 } else { 0 }
+      if is_news {
+        newest = found.rows[0]
+        expect newest.author == "Committee" and newest.text.contains(subject.name)
+        expect not newest.text.has('@')
+      }
+    }
   })
 }
 

@@ -30,17 +30,14 @@ test "a line that's buried can be found by its page, its words or its author"
     rename_and_back(cast.ann, 13)
     tab = cast.bo.open_tab("/record")
     lines = css("tbody td:first-child")
-    (newest, oldest) = (
-      "Changed their name from Zoë to Ann.",
-      "Added East, with 10 households. Appointed Ann to represent East.",
-    )
+    (newest, oldest) = ("Changed their name from Zoë to Ann.", "Invited Ann to be a member.")
     expect tab.count(lines) == 25 and tab.texts(lines)[0] == newest
     tab.click("Next page")
-    expect tab.count(lines) == 5 and tab.texts(lines)[4] == oldest
+    expect tab.count(lines) == 8 and tab.texts(lines)[7] == oldest
 
     tab.type("Search", "east COMMITTEE")
     wait(1s)
-    expect tab.texts(lines) == [oldest]
+    expect tab.texts(lines) == ["Added East, with 10 households. Appointed Ann to represent East."]
     tab.type("Search", "")
     wait(1s)
     tab.click("When")
@@ -50,7 +47,7 @@ test "a line that's buried can be found by its page, its words or its author"
 
     tab.click("Filter by By")
     tab.click(role(:checkbox, "Committee"))
-    expect tab.texts(css("tbody td:nth-child(2)")) == List.filled(4, Text("Committee"))
+    expect tab.texts(css("tbody td:nth-child(2)")) == List.filled(7, Text("Committee"))
   })
 }
 

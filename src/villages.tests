@@ -56,6 +56,9 @@ test "a member reads each of the committee's changes in the record" with scenari
       "Added East, with 10 households. Appointed Ann to represent East.",
       "Committee",
       "1 Mar 2027",
+      "Invited Ann to be a member.",
+      "Committee",
+      "1 Mar 2027",
     ]
   })
 }
