@@ -10,6 +10,8 @@ import server/compression
 import server/config
 import server/earlier_pages
 import server/http
+import server/members
+import server/password_reset
 import server/private_rows
 import server/saved_state
 import ./access
@@ -19,6 +21,14 @@ import ./state { database }
 
 // Only access.phone can look at a saved phone number.
 claim never uses private_rows.read_as except [access.phone]
+
+// Only these change an account's role or access, and each claims that it's recorded.
+claim never uses members.set_role except [people.set_role, people.Invitation.save]
+claim never uses members.disable except [people.set_disabled]
+claim never uses members.enable except [people.set_disabled]
+claim never uses members.withdraw_invitation except [people.withdraw]
+claim never uses members.remove_account
+claim never uses password_reset.invite except [people.Invitation.save]
 
 fn main() {
   system.private_file_modes()  // so that this machine's other users can't read what it saves

@@ -6,7 +6,7 @@
 import calls { Seen }
 import fields
 import server/backend { After, Staff, Tx }
-import server/members
+import server/members { Member }
 import server/password_reset
 import ./access
 import ./account
@@ -51,7 +51,7 @@ export query candidates(staff: Staff) -> List<Person> {
   database.members().list().items.filter(access.may_represent).map(member => listed(staff, member))
 }
 
-fn listed(staff: Staff, member: members.Member) -> Person {
+fn listed(staff: Staff, member: Member) -> Person {
   Person {
     id: member.id,
     name: account.name_of(database.state(), member.id),
@@ -75,6 +75,8 @@ data Invitation { name: UserName, email: Text, role: Role }
 
 Invitation is backend.Change {
   fn save(self, staff: Staff, edit db: State, edit tx: Tx) {
+    claim if succeeds { has_new_line(old db, db) }
+
     check_can_give(@role)
     member = password_reset.invite(edit tx, @email, members.as_staff(staff), database)
     members.set_role(edit tx, member.id, @role.rank(), members.as_staff(staff), database)
@@ -90,12 +92,15 @@ Invitation is backend.Change {
 // that a late one can't undo another's.
 pub data Admission { role: Role, is_disabled: Bool = false }
 
-// Returns how the account stands.
-fn check_unchanged(tx: Tx, id: Str, seen: Seen<Admission>) -> Admission {
+fn admission_of(member: Member) -> Admission {
+  Admission { role: roles.with_rank(member.role), is_disabled: member.disabled }
+}
+
+// Returns the account as it stands.
+fn check_unchanged(tx: Tx, id: Str, seen: Seen<Admission>) -> Member {
   member = tx.members.get(id) else fail calls.not_found("That account has been removed.")
-  admission = Admission { role: roles.with_rank(member.role), is_disabled: member.disabled }
-  seen.check_unchanged(admission)
-  admission
+  seen.check_unchanged(admission_of(member))
+  member
 }
 
 // Removes someone who hasn't accepted, which ends their link and frees their address.
@@ -106,13 +111,12 @@ export mutation withdraw(
   id: Text,
   seen: Seen<Admission>,
 ) {
+  claim if succeeds { has_new_line(old db, db) }
+
   was = check_unchanged(tx, id, seen)
   members.withdraw_invitation(edit tx, id, members.as_staff(staff), database)
-  record.write(
-    edit db,
-    tx,
-    "Withdrew {account.name_of(db, id)}'s invitation to be {title(was.role)}.",
-  )
+  (name, role) = (account.name_of(db, id), roles.with_rank(was.role))
+  record.write(edit db, tx, "Withdrew {name}'s invitation to be {title(role)}.")
   villages.dismiss_representative(edit db, tx, id)
   db.names.remove(id)
 }
@@ -126,12 +130,14 @@ export mutation set_role(
   seen: Seen<Admission>,
   role: Role,
 ) {
+  claim if succeeds {
+    is_on_record((old tx).members.get(id), tx.members.get(id), old db, db)
+  }
+
   check_can_give(role)
   was = check_unchanged(tx, id, seen)
   members.set_role(edit tx, id, role.rank(), members.as_staff(staff), database)
-  if role != was.role {
-    record.write(edit db, tx, describe_role(account.name_of(db, id), was, role))
-  }
+  record_change(edit db, tx, id, was)
 }
 
 fn check_can_give(role: Role) {
@@ -149,6 +155,10 @@ export mutation set_disabled(
   seen: Seen<Admission>,
   is_disabled: Bool,
 ) {
+  claim if succeeds {
+    is_on_record((old tx).members.get(id), tx.members.get(id), old db, db)
+  }
+
   was = check_unchanged(tx, id, seen)
   if is_disabled {
     members.disable(edit tx, id, members.as_staff(staff), database)
@@ -156,26 +166,52 @@ export mutation set_disabled(
     members.enable(edit tx, id, members.as_staff(staff), database)
   }
 
-  // Members aren't told of someone who only asked to join.
-  if is_disabled != was.is_disabled and was.role is not :waiting {
-    verb = if is_disabled { "Disabled" } else { "Enabled" }
-    record.write(edit db, tx, "{verb} {account.name_of(db, id)}, {title(was.role)}.")
-  }
-
+  record_change(edit db, tx, id, was)
   if is_disabled { villages.dismiss_representative(edit db, tx, id) }
 }
 
 // ## What the record says
 
-table title(role: Role) -> Str {
-  :waiting   => "someone who is waiting"
-  :member    => "a member"
-  :ranger    => "a ranger"
-  :committee => "one of the committee"
+spec fn has_new_line(before: State, after: State) -> Bool {
+  after.record.count_in(:all) > before.record.count_in(:all)
+}
+
+// A change to an account's role or access adds a line, unless it still has no role.
+spec fn is_on_record(was: Member?, now: Member?, before: State, after: State) -> Bool {
+  (was?.role == now?.role and was?.disabled == now?.disabled)
+    or now?.role == Role.waiting.rank()
+    or has_new_line(before, after)
+}
+
+// Members aren't told of someone who only asked to join.
+fn record_change(edit db: State, tx: Tx, id: Str, was: Member) {
+  now = tx.members.get(id) else panic("only a withdrawal removes an account")
+  is_same = now.role == was.role and now.disabled == was.disabled
+  if is_same or now.role == Role.waiting.rank() { return }
+  record.write(
+    edit db,
+    tx,
+    describe_change(account.name_of(db, id), admission_of(was), admission_of(now)),
+  )
+}
+
+// Each decision changes either the role or the access.
+fn describe_change(name: Str, was: Admission, now: Admission) -> Text {
+  role = title(now.role)
+  if now.is_disabled != was.is_disabled {
+    return if now.is_disabled { "Disabled {name}, {role}." } else { "Enabled {name}, {role}." }
+  }
+
+  if was.role is not :waiting { return "Changed {name} from {title(was.role)} to {role}." }
+  if now.is_disabled {
+    return "Let {name} in as {role}, with their account still disabled."
+  }
+
+  "Let {name} in as {role}."
 }
 
 // `member` is their account as it was before this invitation's role was given.
-fn describe_invitation(db: State, member: members.Member, invitation: Invitation) -> Text {
+fn describe_invitation(db: State, member: Member, invitation: Invitation) -> Text {
   Invitation { name, role, email: _ } = invitation
   earlier = db.names.get(member.id) else return "Invited {name} to be {title(role)}."
 
@@ -186,19 +222,17 @@ fn describe_invitation(db: State, member: members.Member, invitation: Invitation
     "Invited {earlier} again, under the name {name}."
   }
 
-  was = Admission { role: roles.with_rank(member.role) }
-  if role != was.role { text += " {describe_role(name, was, role)}" }
+  was = admission_of(member)
+  if role != was.role {
+    text += " {describe_change(name, was, Admission { ..was, role })}"
+  }
+
   text
 }
 
-fn describe_role(name: Str, was: Admission, role: Role) -> Text {
-  if was.role is not :waiting {
-    return "Changed {name} from {title(was.role)} to {title(role)}."
-  }
-
-  if was.is_disabled {
-    return "Let {name} in as {title(role)}, with their account still disabled."
-  }
-
-  "Let {name} in as {title(role)}."
+table title(role: Role) -> Str {
+  :waiting   => "someone who is waiting"
+  :member    => "a member"
+  :ranger    => "a ranger"
+  :committee => "one of the committee"
 }
