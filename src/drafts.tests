@@ -3,7 +3,10 @@ import test_tabs { css, role }
 import server/scenarios { move_clock }
 import ./account { sign_in_by_form, signed_in }
 import ./conservancy { liver, oryx, ribs, set_up }
+import ./harvests
 import ./main { play }
+import ./offers
+import ./turns { play_on_old_data }
 import ./villages { Details }
 
 test "a ranger enters a harvest, puts right a mistake, and deletes it" with scenarios, test_tabs {
@@ -60,6 +63,58 @@ test "a harvest may be dated in the past, but not after today in Namibia" with s
     ) fails e and e.message == "That day hasn't come yet."
     move_clock(14h)
     _ = ranger.send(Server.drafts.start(oryx("2027-03-02")))
+  })
+}
+
+const too_early = "That's more than 180 days ago. Check the date, and its year."
+
+test "a harvest may be dated 180 days ago and no earlier, but a saved date stays" with scenarios {
+  play(() => {
+    move_clock(24h * -52)  // That's 8 January 2027.
+    ranger = set_up().ranger
+    earliest = oryx("2026-07-12")
+    id = ranger.send(Server.drafts.start(earliest))
+    for date in ["2026-07-11", "2026-01-07", "0027-01-07"] {
+      expect ranger.send(Server.drafts.start(oryx(date))) fails e and e.message == too_early
+      expect ranger.send(Server.drafts.update(id, Edit.of(earliest, oryx(date)))) fails e
+        and e.message == too_early
+    }
+
+    move_clock(24h)
+    expect ranger.send(Server.drafts.start(earliest)) fails e and e.message == too_early
+    corrected = HarvestDetails { ..earliest, permit: "P-18" }
+    expect ranger.send(Server.drafts.update(id, Edit.of(earliest, corrected))) == corrected
+    ranger.send(Server.drafts.add_portions(id, ribs(9)))
+    number = ranger.send(Server.offers.make(Seen.of(ranger.send(Server.offers.proposal(id)).plan)))
+    expect ranger.send(Server.harvests.one(number)).details == corrected
+  })
+}
+
+test "both harvest forms refuse a mistyped year beside the date" with scenarios, test_tabs {
+  is_new = each(true, false)
+  play(() => {
+    cast = set_up()
+    tab = cast.ranger.open_tab(
+      if is_new { "/harvests" } else { "/harvests/drafts/{cast.enter([])}" }
+    )
+    tab.click(if is_new { "New harvest" } else { "Edit" })
+    tab.type("Animals", "2 oryx")
+    tab.type("Date", "2026-02-28")
+    tab.type("Permit number", "P-17")
+    tab.click(if is_new { "Enter the portions" } else { "Save" })
+    expect tab.texts(css("dialog form > div:has([type=date])")) == ["Date {too_early}"]
+  })
+}
+
+test "a draft that the last release dated in the year 27 can be corrected and offered"
+    with scenarios {
+  play_on_old_data(cast => {
+    ListedDraft { id, details, .. } = copy cast.ranger.send(Server.drafts.list())[0]
+    corrected = HarvestDetails { ..details, permit: "P-19" }
+    _ = cast.ranger.send(Server.drafts.update(id, Edit.of(details, corrected)))
+    plan = cast.ranger.send(Server.offers.proposal(id)).plan
+    number = cast.ranger.send(Server.offers.make(Seen.of(plan)))
+    expect "{cast.ranger.send(Server.harvests.one(number)).details.date}" == "0027-01-07"
   })
 }
 
