@@ -4,6 +4,7 @@
 part of state
 
 import server/saved_state { Tx }
+import ../share/namibia
 import ./ledger
 
 fn is_committee(tx: Tx) -> Bool { tx.role >= Role.committee.rank() }
@@ -54,6 +55,18 @@ fn guard_harvests(before: State, after: State, edit tx: Tx) {
   by_ranger = after.drafts.all_changes(before.drafts, (_, _, _) => is_ranger(tx))
   kept_by_ranger = tx.keeps_rule("only a ranger enters a harvest", by_ranger)
   proved require kept_by_ranger
+
+  is_recent = after.drafts.all_new_values(
+    before.drafts,
+    draft => draft.details.date,
+    date => {
+      0 <= namibia.date(tx.now).day_number() - date.day_number() <= 180
+    },
+  )
+
+  kept_is_recent =
+    tx.keeps_rule("a date that's entered is today or in the 180 days before", is_recent)
+  proved require kept_is_recent
 
   is_final = after.harvests.all_old_rows(before.harvests, _ => false)
   kept_is_final = tx.keeps_rule("an offer is never changed or taken back", is_final)

@@ -46,7 +46,8 @@ fn refusal(user_id: Str, role: Role, make_edit: fn(edit State)) -> Text? {
 
 // Returns the name of the rule that stops this person from making this edit, or none if they may.
 fn refusal_from(before: State, user_id: Str, role: Role, make_edit: fn(edit State)) -> Text? {
-  var after = copy before, tx = saved_state.fake_tx(user_id, Moment.epoch(), role.rank())
+  now = oryx().date.start_of_day()
+  var after = copy before, tx = saved_state.fake_tx(user_id, now, role.rank())
   make_edit(edit after)
   saved_state.run_rules(before, after, edit tx)
   tx.broken_rule.map(rule => "{rule.text()}")
@@ -171,6 +172,23 @@ test "only a ranger or the committee enters a harvest" {
   expect refusal("bo", each(:ranger, :committee), db => db.drafts.put("new", draft)) is none
   expect refusal("bo", :member, db => db.drafts.put("new", draft))
     == "only a ranger enters a harvest"
+}
+
+test "a date that's entered is today or in the 180 days before, but a saved one stays" {
+  (id, (date, is_allowed)) = (
+    each("new", "d"),
+    each(("2027-03-02", false), ("2027-02-28", true), ("2026-09-02", true), ("2026-09-01", false)),
+  )
+  draft = DraftHarvest { details: oryx(date), ranger_id: "bo" }
+  expect refusal("bo", :ranger, db => db.drafts.put(id, draft))
+    == if is_allowed { none } else { "a date that's entered is today or in the 180 days before" }
+
+  var saved = starting_state()
+  saved.drafts.put(id, draft)
+  expect refusal_from(saved, "bo", :ranger, db => db.drafts.put(id, DraftHarvest {
+    ..draft,
+    portions: [liver],
+  })) is none
 }
 
 fn offer_refusal(role: Role, number: Int, harvest: Harvest) -> Text? {
