@@ -92,7 +92,9 @@ There are none.
 - A village that's added or resumed partway through a season catches up on the whole season's
   weight, so it can take every ordinary portion of several harvests. One that's paused is left out
   of how even the season is.
-- A harvest belongs to the season in which it's offered. Its date can't be after today in Namibia.
+- A harvest belongs to the season in which it's offered.
+- When a harvest's date is entered or changed, it can't be after today in Namibia, or more than 180
+  days before. A date that's already saved stays, and its harvest can still be edited and offered.
 - Rangers share the harvests that are being entered, so one can finish what another began.
 - Weights are to a tenth of a kilogram. A portion weighs up to 500 kg, a harvest has up to 200
   portions, and a village has from 1 to 10,000 households.

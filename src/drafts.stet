@@ -1,7 +1,7 @@
 // Harvests that rangers are still entering. Nothing here counts until it's offered.
 import calls { Edit, Seen }
 import time
-import server/backend { Now, Tx, User }
+import server/backend { Tx, User }
 import ../share/measures { Kg, PortionCount, Weight, max_portions }
 import ../share/namibia
 import ./access
@@ -52,22 +52,32 @@ fn check_ready(db: State) {
   }
 }
 
+const max_days_ago = 180  // A date that's any earlier has most likely been mistyped.
+
 fn check_date(date: time.Date, now: Moment) {
-  if date > namibia.date(now) {
+  days_ago = namibia.date(now).day_number() - date.day_number()
+  if days_ago < 0 {
     fail calls.invalid("That day hasn't come yet.", field: "date")
+  }
+
+  if days_ago > max_days_ago {
+    fail calls.invalid(
+      "That's more than {max_days_ago} days ago. Check the date, and its year.",
+      field: "date",
+    )
   }
 }
 
 export mutation update(
   user: User,
   edit db: State,
-  now: Now,
+  edit tx: Tx,
   id: Text,
   change: Edit<HarvestDetails>,
 ) -> HarvestDetails {
   draft = access.draft(db, user, id)
   details = change.over(draft.details)
-  check_date(details.date, now)
+  if details.date != draft.details.date { check_date(details.date, tx.now) }
   db.drafts.put(id, DraftHarvest { ..draft, details })
   details
 }
