@@ -4,6 +4,7 @@ import server/scenarios
 import ./account { signed_in }
 import ./conservancy { Cast, liver, report, ribs, set_up }
 import ./main { play }
+import ./people { invited }
 import ./villages { Details }
 import ./deliveries
 
@@ -122,6 +123,21 @@ test "a new conservancy is told what to do, and a new season starts from nothing
     tab.reload()
     expect tab.texts(css(".bars li")) == ["North 0.00 kg", "West 0.00 kg", "East 0.00 kg"]
     expect not tab.is_visible("How even") and not tab.is_visible("Harvest by harvest")
+  })
+}
+
+const nothing_shared = "Nothing was shared in this season."
+
+test "a season that ended before there was a village says that nothing was shared"
+    with scenarios, test_tabs {
+  play(() => {
+    chair = signed_in("admin")
+    chair.send(Server.seasons.start(Seen.of(0), "2026"))
+    chair.send(Server.seasons.start(Seen.of(1), "2027"))
+    _ = chair.send(Server.villages.add(Details { name: "North", households: 40 }))
+    for reader in [copy chair, invited("Ann").0] {
+      expect reader.open_tab("/?season=1").texts(css("main > :not(header)")) == [nothing_shared]
+    }
   })
 }
 
