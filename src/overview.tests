@@ -1,10 +1,11 @@
 import calls { Seen }
-import test_tabs { css }
+import test_tabs { BrowserTab, css }
 import server/scenarios
 import ./account { signed_in }
 import ./conservancy { Cast, liver, report, ribs, set_up }
 import ./main { play }
 import ./people { invited }
+import ./state { Name }
 import ./villages { Details }
 import ./deliveries
 
@@ -139,6 +140,48 @@ test "a season that ended before there was a village says that nothing was share
       expect reader.open_tab("/?season=1").texts(css("main > :not(header)")) == [nothing_shared]
     }
   })
+}
+
+type SetUpStep = add_village | start_season
+
+// This tries every order of up to three steps, and then reads each season's screen.
+test "a screen only speaks of setting up while that would give it something to show"
+    with scenarios, test_tabs {
+  set_time_limit(5m)
+  steps = List.filled_by(each(0..=3), _ => each(SetUpStep.add_village, :start_season))
+  play(() => {
+    (chair, ann) = (signed_in("admin"), invited("Ann").0)
+    var has_villages: List<Bool> = []  // This has one for each season.
+    for i, step in steps {
+      name = Name.of("Name {i}") else panic("it's short")
+      if step is :add_village {
+        _ = chair.send(Server.villages.add(Details { name, households: 5 }))
+      } else {
+        chair.send(Server.seasons.start(Seen.of(has_villages.size), name))
+        has_villages.push(false)
+      }
+
+      if not has_villages.is_empty() {
+        has_villages[has_villages.size - 1] = steps[..=i].has(:add_village)
+      }
+    }
+
+    for reader in [chair, ann] {
+      tab = reader.open_tab("/")
+      expect speaks_of_setting_up(tab) == (has_villages.last() != true)
+      for i, has_figures in has_villages {
+        tab.visit("/?season={i + 1}")
+        has_ended = i + 1 < has_villages.size
+        expect tab.is_visible("Village by village") == has_figures
+        expect speaks_of_setting_up(tab) == (not has_figures and not has_ended)
+        expect tab.is_visible(nothing_shared) == (not has_figures and has_ended)
+      }
+    }
+  })
+}
+
+fn speaks_of_setting_up(tab: BrowserTab) -> Bool {
+  tab.is_visible("Set up your conservancy") or tab.has_text(css("main"), "until the committee has")
 }
 
 test "a village's own screen has its figures and its place in the line" with scenarios, test_tabs {
