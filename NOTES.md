@@ -92,6 +92,7 @@ There are none.
 - A village that's added or resumed partway through a season catches up on the whole season's
   weight, so it can take every ordinary portion of several harvests. One that's paused is left out
   of how even the season is.
+- A season that ended before there was a village says that nothing was shared in it.
 - A harvest belongs to the season in which it's offered.
 - When a harvest's date is entered or changed, it can't be after today in Namibia, or more than 180
   days before. A date that's already saved stays, and its harvest can still be edited and offered.

@@ -30,6 +30,8 @@ view SeasonScreen(season: Int? = none) at "/" in Shell {
       </header>
       <ShareTable shares={shown.shares}/>
     </section>
+  } else if @found?.season.ended_at is not none {
+    <p class="empty">"Nothing was shared in this season."</p>
   } else if @me.is_committee {
     <FirstSteps/>
   } else {
