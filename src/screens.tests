@@ -11,7 +11,30 @@ test "the headings of what each village gets can be read whole" with scenarios, 
     for width in [1280, 390] {
       tab.resize(width, 800)
       expect tab.texts(css(".outcomes th")) == ["Village", "Gets (kg)", "Per household"]
-      expect not tab.overflows_horizontally(css(".outcomes, .outcomes th, .outcomes th *"))
+      expect not tab.overflows_horizontally(css(".outcomes, .outcomes th span"))
     }
+  })
+}
+
+test "no screen cuts off a table's heading, or is wider than the window" with scenarios, test_tabs {
+  set_time_limit(5m)
+  play(() => {
+    cast = play_season()
+    draft: Text = "/harvests/drafts/{enter_hunt(cast.ranger, 5, "2 oryx", 2)}"
+    tab = cast.chair.open_tab("/")
+    var cut_off = List<(Text, Int)>()
+    for address in ["/", "/harvests", "/harvests/1", draft, "/villages", "/record", "/people"] {
+      tab.visit(address)
+      for width in [1280, 1120, 768, 390, 360, 320] {
+        tab.resize(width, 800)
+        if tab.overflows_horizontally(
+          css("html, .outcomes, th:not(:has(*)), th span:not(.sr-only)")
+        ) {
+          cut_off.push((copy address, width))
+        }
+      }
+    }
+
+    expect cut_off == []
   })
 }
