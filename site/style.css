@@ -34,6 +34,13 @@ fieldset[name=code] { display: contents }
 main td { white-space: normal; overflow-wrap: anywhere }
 .record td { font-weight: 400 }
 
+/* This table is in a narrow place, so its columns share what room there is, and its headings wrap. */
+.outcomes table { table-layout: auto; min-width: 0 }
+.outcomes :is(th, td):not(:last-child) { padding-inline-end: 0 }
+.outcomes td + td { overflow-wrap: normal }
+.outcomes th button { height: auto; text-align: inherit }
+.outcomes th span { white-space: normal }
+
 label input[role=combobox], label > :has(input[role=combobox]) { width: 100% }
 
 /* A section that has a narrower one beside it, if there's room. */

@@ -71,9 +71,9 @@ view DraftHeader(draft: ShownDraft) {
 
 view OutcomeTable(outcomes: List<Outcome>) {
   live columns = [
-    data_table.column("village", "Village", width: 140),
-    data_table.column("kg", "Gets (kg)", width: 95, numeric: true),
-    data_table.column("after", "Per household", width: 123, numeric: true),
+    data_table.column("village", "Village"),
+    data_table.column("kg", "Gets (kg)", numeric: true),
+    data_table.column("after", "Per household", numeric: true),
   ]
   live table = data_table.table(outcomes, it => "{it.village_id}", @columns, is_paged: false)
 
