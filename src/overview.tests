@@ -205,3 +205,17 @@ test "a paused village is in the table, but has no bar and no part in the even s
     expect tab.texts(css(".shares tbody tr"))[2] == "West Paused 20 22.0 kg 0.0 kg 1.10 kg 1"
   })
 }
+
+test "the season doesn't promise the next ordinary portion to the village at the top"
+    with scenarios, test_tabs {
+  play(() => {
+    cast = set_up()
+    _ = cast.offer([ribs(80), ribs(30), ribs(10)])  // East has 1 each, West 1.5 and North 2.
+    tab = cast.ann.open_tab("/")
+    expect tab.texts(css(".bars .name"))[0] == "East"
+    expect cast.proposed([liver(6), ribs(9)]) == ["East", "West"]
+    expect tab.texts(css("section:has(.bars) hgroup p")) == [
+      "Each ordinary portion goes to the village with the least, counting any prized cuts from the same harvest.",
+    ]
+  })
+}
