@@ -105,7 +105,10 @@ view Charts(shown: Overview, average: KgPerHousehold) {
       <hgroup>
         <h2>"Kilograms per household"</h2>
         if shown.season.ended_at is none {
-          <p>"The next ordinary portion goes to the village at the top."</p>
+          <p>
+            "Each ordinary portion goes to the village with the least, "
+            "counting any prized cuts from the same harvest."
+          </p>
         }
       </hgroup>
       <ShareBars shares={shown.shares.filter(share => not share.is_paused)} average={average}/>
