@@ -1,6 +1,8 @@
 // How the screens fit a phone and a desk, with a season of a realistic size.
-import test_tabs { css }
+import test_tabs { css, wait }
 import server/scenarios
+import ./conservancy { ribs, set_up }
+import ./drafts { NewPortions }
 import ./main { play }
 import ./whole_season { enter_hunt, play_season }
 
@@ -36,5 +38,31 @@ test "no screen cuts off a table's heading, or is wider than the window" with sc
     }
 
     expect cut_off == []
+  })
+}
+
+test "on a phone or a tablet, Offer stays in view and covers nothing for good"
+    with scenarios, test_tabs {
+  (width, height) = each((390, 800), (320, 568), (800, 1000))
+  play(() => {
+    cast = set_up()
+    tab = cast.ranger.open_tab(
+      "/harvests/drafts/{cast.enter([NewPortions { ..ribs(9), count: 40 }])}"
+    )
+    tab.resize(width, height)
+    for distance in [0.0, 700.0, 100_000.0] {
+      tab.scroll_by(css(".shell > header .brand"), 0.0, distance)
+      wait(1s)
+      offer = tab.bounding_box("Offer to the villages")
+      expect 0.0 <= offer.y and offer.y + offer.height <= F64(height)
+      expect not offer.overlaps(tab.bounding_box(css("nav")))
+    }
+
+    last_row = tab.bounding_box(css(".outcomes tbody tr:last-child"))
+    expect last_row.y >= 0.0
+      and last_row.y + last_row.height <= tab.bounding_box("Offer to the villages").y
+    tab.click("Offer to the villages")
+    tab.click("Offer")
+    expect tab.address() == "/harvests/1"
   })
 }
