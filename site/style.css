@@ -50,6 +50,9 @@ label input[role=combobox], label > :has(input[role=combobox]) { width: 100% }
   .with-aside { grid-template-columns: minmax(0, 1fr) 23.5rem }
 }
 
+/* Whatever takes the focus is scrolled clear of a harvest's Offer button. */
+main:has(.offer) :is(input, button) { scroll-margin-bottom: 4rem }
+
 @media print {
   .print, .buttons { display: none }
   .cards { grid-template-columns: 1fr 1fr }

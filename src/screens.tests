@@ -58,7 +58,7 @@ test "on a phone or a tablet, Offer stays in view and covers nothing for good"
       expect not offer.overlaps(tab.bounding_box(css("nav")))
     }
 
-    last_row = tab.bounding_box(css(".outcomes tbody tr:last-child"))
+    last_row = tab.bounding_box(css(".outcomes tbody tr", showing: "North"))
     expect last_row.y >= 0.0
       and last_row.y + last_row.height <= tab.bounding_box("Offer to the villages").y
     tab.click("Offer to the villages")

@@ -31,7 +31,7 @@ view DraftScreen(id: Text) at "/harvests/drafts/{id}" in Shell {
     <section>
       <h2>"What each village gets"</h2>
       <OutcomeTable outcomes={@proposal.outcomes}/>
-      <OfferButton plan={@proposal.plan}/>
+      <div class="offer"><OfferButton plan={@proposal.plan}/></div>
     </section>
   </div>
 }
