@@ -132,7 +132,7 @@ view Rotation(places: [Place], paused: [Place]) {
   <section>
     <hgroup>
       <h2>"The line for prized cuts"</h2>
-      <p>"Any that has had none goes first, and then the one with the fewest turns."</p>
+      <p>"Villages that have had none go first, then those with the fewest turns."</p>
     </hgroup>
     <ol class="list rotation">
       for i, place in places key place.village_id {
