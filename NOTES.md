@@ -97,6 +97,7 @@ There are none.
 - When a harvest's date is entered or changed, it can't be after today in Namibia, or more than 180
   days before. A date that's already saved stays, and its harvest can still be edited and offered.
 - Rangers share the harvests that are being entered, so one can finish what another began.
+- On a phone or a tablet, Offer stays at the bottom of the screen while a harvest is being entered.
 - Weights are to a tenth of a kilogram. A portion weighs up to 500 kg, a harvest has up to 200
   portions, and a village has from 1 to 10,000 households.
 
@@ -108,6 +109,7 @@ There are none.
 - Nobody checks a representative's weights. A village that reports 0 kg is sent that much again.
 - Two people may have the same name, and members then can't tell them apart. Nor can the app tell
   that two accounts are one person's, though the record says who invited or let in each.
+- A name is shown as it was typed, even if someone gives their email address as their name.
 - The record leaves out harvests that were deleted before they were offered, and anyone who is added
   by ADMIN_EMAIL. A harvest names the ranger who offered it, and no other who entered its weights.
 - Nothing limits how many lines one member adds to the record, and in time they could fill the
