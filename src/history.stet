@@ -115,12 +115,10 @@ spec fn keeps_turns(before: State, after: State) -> Bool {
 
 // A village's starting count is set as it's added, and never changes.
 spec fn keeps_starts(before: State, after: State) -> Bool {
-  every id: Int {
-    if after.villages.row(id) is some(village) {
-      match before.villages.row(id) {
-        some(was) => village.starting_turns == was.starting_turns
-        none => is_fair_start(before, village.starting_turns)
-      }
+  every (id, village) in after.villages.entries() {
+    match before.villages.row(id) {
+      some(was) => village.starting_turns == was.starting_turns
+      none => is_fair_start(before, village.starting_turns)
     }
   }
 }
