@@ -10,14 +10,21 @@ There are none.
 - No village is offered a second prized cut while one has never had any. Once all have had one, none
   is offered a cut while another has had fewer turns. That holds across harvests and seasons.
 - Other portions go, heaviest first, to the village with the least per household this season.
-- Every portion that a ranger enters is offered once, to one village. Nobody can choose which,
-  though a ranger can steer it a little (see Limits).
+- Meat that's passed on goes by those two rules, among the villages that aren't left out. A village
+  is left out once it has handed back any of that harvest. Even then, no village is offered a second
+  prized cut while an unpaused one has never had any.
+- Every portion of an offered harvest is in exactly one place: with one village, waiting, or written
+  off. It's never offered to the same village twice.
+- Nobody can choose a portion's village, though a ranger can steer it a little (see Limits).
 - A ranger offers just the proposal that they were looking at.
 - A harvest keeps the animals, date and permit that were entered. Once it has been offered, nobody
-  can change it or take it back.
+  can change it or take it back. Handing back, passing on and writing off are final too.
 
 ### Deliveries
 - Only a village's own representative can confirm its delivery. Not even the committee can.
+- Only its own representative or the committee can hand a delivery back, and only in its own season.
+- No delivery is both confirmed and handed back.
+- Each handing back and writing off is in the record, with its reason.
 - Nobody becomes a representative by their own act.
 - A confirmation gives one weight for each portion that the village was offered.
 
@@ -26,6 +33,7 @@ There are none.
   change is written in a record that all members can read and nobody can edit.
 - Only the newest season is open. One that has ended takes no more harvests, and keeps the villages,
   with the names and household counts that it ended with.
+- A new season can't start while any portion waits.
 - Once there's a village, some village always shares, so the last one can't be paused.
 
 ### People
@@ -39,9 +47,9 @@ There are none.
 | A visitor | The sign-in form | Joins |
 | Someone waiting to be let in | Their own account | Changes their name, phone number and password |
 | A member | Every season, village, offered harvest and delivery, and the record | The same |
-| A village's representative | The same as a member | Confirms that village's deliveries |
-| A ranger | Also harvests that are being entered, and representatives' phone numbers | Enters and offers harvests |
-| The committee | Also people's email addresses | What a ranger does. Lets people in, gives roles, and keeps the villages and seasons |
+| A village's representative | The same as a member | Confirms or hands back that village's deliveries |
+| A ranger | Also harvests that are being entered, proposals for waiting portions, and representatives' phone numbers | Enters and offers harvests. Passes on or writes off waiting portions |
+| The committee | Also people's email addresses | What a ranger does. Hands back any village's delivery. Lets people in, gives roles, and keeps the villages and seasons |
 
 ## Other rules that a user would notice
 
@@ -49,8 +57,9 @@ There are none.
 - Prized cuts are handed out first, heaviest first. Villages that have never had one go first, in
   the order that they were added. Otherwise a cut goes to the village with the fewest turns, and
   among equals to the one that has waited longest. So a resumed village may get several in a row.
-- Each prized cut that's offered is one turn, whether or not it arrives. Turns carry on from one
-  season to the next.
+- Each prized cut that's offered is one turn, whether or not it arrives, and even if it's handed
+  back. One that's passed on is a turn for its new village too, whose wait starts then. Turns carry
+  on from one season to the next.
 - A cut's weight counts toward its village's kilograms, but weight has no say in who gets one.
 - A village that's added starts one turn below the highest count, and never below zero. The highest
   count may be a paused village's.
@@ -71,6 +80,26 @@ There are none.
 - A delivery can be confirmed late, even after its season has ended. A confirmation can be corrected
   until then. The record keeps the weights and the note that a correction replaced, and who
   gave them.
+
+### Handing back, passing on and writing off
+- A whole delivery is handed back, while it's unconfirmed. It then counts as 0 kg and is no longer
+  awaited, and its portions wait. A prized cut in it stays one of that village's cuts.
+- Handing back and writing off each ask first, and need a reason of up to 300 characters.
+- All of one harvest's waiting portions are passed on together, by the figures at that moment. Any of
+  them can be written off first. Those count for no village.
+- A village that's left out keeps its place in the line, and can come to be owed turns.
+- If a prized cut would be passed on to a village that has had one, it goes instead to an unpaused
+  village that's left out and has never had any. Among several, that's the one that was added first.
+- If every village is paused or left out, there's no proposal, even for a prized cut. The portions
+  wait until they're written off, or a village is added or resumed.
+- Each passing on makes new deliveries, apart from any that those villages already have.
+- It's still one harvest, with the number, weight and prized cuts that it was first offered with,
+  and one step in the season's chart. The line gives a passed-on cut its harvest's date.
+- A harvest's page begins with where each portion is now. Then come the first decision, and each
+  handing back, passing on and writing off. The list of harvests only says "All confirmed" of one
+  that had nothing handed back.
+- The season shows the kilograms waiting and written off, if there are any. Neither counts as shared.
+- The spreadsheet has one row for each portion. Those with no village come last in their harvest.
 
 ### People
 - A village has one representative, and a person represents one village. Someone whose account is
@@ -104,6 +133,8 @@ There are none.
 ### Limits
 - A ranger can steer a portion. They see the proposal first and say which cuts are prized, and by
   offering a 1 kg liver as a harvest of its own, they move a 9 kg one to the next village.
+- The committee can steer meat away from a village by handing back its delivery, and a ranger by
+  choosing when to pass on and what to write off. The harvest's page says who did each.
 - A shortfall isn't made up once its season has ended. A late confirmation moves that season's
   figures, and can't be corrected.
 - Nobody checks a representative's weights. A village that reports 0 kg is sent that much again.
