@@ -1,0 +1,126 @@
+// The conservancy that the scenes about handing back, passing on and writing off begin with.
+import calls { Seen }
+import server/scenarios { TestClient, anonymous, checkpoint }
+import ../share/measures { Households, Kg }
+import ./account { mailed_code, signed_in }
+import ./conservancy { Cast }
+import ./drafts { NewPortions }
+import ./harvests
+import ./main { play, play_with }
+import ./overview { Overview }
+import ./people { invited }
+import ./reset
+import ./seasons
+import ./state { Name }
+import ./villages { Details }
+
+pub const north = 1
+pub const east = 2
+pub const west = 3
+
+// Nora represents North, Ann represents East, and Bo represents West. Harvest 1 has sent this, and
+// nothing is confirmed:
+//
+//   North   10 households   1 Fillet (prized) 4 kg, 2 Ribs 10 kg, 3 Neck 6 kg
+//   East    10 households   4 Shoulder 20 kg
+//   West    20 households   5 Hindquarter 40 kg
+pub fn after_one_harvest() -> Cast {
+  chair = signed_in("admin")
+  places: List<(Name, Households, Text)> = [
+    ("North", 10, "Nora"), ("East", 10, "Ann"), ("West", 20, "Bo"),
+  ]
+  for (name, households, person) in places {
+    details = Details { name, households, representative_id: invited(person).1 }
+    _ = chair.send(Server.villages.add(details))
+  }
+
+  chair.send(Server.seasons.start(Seen.of(0), "Wet season"))
+  _ = invited("Rudi", :ranger)
+  cast = everyone()
+  _ = cast.offer([
+    NewPortions { cut: "Fillet", weight: 4, is_prized: true },
+    NewPortions { cut: "Ribs", weight: 10 },
+    NewPortions { cut: "Neck", weight: 6 },
+    NewPortions { cut: "Shoulder", weight: 20 },
+    NewPortions { cut: "Hindquarter", weight: 40 },
+  ])
+
+  cast
+}
+
+fn everyone() -> Cast {
+  Cast {
+    chair: signed_in("admin"),
+    ranger: signed_in("Rudi"),
+    ann: signed_in("Ann"),
+    bo: signed_in("Bo"),
+  }
+}
+
+pub fn representative(village_id: Int) -> TestClient {
+  signed_in(["Nora", "Ann", "Bo"][village_id - 1])
+}
+
+pub fn figures(cast: Cast, season: Int? = none) -> Overview {
+  cast.bo.send(Server.overview.of_season(season)) else panic("a season has started")
+}
+
+// These go in the order that the villages were added.
+pub fn kilograms(cast: Cast) -> List<Kg> {
+  figures(cast).shares.sorted_by(it => it.id).map(it => it.kg)
+}
+
+pub fn line(cast: Cast) -> List<Text> { figures(cast).rotation.map(it => it.village) }
+
+// ## Data from before anything could be handed back
+
+// Commit a1fe12c's server saved these, and only the zeros that padded a log have been cut.
+const unconfirmed_0: [u8] = embed "../test/before_moves/unconfirmed/state.0"
+const unconfirmed_1: [u8] = embed "../test/before_moves/unconfirmed/state.1"
+const unconfirmed_end: [u8] = embed "../test/before_moves/unconfirmed/state.end"
+
+// East went on to confirm its shoulder at 14 kg.
+const confirmed_0: [u8] = embed "../test/before_moves/confirmed/state.0"
+const confirmed_1: [u8] = embed "../test/before_moves/confirmed/state.1"
+const confirmed_end: [u8] = embed "../test/before_moves/confirmed/state.end"
+
+fn play_on(log_0: [u8], log_1: [u8], end: [u8], scene: fn(Cast)) {
+  files: [(Str, [u8])] = [("data/state.0", log_0), ("data/state.1", log_1), ("data/state.end", end)]
+  play_with(files, () => {
+    // A scene can't check a password that a real server hashed.
+    for name in ["admin", "rudi", "nora", "ann", "bo"] {
+      since = checkpoint()
+      anonymous().send(Server.reset.send_link("{name}@example.com"))
+      anonymous().send(Server.reset.set_password(mailed_code(name, since), "a-password"))
+    }
+
+    scene(everyone())
+  })
+}
+
+// This begins as `after_one_harvest` does.
+pub fn play_on_saved_harvest(scene: fn(Cast)) {
+  play_on(unconfirmed_0, unconfirmed_1, unconfirmed_end, scene)
+}
+
+fn expect_first_harvest(cast: Cast) {
+  expect cast.bo.send(Server.harvests.one(1)).offers.map(it => (it.portion.number, it.village))
+    == [(1, "North"), (5, "West"), (4, "East"), (2, "North"), (3, "North")]
+  expect kilograms(cast) == [20, 20, 40] and line(cast) == ["East", "West", "North"]
+}
+
+test "a harvest that an earlier release saved is the same as a new one" with scenarios {
+  if each(true, false) {
+    play_on_saved_harvest(expect_first_harvest)
+  } else {
+    play(() => expect_first_harvest(after_one_harvest()))
+  }
+}
+
+test "a confirmation that an earlier release saved still counts" with scenarios {
+  play_on(confirmed_0, confirmed_1, confirmed_end, cast => {
+    expect kilograms(cast) == [20, 14, 40]
+    expect cast.bo.send(Server.harvests.one(1)).deliveries.map(it => it.status)
+      == [:awaited, :short, :awaited]
+  })
+}

@@ -1,0 +1,2 @@
+
+1413072737 14231 7 3 13208
