@@ -91,9 +91,28 @@ pub fn delivery_to_confirm(db: State, user: User, number: Int, village_id: Int) 
     fail calls.forbidden("Only {place.name}'s own representative can confirm its delivery.")
   }
 
+  delivery(db, user, number, village_id)
+}
+
+pub fn may_hand_back(user: User, place: Village) -> Bool {
+  represents(user, place) or is_committee(user)
+}
+
+pub fn delivery_to_hand_back(db: State, user: User, number: Int, village_id: Int) -> List<Portion> {
+  place = village(db, user, village_id)
+  if not may_hand_back(user, place) {
+    fail calls.forbidden(
+      "Only {place.name}'s own representative or the committee can hand back its delivery."
+    )
+  }
+
+  delivery(db, user, number, village_id)
+}
+
+fn delivery(db: State, user: User, number: Int, village_id: Int) -> List<Portion> {
   portions = harvest(db, user, number).portions_for(village_id)
   if portions.is_empty() {
-    fail calls.not_found("That harvest had nothing for {place.name}.")
+    fail calls.not_found("That harvest had nothing for {db.village(village_id).name}.")
   }
 
   portions

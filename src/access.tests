@@ -2,6 +2,7 @@ import calls { Edit, Seen }
 import server/access_test { Customer }
 import server/scenarios { TestClient, anonymous }
 import server/two_worlds
+import ../share/measures { Households }
 import ./account { joined, signed_in }
 import ./conservancy { liver, oryx, report, ribs, set_up }
 import ./deliveries
@@ -108,19 +109,19 @@ fn set_up_users(name: Str) -> Customer {
   }
 }
 
-// Takes a prized cut all the way to a new village, which is first in line for it. Returns that
-// village's representative.
+// Takes two harvests to a new village, which hands one back and confirms the other. It gets them
+// by being the largest in a new season. Returns that village's representative.
 fn deliver_to_new_village(name: Str, chair: TestClient, ranger: TestClient) -> TestClient {
   (representative, representative_id) = invited("for-{name}")
   details = Details { name: "{name}", households: 2, representative_id }
   id = chair.send(Server.villages.add(details))
-  _ = chair.send(Server.villages.update(id, Edit.of(details, Details { ..details, households: 3 })))
+  largest = Details { ..details, households: Households(100 * id) }
+  _ = chair.send(Server.villages.update(id, Edit.of(details, largest)))
   chair.send(Server.seasons.start(Seen.of(chair.send(Server.seasons.list()).size), "{name}"))
 
-  draft_id = ranger.send(Server.drafts.start(oryx()))
-  ranger.send(Server.drafts.add_portions(draft_id, liver(2)))
-  number =
-    ranger.send(Server.offers.make(Seen.of(ranger.send(Server.offers.proposal(draft_id)).plan)))
+  representative.send(Server.deliveries.hand_back(offer_ribs(ranger), id, "The river is up"))
+
+  number = offer_ribs(ranger)
   ranger.send(Server.drafts.add_portions(ranger.send(Server.drafts.start(oryx())), ribs(9)))
 
   representative.send(Server.deliveries.confirm(number, id, report([(1, 2)])))
@@ -129,4 +130,10 @@ fn deliver_to_new_village(name: Str, chair: TestClient, ranger: TestClient) -> T
   )
   _ = representative.send(Server.overview.of_season(1))
   representative
+}
+
+fn offer_ribs(ranger: TestClient) -> Int {
+  draft_id = ranger.send(Server.drafts.start(oryx()))
+  ranger.send(Server.drafts.add_portions(draft_id, ribs(2)))
+  ranger.send(Server.offers.make(Seen.of(ranger.send(Server.offers.proposal(draft_id)).plan)))
 }

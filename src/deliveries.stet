@@ -1,13 +1,16 @@
-// A delivery is one village's part of a harvest. Its representative confirms what arrived.
+// A delivery is one village's part of a harvest. Its representative confirms what arrived, or
+// hands it back.
 import calls { Edit }
 import time
 import server/backend { Tx, User }
 import ../share/measures { ArrivedWeight, Kg }
 import ./access
 import ./account
+import ./ledger
 import ./record
 import ./sharing { Portion }
-import ./state { Harvest, Note, Receipt, State, Village }
+import ./state { Harvest, Move, Note, Reason, Receipt, State, Village }
+import ./whereabouts
 
 // What a representative says arrived. It has a line for each portion, in the delivery's order.
 pub data Report { lines: List<Line>, note: Note = "" }
@@ -24,11 +27,18 @@ export mutation confirm(
   report: Report,
 ) {
   portions = access.delivery_to_confirm(db, user, harvest_number, village_id)
+  check_awaited(db, harvest_number, village_id)
+  db.receipts.insert((harvest_number, village_id), receipt_for(tx, portions, report))
+}
+
+fn check_awaited(db: State, harvest_number: Int, village_id: Int) {
   if db.receipts.has((harvest_number, village_id)) {
     fail calls.invalid("This delivery has already been confirmed.")
   }
 
-  db.receipts.insert((harvest_number, village_id), receipt_for(tx, portions, report))
+  if whereabouts.is_handed_back(whereabouts.moves_of(db, harvest_number), village_id) {
+    fail calls.invalid("This delivery has been handed back.")
+  }
 }
 
 export mutation correct(
@@ -102,12 +112,35 @@ fn summary(receipt: Receipt) -> Text {
   "{receipt.kg()} kg (“{receipt.note}”)"
 }
 
+// ## Handing back
+
+export mutation hand_back(
+  user: User,
+  edit db: State,
+  edit tx: Tx,
+  harvest_number: Int,
+  village_id: Int,
+  reason: Reason,
+) {
+  portions = access.delivery_to_hand_back(db, user, harvest_number, village_id)
+  check_awaited(db, harvest_number, village_id)
+  if db.harvests.get(harvest_number)?.season != db.current_season() {
+    fail calls.invalid("That season has ended, so this can no longer be handed back.")
+  }
+
+  whereabouts.add_move(edit db, tx, harvest_number, :handed_back(village_id, reason))
+  delivery = "{db.village(village_id).name}'s delivery from harvest {harvest_number}"
+  record.write(edit db, tx, "Handed back {delivery}: {record.describe(portions)} (“{reason}”).")
+}
+
 // ## Showing
 
 // `different` is for weights that differ from what was sent, but come to at least as much.
-pub type Status = awaited | arrived | different | short | missing
+pub type Status = awaited | arrived | different | short | missing | handed_back
 
 pub data Confirmation { report: Report, kg: Kg, representative: Text, at: Moment }
+
+pub data HandingBack { reason: Text, author: Text, at: Moment }
 
 // Whom a ranger should call about a delivery.
 pub data Contact { name: Text, phone: Text }
@@ -122,9 +155,11 @@ pub data Delivery {
   kg: Kg,
   status: Status,
   confirmation: Confirmation?,
+  handing_back: HandingBack?,
   contact: Contact?,
   may_confirm: Bool,
   may_correct: Bool,
+  may_hand_back: Bool,
 }
 
 pub fn of_harvest(db: State, user: User, number: Int, harvest: Harvest) -> List<Delivery> {
@@ -136,7 +171,9 @@ fn shown(db: State, user: User, number: Int, harvest: Harvest, village_id: Int) 
   portions = harvest.portions_for(village_id)
   if portions.is_empty() { return none }
   (village, receipt) = (db.village(village_id), db.receipts.get((number, village_id)))
-  is_theirs = access.represents(user, village)
+  (is_theirs, is_open) = (access.represents(user, village), harvest.season == db.current_season())
+  handing_back = handing_back_of(db, whereabouts.moves_of(db, number), village_id)
+  status = if handing_back is none { status_of(portions, receipt) } else { Status.handed_back }
   Delivery {
     harvest_number: number,
     animals: harvest.details.animals,
@@ -145,11 +182,13 @@ fn shown(db: State, user: User, number: Int, harvest: Harvest, village_id: Int) 
     village: db.village_name(harvest.season, village_id),
     portions,
     kg: portions.sum(portion => portion.weight),
-    status: status_of(portions, receipt),
+    status,
     confirmation: receipt.map(it => confirmation(db, portions, it)),
-    contact: if receipt is none and not is_theirs { contact(db, user, village) } else { none },
-    may_confirm: is_theirs and receipt is none,
-    may_correct: is_theirs and receipt is not none and harvest.season == db.current_season(),
+    handing_back,
+    contact: if status is :awaited and not is_theirs { contact(db, user, village) } else { none },
+    may_confirm: is_theirs and status is :awaited,
+    may_correct: is_theirs and receipt is not none and is_open,
+    may_hand_back: access.may_hand_back(user, village) and status is :awaited and is_open,
   }
 }
 
@@ -160,6 +199,16 @@ fn confirmation(db: State, portions: [Portion], receipt: Receipt) -> Confirmatio
     representative: account.name_of(db, receipt.representative_id),
     at: receipt.at,
   }
+}
+
+fn handing_back_of(db: State, moves: [(Int, Move)], village_id: Int) -> HandingBack? {
+  for (_, move) in moves {
+    if move.kind is :handed_back(by, reason) and by == village_id {
+      return HandingBack { reason, author: account.name_of(db, move.author_id), at: move.at }
+    }
+  }
+
+  none
 }
 
 fn contact(db: State, user: User, village: Village) -> Contact? {
@@ -178,7 +227,8 @@ fn status_of(portions: [Portion], found: Receipt?) -> Status {
 export query to_village(user: User, db: State, village_id: Int) -> List<Delivery> {
   _ = access.village(db, user, village_id)
   access.harvests(db, user).reversed().filter_map(((number, harvest)) => {
-    is_settled = harvest.season != db.current_season() and db.receipts.has((number, village_id))
+    is_settled =
+      harvest.season != db.current_season() and not ledger.is_awaited(db, number, village_id)
     if is_settled { none } else { shown(db, user, number, harvest, village_id) }
   })
 }

@@ -4,6 +4,7 @@ import server/scenarios { TestClient, anonymous, checkpoint }
 import ../share/measures { Households, Kg }
 import ./account { mailed_code, signed_in }
 import ./conservancy { Cast }
+import ./deliveries
 import ./drafts { NewPortions }
 import ./harvests
 import ./main { play, play_with }
@@ -59,6 +60,11 @@ fn everyone() -> Cast {
 
 pub fn representative(village_id: Int) -> TestClient {
   signed_in(["Nora", "Ann", "Bo"][village_id - 1])
+}
+
+pub fn hand_back(harvest_number: Int, village_id: Int) {
+  representative(village_id)
+    .send(Server.deliveries.hand_back(harvest_number, village_id, "The river is up"))
 }
 
 pub fn figures(cast: Cast, season: Int? = none) -> Overview {

@@ -9,6 +9,7 @@ import ./deliveries { Delivery }
 import ./ledger
 import ./offers { ShownOffer }
 import ./state { Harvest, HarvestDetails, State }
+import ./whereabouts
 
 pub data ListedHarvest {
   key number: Int,
@@ -17,7 +18,8 @@ pub data ListedHarvest {
   season: Text,
   kg: Kg,
   prized_cuts: Int,
-  awaited: Int,  // how many of its deliveries haven't been confirmed
+  awaited: Int,     // how many of its deliveries haven't been confirmed or handed back
+  has_moved: Bool,  // whether any of it has been handed back
 }
 
 pub ListedHarvest is fields.Fields
@@ -36,6 +38,7 @@ fn listed(db: State, number: Int, harvest: Harvest) -> ListedHarvest {
     kg: harvest.offers.sum(offer => offer.portion.weight),
     prized_cuts: harvest.offers.count(offer => offer.portion.is_prized),
     awaited: ledger.awaited(db, number, harvest).size,
+    has_moved: not whereabouts.moves_of(db, number).is_empty(),
   }
 }
 

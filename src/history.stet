@@ -3,7 +3,7 @@
 part proofs/history
 
 import ./sharing { Ledger, Offer, Standing }
-import ./state { Harvest, State }
+import ./state { Harvest, Move, State }
 
 // Has the village of every prized cut that was ever offered, oldest first.
 pub spec fn turns(db: State) -> [Int] {
@@ -54,15 +54,25 @@ pub spec fn season_weight(db: State, season: Int, village_id: Int) -> Int {
 }
 
 // A delivery counts at what arrived, whether that's less or more, and until then at what was sent.
+// One that was handed back counts as nothing.
 pub spec fn delivery_weight(db: State, number: Int, harvest: Harvest, village_id: Int) -> Int {
   match db.receipts.row((number, village_id)) {
     some(receipt) => receipt.arrived.sum(weight => weight.units)
+    none if is_handed_back(db, number, village_id) => 0
     none => offered_weight(harvest.offers, village_id)
   }
 }
 
 spec fn offered_weight(offers: [Offer], village_id: Int) -> Int {
   offers.sum(it => if it.to.village_id == village_id { it.portion.weight.units } else { 0 })
+}
+
+pub spec fn moves_of(db: State, number: Int) -> [(Int, Move)] {
+  db.moves.entries().filter(((_, move)) => move.harvest_number == number)
+}
+
+spec fn is_handed_back(db: State, number: Int, village_id: Int) -> Bool {
+  any (_, move) in moves_of(db, number) { move.kind is :handed_back(by, _) and by == village_id }
 }
 
 spec fn shares(db: State, village_id: Int) -> Bool {

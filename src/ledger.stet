@@ -4,6 +4,7 @@ import ../share/measures { Kg }
 import ./history
 import ./sharing { Ledger, Standing }
 import ./state { Harvest, State, Village }
+import ./whereabouts
 
 // What the next harvest will be shared by.
 pub fn current(db: State) -> Ledger {
@@ -70,10 +71,12 @@ pub fn harvests_in(db: State, season: Int) -> List<(Int, Harvest)> {
 }
 
 // A delivery counts at the weight that was sent until it's confirmed, and then at what arrived.
+// One that's handed back counts as nothing.
 pub fn counted_kg(db: State, number: Int, harvest: Harvest, village_id: Int) -> Kg {
   claim result.units == history.delivery_weight(db, number, harvest, village_id)
 
   if db.receipts.get((number, village_id)) is some(receipt) { return receipt.kg() }
+  if whereabouts.is_handed_back(whereabouts.moves_of(db, number), village_id) { return 0 }
   harvest.portions_for(village_id).sum(portion => portion.weight)
 }
 
@@ -116,7 +119,12 @@ pub fn starting_turns(db: State) -> Int {
   sharing.par(turn_counts(db))
 }
 
-// The villages in a harvest whose deliveries haven't been confirmed.
+// The villages in a harvest whose deliveries haven't been confirmed or handed back.
 pub fn awaited(db: State, number: Int, harvest: Harvest) -> List<Int> {
-  harvest.village_ids().filter(id => not db.receipts.has((number, id)))
+  harvest.village_ids().filter(id => is_awaited(db, number, id))
+}
+
+pub fn is_awaited(db: State, number: Int, village_id: Int) -> Bool {
+  not db.receipts.has((number, village_id))
+    and not whereabouts.is_handed_back(whereabouts.moves_of(db, number), village_id)
 }

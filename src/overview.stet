@@ -127,7 +127,7 @@ fn share(
 
   Standing { village_id: id, households, kg } = standing
   (_, village) = villages.first_where(it => it.0 == id) else panic("it's one of those villages")
-  awaited = harvests.filter(((number, _)) => not db.receipts.has((number, id)))
+  awaited = harvests.filter(((number, _)) => ledger.is_awaited(db, number, id))
   Share {
     id,
     name: village.name,

@@ -7,10 +7,18 @@ import extra/data_table { Query, ServerPage }
 import server/backend { Tx, User }
 import ./access
 import ./account
+import ./sharing { Portion }
 import ./state { Entry, State }
 
 pub fn write(edit db: State, tx: Tx, text: Str) {
   db.record.insert(db.record.size() + 1, Entry { at: tx.now, author_id: tx.user_id, text })
+}
+
+// Gives words such as "portions 1, 3, of 10.0 kg".
+pub fn describe(portions: [Portion]) -> Text {
+  numbers = portions.map(it => it.number).sorted().map(it => "{it}").join(", ")
+  noun = if portions.size == 1 { "portion" } else { "portions" }
+  "{noun} {numbers}, of {portions.sum(it => it.weight)} kg"
 }
 
 pub data ListedEntry { key number: Int, at: Moment, author: Text, text: Text }

@@ -6,6 +6,7 @@ part of state
 import server/saved_state { Tx }
 import ../share/namibia
 import ./ledger
+import ./whereabouts
 
 fn is_committee(tx: Tx) -> Bool { tx.role >= Role.committee.rank() }
 fn is_ranger(tx: Tx) -> Bool { tx.role >= Role.ranger.rank() }
@@ -143,6 +144,59 @@ fn guard_receipts(before: State, after: State, edit tx: Tx) {
   kept_corrected_openly =
     tx.keeps_rule("a correction is recorded, and comes before the season ends", corrected_openly)
   proved require kept_corrected_openly
+}
+
+fn guard_moves(before: State, after: State, edit tx: Tx) {
+  is_final = after.moves.all_old_rows(before.moves, _ => false)
+  kept_is_final = tx.keeps_rule("a move is never changed or taken back", is_final)
+  proved require kept_is_final
+
+  is_next = after.moves.all_changes(before.moves, (number, _, new_move) => {
+    new_move is some(move)
+      and number == before.moves.size() + 1
+      and move.author_id == tx.user_id
+      and before.harvests.get(move.harvest_number)?.season == after.current_season()
+  })
+
+  kept_is_next =
+    tx.keeps_rule("moves come one at a time, in one's own name and the open season", is_next)
+  proved require kept_is_next
+
+  has_new_entry = after.record.size() > before.record.size()
+  is_recorded = after.moves.all_changes(before.moves, (_, _, _) => has_new_entry)
+  kept_is_recorded = tx.keeps_rule("each handing back is recorded", is_recorded)
+  proved require kept_is_recorded
+}
+
+fn guard_hand_backs(before: State, after: State, edit tx: Tx) {
+  by_its_own = after.moves.all_changes(before.moves, (_, _, move) => {
+    some(:handed_back(village_id, _)) = move?.kind else return true
+    is_committee(tx) or before.villages.get(village_id)?.representative_id == tx.user_id
+  })
+
+  kept_by_its_own =
+    tx.keeps_rule("only its own representative or the committee hands a delivery back", by_its_own)
+  proved require kept_by_its_own
+
+  was_awaited = after.moves.all_changes(before.moves, (_, _, move) => {
+    some(Move { harvest_number: number, kind: :handed_back(village_id, _), .. }) =
+      move else return true
+    before.harvests.get(number) is some(harvest)
+      and not harvest.portions_for(village_id).is_empty()
+      and not whereabouts.is_handed_back(whereabouts.moves_of(before, number), village_id)
+      and not after.receipts.has((number, village_id))
+  })
+
+  kept_was_awaited = tx.keeps_rule("only a delivery that's awaited is handed back", was_awaited)
+  proved require kept_was_awaited
+
+  is_still_theirs = after.receipts.all_changes(before.receipts, ((number, village_id), _, _) => {
+    not whereabouts.is_handed_back(whereabouts.moves_of(before, number), village_id)
+  })
+
+  kept_is_still_theirs =
+    tx.keeps_rule("a delivery that was handed back is never confirmed", is_still_theirs)
+  proved require kept_is_still_theirs
 }
 
 fn guard_appointments(before: State, after: State, edit tx: Tx) {

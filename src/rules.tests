@@ -294,6 +294,70 @@ test "a correction is recorded, and comes before the season ends" {
   expect (broken_rule is none) == (is_recorded and not has_ended)
 }
 
+// ## Moves
+
+fn move_by(author_id: Str, kind: MoveKind) -> Move {
+  Move { harvest_number: 1, kind, author_id, at: Moment.epoch() }
+}
+
+const east_hands_back = MoveKind.handed_back(1, "The river is up")
+
+fn once_handed_back() -> State {
+  var db = starting_state()
+  db.moves.insert(1, move_by("bo", east_hands_back))
+  db
+}
+
+// This is `refusal_from`, for the next move, with a line in the record.
+fn move_refusal(before: State, user_id: Str, role: Role, kind: MoveKind) -> Text? {
+  refusal_from(before, user_id, role, db => {
+    db.moves.insert(db.moves.size() + 1, move_by(user_id, kind))
+    db.record.insert(2, entry_by(user_id))
+  })
+}
+
+test "only its own representative or the committee hands a delivery back" {
+  expect move_refusal(starting_state(), "bo", :member, east_hands_back) is none
+  expect move_refusal(starting_state(), "di", :committee, east_hands_back) is none
+  expect move_refusal(starting_state(), "cy", each(:member, :ranger), east_hands_back)
+    == "only its own representative or the committee hands a delivery back"
+}
+
+test "no delivery is both confirmed and handed back, or is handed back twice" {
+  var confirmed = starting_state()
+  confirmed.receipts.insert((1, 1), receipt_by("bo"))
+  was_awaited = "only a delivery that's awaited is handed back"
+  expect move_refusal(confirmed, "bo", :member, east_hands_back) == was_awaited
+  expect move_refusal(once_handed_back(), "bo", :member, east_hands_back) == was_awaited
+  expect move_refusal(starting_state(), "cy", :member, :handed_back(2, "None came")) == was_awaited
+  expect recorded_refusal(:member, db => {
+    db.moves.insert(1, move_by("bo", east_hands_back))
+    db.receipts.insert((1, 1), receipt_by("bo"))
+  }) == was_awaited
+
+  expect refusal_from(
+    once_handed_back(),
+    "bo",
+    :member,
+    db => db.receipts.put((1, 1), receipt_by("bo")),
+  ) == "a delivery that was handed back is never confirmed"
+}
+
+test "a move is one's own, in the open season, is recorded, and is final" {
+  is_next = "moves come one at a time, in one's own name and the open season"
+  (number, author_id) = each((2, "bo"), (1, "cy"))
+  expect recorded_refusal(:member, db => db.moves.put(number, move_by(author_id, east_hands_back)))
+    == is_next
+
+  var ended = starting_state()
+  start_next_season(edit ended)
+  expect move_refusal(ended, "bo", :member, east_hands_back) == is_next
+  expect refusal("bo", :member, db => db.moves.put(1, move_by("bo", east_hands_back)))
+    == "each handing back is recorded"
+  expect refusal_from(once_handed_back(), "bo", :committee, db => db.moves.remove(1))
+    == "a move is never changed or taken back"
+}
+
 // ## The rows as a whole
 
 test "some village always shares" {

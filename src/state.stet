@@ -103,6 +103,20 @@ pub data Receipt { arrived: List<ArrivedWeight>, note: Note, representative_id: 
 
 pub fn Receipt.kg(self) -> Kg { @arrived.sum(weight => weight) }
 
+pub type Reason = Text
+  where not it.is_blank() and it.char_count() <= 300, "Say why, in up to 300 characters."
+
+// Something that became of a harvest's portions after they were offered.
+pub data Move { harvest_number: Int, kind: MoveKind, author_id: Text, at: Moment }
+
+pub type MoveKind = handed_back(village_id: Int, reason: Reason)
+
+pub data MoveIndexes { harvest: store.Index<Int> }
+
+pub MoveIndexes is store.Indexes<Int, Move> {
+  fn add_keys(edit self, _number: Int, move: Move) { @harvest.add(move.harvest_number) }
+}
+
 // One line of the record of changes.
 pub data Entry { at: Moment, author_id: Text, text: Text }
 
@@ -115,6 +129,7 @@ pub type State {
   pub villages: store.Table<Int, Village, store.InMemory, VillageIndexes> = store.Table(),
   pub seasons: store.Table<Int, Season> = store.Table(),
   pub harvests: store.Table<Int, Harvest, store.InMemory, HarvestIndexes> = store.Table(),
+  pub moves: store.Table<Int, Move, store.InMemory, MoveIndexes> = store.Table(),
   pub record: store.Table<Int, Entry> = store.Table(),
 
   pub drafts: store.Table<Text, DraftHarvest> = store.Table(),     // by id
@@ -170,6 +185,7 @@ pub State is saved_state.Stored {
       villages: _,
       seasons: _,
       harvests: _,
+      moves: _,
       record: _,
       drafts: _,
       receipts: _,
@@ -189,6 +205,8 @@ pub State is saved_state.Stored {
     guard_seasons(before, after, edit tx)
     guard_harvests(before, after, edit tx)
     guard_receipts(before, after, edit tx)
+    guard_moves(before, after, edit tx)
+    guard_hand_backs(before, after, edit tx)
     guard_appointments(before, after, edit tx)
     guard_record(before, after, edit tx)
     is_in_time = is_offered_in_time(before, after)

@@ -1,9 +1,11 @@
-// One village's part of one harvest, with the buttons that its representative confirms it by.
+// One village's part of one harvest, with the buttons that confirm it or hand it back.
 import icons { Icon }
+import widgets/dialog { Dialog }
 import widgets/toasts
 import ../../share/measures { Kg }
-import ../../src/deliveries { Confirmation, Contact, Delivery, Line, Report, Status }
+import ../../src/deliveries { Contact, Delivery, Line, Report, Status }
 import ../../src/sharing { Portion }
+import ./layout { DialogButtons, ReasonField }
 import ./offer_table { PortionName }
 import ./report_dialogs { CorrectionDialog, DifferenceDialog }
 import ./words
@@ -24,9 +26,19 @@ pub view DeliveryCard(delivery: Delivery, children: view()) {
         <Weights sent={delivery.kg} arrived={delivery.confirmation?.kg}/>
       </li>
     </ul>
-    if delivery.confirmation is some(confirmation) { <Signature confirmation={confirmation}/> }
+    if delivery.confirmation is some(confirmation) {
+      <Signature
+        note={confirmation.report.note}
+        signed="Confirmed by {confirmation.representative}"
+        at={confirmation.at}
+      />
+    }
+    if delivery.handing_back is some(it) {
+      <Signature note={it.reason} signed="Handed back by {it.author}" at={it.at}/>
+    }
     if delivery.contact is some(contact) { <CallLink contact={contact}/> }
     if delivery.may_confirm { <ConfirmButtons delivery={delivery}/> }
+    if delivery.may_hand_back { <HandBackButton delivery={delivery}/> }
     if delivery.may_correct and delivery.confirmation is some(confirmation) {
       <CorrectButton delivery={delivery} report={confirmation.report}/>
     }
@@ -38,6 +50,7 @@ table tone(status: Status) -> Literal {
   :arrived             => "success"
   :different or :short => "warning"
   :missing             => "danger"
+  :handed_back         => "warning"
 }
 
 fn status_text(delivery: Delivery) -> Text {
@@ -47,6 +60,7 @@ fn status_text(delivery: Delivery) -> Text {
     :different => "Not as sent"
     :short => "{words.kg(delivery.kg - (delivery.confirmation?.kg else 0))} short"
     :missing => "Never arrived"
+    :handed_back => "Handed back"
   }
 }
 
@@ -61,12 +75,10 @@ view Weights(sent: Kg, arrived: Kg?) {
   </span>
 }
 
-view Signature(confirmation: Confirmation) {
+view Signature(note: Str, signed: Str, at: Moment) {
   <div class="signature">
-    if not confirmation.report.note.is_blank() { <p>"“{confirmation.report.note}”"</p> }
-    <small class="muted">
-      "Confirmed by {confirmation.representative} on {words.moment(confirmation.at)}"
-    </small>
+    if not note.is_blank() { <p>"“{note}”"</p> }
+    <small class="muted">"{signed} on {words.moment(at)}"</small>
   </div>
 }
 
@@ -132,4 +144,40 @@ view CorrectButton(delivery: Delivery, report: Report) {
   if @is_correcting {
     <CorrectionDialog delivery={delivery} saved={report} on.close={@is_correcting = false}/>
   }
+}
+
+view HandBackButton(delivery: Delivery) {
+  var is_asking = false
+
+  <div class="row buttons">
+    <button
+      class="small"
+      aria-label="Hand back {delivery.village}'s delivery from harvest {delivery.harvest_number}"
+      on.click={@is_asking = true}
+    >
+      <Icon name={icons.undo_2}/>"Hand back"
+    </button>
+  </div>
+  if @is_asking { <HandBackDialog delivery={delivery} on.close={@is_asking = false}/> }
+}
+
+view HandBackDialog(delivery: Delivery, on.close) {
+  <Dialog aria-label="Hand back this delivery?" on.close={on.close()}>
+    <form
+      on.submit={
+        await Server.deliveries.hand_back(delivery.harvest_number, delivery.village_id, form)
+        toasts.show("Handed back. A ranger can now pass it on.", kind: :success)
+      }
+    >
+      <h2>"Hand back this delivery?"</h2>
+      <p class="alert warning">
+        "{delivery.village} gives up {words.portions(delivery.portions.size)}, "
+        "{words.kg(delivery.kg)} in all, from harvest {delivery.harvest_number}. "
+        "This can't be undone."
+        if delivery.portions.any(it => it.is_prized) { " A prized cut still uses its turn." }
+      </p>
+      <ReasonField/>
+      <DialogButtons accept="Hand it back" on.cancel={on.close()}/>
+    </form>
+  </Dialog>
 }

@@ -67,10 +67,19 @@ view HarvestTable(rows: List<ListedHarvest>) {
         </a>
         "date" => "{words.date(harvest.date)}"
         "kg" => "{words.kg(harvest.kg)}"
-        "awaited" if harvest.awaited == 0 => <span class="status success">"All confirmed"</span>
-        "awaited" => <span class="status warning">"{harvest.awaited} to confirm"</span>
+        "awaited" => <Progress harvest={harvest}/>
         else => "{@table.cell_text(harvest, field)}"
       }
     }
   </DataTable>
+}
+
+view Progress(harvest: ListedHarvest) {
+  if harvest.awaited > 0 {
+    <span class="status warning">"{harvest.awaited} to confirm"</span>
+  } else if harvest.has_moved {
+    <span class="status">"Some handed back"</span>
+  } else {
+    <span class="status success">"All confirmed"</span>
+  }
 }

@@ -48,6 +48,13 @@ pub view Shell(children: view()) in Layout {
 // the div.
 pub view Field(label: Str, ...input) {<div><label>{label} <input .../></label></div>}
 
+pub view ReasonField() {
+  <div>
+    <label>"Why?" <textarea name="reason"></textarea></label>
+    <small class="muted">"Every member can read this."</small>
+  </div>
+}
+
 // Ends the form in a dialog.
 pub view DialogButtons(accept: Str, on.cancel) {
   <footer>

@@ -26,7 +26,8 @@ view VillageScreen(id: Int) at "/villages/{id}" in Shell {
   }
   <Deliveries title="To be confirmed" listed={@all.filter(it => it.status is :awaited)}/>
   if @season is some(current) { <VillageFigures id={id} current={current}/> }
-  <Deliveries title="Confirmed this season" listed={@all.filter(it => it.status is not :awaited)}/>
+  <Deliveries title="Confirmed this season" listed={@all.filter(it => it.confirmation is not none)}/>
+  <Deliveries title="Handed back this season" listed={@all.filter(it => it.status is :handed_back)}/>
 }
 
 fn summary(village: ListedVillage) -> Text {
