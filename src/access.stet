@@ -135,3 +135,14 @@ pub fn draft(db: State, user: User, id: Str) -> DraftHarvest {
   check_ranger(user)
   db.drafts.get(id) else fail calls.not_found("That harvest has already been offered or deleted.")
 }
+
+pub fn check_may_pass_on(user: User) {
+  if not is_ranger(user) {
+    fail calls.forbidden("Only a ranger can pass on or write off what was handed back.")
+  }
+}
+
+pub fn harvest_to_pass_on(db: State, user: User, number: Int) -> Harvest {
+  check_may_pass_on(user)
+  harvest(db, user, number)
+}

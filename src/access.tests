@@ -13,6 +13,7 @@ import ./overview
 import ./people { id_of, invited, seen_as }
 import ./seasons
 import ./villages { Details }
+import ./waiting
 
 // The members all work on the same data, so this is about roles. It finds each export by itself,
 // and fails if someone can use one that isn't listed for their role.
@@ -77,7 +78,7 @@ const for_members = """
   """
 
 const for_representatives = "{for_members} /_calls/deliveries/*"
-const for_rangers = "{for_members} /_calls/drafts/* /_calls/offers/*"
+const for_rangers = "{for_members} /_calls/drafts/* /_calls/offers/* /_calls/waiting/*"
 
 // This is called for each of two names, on one server. If the test can't make an export work, it
 // prints a line to add here.
@@ -119,7 +120,9 @@ fn deliver_to_new_village(name: Str, chair: TestClient, ranger: TestClient) -> T
   _ = chair.send(Server.villages.update(id, Edit.of(details, largest)))
   chair.send(Server.seasons.start(Seen.of(chair.send(Server.seasons.list()).size), "{name}"))
 
-  representative.send(Server.deliveries.hand_back(offer_ribs(ranger), id, "The river is up"))
+  spoiled = offer_ribs(ranger)
+  representative.send(Server.deliveries.hand_back(spoiled, id, "The river is up"))
+  ranger.send(Server.waiting.write_off(spoiled, [1], "It spoiled"))
 
   number = offer_ribs(ranger)
   ranger.send(Server.drafts.add_portions(ranger.send(Server.drafts.start(oryx())), ribs(9)))

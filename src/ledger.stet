@@ -128,3 +128,12 @@ pub fn is_awaited(db: State, number: Int, village_id: Int) -> Bool {
   not db.receipts.has((number, village_id))
     and not whereabouts.is_handed_back(whereabouts.moves_of(db, number), village_id)
 }
+
+// Gives the numbers of the open season's harvests that have portions waiting.
+pub fn with_waiting(db: State) -> List<Int> {
+  harvests_in(db, db.current_season())
+    .filter(((number, harvest)) => {
+      not whereabouts.waiting(harvest, whereabouts.moves_of(db, number)).is_empty()
+    })
+    .map(((number, _)) => number)
+}

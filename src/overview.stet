@@ -9,6 +9,7 @@ import ./ledger
 import ./seasons { ListedSeason }
 import ./sharing { Ledger, Standing }
 import ./state { Harvest, State, Village }
+import ./whereabouts
 
 // One village's season. `kg` includes what's still awaited.
 pub data Share {
@@ -43,6 +44,8 @@ pub data LastCut { cut: Text, date: time.Date }
 pub data Overview {
   season: ListedSeason,
   shares: List<Share>,  // The village with the least per household is first.
+  waiting_kg: Kg,  // This and the next are in no village's share.
+  written_off_kg: Kg,
   spread: Spread?,
   steps: List<Step>,      // This has the spread after each harvest.
   rotation: List<Place>,  // This and the next are empty for a season that has ended.
@@ -67,6 +70,12 @@ export query of_season(user: User, db: State, number: Int?) -> Overview? {
   Overview {
     season: seasons.listed(season_number, season),
     shares,
+    waiting_kg: harvests.sum(((it, harvest)) => {
+      whereabouts.waiting(harvest, whereabouts.moves_of(db, it)).sum(portion => portion.weight)
+    }),
+    written_off_kg: harvests.sum(((it, _)) => {
+      whereabouts.written_off(whereabouts.moves_of(db, it)).sum(portion => portion.weight)
+    }),
     spread: spread(ledger.standings(db, sharing_villages, harvests)),
     steps: steps(db, sharing_villages, harvests),
     rotation,

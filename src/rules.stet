@@ -164,7 +164,7 @@ fn guard_moves(before: State, after: State, edit tx: Tx) {
 
   has_new_entry = after.record.size() > before.record.size()
   is_recorded = after.moves.all_changes(before.moves, (_, _, _) => has_new_entry)
-  kept_is_recorded = tx.keeps_rule("each handing back is recorded", is_recorded)
+  kept_is_recorded = tx.keeps_rule("each handing back and writing off is recorded", is_recorded)
   proved require kept_is_recorded
 }
 
@@ -197,6 +197,31 @@ fn guard_hand_backs(before: State, after: State, edit tx: Tx) {
   kept_is_still_theirs =
     tx.keeps_rule("a delivery that was handed back is never confirmed", is_still_theirs)
   proved require kept_is_still_theirs
+}
+
+fn guard_waiting(before: State, after: State, edit tx: Tx) {
+  by_ranger = after.moves.all_changes(before.moves, (_, _, move) => {
+    move?.kind is some(:handed_back(_, _)) or is_ranger(tx)
+  })
+
+  kept_by_ranger = tx.keeps_rule("only a ranger passes on or writes off", by_ranger)
+  proved require kept_by_ranger
+
+  was_waiting = after.moves.all_changes(before.moves, (_, _, move) => {
+    some(Move { harvest_number: number, kind: :written_off(portions, _), .. }) =
+      move else return true
+    harvest = before.harvests.get(number) else return false
+    waiting = whereabouts.waiting(harvest, whereabouts.moves_of(before, number))
+    portions.all(it => waiting.has(it))
+  })
+
+  kept_was_waiting = tx.keeps_rule("only a portion that's waiting is written off", was_waiting)
+  proved require kept_was_waiting
+
+  none_left =
+    after.seasons.all_changes(before.seasons, (_, _, _) => ledger.with_waiting(before).is_empty())
+  kept_none_left = tx.keeps_rule("no season starts while a portion waits", none_left)
+  proved require kept_none_left
 }
 
 fn guard_appointments(before: State, after: State, edit tx: Tx) {

@@ -353,9 +353,30 @@ test "a move is one's own, in the open season, is recorded, and is final" {
   start_next_season(edit ended)
   expect move_refusal(ended, "bo", :member, east_hands_back) == is_next
   expect refusal("bo", :member, db => db.moves.put(1, move_by("bo", east_hands_back)))
-    == "each handing back is recorded"
+    == "each handing back and writing off is recorded"
   expect refusal_from(once_handed_back(), "bo", :committee, db => db.moves.remove(1))
     == "a move is never changed or taken back"
+}
+
+const spoiled = MoveKind.written_off([liver], "It spoiled")
+
+test "only a ranger writes a portion off, and only while it's waiting" {
+  expect move_refusal(once_handed_back(), "bo", each(:ranger, :committee), spoiled) is none
+  expect move_refusal(once_handed_back(), "bo", :member, spoiled)
+    == "only a ranger passes on or writes off"
+
+  var gone = once_handed_back()
+  gone.moves.insert(2, move_by("bo", spoiled))
+  was_waiting = "only a portion that's waiting is written off"
+  expect move_refusal(gone, "bo", :ranger, spoiled) == was_waiting
+  expect move_refusal(starting_state(), "bo", :ranger, spoiled) == was_waiting
+}
+
+test "no season starts while a portion waits" {
+  expect refusal_from(once_handed_back(), "bo", :committee, db => {
+    start_next_season(edit db)
+    db.record.insert(2, entry_by("bo"))
+  }) == "no season starts while a portion waits"
 }
 
 // ## The rows as a whole

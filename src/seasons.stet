@@ -2,6 +2,7 @@
 import calls { Seen }
 import server/backend { Staff, Tx, User }
 import ./access
+import ./ledger
 import ./naming
 import ./record
 import ./state { Ending, Name, Season, State }
@@ -27,6 +28,7 @@ pub fn listed(number: Int, season: Season) -> ListedSeason {
 export mutation start(_: Staff, edit db: State, edit tx: Tx, current: Seen<Int>, name: Name) {
   number = db.current_season()
   current.check_unchanged(number, message: "Someone else has just started a new season.")
+  check_nothing_waits(db)
   check_name_is_free(db, name)
 
   var text = ""
@@ -39,6 +41,14 @@ export mutation start(_: Staff, edit db: State, edit tx: Tx, current: Seen<Int>,
 
   db.seasons.insert(number + 1, Season { name, started_at: tx.now })
   record.write(edit db, tx, "{text}Started {name}.")
+}
+
+fn check_nothing_waits(db: State) {
+  numbers = ledger.with_waiting(db)
+  if not numbers.is_empty() {
+    harvests = numbers.map(it => "harvest {it}").join(" and ")
+    fail calls.invalid("Meat from {harvests} is still waiting. Pass it on or write it off first.")
+  }
 }
 
 fn check_name_is_free(db: State, name: Str) {

@@ -109,7 +109,9 @@ pub type Reason = Text
 // Something that became of a harvest's portions after they were offered.
 pub data Move { harvest_number: Int, kind: MoveKind, author_id: Text, at: Moment }
 
-pub type MoveKind = handed_back(village_id: Int, reason: Reason)
+pub type MoveKind =
+  | handed_back(village_id: Int, reason: Reason)
+  | written_off(portions: List<Portion>, reason: Reason)
 
 pub data MoveIndexes { harvest: store.Index<Int> }
 
@@ -207,6 +209,7 @@ pub State is saved_state.Stored {
     guard_receipts(before, after, edit tx)
     guard_moves(before, after, edit tx)
     guard_hand_backs(before, after, edit tx)
+    guard_waiting(before, after, edit tx)
     guard_appointments(before, after, edit tx)
     guard_record(before, after, edit tx)
     is_in_time = is_offered_in_time(before, after)

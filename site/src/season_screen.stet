@@ -21,7 +21,7 @@ view SeasonScreen(season: Int? = none) at "/" in Shell {
   <SeasonHeader shown={@found?.season} all={@all} may_start={@me.is_committee}/>
   if @me.village is some(village) and village.awaited > 0 { <Reminder village={village}/> }
   if @found is some(shown) and shown.spread is some(spread) {
-    <Figures shares={shown.shares} spread={spread} next={shown.rotation.first()}/>
+    <Figures shown={shown} spread={spread}/>
     <Charts shown={shown} average={spread.average}/>
     <section>
       <header>
@@ -67,18 +67,28 @@ view FirstSteps() {
   </div>
 }
 
-view Figures(shares: [Share], spread: Spread, next: Place?) {
-  live awaited = shares.sum(share => share.awaited_kg)
-  live households = shares.filter(share => not share.is_paused).sum(share => share.households)
+view Figures(shown: Overview, spread: Spread) {
+  live awaited = shown.shares.sum(share => share.awaited_kg)
+  live households = shown.shares.filter(share => not share.is_paused).sum(share => share.households)
 
   <dl class="stats">
     <div>
       <dt>"Meat shared"</dt>
-      <dd>{words.kg(shares.sum(share => share.kg))}</dd>
+      <dd>{words.kg(shown.shares.sum(share => share.kg))}</dd>
       <dd>
         if @awaited == 0 { "Nothing to confirm" } else { "{words.kg(@awaited)} not confirmed" }
       </dd>
     </div>
+    if shown.waiting_kg > 0 {
+      <div>
+        <dt>"Waiting"</dt><dd>{words.kg(shown.waiting_kg)}</dd><dd>"To be passed on"</dd>
+      </div>
+    }
+    if shown.written_off_kg > 0 {
+      <div>
+        <dt>"Written off"</dt><dd>{words.kg(shown.written_off_kg)}</dd><dd>"For no village"</dd>
+      </div>
+    }
     <div>
       <dt>"Even share"</dt>
       <dd>{words.share(spread.average)}</dd>
@@ -91,7 +101,7 @@ view Figures(shares: [Share], spread: Spread, next: Place?) {
         <dd>"Least {spread.least}, most {words.share(spread.most)}"</dd>
       </div>
     }
-    if next is some(place) {
+    if shown.rotation.first() is some(place) {
       <div>
         <dt>"Next prized cut"</dt><dd class="name">{place.village}</dd><dd>"First in line"</dd>
       </div>
