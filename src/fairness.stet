@@ -23,17 +23,34 @@ spec fn is_true_standing(ledger: Ledger, earlier: [Offer], to: Standing) -> Bool
 
 pub spec fn has_the_turn(ledger: Ledger, earlier: [Offer], village_id: Int) -> Bool {
   every other in ledger.standings {
-    may_go_before(
+    may_have_it_before(
       turns_after(ledger, earlier),
+      ledger.left_out,
       (village_id, count_after(ledger, earlier, village_id)),
       (other.village_id, count_after(ledger, earlier, other.village_id)),
     )
   }
 }
 
+// A village that's left out only gets its first cut, and only to keep another from a second.
+pub spec fn may_have_it_before(
+  turns: [Int],
+  left_out: [Int],
+  village: (Int, Int),
+  other: (Int, Int),
+) -> Bool {
+  if left_out.has(village.0) {
+    not turns.has(village.0) and (left_out.has(other.0) or turns.has(other.0))
+  } else if left_out.has(other.0) {
+    turns.has(other.0) or not turns.has(village.0)
+  } else {
+    may_go_before(turns, village, other)
+  }
+}
+
 // A village that has had a prized cut isn't offered another while the other has had none, or has
 // had fewer turns, or has had as many and waited longer. Each is given as its id and its count.
-pub spec fn may_go_before(turns: [Int], village: (Int, Int), other: (Int, Int)) -> Bool {
+spec fn may_go_before(turns: [Int], village: (Int, Int), other: (Int, Int)) -> Bool {
   every turn in 0..turns.size {
     if turns[turn] == village.0 {
       turns.has(other.0)
@@ -45,10 +62,10 @@ pub spec fn may_go_before(turns: [Int], village: (Int, Int), other: (Int, Int)) 
   }
 }
 
-// Other portions go to the village with the least per household.
+// Other portions go to the village with the least per household, of those that aren't left out.
 spec fn has_least(ledger: Ledger, earlier: [Offer], to: Standing) -> Bool {
-  every other in ledger.standings {
-    to.kg.units * other.households <= weight_after(other, earlier) * to.households
+  not ledger.left_out.has(to.village_id) and every other in ledger.standings {
+    ledger.left_out.has(other.village_id) or to.kg.units * other.households <= weight_after(other, earlier) * to.households
   }
 }
 

@@ -11,7 +11,7 @@ pub fn current(db: State) -> Ledger {
   claim history.is_true_ledger(db, db.seasons.size(), result)
 
   // So `sharing.propose` can be given any draft.
-  claim if db.is_valid() and db.drafts.size() > 0 { not result.standings.is_empty() }
+  claim if db.is_valid() and db.drafts.size() > 0 { result.has_a_taker() }
 
   villages = without_paused(db.villages.all().to_list())
   Ledger {

@@ -18,7 +18,10 @@ pub data Ledger {
   standings: List<Standing>,  // These are the villages that share, in the order they were added.
   turns: List<Int>,  // This has the village of every prized cut ever offered, oldest first.
   counts: Map<Int, Int>,  // This has each village's count of turns, even if it's paused.
+  left_out: List<Int> = [],  // These have handed back some of the harvest that's being passed on.
 }
+
+pub fn Ledger.has_a_taker(self) -> Bool { @standings.any(it => not @left_out.has(it.village_id)) }
 
 // `to` is how the village stood just before the offer, which lets anyone check it later.
 // `makes_up_turn` is for a prized cut to a village that was owed one.
@@ -26,7 +29,7 @@ pub data Offer { portion: Portion, to: Standing, makes_up_turn: Bool = false }
 
 // Prized cuts go first, so that the other portions can even out their weight.
 pub fn propose(ledger: Ledger, portions: [Portion]) -> List<Offer> {
-  require not ledger.standings.is_empty()
+  require ledger.has_a_taker()
   claim fairness.is_fair(ledger, result)
 
   // No meat goes missing, and none is promised twice.
@@ -40,6 +43,7 @@ pub fn propose(ledger: Ledger, portions: [Portion]) -> List<Offer> {
       fairness.stands_at(village, offers, running.standings[i])
     }
 
+    invariant running.left_out == ledger.left_out
     invariant running.turns == fairness.turns_after(ledger, offers)
     invariant fairness.are_counts_after(ledger, offers, running.counts)
     invariant fairness.is_fair(ledger, offers)
@@ -81,16 +85,21 @@ fn Ledger.place_in_line(self, village_id: Int) -> (Bool, Int, Int) {
 fn Ledger.count_of(self, village_id: Int) -> Int { @counts.get(village_id) else 0 }
 
 fn Ledger.next_in_turn(self) -> Standing {
-  require not @standings.is_empty()
+  require @has_a_taker()
   claim @standings.has(result) and every other in @standings {
-    fairness.may_go_before(
+    fairness.may_have_it_before(
       @turns,
+      @left_out,
       (result.village_id, @count_of(result.village_id)),
       (other.village_id, @count_of(other.village_id)),
     )
   }
 
-  @rotation()[0]
+  line = @rotation()
+  next = line.first_where(it => not @left_out.has(it.village_id)) else panic("there's a taker")
+
+  // Nobody has a second cut before a village has its first, even if that one is left out.
+  if @turns.has(next.village_id) and not @turns.has(line[0].village_id) { line[0] } else { next }
 }
 
 // The count of a village that has missed nothing, but has yet to have its turn in the latest round.
@@ -109,14 +118,17 @@ pub fn least_first(standings: [Standing]) -> List<Standing> {
 }
 
 fn Ledger.least_per_household(self) -> Standing {
-  require not @standings.is_empty()
-  claim @standings.has(result) and every other in @standings { has_no_more(result, other) }
+  require @has_a_taker()
+  claim @standings.has(result) and not @left_out.has(result.village_id)
+  claim every other in @standings {
+    @left_out.has(other.village_id) or has_no_more(result, other)
+  }
 
-  var least = @standings[0]
-  for seen, standing in @standings {
+  takers = @standings.filter(it => not @left_out.has(it.village_id))
+  var least = takers[0]
+  for seen, standing in takers {
     // `least` has the least of those seen so far.
-    invariant @standings.has(least)
-      and every other in @standings[..seen] { has_no_more(least, other) }
+    invariant takers.has(least) and every other in takers[..seen] { has_no_more(least, other) }
 
     if standing.goes_before(least) { least = standing }
   }

@@ -123,6 +123,19 @@ test "if nobody is paused, cuts go round a plain queue that newcomers join at th
   }
 }
 
+// ## Leaving villages out
+
+test "a village that's left out gets nothing, and keeps its place in the line" {
+  ledger = Ledger { ..ledger_of([(9, 0), (9, 50), (9, 40)], turns: [1, 2, 3]), left_out: [1] }
+  expect villages_for(ledger, [prized(2), prized(2), prized(2), plain(9)]) == [2, 3, 2, 3]
+  expect ledger.rotation().map(it => it.village_id) == [1, 2, 3]
+}
+
+test "those left out get their first cuts, in the order they were added, before anyone's second" {
+  ledger = Ledger { ..ledger_of(List.filled(5, (9, 0)), turns: [1, 3]), left_out: [4, 2, 1] }
+  expect villages_for(ledger, List.filled(5, prized(2)) + [plain(1)]) == [5, 2, 4, 3, 5, 3]
+}
+
 // ## The rules refuse unfair offers
 
 fn offer(portion: Portion, village_id: Int, kg: Kg) -> Offer {
@@ -155,4 +168,12 @@ test "a portion is unfair if it skips the least, jumps a heavier one, or misstat
   claim not fairness.is_fair(ledger, [offer(plain(5), 1, 0), offer(plain(8), 2, 1)])
   claim not fairness.is_fair(ledger, [offer(plain(8), 2, 0)])
   claim not fairness.is_fair(ledger, [offer(plain(8), 3, 0)])
+}
+
+test "an offer to a village that's left out is unfair, unless it stops another's second cut" {
+  (turns, next) = each((List<Int>(), 2), ([1], 2), ([2], 1), ([1, 2], 2))
+  ledger = Ledger { ..ledger_of([(10, 0), (10, 1)], turns: turns), left_out: [1] }
+  to = ledger.standings[each(0, 1)]
+  claim fairness.is_fair(ledger, [Offer { portion: prized(2), to }]) == (to.village_id == next)
+  claim fairness.is_fair(ledger, [Offer { portion: plain(2), to }]) == (to.village_id == 2)
 }
