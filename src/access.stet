@@ -6,7 +6,8 @@ import server/members
 import server/private_rows
 import ./roles { Role }
 import ./sharing { Portion }
-import ./state { DraftHarvest, Entry, Harvest, Phone, Season, State, Village }
+import ./state { DeliveryKey, DraftHarvest, Entry, Harvest, Phone, Season, State, Village }
+import ./whereabouts
 
 pub fn is_member(user: User) -> Bool { user.role >= Role.member.rank() }
 pub fn is_ranger(user: User) -> Bool { user.role >= Role.ranger.rank() }
@@ -85,32 +86,34 @@ pub fn own_village(db: State, user: User) -> (Int, Village)? {
 }
 
 // Returns the portions that were sent.
-pub fn delivery_to_confirm(db: State, user: User, number: Int, village_id: Int) -> List<Portion> {
-  place = village(db, user, village_id)
+pub fn delivery_to_confirm(db: State, user: User, key: DeliveryKey) -> List<Portion> {
+  place = village(db, user, key.1)
   if not represents(user, place) {
     fail calls.forbidden("Only {place.name}'s own representative can confirm its delivery.")
   }
 
-  delivery(db, user, number, village_id)
+  delivery(db, user, key)
 }
 
 pub fn may_hand_back(user: User, place: Village) -> Bool {
   represents(user, place) or is_committee(user)
 }
 
-pub fn delivery_to_hand_back(db: State, user: User, number: Int, village_id: Int) -> List<Portion> {
-  place = village(db, user, village_id)
+pub fn delivery_to_hand_back(db: State, user: User, key: DeliveryKey) -> List<Portion> {
+  place = village(db, user, key.1)
   if not may_hand_back(user, place) {
     fail calls.forbidden(
       "Only {place.name}'s own representative or the committee can hand back its delivery."
     )
   }
 
-  delivery(db, user, number, village_id)
+  delivery(db, user, key)
 }
 
-fn delivery(db: State, user: User, number: Int, village_id: Int) -> List<Portion> {
-  portions = harvest(db, user, number).portions_for(village_id)
+fn delivery(db: State, user: User, key: DeliveryKey) -> List<Portion> {
+  (number, village_id, round) = key
+  moves = whereabouts.moves_of(db, number)
+  portions = whereabouts.portions_for(harvest(db, user, number), moves, village_id, round)
   if portions.is_empty() {
     fail calls.not_found("That harvest had nothing for {db.village(village_id).name}.")
   }

@@ -110,7 +110,7 @@ fn set_up_users(name: Str) -> Customer {
   }
 }
 
-// Takes two harvests to a new village, which hands one back and confirms the other. It gets them
+// Takes three harvests to a new village, which hands two back and confirms the last. It gets them
 // by being the largest in a new season. Returns that village's representative.
 fn deliver_to_new_village(name: Str, chair: TestClient, ranger: TestClient) -> TestClient {
   (representative, representative_id) = invited("for-{name}")
@@ -120,9 +120,15 @@ fn deliver_to_new_village(name: Str, chair: TestClient, ranger: TestClient) -> T
   _ = chair.send(Server.villages.update(id, Edit.of(details, largest)))
   chair.send(Server.seasons.start(Seen.of(chair.send(Server.seasons.list()).size), "{name}"))
 
+  _ = chair.send(Server.villages.add(Details { name: "Near {name}", households: 1 }))
   spoiled = offer_ribs(ranger)
   representative.send(Server.deliveries.hand_back(spoiled, id, "The river is up"))
   ranger.send(Server.waiting.write_off(spoiled, [1], "It spoiled"))
+
+  passed = offer_ribs(ranger)
+  representative.send(Server.deliveries.hand_back(passed, id, "The river is up"))
+  proposal = ranger.send(Server.waiting.one(passed)).proposal else panic("a village is near")
+  ranger.send(Server.waiting.pass_on(Seen.of(proposal.plan)))
 
   number = offer_ribs(ranger)
   ranger.send(Server.drafts.add_portions(ranger.send(Server.drafts.start(oryx())), ribs(9)))

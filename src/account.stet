@@ -38,7 +38,8 @@ export query me(user: User, db: State) -> Me {
 fn my_village(db: State, user: User) -> MyVillage? {
   (id, village) = try access.own_village(db, user)
   harvests = access.harvests(db, user)
-  awaited = harvests.count(((number, harvest)) => ledger.awaited(db, number, harvest).has(id))
+  awaited =
+    harvests.sum(((number, harvest)) => ledger.awaited(db, number, harvest).count(it => it == id))
   MyVillage { id, name: village.name, awaited }
 }
 

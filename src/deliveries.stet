@@ -1,5 +1,5 @@
-// A delivery is one village's part of a harvest. Its representative confirms what arrived, or
-// hands it back.
+// A delivery is one village's part of a harvest, or of what was passed on from one. Its
+// representative confirms what arrived, or hands it back.
 import calls { Edit }
 import time
 import server/backend { Tx, User }
@@ -9,7 +9,7 @@ import ./account
 import ./ledger
 import ./record
 import ./sharing { Portion }
-import ./state { Harvest, Move, Note, Reason, Receipt, State, Village }
+import ./state { DeliveryKey, Harvest, Move, Note, Reason, Receipt, State, Village }
 import ./whereabouts
 
 // What a representative says arrived. It has a line for each portion, in the delivery's order.
@@ -25,18 +25,21 @@ export mutation confirm(
   harvest_number: Int,
   village_id: Int,
   report: Report,
+  round: Int = 0,
 ) {
-  portions = access.delivery_to_confirm(db, user, harvest_number, village_id)
-  check_awaited(db, harvest_number, village_id)
-  db.receipts.insert((harvest_number, village_id), receipt_for(tx, portions, report))
+  key = (harvest_number, village_id, round)
+  portions = access.delivery_to_confirm(db, user, key)
+  check_awaited(db, key)
+  db.receipts.insert(key, receipt_for(tx, portions, report))
 }
 
-fn check_awaited(db: State, harvest_number: Int, village_id: Int) {
-  if db.receipts.has((harvest_number, village_id)) {
+fn check_awaited(db: State, key: DeliveryKey) {
+  (harvest_number, village_id, round) = key
+  if db.receipts.has(key) {
     fail calls.invalid("This delivery has already been confirmed.")
   }
 
-  if whereabouts.is_handed_back(whereabouts.moves_of(db, harvest_number), village_id) {
+  if whereabouts.is_handed_back(whereabouts.moves_of(db, harvest_number), village_id, round) {
     fail calls.invalid("This delivery has been handed back.")
   }
 }
@@ -48,10 +51,11 @@ export mutation correct(
   harvest_number: Int,
   village_id: Int,
   change: Edit<Report>,
+  round: Int = 0,
 ) -> Report {
-  portions = access.delivery_to_confirm(db, user, harvest_number, village_id)
-  saved = db.receipts.get((harvest_number, village_id))
-    else fail calls.invalid("This delivery hasn't been confirmed yet.")
+  key = (harvest_number, village_id, round)
+  portions = access.delivery_to_confirm(db, user, key)
+  saved = db.receipts.get(key) else fail calls.invalid("This delivery hasn't been confirmed yet.")
   if db.harvests.get(harvest_number)?.season != db.current_season() {
     fail calls.invalid("That season has ended, so this can no longer be corrected.")
   }
@@ -59,10 +63,16 @@ export mutation correct(
   report = change.over(report_of(portions, saved))
   if report == report_of(portions, saved) { return report }
   receipt = receipt_for(tx, portions, report)
-  db.receipts.put((harvest_number, village_id), receipt)
-  delivery = "{db.village(village_id).name}'s delivery from harvest {harvest_number}"
+  db.receipts.put(key, receipt)
+  delivery = name_of(db, key)
   record.write(edit db, tx, "Corrected {delivery}, {describe_change(db, portions, saved, receipt)}")
   report
+}
+
+fn name_of(db: State, key: DeliveryKey) -> Text {
+  (harvest_number, village_id, round) = key
+  noun = if round == 0 { "delivery" } else { "passed-on delivery" }
+  "{db.village(village_id).name}'s {noun} from harvest {harvest_number}"
 }
 
 fn receipt_for(tx: Tx, portions: [Portion], report: Report) -> Receipt {
@@ -121,15 +131,17 @@ export mutation hand_back(
   harvest_number: Int,
   village_id: Int,
   reason: Reason,
+  round: Int = 0,
 ) {
-  portions = access.delivery_to_hand_back(db, user, harvest_number, village_id)
-  check_awaited(db, harvest_number, village_id)
+  key = (harvest_number, village_id, round)
+  portions = access.delivery_to_hand_back(db, user, key)
+  check_awaited(db, key)
   if db.harvests.get(harvest_number)?.season != db.current_season() {
     fail calls.invalid("That season has ended, so this can no longer be handed back.")
   }
 
-  whereabouts.add_move(edit db, tx, harvest_number, :handed_back(village_id, reason))
-  delivery = "{db.village(village_id).name}'s delivery from harvest {harvest_number}"
+  whereabouts.add_move(edit db, tx, harvest_number, :handed_back(village_id, round, reason))
+  delivery = name_of(db, key)
   record.write(edit db, tx, "Handed back {delivery}: {record.describe(portions)} (“{reason}”).")
 }
 
@@ -151,6 +163,7 @@ pub data Delivery {
   date: time.Date,
   village_id: Int,
   village: Text,
+  round: Int,
   portions: List<Portion>,
   kg: Kg,
   status: Status,
@@ -163,16 +176,25 @@ pub data Delivery {
 }
 
 pub fn of_harvest(db: State, user: User, number: Int, harvest: Harvest) -> List<Delivery> {
-  harvest.village_ids().filter_map(id => shown(db, user, number, harvest, id))
+  moves = whereabouts.moves_of(db, number)
+  whereabouts.deliveries(harvest, moves)
+    .filter_map(((id, round)) => shown(db, user, harvest, moves, (number, id, round)))
 }
 
-// Returns none if this harvest had nothing for the village.
-fn shown(db: State, user: User, number: Int, harvest: Harvest, village_id: Int) -> Delivery? {
-  portions = harvest.portions_for(village_id)
+// Returns none if that round had nothing for the village.
+fn shown(
+  db: State,
+  user: User,
+  harvest: Harvest,
+  moves: [(Int, Move)],
+  key: DeliveryKey,
+) -> Delivery? {
+  (number, village_id, round) = key
+  portions = whereabouts.portions_for(harvest, moves, village_id, round)
   if portions.is_empty() { return none }
-  (village, receipt) = (db.village(village_id), db.receipts.get((number, village_id)))
+  (village, receipt) = (db.village(village_id), db.receipts.get(key))
   (is_theirs, is_open) = (access.represents(user, village), harvest.season == db.current_season())
-  handing_back = handing_back_of(db, whereabouts.moves_of(db, number), village_id)
+  handing_back = handing_back_of(db, moves, key)
   status = if handing_back is none { status_of(portions, receipt) } else { Status.handed_back }
   Delivery {
     harvest_number: number,
@@ -180,6 +202,7 @@ fn shown(db: State, user: User, number: Int, harvest: Harvest, village_id: Int) 
     date: harvest.details.date,
     village_id,
     village: db.village_name(harvest.season, village_id),
+    round,
     portions,
     kg: portions.sum(portion => portion.weight),
     status,
@@ -201,9 +224,10 @@ fn confirmation(db: State, portions: [Portion], receipt: Receipt) -> Confirmatio
   }
 }
 
-fn handing_back_of(db: State, moves: [(Int, Move)], village_id: Int) -> HandingBack? {
+fn handing_back_of(db: State, moves: [(Int, Move)], key: DeliveryKey) -> HandingBack? {
   for (_, move) in moves {
-    if move.kind is :handed_back(by, reason) and by == village_id {
+    if move.kind is :handed_back(village_id, round, reason)
+        and (village_id, round) == (key.1, key.2) {
       return HandingBack { reason, author: account.name_of(db, move.author_id), at: move.at }
     }
   }
@@ -226,9 +250,12 @@ fn status_of(portions: [Portion], found: Receipt?) -> Status {
 // Gives this season's deliveries and any older ones that are still awaited, newest first.
 export query to_village(user: User, db: State, village_id: Int) -> List<Delivery> {
   _ = access.village(db, user, village_id)
-  access.harvests(db, user).reversed().filter_map(((number, harvest)) => {
-    is_settled =
-      harvest.season != db.current_season() and not ledger.is_awaited(db, number, village_id)
-    if is_settled { none } else { shown(db, user, number, harvest, village_id) }
+  access.harvests(db, user).reversed().flat_map(((number, harvest)) => {
+    moves = whereabouts.moves_of(db, number)
+    whereabouts.rounds(moves).reversed().filter_map(round => {
+      key = (number, village_id, round)
+      is_settled = harvest.season != db.current_season() and not ledger.is_awaited(db, moves, key)
+      if is_settled { none } else { shown(db, user, harvest, moves, key) }
+    })
   })
 }

@@ -65,7 +65,8 @@ spec fn may_go_before(turns: [Int], village: (Int, Int), other: (Int, Int)) -> B
 // Other portions go to the village with the least per household, of those that aren't left out.
 spec fn has_least(ledger: Ledger, earlier: [Offer], to: Standing) -> Bool {
   not ledger.left_out.has(to.village_id) and every other in ledger.standings {
-    ledger.left_out.has(other.village_id) or to.kg.units * other.households <= weight_after(other, earlier) * to.households
+    ledger.left_out.has(other.village_id)
+      or to.kg.units * other.households <= weight_after(other, earlier) * to.households
   }
 }
 

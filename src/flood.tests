@@ -14,6 +14,7 @@ import ./reset
 import ./seasons
 import ./state { Name }
 import ./villages { Details }
+import ./waiting { Proposal }
 
 pub const north = 1
 pub const east = 2
@@ -62,9 +63,25 @@ pub fn representative(village_id: Int) -> TestClient {
   signed_in(["Nora", "Ann", "Bo"][village_id - 1])
 }
 
+// This hands back the village's newest delivery from that harvest.
 pub fn hand_back(harvest_number: Int, village_id: Int) {
-  representative(village_id)
-    .send(Server.deliveries.hand_back(harvest_number, village_id, "The river is up"))
+  person = representative(village_id)
+  theirs = person.send(Server.deliveries.to_village(village_id))
+  round = theirs.first_where(it => it.harvest_number == harvest_number)?.round else 0
+  person.send(
+    Server.deliveries.hand_back(harvest_number, village_id, "The river is up", round: round)
+  )
+}
+
+pub fn proposal(cast: Cast, harvest_number: Int) -> Proposal {
+  cast.ranger.send(Server.waiting.one(harvest_number)).proposal else panic("there's a proposal")
+}
+
+// Returns where each portion went, as in "Neck to East", in the order that they were decided.
+pub fn pass_on(cast: Cast, harvest_number: Int) -> List<Text> {
+  shown = proposal(cast, harvest_number)
+  cast.ranger.send(Server.waiting.pass_on(Seen.of(shown.plan)))
+  shown.offers.map(it => "{it.portion.cut} to {it.village}")
 }
 
 pub fn figures(cast: Cast, season: Int? = none) -> Overview {

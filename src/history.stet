@@ -3,11 +3,23 @@
 part proofs/history
 
 import ./sharing { Ledger, Offer, Standing }
-import ./state { Harvest, Move, State }
+import ./state { DeliveryKey, Harvest, Move, State }
 
-// Has the village of every prized cut that was ever offered, oldest first.
+// Has the village of every prized cut that was ever offered or passed on, oldest first.
 pub spec fn turns(db: State) -> [Int] {
-  db.harvests.entries().flat_map(((_, harvest)) => turns_in(harvest.offers))
+  db.harvests.entries()
+    .flat_map(((number, harvest)) => { turns_in(harvest.offers) + turns_passed_after(db, number) })
+}
+
+// These were passed on, from any harvest, after this one was offered and before the next was.
+spec fn turns_passed_after(db: State, number: Int) -> [Int] {
+  db.moves.entries().flat_map(((_, move)) => {
+    if move.newest_harvest == number { turns_in(offers_in(move)) } else { [] }
+  })
+}
+
+spec fn offers_in(move: Move) -> [Offer] {
+  if move.kind is :passed_on(offers) { offers } else { [] }
 }
 
 spec fn turns_in(offers: [Offer]) -> [Int] {
@@ -22,6 +34,7 @@ pub spec fn turn_count(db: State, village_id: Int) -> Int {
     } else {
       0
     })
+    + db.moves.entries().sum(((_, move)) => cuts_to(offers_in(move), village_id))
 }
 
 spec fn cuts_to(offers: [Offer], village_id: Int) -> Int {
@@ -49,17 +62,26 @@ pub spec fn is_fair_start(db: State, start: Int) -> Bool {
 // Weights here are in tenths of a kilogram.
 pub spec fn season_weight(db: State, season: Int, village_id: Int) -> Int {
   db.harvests.entries().sum(((number, harvest)) => {
-    if harvest.season == season { delivery_weight(db, number, harvest, village_id) } else { 0 }
+    if harvest.season == season { harvest_weight(db, number, harvest, village_id) } else { 0 }
   })
+}
+
+pub spec fn harvest_weight(db: State, number: Int, harvest: Harvest, village_id: Int) -> Int {
+  delivery_weight(db, (number, village_id, 0), harvest.offers)
+    + moves_of(db, number).sum(((round, move)) => if move.kind is :passed_on(offers) {
+      delivery_weight(db, (number, village_id, round), offers)
+    } else {
+      0
+    })
 }
 
 // A delivery counts at what arrived, whether that's less or more, and until then at what was sent.
 // One that was handed back counts as nothing.
-pub spec fn delivery_weight(db: State, number: Int, harvest: Harvest, village_id: Int) -> Int {
-  match db.receipts.row((number, village_id)) {
+pub spec fn delivery_weight(db: State, key: DeliveryKey, offers: [Offer]) -> Int {
+  match db.receipts.row(key) {
     some(receipt) => receipt.arrived.sum(weight => weight.units)
-    none if is_handed_back(db, number, village_id) => 0
-    none => offered_weight(harvest.offers, village_id)
+    none if is_handed_back(db, key) => 0
+    none => offered_weight(offers, key.1)
   }
 }
 
@@ -71,8 +93,10 @@ pub spec fn moves_of(db: State, number: Int) -> [(Int, Move)] {
   db.moves.entries().filter(((_, move)) => move.harvest_number == number)
 }
 
-spec fn is_handed_back(db: State, number: Int, village_id: Int) -> Bool {
-  any (_, move) in moves_of(db, number) { move.kind is :handed_back(by, _) and by == village_id }
+spec fn is_handed_back(db: State, key: DeliveryKey) -> Bool {
+  any (_, move) in moves_of(db, key.0) {
+    move.kind is :handed_back(village_id, round, _) and village_id == key.1 and round == key.2
+  }
 }
 
 spec fn shares(db: State, village_id: Int) -> Bool {

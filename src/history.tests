@@ -33,7 +33,7 @@ fn starting_state() -> State {
   db.villages.insert(3, Village { name: "North", households: 10, is_paused: true })
   db.harvests.insert(1, harvest_of([offer(liver, 1, 0), offer(plain(50), 1, 2)], season: 1))
   db.harvests.insert(2, harvest_of([offer(plain(6), 2, 0), offer(plain(4), 1, 0)]))
-  db.receipts.insert((2, 1), Receipt {
+  db.receipts.insert((2, 1, 0), Receipt {
     arrived: [9],
     note: "",
     representative_id: "",

@@ -2,8 +2,8 @@
 // can drift from the rows that it adds up.
 import ../share/measures { Kg }
 import ./history
-import ./sharing { Ledger, Standing }
-import ./state { Harvest, State, Village }
+import ./sharing { Ledger, Offer, Standing }
+import ./state { DeliveryKey, Harvest, Move, State, Village }
 import ./whereabouts
 
 // What the next harvest will be shared by.
@@ -21,6 +21,11 @@ pub fn current(db: State) -> Ledger {
   }
 }
 
+// What a harvest's waiting portions will be shared by.
+pub fn for_passing_on(db: State, number: Int) -> Ledger {
+  Ledger { ..current(db), left_out: whereabouts.left_out(whereabouts.moves_of(db, number)) }
+}
+
 pub fn without_paused(villages: [(Int, Village)]) -> List<(Int, Village)> {
   villages.filter(((_, village)) => not village.is_paused)
 }
@@ -36,7 +41,7 @@ pub fn standings(
     standing.village_id == id
       and standing.households == village.households
       and standing.kg.units
-        == harvests.sum(((number, harvest)) => history.delivery_weight(db, number, harvest, id))
+        == harvests.sum(((number, harvest)) => history.harvest_weight(db, number, harvest, id))
   }
 
   villages.map(((id, village)) => Standing {
@@ -70,29 +75,49 @@ pub fn harvests_in(db: State, season: Int) -> List<(Int, Harvest)> {
   found
 }
 
+// What a village's deliveries from one harvest come to.
+pub fn counted_kg(db: State, number: Int, harvest: Harvest, village_id: Int) -> Kg {
+  claim result.units == history.harvest_weight(db, number, harvest, village_id)
+
+  moves = whereabouts.moves_of(db, number)
+  delivery_kg(db, moves, (number, village_id, 0), harvest.offers)
+    + moves.sum(((round, move)) => if move.kind is :passed_on(offers) {
+      delivery_kg(db, moves, (number, village_id, round), offers)
+    } else {
+      Kg.units(0)
+    })
+}
+
 // A delivery counts at the weight that was sent until it's confirmed, and then at what arrived.
 // One that's handed back counts as nothing.
-pub fn counted_kg(db: State, number: Int, harvest: Harvest, village_id: Int) -> Kg {
-  claim result.units == history.delivery_weight(db, number, harvest, village_id)
-
-  if db.receipts.get((number, village_id)) is some(receipt) { return receipt.kg() }
-  if whereabouts.is_handed_back(whereabouts.moves_of(db, number), village_id) { return 0 }
-  harvest.portions_for(village_id).sum(portion => portion.weight)
+fn delivery_kg(db: State, moves: [(Int, Move)], key: DeliveryKey, offers: [Offer]) -> Kg {
+  (_, village_id, round) = key
+  if db.receipts.get(key) is some(receipt) { return receipt.kg() }
+  if whereabouts.is_handed_back(moves, village_id, round) { return 0 }
+  offers.filter(it => it.to.village_id == village_id).sum(it => it.portion.weight)
 }
 
 // The rotation runs on through every season.
 fn turns(db: State) -> List<Int> {
   claim result == history.turns(db)
 
-  db.harvests.all().values().flat_map(harvest => {
-    harvest.offers.filter(offer => offer.portion.is_prized).map(offer => offer.to.village_id)
+  moves = db.moves.all().to_list()
+  db.harvests.all().to_list().flat_map(((number, harvest)) => {
+    turns_in(harvest.offers) + moves.flat_map(((_, move)) => {
+      if move.newest_harvest == number { turns_in(move.offers()) } else { [] }
+    })
   })
+}
+
+fn turns_in(offers: [Offer]) -> List<Int> {
+  offers.filter(offer => offer.portion.is_prized).map(offer => offer.to.village_id)
 }
 
 fn turn_counts(db: State) -> Map<Int, Int> {
   claim history.are_true_counts(db, result)
 
   (villages, harvests) = (db.villages.all().to_list(), db.harvests.all().to_list())
+  moves = db.moves.all().to_list()
   var counts = Map<Int, Int>()
   for done, (id, village) in villages {
     invariant every it, count in counts {
@@ -101,15 +126,20 @@ fn turn_counts(db: State) -> Map<Int, Int> {
 
     invariant every (it, _) in villages[..done] { counts.has(it) }
 
-    counts[id] = village.starting_turns + harvests.sum(((_, harvest)) => counted_turns(harvest, id))
+    counts[id] = village.starting_turns
+      + harvests.sum(((_, harvest)) => counted_turns(harvest, id))
+      + moves.sum(((_, move)) => cuts_to(move.offers(), id))
   }
 
   counts
 }
 
 fn counted_turns(harvest: Harvest, village_id: Int) -> Int {
-  if not harvest.counts_turns { return 0 }
-  harvest.offers.count(offer => offer.portion.is_prized and offer.to.village_id == village_id)
+  if harvest.counts_turns { cuts_to(harvest.offers, village_id) } else { 0 }
+}
+
+fn cuts_to(offers: [Offer], village_id: Int) -> Int {
+  offers.count(offer => offer.portion.is_prized and offer.to.village_id == village_id)
 }
 
 // The count of turns that a village starts from, if it's added now.
@@ -119,14 +149,16 @@ pub fn starting_turns(db: State) -> Int {
   sharing.par(turn_counts(db))
 }
 
-// The villages in a harvest whose deliveries haven't been confirmed or handed back.
+// Gives the village of each of a harvest's deliveries that hasn't been confirmed or handed back.
 pub fn awaited(db: State, number: Int, harvest: Harvest) -> List<Int> {
-  harvest.village_ids().filter(id => is_awaited(db, number, id))
+  moves = whereabouts.moves_of(db, number)
+  whereabouts.deliveries(harvest, moves)
+    .filter(((id, round)) => is_awaited(db, moves, (number, id, round)))
+    .map(((id, _)) => id)
 }
 
-pub fn is_awaited(db: State, number: Int, village_id: Int) -> Bool {
-  not db.receipts.has((number, village_id))
-    and not whereabouts.is_handed_back(whereabouts.moves_of(db, number), village_id)
+pub fn is_awaited(db: State, moves: [(Int, Move)], key: DeliveryKey) -> Bool {
+  not db.receipts.has(key) and not whereabouts.is_handed_back(moves, key.1, key.2)
 }
 
 // Gives the numbers of the open season's harvests that have portions waiting.

@@ -18,8 +18,15 @@ pub data Plan {
   destinations: List<(Portion, Int)>,
 }
 
-// `had` is what the village had just before this portion.
-pub data ShownOffer { portion: Portion, village: Text, had: KgPerHousehold, makes_up_turn: Bool }
+// `had` is what the village had just before this portion. `was_left_out` is for a village's first
+// prized cut, which it gets even if it has handed back some of that harvest.
+pub data ShownOffer {
+  portion: Portion,
+  village: Text,
+  had: KgPerHousehold,
+  makes_up_turn: Bool,
+  was_left_out: Bool,
+}
 
 pub ShownOffer is fields.Fields
 
@@ -97,16 +104,17 @@ fn plan_of(db: State, draft_id: Str, draft: DraftHarvest, offers: [Offer]) -> Pl
   }
 }
 
-pub fn shown(db: State, season: Int, offer: Offer) -> ShownOffer {
+pub fn shown(db: State, season: Int, offer: Offer, left_out: [Int] = []) -> ShownOffer {
   ShownOffer {
     portion: offer.portion,
     village: db.village_name(season, offer.to.village_id),
     had: per_household(offer.to.kg, offer.to.households),
     makes_up_turn: offer.makes_up_turn,
+    was_left_out: left_out.has(offer.to.village_id),
   }
 }
 
-fn outcome(db: State, standing: Standing, offers: [Offer]) -> Outcome {
+pub fn outcome(db: State, standing: Standing, offers: [Offer]) -> Outcome {
   Standing { village_id, households, kg: kg_before } = standing
   kg = offers.filter(offer => offer.to.village_id == village_id).sum(offer => offer.portion.weight)
   Outcome {

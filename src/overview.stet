@@ -7,7 +7,7 @@ import ./access
 import ./history
 import ./ledger
 import ./seasons { ListedSeason }
-import ./sharing { Ledger, Standing }
+import ./sharing { Ledger, Offer, Standing }
 import ./state { Harvest, State, Village }
 import ./whereabouts
 
@@ -44,7 +44,7 @@ pub data LastCut { cut: Text, date: time.Date }
 pub data Overview {
   season: ListedSeason,
   shares: List<Share>,  // The village with the least per household is first.
-  waiting_kg: Kg,  // This and the next are in no village's share.
+  waiting_kg: Kg,       // This and the next are in no village's share.
   written_off_kg: Kg,
   spread: Spread?,
   steps: List<Step>,      // This has the spread after each harvest.
@@ -136,16 +136,27 @@ fn share(
 
   Standing { village_id: id, households, kg } = standing
   (_, village) = villages.first_where(it => it.0 == id) else panic("it's one of those villages")
-  awaited = harvests.filter(((number, _)) => ledger.is_awaited(db, number, id))
+  var awaited_kg = Kg.units(0), prized_cuts = 0
+  for (number, harvest) in harvests {
+    moves = whereabouts.moves_of(db, number)
+    for round in whereabouts.rounds(moves) {
+      portions = whereabouts.portions_for(harvest, moves, id, round)
+      prized_cuts += portions.count(it => it.is_prized)
+      if ledger.is_awaited(db, moves, (number, id, round)) {
+        awaited_kg += portions.sum(it => it.weight)
+      }
+    }
+  }
+
   Share {
     id,
     name: village.name,
     is_paused: village.is_paused,
     households,
     kg,
-    awaited_kg: awaited.sum(((_, harvest)) => harvest.portions_for(id).sum(it => it.weight)),
+    awaited_kg,
     per_household: per_household(kg, households),
-    prized_cuts: harvests.sum(((_, harvest)) => harvest.portions_for(id).count(it => it.is_prized)),
+    prized_cuts,
   }
 }
 
@@ -200,11 +211,21 @@ fn place(db: State, current: Ledger, cuts: Map<Int, LastCut>, village_id: Int) -
 
 fn last_cuts(db: State) -> Map<Int, LastCut> {
   var cuts = Map<Int, LastCut>()
-  for harvest in db.harvests.all().values() {
-    for offer in harvest.offers.filter(it => it.portion.is_prized) {
-      cuts[offer.to.village_id] = LastCut { cut: offer.portion.cut, date: harvest.details.date }
+  moves = db.moves.all().values()
+  for (number, harvest) in db.harvests.all().to_list() {
+    note_cuts(edit cuts, harvest.offers, harvest.details.date)
+    for move in moves.filter(it => it.newest_harvest == number) {
+      date = db.harvests.read(move.harvest_number, it => it.details.date)
+        else panic("a harvest is never removed")
+      note_cuts(edit cuts, move.offers(), date)
     }
   }
 
   cuts
+}
+
+fn note_cuts(edit cuts: Map<Int, LastCut>, offers: [Offer], date: time.Date) {
+  for offer in offers.filter(it => it.portion.is_prized) {
+    cuts[offer.to.village_id] = LastCut { cut: offer.portion.cut, date }
+  }
 }

@@ -115,9 +115,20 @@ fn is_offered_in_time(before: State, after: State) -> Bool {
   )
 }
 
+fn portions_in(db: State, key: DeliveryKey) -> List<Portion> {
+  (number, village_id, round) = key
+  harvest = db.harvests.get(number) else return []
+  whereabouts.portions_for(harvest, whereabouts.moves_of(db, number), village_id, round)
+}
+
+fn waiting_from(db: State, number: Int) -> List<Portion> {
+  harvest = db.harvests.get(number) else return []
+  whereabouts.waiting(harvest, whereabouts.moves_of(db, number))
+}
+
 fn guard_receipts(before: State, after: State, edit tx: Tx) {
   by_representative = after.receipts.all_changes(before.receipts, (key, _, receipt) => {
-    (_, village_id) = key
+    (_, village_id, _) = key
     before.villages.get(village_id) is some(village)
       and village.representative_id == tx.user_id
       and receipt?.representative_id == tx.user_id
@@ -128,9 +139,8 @@ fn guard_receipts(before: State, after: State, edit tx: Tx) {
   proved require kept_by_representative
 
   is_complete = after.receipts.all_changes(before.receipts, (key, _, receipt) => {
-    (number, village_id) = key
-    before.harvests.get(number) is some(harvest)
-      and receipt?.arrived.size == harvest.portions_for(village_id).size
+    sent = portions_in(before, key)
+    not sent.is_empty() and receipt?.arrived.size == sent.size
   })
 
   kept_is_complete = tx.keeps_rule("a confirmation has a weight for each portion", is_complete)
@@ -154,6 +164,8 @@ fn guard_moves(before: State, after: State, edit tx: Tx) {
   is_next = after.moves.all_changes(before.moves, (number, _, new_move) => {
     new_move is some(move)
       and number == before.moves.size() + 1
+      and move.newest_harvest == after.harvests.size()
+      and after.harvests.size() == before.harvests.size()
       and move.author_id == tx.user_id
       and before.harvests.get(move.harvest_number)?.season == after.current_season()
   })
@@ -163,14 +175,17 @@ fn guard_moves(before: State, after: State, edit tx: Tx) {
   proved require kept_is_next
 
   has_new_entry = after.record.size() > before.record.size()
-  is_recorded = after.moves.all_changes(before.moves, (_, _, _) => has_new_entry)
+  is_recorded = after.moves.all_changes(before.moves, (_, _, move) => {
+    move?.kind is some(:passed_on(_)) or has_new_entry
+  })
+
   kept_is_recorded = tx.keeps_rule("each handing back and writing off is recorded", is_recorded)
   proved require kept_is_recorded
 }
 
 fn guard_hand_backs(before: State, after: State, edit tx: Tx) {
   by_its_own = after.moves.all_changes(before.moves, (_, _, move) => {
-    some(:handed_back(village_id, _)) = move?.kind else return true
+    some(:handed_back(village_id, _, _)) = move?.kind else return true
     is_committee(tx) or before.villages.get(village_id)?.representative_id == tx.user_id
   })
 
@@ -179,19 +194,18 @@ fn guard_hand_backs(before: State, after: State, edit tx: Tx) {
   proved require kept_by_its_own
 
   was_awaited = after.moves.all_changes(before.moves, (_, _, move) => {
-    some(Move { harvest_number: number, kind: :handed_back(village_id, _), .. }) =
+    some(Move { harvest_number: number, kind: :handed_back(village_id, round, _), .. }) =
       move else return true
-    before.harvests.get(number) is some(harvest)
-      and not harvest.portions_for(village_id).is_empty()
-      and not whereabouts.is_handed_back(whereabouts.moves_of(before, number), village_id)
-      and not after.receipts.has((number, village_id))
+    not portions_in(before, (number, village_id, round)).is_empty()
+      and not whereabouts.is_handed_back(whereabouts.moves_of(before, number), village_id, round)
+      and not after.receipts.has((number, village_id, round))
   })
 
   kept_was_awaited = tx.keeps_rule("only a delivery that's awaited is handed back", was_awaited)
   proved require kept_was_awaited
 
-  is_still_theirs = after.receipts.all_changes(before.receipts, ((number, village_id), _, _) => {
-    not whereabouts.is_handed_back(whereabouts.moves_of(before, number), village_id)
+  is_still_theirs = after.receipts.all_changes(before.receipts, (key, _, _) => {
+    not whereabouts.is_handed_back(whereabouts.moves_of(before, key.0), key.1, key.2)
   })
 
   kept_is_still_theirs =
@@ -201,7 +215,7 @@ fn guard_hand_backs(before: State, after: State, edit tx: Tx) {
 
 fn guard_waiting(before: State, after: State, edit tx: Tx) {
   by_ranger = after.moves.all_changes(before.moves, (_, _, move) => {
-    move?.kind is some(:handed_back(_, _)) or is_ranger(tx)
+    move?.kind is some(:handed_back(_, _, _)) or is_ranger(tx)
   })
 
   kept_by_ranger = tx.keeps_rule("only a ranger passes on or writes off", by_ranger)
@@ -210,13 +224,21 @@ fn guard_waiting(before: State, after: State, edit tx: Tx) {
   was_waiting = after.moves.all_changes(before.moves, (_, _, move) => {
     some(Move { harvest_number: number, kind: :written_off(portions, _), .. }) =
       move else return true
-    harvest = before.harvests.get(number) else return false
-    waiting = whereabouts.waiting(harvest, whereabouts.moves_of(before, number))
+    waiting = waiting_from(before, number)
     portions.all(it => waiting.has(it))
   })
 
   kept_was_waiting = tx.keeps_rule("only a portion that's waiting is written off", was_waiting)
   proved require kept_was_waiting
+
+  as_proposed = after.moves.all_changes(before.moves, (_, _, move) => {
+    some(Move { harvest_number: number, kind: :passed_on(offers), .. }) = move else return true
+    current = ledger.for_passing_on(before, number)
+    current.has_a_taker() and offers == sharing.propose(current, waiting_from(before, number))
+  })
+
+  kept_as_proposed = tx.keeps_rule("what waits is passed on just as it was proposed", as_proposed)
+  proved require kept_as_proposed
 
   none_left =
     after.seasons.all_changes(before.seasons, (_, _, _) => ledger.with_waiting(before).is_empty())

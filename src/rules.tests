@@ -243,25 +243,25 @@ fn receipt_by(representative_id: Str) -> Receipt {
 }
 
 test "only a village's own representative confirms its delivery, and in full" {
-  expect refusal("bo", :member, db => db.receipts.put((1, 1), receipt_by("bo"))) is none
+  expect refusal("bo", :member, db => db.receipts.put((1, 1, 0), receipt_by("bo"))) is none
 
   by_representative = "only a village's own representative confirms its delivery"
-  expect refusal("cy", :committee, db => db.receipts.put((1, 1), receipt_by("cy")))
+  expect refusal("cy", :committee, db => db.receipts.put((1, 1, 0), receipt_by("cy")))
     == by_representative
-  expect refusal("cy", :committee, db => db.receipts.put((1, 1), receipt_by("bo")))
+  expect refusal("cy", :committee, db => db.receipts.put((1, 1, 0), receipt_by("bo")))
     == by_representative
-  expect refusal("bo", :member, db => db.receipts.put((1, 1), receipt_by("cy")))
+  expect refusal("bo", :member, db => db.receipts.put((1, 1, 0), receipt_by("cy")))
     == by_representative
 
   is_complete = "a confirmation has a weight for each portion"
-  expect refusal("cy", :member, db => db.receipts.put((1, 2), receipt_by("cy"))) == is_complete
-  expect refusal("bo", :member, db => db.receipts.put((7, 1), receipt_by("bo"))) == is_complete
+  expect refusal("cy", :member, db => db.receipts.put((1, 2, 0), receipt_by("cy"))) == is_complete
+  expect refusal("bo", :member, db => db.receipts.put((7, 1, 0), receipt_by("bo"))) == is_complete
 }
 
 test "a confirmation has no weight too few or too many" {
   var receipt = receipt_by("bo")
   receipt.arrived = if each(true, false) { [] } else { [1, 1] }
-  expect refusal("bo", :member, db => db.receipts.put((1, 1), receipt))
+  expect refusal("bo", :member, db => db.receipts.put((1, 1, 0), receipt))
     == "a confirmation has a weight for each portion"
 }
 
@@ -270,24 +270,24 @@ test "nobody appoints themselves and confirms in one change, or takes a confirma
   expect refusal("di", :committee, db => {
     db.villages.put(1, Village { ..east, representative_id: "di" })
     db.record.insert(2, entry_by("di"))
-    db.receipts.put((1, 1), receipt_by("di"))
+    db.receipts.put((1, 1, 0), receipt_by("di"))
   }) == by_representative
 
   var confirmed = starting_state()
-  confirmed.receipts.insert((1, 1), receipt_by("bo"))
+  confirmed.receipts.insert((1, 1, 0), receipt_by("bo"))
   expect refusal_from(confirmed, "bo", :committee, db => {
-    db.receipts.remove((1, 1))
+    db.receipts.remove((1, 1, 0))
     db.record.insert(2, entry_by("bo"))
   }) == by_representative
 }
 
 test "a correction is recorded, and comes before the season ends" {
   var confirmed = starting_state()
-  confirmed.receipts.insert((1, 1), receipt_by("bo"))
+  confirmed.receipts.insert((1, 1, 0), receipt_by("bo"))
   (is_recorded, has_ended) = (each(true, false), each(true, false))
   if has_ended { start_next_season(edit confirmed) }
   broken_rule = refusal_from(confirmed, "bo", :member, db => {
-    db.receipts.put((1, 1), Receipt { ..receipt_by("bo"), arrived: [0] })
+    db.receipts.put((1, 1, 0), Receipt { ..receipt_by("bo"), arrived: [0] })
     if is_recorded { db.record.insert(2, entry_by("bo")) }
   })
 
@@ -297,10 +297,10 @@ test "a correction is recorded, and comes before the season ends" {
 // ## Moves
 
 fn move_by(author_id: Str, kind: MoveKind) -> Move {
-  Move { harvest_number: 1, kind, author_id, at: Moment.epoch() }
+  Move { harvest_number: 1, kind, author_id, at: Moment.epoch(), newest_harvest: 1 }
 }
 
-const east_hands_back = MoveKind.handed_back(1, "The river is up")
+const east_hands_back = MoveKind.handed_back(1, 0, "The river is up")
 
 fn once_handed_back() -> State {
   var db = starting_state()
@@ -325,21 +325,22 @@ test "only its own representative or the committee hands a delivery back" {
 
 test "no delivery is both confirmed and handed back, or is handed back twice" {
   var confirmed = starting_state()
-  confirmed.receipts.insert((1, 1), receipt_by("bo"))
+  confirmed.receipts.insert((1, 1, 0), receipt_by("bo"))
   was_awaited = "only a delivery that's awaited is handed back"
   expect move_refusal(confirmed, "bo", :member, east_hands_back) == was_awaited
   expect move_refusal(once_handed_back(), "bo", :member, east_hands_back) == was_awaited
-  expect move_refusal(starting_state(), "cy", :member, :handed_back(2, "None came")) == was_awaited
+  expect move_refusal(starting_state(), "cy", :member, :handed_back(2, 0, "None came"))
+    == was_awaited
   expect recorded_refusal(:member, db => {
     db.moves.insert(1, move_by("bo", east_hands_back))
-    db.receipts.insert((1, 1), receipt_by("bo"))
+    db.receipts.insert((1, 1, 0), receipt_by("bo"))
   }) == was_awaited
 
   expect refusal_from(
     once_handed_back(),
     "bo",
     :member,
-    db => db.receipts.put((1, 1), receipt_by("bo")),
+    db => db.receipts.put((1, 1, 0), receipt_by("bo")),
   ) == "a delivery that was handed back is never confirmed"
 }
 
@@ -348,6 +349,10 @@ test "a move is one's own, in the open season, is recorded, and is final" {
   (number, author_id) = each((2, "bo"), (1, "cy"))
   expect recorded_refusal(:member, db => db.moves.put(number, move_by(author_id, east_hands_back)))
     == is_next
+
+  expect recorded_refusal(:member, db => {
+    db.moves.put(1, Move { ..move_by("bo", east_hands_back), newest_harvest: each(0, 2) })
+  }) == is_next
 
   var ended = starting_state()
   start_next_season(edit ended)
@@ -370,6 +375,19 @@ test "only a ranger writes a portion off, and only while it's waiting" {
   was_waiting = "only a portion that's waiting is written off"
   expect move_refusal(gone, "bo", :ranger, spoiled) == was_waiting
   expect move_refusal(starting_state(), "bo", :ranger, spoiled) == was_waiting
+}
+
+test "a ranger passes on what waits, just as it was proposed" {
+  (to_east, to_west) =
+    (MoveKind.passed_on(harvest_to(1).offers), MoveKind.passed_on(harvest_to(2).offers))
+  expect move_refusal(once_handed_back(), "bo", :ranger, to_west) is none
+  expect move_refusal(once_handed_back(), "bo", :member, to_west)
+    == "only a ranger passes on or writes off"
+
+  as_proposed = "what waits is passed on just as it was proposed"
+  expect move_refusal(once_handed_back(), "bo", :ranger, to_east) == as_proposed
+  expect move_refusal(once_handed_back(), "bo", :ranger, :passed_on([])) == as_proposed
+  expect move_refusal(starting_state(), "bo", :ranger, to_west) == as_proposed
 }
 
 test "no season starts while a portion waits" {

@@ -84,11 +84,6 @@ pub fn Harvest.portions_for(self, village_id: Int) -> List<Portion> {
   @offers.filter(offer => offer.to.village_id == village_id).map(offer => offer.portion)
 }
 
-// Gives each village that was offered something, in the order that they were added.
-pub fn Harvest.village_ids(self) -> List<Int> {
-  Set.of(@offers.map(offer => offer.to.village_id)).keys().sorted()
-}
-
 pub data HarvestIndexes { season: store.Index<Int> }
 
 pub HarvestIndexes is store.Indexes<Int, Harvest> {
@@ -97,8 +92,12 @@ pub HarvestIndexes is store.Indexes<Int, Harvest> {
 
 pub type Note = Text where it.char_count() <= 300, "Keep this to 300 characters."
 
-// A representative's confirmation. `arrived` has a weight for each of the village's portions, in
-// the harvest's order.
+// A delivery's harvest, village and round. Round 0 is the harvest's first offers, and each later
+// round has the number of the move that passed it on.
+pub type DeliveryKey = (Int, Int, Int)
+
+// A representative's confirmation. `arrived` has a weight for each of the delivery's portions, in
+// the order that they were offered.
 pub data Receipt { arrived: List<ArrivedWeight>, note: Note, representative_id: Text, at: Moment }
 
 pub fn Receipt.kg(self) -> Kg { @arrived.sum(weight => weight) }
@@ -106,12 +105,24 @@ pub fn Receipt.kg(self) -> Kg { @arrived.sum(weight => weight) }
 pub type Reason = Text
   where not it.is_blank() and it.char_count() <= 300, "Say why, in up to 300 characters."
 
-// Something that became of a harvest's portions after they were offered.
-pub data Move { harvest_number: Int, kind: MoveKind, author_id: Text, at: Moment }
+// Something that became of a harvest's portions after they were offered. `newest_harvest` is the
+// last one that had been offered by then, which puts a passed-on cut's turn among the others.
+pub data Move {
+  harvest_number: Int,
+  kind: MoveKind,
+  author_id: Text,
+  at: Moment,
+  newest_harvest: Int,
+}
 
 pub type MoveKind =
-  | handed_back(village_id: Int, reason: Reason)
+  | handed_back(village_id: Int, round: Int, reason: Reason)
+  | passed_on(offers: List<Offer>)
   | written_off(portions: List<Portion>, reason: Reason)
+
+pub fn Move.offers(self) -> [Offer] {
+  if @kind is :passed_on(offers) { offers } else { [] }
+}
 
 pub data MoveIndexes { harvest: store.Index<Int> }
 
@@ -134,11 +145,14 @@ pub type State {
   pub moves: store.Table<Int, Move, store.InMemory, MoveIndexes> = store.Table(),
   pub record: store.Table<Int, Entry> = store.Table(),
 
-  pub drafts: store.Table<Text, DraftHarvest> = store.Table(),     // by id
-  pub receipts: store.Table<(Int, Int), Receipt> = store.Table(),  // by harvest and village
+  pub drafts: store.Table<Text, DraftHarvest> = store.Table(),  // by id
+  pub receipts: store.Table<DeliveryKey, Receipt> = store.Table(),
 }
 
-pub State is store.Tables
+pub State is store.Tables { receipts as store.key_version(2, by: in_first_round) }
+
+// Receipts were saved by harvest and village until meat could be passed on.
+fn in_first_round(key: (Int, Int)) -> DeliveryKey? { (key.0, key.1, 0) }
 
 // The newest season is the one that's open. This is 0 until the first has started.
 pub fn State.current_season(self) -> Int { @seasons.size() }

@@ -1,10 +1,12 @@
 // Portions that were handed back, which wait for a ranger to pass them on or write them off.
-import calls
+import calls { Seen }
 import server/backend { Tx, User }
 import ./access
+import ./ledger
+import ./offers { Outcome, ShownOffer }
 import ./record
-import ./sharing { Portion }
-import ./state { Harvest, Reason, State }
+import ./sharing { Ledger, Offer, Portion }
+import ./state { Harvest, HarvestDetails, Reason, State }
 import ./whereabouts
 
 // Nothing waits once a season has ended.
@@ -12,6 +14,76 @@ fn portions_of(db: State, number: Int, harvest: Harvest) -> List<Portion> {
   if harvest.season != db.current_season() { return [] }
   whereabouts.waiting(harvest, whereabouts.moves_of(db, number))
 }
+
+// ## Passing on
+
+// What a ranger agrees to by passing on.
+pub data Plan { key harvest_number: Int, destinations: List<(Portion, Int)> }
+
+pub data Proposal { plan: Plan, offers: List<ShownOffer>, outcomes: List<Outcome> }
+
+// There's no proposal if nothing waits, or if every village is left out.
+pub data ShownWaiting {
+  details: HarvestDetails,
+  portions: List<Portion>,
+  handed_back_by: List<Text>,
+  paused: List<Text>,
+  proposal: Proposal?,
+}
+
+export query one(user: User, db: State, harvest_number: Int) -> ShownWaiting {
+  harvest = access.harvest_to_pass_on(db, user, harvest_number)
+  portions = portions_of(db, harvest_number, harvest)
+  current = ledger.for_passing_on(db, harvest_number)
+  villages = access.villages(db, user)
+  ShownWaiting {
+    details: harvest.details,
+    portions,
+    handed_back_by: villages.filter(it => current.left_out.has(it.0)).map(it => Text(it.1.name)),
+    paused: villages.filter(it => it.1.is_paused).map(it => Text(it.1.name)),
+    proposal: proposal_for(db, harvest_number, current, portions),
+  }
+}
+
+fn proposal_for(db: State, harvest_number: Int, current: Ledger, portions: [Portion]) -> Proposal? {
+  if portions.is_empty() or not current.has_a_taker() { return none }
+  proposed = sharing.propose(current, portions)
+  Proposal {
+    plan: plan_of(harvest_number, proposed),
+    offers: proposed.map(
+      it => offers.shown(db, db.current_season(), it, left_out: current.left_out)
+    ),
+    outcomes: current.standings.map(standing => offers.outcome(db, standing, proposed)),
+  }
+}
+
+fn plan_of(harvest_number: Int, proposed: [Offer]) -> Plan {
+  Plan { harvest_number, destinations: proposed.map(it => (it.portion, it.to.village_id)) }
+}
+
+// The server works the offers out again, so nothing that the browser sends can choose a village.
+export mutation pass_on(user: User, edit db: State, edit tx: Tx, seen: Seen<Plan>) {
+  number = seen.value.harvest_number
+  portions = portions_of(db, number, access.harvest_to_pass_on(db, user, number))
+  if portions.is_empty() {
+    fail calls.invalid("Nothing from harvest {number} is waiting now.")
+  }
+
+  current = ledger.for_passing_on(db, number)
+  if not current.has_a_taker() {
+    fail calls.invalid("Every village is paused, or has handed back some of this harvest.")
+  }
+
+  proposed = sharing.propose(current, portions)
+  seen.check_unchanged(
+    plan_of(number, proposed),
+    message: "The proposal has changed since you saw it. Look it over, and offer it again.",
+  )
+
+  whereabouts.add_move(edit db, tx, number, :passed_on(proposed))
+}
+
+// ## Writing off
 
 // A portion is never edited, so its number says what was seen.
 export mutation write_off(

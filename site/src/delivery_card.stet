@@ -111,7 +111,12 @@ view ConfirmButtons(delivery: Delivery) {
       class="primary"
       aria-label="It all arrived from harvest {delivery.harvest_number}"
       on.click={
-        await Server.deliveries.confirm(delivery.harvest_number, delivery.village_id, @as_sent)
+        await Server.deliveries.confirm(
+          delivery.harvest_number,
+          delivery.village_id,
+          @as_sent,
+          round: delivery.round,
+        )
         toasts.show("Thank you. The delivery is confirmed.", kind: :success)
       }
     >
@@ -158,14 +163,21 @@ view HandBackButton(delivery: Delivery) {
       <Icon name={icons.undo_2}/>"Hand back"
     </button>
   </div>
-  if @is_asking { <HandBackDialog delivery={delivery} on.close={@is_asking = false}/> }
+  if @is_asking {
+    <HandBackDialog delivery={delivery} on.close={@is_asking = false}/>
+  }
 }
 
 view HandBackDialog(delivery: Delivery, on.close) {
   <Dialog aria-label="Hand back this delivery?" on.close={on.close()}>
     <form
       on.submit={
-        await Server.deliveries.hand_back(delivery.harvest_number, delivery.village_id, form)
+        await Server.deliveries.hand_back(
+          delivery.harvest_number,
+          delivery.village_id,
+          form,
+          round: delivery.round,
+        )
         toasts.show("Handed back. A ranger can now pass it on.", kind: :success)
       }
     >

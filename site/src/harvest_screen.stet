@@ -22,7 +22,7 @@ view HarvestScreen(number: Int) at "/harvests/{number}" in Shell {
     <button class="print" on.click={Window.print()}><Icon name={icons.printer}/>"Print"</button>
   </header>
   <div class="cards">
-    for delivery in @harvest.deliveries key delivery.village_id {
+    for delivery in @harvest.deliveries key (delivery.village_id, delivery.round) {
       <DeliveryCard delivery={delivery}>
         <h2><a href="/villages/{delivery.village_id}">{delivery.village}</a></h2>
       </DeliveryCard>

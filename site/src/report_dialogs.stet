@@ -14,7 +14,12 @@ pub view DifferenceDialog(delivery: Delivery, as_sent: Report, on.close) {
       edits={edit @draft}
       key={delivery.harvest_number}
       on.submit={
-        await Server.deliveries.confirm(delivery.harvest_number, delivery.village_id, form)
+        await Server.deliveries.confirm(
+          delivery.harvest_number,
+          delivery.village_id,
+          form,
+          round: delivery.round,
+        )
       }
     >
       <h2>"What arrived?"</h2>
@@ -32,7 +37,12 @@ pub view CorrectionDialog(delivery: Delivery, saved: Report, on.close) {
       edits={edit @draft}
       key={delivery.harvest_number}
       on.submit={
-        await Server.deliveries.correct(delivery.harvest_number, delivery.village_id, form)
+        await Server.deliveries.correct(
+          delivery.harvest_number,
+          delivery.village_id,
+          form,
+          round: delivery.round,
+        )
         on.close()
       }
     >

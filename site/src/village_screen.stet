@@ -26,8 +26,14 @@ view VillageScreen(id: Int) at "/villages/{id}" in Shell {
   }
   <Deliveries title="To be confirmed" listed={@all.filter(it => it.status is :awaited)}/>
   if @season is some(current) { <VillageFigures id={id} current={current}/> }
-  <Deliveries title="Confirmed this season" listed={@all.filter(it => it.confirmation is not none)}/>
-  <Deliveries title="Handed back this season" listed={@all.filter(it => it.status is :handed_back)}/>
+  <Deliveries
+    title="Confirmed this season"
+    listed={@all.filter(it => it.confirmation is not none)}
+  />
+  <Deliveries
+    title="Handed back this season"
+    listed={@all.filter(it => it.status is :handed_back)}
+  />
 }
 
 fn summary(village: ListedVillage) -> Text {
@@ -66,7 +72,7 @@ view Deliveries(title: Str, listed: [Delivery]) {
   <section>
     <h2>{title}</h2>
     <div class="cards">
-      for delivery in listed key delivery.harvest_number {
+      for delivery in listed key (delivery.harvest_number, delivery.round) {
         <DeliveryCard delivery={delivery}>
           <h3>
             <a href="/harvests/{delivery.harvest_number}">

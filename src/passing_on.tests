@@ -1,0 +1,208 @@
+// Passing on what was handed back. The numbered cases are those that the owner gave.
+import calls { Edit, Seen }
+import tasks
+import server/scenarios
+import ../share/measures { ArrivedWeight }
+import ./conservancy { Cast, liver, report, ribs }
+import ./deliveries
+import ./drafts { NewPortions }
+import ./flood {
+  after_one_harvest, east, figures, hand_back, kilograms, line, north, pass_on, proposal,
+  representative, west,
+}
+import ./harvests
+import ./main { play }
+import ./seasons
+import ./villages { Details }
+import ./waiting
+import ./record
+import ./account
+
+test "case 1: what North hands back goes to the others, and North catches up later" with scenarios {
+  play(() => {
+    cast = after_one_harvest()
+    hand_back(1, north)
+    expect kilograms(cast).sum() == 60 and figures(cast).waiting_kg == 20
+    expect pass_on(cast, 1) == ["Fillet to East", "Ribs to West", "Neck to East"]
+    expect kilograms(cast) == [0, 30, 50] and line(cast) == ["West", "North", "East"]
+    season = figures(cast)
+    expect season.waiting_kg == 0 and season.steps.map(it => some(it.spread)) == [season.spread]
+    expect season.rotation.map(it => it.last?.cut else "") == ["", "Fillet", "Fillet"]
+    expect cast.bo.send(Server.harvests.list()).map(it => (it.kg.units, it.prized_cuts, it.awaited))
+      == [(800, 1, 4)]
+    expect cast.proposed([ribs(20), ribs(10)]) == ["North", "North"]
+  })
+}
+
+test "case 2: a ranger offers just what they saw, and it's a delivery of its own" with scenarios {
+  play(() => {
+    cast = after_one_harvest()
+    hand_back(1, north)
+    opened = proposal(cast, 1)
+    cast.ann.send(Server.deliveries.confirm(1, east, report([(4, 14)], "Some had spoiled.")))
+    expect cast.ranger.send(Server.waiting.pass_on(Seen.of(opened.plan))) fails e
+      and e.message.starts_with("The proposal has changed")
+
+    offered = proposal(cast, 1)
+    expect pass_on(cast, 1) == ["Fillet to East", "Ribs to East", "Neck to West"]
+    expect cast.chair.send(Server.waiting.pass_on(Seen.of(offered.plan))) fails e
+      and e.message == "Nothing from harvest 1 is waiting now."
+
+    theirs = cast.ann.send(Server.deliveries.to_village(east))
+    expect theirs.map(it => (it.kg.units, it.status)) == [(140, :awaited), (200, :short)]
+    (whole, round) = (report([(1, 4), (2, 10)]), theirs[0].round)
+    confirming = Server.deliveries.confirm(1, east, whole, round: round)
+    for other in [representative(north), copy cast.bo, copy cast.ranger, copy cast.chair] {
+      expect other.send(confirming) fails e and e.kind is :forbidden
+    }
+
+    cast.ann.send(confirming)
+    short = report([(1, 4), (2, 9)], "We weighed it.")
+    _ = cast.ann.send(Server.deliveries.correct(1, east, Edit.of(whole, short), round: round))
+    expect kilograms(cast) == [0, 27, 46]
+    expect cast.bo.send(Server.record.list()).rows[0].text
+      .starts_with("Corrected East's passed-on delivery from harvest 1, from 14.0 kg to 13.0 kg")
+  })
+}
+
+// This is case 3, up to the point at which no village is left.
+pub fn hand_back_everywhere(cast: Cast) {
+  hand_back(1, north)
+  _ = pass_on(cast, 1)
+  hand_back(1, east)
+  expect pass_on(cast, 1) == ["Fillet to West", "Neck to West"]
+  hand_back(1, west)
+}
+
+test "case 3: meat never goes back to a village, and is written off when none is left"
+    with scenarios {
+  play(() => {
+    cast = after_one_harvest()
+    lines_before = cast.bo.send(Server.record.list()).total
+    hand_back_everywhere(cast)
+    expect cast.ranger.send(Server.waiting.one(1)).proposal is none
+    cast.ranger.send(Server.waiting.write_off(1, [1, 3], "It spoiled"))
+    season = figures(cast)
+    expect kilograms(cast) == [0, 20, 50] and (season.waiting_kg, season.written_off_kg) == (0, 10)
+    expect season.shares.map(it => it.prized_cuts) == [1, 1, 1]
+    expect line(cast) == ["North", "East", "West"]
+    expect cast.bo.send(Server.record.list()).total == lines_before + 4
+  })
+}
+
+test "case 4: a village that's left out has its first cut before another has a second"
+    with scenarios {
+  play(() => {
+    cast = after_one_harvest()
+    expect cast.proposed([liver(2), ribs(10)]) == ["East", "West"]
+    _ = cast.offer([liver(2), ribs(10)])
+    for village_id in [east, west] { hand_back(2, village_id) }
+    expect proposal(cast, 2).offers.map(it => it.was_left_out) == [true, false]
+    expect pass_on(cast, 2) == ["Liver to West", "Ribs to North"]
+    hand_back(2, west)
+    expect pass_on(cast, 2) == ["Liver to North"]
+  })
+}
+
+test "case 5: a village that's left out keeps its place in the line" with scenarios {
+  play(() => {
+    cast = after_one_harvest()
+    _ = cast.offer([liver(2), liver(2)])
+    third = [liver(3), ribs(10), NewPortions { cut: "Neck", weight: 6 }]
+    expect cast.proposed(third) == ["North", "West", "East"]
+    _ = cast.offer(third)
+    for village_id in [north, east] { hand_back(3, village_id) }
+    expect pass_on(cast, 3) == ["Liver to West", "Neck to West"]
+    expect line(cast) == ["East", "North", "West"]
+  })
+}
+
+test "case 6: a representative who is only a member can't see a proposal, or pass on"
+    with scenarios {
+  play(() => {
+    cast = after_one_harvest()
+    hand_back(1, north)
+    passing = Server.waiting.pass_on(Seen.of(proposal(cast, 1).plan))
+    expect cast.ann.send(Server.waiting.one(1)) fails e and e.kind is :forbidden
+    expect cast.ann.send(passing) fails e and e.kind is :forbidden
+    cast.chair.send(passing)
+  })
+}
+
+test "case 7: a season ends once nothing waits, and keeps what was written off" with scenarios {
+  play(() => {
+    cast = after_one_harvest()
+    hand_back(1, north)
+    starting = Server.seasons.start(Seen.of(1), "Dry season")
+    expect cast.chair.send(starting) fails e and e.message.contains("harvest 1")
+    cast.ranger.send(Server.waiting.write_off(1, [1], "It spoiled"))
+    expect pass_on(cast, 1) == ["Ribs to West", "Neck to East"]
+    expect line(cast) == ["East", "West", "North"]
+    cast.chair.send(starting)
+
+    theirs = cast.bo.send(Server.deliveries.to_village(west))
+    expect theirs.size == 2 and cast.bo.send(Server.account.me()).village?.awaited == 2
+    for late in theirs {
+      expect cast.bo.send(
+        Server.deliveries.hand_back(1, west, "Too late", round: late.round)
+      ) fails e and e.message.starts_with("That season has ended")
+      whole = report(late.portions.map(it => (it.number, ArrivedWeight(it.weight))))
+      cast.bo.send(Server.deliveries.confirm(1, west, whole, round: late.round))
+    }
+
+    ended = figures(cast, 1)
+    expect ended.shares.sum(it => it.kg) == 76 and ended.written_off_kg == 4
+  })
+}
+
+test "a cut that's passed on takes its turn then, and not when its harvest was offered"
+    with scenarios {
+  play(() => {
+    cast = after_one_harvest()
+    _ = cast.offer([liver(2), liver(2), liver(2)])  // These go to East, West and North.
+    hand_back(1, north)
+    expect pass_on(cast, 1)[0] == "Fillet to East"
+    _ = cast.offer([liver(2)])
+    expect line(cast) == ["North", "East", "West"]
+    expect figures(cast).rotation.map(it => it.last?.cut else "") == ["Liver", "Fillet", "Liver"]
+  })
+}
+
+test "a paused village is left out, even of a first cut, and a new or resumed one isn't"
+    with scenarios {
+  play(() => {
+    cast = after_one_harvest()
+    hand_back(1, north)
+    first = proposal(cast, 1)
+    for village_id in [east, west] {
+      cast.change_village(village_id, it => { it.is_paused = true })
+    }
+
+    expect cast.ranger.send(Server.waiting.one(1)).proposal is none
+    expect cast.ranger.send(Server.waiting.pass_on(Seen.of(first.plan))) fails e
+      and e.message == "Every village is paused, or has handed back some of this harvest."
+
+    _ = cast.chair.send(Server.villages.add(Details { name: "South", households: 5 }))
+    expect proposal(cast, 1).offers.map(it => it.village) == ["South", "South", "South"]
+    cast.change_village(west, it => { it.is_paused = false })
+    expect pass_on(cast, 1) == ["Fillet to West", "Ribs to South", "Neck to South"]
+  })
+}
+
+test "of two passings and a writing off at the same moment, just one succeeds" with scenarios {
+  simulate(only: [], () => play(() => {
+    cast = after_one_harvest()
+    hand_back(1, north)
+    passing = Server.waiting.pass_on(Seen.of(proposal(cast, 1).plan))
+    replies = tasks.map_index(3, i => match i {
+      0 => cast.ranger.post_call(passing)
+      1 => cast.chair.post_call(passing)
+      else => cast.chair.post_call(Server.waiting.write_off(1, [2], "It spoiled"))
+    })
+
+    expect replies.count(it => it.status() == 200) == 1
+    season = figures(cast)
+    expect (kilograms(cast).sum(), season.waiting_kg, season.written_off_kg)
+      == if replies[2].status() == 200 { (60, 10, 10) } else { (80, 0, 0) }
+  }))
+}
