@@ -4,7 +4,9 @@ import server/backend { User }
 import ./access
 import ./deliveries { Delivery }
 import ./ledger
+import ./sharing { Portion }
 import ./state { Harvest, State }
+import ./whereabouts
 
 // Whatever people type is in a column of words, so that a spreadsheet won't take it for a date.
 const columns: List<(Text, csv.ColumnFormat)> = [
@@ -20,6 +22,8 @@ const columns: List<(Text, csv.ColumnFormat)> = [
   ("Kg arrived", :general),
   ("Confirmed by", :words),
   ("Note", :words),
+  ("Status", :general),
+  ("Handed back by", :words),
 ]
 
 // There's a row for each portion, so that the weights can be added up in any way.
@@ -28,28 +32,70 @@ export query spreadsheet(user: User, db: State, season: Int) -> Text {
   var sheet = csv.Writer.for_people(',', columns.map(((_, format)) => format))
   sheet.write_row(columns.map(((heading, _)) => heading))
   for (number, harvest) in ledger.harvests_in(db, season) {
-    for delivery in deliveries.of_harvest(db, user, number, harvest) {
-      for i in 0..delivery.portions.size { sheet.write_row(row(harvest, delivery, i)) }
+    all = deliveries.of_harvest(db, user, number, harvest)
+    handed_back = all.filter(it => it.status is :handed_back).sorted_by(it => it.round)
+    for (portion, place) in places(db, number, harvest, all) {
+      villages = handed_back.filter(it => it.portions.has(portion)).map(it => it.village)
+      sheet.write_row(row(number, harvest, portion, place, villages))
     }
   }
 
   "\u{feff}{sheet.take_text()}"  // Excel needs that mark to read letters such as ǃ and ê.
 }
 
-fn row(harvest: Harvest, delivery: Delivery, index: Int) -> List<Text> {
-  (portion, confirmation) = (delivery.portions[index], delivery.confirmation)
+// Where a portion is now, in the words of its row.
+data Place {
+  status: Text,
+  village: Text = "",
+  arrived: Text = "",
+  representative: Text = "",
+  note: Text = "",
+}
+
+fn places(db: State, number: Int, harvest: Harvest, all: [Delivery]) -> List<(Portion, Place)> {
+  moves = whereabouts.moves_of(db, number)
+  held = all.filter(it => it.status is not :handed_back).flat_map(delivery => {
+    List.filled_by(delivery.portions.size, i => (delivery.portions[i], place_in(delivery, i)))
+  })
+
+  held
+    + whereabouts.waiting(harvest, moves).map(it => (it, Place { status: "Waiting" }))
+    + whereabouts.written_off(moves).map(it => (it, Place { status: "Written off" }))
+}
+
+fn place_in(delivery: Delivery, index: Int) -> Place {
+  confirmation = delivery.confirmation
+    else return Place { status: "Awaited", village: delivery.village }
+  Place {
+    status: "Confirmed",
+    village: delivery.village,
+    arrived: "{confirmation.report.lines[index].arrived}",
+    representative: confirmation.representative,
+    note: confirmation.report.note,
+  }
+}
+
+fn row(
+  number: Int,
+  harvest: Harvest,
+  portion: Portion,
+  place: Place,
+  handed_back_by: [Text],
+) -> List<Text> {
   [
-    "{delivery.harvest_number}",
-    "{delivery.date}",
-    delivery.animals,
+    "{number}",
+    "{harvest.details.date}",
+    harvest.details.animals,
     harvest.details.permit,
-    delivery.village,
+    place.village,
     "{portion.number}",
     portion.cut,
     if portion.is_prized { "Yes" } else { "No" },
     "{portion.weight}",
-    confirmation.map(it => "{it.report.lines[index].arrived}") else "",
-    confirmation?.representative else "",
-    confirmation?.report.note else "",
+    place.arrived,
+    place.representative,
+    place.note,
+    place.status,
+    handed_back_by.join(", "),
   ]
 }
