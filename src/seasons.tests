@@ -42,9 +42,9 @@ test "a harvest stays with its own season, and the record says which season ende
       == "Ended Wet season. Started Dry season."
     expect cast.bo.send(Server.harvests.list()).map(it => it.season) == ["Dry season", "Wet season"]
     expect cast.bo.send(Server.report.spreadsheet(1)).lines()[1..]
-      == ["1,2027-03-01,Oryx,P-17,North,1,Ribs,No,9.0,,,"]
+      == ["1,2027-03-01,Oryx,P-17,North,1,Ribs,No,9.0,,,,Awaited,"]
     expect cast.bo.send(Server.report.spreadsheet(2)).lines()[1..]
-      == ["2,2027-03-01,Oryx,P-17,East,1,Liver,Yes,2.0,,,"]
+      == ["2,2027-03-01,Oryx,P-17,East,1,Liver,Yes,2.0,,,,Awaited,"]
   })
 }
 
@@ -56,8 +56,8 @@ test "an ended season's spreadsheet has the names that its villages ended with" 
     cast.change_village(1, east => { east.name = "Far East" })
     cast.change_village(2, west => { west.name = "East" })
     expect cast.bo.send(Server.report.spreadsheet(1)).lines()[1..] == [
-      "1,2027-03-01,Oryx,P-17,East,1,Liver,Yes,2.0,,,",
-      "1,2027-03-01,Oryx,P-17,West,2,Liver,Yes,1.0,,,",
+      "1,2027-03-01,Oryx,P-17,East,1,Liver,Yes,2.0,,,,Awaited,",
+      "1,2027-03-01,Oryx,P-17,West,2,Liver,Yes,1.0,,,,Awaited,",
     ]
   })
 }
