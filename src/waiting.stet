@@ -15,6 +15,20 @@ fn portions_of(db: State, number: Int, harvest: Harvest) -> List<Portion> {
   whereabouts.waiting(harvest, whereabouts.moves_of(db, number))
 }
 
+pub data ListedWaiting { key harvest_number: Int, details: HarvestDetails, portions: List<Portion> }
+
+export query list(user: User, db: State) -> List<ListedWaiting> {
+  access.check_may_pass_on(user)
+  ledger.with_waiting(db).map(number => {
+    harvest = access.harvest(db, user, number)
+    ListedWaiting {
+      harvest_number: number,
+      details: harvest.details,
+      portions: portions_of(db, number, harvest),
+    }
+  })
+}
+
 // ## Passing on
 
 // What a ranger agrees to by passing on.

@@ -12,6 +12,7 @@ import ./reset_screens
 import ./season_screen
 import ./village_screen
 import ./villages_screen
+import ./waiting_screen
 import ./welcome { Welcome }
 
 const config = site.Config {}

@@ -14,7 +14,10 @@ import ./words
 pub view DeliveryCard(delivery: Delivery, children: view()) {
   <article class="card stack delivery" class.to-confirm={delivery.may_confirm}>
     <header class="row">
-      <hgroup>children()</hgroup>
+      <hgroup>
+        children()
+        if delivery.round > 0 { <p>"Passed on"</p> }
+      </hgroup>
       <span class="badge end {tone(delivery.status)}">{status_text(delivery)}</span>
     </header>
     <ul>
@@ -43,6 +46,13 @@ pub view DeliveryCard(delivery: Delivery, children: view()) {
       <CorrectButton delivery={delivery} report={confirmation.report}/>
     }
   </article>
+}
+
+// A village can have several deliveries from one harvest, but no two with the same portion.
+fn source(delivery: Delivery) -> Text {
+  harvest: Text = "harvest {delivery.harvest_number}"
+  if delivery.round == 0 { return harvest }
+  "{harvest}, passed on with portion {delivery.portions[0].number}"
 }
 
 table tone(status: Status) -> Literal {
@@ -109,7 +119,7 @@ view ConfirmButtons(delivery: Delivery) {
   <div class="row buttons">
     <button
       class="primary"
-      aria-label="It all arrived from harvest {delivery.harvest_number}"
+      aria-label="It all arrived from {source(delivery)}"
       on.click={
         await Server.deliveries.confirm(
           delivery.harvest_number,
@@ -123,7 +133,7 @@ view ConfirmButtons(delivery: Delivery) {
       <Icon name={icons.check}/>"It all arrived"
     </button>
     <button
-      aria-label="Not as sent from harvest {delivery.harvest_number}"
+      aria-label="Not as sent from {source(delivery)}"
       on.click={@is_reporting = true}
     >
       "Not as sent"
@@ -140,7 +150,7 @@ view CorrectButton(delivery: Delivery, report: Report) {
   <div class="row buttons">
     <button
       class="small"
-      aria-label="Change the weights from harvest {delivery.harvest_number}"
+      aria-label="Change the weights from {source(delivery)}"
       on.click={@is_correcting = true}
     >
       "Change the weights"
@@ -157,7 +167,7 @@ view HandBackButton(delivery: Delivery) {
   <div class="row buttons">
     <button
       class="small"
-      aria-label="Hand back {delivery.village}'s delivery from harvest {delivery.harvest_number}"
+      aria-label="Hand back {delivery.village}'s delivery from {source(delivery)}"
       on.click={@is_asking = true}
     >
       <Icon name={icons.undo_2}/>"Hand back"

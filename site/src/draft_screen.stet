@@ -69,7 +69,7 @@ view DraftHeader(draft: ShownDraft) {
   }
 }
 
-view OutcomeTable(outcomes: List<Outcome>) {
+pub view OutcomeTable(outcomes: List<Outcome>) {
   live columns = [
     data_table.column("village", "Village"),
     data_table.column("kg", "Gets (kg)", numeric: true),

@@ -4,8 +4,10 @@ import extra/data_table { DataTable }
 import ../../src/account
 import ../../src/drafts
 import ../../src/harvests { ListedHarvest }
+import ../../src/waiting
 import ./harvest_dialogs { NewHarvestDialog }
 import ./layout { Shell }
+import ./offer_table { PortionName }
 import ./words
 
 view HarvestsScreen() at "/harvests" in Shell {
@@ -22,9 +24,33 @@ view HarvestsScreen() at "/harvests" in Shell {
       </button>
     }
   </header>
-  if @me.is_ranger { <Drafts/> }
+  if @me.is_ranger { <Waiting/> <Drafts/> }
   <HarvestTable rows={@all}/>
   if @is_starting { <NewHarvestDialog on.close={@is_starting = false}/> }
+}
+
+view Waiting() {
+  live found = Server.waiting.list()
+
+  for harvest in @found else [] {
+    <div class="card stack waiting">
+      <h2>"Waiting from harvest {harvest.harvest_number}: {harvest.details.animals}"</h2>
+      <ul class="list">
+        for portion in harvest.portions {
+          <li><div><PortionName portion={portion}/></div>" {words.kg(portion.weight)}"</li>
+        }
+      </ul>
+      <div class="row">
+        <a
+          class="button"
+          href="/harvests/waiting/{harvest.harvest_number}"
+          aria-label="Pass on or write off from harvest {harvest.harvest_number}"
+        >
+          "Pass on or write off"
+        </a>
+      </div>
+    </div>
+  }
 }
 
 view Drafts() {

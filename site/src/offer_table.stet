@@ -38,6 +38,7 @@ pub view OfferTable(offers: List<ShownOffer>, may_remove: Bool = false, on.remov
 }
 
 fn reason(offer: ShownOffer) -> Text {
+  if offer.was_left_out { return "Its first prized cut comes before another's second" }
   if offer.makes_up_turn { return "Makes up a missed turn" }
   if offer.portion.is_prized { "Its turn" } else { "Had least, at {words.share(offer.had)} each" }
 }
