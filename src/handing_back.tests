@@ -146,7 +146,8 @@ test "the committee hands a delivery back, and no screen calls it confirmed"
     tab.set_network(each(:ok, :lost_reply(1)), only: "/_calls/deliveries/hand_back")
     tab.click("Hand it back")
     wait(30s)
-    expect tab.has_text(css("main"), "Handed back by Committee")
+    expect tab.has_text(css(".move"), "By Committee")
+    expect tab.texts(css(".delivery h2")) == ["East", "West"]
     expect not tab.has_text(css("body"), "has been handed back")
     for address in ["/villages/1", "/harvests"] {
       tab.visit(address)

@@ -8,7 +8,8 @@ import ./account
 import ./deliveries { Delivery }
 import ./ledger
 import ./offers { ShownOffer }
-import ./state { Harvest, HarvestDetails, State }
+import ./sharing { Portion }
+import ./state { Harvest, HarvestDetails, Move, State }
 import ./whereabouts
 
 pub data ListedHarvest {
@@ -48,15 +49,47 @@ pub data ShownHarvest {
   offered_at: Moment,
   offers: List<ShownOffer>,
   deliveries: List<Delivery>,
+  waiting: List<Portion>,
+  written_off: List<Portion>,
+  moves: List<ShownMove>,  // The oldest is first.
 }
+
+pub data ShownMove { key number: Int, author: Text, at: Moment, kind: ShownKind }
+
+pub type ShownKind =
+  | handed_back(village: Text, portions: List<Portion>, reason: Text)
+  | passed_on(offers: List<ShownOffer>)
+  | written_off(portions: List<Portion>, reason: Text)
 
 export query one(user: User, db: State, number: Int) -> ShownHarvest {
   harvest = access.harvest(db, user, number)
+  moves = whereabouts.moves_of(db, number)
   ShownHarvest {
     details: harvest.details,
     ranger: account.name_of(db, harvest.ranger_id),
     offered_at: harvest.offered_at,
     offers: harvest.offers.map(offer => offers.shown(db, harvest.season, offer)),
     deliveries: deliveries.of_harvest(db, user, number, harvest),
+    waiting: whereabouts.waiting(harvest, moves),
+    written_off: whereabouts.written_off(moves),
+    moves: List.filled_by(moves.size, i => shown_move(db, harvest, moves[..i], moves[i])),
   }
+}
+
+fn shown_move(db: State, harvest: Harvest, earlier: [(Int, Move)], row: (Int, Move)) -> ShownMove {
+  (number, move) = row
+  kind: ShownKind = match move.kind {
+    :handed_back(village_id, round, reason) => :handed_back(
+      db.village_name(harvest.season, village_id),
+      whereabouts.portions_for(harvest, earlier, village_id, round),
+      reason,
+    )
+    :passed_on(passed) => {
+      left_out = whereabouts.left_out(earlier)
+      :passed_on(passed.map(it => offers.shown(db, harvest.season, it, left_out: left_out)))
+    }
+    :written_off(portions, reason) => :written_off(portions, reason)
+  }
+
+  ShownMove { number, author: account.name_of(db, move.author_id), at: move.at, kind }
 }

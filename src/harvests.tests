@@ -1,7 +1,9 @@
 import test_tabs { css, wait }
 import server/scenarios
 import ./conservancy { liver, report, ribs, set_up }
+import ./flood { after_one_harvest, east, hand_back, north, pass_on, west }
 import ./main { play }
+import ./waiting
 
 test "a ranger sees where each portion goes and why, and offers them" with scenarios, test_tabs {
   play(() => {
@@ -77,6 +79,68 @@ test "the list counts the deliveries that are still to be confirmed" with scenar
     expect cast.bo.open_tab("/harvests").texts(css("tbody tr")) == [
       "Harvest 2: Oryx 1 Mar 2027 Wet season 1,200.5 kg 0 2 to confirm",
       "Harvest 1: Oryx 1 Mar 2027 Wet season 2.0 kg 1 All confirmed",
+    ]
+  })
+}
+
+test "a harvest's page says where each portion goes now, and then how that came about"
+    with scenarios, test_tabs {
+  play(() => {
+    cast = after_one_harvest()
+    hand_back(1, north)
+    wait(1h)
+    _ = pass_on(cast, 1)
+    hand_back(1, east)
+    cast.chair.send(Server.waiting.write_off(1, [3], "It spoiled"))
+
+    tab = cast.ranger.open_tab("/harvests/1")
+    expect tab.texts(css("section:not(.move) .offers tbody tr"))[0]
+      == "1 Fillet Prized 4.0 kg North Its turn"
+    expect tab.texts(css(".move hgroup")) == [
+      "Handed back from North By Nora on 1 Mar 2027 at 11:00: “The river is up”",
+      "Passed on By Rudi on 1 Mar 2027 at 12:00",
+      "Handed back from East By Ann on 1 Mar 2027 at 12:00: “The river is up”",
+      "Written off By Committee on 1 Mar 2027 at 12:00: “It spoiled”",
+    ]
+    expect tab.texts(css(".move :is(li, tbody tr)")) == [
+      "1 Fillet Prized 4.0 kg",
+      "2 Ribs 10.0 kg",
+      "3 Neck 6.0 kg",
+      "1 Fillet Prized 4.0 kg East Its turn",
+      "2 Ribs 10.0 kg West Had least, at 2.00 kg each",
+      "3 Neck 6.0 kg East Had least, at 2.40 kg each",
+      "1 Fillet Prized 4.0 kg",
+      "3 Neck 6.0 kg",
+      "3 Neck 6.0 kg",
+    ]
+
+    for (width, is_printing) in [(1280, false), (320, false), (720, true)] {
+      tab.resize(width, 800)
+      tab.set_printing(is_printing)
+      expect not tab.overflows_horizontally(css("html"))
+        and not tab.has_text(css("main"), "Goes to")
+      expect tab.texts(css(".cards > article")) == [
+        "East Not confirmed 4 Shoulder 20.0 kg Total 20.0 kg",
+        "West Not confirmed 5 Hindquarter 40.0 kg Total 40.0 kg",
+        "West Passed on Not confirmed 2 Ribs 10.0 kg Total 10.0 kg",
+        "Waiting No village yet. Don't deliver these. 1 Fillet Prized 4.0 kg",
+        "Written off Don't deliver these. 3 Neck 6.0 kg",
+      ]
+    }
+  })
+}
+
+test "a harvest's page says why a cut went to a village that was left out"
+    with scenarios, test_tabs {
+  play(() => {
+    cast = after_one_harvest()
+    _ = cast.offer([liver(2), ribs(10)])
+    for village_id in [east, west] { hand_back(2, village_id) }
+    _ = pass_on(cast, 2)
+    hand_back(2, north)
+    expect cast.bo.open_tab("/harvests/2").texts(css(".move tbody tr")) == [
+      "1 Liver Prized 2.0 kg West Its first prized cut comes before another's second",
+      "2 Ribs 10.0 kg North Had least, at 2.00 kg each",
     ]
   })
 }

@@ -132,10 +132,7 @@ view ConfirmButtons(delivery: Delivery) {
     >
       <Icon name={icons.check}/>"It all arrived"
     </button>
-    <button
-      aria-label="Not as sent from {source(delivery)}"
-      on.click={@is_reporting = true}
-    >
+    <button aria-label="Not as sent from {source(delivery)}" on.click={@is_reporting = true}>
       "Not as sent"
     </button>
   </div>

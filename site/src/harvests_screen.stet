@@ -7,7 +7,7 @@ import ../../src/harvests { ListedHarvest }
 import ../../src/waiting
 import ./harvest_dialogs { NewHarvestDialog }
 import ./layout { Shell }
-import ./offer_table { PortionName }
+import ./offer_table { PortionList }
 import ./words
 
 view HarvestsScreen() at "/harvests" in Shell {
@@ -35,11 +35,7 @@ view Waiting() {
   for harvest in @found else [] {
     <div class="card stack waiting">
       <h2>"Waiting from harvest {harvest.harvest_number}: {harvest.details.animals}"</h2>
-      <ul class="list">
-        for portion in harvest.portions {
-          <li><div><PortionName portion={portion}/></div>" {words.kg(portion.weight)}"</li>
-        }
-      </ul>
+      <PortionList portions={harvest.portions}/>
       <div class="row">
         <a
           class="button"

@@ -5,11 +5,17 @@ import ../../src/offers { ShownOffer }
 import ../../src/sharing { Portion }
 import ./words
 
-pub view OfferTable(offers: List<ShownOffer>, may_remove: Bool = false, on.remove: Int) {
+// `is_past` is for offers that may no longer stand, so that nobody loads a truck by them.
+pub view OfferTable(
+  offers: List<ShownOffer>,
+  may_remove: Bool = false,
+  is_past: Bool = false,
+  on.remove: Int,
+) {
   live columns = [
     data_table.column("portion.cut", "Portion", width: 178),
     data_table.column("portion.weight", "Weight", width: 98, numeric: true),
-    data_table.column("village", "Goes to", width: 186),
+    data_table.column("village", if is_past { "Offered to" } else { "Goes to" }, width: 186),
     data_table.column("why", "Why", width: 210, has_data: false),
     data_table.actions_column("Remove"),
   ].filter(column => may_remove or not column.is_actions)
@@ -47,6 +53,17 @@ view RemoveButton(number: Int, on.press) {
   <button class="ghost icon small" aria-label="Remove portion {number}" on.click={await on.press()}>
     <Icon name={icons.x}/>
   </button>
+}
+
+pub view PortionList(portions: [Portion]) {
+  <ul class="list">
+    for portion in portions {
+      <li>
+        <div><PortionName portion={portion}/></div>
+        <span class="number">" {words.kg(portion.weight)}"</span>
+      </li>
+    }
+  </ul>
 }
 
 pub view PortionName(portion: Portion) {

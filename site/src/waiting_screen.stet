@@ -7,7 +7,7 @@ import ../../src/sharing { Portion }
 import ../../src/waiting { Plan, ShownWaiting }
 import ./draft_screen { OutcomeTable }
 import ./layout { DialogButtons, ReasonField, Shell }
-import ./offer_table { OfferTable, PortionName }
+import ./offer_table { OfferTable, PortionList, PortionName }
 import ./words
 
 view WaitingScreen(number: Int) at "/harvests/waiting/{number}" in Shell {
@@ -45,11 +45,7 @@ view WaitingScreen(number: Int) at "/harvests/waiting/{number}" in Shell {
     <p class="alert warning left-out">
       "There's no proposal, since every village is left out. {who_is_left_out(@shown)}"
     </p>
-    <ul class="list">
-      for portion in @shown.portions {
-        <li><div><PortionName portion={portion}/></div>" {words.kg(portion.weight)}"</li>
-      }
-    </ul>
+    <PortionList portions={@shown.portions}/>
   }
   if @is_writing_off {
     <WriteOffDialog number={number} portions={@shown.portions} on.close={@is_writing_off = false}/>
@@ -57,8 +53,13 @@ view WaitingScreen(number: Int) at "/harvests/waiting/{number}" in Shell {
 }
 
 fn who_is_left_out(shown: ShownWaiting) -> Text {
-  handed_back: Text = "Left out for handing back some of this harvest: {shown.handed_back_by.join(", ")}."
-  if shown.paused.is_empty() { handed_back } else { "{handed_back} Paused: {shown.paused.join(", ")}." }
+  handed_back: Text =
+    "Left out for handing back some of this harvest: {shown.handed_back_by.join(", ")}."
+  if shown.paused.is_empty() {
+    handed_back
+  } else {
+    "{handed_back} Paused: {shown.paused.join(", ")}."
+  }
 }
 
 view PassOnButton(plan: Plan) {
@@ -70,7 +71,11 @@ view PassOnButton(plan: Plan) {
     class="primary"
     on.click={
       detail = "An offer can't be changed or taken back."
-      if await dialog.confirm("Pass on {@count}, {@weight} in all?", detail: detail, accept: "Offer") {
+      if await dialog.confirm(
+        "Pass on {@count}, {@weight} in all?",
+        detail: detail,
+        accept: "Offer",
+      ) {
         await Server.waiting.pass_on(@decision.seen)
         router.replace("/harvests/{plan.harvest_number}")
         toasts.show("Passed on. The villages can now see what's coming.", kind: :success)

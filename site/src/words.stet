@@ -12,6 +12,11 @@ pub fn date(day: time.Date) -> Text { "{day.day} {months[day.month - 1]} {day.ye
 
 pub fn moment(at: Moment) -> Text { date(namibia.date(at)) }
 
+pub fn date_and_time(at: Moment) -> Text {
+  minute = namibia.minute_of_day(at)
+  "{moment(at)} at {(minute / 60).zero_pad(2)}:{(minute % 60).zero_pad(2)}"
+}
+
 pub fn kg(weight: Kg) -> Text { "{(weight.units / 10).with_commas()}.{weight.units % 10} kg" }
 
 pub fn portions(count: Int) -> Text { count.with_noun("portion", "portions") }
