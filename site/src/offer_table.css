@@ -1,4 +1,5 @@
 .portion { display: inline-flex; flex-wrap: wrap; align-items: center; gap: 0.2rem 0.5rem }
+.portions { max-width: 28rem }
 .prized { background: var(--gold); color: var(--gold-text) }
 
 /* This is the number that goes on the portion's bag. */

@@ -56,7 +56,7 @@ view RemoveButton(number: Int, on.press) {
 }
 
 pub view PortionList(portions: [Portion]) {
-  <ul class="list">
+  <ul class="list portions">
     for portion in portions {
       <li>
         <div><PortionName portion={portion}/></div>

@@ -12,7 +12,7 @@ pub view DifferenceDialog(delivery: Delivery, as_sent: Report, on.close) {
   <Dialog aria-label="What arrived?" on.close={on.close()}>
     <form
       edits={edit @draft}
-      key={delivery.harvest_number}
+      key={(delivery.harvest_number, delivery.round)}
       on.submit={
         await Server.deliveries.confirm(
           delivery.harvest_number,
@@ -35,7 +35,7 @@ pub view CorrectionDialog(delivery: Delivery, saved: Report, on.close) {
   <Dialog aria-label="Correct what arrived" on.close={on.close()}>
     <form
       edits={edit @draft}
-      key={delivery.harvest_number}
+      key={(delivery.harvest_number, delivery.round)}
       on.submit={
         await Server.deliveries.correct(
           delivery.harvest_number,
