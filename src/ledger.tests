@@ -12,6 +12,7 @@ import ./people { id_of, invited }
 import ./seasons
 import ./state { Name }
 import ./villages { Details }
+import ./waiting
 
 type Pick = Int where 0 <= it <= 11          // This wraps round whatever there is to pick from.
 type FewHouseholds = Int where 1 <= it <= 5  // Small numbers make ties likely.
@@ -27,6 +28,9 @@ type Step =
   | confirm(delivery: Pick, Arrivals)
   | lose(delivery: Pick)
   | correct(delivery: Pick, Arrivals)
+  | hand_back(delivery: Pick)
+  | pass_on(harvest: Pick)
+  | write_off(harvest: Pick, every_nth: Pick)
   | add_village(FewHouseholds, is_paused: Bool)
   | recount(village: Pick, FewHouseholds)
   | pause_or_resume(village: Pick)
@@ -42,13 +46,16 @@ data Tally {
   prized_cuts: Int = 0,
 }
 
-// `sent` has each portion's number and weight.
+data Piece { harvest: Int, number: Int, weight: Weight, is_prized: Bool }
+
 data Delivery {
   harvest: Int,
+  round: Int,
   season: Int,
   place: Int,
-  sent: List<(Int, Weight)>,
+  sent: List<Piece>,
   report: Report? = none,
+  is_handed_back: Bool = false,
 }
 
 data Model {
@@ -59,9 +66,12 @@ data Model {
   never_prized: List<Int> = [0, 1, 2],  // These go ahead of the queue.
   queue: List<Int> = [],                // This has the longest wait first.
   turns: List<Int> = [0, 0, 0],
-  ever_paused: List<Int> = [],
+  ever_passed_over: List<Int> = [],  // These have been paused or left out.
   deliveries: List<Delivery> = [],
   harvests: Int = 0,
+  moves: Int = 0,
+  waiting: List<Piece> = [],
+  written_off_tenths: List<Int> = [0],  // This has one for each season.
   // This is another of the committee, who is invited when they're needed.
   deputy: TestClient? = none,
 }
@@ -96,54 +106,69 @@ fn client_of(cast: Cast, person: Person) -> TestClient {
 
 // ## Offering
 
-fn Model.take_turn(edit self) -> Int {
-  place = @line()[0]
+// The villages that may be offered some of this harvest, in the order of the line.
+fn Model.takers(self, harvest: Int) -> List<Int> {
+  @line().filter(place => {
+    not @deliveries.any(it => it.harvest == harvest and it.place == place and it.is_handed_back)
+  })
+}
+
+fn Model.whose_turn(self, harvest: Int) -> Int {
+  usual = @takers(harvest)[0]
+  if @never_prized.has(usual) { return usual }
+  @never_prized.filter(it => @shares(it)).min() else usual
+}
+
+fn Model.take_turn(edit self, place: Int) {
   @never_prized.retain(it => it != place)
   @queue.retain(it => it != place)
   @queue.push(place)
   @turns[place] += 1
   @villages()[place].prized_cuts += 1
-  place
 }
 
 // 120 is a multiple of every count of households here, so the division is exact.
-fn Model.neediest(self) -> Int {
-  @line()
+fn Model.neediest(self, harvest: Int) -> Int {
+  @takers(harvest)
     .sorted_by(place => {
       Tally { households, tenths, .. } = @villages()[place]
       (tenths * 120 / households, -households, place)
     })[0]
 }
 
-fn Model.send(edit self, place: Int, number: Int, weight: Weight) {
-  @villages()[place].tenths += weight.units
-  @villages()[place].awaited_tenths += weight.units
-  if @deliveries.find_where(it => it.harvest == @harvests and it.place == place) is some(at) {
-    @deliveries[at].sent.push((number, weight))
+fn Model.send(edit self, place: Int, round: Int, piece: Piece) {
+  @villages()[place].tenths += piece.weight.units
+  @villages()[place].awaited_tenths += piece.weight.units
+  (harvest, season) = (piece.harvest, @seasons.size)
+  if @deliveries.find_where(it => (it.harvest, it.round, it.place) == (harvest, round, place))
+      is some(at) {
+    @deliveries[at].sent.push(piece)
   } else {
-    season = @seasons.size
-    @deliveries.push(Delivery { harvest: @harvests, season, place, sent: [(number, weight)] })
+    @deliveries.push(Delivery { harvest, round, season, place, sent: [piece] })
   }
 }
 
+// Returns each portion's number and village, and whether it makes up a turn.
+fn Model.share_out(edit self, round: Int, pieces: [Piece]) -> List<(Int, Text, Bool)> {
+  var decided = List<(Int, Text, Bool)>()
+  for piece in pieces.sorted_by(it => (not it.is_prized, -it.weight.units, it.number)) {
+    place = if piece.is_prized { @whose_turn(piece.harvest) } else { @neediest(piece.harvest) }
+    decided.push((piece.number, name_of(place), piece.is_prized and @owed(place) > 0))
+    if piece.is_prized { @take_turn(place) }
+    @send(place, round, piece)
+  }
+
+  decided
+}
+
 fn Model.offer(edit self, cast: Cast, cuts: [Cut]) {
-  var prized = List<(Int, Weight)>(), plain = List<(Int, Weight)>()
-  for i, cut in cuts {
-    match cut {
-      :prized(weight) => prized.push((i + 1, weight))
-      :plain(weight) => plain.push((i + 1, weight))
-    }
-  }
-
   @harvests += 1
-  var expected = List<(Int, Text, Bool)>()
-  for i, portion in heaviest_first(prized) + heaviest_first(plain) {
-    makes_up_turn = i < prized.size and @owed(@line()[0]) > 0
-    place = if i < prized.size { @take_turn() } else { @neediest() }
-    @send(place, portion.0, portion.1)
-    expected.push((portion.0, name_of(place), makes_up_turn))
-  }
+  pieces = List.filled_by(cuts.size, i => {
+    (:plain(weight) | :prized(weight)) = cuts[i]
+    Piece { harvest: @harvests, number: i + 1, weight, is_prized: cuts[i] is :prized(_) }
+  })
 
+  expected = @share_out(0, pieces)
   portions = cuts.map(cut => match cut {
     :prized(kg) => liver(kg)
     :plain(kg) => ribs(kg)
@@ -153,16 +178,12 @@ fn Model.offer(edit self, cast: Cast, cuts: [Cut]) {
   expect harvest.offers.map(it => (it.portion.number, it.village, it.makes_up_turn)) == expected
 }
 
-fn heaviest_first(portions: [(Int, Weight)]) -> List<(Int, Weight)> {
-  portions.sorted_by(((number, weight)) => (-weight.units, number))
-}
-
 // ## Confirming
 
 fn Delivery.report_of(self, arrivals: [ArrivedWeight?]) -> Report {
   var lines = List<(Int, ArrivedWeight)>()
   for i, portion in @sent {
-    lines.push((portion.0, (arrivals.get(i) else none) else ArrivedWeight(portion.1)))
+    lines.push((portion.number, (arrivals.get(i) else none) else ArrivedWeight(portion.weight)))
   }
 
   report(lines, "Weighed here.")
@@ -175,6 +196,7 @@ fn Model.pick_delivery(self, pick: Pick, is_confirmed: Bool) -> (Int, Person)? {
   var choices = List<(Int, Person)>()
   for at, delivery in @deliveries {
     person = @representatives[delivery.place] else continue
+    if delivery.is_handed_back { continue }
     if (delivery.report is not none) == is_confirmed { choices.push((at, person)) }
   }
 
@@ -185,13 +207,14 @@ fn Model.confirm(edit self, cast: Cast, pick: Pick, arrivals: [ArrivedWeight?]) 
   (at, representative) = @pick_delivery(pick, false) else return
   edit delivery = @deliveries[at]
   arrived = delivery.report_of(arrivals)
-  confirming = Server.deliveries.confirm(delivery.harvest, delivery.place + 1, arrived)
+  confirming =
+    Server.deliveries.confirm(delivery.harvest, delivery.place + 1, arrived, round: delivery.round)
   for other in Person.all.filter(it => it != representative) {
     expect client_of(cast, other).send(confirming) fails e and e.kind is :forbidden
   }
 
   client_of(cast, representative).send(confirming)
-  sent_tenths = delivery.sent.sum(it => it.1.units)
+  sent_tenths = delivery.sent.sum(it => it.weight.units)
   edit tally = @seasons[delivery.season - 1][delivery.place]
   tally.tenths += tenths_in(arrived) - sent_tenths
   tally.awaited_tenths -= sent_tenths
@@ -202,7 +225,12 @@ fn Model.correct(edit self, cast: Cast, pick: Pick, arrivals: [ArrivedWeight?]) 
   (at, representative) = @pick_delivery(pick, true) else return
   edit delivery = @deliveries[at]
   (was, now) = (copy delivery.report else panic("it's confirmed"), delivery.report_of(arrivals))
-  correcting = Server.deliveries.correct(delivery.harvest, delivery.place + 1, Edit.of(was, now))
+  correcting = Server.deliveries.correct(
+    delivery.harvest,
+    delivery.place + 1,
+    Edit.of(was, now),
+    round: delivery.round,
+  )
   for other in Person.all.filter(it => it != representative) {
     expect client_of(cast, other).send(correcting) fails e and e.kind is :forbidden
   }
@@ -218,6 +246,73 @@ fn Model.correct(edit self, cast: Cast, pick: Pick, arrivals: [ArrivedWeight?]) 
   delivery.report = now
 }
 
+// ## Handing back, passing on and writing off
+
+// This picks any delivery at all, so it's often refused.
+fn Model.hand_back(edit self, cast: Cast, pick: Pick) {
+  if @deliveries.is_empty() { return }
+  edit delivery = @deliveries[@deliveries.size - 1 - pick % @deliveries.size]
+  Delivery { harvest, place, round, .. } = copy delivery
+  handing_back = Server.deliveries.hand_back(harvest, place + 1, "The river is up", round: round)
+  person = @representatives[place] else Person.admin
+  for other in Person.all.filter(it => it != person and it != :admin) {
+    expect client_of(cast, other).send(handing_back) fails e and e.kind is :forbidden
+  }
+
+  if delivery.report is not none or delivery.is_handed_back or delivery.season < @seasons.size {
+    expect client_of(cast, person).send(handing_back) fails e and e.kind is :invalid
+    return
+  }
+
+  client_of(cast, person).send(handing_back)
+  delivery.is_handed_back = true
+  sent = copy delivery.sent
+  @villages()[place].tenths -= sent.sum(it => it.weight.units)
+  @villages()[place].awaited_tenths -= sent.sum(it => it.weight.units)
+  @waiting += sent
+  @ever_passed_over.push(place)
+  @moves += 1
+}
+
+fn Model.pick_waiting(self, pick: Pick) -> (Int, List<Piece>)? {
+  if @waiting.is_empty() { return none }
+  harvest = @waiting[pick % @waiting.size].harvest
+  (harvest, @waiting.filter(it => it.harvest == harvest))
+}
+
+fn Model.pass_on(edit self, cast: Cast, pick: Pick) {
+  (harvest, pieces) = @pick_waiting(pick) else return
+  found = cast.ranger.send(Server.waiting.one(harvest)).proposal
+  expect (found is none) == @takers(harvest).is_empty()
+  proposal = found else return
+  @moves += 1
+  expect proposal.offers.map(it => (it.portion.number, it.village, it.makes_up_turn))
+    == @share_out(@moves, pieces)
+  cast.ranger.send(Server.waiting.pass_on(Seen.of(proposal.plan)))
+  @waiting.retain(it => it.harvest != harvest)
+  expect_no_harm(cast, harvest)
+}
+
+fn Model.write_off(edit self, cast: Cast, pick: Pick, every_nth: Pick) {
+  (harvest, pieces) = @pick_waiting(pick) else return
+  chosen = pieces.chunks(every_nth % 3 + 1).map(chunk => chunk[0])
+  cast.ranger.send(Server.waiting.write_off(harvest, chosen.map(it => it.number), "It spoiled"))
+  @waiting.retain(it => not chosen.has(it))
+  @written_off_tenths[@seasons.size - 1] += chosen.sum(it => it.weight.units)
+  @moves += 1
+  expect_no_harm(cast, harvest)
+}
+
+// Whatever the rules, each portion is in one place, and hasn't been to the same village twice.
+fn expect_no_harm(cast: Cast, number: Int) {
+  harvest = cast.bo.send(Server.harvests.one(number))
+  held = harvest.deliveries.filter(it => it.status is not :handed_back).flat_map(it => it.portions)
+  expect (held + harvest.waiting + harvest.written_off).map(it => it.number).sorted()
+    == harvest.offers.map(it => it.portion.number).sorted()
+  trips = harvest.deliveries.flat_map(to => to.portions.map(it => (it.number, to.village_id)))
+  expect Set.of(trips).size == trips.size
+}
+
 // ## The committee's changes
 
 fn Model.add_village(edit self, cast: Cast, households: FewHouseholds, is_paused: Bool) {
@@ -228,7 +323,7 @@ fn Model.add_village(edit self, cast: Cast, households: FewHouseholds, is_paused
   @representatives.push(none)
   @never_prized.push(place)
   @turns.push(max(0, @most_turns() - 1))
-  if is_paused { @ever_paused.push(place) }
+  if is_paused { @ever_passed_over.push(place) }
 }
 
 fn Model.pause_or_resume(edit self, cast: Cast, place: Int) {
@@ -240,7 +335,7 @@ fn Model.pause_or_resume(edit self, cast: Cast, place: Int) {
 
   cast.change_village(place + 1, village => { village.is_paused = not village.is_paused })
   @villages()[place].is_paused = @shares(place)
-  @ever_paused.push(place)
+  @ever_passed_over.push(place)
 }
 
 // Someone who represents another village leaves that one first.
@@ -267,7 +362,15 @@ fn Model.appoint(edit self, cast: Cast, place: Int, person: Person?) {
 
 fn Model.start_season(edit self, cast: Cast) {
   name = Name.of("After {@seasons.size}") else panic("it's short")
-  cast.chair.send(Server.seasons.start(Seen.of(@seasons.size), name))
+  starting = Server.seasons.start(Seen.of(@seasons.size), name)
+  if not @waiting.is_empty() {
+    expect cast.chair.send(starting) fails e
+      and @waiting.all(it => e.message.contains("harvest {it.harvest} "))
+    return
+  }
+
+  cast.chair.send(starting)
+  @written_off_tenths.push(0)
   @seasons.push(@villages().map(it => Tally { households: it.households, is_paused: it.is_paused }))
 }
 
@@ -280,6 +383,9 @@ fn Model.follow(edit self, cast: Cast, step: Step) {
     :confirm(pick, arrivals) => @confirm(cast, pick, arrivals)
     :lose(pick) => @confirm(cast, pick, List.filled(max_portions, some(ArrivedWeight(0))))
     :correct(pick, arrivals) => @correct(cast, pick, arrivals)
+    :hand_back(pick) => @hand_back(cast, pick)
+    :pass_on(pick) => @pass_on(cast, pick)
+    :write_off(pick, every_nth) => @write_off(cast, pick, every_nth)
     :add_village(households, is_paused) => @add_village(cast, households, is_paused)
     :recount(pick, households) => {
       cast.change_village(pick % count + 1, village => { village.households = households })
@@ -306,6 +412,8 @@ fn Model.compare(self, cast: Cast) {
     })
 
     expect shown == tallies
+    expect season.waiting_kg.units == if is_open { @waiting.sum(it => it.weight.units) } else { 0 }
+    expect season.written_off_kg.units == @written_off_tenths[i]
     expect season.rotation.map(it => it.village_id - 1) == if is_open { @line() } else { [] }
 
     owed = (season.rotation + season.paused_and_owed)
@@ -314,7 +422,7 @@ fn Model.compare(self, cast: Cast) {
     expect owed.sorted() == if is_open { @debts() } else { [] }
 
     // Whatever the rule, a village that has always shared mustn't fall behind.
-    expect owed.all(((place, _)) => @ever_paused.has(place))
+    expect owed.all(((place, _)) => @ever_passed_over.has(place))
   }
 }
 
@@ -333,6 +441,18 @@ test "the server shares any run of seasons as a plain model does" (steps: List<S
     with scenarios {
   set_time_limit(5m)
   play_steps(steps)
+}
+
+test "and so it does when meat is handed back and passed on after every step" (
+  steps: List<(Step, Pick, Pick)>,
+) with scenarios {
+  set_time_limit(5m)
+  hunt = Step.offer(:prized(2), [:plain(12), :plain(30), :plain(12), :plain(5)])
+  play_steps(
+    [hunt] + steps.flat_map(((step, delivery, harvest)) => {
+      [:hand_back(delivery), step, :pass_on(harvest)]
+    })
+  )
 }
 
 // Generated runs are mostly short, so this one is sure to have each kind of step after the others.
@@ -371,6 +491,37 @@ test "three eventful seasons go as the model says" with scenarios {
   ])
 }
 
+test "a wet season in which two harvests are passed on by turns goes as the model says"
+    with scenarios {
+  hunt = Step.offer(:prized(3), [:prized(2), :prized(2), :plain(30), :plain(12), :plain(12)])
+  play_steps([
+    hunt,
+    :add_village(2, is_paused: false),
+    :add_village(3, is_paused: false),
+    :offer(:prized(1), [:plain(9)]),
+    :hand_back(0),  // The second newcomer hands back its ribs, and has never had a cut.
+    :hand_back(1),
+    :hand_back(2),  // This is from the first harvest.
+    :start_season,  // That's refused.
+    :pass_on(0),    // The newer harvest's cut goes first.
+    :pass_on(0),
+    :hand_back(0),
+    hunt,
+    :pause_or_resume(0),
+    :write_off(0, 1),
+    :pass_on(0),
+    :confirm(3, [1]),
+    :hand_back(0),
+    :hand_back(1),
+    :pass_on(0),
+    :pass_on(0),
+    :start_season,
+    :hand_back(0),  // That's too late.
+    :confirm(6, []),
+    hunt,
+  ])
+}
+
 test "a harvest of 200 portions goes as the model says" with scenarios {
   cuts = List.filled_by(max_portions, i => {
     weight = Weight(Kg.units(5_000 - i * 37 % 90 * 55))
@@ -382,6 +533,9 @@ test "a harvest of 200 portions goes as the model says" with scenarios {
     var model = Model {}
     model.offer(cast, cuts)
     model.confirm(cast, 1, [0, none, 500])
+    model.hand_back(cast, 0)
+    model.write_off(cast, 0, 2)
+    model.pass_on(cast, 0)
     model.compare(cast)
   })
 }
