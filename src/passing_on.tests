@@ -1,17 +1,18 @@
 // Passing on what was handed back. The numbered cases are those that the owner gave.
 import calls { Edit, Seen }
 import tasks
-import server/scenarios
+import server/scenarios { kill, start }
 import ../share/measures { ArrivedWeight }
-import ./conservancy { Cast, liver, report, ribs }
+import ./conservancy { Cast, liver, ribs }
 import ./deliveries
 import ./drafts { NewPortions }
 import ./flood {
-  after_one_harvest, east, figures, hand_back, kilograms, line, north, pass_on, proposal,
-  representative, west,
+  after_one_harvest, east, figures, hand_back, kilograms, line, north, pass_on,
+  play_on_saved_harvest, proposal, representative, west,
 }
 import ./harvests
 import ./main { play }
+import ./report
 import ./seasons
 import ./villages { Details }
 import ./waiting
@@ -19,19 +20,48 @@ import ./record
 import ./account
 
 test "case 1: what North hands back goes to the others, and North catches up later" with scenarios {
-  play(() => {
-    cast = after_one_harvest()
-    hand_back(1, north)
-    expect kilograms(cast).sum() == 60 and figures(cast).waiting_kg == 20
-    expect pass_on(cast, 1) == ["Fillet to East", "Ribs to West", "Neck to East"]
-    expect kilograms(cast) == [0, 30, 50] and line(cast) == ["West", "North", "East"]
-    season = figures(cast)
-    expect season.waiting_kg == 0 and season.steps.map(it => some(it.spread)) == [season.spread]
-    expect season.rotation.map(it => it.last?.cut else "") == ["", "Fillet", "Fillet"]
-    expect cast.bo.send(Server.harvests.list()).map(it => (it.kg.units, it.prized_cuts, it.awaited))
-      == [(800, 1, 4)]
-    expect cast.proposed([ribs(20), ribs(10)]) == ["North", "North"]
-  })
+  play(() => play_case_1(after_one_harvest()))
+}
+
+test "case 8: it's the same on older data, with restarts, and when requests are sent again"
+    with scenarios {
+  (restarts, repeats) = (each(false, true), each(false, true))
+  play_on_saved_harvest(cast => play_case_1(cast, restarts: restarts, repeats: repeats))
+}
+
+fn restart() {
+  kill()
+  start([])
+}
+
+fn play_case_1(cast: Cast, restarts: Bool = false, repeats: Bool = false) {
+  nora = representative(north).with_header("idempotency-key", "k1")
+  lines_before = cast.bo.send(Server.record.list()).total
+  for _ in 0..if repeats { 2 } else { 1 } {
+    nora.send(Server.deliveries.hand_back(1, north, "The river is up"))
+    if restarts { restart() }
+  }
+
+  expect kilograms(cast).sum() == 60 and figures(cast).waiting_kg == 20
+  shown = proposal(cast, 1)
+  expect shown.offers.map(it => "{it.portion.cut} to {it.village}")
+    == ["Fillet to East", "Ribs to West", "Neck to East"]
+  for _ in 0..if repeats { 2 } else { 1 } {
+    cast.ranger.with_header("idempotency-key", "k2")
+      .send(Server.waiting.pass_on(Seen.of(shown.plan)))
+    if restarts { restart() }
+  }
+
+  expect cast.bo.send(Server.record.list()).total == lines_before + 1
+  rows = cast.bo.send(Server.report.spreadsheet(1)).lines()[1..].map(it => Text(it))
+  expect rows.size == 5 and rows.count(it => it.ends_with(",North")) == 3
+  expect kilograms(cast) == [0, 30, 50] and line(cast) == ["West", "North", "East"]
+  season = figures(cast)
+  expect season.waiting_kg == 0 and season.steps.map(it => some(it.spread)) == [season.spread]
+  expect season.rotation.map(it => it.last?.cut else "") == ["", "Fillet", "Fillet"]
+  expect cast.bo.send(Server.harvests.list()).map(it => (it.kg.units, it.prized_cuts, it.awaited))
+    == [(800, 1, 4)]
+  expect cast.proposed([ribs(20), ribs(10)]) == ["North", "North"]
 }
 
 test "case 2: a ranger offers just what they saw, and it's a delivery of its own" with scenarios {
@@ -39,7 +69,9 @@ test "case 2: a ranger offers just what they saw, and it's a delivery of its own
     cast = after_one_harvest()
     hand_back(1, north)
     opened = proposal(cast, 1)
-    cast.ann.send(Server.deliveries.confirm(1, east, report([(4, 14)], "Some had spoiled.")))
+    cast.ann.send(
+      Server.deliveries.confirm(1, east, conservancy.report([(4, 14)], "Some had spoiled."))
+    )
     expect cast.ranger.send(Server.waiting.pass_on(Seen.of(opened.plan))) fails e
       and e.message.starts_with("The proposal has changed")
 
@@ -50,14 +82,14 @@ test "case 2: a ranger offers just what they saw, and it's a delivery of its own
 
     theirs = cast.ann.send(Server.deliveries.to_village(east))
     expect theirs.map(it => (it.kg.units, it.status)) == [(140, :awaited), (200, :short)]
-    (whole, round) = (report([(1, 4), (2, 10)]), theirs[0].round)
+    (whole, round) = (conservancy.report([(1, 4), (2, 10)]), theirs[0].round)
     confirming = Server.deliveries.confirm(1, east, whole, round: round)
     for other in [representative(north), copy cast.bo, copy cast.ranger, copy cast.chair] {
       expect other.send(confirming) fails e and e.kind is :forbidden
     }
 
     cast.ann.send(confirming)
-    short = report([(1, 4), (2, 9)], "We weighed it.")
+    short = conservancy.report([(1, 4), (2, 9)], "We weighed it.")
     _ = cast.ann.send(Server.deliveries.correct(1, east, Edit.of(whole, short), round: round))
     expect kilograms(cast) == [0, 27, 46]
     expect cast.bo.send(Server.record.list()).rows[0].text
@@ -146,7 +178,7 @@ test "case 7: a season ends once nothing waits, and keeps what was written off" 
       expect cast.bo.send(
         Server.deliveries.hand_back(1, west, "Too late", round: late.round)
       ) fails e and e.message.starts_with("That season has ended")
-      whole = report(late.portions.map(it => (it.number, ArrivedWeight(it.weight))))
+      whole = conservancy.report(late.portions.map(it => (it.number, ArrivedWeight(it.weight))))
       cast.bo.send(Server.deliveries.confirm(1, west, whole, round: late.round))
     }
 
