@@ -6,6 +6,7 @@ import server/backend { Tx, User }
 import ../share/measures { ArrivedWeight, Kg }
 import ./access
 import ./account
+import ./history
 import ./ledger
 import ./record
 import ./sharing { Portion }
@@ -133,14 +134,23 @@ export mutation hand_back(
   reason: Reason,
   round: Int = 0,
 ) {
+  claim if succeeds and (old db).is_valid() { history.is_fair_change(old db, db) }
+
   key = (harvest_number, village_id, round)
   portions = access.delivery_to_hand_back(db, user, key)
   check_awaited(db, key)
-  if db.harvests.get(harvest_number)?.season != db.current_season() {
+  harvest = access.harvest(db, user, harvest_number)
+  if harvest.season != db.current_season() {
     fail calls.invalid("That season has ended, so this can no longer be handed back.")
   }
 
-  whereabouts.add_move(edit db, tx, harvest_number, :handed_back(village_id, round, reason))
+  whereabouts.add_move(
+    edit db,
+    tx,
+    harvest_number,
+    harvest,
+    :handed_back(village_id, round, reason),
+  )
   delivery = name_of(db, key)
   record.write(edit db, tx, "Handed back {delivery}: {record.describe(portions)} (“{reason}”).")
 }

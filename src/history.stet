@@ -1,28 +1,35 @@
-// What the saved harvests and confirmations come to, and the brief's two rules as they apply to
-// those rows. This calls nothing that the server runs, so that one slip can't change both.
+// What the saved harvests, moves and confirmations come to, and the brief's two rules as they apply
+// to those rows. This calls nothing that the server runs, so that one slip can't change both.
 part proofs/history
 
+import ./custody { offers_in }
 import ./sharing { Ledger, Offer, Standing }
 import ./state { DeliveryKey, Harvest, Move, State }
 
 // Has the village of every prized cut that was ever offered or passed on, oldest first.
-pub spec fn turns(db: State) -> [Int] {
-  db.harvests.entries()
-    .flat_map(((number, harvest)) => { turns_in(harvest.offers) + turns_passed_after(db, number) })
+pub spec fn turns(db: State) -> [Int] { turns_among(db.harvests.entries(), db.moves.entries()) }
+
+pub spec fn turns_among(harvests: [(Int, Harvest)], moves: [(Int, Move)]) -> [Int] {
+  if harvests.is_empty() { return [] }
+  last = harvests.size - 1
+  turns_among(harvests[..last], moves)
+    + turns_in(harvests[last].1.offers)
+    + turns_passed_after(moves, harvests[last].0)
 }
 
 // These were passed on, from any harvest, after this one was offered and before the next was.
-spec fn turns_passed_after(db: State, number: Int) -> [Int] {
-  db.moves.entries().flat_map(((_, move)) => {
-    if move.newest_harvest == number { turns_in(offers_in(move)) } else { [] }
-  })
+pub spec fn turns_passed_after(moves: [(Int, Move)], number: Int) -> [Int] {
+  if moves.is_empty() { return [] }
+  last = moves.size - 1
+  earlier = turns_passed_after(moves[..last], number)
+  if moves[last].1.newest_harvest == number {
+    earlier + turns_in(offers_in(moves[last].1))
+  } else {
+    earlier
+  }
 }
 
-spec fn offers_in(move: Move) -> [Offer] {
-  if move.kind is :passed_on(offers) { offers } else { [] }
-}
-
-spec fn turns_in(offers: [Offer]) -> [Int] {
+pub spec fn turns_in(offers: [Offer]) -> [Int] {
   offers.filter(it => it.portion.is_prized).map(it => it.to.village_id)
 }
 
@@ -34,7 +41,11 @@ pub spec fn turn_count(db: State, village_id: Int) -> Int {
     } else {
       0
     })
-    + db.moves.entries().sum(((_, move)) => cuts_to(offers_in(move), village_id))
+    + cuts_passed_to(db.moves.entries(), village_id)
+}
+
+pub spec fn cuts_passed_to(moves: [(Int, Move)], village_id: Int) -> Int {
+  moves.sum(((_, move)) => cuts_to(offers_in(move), village_id))
 }
 
 spec fn cuts_to(offers: [Offer], village_id: Int) -> Int {
@@ -67,20 +78,26 @@ pub spec fn season_weight(db: State, season: Int, village_id: Int) -> Int {
 }
 
 pub spec fn harvest_weight(db: State, number: Int, harvest: Harvest, village_id: Int) -> Int {
-  delivery_weight(db, (number, village_id, 0), harvest.offers)
-    + moves_of(db, number).sum(((round, move)) => if move.kind is :passed_on(offers) {
-      delivery_weight(db, (number, village_id, round), offers)
-    } else {
-      0
-    })
+  moves = moves_of(db, number)
+  delivery_weight(db, moves, (number, village_id, 0), harvest.offers)
+    + moves.sum(((round, move)) => passed_weight(db, moves, (number, village_id, round), move))
+}
+
+pub spec fn passed_weight(db: State, moves: [(Int, Move)], key: DeliveryKey, move: Move) -> Int {
+  if move.kind is :passed_on(offers) { delivery_weight(db, moves, key, offers) } else { 0 }
 }
 
 // A delivery counts at what arrived, whether that's less or more, and until then at what was sent.
 // One that was handed back counts as nothing.
-pub spec fn delivery_weight(db: State, key: DeliveryKey, offers: [Offer]) -> Int {
+pub spec fn delivery_weight(
+  db: State,
+  moves: [(Int, Move)],
+  key: DeliveryKey,
+  offers: [Offer],
+) -> Int {
   match db.receipts.row(key) {
     some(receipt) => receipt.arrived.sum(weight => weight.units)
-    none if is_handed_back(db, key) => 0
+    none if custody.is_handed_back(moves, key.1, key.2) => 0
     none => offered_weight(offers, key.1)
   }
 }
@@ -91,12 +108,6 @@ spec fn offered_weight(offers: [Offer], village_id: Int) -> Int {
 
 pub spec fn moves_of(db: State, number: Int) -> [(Int, Move)] {
   db.moves.entries().filter(((_, move)) => move.harvest_number == number)
-}
-
-spec fn is_handed_back(db: State, key: DeliveryKey) -> Bool {
-  any (_, move) in moves_of(db, key.0) {
-    move.kind is :handed_back(village_id, round, _) and village_id == key.1 and round == key.2
-  }
 }
 
 spec fn shares(db: State, village_id: Int) -> Bool {
@@ -132,13 +143,42 @@ spec fn weight_after(db: State, season: Int, earlier: [Offer], village_id: Int) 
 pub spec fn is_fair_change(before: State, after: State) -> Bool {
   keeps_turns(before, after)
     and keeps_starts(before, after)
-    and every (number, harvest) in after.harvests.entries() {
+    and (if has_none_in_two_places(before) { has_none_in_two_places(after) })
+    and (every (number, harvest) in after.harvests.entries() {
       if before.harvests.row(number) is none {
         has_its_drafts_portions(before, harvest)
-          and goes_by_turns(before, harvest)
-          and goes_by_true_weights(before, harvest)
+          and harvest.counts_turns
+          and goes_by_turns(before, harvest.offers, [])
+          and goes_by_true_weights(before, harvest.season, harvest.offers, [])
+      }
+    })
+    and every (number, move) in after.moves.entries() {
+      if before.moves.row(number) is none and move.kind is :passed_on(offers) {
+        any (its_number, harvest) in before.harvests.entries() {
+          its_number == move.harvest_number and is_fair_passing(before, its_number, harvest, offers)
+        }
       }
     }
+}
+
+// This is true while nothing has been handed back, and so by the rule above, it stays true.
+pub spec fn has_none_in_two_places(db: State) -> Bool {
+  every (number, harvest) in db.harvests.entries() {
+    custody.has_none_in_two_places(harvest, moves_of(db, number))
+  }
+}
+
+pub proof fn none_is_in_two_places_at_first(db: State) {
+  claim if db.moves.entries().is_empty() { has_none_in_two_places(db) }
+}
+
+// All that waits is offered, by both rules, and none of it to a village that has had it before.
+pub spec fn is_fair_passing(db: State, number: Int, harvest: Harvest, offers: [Offer]) -> Bool {
+  moves = moves_of(db, number)
+  is_permutation(offers.map(offer => offer.portion), custody.waiting(harvest, moves))
+    and goes_by_turns(db, offers, custody.left_out(moves))
+    and goes_by_true_weights(db, harvest.season, offers, custody.left_out(moves))
+    and every offer in offers { not custody.was_offered_before(harvest, moves, offer) }
 }
 
 // Turns are only added.
@@ -157,15 +197,28 @@ spec fn keeps_starts(before: State, after: State) -> Bool {
   }
 }
 
-spec fn goes_by_turns(db: State, harvest: Harvest) -> Bool {
-  harvest.counts_turns and every i, offer in harvest.offers {
-    if offer.portion.is_prized { has_the_turn(db, harvest.offers[..i], offer.to.village_id) }
+spec fn goes_by_turns(db: State, offers: [Offer], left_out: [Int]) -> Bool {
+  every i, offer in offers {
+    if offer.portion.is_prized {
+      has_the_turn(db, offers[..i], left_out, offer.to.village_id)
+        and if left_out.has(offer.to.village_id) {
+          stops_a_second_cut(db, offers[..i], left_out, offer.to.village_id)
+        }
+    }
   }
 }
 
-// A village gets another prized cut only if every village that shares has had one, none has had
-// fewer turns, and each that has had as many has had one since.
-spec fn has_the_turn(db: State, earlier: [Offer], village_id: Int) -> Bool {
+// A village that's left out only gets its first cut, and only once the rest have all had theirs.
+spec fn stops_a_second_cut(db: State, earlier: [Offer], left_out: [Int], village_id: Int) -> Bool {
+  so_far = turns(db) + turns_in(earlier)
+  not so_far.has(village_id) and every (id, other) in db.villages.entries() {
+    other.is_paused or left_out.has(id) or so_far.has(id)
+  }
+}
+
+// A village gets another prized cut only if every village that shares has had one. Of those that
+// aren't left out, none has had fewer turns, and each that has had as many has had one since.
+spec fn has_the_turn(db: State, earlier: [Offer], left_out: [Int], village_id: Int) -> Bool {
   so_far = turns(db) + turns_in(earlier)
   every last in 0..so_far.size {
     if so_far[last] == village_id {
@@ -173,9 +226,11 @@ spec fn has_the_turn(db: State, earlier: [Offer], village_id: Int) -> Bool {
         lead = count_after(db, earlier, village_id) - count_after(db, earlier, id)
         if not other.is_paused {
           so_far.has(id)
-            and lead <= 0
-            and if lead == 0 {
-              any since in last..so_far.size { so_far[since] == id }
+            and if not left_out.has(id) {
+              lead <= 0
+                and if lead == 0 {
+                  any since in last..so_far.size { so_far[since] == id }
+                }
             }
         }
       }
@@ -192,21 +247,21 @@ spec fn has_its_drafts_portions(db: State, harvest: Harvest) -> Bool {
     and is_permutation(harvest.offers.map(offer => offer.portion), draft.portions)
 }
 
-spec fn goes_by_true_weights(db: State, harvest: Harvest) -> Bool {
-  every i, offer in harvest.offers {
-    earlier = harvest.offers[..i]
-    is_truly_stated(db, harvest.season, earlier, offer.to)
+spec fn goes_by_true_weights(db: State, season: Int, offers: [Offer], left_out: [Int]) -> Bool {
+  every i, offer in offers {
+    earlier = offers[..i]
+    is_truly_stated(db, season, earlier, offer.to)
       and if not offer.portion.is_prized {
-        has_least(db, harvest.season, earlier, offer.to) and every other in earlier {
+        has_least(db, season, earlier, left_out, offer.to) and every other in earlier {
           other.portion.is_prized or other.portion.weight >= offer.portion.weight
         }
       }
   }
 }
 
-spec fn has_least(db: State, season: Int, earlier: [Offer], to: Standing) -> Bool {
-  every (id, other) in db.villages.entries() {
-    if not other.is_paused {
+spec fn has_least(db: State, season: Int, earlier: [Offer], left_out: [Int], to: Standing) -> Bool {
+  not left_out.has(to.village_id) and every (id, other) in db.villages.entries() {
+    if not other.is_paused and not left_out.has(id) {
       to.kg.units * other.households <= weight_after(db, season, earlier, id) * to.households
     }
   }

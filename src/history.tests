@@ -3,7 +3,7 @@
 import ../share/measures { Households, Kg, Weight }
 import ./conservancy { oryx }
 import ./sharing { Portion }
-import ./state { DraftHarvest, Receipt, Village }
+import ./state { DraftHarvest, MoveKind, Receipt, Village }
 
 fn plain(weight: Weight) -> Portion { Portion { number: 0, cut: "Ribs", weight, is_prized: false } }
 const liver = Portion { ..plain(2), is_prized: true }
@@ -131,4 +131,68 @@ test "a village is added with that count, and its start never changes" {
   var after = copy before
   after.villages.put(id, Village { name: "Other", households: 10, starting_turns })
   claim is_fair_change(before, after) == (starting_turns == if id == 4 { 2 } else { 0 })
+}
+
+// ## Moves
+
+fn with_move(from: State, kind: MoveKind, harvest_number: Int = 3) -> State {
+  var db = copy from
+  move = Move { harvest_number, kind, author_id: "bo", at: Moment.epoch(), newest_harvest: 3 }
+  db.moves.insert(db.moves.size() + 1, move)
+  db
+}
+
+// Village 3 has been resumed with nothing. Harvest 3 was sent to it, and it has handed that back.
+fn handed_back(portion: Portion) -> State {
+  var db = starting_state()
+  db.villages.put(3, Village { name: "North", households: 10 })
+  db.harvests.insert(3, harvest_of([offer(portion, 3, 0)]))
+  with_move(db, :handed_back(3, 0, "The river is up"))
+}
+
+fn passing(from: State, to: Offer) -> State { with_move(from, :passed_on([to])) }
+
+test "a passed-on cut counts for both villages, but its weight only for the one that has it" {
+  db = passing(handed_back(liver), offer(liver, 2, 6))
+  claim season_weight(db, 2, 3) == 0 and season_weight(db, 2, 2) == 80
+  claim turns(db) == [1, 3, 2] and turn_count(db, 3) == 1 and turn_count(db, 2) == 1
+}
+
+test "a cut that's passed on from an older harvest takes its turn after the newer one's" {
+  var db = with_move(handed_back(liver), :passed_on([offer(liver, 2, 6)]), harvest_number: 2)
+  db.harvests.insert(4, harvest_of([offer(liver, 1, 9)]))
+  claim turns(db) == [1, 3, 2, 1]
+}
+
+test "a portion is only passed on fairly to the next village that isn't left out" {
+  portion = each(liver, plain(5))
+  to = each(offer(portion, 1, 9), offer(portion, 2, 6), offer(portion, 3, 0))
+  before = handed_back(portion)
+  after = passing(before, to)
+  claim is_fair_change(before, after) == (to.to.village_id == 2)
+}
+
+test "a village that's left out has its first cut before another has a second" {
+  var before = handed_back(liver)
+  before.harvests.put(3, harvest_of([offer(liver, 3, 0), offer(plain(1), 2, 6)]))
+  before =
+    with_move(with_move(before, :handed_back(2, 0, "Away")), :written_off([plain(1)], "Lost"))
+  to = each(offer(liver, 1, 9), offer(liver, 2, 6), offer(liver, 3, 0))
+  after = passing(before, to)
+  claim is_fair_change(before, after) == (to.to.village_id == 2)
+}
+
+test "a passing on is refused if it leaves out what waits, or takes what doesn't" {
+  before = handed_back(plain(5))
+  after =
+    with_move(before, :passed_on(if each(true, false) { [] } else { [offer(plain(4), 2, 6)] }))
+  claim not is_fair_change(before, after)
+}
+
+test "a portion is in two places if it's passed on or written off while it isn't waiting" {
+  kinds: List<MoveKind> = [:passed_on([offer(liver, 2, 6)]), :written_off([liver], "Lost")]
+  once = with_move(handed_back(liver), kinds[each(0, 1)])
+  twice = with_move(once, kinds[each(0, 1)])
+  claim has_none_in_two_places(once) and not has_none_in_two_places(twice)
+  claim not is_fair_change(once, twice)
 }

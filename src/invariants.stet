@@ -10,12 +10,32 @@ pub spec fn State.is_valid(self) -> Bool {
     and @only_newest_season_is_open()
     and (@seasons.count_in(:all) > 0 or @drafts.count_in(:all) == 0)
     and @next_harvest_is_last()
+    and @newest_harvest_is_there()
+    and @moves_are_in_order()
 }
 
 // The order of the harvests' numbers is the order in which their prized cuts took turns.
 spec fn State.next_harvest_is_last(self) -> Bool {
   every number: Int {
     @harvests.row(number) is none or number <= @harvests.count_in(:all)
+  }
+}
+
+spec fn State.newest_harvest_is_there(self) -> Bool {
+  newest = @harvests.count_in(:all)
+  every number: Int {
+    number != newest or newest == 0 or @harvests.row(number) is not none
+  }
+}
+
+// The moves' numbers give their order too, and each has its place among the harvests.
+spec fn State.moves_are_in_order(self) -> Bool {
+  every number: Int {
+    if @moves.row(number) is some(move) {
+      1 <= number <= @moves.count_in(:all)
+        and @harvests.row(move.harvest_number) is not none
+        and @harvests.row(move.newest_harvest) is not none
+    }
   }
 }
 
@@ -50,6 +70,16 @@ fn State.has_one_open_season(self) -> Bool {
   })
 }
 
+fn State.has_moves_in_order(self) -> Bool {
+  claim if result { @moves_are_in_order() }
+
+  @moves.all().to_list().all(((number, move)) => {
+    1 <= number <= @moves.size()
+      and @harvests.has(move.harvest_number)
+      and @harvests.has(move.newest_harvest)
+  })
+}
+
 fn check_rows(after: State, edit checks: Checks) {
   claim if checks.have_passed() { after.is_valid() }
 
@@ -64,4 +94,12 @@ fn check_rows(after: State, edit checks: Checks) {
 
   ahead = after.harvests.all().after(after.harvests.size()).keys()
   checks.guard_rule("no harvest is numbered ahead of its turn", ahead.is_empty())
+  checks.guard_rule(
+    "the newest harvest's number is how many there are",
+    after.harvests.size() == 0 or after.harvests.has(after.harvests.size()),
+  )
+  checks.guard_rule(
+    "moves are numbered in order, and their harvests exist",
+    after.has_moves_in_order(),
+  )
 }

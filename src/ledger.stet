@@ -1,6 +1,7 @@
 // Works out how the villages stand from the saved harvests and receipts. No total is saved, so none
 // can drift from the rows that it adds up.
 import ../share/measures { Kg }
+import ./custody
 import ./history
 import ./sharing { Ledger, Offer, Standing }
 import ./state { DeliveryKey, Harvest, Move, State, Village }
@@ -8,7 +9,7 @@ import ./whereabouts
 
 // What the next harvest will be shared by.
 pub fn current(db: State) -> Ledger {
-  claim history.is_true_ledger(db, db.seasons.size(), result)
+  claim history.is_true_ledger(db, db.seasons.size(), result) and result.left_out.is_empty()
 
   // So `sharing.propose` can be given any draft.
   claim if db.is_valid() and db.drafts.size() > 0 { result.has_a_taker() }
@@ -23,6 +24,9 @@ pub fn current(db: State) -> Ledger {
 
 // What a harvest's waiting portions will be shared by.
 pub fn for_passing_on(db: State, number: Int) -> Ledger {
+  claim history.is_true_ledger(db, db.seasons.size(), result)
+  claim result.left_out == custody.left_out(history.moves_of(db, number))
+
   Ledger { ..current(db), left_out: whereabouts.left_out(whereabouts.moves_of(db, number)) }
 }
 
@@ -81,16 +85,20 @@ pub fn counted_kg(db: State, number: Int, harvest: Harvest, village_id: Int) -> 
 
   moves = whereabouts.moves_of(db, number)
   delivery_kg(db, moves, (number, village_id, 0), harvest.offers)
-    + moves.sum(((round, move)) => if move.kind is :passed_on(offers) {
-      delivery_kg(db, moves, (number, village_id, round), offers)
-    } else {
-      Kg.units(0)
-    })
+    + moves.sum(((round, move)) => passed_kg(db, moves, (number, village_id, round), move))
+}
+
+fn passed_kg(db: State, moves: [(Int, Move)], key: DeliveryKey, move: Move) -> Kg {
+  claim result.units == history.passed_weight(db, moves, key, move)
+
+  if move.kind is :passed_on(offers) { delivery_kg(db, moves, key, offers) } else { 0 }
 }
 
 // A delivery counts at the weight that was sent until it's confirmed, and then at what arrived.
 // One that's handed back counts as nothing.
 fn delivery_kg(db: State, moves: [(Int, Move)], key: DeliveryKey, offers: [Offer]) -> Kg {
+  claim result.units == history.delivery_weight(db, moves, key, offers)
+
   (_, village_id, round) = key
   if db.receipts.get(key) is some(receipt) { return receipt.kg() }
   if whereabouts.is_handed_back(moves, village_id, round) { return 0 }
@@ -101,15 +109,34 @@ fn delivery_kg(db: State, moves: [(Int, Move)], key: DeliveryKey, offers: [Offer
 fn turns(db: State) -> List<Int> {
   claim result == history.turns(db)
 
-  moves = db.moves.all().to_list()
-  db.harvests.all().to_list().flat_map(((number, harvest)) => {
-    turns_in(harvest.offers) + moves.flat_map(((_, move)) => {
-      if move.newest_harvest == number { turns_in(move.offers()) } else { [] }
-    })
-  })
+  (harvests, moves) = (db.harvests.all().to_list(), db.moves.all().to_list())
+  var so_far = List<Int>()
+  for done, (number, harvest) in harvests {
+    invariant so_far == history.turns_among(harvests[..done], moves)
+
+    so_far += turns_in(harvest.offers)
+    so_far += turns_passed_after(moves, number)
+  }
+
+  so_far
+}
+
+fn turns_passed_after(moves: [(Int, Move)], number: Int) -> List<Int> {
+  claim result == history.turns_passed_after(moves, number)
+
+  var so_far = List<Int>()
+  for done, (_, move) in moves {
+    invariant so_far == history.turns_passed_after(moves[..done], number)
+
+    if move.newest_harvest == number { so_far += turns_in(move.offers()) }
+  }
+
+  so_far
 }
 
 fn turns_in(offers: [Offer]) -> List<Int> {
+  claim result == history.turns_in(offers)
+
   offers.filter(offer => offer.portion.is_prized).map(offer => offer.to.village_id)
 }
 
@@ -128,7 +155,7 @@ fn turn_counts(db: State) -> Map<Int, Int> {
 
     counts[id] = village.starting_turns
       + harvests.sum(((_, harvest)) => counted_turns(harvest, id))
-      + moves.sum(((_, move)) => cuts_to(move.offers(), id))
+      + cuts_passed_to(moves, id)
   }
 
   counts
@@ -136,6 +163,12 @@ fn turn_counts(db: State) -> Map<Int, Int> {
 
 fn counted_turns(harvest: Harvest, village_id: Int) -> Int {
   if harvest.counts_turns { cuts_to(harvest.offers, village_id) } else { 0 }
+}
+
+fn cuts_passed_to(moves: [(Int, Move)], village_id: Int) -> Int {
+  claim result == history.cuts_passed_to(moves, village_id)
+
+  moves.sum(((_, move)) => cuts_to(move.offers(), village_id))
 }
 
 fn cuts_to(offers: [Offer], village_id: Int) -> Int {

@@ -204,8 +204,10 @@ fn guard_hand_backs(before: State, after: State, edit tx: Tx) {
   kept_was_awaited = tx.keeps_rule("only a delivery that's awaited is handed back", was_awaited)
   proved require kept_was_awaited
 
-  is_still_theirs = after.receipts.all_changes(before.receipts, (key, _, _) => {
-    not whereabouts.is_handed_back(whereabouts.moves_of(before, key.0), key.1, key.2)
+  // By the rule above, one that has already been confirmed wasn't handed back.
+  is_still_theirs = after.receipts.all_changes(before.receipts, (key, old_receipt, _) => {
+    old_receipt is not none
+      or not whereabouts.is_handed_back(whereabouts.moves_of(before, key.0), key.1, key.2)
   })
 
   kept_is_still_theirs =

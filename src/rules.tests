@@ -440,3 +440,23 @@ test "no harvest is numbered ahead of its turn" {
   expect refusal_from(with_gap, "bo", :member, db => db.names.put("bo", "Bo"))
     == "no harvest is numbered ahead of its turn"
 }
+
+test "the newest harvest's number is how many there are" {
+  var shifted = starting_state()
+  shifted.harvests.insert(0, harvest_to(2))
+  expect refusal_from(shifted, "bo", :member, db => db.names.put("bo", "Bo"))
+    == "the newest harvest's number is how many there are"
+}
+
+test "moves are numbered in order, and their harvests exist" {
+  (number, harvest_number, newest_harvest) = each((0, 1, 1), (2, 1, 1), (1, 2, 1), (1, 1, 2))
+  var odd = starting_state()
+  odd.moves.insert(number, Move {
+    ..move_by("bo", east_hands_back),
+    harvest_number,
+    newest_harvest,
+  })
+
+  expect refusal_from(odd, "bo", :member, db => db.names.put("bo", "Bo"))
+    == "moves are numbered in order, and their harvests exist"
+}

@@ -2,6 +2,7 @@
 import calls { Seen }
 import server/backend { Tx, User }
 import ./access
+import ./history
 import ./ledger
 import ./offers { Outcome, ShownOffer }
 import ./record
@@ -77,8 +78,18 @@ fn plan_of(harvest_number: Int, proposed: [Offer]) -> Plan {
 
 // The server works the offers out again, so nothing that the browser sends can choose a village.
 export mutation pass_on(user: User, edit db: State, edit tx: Tx, seen: Seen<Plan>) {
+  claim if succeeds and (old db).is_valid() { history.is_fair_change(old db, db) }
+
+  // What's saved is the plan that the ranger saw.
+  claim if succeeds {
+    db.moves.row(db.moves.size()) is some(move)
+      and move.harvest_number == seen.value.harvest_number
+      and move.offers().map(it => (it.portion, it.to.village_id)) == seen.value.destinations
+  }
+
   number = seen.value.harvest_number
-  portions = portions_of(db, number, access.harvest_to_pass_on(db, user, number))
+  harvest = access.harvest_to_pass_on(db, user, number)
+  portions = portions_of(db, number, harvest)
   if portions.is_empty() {
     fail calls.invalid("Nothing from harvest {number} is waiting now.")
   }
@@ -94,7 +105,8 @@ export mutation pass_on(user: User, edit db: State, edit tx: Tx, seen: Seen<Plan
     message: "The proposal has changed since you saw it. Look it over, and offer it again.",
   )
 
-  whereabouts.add_move(edit db, tx, number, :passed_on(proposed))
+  proof history.proposal_is_fair_passing(db, current, number, harvest, proposed)
+  whereabouts.add_move(edit db, tx, number, harvest, :passed_on(proposed))
 }
 
 // ## Writing off
@@ -108,7 +120,10 @@ export mutation write_off(
   numbers: List<Int>,
   reason: Reason,
 ) {
-  waiting = portions_of(db, harvest_number, access.harvest_to_pass_on(db, user, harvest_number))
+  claim if succeeds and (old db).is_valid() { history.is_fair_change(old db, db) }
+
+  harvest = access.harvest_to_pass_on(db, user, harvest_number)
+  waiting = portions_of(db, harvest_number, harvest)
   if numbers.first_where(number => not waiting.any(it => it.number == number)) is some(gone) {
     fail calls.invalid("Portion {gone} isn't waiting. Someone may have just dealt with it.")
   }
@@ -120,6 +135,6 @@ export mutation write_off(
 
   text: Text =
     "Wrote off meat from harvest {harvest_number}: {record.describe(portions)} (“{reason}”)."
-  whereabouts.add_move(edit db, tx, harvest_number, :written_off(portions, reason))
+  whereabouts.add_move(edit db, tx, harvest_number, harvest, :written_off(portions, reason))
   record.write(edit db, tx, text)
 }

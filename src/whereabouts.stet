@@ -1,6 +1,7 @@
 // Where a harvest's portions are now. That's worked out from its offers and its moves, and isn't
 // saved. `moves` is always one harvest's, oldest first.
 import server/backend { Tx }
+import ./custody
 import ./history
 import ./sharing { Offer, Portion }
 import ./state { Harvest, Move, MoveKind, State }
@@ -8,10 +9,35 @@ import ./state { Harvest, Move, MoveKind, State }
 pub fn moves_of(db: State, number: Int) -> List<(Int, Move)> {
   claim identical(result, history.moves_of(db, number))
 
-  db.moves.all_with_key(it => it.harvest, number).to_list()
+  found = db.moves.all_with_key(it => it.harvest, number).to_list()
+
+  // The index gives the same rows as a filter would, and both are in order.
+  spec wanted = history.moves_of(db, number)
+  prove every row in found {
+    identical(db.moves.row(row.0), some(row.1)) and row.1.harvest_number == number
+  }
+
+  prove every key: Int {
+    if db.moves.row(key)?.harvest_number == number {
+      any row in found { row.0 == key }
+    }
+  }
+
+  prove every i in 1..found.size { found[i - 1].0 < found[i].0 }
+  prove every i in 1..wanted.size { wanted[i - 1].0 < wanted[i].0 }
+  proof same_members_sorted(found, wanted, (a, b) => a.0 < b.0)
+  found
 }
 
-pub fn add_move(edit db: State, tx: Tx, harvest_number: Int, kind: MoveKind) {
+pub fn add_move(edit db: State, tx: Tx, harvest_number: Int, harvest: Harvest, kind: MoveKind) {
+  proved require identical(db.harvests.row(harvest_number), some(harvest))
+  proved require custody.takes_only_waiting(harvest, history.moves_of(db, harvest_number), kind)
+  proved require if db.is_valid() and kind is :passed_on(offers) {
+    history.is_fair_passing(db, harvest_number, harvest, offers)
+  }
+
+  claim if (old db).is_valid() { history.is_fair_change(old db, db) }
+
   move = Move {
     harvest_number,
     kind,
@@ -20,7 +46,9 @@ pub fn add_move(edit db: State, tx: Tx, harvest_number: Int, kind: MoveKind) {
     newest_harvest: db.harvests.size(),
   }
 
+  spec saved = move
   db.moves.insert(db.moves.size() + 1, move)
+  proof history.move_is_fair_change(old db, db, harvest, saved)
 }
 
 // ## Deliveries
@@ -55,6 +83,8 @@ pub fn is_handed_back(moves: [(Int, Move)], village_id: Int, round: Int) -> Bool
 
 // Gives the village of each delivery that was handed back.
 pub fn left_out(moves: [(Int, Move)]) -> List<Int> {
+  claim result == custody.left_out(moves)
+
   moves.flat_map(((_, move)) => if move.kind is :handed_back(by, _, _) { [by] } else { [] })
 }
 
@@ -62,16 +92,27 @@ pub fn left_out(moves: [(Int, Move)]) -> List<Int> {
 
 // These are in the order that they were first decided.
 pub fn waiting(harvest: Harvest, moves: [(Int, Move)]) -> List<Portion> {
+  claim result == custody.waiting(harvest, moves)
+
   if moves.is_empty() { return [] }
-  placed = held(moves, 0, harvest.offers)
-    + moves.flat_map(((round, move)) => held(moves, round, move.offers()))
-    + written_off(moves)
-  harvest.offers.map(it => it.portion).filter(portion => not placed.has(portion))
+  harvest.offers.map(it => it.portion).filter(portion => not is_placed(harvest, moves, portion))
 }
 
-// Gives the portions of one round that are still with the villages that they were offered to.
-fn held(moves: [(Int, Move)], round: Int, offers: [Offer]) -> List<Portion> {
-  offers.filter(it => not is_handed_back(moves, it.to.village_id, round)).map(it => it.portion)
+fn is_placed(harvest: Harvest, moves: [(Int, Move)], portion: Portion) -> Bool {
+  claim result == (custody.places(harvest, moves, portion) != 0)
+
+  is_held(moves, 0, harvest.offers, portion) or moves.any(((round, move)) => match move.kind {
+    :handed_back(_, _, _) => false
+    :passed_on(offers) => is_held(moves, round, offers, portion)
+    :written_off(portions, _) => portions.has(portion)
+  })
+}
+
+// Whether the portion is still with a village that this round offered it to.
+fn is_held(moves: [(Int, Move)], round: Int, offers: [Offer], portion: Portion) -> Bool {
+  claim result == (custody.times_held(moves, round, offers, portion) > 0)
+
+  offers.any(it => it.portion == portion and not is_handed_back(moves, it.to.village_id, round))
 }
 
 pub fn written_off(moves: [(Int, Move)]) -> List<Portion> {

@@ -31,11 +31,17 @@ view HarvestScreen(number: Int) at "/harvests/{number}" in Shell {
         <h2><a href="/villages/{delivery.village_id}">{delivery.village}</a></h2>
       </DeliveryCard>
     }
-    <Unplaced title="Waiting" hint="No village yet. Don't deliver these." portions={@harvest.waiting}/>
+    <Unplaced
+      title="Waiting"
+      hint="No village yet. Don't deliver these."
+      portions={@harvest.waiting}
+    />
     <Unplaced title="Written off" hint="Don't deliver these." portions={@harvest.written_off}/>
   </div>
   <section>
-    <h2>if @has_moved { "How it was first decided" } else { "How it was decided" }</h2>
+    <h2>
+      if @has_moved { "How it was first decided" } else { "How it was decided" }
+    </h2>
     <OfferTable offers={@harvest.offers} is_past={@has_moved}/>
   </section>
   for move in @harvest.moves { <MoveSection move={move}/> }

@@ -17,10 +17,11 @@ pub proof fn proposal_is_fair_change(
     other == number or identical(after.harvests.row(other), before.harvests.row(other))
   }
 
-  require identical(after.villages, before.villages)
+  require identical(after.villages, before.villages) and identical(after.moves, before.moves)
   require is_true_ledger(before, harvest.season, ledger)
     and fairness.is_fair(ledger, harvest.offers)
   require has_its_drafts_portions(before, harvest) and harvest.counts_turns
+  require ledger.left_out.is_empty()
   claim if before.is_valid() { is_fair_change(before, after) }
 
   if not before.is_valid() { return }
@@ -29,19 +30,201 @@ pub proof fn proposal_is_fair_change(
   spec joined = before.harvests.entries() + [(number, harvest)]
 
   same_members_sorted(after.harvests.entries(), joined, (a, b) => a.0 < b.0)
+  nothing_passed_after(before.moves.entries(), number)
+  prove moves_of(before, number).is_empty()
   prove turns(after) == turns(before) + turns_in(harvest.offers)
 
-  fair_by_turns(before, ledger, harvest)
-  fair_by_weight(before, ledger, harvest)
+  fair_by_turns(before, harvest.season, ledger, harvest.offers, [])
+  fair_by_weight(before, harvest.season, ledger, harvest.offers, [])
 }
 
-proof fn fair_by_weight(db: State, ledger: Ledger, harvest: Harvest) {
-  require is_true_ledger(db, harvest.season, ledger) and fairness.is_fair(ledger, harvest.offers)
-  claim goes_by_true_weights(db, harvest)
+proof fn fair_by_weight(db: State, season: Int, ledger: Ledger, offers: [Offer], left_out: [Int]) {
+  require is_true_ledger(db, season, ledger) and fairness.is_fair(ledger, offers)
+  require ledger.left_out == left_out
+  claim goes_by_true_weights(db, season, offers, left_out)
 }
 
-proof fn fair_by_turns(db: State, ledger: Ledger, harvest: Harvest) {
-  require is_true_ledger(db, harvest.season, ledger) and fairness.is_fair(ledger, harvest.offers)
-  require harvest.counts_turns
-  claim goes_by_turns(db, harvest)
+proof fn fair_by_turns(db: State, season: Int, ledger: Ledger, offers: [Offer], left_out: [Int]) {
+  require is_true_ledger(db, season, ledger) and fairness.is_fair(ledger, offers)
+  require ledger.left_out == left_out
+  claim goes_by_turns(db, offers, left_out)
+}
+
+// ## Moves
+
+pub proof fn proposal_is_fair_passing(
+  db: State,
+  ledger: Ledger,
+  number: Int,
+  harvest: Harvest,
+  offers: [Offer],
+) {
+  spec moves = moves_of(db, number)
+
+  require identical(db.harvests.row(number), some(harvest))
+  require is_true_ledger(db, harvest.season, ledger) and fairness.is_fair(ledger, offers)
+  require ledger.left_out == custody.left_out(moves)
+  require is_permutation(offers.map(it => it.portion), custody.waiting(harvest, moves))
+
+  claim if db.is_valid() { is_fair_passing(db, number, harvest, offers) }
+
+  if not db.is_valid() { return }
+  fair_by_turns(db, harvest.season, ledger, offers, custody.left_out(moves))
+  fair_by_weight(db, harvest.season, ledger, offers, custody.left_out(moves))
+  prove every offer in offers { not custody.was_offered_before(harvest, moves, offer) } by {
+    only_new_villages(db, number, harvest, offers, offer)
+  }
+}
+
+// A village that had a waiting portion is left out. All that it can still get is its first prized
+// cut, and if this portion is prized, it has had that.
+proof fn only_new_villages(
+  db: State,
+  number: Int,
+  harvest: Harvest,
+  offers: [Offer],
+  offer: Offer,
+) {
+  spec moves = moves_of(db, number)
+
+  require db.is_valid() and identical(db.harvests.row(number), some(harvest))
+  require offers.has(offer) and custody.waiting(harvest, moves).has(offer.portion)
+  require goes_by_turns(db, offers, custody.left_out(moves))
+  require goes_by_true_weights(db, harvest.season, offers, custody.left_out(moves))
+
+  claim not custody.was_offered_before(harvest, moves, offer)
+
+  if not custody.was_offered_before(harvest, moves, offer) { return }
+  custody.earlier_village_is_left_out(harvest, moves, offer)
+  if offer.portion.is_prized { earlier_cut_was_a_turn(db, number, harvest, offer) }
+}
+
+proof fn earlier_cut_was_a_turn(db: State, number: Int, harvest: Harvest, offer: Offer) {
+  require db.is_valid() and identical(db.harvests.row(number), some(harvest))
+  require offer.portion.is_prized
+    and custody.was_offered_before(harvest, moves_of(db, number), offer)
+  claim turns(db).has(offer.to.village_id)
+
+  spec harvests = db.harvests.entries()
+  spec moves = db.moves.entries()
+  every_cut_is_a_turn(harvests, moves, offer.to.village_id)
+  prove every (_, move) in moves {
+    any (it, _) in harvests { it == move.newest_harvest }
+  }
+
+  prove turns_in(harvest.offers).has(offer.to.village_id)
+    or any (_, move) in moves { turns_in(offers_in(move)).has(offer.to.village_id) }
+}
+
+proof fn every_cut_is_a_turn(harvests: [(Int, Harvest)], moves: [(Int, Move)], village_id: Int) {
+  claim every (number, harvest) in harvests {
+    is_its = turns_in(harvest.offers).has(village_id) or any (_, move) in moves {
+      move.newest_harvest == number and turns_in(offers_in(move)).has(village_id)
+    }
+
+    if is_its { turns_among(harvests, moves).has(village_id) }
+  }
+
+  if harvests.is_empty() { return }
+  every_cut_is_a_turn(harvests[..harvests.size - 1], moves, village_id)
+  every_passed_cut_is_a_turn(moves, harvests[harvests.size - 1].0, village_id)
+}
+
+proof fn every_passed_cut_is_a_turn(moves: [(Int, Move)], number: Int, village_id: Int) {
+  claim every (_, move) in moves {
+    if move.newest_harvest == number and turns_in(offers_in(move)).has(village_id) {
+      turns_passed_after(moves, number).has(village_id)
+    }
+  }
+
+  if not moves.is_empty() {
+    every_passed_cut_is_a_turn(moves[..moves.size - 1], number, village_id)
+  }
+}
+
+proof fn nothing_passed_after(moves: [(Int, Move)], number: Int) {
+  require every (_, move) in moves { move.newest_harvest != number }
+  claim turns_passed_after(moves, number).is_empty()
+
+  if not moves.is_empty() { nothing_passed_after(moves[..moves.size - 1], number) }
+}
+
+// `after` has one more move than `before`, which is of this harvest.
+pub proof fn move_is_fair_change(before: State, after: State, harvest: Harvest, move: Move) {
+  spec number = before.moves.size() + 1
+
+  require identical(after.moves.row(number), some(move))
+  require every other: Int {
+    other == number or identical(after.moves.row(other), before.moves.row(other))
+  }
+
+  require identical(after.villages, before.villages) and identical(after.harvests, before.harvests)
+  require identical(before.harvests.row(move.harvest_number), some(harvest))
+  require move.newest_harvest == before.harvests.size()
+  require custody.takes_only_waiting(harvest, moves_of(before, move.harvest_number), move.kind)
+  require if before.is_valid() and move.kind is :passed_on(offers) {
+    is_fair_passing(before, move.harvest_number, harvest, offers)
+  }
+
+  claim if before.is_valid() { is_fair_change(before, after) }
+
+  if not before.is_valid() { return }
+  spec joined = before.moves.entries() + [(number, move)]
+  same_members_sorted(after.moves.entries(), joined, (a, b) => a.0 < b.0)
+
+  // The newest harvest comes last in its table, so this move's turns come after all the others.
+  spec harvests = before.harvests.entries()
+  newest_harvest_is_last(before, move.newest_harvest)
+  turns_of_move_come_last(harvests, before.moves.entries(), number, move)
+  prove keeps_turns(before, after)
+  move_keeps_places(before, after, harvest, number, move)
+}
+
+proof fn newest_harvest_is_last(db: State, newest: Int) {
+  spec harvests = db.harvests.entries()
+
+  require db.is_valid() and newest == db.harvests.size() and newest > 0
+
+  claim harvests.size > 0 and harvests[harvests.size - 1].0 == newest
+  claim every i in 0..harvests.size - 1 { harvests[i].0 != newest }
+
+  prove db.harvests.row(newest) is not none
+  prove any row in harvests { row.0 == newest }
+  prove db.harvests.row(harvests[harvests.size - 1].0) is not none
+  prove every i in 0..harvests.size - 1 { harvests[i].0 < harvests[harvests.size - 1].0 }
+}
+
+proof fn turns_of_move_come_last(
+  harvests: [(Int, Harvest)],
+  moves: [(Int, Move)],
+  number: Int,
+  move: Move,
+) {
+  require every i in 0..harvests.size - 1 { harvests[i].0 != move.newest_harvest }
+
+  spec is_newest = harvests.size > 0 and harvests[harvests.size - 1].0 == move.newest_harvest
+  claim turns_among(harvests, moves + [(number, move)])
+    == turns_among(harvests, moves) + if is_newest { turns_in(offers_in(move)) } else { [] }
+
+  if harvests.is_empty() { return }
+  prove identical((moves + [(number, move)])[..moves.size], moves)
+  turns_of_move_come_last(harvests[..harvests.size - 1], moves, number, move)
+}
+
+proof fn move_keeps_places(before: State, after: State, harvest: Harvest, number: Int, move: Move) {
+  spec moves = moves_of(before, move.harvest_number)
+
+  require identical(after.harvests, before.harvests)
+  require identical(after.moves.entries(), before.moves.entries() + [(number, move)])
+  require identical(before.harvests.row(move.harvest_number), some(harvest))
+  require custody.takes_only_waiting(harvest, moves, move.kind)
+
+  claim if has_none_in_two_places(before) { has_none_in_two_places(after) }
+
+  prove identical(moves_of(after, move.harvest_number), moves + [(number, move)])
+  prove every other: Int {
+    other == move.harvest_number or identical(moves_of(after, other), moves_of(before, other))
+  }
+
+  custody.move_keeps_places(harvest, moves, number, move)
 }
