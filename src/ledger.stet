@@ -196,6 +196,11 @@ pub fn is_awaited(db: State, moves: [(Int, Move)], key: DeliveryKey) -> Bool {
 
 // Gives the numbers of the open season's harvests that have portions waiting.
 pub fn with_waiting(db: State) -> List<Int> {
+  claim result.is_empty() == every (number, harvest) in db.harvests.entries() {
+    harvest.season != db.seasons.size()
+      or custody.waiting(harvest, history.moves_of(db, number)).is_empty()
+  }
+
   harvests_in(db, db.current_season())
     .filter(((number, harvest)) => {
       not whereabouts.waiting(harvest, whereabouts.moves_of(db, number)).is_empty()

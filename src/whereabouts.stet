@@ -76,6 +76,8 @@ pub fn portions_for(
 }
 
 pub fn is_handed_back(moves: [(Int, Move)], village_id: Int, round: Int) -> Bool {
+  claim result == custody.is_handed_back(moves, village_id, round)
+
   moves.any(
     ((_, move)) => move.kind is :handed_back(by, of, _) and by == village_id and of == round
   )
