@@ -2,7 +2,9 @@
 import test_tabs { css, wait }
 import server/scenarios
 import ./conservancy { ribs, set_up }
+import ./deliveries
 import ./drafts { NewPortions }
+import ./harvests
 import ./main { play }
 import ./whole_season { enter_hunt, play_season }
 
@@ -23,9 +25,21 @@ test "no screen cuts off a table's heading, or is wider than the window" with sc
   play(() => {
     cast = play_season()
     draft: Text = "/harvests/drafts/{enter_hunt(cast.ranger, 5, "2 oryx", 2)}"
+    village_id = cast.chair.send(Server.harvests.one(6)).deliveries[0].village_id
+    cast.chair.send(Server.deliveries.hand_back(6, village_id, "x".repeat(300)))
     tab = cast.chair.open_tab("/")
     var cut_off = List<(Text, Int)>()
-    for address in ["/", "/harvests", "/harvests/1", draft, "/villages", "/record", "/people"] {
+    for address in [
+      "/",
+      "/harvests",
+      "/harvests/1",
+      "/harvests/6",
+      "/harvests/waiting/6",
+      draft,
+      "/villages",
+      "/record",
+      "/people",
+    ] {
       tab.visit(address)
       for width in [1280, 1120, 768, 390, 360, 320] {
         tab.resize(width, 800)
