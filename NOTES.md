@@ -1,18 +1,27 @@
 # Notes
 
 ## Open questions
-There are none.
+- Should a village whose only prized cuts were lost count as never having been offered one? The
+  ticket gives it back "the place in the line that it had", which was at the front. But SPEC.md says
+  that no village is *offered* a second cut before every village has been offered one, and the first
+  rule for cuts below then goes by the fewest turns. Those rules were kept. So it gets its turn back,
+  and goes first among those with as many turns, but stays behind a village that has never been
+  offered a cut, or has fewer turns.
 
 ## Rules that must always hold
 
 ### Sharing
 - A paused village is offered nothing. The next two rules are about the villages that aren't paused.
 - No village is offered a second prized cut while one has never had any. Once all have had one, none
-  is offered a cut while another has had fewer turns. That holds across harvests and seasons.
+  is offered a cut while another has had fewer turns. That holds across harvests and seasons. In
+  these notes a village has *had* a cut once it's been offered one, whatever became of it.
 - Other portions go, heaviest first, to the village with the least per household this season.
 - Meat that's passed on goes by those two rules, among the villages that aren't left out. A village
   is left out once it has handed back any of that harvest. Even then, no village is offered a second
   prized cut while an unpaused one has never had any.
+- A village's turns are its start, plus one for each of its counted prized cuts that isn't lost,
+  however often a confirmation is corrected.
+- Giving a turn back, or using it again, changes no offer that has been made.
 - Every portion of an offered harvest is in exactly one place: with one village, waiting, or written
   off. It's never offered to the same village twice.
 - Nobody can choose a portion's village, though a ranger can steer it a little (see Limits).
@@ -57,18 +66,32 @@ There are none.
 - Prized cuts are handed out first, heaviest first. Villages that have never had one go first, in
   the order that they were added. Otherwise a cut goes to the village with the fewest turns, and
   among equals to the one that has waited longest. So a resumed village may get several in a row.
-- Each prized cut that's offered is one turn, whether or not it arrives, and even if it's handed
-  back. One that's passed on is a turn for its new village too, whose wait starts then. Turns carry
-  on from one season to the next.
+- Each prized cut that's offered is one turn unless it's lost, even if it's awaited, arrives short or
+  is handed back. One that's passed on is a turn for its new village too, whose wait starts then.
+  Turns carry on from one season to the next.
 - A cut's weight counts toward its village's kilograms, but weight has no say in who gets one.
 - A village that's added starts one turn below the highest count, and never below zero. The highest
-  count may be a paused village's.
+  count may be a paused village's. That start stays, even if a cut is later found to be lost.
 - Villages that were saved before turns were counted all start at zero, with nothing owed. Their
   earlier cuts still say whether they've had one, and how long they've waited.
 - A village that's two below the highest count is owed one turn, three below is owed two, and so on.
   The line shows that, and lists a paused village at its end for as long as it's owed any.
 - A proposal, and the harvest that it becomes, says when a cut makes up a missed turn. That's when
   its village was owed one.
+
+### Lost cuts
+- A prized cut is lost while its confirmation says 0 kg, whether it was first offered or passed on.
+  That includes late confirmations, and those that an earlier release saved.
+- A cut that was offered before turns were counted is never lost. If it's passed on, that's a counted
+  turn for its new village, which can be lost.
+- A lost cut isn't a turn. Its village's wait runs from its last cut that wasn't lost, and the line
+  shows that one. If there's none, the line says "None yet", and the village has waited longest.
+  Among several such, the one that was added first has.
+- Correcting a cut's weight to 0 kg gives the turn back, and correcting it from 0 kg uses the turn
+  again, as of when it was offered. Either can leave a village owed turns.
+- The season, and a village's page, leave lost cuts out of its prized cuts. A harvest's own count and
+  the spreadsheet include them.
+- A delivery says "Turn given back" beside a lost cut, to every member.
 
 ### Weights and deliveries
 - If villages have the same per household, the one with more households gets the portion, and then
@@ -98,6 +121,7 @@ There are none.
 - A harvest's page begins with where each portion is now. Then come the first decision, and each
   handing back, passing on and writing off. The list of harvests only says "All confirmed" of one
   that had nothing handed back.
+- Each passing on there names the villages that had handed back some of that harvest by then.
 - The season shows the kilograms waiting and written off, if there are any. Neither counts as shared.
 - The spreadsheet has one row for each portion. Those with no village come last in their harvest.
 
@@ -137,7 +161,8 @@ There are none.
   choosing when to pass on and what to write off. The harvest's page says who did each.
 - A shortfall isn't made up once its season has ended. A late confirmation moves that season's
   figures, and can't be corrected.
-- Nobody checks a representative's weights. A village that reports 0 kg is sent that much again.
+- Nobody checks a representative's weights. A village that reports 0 kg is sent that much again, and
+  if that was a prized cut, it gets its turn back.
 - Two people may have the same name, and members then can't tell them apart. Nor can the app tell
   that two accounts are one person's, though the record says who invited or let in each.
 - A name is shown as it was typed, even if someone gives their email address as their name.
