@@ -24,6 +24,7 @@ spec fn is_true_standing(ledger: Ledger, earlier: [Offer], to: Standing) -> Bool
 pub spec fn has_the_turn(ledger: Ledger, earlier: [Offer], village_id: Int) -> Bool {
   every other in ledger.standings {
     may_have_it_before(
+      offered_after(ledger, earlier),
       turns_after(ledger, earlier),
       ledger.left_out,
       (village_id, count_after(ledger, earlier, village_id)),
@@ -32,32 +33,30 @@ pub spec fn has_the_turn(ledger: Ledger, earlier: [Offer], village_id: Int) -> B
   }
 }
 
-// A village that's left out only gets its first cut, and only to keep another from a second.
+// No village is offered a second cut, even if its first was lost, while the other has been offered
+// none. One that's left out only gets its first cut, and only to keep another from a second.
 pub spec fn may_have_it_before(
+  offered: [Int],
   turns: [Int],
   left_out: [Int],
   village: (Int, Int),
   other: (Int, Int),
 ) -> Bool {
   if left_out.has(village.0) {
-    not turns.has(village.0) and (left_out.has(other.0) or turns.has(other.0))
-  } else if left_out.has(other.0) {
-    turns.has(other.0) or not turns.has(village.0)
+    not offered.has(village.0) and (left_out.has(other.0) or offered.has(other.0))
+  } else if offered.has(village.0) {
+    offered.has(other.0) and (left_out.has(other.0) or may_go_before(turns, village, other))
   } else {
-    may_go_before(turns, village, other)
+    true
   }
 }
 
-// A village that has had a prized cut isn't offered another while the other has had none, or has
-// had fewer turns, or has had as many and waited longer. Each is given as its id and its count.
+// A village that has been offered a prized cut isn't offered another while the other has had fewer
+// turns, or has had as many and waited longer. Each is given as its id and its count.
 spec fn may_go_before(turns: [Int], village: (Int, Int), other: (Int, Int)) -> Bool {
-  every turn in 0..turns.size {
-    if turns[turn] == village.0 {
-      turns.has(other.0)
-        and village.1 <= other.1
-        and if village.1 == other.1 {
-          any since in turn..turns.size { turns[since] == other.0 }
-        }
+  village.1 <= other.1 and every turn in 0..turns.size {
+    if turns[turn] == village.0 and village.1 == other.1 {
+      any since in turn..turns.size { turns[since] == other.0 }
     }
   }
 }
@@ -91,6 +90,10 @@ spec fn weight_after(village: Standing, offers: [Offer]) -> Int {
   } else {
     0
   })
+}
+
+pub spec fn offered_after(ledger: Ledger, offers: [Offer]) -> [Int] {
+  ledger.offered + offers.filter(it => it.portion.is_prized).map(it => it.to.village_id)
 }
 
 pub spec fn turns_after(ledger: Ledger, offers: [Offer]) -> [Int] {

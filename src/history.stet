@@ -116,7 +116,8 @@ spec fn shares(db: State, village_id: Int) -> Bool {
 
 // Whether the ledger has just the villages that share, with their true figures for this season.
 pub spec fn is_true_ledger(db: State, season: Int, ledger: Ledger) -> Bool {
-  ledger.turns == turns(db)
+  ledger.offered == turns(db)
+    and ledger.turns == turns(db)
     and are_true_counts(db, ledger.counts)
     and (every standing in ledger.standings { is_truly_stated(db, season, [], standing) })
     and every id: Int {

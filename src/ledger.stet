@@ -17,6 +17,7 @@ pub fn current(db: State) -> Ledger {
   villages = without_paused(db.villages.all().to_list())
   Ledger {
     standings: standings(db, villages, harvests_in(db, db.current_season())),
+    offered: turns(db),
     turns: turns(db),
     counts: turn_counts(db),
   }

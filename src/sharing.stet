@@ -16,7 +16,8 @@ pub data Standing { village_id: Int, households: Households, kg: Kg }
 // All that the next offer depends on.
 pub data Ledger {
   standings: List<Standing>,  // These are the villages that share, in the order they were added.
-  turns: List<Int>,  // This has the village of every prized cut ever offered, oldest first.
+  offered: List<Int>,  // This has the village of every prized cut ever offered, oldest first.
+  turns: List<Int>,  // This is the same, without the cuts that were lost.
   counts: Map<Int, Int>,  // This has each village's count of turns, even if it's paused.
   left_out: List<Int> = [],  // These have handed back some of the harvest that's being passed on.
 }
@@ -44,6 +45,7 @@ pub fn propose(ledger: Ledger, portions: [Portion]) -> List<Offer> {
     }
 
     invariant running.left_out == ledger.left_out
+    invariant running.offered == fairness.offered_after(ledger, offers)
     invariant running.turns == fairness.turns_after(ledger, offers)
     invariant fairness.are_counts_after(ledger, offers, running.counts)
     invariant fairness.is_fair(ledger, offers)
@@ -60,6 +62,7 @@ pub fn propose(ledger: Ledger, portions: [Portion]) -> List<Offer> {
 
 fn Ledger.record(edit self, village_id: Int, portion: Portion) {
   if portion.is_prized {
+    @offered.push(village_id)
     @turns.push(village_id)
     @counts.get_or_insert(village_id, 0) += 1
   }
@@ -76,10 +79,11 @@ pub fn Ledger.rotation(self) -> List<Standing> {
   @standings.sorted_by(standing => @place_in_line(standing.village_id))
 }
 
-// Those that have never had a cut are first. The rest go by their turns, and then by their wait.
+// Those that have never been offered a cut are first. The rest go by their turns, and then by their
+// wait, which is longest for a village whose cuts were all lost.
 fn Ledger.place_in_line(self, village_id: Int) -> (Bool, Int, Int) {
-  last_turn = @turns.find_last(village_id) else return (false, 0, 0)
-  (true, @count_of(village_id), last_turn)
+  if @offered.find_last(village_id) is none { return (false, 0, 0) }
+  (true, @count_of(village_id), @turns.find_last(village_id) else -1)
 }
 
 fn Ledger.count_of(self, village_id: Int) -> Int { @counts.get(village_id) else 0 }
@@ -88,6 +92,7 @@ fn Ledger.next_in_turn(self) -> Standing {
   require @has_a_taker()
   claim @standings.has(result) and every other in @standings {
     fairness.may_have_it_before(
+      @offered,
       @turns,
       @left_out,
       (result.village_id, @count_of(result.village_id)),
@@ -99,7 +104,11 @@ fn Ledger.next_in_turn(self) -> Standing {
   next = line.first_where(it => not @left_out.has(it.village_id)) else panic("there's a taker")
 
   // Nobody has a second cut before a village has its first, even if that one is left out.
-  if @turns.has(next.village_id) and not @turns.has(line[0].village_id) { line[0] } else { next }
+  if @offered.has(next.village_id) and not @offered.has(line[0].village_id) {
+    line[0]
+  } else {
+    next
+  }
 }
 
 // The count of a village that has missed nothing, but has yet to have its turn in the latest round.

@@ -8,7 +8,8 @@ fn ledger_of(villages: [(Households, Kg)], turns: List<Int> = []) -> Ledger {
     standings.push(Standing { village_id: i + 1, households: village.0, kg: village.1 })
   }
 
-  Ledger { standings, turns, counts: Map.of(turns, id => (id, Int(turns.count(it => it == id)))) }
+  counts = Map.of(turns, id => (id, Int(turns.count(it => it == id))))
+  Ledger { standings, offered: turns, turns, counts }
 }
 
 fn villages_for(ledger: Ledger, portions: [Portion]) -> List<Int> {
@@ -104,7 +105,8 @@ test "if nobody is paused, cuts go round a plain queue that newcomers join at th
   steps: List<Step>,
 ) {
   var ledger = ledger_of([(9, 0), (9, 0), (9, 0)])
-  ledger.turns = earlier.map(id => Int(id))
+  ledger.offered = earlier.map(id => Int(id))
+  ledger.turns = ledger.offered
   for step in steps {
     :offer_cuts(count) = step else {
       village_id = ledger.standings.size + 1
@@ -136,6 +138,30 @@ test "those left out get their first cuts, in the order they were added, before 
   expect villages_for(ledger, List.filled(5, prized(2)) + [plain(1)]) == [5, 2, 4, 3, 5, 3]
 }
 
+// ## Lost cuts
+
+// There are four villages, and `turns` is what's left of `offered` without the lost cuts.
+fn after_losses(offered: List<Int>, turns: List<Int>) -> Ledger {
+  Ledger { ..ledger_of(List.filled(4, (10, 0)), turns: turns), offered }
+}
+
+test "a village whose only cut was lost waits for those that have been offered none" {
+  ledger = after_losses([1, 2], [2])
+  expect villages_for(ledger, List.filled(5, prized(2))) == [3, 4, 1, 2, 3]
+}
+
+test "villages whose only cuts were lost have waited longest, but go by their turns first" {
+  var ledger = after_losses([1, 4, 3, 2], [1])
+  ledger.counts[1] = 0  // Its cut was from before turns were counted.
+  ledger.counts[2] = 1  // It was added later, with that start.
+  expect ledger.rotation().map(it => it.village_id) == [3, 4, 1, 2]
+}
+
+test "a lost cut doesn't let in a village that's left out, or let another have a second first" {
+  ledger = Ledger { ..after_losses([1, 2, 3], [3]), left_out: [1, 4] }
+  expect villages_for(ledger, List.filled(3, prized(2))) == [4, 2, 3]
+}
+
 // ## The rules refuse unfair offers
 
 fn offer(portion: Portion, village_id: Int, kg: Kg) -> Offer {
@@ -146,7 +172,9 @@ test "a second prized cut is unfair while another village waits" {
   ledger = ledger_of([(10, 0), (10, 0)])
   claim fairness.is_fair(ledger, [offer(prized(2), 1, 0), offer(prized(2), 2, 0)])
   claim not fairness.is_fair(ledger, [offer(prized(2), 1, 0), offer(prized(2), 1, 2)])
-  claim not fairness.is_fair(Ledger { ..ledger, turns: [2, 1] }, [offer(prized(2), 1, 0)])
+  claim not fairness.is_fair(Ledger { ..ledger, offered: [2, 1], turns: [2, 1] }, [
+    offer(prized(2), 1, 0),
+  ])
 }
 
 test "a prized cut is unfair while another village has had fewer turns, or has never had one" {
@@ -159,6 +187,15 @@ test "a prized cut is unfair while another village has had fewer turns, or has n
   with_newcomer.counts[2] = 5
   claim fairness.is_fair(with_newcomer, [offer(prized(2), 2, 0)])
   claim not fairness.is_fair(with_newcomer, [offer(prized(2), 1, 0)])
+}
+
+test "a lost cut is still a village's first, but its wait doesn't run from it" {
+  (ledger, next) = each(
+    (after_losses([1, 2, 3], [2, 3]), 4),
+    (after_losses([1, 2, 3, 4, 1, 2], [1, 2, 3, 4, 1]), 2),
+  )
+  id = each(1..=4)
+  claim fairness.is_fair(ledger, [offer(prized(2), id, 0)]) == (id == next)
 }
 
 test "a portion is unfair if it skips the least, jumps a heavier one, or misstates a village" {
