@@ -4,48 +4,76 @@ part proofs/history
 
 import ./custody { offers_in }
 import ./sharing { Ledger, Offer, Standing }
-import ./state { DeliveryKey, Harvest, Move, State }
+import ./state { DeliveryKey, Harvest, Move, PrizedCut, State }
 
-// Has the village of every prized cut that was ever offered or passed on, oldest first.
-pub spec fn turns(db: State) -> [Int] { turns_among(db.harvests.entries(), db.moves.entries()) }
+// Has every prized cut that was ever offered or passed on, oldest first.
+pub spec fn cuts(db: State) -> [PrizedCut] { cuts_among(db.harvests.entries(), db.moves.entries()) }
 
-pub spec fn turns_among(harvests: [(Int, Harvest)], moves: [(Int, Move)]) -> [Int] {
-  if harvests.is_empty() { return [] }
-  last = harvests.size - 1
-  turns_among(harvests[..last], moves)
-    + turns_in(harvests[last].1.offers)
-    + turns_passed_after(moves, harvests[last].0)
+pub spec fn cuts_among(harvests: [(Int, Harvest)], moves: [(Int, Move)]) -> [PrizedCut] {
+  (number, harvest) = harvests.last() else return []
+  cuts_among(harvests[..harvests.size - 1], moves)
+    + first_cuts(number, harvest)
+    + cuts_passed_after(moves, number)
 }
 
 // These were passed on, from any harvest, after this one was offered and before the next was.
-pub spec fn turns_passed_after(moves: [(Int, Move)], number: Int) -> [Int] {
-  if moves.is_empty() { return [] }
-  last = moves.size - 1
-  earlier = turns_passed_after(moves[..last], number)
-  if moves[last].1.newest_harvest == number {
-    earlier + turns_in(offers_in(moves[last].1))
-  } else {
-    earlier
-  }
+pub spec fn cuts_passed_after(moves: [(Int, Move)], number: Int) -> [PrizedCut] {
+  (round, move) = moves.last() else return []
+  earlier = cuts_passed_after(moves[..moves.size - 1], number)
+  if move.newest_harvest == number { earlier + passed_cuts(round, move) } else { earlier }
 }
 
-pub spec fn turns_in(offers: [Offer]) -> [Int] {
+spec fn first_cuts(number: Int, harvest: Harvest) -> [PrizedCut] {
+  cuts_in(number, 0, harvest.offers, harvest.counts_turns)
+}
+
+// Passing on is counted, however old the harvest is.
+spec fn passed_cuts(round: Int, move: Move) -> [PrizedCut] {
+  cuts_in(move.harvest_number, round, offers_in(move), true)
+}
+
+// A confirmation has a weight for each of its village's offers, in their order.
+pub spec fn cuts_in(number: Int, round: Int, offers: [Offer], is_counted: Bool) -> [PrizedCut] {
+  claim villages_of(result) == turns_in(offers)
+
+  offer = offers.last() else return []
+  (earlier, id) = (offers[..offers.size - 1], offer.to.village_id)
+  cut = PrizedCut {
+    portion: offer.portion,
+    delivery: (number, id, round),
+    line: earlier.count(it => it.to.village_id == id),
+    is_counted,
+  }
+
+  cuts_in(number, round, earlier, is_counted) + if offer.portion.is_prized { [cut] } else { [] }
+}
+
+// A cut is lost while its confirmation says 0 kg, unless it's from before turns were counted.
+pub spec fn is_lost(db: State, cut: PrizedCut) -> Bool {
+  cut.is_counted and db.receipts.row(cut.delivery)?.arrived.get(cut.line)?.units == 0
+}
+
+pub spec fn without_lost(db: State, some_cuts: [PrizedCut]) -> [PrizedCut] {
+  some_cuts.filter(cut => not is_lost(db, cut))
+}
+
+spec fn villages_of(some_cuts: [PrizedCut]) -> [Int] { some_cuts.map(cut => cut.delivery.1) }
+
+// A lost cut was offered, but isn't a turn.
+spec fn offered(db: State) -> [Int] { villages_of(cuts(db)) }
+spec fn turns(db: State) -> [Int] { villages_of(without_lost(db, cuts(db))) }
+
+spec fn turns_in(offers: [Offer]) -> [Int] {
   offers.filter(it => it.portion.is_prized).map(it => it.to.village_id)
 }
 
-// Cuts that were offered before turns were counted are left out.
+// A village's turns are its start, plus one for each of its counted cuts that isn't lost.
 pub spec fn turn_count(db: State, village_id: Int) -> Int {
-  (db.villages.row(village_id)?.starting_turns else 0)
-    + db.harvests.entries().sum(((_, harvest)) => if harvest.counts_turns {
-      cuts_to(harvest.offers, village_id)
-    } else {
-      0
-    })
-    + cuts_passed_to(db.moves.entries(), village_id)
+  (db.villages.row(village_id)?.starting_turns else 0) + turns_from(db, cuts(db), village_id)
 }
 
-pub spec fn cuts_passed_to(moves: [(Int, Move)], village_id: Int) -> Int {
-  moves.sum(((_, move)) => cuts_to(offers_in(move), village_id))
+spec fn turns_from(db: State, some_cuts: [PrizedCut], village_id: Int) -> Int {
+  some_cuts.count(cut => cut.delivery.1 == village_id and cut.is_counted and not is_lost(db, cut))
 }
 
 spec fn cuts_to(offers: [Offer], village_id: Int) -> Int {
@@ -116,7 +144,7 @@ spec fn shares(db: State, village_id: Int) -> Bool {
 
 // Whether the ledger has just the villages that share, with their true figures for this season.
 pub spec fn is_true_ledger(db: State, season: Int, ledger: Ledger) -> Bool {
-  ledger.offered == turns(db)
+  ledger.offered == offered(db)
     and ledger.turns == turns(db)
     and are_true_counts(db, ledger.counts)
     and (every standing in ledger.standings { is_truly_stated(db, season, [], standing) })
@@ -142,7 +170,7 @@ spec fn weight_after(db: State, season: Int, earlier: [Offer], village_id: Int) 
 
 // state.stet proves this of every change. It doesn't mention a ledger or a proposal.
 pub spec fn is_fair_change(before: State, after: State) -> Bool {
-  keeps_turns(before, after)
+  keeps_cuts(before, after)
     and keeps_starts(before, after)
     and (if has_none_in_two_places(before) { has_none_in_two_places(after) })
     and (every (number, harvest) in after.harvests.entries() {
@@ -182,9 +210,9 @@ pub spec fn is_fair_passing(db: State, number: Int, harvest: Harvest, offers: [O
     and every offer in offers { not custody.was_offered_before(harvest, moves, offer) }
 }
 
-// Turns are only added.
-spec fn keeps_turns(before: State, after: State) -> Bool {
-  (had, has) = (turns(before), turns(after))
+// Cuts are only added. Losing one, or finding that it arrived after all, changes none of them.
+spec fn keeps_cuts(before: State, after: State) -> Bool {
+  (had, has) = (cuts(before), cuts(after))
   had.size <= has.size and has[..had.size] == had
 }
 
@@ -211,30 +239,36 @@ spec fn goes_by_turns(db: State, offers: [Offer], left_out: [Int]) -> Bool {
 
 // A village that's left out only gets its first cut, and only once the rest have all had theirs.
 spec fn stops_a_second_cut(db: State, earlier: [Offer], left_out: [Int], village_id: Int) -> Bool {
-  so_far = turns(db) + turns_in(earlier)
+  so_far = offered(db) + turns_in(earlier)
   not so_far.has(village_id) and every (id, other) in db.villages.entries() {
     other.is_paused or left_out.has(id) or so_far.has(id)
   }
 }
 
-// A village gets another prized cut only if every village that shares has had one. Of those that
-// aren't left out, none has had fewer turns, and each that has had as many has had one since.
+// A village is offered another prized cut only if every village that shares has been offered one,
+// whether or not any was lost. Of those that aren't left out, none has had fewer turns, and each
+// that has had as many has waited no longer.
 spec fn has_the_turn(db: State, earlier: [Offer], left_out: [Int], village_id: Int) -> Bool {
+  so_far = offered(db) + turns_in(earlier)
+  if so_far.has(village_id) {
+    every (id, other) in db.villages.entries() {
+      lead = count_after(db, earlier, village_id) - count_after(db, earlier, id)
+      if not other.is_paused {
+        so_far.has(id)
+          and if not left_out.has(id) {
+            lead <= 0 and if lead == 0 { has_waited_as_long(db, earlier, village_id, id) }
+          }
+      }
+    }
+  }
+}
+
+// The other village has had a turn since each of this one's.
+spec fn has_waited_as_long(db: State, earlier: [Offer], village_id: Int, other_id: Int) -> Bool {
   so_far = turns(db) + turns_in(earlier)
   every last in 0..so_far.size {
     if so_far[last] == village_id {
-      every (id, other) in db.villages.entries() {
-        lead = count_after(db, earlier, village_id) - count_after(db, earlier, id)
-        if not other.is_paused {
-          so_far.has(id)
-            and if not left_out.has(id) {
-              lead <= 0
-                and if lead == 0 {
-                  any since in last..so_far.size { so_far[since] == id }
-                }
-            }
-        }
-      }
+      any since in last..so_far.size { so_far[since] == other_id }
     }
   }
 }

@@ -1,6 +1,6 @@
 // A rule that allowed too much would be proved too. So these check that the rules about saved
 // harvests accept a fair one and refuse each kind of unfair one.
-import ../share/measures { Households, Kg, Weight }
+import ../share/measures { ArrivedWeight, Households, Kg, Weight }
 import ./conservancy { oryx }
 import ./sharing { Portion }
 import ./state { DraftHarvest, MoveKind, Receipt, Village }
@@ -24,6 +24,10 @@ fn harvest_of(offers: List<Offer>, season: Int = 2) -> Harvest {
   }
 }
 
+fn receipt_of(arrived: List<ArrivedWeight>) -> Receipt {
+  Receipt { arrived, note: "", representative_id: "", at: Moment.epoch() }
+}
+
 // Village 1 had a prized cut and 50 kg last season. This season it was sent 4 kg, but 9 arrived,
 // and village 2 has been sent 6. Village 3 is paused.
 fn starting_state() -> State {
@@ -33,13 +37,7 @@ fn starting_state() -> State {
   db.villages.insert(3, Village { name: "North", households: 10, is_paused: true })
   db.harvests.insert(1, harvest_of([offer(liver, 1, 0), offer(plain(50), 1, 2)], season: 1))
   db.harvests.insert(2, harvest_of([offer(plain(6), 2, 0), offer(plain(4), 1, 0)]))
-  db.receipts.insert((2, 1, 0), Receipt {
-    arrived: [9],
-    note: "",
-    representative_id: "",
-    at: Moment.epoch(),
-  })
-
+  db.receipts.insert((2, 1, 0), receipt_of([9]))
   db
 }
 
@@ -131,6 +129,35 @@ test "a village is added with that count, and its start never changes" {
   var after = copy before
   after.villages.put(id, Village { name: "Other", households: 10, starting_turns })
   claim is_fair_change(before, after) == (starting_turns == if id == 4 { 2 } else { 0 })
+}
+
+// Villages 1 and 2 were each sent ribs and then two cuts, and village 2 has confirmed these
+// weights.
+fn confirmed_as(arrived: List<ArrivedWeight>, counts_turns: Bool = true) -> State {
+  var db = starting_state()
+  offers = [plain(5), liver, liver].flat_map(it => [offer(it, 1, 0), offer(it, 2, 0)])
+  db.harvests.put(1, Harvest { ..harvest_of(offers, season: 1), counts_turns })
+  db.receipts.insert((1, 2, 0), receipt_of(arrived))
+  db
+}
+
+test "a cut isn't a turn if its own weight is 0 kg, unless it's from before turns were counted" {
+  (lost, short) = (confirmed_as([5, 0, 2]), confirmed_as([0, 0.1, 2]))
+  older = confirmed_as([0, 0, 0], counts_turns: false)
+  claim offered(lost) == [1, 2, 1, 2] and turns(lost) == [1, 1, 2]
+  claim turn_count(lost, 1) == 2 and turn_count(lost, 2) == 1
+  claim turns(short) == [1, 2, 1, 2] and turn_count(short, 2) == 2
+  claim turns(older) == [1, 2, 1, 2] and turn_count(older, 2) == 0
+}
+
+test "a cut is fair for a village that lost one, but not before another's first" {
+  var db = confirmed_as([0, 0, 0])
+  is_resumed = each(false, true)
+  db.villages.put(3, Village { name: "North", households: 10, is_paused: not is_resumed })
+  to = each(offer(liver, 1, 9), offer(liver, 2, 6), offer(liver, 3, 0))
+  is_its_turn = to.to.village_id == if is_resumed { 3 } else { 2 }
+  (before, after) = offering([to], from: db)
+  claim is_fair_change(before, after) == is_its_turn
 }
 
 // ## Moves

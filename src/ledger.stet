@@ -4,7 +4,7 @@ import ../share/measures { Kg }
 import ./custody
 import ./history
 import ./sharing { Ledger, Offer, Standing }
-import ./state { DeliveryKey, Harvest, Move, State, Village }
+import ./state { DeliveryKey, Harvest, Move, PrizedCut, State, Village }
 import ./whereabouts
 
 // What the next harvest will be shared by.
@@ -15,11 +15,13 @@ pub fn current(db: State) -> Ledger {
   claim if db.is_valid() and db.drafts.size() > 0 { result.has_a_taker() }
 
   villages = without_paused(db.villages.all().to_list())
+  cuts = prized_cuts(db)
+  kept = without_lost(db, cuts)
   Ledger {
     standings: standings(db, villages, harvests_in(db, db.current_season())),
-    offered: turns(db),
-    turns: turns(db),
-    counts: turn_counts(db),
+    offered: cuts.map(cut => cut.village_id()),
+    turns: kept.map(cut => cut.village_id()),
+    counts: turn_counts(db, kept),
   }
 }
 
@@ -106,46 +108,78 @@ fn delivery_kg(db: State, moves: [(Int, Move)], key: DeliveryKey, offers: [Offer
   offers.filter(it => it.to.village_id == village_id).sum(it => it.portion.weight)
 }
 
-// The rotation runs on through every season.
-fn turns(db: State) -> List<Int> {
-  claim result == history.turns(db)
+// ## Prized cuts
+
+// Gives the oldest first. The rotation runs on through every season.
+pub fn prized_cuts(db: State) -> List<PrizedCut> {
+  claim result == history.cuts(db)
 
   (harvests, moves) = (db.harvests.all().to_list(), db.moves.all().to_list())
-  var so_far = List<Int>()
+  var so_far = List<PrizedCut>()
   for done, (number, harvest) in harvests {
-    invariant so_far == history.turns_among(harvests[..done], moves)
+    invariant so_far == history.cuts_among(harvests[..done], moves)
 
-    so_far += turns_in(harvest.offers)
-    so_far += turns_passed_after(moves, number)
+    so_far += cuts_in(number, 0, harvest.offers, harvest.counts_turns)
+    so_far += cuts_passed_after(moves, number)
   }
 
   so_far
 }
 
-fn turns_passed_after(moves: [(Int, Move)], number: Int) -> List<Int> {
-  claim result == history.turns_passed_after(moves, number)
+fn cuts_passed_after(moves: [(Int, Move)], number: Int) -> List<PrizedCut> {
+  claim result == history.cuts_passed_after(moves, number)
 
-  var so_far = List<Int>()
-  for done, (_, move) in moves {
-    invariant so_far == history.turns_passed_after(moves[..done], number)
+  var so_far = List<PrizedCut>()
+  for done, (round, move) in moves {
+    invariant so_far == history.cuts_passed_after(moves[..done], number)
 
-    if move.newest_harvest == number { so_far += turns_in(move.offers()) }
+    if move.newest_harvest == number {
+      so_far += cuts_in(move.harvest_number, round, move.offers(), true)
+    }
   }
 
   so_far
 }
 
-fn turns_in(offers: [Offer]) -> List<Int> {
-  claim result == history.turns_in(offers)
+fn cuts_in(number: Int, round: Int, offers: [Offer], is_counted: Bool) -> List<PrizedCut> {
+  claim result == history.cuts_in(number, round, offers, is_counted)
 
-  offers.filter(offer => offer.portion.is_prized).map(offer => offer.to.village_id)
+  var so_far = List<PrizedCut>()
+  for done, offer in offers {
+    invariant so_far == history.cuts_in(number, round, offers[..done], is_counted)
+
+    if not offer.portion.is_prized { continue }
+    id = offer.to.village_id
+    line = offers[..done].count(it => it.to.village_id == id)
+    so_far.push(PrizedCut {
+      portion: offer.portion,
+      delivery: (number, id, round),
+      line,
+      is_counted,
+    })
+  }
+
+  so_far
 }
 
-fn turn_counts(db: State) -> Map<Int, Int> {
+pub fn without_lost(db: State, cuts: [PrizedCut]) -> List<PrizedCut> {
+  claim result == history.without_lost(db, cuts)
+
+  cuts.filter(cut => not is_lost(db, cut))
+}
+
+// This goes by the confirmation as it is now, so a correction has nothing to undo.
+fn is_lost(db: State, cut: PrizedCut) -> Bool {
+  claim result == history.is_lost(db, cut)
+
+  cut.is_counted and db.receipts.get(cut.delivery) is some(it) and it.arrived[cut.line] == 0
+}
+
+fn turn_counts(db: State, kept: [PrizedCut]) -> Map<Int, Int> {
+  proved require kept == history.without_lost(db, history.cuts(db))
   claim history.are_true_counts(db, result)
 
-  (villages, harvests) = (db.villages.all().to_list(), db.harvests.all().to_list())
-  moves = db.moves.all().to_list()
+  villages = db.villages.all().to_list()
   var counts = Map<Int, Int>()
   for done, (id, village) in villages {
     invariant every it, count in counts {
@@ -154,34 +188,20 @@ fn turn_counts(db: State) -> Map<Int, Int> {
 
     invariant every (it, _) in villages[..done] { counts.has(it) }
 
-    counts[id] = village.starting_turns
-      + harvests.sum(((_, harvest)) => counted_turns(harvest, id))
-      + cuts_passed_to(moves, id)
+    counts[id] = village.starting_turns + kept.count(it => it.is_counted and it.village_id() == id)
   }
 
   counts
-}
-
-fn counted_turns(harvest: Harvest, village_id: Int) -> Int {
-  if harvest.counts_turns { cuts_to(harvest.offers, village_id) } else { 0 }
-}
-
-fn cuts_passed_to(moves: [(Int, Move)], village_id: Int) -> Int {
-  claim result == history.cuts_passed_to(moves, village_id)
-
-  moves.sum(((_, move)) => cuts_to(move.offers(), village_id))
-}
-
-fn cuts_to(offers: [Offer], village_id: Int) -> Int {
-  offers.count(offer => offer.portion.is_prized and offer.to.village_id == village_id)
 }
 
 // The count of turns that a village starts from, if it's added now.
 pub fn starting_turns(db: State) -> Int {
   claim history.is_fair_start(db, result)
 
-  sharing.par(turn_counts(db))
+  sharing.par(turn_counts(db, without_lost(db, prized_cuts(db))))
 }
+
+// ## What's outstanding
 
 // Gives the village of each of a harvest's deliveries that hasn't been confirmed or handed back.
 pub fn awaited(db: State, number: Int, harvest: Harvest) -> List<Int> {

@@ -1,5 +1,5 @@
 // Plays generated seasons through the server, and compares each offer, and every season's figures
-// after each step, with a model that keeps running totals and a plain queue.
+// after each step, with a model that keeps running totals and a plain list of turns.
 import calls { Edit, Seen }
 import server/scenarios { TestClient }
 import ../share/measures { ArrivedWeight, Kg, Weight, max_portions }
@@ -58,15 +58,18 @@ data Delivery {
   is_handed_back: Bool = false,
 }
 
+// A prized cut that was sent to a village, as the portion with this number.
+data Turn { place: Int, harvest: Int, number: Int, is_lost: Bool = false }
+
 data Model {
   seasons: List<List<Tally>> = [
     [Tally { households: 10 }, Tally { households: 20 }, Tally { households: 40 }],
   ],
   representatives: List<Person?> = [:ann, :bo, none],
-  never_prized: List<Int> = [0, 1, 2],  // These go ahead of the queue.
-  queue: List<Int> = [],                // This has the longest wait first.
+  never_prized: List<Int> = [0, 1, 2],  // These go ahead of the rest.
+  taken: List<Turn> = [],               // This has the oldest first.
   turns: List<Int> = [0, 0, 0],
-  ever_passed_over: List<Int> = [],  // These have been paused or left out.
+  ever_passed_over: List<Int> = [],  // These have been paused, left out or set back by a lost cut.
   deliveries: List<Delivery> = [],
   harvests: Int = 0,
   moves: Int = 0,
@@ -83,7 +86,15 @@ fn Model.most_turns(self) -> Int { @turns.max() else panic("there are villages")
 fn Model.owed(self, place: Int) -> Int { max(0, @most_turns() - @turns[place] - 1) }
 
 fn Model.line(self) -> List<Int> {
-  (@never_prized + @queue.sorted_by(place => @turns[place])).filter(it => @shares(it))
+  rest = List
+    .filled_by(@turns.size, place => Int(place))
+    .filter(place => not @never_prized.has(place))
+    .sorted_by(place => (@turns[place], @last_turn(place) else -1))
+  (@never_prized + rest).filter(it => @shares(it))
+}
+
+fn Model.last_turn(self, place: Int) -> Int? {
+  @taken.find_last_where(it => it.place == place and not it.is_lost)
 }
 
 // Gives each village that's owed turns, and how many.
@@ -119,10 +130,9 @@ fn Model.whose_turn(self, harvest: Int) -> Int {
   @never_prized.filter(it => @shares(it)).min() else usual
 }
 
-fn Model.take_turn(edit self, place: Int) {
+fn Model.take_turn(edit self, place: Int, piece: Piece) {
   @never_prized.retain(it => it != place)
-  @queue.retain(it => it != place)
-  @queue.push(place)
+  @taken.push(Turn { place, harvest: piece.harvest, number: piece.number })
   @turns[place] += 1
   @villages()[place].prized_cuts += 1
 }
@@ -154,7 +164,7 @@ fn Model.share_out(edit self, round: Int, pieces: [Piece]) -> List<(Int, Text, B
   for piece in pieces.sorted_by(it => (not it.is_prized, -it.weight.units, it.number)) {
     place = if piece.is_prized { @whose_turn(piece.harvest) } else { @neediest(piece.harvest) }
     decided.push((piece.number, name_of(place), piece.is_prized and @owed(place) > 0))
-    if piece.is_prized { @take_turn(place) }
+    if piece.is_prized { @take_turn(place, piece) }
     @send(place, round, piece)
   }
 
@@ -219,6 +229,23 @@ fn Model.confirm(edit self, cast: Cast, pick: Pick, arrivals: [ArrivedWeight?]) 
   tally.tenths += tenths_in(arrived) - sent_tenths
   tally.awaited_tenths -= sent_tenths
   delivery.report = arrived
+  @settle_turns(copy delivery, arrived)
+}
+
+// Gives back the turn for each cut that's newly at 0 kg, and uses it again for each that was.
+fn Model.settle_turns(edit self, delivery: Delivery, arrived: Report) {
+  place = delivery.place
+  for line in arrived.lines {
+    at = @taken.find_where(it => {
+      (it.place, it.harvest, it.number) == (place, delivery.harvest, line.number)
+    }) else continue
+
+    is_lost = line.arrived == 0
+    if is_lost == @taken[at].is_lost { continue }
+    @taken[at].is_lost = is_lost
+    @turns[place] += if is_lost { -1 } else { 1 }
+    @ever_passed_over += if is_lost { [place] } else { @debts().map(it => it.0) }
+  }
 }
 
 fn Model.correct(edit self, cast: Cast, pick: Pick, arrivals: [ArrivedWeight?]) {
@@ -244,6 +271,7 @@ fn Model.correct(edit self, cast: Cast, pick: Pick, arrivals: [ArrivedWeight?]) 
   expect client_of(cast, representative).send(correcting) == now
   @seasons[delivery.season - 1][delivery.place].tenths += tenths_in(now) - tenths_in(was)
   delivery.report = now
+  @settle_turns(copy delivery, now)
 }
 
 // ## Handing back, passing on and writing off
@@ -323,7 +351,10 @@ fn Model.add_village(edit self, cast: Cast, households: FewHouseholds, is_paused
   @representatives.push(none)
   @never_prized.push(place)
   @turns.push(max(0, @most_turns() - 1))
-  if is_paused { @ever_passed_over.push(place) }
+
+  // Another newcomer may have a higher start, from before some cuts were found to be lost.
+  starts_behind = @never_prized.any(other => @turns[other] > @turns[place])
+  if is_paused or starts_behind { @ever_passed_over.push(place) }
 }
 
 fn Model.pause_or_resume(edit self, cast: Cast, place: Int) {
@@ -421,7 +452,7 @@ fn Model.compare(self, cast: Cast) {
       .map(it => (it.village_id - 1, it.owed))
     expect owed.sorted() == if is_open { @debts() } else { [] }
 
-    // Whatever the rule, a village that has always shared mustn't fall behind.
+    // Whatever the rule, no other village may fall behind.
     expect owed.all(((place, _)) => @ever_passed_over.has(place))
   }
 }
@@ -520,6 +551,15 @@ test "a wet season in which two harvests are passed on by turns goes as the mode
     :confirm(6, []),
     hunt,
   ])
+}
+
+test "and so it does when prized cuts keep being lost and found" (steps: List<(Step, Pick, Pick)>)
+    with scenarios {
+  set_time_limit(5m)
+  hunt = Step.offer(:prized(3), [:prized(2), :prized(2), :prized(1), :plain(12)])
+  play_steps(steps.flat_map(((step, lost, found)) => {
+    [hunt, :lose(lost), step, :correct(found, [none, 0])]
+  }))
 }
 
 test "a harvest of 200 portions goes as the model says" with scenarios {

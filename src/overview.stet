@@ -7,7 +7,7 @@ import ./access
 import ./history
 import ./ledger
 import ./seasons { ListedSeason }
-import ./sharing { Ledger, Offer, Standing }
+import ./sharing { Ledger, Standing }
 import ./state { Harvest, State, Village }
 import ./whereabouts
 
@@ -36,8 +36,8 @@ pub data Spread {
 
 pub data Step { key harvest_number: Int, spread: Spread }
 
-// A village's place in the line for prized cuts, the last one that it was offered, and how many
-// turns it's owed.
+// A village's place in the line for prized cuts, the last of its cuts that wasn't lost, and how
+// many turns it's owed.
 pub data Place { key village_id: Int, village: Text, last: LastCut?, owed: Int }
 pub data LastCut { cut: Text, date: time.Date }
 
@@ -210,22 +210,14 @@ fn place(db: State, current: Ledger, cuts: Map<Int, LastCut>, village_id: Int) -
 }
 
 fn last_cuts(db: State) -> Map<Int, LastCut> {
+  kept = ledger.without_lost(db, ledger.prized_cuts(db))
   var cuts = Map<Int, LastCut>()
-  moves = db.moves.all().values()
-  for (number, harvest) in db.harvests.all().to_list() {
-    note_cuts(edit cuts, harvest.offers, harvest.details.date)
-    for move in moves.filter(it => it.newest_harvest == number) {
-      date = db.harvests.read(move.harvest_number, it => it.details.date)
-        else panic("a harvest is never removed")
-      note_cuts(edit cuts, move.offers(), date)
-    }
+  for _, cut in reverse kept {
+    if cuts.has(cut.village_id()) { continue }
+    date = db.harvests.read(cut.delivery.0, it => it.details.date)
+      else panic("a harvest is never removed")
+    cuts[cut.village_id()] = LastCut { cut: cut.portion.cut, date }
   }
 
   cuts
-}
-
-fn note_cuts(edit cuts: Map<Int, LastCut>, offers: [Offer], date: time.Date) {
-  for offer in offers.filter(it => it.portion.is_prized) {
-    cuts[offer.to.village_id] = LastCut { cut: offer.portion.cut, date }
-  }
 }

@@ -102,6 +102,12 @@ pub data Receipt { arrived: List<ArrivedWeight>, note: Note, representative_id: 
 
 pub fn Receipt.kg(self) -> Kg { @arrived.sum(weight => weight) }
 
+// One offer of a prized cut, which is worked out from the rows and isn't saved. `line` is its place
+// in its receipt's `arrived`. `is_counted` is only false if it's from before turns were counted.
+pub data PrizedCut { portion: Portion, delivery: DeliveryKey, line: Int, is_counted: Bool }
+
+pub fn PrizedCut.village_id(self) -> Int { @delivery.1 }
+
 pub type Reason = Text
   where not it.is_blank() and it.char_count() <= 300, "Say why, in up to 300 characters."
 

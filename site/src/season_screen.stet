@@ -142,7 +142,7 @@ view Rotation(places: [Place], paused: [Place]) {
   <section>
     <hgroup>
       <h2>"The line for prized cuts"</h2>
-      <p>"Villages that have had none go first, then those with the fewest turns."</p>
+      <p>"Villages that were never offered one go first, then those with the fewest turns."</p>
     </hgroup>
     <ol class="list rotation">
       for i, place in places key place.village_id {

@@ -26,13 +26,13 @@ pub proof fn proposal_is_fair_change(
 
   if not before.is_valid() { return }
 
-  // The new harvest comes last in the table, so its turns come after all the others.
+  // The new harvest comes last in the table, so its cuts come after all the others.
   spec joined = before.harvests.entries() + [(number, harvest)]
 
   same_members_sorted(after.harvests.entries(), joined, (a, b) => a.0 < b.0)
   nothing_passed_after(before.moves.entries(), number)
   prove moves_of(before, number).is_empty()
-  prove turns(after) == turns(before) + turns_in(harvest.offers)
+  prove cuts(after) == cuts(before) + first_cuts(number, harvest)
 
   fair_by_turns(before, harvest.season, ledger, harvest.offers, [])
   fair_by_weight(before, harvest.season, ledger, harvest.offers, [])
@@ -96,18 +96,18 @@ proof fn only_new_villages(
 
   if not custody.was_offered_before(harvest, moves, offer) { return }
   custody.earlier_village_is_left_out(harvest, moves, offer)
-  if offer.portion.is_prized { earlier_cut_was_a_turn(db, number, harvest, offer) }
+  if offer.portion.is_prized { earlier_cut_was_offered(db, number, harvest, offer) }
 }
 
-proof fn earlier_cut_was_a_turn(db: State, number: Int, harvest: Harvest, offer: Offer) {
+proof fn earlier_cut_was_offered(db: State, number: Int, harvest: Harvest, offer: Offer) {
   require db.is_valid() and identical(db.harvests.row(number), some(harvest))
   require offer.portion.is_prized
     and custody.was_offered_before(harvest, moves_of(db, number), offer)
-  claim turns(db).has(offer.to.village_id)
+  claim offered(db).has(offer.to.village_id)
 
   spec harvests = db.harvests.entries()
   spec moves = db.moves.entries()
-  every_cut_is_a_turn(harvests, moves, offer.to.village_id)
+  every_cut_is_listed(harvests, moves, offer.to.village_id)
   prove every (_, move) in moves {
     any (it, _) in harvests { it == move.newest_harvest }
   }
@@ -116,35 +116,35 @@ proof fn earlier_cut_was_a_turn(db: State, number: Int, harvest: Harvest, offer:
     or any (_, move) in moves { turns_in(offers_in(move)).has(offer.to.village_id) }
 }
 
-proof fn every_cut_is_a_turn(harvests: [(Int, Harvest)], moves: [(Int, Move)], village_id: Int) {
+proof fn every_cut_is_listed(harvests: [(Int, Harvest)], moves: [(Int, Move)], village_id: Int) {
   claim every (number, harvest) in harvests {
     is_its = turns_in(harvest.offers).has(village_id) or any (_, move) in moves {
       move.newest_harvest == number and turns_in(offers_in(move)).has(village_id)
     }
 
-    if is_its { turns_among(harvests, moves).has(village_id) }
+    if is_its { villages_of(cuts_among(harvests, moves)).has(village_id) }
   }
 
   if harvests.is_empty() { return }
-  every_cut_is_a_turn(harvests[..harvests.size - 1], moves, village_id)
-  every_passed_cut_is_a_turn(moves, harvests[harvests.size - 1].0, village_id)
+  every_cut_is_listed(harvests[..harvests.size - 1], moves, village_id)
+  every_passed_cut_is_listed(moves, harvests[harvests.size - 1].0, village_id)
 }
 
-proof fn every_passed_cut_is_a_turn(moves: [(Int, Move)], number: Int, village_id: Int) {
+proof fn every_passed_cut_is_listed(moves: [(Int, Move)], number: Int, village_id: Int) {
   claim every (_, move) in moves {
     if move.newest_harvest == number and turns_in(offers_in(move)).has(village_id) {
-      turns_passed_after(moves, number).has(village_id)
+      villages_of(cuts_passed_after(moves, number)).has(village_id)
     }
   }
 
   if not moves.is_empty() {
-    every_passed_cut_is_a_turn(moves[..moves.size - 1], number, village_id)
+    every_passed_cut_is_listed(moves[..moves.size - 1], number, village_id)
   }
 }
 
 proof fn nothing_passed_after(moves: [(Int, Move)], number: Int) {
   require every (_, move) in moves { move.newest_harvest != number }
-  claim turns_passed_after(moves, number).is_empty()
+  claim cuts_passed_after(moves, number).is_empty()
 
   if not moves.is_empty() { nothing_passed_after(moves[..moves.size - 1], number) }
 }
@@ -172,11 +172,11 @@ pub proof fn move_is_fair_change(before: State, after: State, harvest: Harvest, 
   spec joined = before.moves.entries() + [(number, move)]
   same_members_sorted(after.moves.entries(), joined, (a, b) => a.0 < b.0)
 
-  // The newest harvest comes last in its table, so this move's turns come after all the others.
+  // The newest harvest comes last in its table, so this move's cuts come after all the others.
   spec harvests = before.harvests.entries()
   newest_harvest_is_last(before, move.newest_harvest)
-  turns_of_move_come_last(harvests, before.moves.entries(), number, move)
-  prove keeps_turns(before, after)
+  cuts_of_move_come_last(harvests, before.moves.entries(), number, move)
+  prove keeps_cuts(before, after)
   move_keeps_places(before, after, harvest, number, move)
 }
 
@@ -194,7 +194,7 @@ proof fn newest_harvest_is_last(db: State, newest: Int) {
   prove every i in 0..harvests.size - 1 { harvests[i].0 < harvests[harvests.size - 1].0 }
 }
 
-proof fn turns_of_move_come_last(
+proof fn cuts_of_move_come_last(
   harvests: [(Int, Harvest)],
   moves: [(Int, Move)],
   number: Int,
@@ -203,12 +203,12 @@ proof fn turns_of_move_come_last(
   require every i in 0..harvests.size - 1 { harvests[i].0 != move.newest_harvest }
 
   spec is_newest = harvests.size > 0 and harvests[harvests.size - 1].0 == move.newest_harvest
-  claim turns_among(harvests, moves + [(number, move)])
-    == turns_among(harvests, moves) + if is_newest { turns_in(offers_in(move)) } else { [] }
+  claim cuts_among(harvests, moves + [(number, move)])
+    == cuts_among(harvests, moves) + if is_newest { passed_cuts(number, move) } else { [] }
 
   if harvests.is_empty() { return }
   prove identical((moves + [(number, move)])[..moves.size], moves)
-  turns_of_move_come_last(harvests[..harvests.size - 1], moves, number, move)
+  cuts_of_move_come_last(harvests[..harvests.size - 1], moves, number, move)
 }
 
 proof fn move_keeps_places(before: State, after: State, harvest: Harvest, number: Int, move: Move) {
