@@ -27,6 +27,19 @@ pub const west = 3
 //   East    10 households   4 Shoulder 20 kg
 //   West    20 households   5 Hindquarter 40 kg
 pub fn after_one_harvest() -> Cast {
+  cast = before_any_harvest()
+  _ = cast.offer([
+    NewPortions { cut: "Fillet", weight: 4, is_prized: true },
+    NewPortions { cut: "Ribs", weight: 10 },
+    NewPortions { cut: "Neck", weight: 6 },
+    NewPortions { cut: "Shoulder", weight: 20 },
+    NewPortions { cut: "Hindquarter", weight: 40 },
+  ])
+
+  cast
+}
+
+pub fn before_any_harvest() -> Cast {
   chair = signed_in("admin")
   places: List<(Name, Households, Text)> = [
     ("North", 10, "Nora"), ("East", 10, "Ann"), ("West", 20, "Bo"),
@@ -38,16 +51,7 @@ pub fn after_one_harvest() -> Cast {
 
   chair.send(Server.seasons.start(Seen.of(0), "Wet season"))
   _ = invited("Rudi", :ranger)
-  cast = everyone()
-  _ = cast.offer([
-    NewPortions { cut: "Fillet", weight: 4, is_prized: true },
-    NewPortions { cut: "Ribs", weight: 10 },
-    NewPortions { cut: "Neck", weight: 6 },
-    NewPortions { cut: "Shoulder", weight: 20 },
-    NewPortions { cut: "Hindquarter", weight: 40 },
-  ])
-
-  cast
+  everyone()
 }
 
 fn everyone() -> Cast {

@@ -3,7 +3,7 @@
 import ../share/measures { Kg }
 import ./custody
 import ./history
-import ./sharing { Ledger, Offer, Standing }
+import ./sharing { Ledger, Offer, Portion, Standing }
 import ./state { DeliveryKey, Harvest, Move, PrizedCut, State, Village }
 import ./whereabouts
 
@@ -173,6 +173,24 @@ fn is_lost(db: State, cut: PrizedCut) -> Bool {
   claim result == history.is_lost(db, cut)
 
   cut.is_counted and db.receipts.get(cut.delivery) is some(it) and it.arrived[cut.line] == 0
+}
+
+// Gives the numbers of the lost cuts among a delivery's portions.
+pub fn lost_in(
+  db: State,
+  harvest: Harvest,
+  delivery: DeliveryKey,
+  portions: [Portion],
+) -> List<Int> {
+  is_counted = harvest.counts_turns or delivery.2 > 0
+  var numbers = List<Int>()
+  for line, portion in portions {
+    if portion.is_prized and is_lost(db, PrizedCut { portion, delivery, line, is_counted }) {
+      numbers.push(portion.number)
+    }
+  }
+
+  numbers
 }
 
 fn turn_counts(db: State, kept: [PrizedCut]) -> Map<Int, Int> {

@@ -243,7 +243,9 @@ fn Model.settle_turns(edit self, delivery: Delivery, arrived: Report) {
     is_lost = line.arrived == 0
     if is_lost == @taken[at].is_lost { continue }
     @taken[at].is_lost = is_lost
-    @turns[place] += if is_lost { -1 } else { 1 }
+    change = if is_lost { -1 } else { 1 }
+    @turns[place] += change
+    @seasons[delivery.season - 1][place].prized_cuts += change
     @ever_passed_over += if is_lost { [place] } else { @debts().map(it => it.0) }
   }
 }

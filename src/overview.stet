@@ -11,7 +11,7 @@ import ./sharing { Ledger, Standing }
 import ./state { Harvest, State, Village }
 import ./whereabouts
 
-// One village's season. `kg` includes what's still awaited.
+// One village's season. `kg` includes what's still awaited, and `prized_cuts` leaves out lost ones.
 pub data Share {
   key id: Int,
   name: Text,
@@ -141,7 +141,8 @@ fn share(
     moves = whereabouts.moves_of(db, number)
     for round in whereabouts.rounds(moves) {
       portions = whereabouts.portions_for(harvest, moves, id, round)
-      prized_cuts += portions.count(it => it.is_prized)
+      lost = ledger.lost_in(db, harvest, (number, id, round), portions)
+      prized_cuts += portions.count(it => it.is_prized) - lost.size
       if ledger.is_awaited(db, moves, (number, id, round)) {
         awaited_kg += portions.sum(it => it.weight)
       }

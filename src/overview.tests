@@ -189,7 +189,7 @@ test "a village's own screen has its figures and its place in the line" with sce
     expect after_two_harvests().ann.open_tab("/villages/2").texts(css(".stats > div")) == [
       "Meat this season 22.0 kg",
       "Per household 1.10 kg An even share is 1.57 kg",
-      "Prized cuts offered 1 Number 3 in the line",
+      "Prized cuts 1 Number 3 in the line",
     ]
   })
 }

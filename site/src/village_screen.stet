@@ -57,7 +57,7 @@ view VillageFigures(id: Int, current: Overview) {
         }
       </div>
       <div>
-        <dt>"Prized cuts offered"</dt>
+        <dt>"Prized cuts"</dt>
         <dd>"{share.prized_cuts}"</dd>
         if current.rotation.find_where(it => it.village_id == id) is some(ahead) {
           <dd>"Number {ahead + 1} in the line"</dd>

@@ -1,0 +1,241 @@
+// Giving back the turn for a prized cut that never arrived. The numbered cases are the owner's.
+import calls { Edit, Seen }
+import tasks
+import server/scenarios
+import ../share/measures { ArrivedWeight }
+import ./conservancy { Cast, liver, ribs }
+import ./deliveries { Report }
+import ./drafts { NewPortions }
+import ./flood {
+  before_any_harvest, east, figures, hand_back, kilograms, line, north, pass_on, representative,
+  west,
+}
+import ./harvests
+import ./main { play }
+import ./offers
+import ./people { id_of }
+import ./report
+import ./seasons
+import ./turns { play_on_old_data }
+import ./villages { Details }
+
+// Harvest 1 sent a 2 kg liver to each village, and those all arrived. Harvest 2 has sent this, and
+// none of it is confirmed:
+//
+//   North   10 households   1 Fillet (prized) 4 kg, 2 Neck 6 kg
+//   East    10 households   3 Tongue (prized) 3 kg, 4 Ribs 10 kg
+//   West    20 households   5 Shoulder 20 kg
+fn after_two_harvests() -> Cast {
+  cast = before_any_harvest()
+  _ = cast.offer(livers(3))
+  for id in [north, east, west] { confirm(1, id, conservancy.report([(id, 2)])) }
+  _ = cast.offer([
+    NewPortions { cut: "Fillet", weight: 4, is_prized: true },
+    NewPortions { cut: "Neck", weight: 6 },
+    NewPortions { cut: "Tongue", weight: 3, is_prized: true },
+    ribs(10),
+    NewPortions { cut: "Shoulder", weight: 20 },
+  ])
+
+  expect line(cast) == ["West", "North", "East"]
+  cast
+}
+
+fn livers(count: Size) -> List<NewPortions> { List.filled(count, liver(2)) }
+
+const missing = "It wasn't on the truck."
+
+fn fillet_at(fillet: ArrivedWeight, neck: ArrivedWeight = 6) -> Report {
+  conservancy.report([(1, fillet), (2, neck)], missing)
+}
+
+fn no_tongue() -> Report { conservancy.report([(3, 0), (4, 10)], missing) }
+
+fn confirm(harvest_number: Int, village_id: Int, arrived: Report, round: Int = 0) {
+  representative(village_id)
+    .send(Server.deliveries.confirm(harvest_number, village_id, arrived, round: round))
+}
+
+fn correct_north(was: Report, now: Report) {
+  _ = representative(north).send(Server.deliveries.correct(2, north, Edit.of(was, now)))
+}
+
+// These go in the order that the villages were added.
+fn prized_cuts(cast: Cast, season: Int? = none) -> List<Int> {
+  figures(cast, season).shares.sorted_by(it => it.id).map(it => it.prized_cuts)
+}
+
+fn last_cuts(cast: Cast) -> List<Text> { figures(cast).rotation.map(it => it.last?.cut else "") }
+
+fn owed(cast: Cast) -> List<(Text, Int)> {
+  figures(cast).rotation.filter(it => it.owed > 0).map(it => (it.village, it.owed))
+}
+
+// Gives each offer's village, with a * if it makes up a turn.
+fn offered_in(cast: Cast, harvest_number: Int) -> List<Text> {
+  cast.bo.send(Server.harvests.one(harvest_number)).offers
+    .map(it => if it.makes_up_turn { "{it.village}*" } else { it.village })
+}
+
+// ## The owner's cases
+
+test "case 1: a village whose cut never arrived gets back its place in the line" with scenarios {
+  play(() => {
+    cast = after_two_harvests()
+    confirm(2, north, fillet_at(0))
+    finish_case_1(cast)
+  })
+}
+
+fn finish_case_1(cast: Cast) {
+  expect line(cast) == ["North", "West", "East"] and last_cuts(cast) == ["Liver", "Liver", "Tongue"]
+  expect kilograms(cast) == [8, 15, 22] and prized_cuts(cast) == [1, 2, 1]
+  expect cast.bo.send(Server.harvests.list()).map(it => (it.number, it.prized_cuts))
+    == [(2, 2), (1, 3)]
+  expect cast.bo.send(Server.report.spreadsheet(1))
+    .lines()
+    .has("2,2027-03-01,Oryx,P-17,North,1,Fillet,Yes,4.0,0.0,Nora,{missing},Confirmed,")
+  expect offered_in(cast, cast.offer(livers(3))) == ["North", "West", "East"]
+}
+
+test "case 2: a cut that arrives short is a turn, whatever else is missing" with scenarios {
+  play(() => {
+    cast = after_two_harvests()
+    confirm(2, north, fillet_at(0.1, neck: 0))
+    expect line(cast) == ["West", "North", "East"] and prized_cuts(cast) == [2, 2, 1]
+  })
+}
+
+test "case 3: a lost cut changes an open proposal, and two keep their old order" with scenarios {
+  play(() => {
+    cast = after_two_harvests()
+    opened = cast.plan(livers(1))
+    expect opened.destinations.map(it => it.1) == [west]
+    confirm(2, east, no_tongue())
+    expect line(cast) == ["East", "West", "North"]
+    expect cast.ranger.send(Server.offers.make(Seen.of(opened))) fails e
+      and e.message.starts_with("The proposal has changed")
+
+    confirm(2, north, fillet_at(0, neck: 0))
+    expect line(cast) == ["North", "East", "West"]
+  })
+}
+
+test "case 4: a correction uses the turn again or gives it back, and changes no offer"
+    with scenarios {
+  play(() => {
+    cast = after_two_harvests()
+    confirm(2, north, fillet_at(0))
+    expect offered_in(cast, cast.offer(livers(1))) == ["North"]
+    third = cast.bo.send(Server.harvests.one(3))
+
+    correct_north(fillet_at(0), fillet_at(4))
+    expect cast.bo.send(Server.harvests.one(3)) == third
+    expect line(cast) == ["West", "East", "North"] and owed(cast) == [("West", 1)]
+
+    correct_north(fillet_at(4), fillet_at(0))
+    correct_north(fillet_at(0), Report { ..fillet_at(0), note: "We looked again." })
+    expect prized_cuts(cast) == [2, 2, 1] and owed(cast).is_empty()
+
+    // So North has as many turns as East, and one more than West.
+    expect cast.proposed(livers(4)) == ["West", "East", "North", "West"]
+  })
+}
+
+test "case 5: a cut that's handed back stays a turn, and one that's passed on can be lost"
+    with scenarios {
+  play(() => {
+    cast = after_two_harvests()
+    hand_back(2, north)
+    expect line(cast) == ["West", "North", "East"]
+    expect pass_on(cast, 2) == ["Fillet to West", "Neck to West"]
+    expect line(cast) == ["North", "East", "West"]
+
+    confirm(2, west, fillet_at(0), round: 2)
+    expect line(cast) == ["West", "North", "East"] and figures(cast).waiting_kg == 0
+    expect last_cuts(cast) == ["Liver", "Fillet", "Tongue"] and prized_cuts(cast) == [2, 2, 1]
+  })
+}
+
+test "case 6: a cut that's confirmed as lost after its season has ended is made up" with scenarios {
+  play(() => {
+    cast = after_two_harvests()
+    expect offered_in(cast, cast.offer(livers(2))) == ["West", "North"]
+    cast.chair.send(Server.seasons.start(Seen.of(1), "Dry season"))
+    confirm(2, east, no_tongue())
+    expect owed(cast) == [("East", 1)] and prized_cuts(cast, 1) == [3, 1, 2]
+    expect offered_in(cast, cast.offer(livers(2))) == ["East*", "West"]
+  })
+}
+
+// ## Beside the other rules
+
+test "a village whose only cut is lost isn't offered a second before another has a first"
+    with scenarios {
+  play(() => {
+    cast = before_any_harvest()
+    _ = cast.offer(livers(2))
+    confirm(1, east, conservancy.report([(2, 0)], missing))
+    expect line(cast) == ["West", "East", "North"] and last_cuts(cast) == ["", "", "Liver"]
+    expect cast.proposed(livers(4)) == ["West", "East", "North", "West"]
+  })
+}
+
+test "a new village starts by the new counts, and a start that's already set stays" with scenarios {
+  is_added_first = each(true, false)
+  play(() => {
+    cast = after_two_harvests()
+    adding = Server.villages.add(Details { name: "South", households: 5 })
+    if is_added_first { _ = cast.chair.send(adding) }
+    confirm(2, north, fillet_at(0))
+    confirm(2, east, no_tongue())
+    if not is_added_first { _ = cast.chair.send(adding) }
+
+    // South has started at one or at zero, which shows once North has two turns again.
+    expect owed(cast).is_empty()
+    correct_north(fillet_at(0), fillet_at(4))
+    expect owed(cast) == if is_added_first { [] } else { [("South", 1)] }
+  })
+}
+
+// There, harvest 2 sent two cuts each to East and West, before turns were counted.
+test "a cut from before turns were counted is never lost, until it's passed on" with scenarios {
+  play_on_old_data(cast => {
+    cast.change_village(east, it => { it.representative_id = id_of(cast.chair, "Ann") })
+    before = figures(cast)
+    lose_newest_delivery(cast)
+    expect figures(cast).rotation == before.rotation and prized_cuts(cast) == [1, 3, 3]
+
+    cast.chair.send(Server.deliveries.hand_back(2, west, "The river is up"))
+    expect pass_on(cast, 2).size == 2 and prized_cuts(cast) == [2, 4, 3]
+    expect line(cast) == ["West", "North", "East"]
+    lose_newest_delivery(cast)
+    expect line(cast) == ["East", "West", "North"] and prized_cuts(cast) == [2, 3, 3]
+  })
+}
+
+fn lose_newest_delivery(cast: Cast) {
+  newest = copy cast.ann.send(Server.deliveries.to_village(east))[0]
+  nothing = conservancy.report(newest.portions.map(it => (it.number, ArrivedWeight(0))), missing)
+  confirm(newest.harvest_number, east, nothing, round: newest.round)
+}
+
+test "an offer at the same moment as a lost cut is either made as it was seen, or refused"
+    with scenarios {
+  simulate(only: [], () => play(() => {
+    cast = after_two_harvests()
+    offering = Server.offers.make(Seen.of(cast.plan(livers(1))))
+    replies = tasks.map_index(2, i => match i {
+      0 => cast.ranger.post_call(offering)
+      else => cast.ann.post_call(Server.deliveries.confirm(2, east, no_tongue()))
+    })
+
+    expect replies[1].status() == 200
+    expect (prized_cuts(cast), line(cast))
+      == if replies[0].status() == 200 {
+        ([2, 1, 2], ["East", "North", "West"])
+      } else {
+        ([2, 1, 1], ["East", "West", "North"])
+      }
+  }))
+}
