@@ -175,6 +175,7 @@ pub data Delivery {
   village: Text,
   round: Int,
   portions: List<Portion>,
+  lost_cuts: List<Int>,  // These are the numbers of the portions whose turns were given back.
   kg: Kg,
   status: Status,
   confirmation: Confirmation?,
@@ -214,6 +215,7 @@ fn shown(
     village: db.village_name(harvest.season, village_id),
     round,
     portions,
+    lost_cuts: ledger.lost_in(db, harvest, key, portions),
     kg: portions.sum(portion => portion.weight),
     status,
     confirmation: receipt.map(it => confirmation(db, portions, it)),

@@ -1,6 +1,7 @@
 // Giving back the turn for a prized cut that never arrived. The numbered cases are the owner's.
 import calls { Edit, Seen }
 import tasks
+import test_tabs { css, wait }
 import server/scenarios
 import ../share/measures { ArrivedWeight }
 import ./conservancy { Cast, liver, ribs }
@@ -77,9 +78,19 @@ fn offered_in(cast: Cast, harvest_number: Int) -> List<Text> {
     .map(it => if it.makes_up_turn { "{it.village}*" } else { it.village })
 }
 
+// Gives each line of a harvest's deliveries on which a member reads that a turn was given back.
+fn given_back(cast: Cast, harvest_number: Int) -> List<Text> {
+  cast.bo.open_tab("/harvests/{harvest_number}")
+    .texts(css(".delivery li"))
+    .filter(it => it.contains("Turn given back"))
+}
+
+const lost_fillet = "1 Fillet Prized Turn given back 4.0 kg 0.0 kg"
+
 // ## The owner's cases
 
-test "case 1: a village whose cut never arrived gets back its place in the line" with scenarios {
+test "case 1: a village whose cut never arrived gets back its place in the line"
+    with scenarios, test_tabs {
   play(() => {
     cast = after_two_harvests()
     confirm(2, north, fillet_at(0))
@@ -90,6 +101,7 @@ test "case 1: a village whose cut never arrived gets back its place in the line"
 fn finish_case_1(cast: Cast) {
   expect line(cast) == ["North", "West", "East"] and last_cuts(cast) == ["Liver", "Liver", "Tongue"]
   expect kilograms(cast) == [8, 15, 22] and prized_cuts(cast) == [1, 2, 1]
+  expect given_back(cast, 2) == [lost_fillet]
   expect cast.bo.send(Server.harvests.list()).map(it => (it.number, it.prized_cuts))
     == [(2, 2), (1, 3)]
   expect cast.bo.send(Server.report.spreadsheet(1))
@@ -98,11 +110,13 @@ fn finish_case_1(cast: Cast) {
   expect offered_in(cast, cast.offer(livers(3))) == ["North", "West", "East"]
 }
 
-test "case 2: a cut that arrives short is a turn, whatever else is missing" with scenarios {
+test "case 2: a cut that arrives short is a turn, whatever else is missing"
+    with scenarios, test_tabs {
   play(() => {
     cast = after_two_harvests()
     confirm(2, north, fillet_at(0.1, neck: 0))
     expect line(cast) == ["West", "North", "East"] and prized_cuts(cast) == [2, 2, 1]
+    expect given_back(cast, 2).is_empty()
   })
 }
 
@@ -143,7 +157,7 @@ test "case 4: a correction uses the turn again or gives it back, and changes no 
 }
 
 test "case 5: a cut that's handed back stays a turn, and one that's passed on can be lost"
-    with scenarios {
+    with scenarios, test_tabs {
   play(() => {
     cast = after_two_harvests()
     hand_back(2, north)
@@ -154,6 +168,7 @@ test "case 5: a cut that's handed back stays a turn, and one that's passed on ca
     confirm(2, west, fillet_at(0), round: 2)
     expect line(cast) == ["West", "North", "East"] and figures(cast).waiting_kg == 0
     expect last_cuts(cast) == ["Liver", "Fillet", "Tongue"] and prized_cuts(cast) == [2, 2, 1]
+    expect given_back(cast, 2) == [lost_fillet]
   })
 }
 
@@ -199,18 +214,21 @@ test "a new village starts by the new counts, and a start that's already set sta
 }
 
 // There, harvest 2 sent two cuts each to East and West, before turns were counted.
-test "a cut from before turns were counted is never lost, until it's passed on" with scenarios {
+test "a cut from before turns were counted is never lost, until it's passed on"
+    with scenarios, test_tabs {
   play_on_old_data(cast => {
     cast.change_village(east, it => { it.representative_id = id_of(cast.chair, "Ann") })
     before = figures(cast)
     lose_newest_delivery(cast)
     expect figures(cast).rotation == before.rotation and prized_cuts(cast) == [1, 3, 3]
+    expect given_back(cast, 2).is_empty()
 
     cast.chair.send(Server.deliveries.hand_back(2, west, "The river is up"))
     expect pass_on(cast, 2).size == 2 and prized_cuts(cast) == [2, 4, 3]
     expect line(cast) == ["West", "North", "East"]
     lose_newest_delivery(cast)
     expect line(cast) == ["East", "West", "North"] and prized_cuts(cast) == [2, 3, 3]
+    expect given_back(cast, 2).size == 1
   })
 }
 
@@ -238,4 +256,32 @@ test "an offer at the same moment as a lost cut is either made as it was seen, o
         ([2, 1, 1], ["East", "West", "North"])
       }
   }))
+}
+
+// ## Through the page
+
+test "a representative gives 0 kg and then corrects it, and every member's line follows"
+    with scenarios, test_tabs {
+  play(() => {
+    cast = after_two_harvests()
+    (season, tab) = (cast.bo.open_tab("/"), representative(north).open_tab("/villages/1"))
+    tab.click("Not as sent from harvest 2")
+    tab.type("Kilograms of portion 1", "0")
+    tab.type("What happened?", missing)
+    tab.click("Confirm delivery")
+    wait(2s)
+    expect tab.texts(css(".delivery li"))[..2] == [lost_fillet, "2 Neck 6.0 kg"]
+    expect tab.texts(css(".stats > div"))[2] == "Prized cuts 1 Number 1 in the line"
+    expect season.texts(css(".rotation li"))[0] == "North Last: Liver, 1 Mar 2027"
+    expect season.texts(css(".shares tbody tr"))[1] == "North 10 8.0 kg 0.0 kg 0.80 kg 1"
+    tab.resize(320, 800)
+    expect not tab.overflows_horizontally(css("html, .delivery"))
+
+    tab.click("Change the weights from harvest 2")
+    tab.type("Kilograms of portion 1", "4")
+    tab.click("Save correction")
+    wait(2s)
+    expect not tab.is_visible("Turn given back")
+    expect season.texts(css(".rotation li"))[1] == "2 North Last: Fillet, 1 Mar 2027"
+  })
 }

@@ -7,6 +7,7 @@ header .badge { flex: none }
 
 ul { margin: 0; list-style: none; padding: 0 }
 li { display: flex; justify-content: space-between; align-items: center; gap: 0.75rem; padding-block: 0.3rem }
+.cut { display: flex; flex-wrap: wrap; align-items: center; gap: 0.2rem 0.5rem }
 .total { margin-top: 0.3rem; padding-top: 0.5rem; border-top: 1px solid var(--border); font-weight: 600 }
 .number { white-space: nowrap }
 del { color: var(--muted-foreground); font-weight: 400 }

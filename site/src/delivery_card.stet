@@ -22,7 +22,11 @@ pub view DeliveryCard(delivery: Delivery, children: view()) {
     </header>
     <ul>
       for i, portion in delivery.portions key portion.number {
-        <PortionLine portion={portion} line={delivery.confirmation?.report.lines[i]}/>
+        <PortionLine
+          portion={portion}
+          line={delivery.confirmation?.report.lines[i]}
+          is_lost={delivery.lost_cuts.has(portion.number)}
+        />
       }
       <li class="total">
         <span>"Total "</span>
@@ -74,8 +78,14 @@ fn status_text(delivery: Delivery) -> Text {
   }
 }
 
-view PortionLine(portion: Portion, line: Line?) {
-  <li><PortionName portion={portion}/> <Weights sent={portion.weight} arrived={line?.arrived}/></li>
+view PortionLine(portion: Portion, line: Line?, is_lost: Bool) {
+  <li>
+    <span class="cut">
+      <PortionName portion={portion}/>
+      if is_lost { <span class="badge">"Turn given back"</span> }
+    </span>
+    <Weights sent={portion.weight} arrived={line?.arrived}/>
+  </li>
 }
 
 view Weights(sent: Kg, arrived: Kg?) {
