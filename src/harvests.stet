@@ -56,9 +56,10 @@ pub data ShownHarvest {
 
 pub data ShownMove { key number: Int, author: Text, at: Moment, kind: ShownKind }
 
+// `left_out` has the villages that had handed back by then, in the order that they were added.
 pub type ShownKind =
   | handed_back(village: Text, portions: List<Portion>, reason: Text)
-  | passed_on(offers: List<ShownOffer>)
+  | passed_on(offers: List<ShownOffer>, left_out: List<Text>)
   | written_off(portions: List<Portion>, reason: Text)
 
 export query one(user: User, db: State, number: Int) -> ShownHarvest {
@@ -86,7 +87,10 @@ fn shown_move(db: State, harvest: Harvest, earlier: [(Int, Move)], row: (Int, Mo
     )
     :passed_on(passed) => {
       left_out = whereabouts.left_out(earlier)
-      :passed_on(passed.map(it => offers.shown(db, harvest.season, it, left_out: left_out)))
+      :passed_on(
+        passed.map(it => offers.shown(db, harvest.season, it, left_out: left_out)),
+        Set.of(left_out).keys().sorted().map(id => Text(db.village_name(harvest.season, id))),
+      )
     }
     :written_off(portions, reason) => :written_off(portions, reason)
   }

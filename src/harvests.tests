@@ -1,9 +1,11 @@
+import calls { Seen }
 import test_tabs { css, wait }
 import server/scenarios
 import ./conservancy { liver, report, ribs, set_up }
 import ./flood { after_one_harvest, east, hand_back, north, pass_on, west }
 import ./main { play }
 import ./waiting
+import ./seasons
 
 test "a ranger sees where each portion goes and why, and offers them" with scenarios, test_tabs {
   play(() => {
@@ -141,6 +143,24 @@ test "a harvest's page says why a cut went to a village that was left out"
     expect cast.bo.open_tab("/harvests/2").texts(css(".move tbody tr")) == [
       "1 Liver Prized 2.0 kg West Its first prized cut comes before another's second",
       "2 Ribs 10.0 kg North Had least, at 2.00 kg each",
+    ]
+  })
+}
+
+test "each passing on names the villages that had handed back by then, once each"
+    with scenarios, test_tabs {
+  play(() => {
+    cast = after_one_harvest()
+    hand_back(1, east)
+    expect pass_on(cast, 1) == ["Shoulder to West"]
+    hand_back(1, west)
+    cast.bo.send(Server.deliveries.hand_back(1, west, "The river is up"))
+    _ = pass_on(cast, 1)
+    cast.chair.send(Server.seasons.start(Seen.of(1), "Dry season"))
+    cast.change_village(west, it => { it.name = "Far West" })
+    expect cast.ann.open_tab("/harvests/1").texts(css(".move .left-out")) == [
+      "Left out for handing back some of this harvest: East.",
+      "Left out for handing back some of this harvest: East, West.",
     ]
   })
 }

@@ -164,6 +164,8 @@ test "case 5: a cut that's handed back stays a turn, and one that's passed on ca
     expect line(cast) == ["West", "North", "East"]
     expect pass_on(cast, 2) == ["Fillet to West", "Neck to West"]
     expect line(cast) == ["North", "East", "West"]
+    expect cast.ann.open_tab("/harvests/2").texts(css(".move .left-out"))
+      == ["Left out for handing back some of this harvest: North."]
 
     confirm(2, west, fillet_at(0), round: 2)
     expect line(cast) == ["West", "North", "East"] and figures(cast).waiting_kg == 0

@@ -64,8 +64,9 @@ view MoveSection(move: ShownMove) {
         <hgroup><h2>"Handed back from {village}"</h2><p>"{@signed}: “{reason}”"</p></hgroup>
         <PortionList portions={portions}/>
       }
-      :passed_on(offers) => {
+      :passed_on(offers, left_out) => {
         <hgroup><h2>"Passed on"</h2><p>{@signed}</p></hgroup>
+        <p class="left-out">{words.left_out(left_out)}</p>
         <OfferTable offers={offers} is_past={true}/>
       }
       :written_off(portions, reason) => {

@@ -53,8 +53,7 @@ view WaitingScreen(number: Int) at "/harvests/waiting/{number}" in Shell {
 }
 
 fn who_is_left_out(shown: ShownWaiting) -> Text {
-  handed_back: Text =
-    "Left out for handing back some of this harvest: {shown.handed_back_by.join(", ")}."
+  handed_back = words.left_out(shown.handed_back_by)
   if shown.paused.is_empty() {
     handed_back
   } else {

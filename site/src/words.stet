@@ -24,3 +24,7 @@ pub fn portions(count: Int) -> Text { count.with_noun("portion", "portions") }
 pub fn households(count: Int) -> Text { count.with_noun("household", "households") }
 
 pub fn share(weight: KgPerHousehold) -> Text { "{weight} kg" }
+
+pub fn left_out(villages: [Text]) -> Text {
+  "Left out for handing back some of this harvest: {villages.join(", ")}."
+}
