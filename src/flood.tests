@@ -111,7 +111,7 @@ const confirmed_0: [u8] = embed "../test/before_moves/confirmed/state.0"
 const confirmed_1: [u8] = embed "../test/before_moves/confirmed/state.1"
 const confirmed_end: [u8] = embed "../test/before_moves/confirmed/state.end"
 
-fn play_on(log_0: [u8], log_1: [u8], end: [u8], scene: fn(Cast)) {
+pub fn play_on(log_0: [u8], log_1: [u8], end: [u8], scene: fn(Cast)) {
   files: [(Str, [u8])] = [("data/state.0", log_0), ("data/state.1", log_1), ("data/state.end", end)]
   play_with(files, () => {
     // A scene can't check a password that a real server hashed.

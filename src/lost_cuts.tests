@@ -2,14 +2,14 @@
 import calls { Edit, Seen }
 import tasks
 import test_tabs { css, wait }
-import server/scenarios
+import server/scenarios { kill, start }
 import ../share/measures { ArrivedWeight }
 import ./conservancy { Cast, liver, ribs }
 import ./deliveries { Report }
 import ./drafts { NewPortions }
 import ./flood {
-  before_any_harvest, east, figures, hand_back, kilograms, line, north, pass_on, representative,
-  west,
+  before_any_harvest, east, figures, hand_back, kilograms, line, north, pass_on, play_on,
+  representative, west,
 }
 import ./harvests
 import ./main { play }
@@ -106,7 +106,7 @@ fn finish_case_1(cast: Cast) {
     == [(2, 2), (1, 3)]
   expect cast.bo.send(Server.report.spreadsheet(1))
     .lines()
-    .has("2,2027-03-01,Oryx,P-17,North,1,Fillet,Yes,4.0,0.0,Nora,{missing},Confirmed,")
+    .any(it => it.ends_with(",North,1,Fillet,Yes,4.0,0.0,Nora,{missing},Confirmed,"))
   expect offered_in(cast, cast.offer(livers(3))) == ["North", "West", "East"]
 }
 
@@ -182,6 +182,24 @@ test "case 6: a cut that's confirmed as lost after its season has ended is made 
     confirm(2, east, no_tongue())
     expect owed(cast) == [("East", 1)] and prized_cuts(cast, 1) == [3, 1, 2]
     expect offered_in(cast, cast.offer(livers(2))) == ["East*", "West"]
+  })
+}
+
+// Commit 4bfd3c6's server saved these, and only the zeros that padded state.1 have been cut. They
+// have both harvests, and North's confirmation from case 1.
+const saved_0: [u8] = embed "../test/before_lost_cuts/state.0"
+const saved_1: [u8] = embed "../test/before_lost_cuts/state.1"
+const saved_end: [u8] = embed "../test/before_lost_cuts/state.end"
+
+test "case 7: a 0 kg that an earlier release saved gives the turn back" with scenarios, test_tabs {
+  restarts = each(false, true)
+  play_on(saved_0, saved_1, saved_end, cast => {
+    if restarts {
+      kill()
+      start([])
+    }
+
+    finish_case_1(cast)
   })
 }
 

@@ -1,0 +1,2 @@
+
+1347376838 25544 45 2 5705
