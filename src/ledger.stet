@@ -162,14 +162,14 @@ fn cuts_in(number: Int, round: Int, offers: [Offer], is_counted: Bool) -> List<P
   so_far
 }
 
-pub fn without_lost(db: State, cuts: [PrizedCut]) -> List<PrizedCut> {
+fn without_lost(db: State, cuts: [PrizedCut]) -> List<PrizedCut> {
   claim result == history.without_lost(db, cuts)
 
   cuts.filter(cut => not is_lost(db, cut))
 }
 
 // This goes by the confirmation as it is now, so a correction has nothing to undo.
-fn is_lost(db: State, cut: PrizedCut) -> Bool {
+pub fn is_lost(db: State, cut: PrizedCut) -> Bool {
   claim result == history.is_lost(db, cut)
 
   cut.is_counted and db.receipts.get(cut.delivery) is some(it) and it.arrived[cut.line] == 0
@@ -198,6 +198,7 @@ fn turn_counts(db: State, kept: [PrizedCut]) -> Map<Int, Int> {
   claim history.are_true_counts(db, result)
 
   villages = db.villages.all().to_list()
+  counted = kept.filter_map(cut => if cut.is_counted { cut.village_id() } else { none })
   var counts = Map<Int, Int>()
   for done, (id, village) in villages {
     invariant every it, count in counts {
@@ -206,7 +207,7 @@ fn turn_counts(db: State, kept: [PrizedCut]) -> Map<Int, Int> {
 
     invariant every (it, _) in villages[..done] { counts.has(it) }
 
-    counts[id] = village.starting_turns + kept.count(it => it.is_counted and it.village_id() == id)
+    counts[id] = village.starting_turns + counted.count(it => it == id)
   }
 
   counts

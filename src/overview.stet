@@ -211,10 +211,9 @@ fn place(db: State, current: Ledger, cuts: Map<Int, LastCut>, village_id: Int) -
 }
 
 fn last_cuts(db: State) -> Map<Int, LastCut> {
-  kept = ledger.without_lost(db, ledger.prized_cuts(db))
   var cuts = Map<Int, LastCut>()
-  for _, cut in reverse kept {
-    if cuts.has(cut.village_id()) { continue }
+  for _, cut in reverse ledger.prized_cuts(db) {
+    if cuts.has(cut.village_id()) or ledger.is_lost(db, cut) { continue }
     date = db.harvests.read(cut.delivery.0, it => it.details.date)
       else panic("a harvest is never removed")
     cuts[cut.village_id()] = LastCut { cut: cut.portion.cut, date }
