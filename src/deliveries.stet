@@ -28,6 +28,8 @@ export mutation confirm(
   report: Report,
   round: Int = 0,
 ) {
+  claim if succeeds { history.moves_only_its_own_turns(old db, db, village_id) }
+
   key = (harvest_number, village_id, round)
   portions = access.delivery_to_confirm(db, user, key)
   check_awaited(db, key)
@@ -54,6 +56,8 @@ export mutation correct(
   change: Edit<Report>,
   round: Int = 0,
 ) -> Report {
+  claim if succeeds { history.moves_only_its_own_turns(old db, db, village_id) }
+
   key = (harvest_number, village_id, round)
   portions = access.delivery_to_confirm(db, user, key)
   saved = db.receipts.get(key) else fail calls.invalid("This delivery hasn't been confirmed yet.")

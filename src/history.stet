@@ -34,6 +34,7 @@ spec fn passed_cuts(round: Int, move: Move) -> [PrizedCut] {
 
 // A confirmation has a weight for each of its village's offers, in their order.
 pub spec fn cuts_in(number: Int, round: Int, offers: [Offer], is_counted: Bool) -> [PrizedCut] {
+  require offers.size <= Int.max_value()  // so that a line fits in a PrizedCut
   claim villages_of(result) == turns_in(offers)
 
   offer = offers.last() else return []
@@ -78,6 +79,23 @@ spec fn turns_from(db: State, some_cuts: [PrizedCut], village_id: Int) -> Int {
 
 spec fn cuts_to(offers: [Offer], village_id: Int) -> Int {
   offers.count(it => it.portion.is_prized and it.to.village_id == village_id)
+}
+
+// That list of cuts has each harvest's and each move's just once.
+pub proof fn each_cut_counts_once(db: State, village_id: Int) {
+  (harvests, moves) = (db.harvests.entries(), db.moves.entries())
+  claim if db.is_valid() {
+    turns_from(db, cuts(db), village_id)
+      == harvests.sum(((number, it)) => turns_from(db, first_cuts(number, it), village_id))
+        + moves.sum(((round, it)) => turns_from(db, passed_cuts(round, it), village_id))
+  }
+
+  if not db.is_valid() { return }
+  prove every (_, move) in moves {
+    any (it, _) in harvests { it == move.newest_harvest }
+  }
+
+  cuts_add_up(db, harvests, moves, village_id)
 }
 
 // Whether there's a count for just the saved villages, and each is true.
@@ -214,6 +232,17 @@ pub spec fn is_fair_passing(db: State, number: Int, harvest: Harvest, offers: [O
 spec fn keeps_cuts(before: State, after: State) -> Bool {
   (had, has) = (cuts(before), cuts(after))
   had.size <= has.size and has[..had.size] == had
+}
+
+// Whatever weights a village gives, no offer or start changes, and nor does another village's
+// count.
+pub spec fn moves_only_its_own_turns(before: State, after: State, village_id: Int) -> Bool {
+  identical(after.harvests, before.harvests)
+    and identical(after.moves, before.moves)
+    and identical(after.villages, before.villages)
+    and every id: Int {
+      id == village_id or turn_count(after, id) == turn_count(before, id)
+    }
 }
 
 // A village's starting count is set as it's added, and never changes.

@@ -198,7 +198,7 @@ fn turn_counts(db: State, kept: [PrizedCut]) -> Map<Int, Int> {
   claim history.are_true_counts(db, result)
 
   villages = db.villages.all().to_list()
-  counted = kept.filter_map(cut => if cut.is_counted { cut.village_id() } else { none })
+  counted = kept.filter(cut => cut.is_counted).map(cut => cut.village_id())
   var counts = Map<Int, Int>()
   for done, (id, village) in villages {
     invariant every it, count in counts {

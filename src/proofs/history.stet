@@ -228,3 +228,30 @@ proof fn move_keeps_places(before: State, after: State, harvest: Harvest, number
 
   custody.move_keeps_places(harvest, moves, number, move)
 }
+
+// ## Counting turns
+
+proof fn cuts_add_up(db: State, harvests: [(Int, Harvest)], moves: [(Int, Move)], id: Int) {
+  require every i in 0..harvests.size {
+    every j in 0..i { harvests[j].0 != harvests[i].0 }
+  }
+
+  claim turns_from(db, cuts_among(harvests, moves), id)
+    == harvests.sum(((number, it)) => turns_from(db, first_cuts(number, it), id))
+      + moves.sum(((round, move)) => {
+        is_among = harvests.any(it => it.0 == move.newest_harvest)
+        if is_among { turns_from(db, passed_cuts(round, move), id) } else { 0 }
+      })
+
+  (number, _) = harvests.last() else return
+  cuts_add_up(db, harvests[..harvests.size - 1], moves, id)
+  passed_cuts_add_up(db, moves, number, id)
+}
+
+proof fn passed_cuts_add_up(db: State, moves: [(Int, Move)], number: Int, id: Int) {
+  claim turns_from(db, cuts_passed_after(moves, number), id) == moves.sum(((round, move)) => {
+    if move.newest_harvest == number { turns_from(db, passed_cuts(round, move), id) } else { 0 }
+  })
+
+  if not moves.is_empty() { passed_cuts_add_up(db, moves[..moves.size - 1], number, id) }
+}
