@@ -37,6 +37,9 @@ pub fn add_move(edit db: State, tx: Tx, harvest_number: Int, harvest: Harvest, k
   }
 
   claim if (old db).is_valid() { history.is_fair_change(old db, db) }
+  claim db.moves.row(db.moves.size()) is some(added)
+    and added.harvest_number == harvest_number
+    and identical(added.kind, kind)
 
   move = Move {
     harvest_number,
