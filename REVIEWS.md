@@ -1,5 +1,37 @@
 # Reviews
 
+## 9 January 2027, a second review, of commit 28fccf7
+
+**Two bugs were found.** Neither loses data or changes a share.
+
+### Bugs
+1. **Searching the harvests for one by its name says that there's none.**
+   - Input: offer a harvest of "Oryx", open Harvests, and type `Harvest 1` in its search box.
+   - Right answer: the row that reads "Harvest 1: Oryx". That's what this list, the deliveries and the record call it, so it's what a member would look it up by.
+   - What it did: "No results. Try other words, or fewer filters." Among twelve harvests, `Harvest 7`, `harvest` and the row's whole title, `Harvest 7: 1 oryx`, each found nothing. A bare `7` found it, with two others.
+2. **Started as README.md says, an invitation's link opens a blank page.**
+   - Input: in a fresh clone, run the command under "Starting it", which is `stet run --watch` with just ADMIN_EMAIL and ADMIN_PASSWORD. Sign in at port 8081, invite a@example.com, and open the link in the mail that's printed.
+   - Right answer: the form "Choose a password". Inviting people is the first step that the app's first screen gives, and an invited address can't join in any other way.
+   - What it did: the link was `http://127.0.0.1:8080/reset#…`. In Chromium that was empty after ten seconds, and after a reload. With 8081 in its place, the form showed. The link works with plain `stet run`, and with the built server.
+
+### What was tried
+The first review, below, covered the sharing rules, so this one looked elsewhere. Apart from the bugs, all of this held.
+- **Accounts.** Joining with an invited address, before and after its link expired. Inviting an address that's taken, disabled or in other capitals. Two of the committee demoting each other at once, 20 times. ADMIN_EMAIL set to a member's, an invited or a disabled address, and three forms of SITE_URL.
+- **The page, mostly in Chromium against the built server.** Searching, sorting and filtering, with commas, colons and clicks in names, and odd addresses. A session that ended under a half-typed report, typing during a slow save, and a reload and Back with a half-typed portion. Two people editing one village, and writing off the same portions. Weights such as `0,500` and `2.500` in seven locales, and a download for the season "2027/28".
+- **The data.** The server refused to start on a log that was cut short, had a bit changed or was missing, and beside another server on the same folder. With 20 villages, 1,500 harvests and 500 passings on over 16 seasons, the season, the lists and the spreadsheet each took about 0.01 s or less.
+- **Not tried:** a release, its backups, and a real mail relay.
+
+### For the owner to decide
+Each was seen, and the worst is first. None counts as a bug, and the first review's eleven still stand.
+
+1. **Disabling one of the committee leaves their invitations working.** Cara invited another address to the committee, and was then disabled. Its link still worked, and that account had all of the committee's powers. The record and People show the invitation, but nothing warns of it. Should her invitations end with her access?
+2. **Offer drops a portion that's typed but not yet added.** On a phone, a ranger filled in a prized 3 kg liver, and pressed "Offer to the villages" without pressing Add. The dialog's count and weight were the only sign. The harvest was offered for good without it, and no notice said so. Should Offer stop while that form is filled in?
+3. **One ranger can change another's harvest with no trace.** Rita removed a 40 kg hindquarter from Rudi's draft, and the harvest then named only Rudi. She deleted another draft whole. The record had no line for either.
+4. **The same harvest can be offered twice.** Two rangers each entered the same animals, date, permit and portions. Both were offered with no warning, and an offer can't be taken back.
+5. **Adding a village rewrites the season's chart.** Harvests 1 and 2 were each "100% even". Once South was added, the chart called each "0% even", though South wasn't there to share in them.
+6. **A village with no representative is still offered meat.** South's 54 kg and its prized cut counted as shared, with nobody to confirm them or say that they never came.
+7. **Whoever runs the server can join the committee off the record.** A new ADMIN_EMAIL added a second account named "Committee" while the first could still sign in. The record had no line for it, and members can't tell the two apart.
+
 ## 9 January 2027, of commit 1dd10cf
 
 **No bug was found.** Some known limits could still hurt a village, and are listed below.
