@@ -1,6 +1,8 @@
 // An invitation ends with its sender's place on the committee. The numbered cases are the owner's.
 import calls { Seen }
+import tasks
 import test_tabs { css }
+import extra/data_table { Query }
 import server/scenarios { TestClient, anonymous, checkpoint, kill, start }
 import ./account { mailed_code, signed_in }
 import ./flood { before_any_harvest }
@@ -90,4 +92,135 @@ test "case 2: that ends the invited person's appointment, and frees their addres
       == ["Ben: Withdrew Dan's invitation to be a member.", "Ben: Dan no longer represents South."]
     expect accept(send_invitation(ben, "Dan", :member))
   })
+}
+
+// ## Any run of invitations and decisions
+
+type Sender = ben | cara
+type Guest = dan | eve
+type Given = Role where it is not :waiting
+type Decision = give(Given) | disable | enable
+
+type Step =
+  | invite(Sender, Guest, Given)
+  | accept(Guest)
+  | withdraw(Guest)
+  | about_sender(Sender, Decision)
+  | about_guest(Guest, Decision)
+  | restart
+
+type Steps = List<Step> where it.size <= 12  // Each may sign someone in, which is slow.
+
+// An invitation that hasn't been accepted. Disabling its guest ends the link, but it stays listed.
+data Open { sender: Sender, code: Text, has_link: Bool = true }
+
+data Model { open: Map<Guest, Open> = Map(), accepted: List<Guest> = [], ended: List<Text> = [] }
+
+fn Model.end(edit self, guest: Guest) {
+  if @open.swap_remove(guest) is some(invitation) { @ended.push(invitation.code) }
+}
+
+fn account_of(admin: TestClient, name: Str) -> (Text, Admission)? {
+  person = try admin.send(Server.people.list()).first_where(it => it.name == name)
+  (person.id, Admission { role: person.role, is_disabled: person.is_disabled })
+}
+
+fn is_on_committee(admin: TestClient, sender: Sender) -> Bool {
+  account_of(admin, sender.name)?.1 == Admission { role: :committee }
+}
+
+fn decide(admin: TestClient, name: Str, decision: Decision) {
+  (id, admission) = account_of(admin, name) else return
+  seen = Seen.of(admission)
+  match decision {
+    :give(role) => admin.send(Server.people.set_role(id, seen, role))
+    :disable => admin.send(Server.people.set_disabled(id, seen, true))
+    :enable => admin.send(Server.people.set_disabled(id, seen, false))
+  }
+}
+
+fn Model.follow(edit self, admin: TestClient, step: Step) {
+  match step {
+    :invite(sender, guest, role) => {
+      is_taken = @accepted.has(guest) or account_of(admin, guest.name)?.1.is_disabled == true
+      if is_taken or not is_on_committee(admin, sender) { return }
+      @end(guest)
+      @open[guest] = Open {
+        sender,
+        code: send_invitation(signed_in(sender.name), guest.name, role),
+      }
+    }
+    :accept(guest) => {
+      invitation = copy @open.get(guest) else return
+      expect accept(invitation.code) == invitation.has_link
+      if not invitation.has_link { return }
+      @open.retain((it, _) => it != guest)
+      @accepted.push(guest)
+    }
+    :withdraw(guest) => {
+      if not @open.has(guest) { return }
+      (id, admission) = account_of(admin, guest.name) else panic("they're invited")
+      admin.send(Server.people.withdraw(id, Seen.of(admission)))
+      @end(guest)
+    }
+    :about_sender(sender, decision) => {
+      decide(admin, sender.name, decision)
+      if is_on_committee(admin, sender) { return }
+      for guest in Guest.all {
+        if @open.get(guest)?.sender == sender { @end(guest) }
+      }
+    }
+    :about_guest(guest, decision) => {
+      decide(admin, guest.name, decision)
+      if decision is :disable and edit @open.get(guest) is some(it) { it.has_link = false }
+    }
+    :restart => {
+      kill()
+      start([])
+    }
+  }
+}
+
+fn withdrawals(admin: TestClient) -> Int {
+  admin.send(Server.record.list(Query { search: "withdrew" })).total
+}
+
+test "a link works only while whoever sent it last has stayed on the committee" (
+  first: (Given, Given),
+  steps: Steps,
+  last: (Sender, Decision),
+) with scenarios {
+  set_time_limit(5m)
+  opening: List<Step> = [:invite(:cara, :dan, first.0), :invite(:cara, :eve, first.1)]
+  play(() => {
+    (admin, _, _) = (signed_in("admin"), invited("ben", :committee), invited("cara", :committee))
+    var model = Model {}
+    for step in opening + steps + [:about_sender(last.0, last.1)] {
+      (known, lines) = (model.open.size + model.accepted.size, withdrawals(admin))
+      model.follow(admin, step)
+      guests = admin.send(Server.people.list()).filter(it => Guest.from_name(it.name) is not none)
+      expect guests.map(it => (it.name, it.is_invited)).sorted()
+        == (
+          model.open.keys().map(it => (Text(it.name), true))
+            + model.accepted.map(it => (Text(it.name), false))
+        ).sorted()
+      expect withdrawals(admin) == lines + max(0, known - guests.size)
+    }
+
+    for code in model.ended { expect not accept(code) }
+    for guest in Guest.all { model.follow(admin, :accept(guest)) }
+  })
+}
+
+test "an invitation that's sent just as its sender leaves is refused or withdrawn" with scenarios {
+  decision: Decision = each(:disable, :give(:member))
+  simulate(only: [], () => play(() => {
+    (admin, (cara, _)) = (signed_in("admin"), invited("cara", :committee))
+    _ = tasks.map_index(2, i => match i {
+      0 => _ = cara.post_call(Server.people.invite("dan", "dan@example.com", :committee))
+      else => decide(admin, "cara", decision)
+    })
+
+    expect account_of(admin, "dan") is none
+  }))
 }
