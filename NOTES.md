@@ -47,6 +47,8 @@
 
 ### People
 - Every change that the committee makes to a member's role or access is in the record.
+- No invitation can be accepted once whoever sent it last has left the committee or been disabled,
+  unless it was sent before the app saved senders.
 - The record gives people's names and roles, and no email addresses. It says nothing of anyone who
   was never invited or let in.
 
@@ -133,6 +135,11 @@
 - One of the committee has to be appointed by another. Once they are, they may edit that village's
   other details, and may step down.
 - If two of the committee decide about the same person at once, the later one is told to look again.
+- When one of the committee is disabled or given another role, each of their invitations that hasn't
+  been accepted is withdrawn, just as if whoever decided had done that by hand. Enabling them, or
+  putting them back on the committee, brings none back.
+- An invitation belongs to whoever sent it last. Changing the invited person's role, or their asking
+  for a new link, isn't sending it.
 - The record says who invited someone or invited them again, withdrew the invitation, let them in,
   changed their role, or disabled or enabled them. Giving a role to someone who was turned away
   counts as letting them in, though they stay disabled until they're enabled.

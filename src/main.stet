@@ -26,7 +26,7 @@ claim never uses private_rows.read_as except [access.phone]
 claim never uses members.set_role except [people.set_role, people.Invitation.save]
 claim never uses members.disable except [people.set_disabled]
 claim never uses members.enable except [people.set_disabled]
-claim never uses members.withdraw_invitation except [people.withdraw]
+claim never uses members.withdraw_invitation except [people.withdraw_invitation]
 claim never uses members.remove_account
 claim never uses password_reset.invite except [people.Invitation.save]
 

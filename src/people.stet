@@ -15,7 +15,7 @@ import ./account_mail
 import ./record
 import ./roles
 import ./roles { Role }
-import ./state { database, State }
+import ./state { database, State, Village }
 import ./villages
 
 // If the role went to whoever joined first, a stranger could take over a new server. If none of the
@@ -83,6 +83,7 @@ Invitation is backend.Change {
 
     record.write(edit db, tx, describe_invitation(db, member, self))
     db.names.put(member.id, @name)
+    db.inviters.put(member.id, tx.user_id)
   }
 }
 
@@ -103,7 +104,6 @@ fn check_unchanged(tx: Tx, id: Str, seen: Seen<Admission>) -> Member {
   member
 }
 
-// Removes someone who hasn't accepted, which ends their link and frees their address.
 export mutation withdraw(
   staff: Staff,
   edit db: State,
@@ -113,12 +113,54 @@ export mutation withdraw(
 ) {
   claim if succeeds { has_new_line(old db, db) }
 
-  was = check_unchanged(tx, id, seen)
+  withdraw_invitation(staff, edit db, edit tx, check_unchanged(tx, id, seen))
+}
+
+// Removes someone who hasn't accepted, which ends their link and frees their address.
+fn withdraw_invitation(staff: Staff, edit db: State, edit tx: Tx, invitee: Member) {
+  id = invitee.id
   members.withdraw_invitation(edit tx, id, members.as_staff(staff), database)
-  (name, role) = (account.name_of(db, id), roles.with_rank(was.role))
+  (name, role) = (account.name_of(db, id), roles.with_rank(invitee.role))
   record.write(edit db, tx, "Withdrew {name}'s invitation to be {title(role)}.")
   villages.dismiss_representative(edit db, tx, id)
   db.names.remove(id)
+  db.inviters.remove(id)
+}
+
+// Otherwise someone who has left the committee could come back by another address of theirs.
+fn withdraw_invitations_from(staff: Staff, edit db: State, edit tx: Tx, sender_id: Str) {
+  for (id, inviter_id) in db.inviters.all().to_list() {
+    invariant only_withdraws(old db, db, tx.user_id)
+    invariant has_new_line(old db, db)
+      or (identical(db, old db) and tx.members.get(sender_id) == (old tx).members.get(sender_id))
+
+    if inviter_id == sender_id and tx.members.get(id) is some(invitee) and invitee.invited {
+      withdraw_invitation(staff, edit db, edit tx, invitee)
+    }
+  }
+}
+
+// All that withdrawals do to the rows, which shows that any number of them keep the store's rules.
+spec fn only_withdraws(before: State, after: State, author_id: Str) -> Bool {
+  State { names, inviters, villages: places, record: lines, .. } = after
+  identical(after, State { ..before, names, inviters, villages: places, record: lines })
+    and (every id: Text {
+      names.row(id) is none or names.row(id) == before.names.row(id)
+    })
+    and (every id: Text {
+      inviters.row(id) is none or inviters.row(id) == before.inviters.row(id)
+    })
+    and places.count_in(:all) == before.villages.count_in(:all)
+    and (every id: Int {
+      was = before.villages.row(id)
+      places.row(id) == was
+        or places.row(id) == was.map(it => Village { ..it, representative_id: none })
+    })
+    and every number: Int {
+      was = before.record.row(number)
+      identical(lines.row(number), was)
+        or (was is none and lines.row(number)?.author_id == author_id)
+    }
 }
 
 // Giving someone a role is also how they're let in.
@@ -138,6 +180,7 @@ export mutation set_role(
   was = check_unchanged(tx, id, seen)
   members.set_role(edit tx, id, role.rank(), members.as_staff(staff), database)
   record_change(edit db, tx, id, was)
+  if role is not :committee { withdraw_invitations_from(staff, edit db, edit tx, id) }
 }
 
 fn check_can_give(role: Role) {
@@ -167,7 +210,10 @@ export mutation set_disabled(
   }
 
   record_change(edit db, tx, id, was)
-  if is_disabled { villages.dismiss_representative(edit db, tx, id) }
+  if is_disabled {
+    villages.dismiss_representative(edit db, tx, id)
+    withdraw_invitations_from(staff, edit db, edit tx, id)
+  }
 }
 
 // ## What the record says

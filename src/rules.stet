@@ -20,6 +20,15 @@ fn guard_phones(before: State, after: State, edit tx: Tx) {
   proved require kept_is_own
 }
 
+fn guard_inviters(before: State, after: State, edit tx: Tx) {
+  is_own = after.inviters.all_changes(before.inviters, (_, _, inviter_id) => {
+    is_committee(tx) and (inviter_id is none or inviter_id == tx.user_id)
+  })
+
+  kept_is_own = tx.keeps_rule("only the committee invites, each in their own name", is_own)
+  proved require kept_is_own
+}
+
 fn guard_villages(before: State, after: State, edit tx: Tx) {
   by_committee = after.villages.all_changes(before.villages, (_, _, _) => is_committee(tx))
   kept_by_committee = tx.keeps_rule("only the committee changes a village", by_committee)

@@ -87,6 +87,14 @@ test "nobody sets someone else's phone number" {
     == "nobody sets someone else's phone number"
 }
 
+test "only the committee invites, each in their own name" {
+  expect refusal("bo", :committee, db => db.inviters.put("ann", "bo")) is none
+
+  (role, inviter_id) = each((Role.ranger, "bo"), (Role.committee, "cy"))
+  expect refusal("bo", role, db => db.inviters.put("ann", inviter_id))
+    == "only the committee invites, each in their own name"
+}
+
 // This is `refusal`, for an edit that comes with a line in the record.
 fn recorded_refusal(role: Role, make_edit: fn(edit State)) -> Text? {
   refusal("bo", role, db => {

@@ -144,6 +144,9 @@ pub type State {
   pub names: store.Table<Text, UserName> = store.Table(),
   pub phones: store.Table<Text, Private<Phone>> = store.Table(),
 
+  // The id of whoever last invited them. Invitations from before that was saved have no row.
+  pub inviters: store.Table<Text, Text> = store.Table(),
+
   // These are numbered from 1 as they're added.
   pub villages: store.Table<Int, Village, store.InMemory, VillageIndexes> = store.Table(),
   pub seasons: store.Table<Int, Season> = store.Table(),
@@ -204,6 +207,7 @@ pub State is saved_state.Stored {
     State {
       names,
       phones: _,
+      inviters: _,
       villages: _,
       seasons: _,
       harvests: _,
@@ -223,6 +227,7 @@ pub State is saved_state.Stored {
     proved require kept_names
 
     guard_phones(before, after, edit tx)
+    guard_inviters(before, after, edit tx)
     guard_villages(before, after, edit tx)
     guard_seasons(before, after, edit tx)
     guard_harvests(before, after, edit tx)
