@@ -1,0 +1,114 @@
+// Members can see a village losing prized cuts, in the record and in the line. The numbered cases
+// are the owner's.
+import calls { Edit, Seen }
+import test_tabs { css }
+import server/scenarios
+import ./conservancy { Cast, liver, report, ribs }
+import ./deliveries
+import ./drafts { NewPortions }
+import ./flood { before_any_harvest, east, hand_back, north, pass_on, representative, west }
+import ./main { play }
+import ./record
+import ./seasons
+
+const missing = "It wasn't on the truck."
+
+// Gives each line that this adds to the record, with its author, oldest first.
+fn lines_added(cast: Cast, change: fn()) -> List<Text> {
+  before = cast.bo.send(Server.record.list()).total
+  change()
+  found = cast.bo.send(Server.record.list())
+  found.rows[..found.total - before].reversed().map(it => "{it.author}: {it.text}")
+}
+
+// Gives the line for prized cuts as a member reads it, without the places and the last cuts.
+fn shown_line(cast: Cast) -> List<Text> {
+  tab = cast.bo.open_tab("/")
+  rows = tab.texts(css(".rotation li > div"))
+  tab.close()
+  rows.map(it => it.replace(" Last: Liver, 1 Mar 2027", "").replace(" None yet", ""))
+}
+
+fn lose_liver(harvest_number: Int) {
+  representative(north)
+    .send(Server.deliveries.confirm(harvest_number, north, report([(1, 0)], missing)))
+}
+
+fn north_lost(harvest_number: Int) -> Text {
+  "Nora: Confirmed North's delivery from harvest {harvest_number} with 1 prized cut lost: "
+    + "portion 1, Liver, of 2.0 kg (“{missing}”)."
+}
+
+test "case 3: each lost cut is in the record, and the line counts those that are still lost"
+    with scenarios, test_tabs {
+  play(() => {
+    cast = before_any_harvest()
+    _ = cast.offer([liver(2), liver(2), liver(2)])
+    expect lines_added(cast, () => {
+      for _ in 0..3 { lose_liver(cast.offer([liver(2)])) }
+    }) == [north_lost(2), north_lost(3), north_lost(4)]
+
+    expect shown_line(cast) == ["North 3 cuts lost", "East", "West"]
+
+    found = Edit.of(report([(1, 0)], missing), report([(1, 2)]))
+    expect lines_added(cast, () => {
+      _ = representative(north).send(Server.deliveries.correct(4, north, found))
+    }).size == 1
+
+    expect shown_line(cast) == ["East", "West", "North 2 cuts lost"]
+    cast.chair.send(Server.seasons.start(Seen.of(1), "Dry season"))
+    expect shown_line(cast) == ["East", "West", "North 2 cuts lost"]
+  })
+}
+
+test "case 4: so is one that's confirmed late, but a short cut or missing ribs aren't"
+    with scenarios, test_tabs {
+  play(() => {
+    cast = before_any_harvest()
+    _ = cast.offer([liver(2)])
+    cast.chair.send(Server.seasons.start(Seen.of(1), "Dry season"))
+    expect lines_added(cast, () => lose_liver(1)) == [north_lost(1)]
+    expect shown_line(cast) == ["East", "West", "North 1 cut lost"]
+
+    _ = cast.offer([liver(2), ribs(10)])
+    expect lines_added(cast, () => {
+      cast.ann.send(Server.deliveries.confirm(2, east, report([(1, 0.1)], missing)))
+      cast.bo.send(Server.deliveries.confirm(2, west, report([(2, 0)], missing)))
+    }).is_empty()
+
+    expect shown_line(cast) == ["West", "North 1 cut lost", "East"]
+  })
+}
+
+test "one line names all the cuts that a delivery lost, even if it was passed on"
+    with scenarios, test_tabs {
+  play(() => {
+    cast = before_any_harvest()
+    for id in [east, west] {
+      cast.change_village(id, it => { it.is_paused = true })
+    }
+
+    tongue = NewPortions { cut: "Tongue", weight: 3, is_prized: true }
+    _ = cast.offer([liver(2), tongue, liver(1), ribs(9)])
+    hand_back(1, north)
+    cast.change_village(east, it => { it.is_paused = false })
+    _ = pass_on(cast, 1)
+    arrived = report([(2, 0), (1, 2), (3, 0), (4, 0)], missing)
+    expect lines_added(cast, () => {
+      cast.ann.send(Server.deliveries.confirm(1, east, arrived, round: 2))
+    })
+      == [
+        "Ann: Confirmed East's passed-on delivery from harvest 1 with 2 prized cuts lost: "
+          + "portion 2, Tongue, of 3.0 kg; portion 3, Liver, of 1.0 kg (“{missing}”).",
+      ]
+  })
+}
+
+test "pausing a village doesn't hide its lost cuts" with scenarios, test_tabs {
+  play(() => {
+    cast = before_any_harvest()
+    lose_liver(cast.offer([liver(2)]))
+    cast.change_village(north, it => { it.is_paused = true })
+    expect shown_line(cast) == ["East", "West", "North Paused 1 cut lost"]
+  })
+}
