@@ -245,6 +245,12 @@ pub spec fn moves_only_its_own_turns(before: State, after: State, village_id: In
     }
 }
 
+// state.stet proves this of every change too. No cut becomes lost without a new line in the record.
+pub spec fn loses_none_unseen(before: State, after: State) -> Bool {
+  after.record.count_in(:all) > before.record.count_in(:all)
+    or every cut in cuts(before) { is_lost(before, cut) or not is_lost(after, cut) }
+}
+
 // A village's starting count is set as it's added, and never changes.
 spec fn keeps_starts(before: State, after: State) -> Bool {
   every (id, village) in after.villages.entries() {

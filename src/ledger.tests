@@ -9,6 +9,7 @@ import ./main { play }
 import ./overview
 import ./harvests
 import ./people { id_of, invited }
+import ./record
 import ./seasons
 import ./state { Name }
 import ./villages { Details }
@@ -199,6 +200,8 @@ fn Delivery.report_of(self, arrivals: [ArrivedWeight?]) -> Report {
   report(lines, "Weighed here.")
 }
 
+fn record_size(cast: Cast) -> Int { cast.bo.send(Server.record.list()).total }
+
 fn tenths_in(arrived: Report) -> Int { arrived.lines.sum(line => line.arrived.units) }
 
 // It may be from any season, but its village has to have a representative.
@@ -223,7 +226,13 @@ fn Model.confirm(edit self, cast: Cast, pick: Pick, arrivals: [ArrivedWeight?]) 
     expect client_of(cast, other).send(confirming) fails e and e.kind is :forbidden
   }
 
+  lines = record_size(cast)
   client_of(cast, representative).send(confirming)
+  loses_a_cut = arrived.lines.any(line => {
+    line.arrived == 0 and delivery.sent.any(it => it.number == line.number and it.is_prized)
+  })
+
+  expect record_size(cast) == lines + if loses_a_cut { 1 } else { 0 }
   sent_tenths = delivery.sent.sum(it => it.weight.units)
   edit tally = @seasons[delivery.season - 1][delivery.place]
   tally.tenths += tenths_in(arrived) - sent_tenths
@@ -270,7 +279,9 @@ fn Model.correct(edit self, cast: Cast, pick: Pick, arrivals: [ArrivedWeight?]) 
     return
   }
 
+  lines = record_size(cast)
   expect client_of(cast, representative).send(correcting) == now
+  expect record_size(cast) == lines + if now == was { 0 } else { 1 }
   @seasons[delivery.season - 1][delivery.place].tenths += tenths_in(now) - tenths_in(was)
   delivery.report = now
   @settle_turns(copy delivery, now)

@@ -246,6 +246,7 @@ pub State is saved_state.Stored {
       proved require if before.is_valid() { after.is_valid() }
       proved require if before.is_valid() { is_in_time }
       proved require if before.is_valid() { history.is_fair_change(before, after) }
+      proved require history.loses_none_unseen(before, after)
     }
   }
 
