@@ -21,6 +21,7 @@
   prized cut while an unpaused one has never had any.
 - A village's turns are its start, plus one for each of its counted prized cuts that isn't lost,
   however often a confirmation is corrected.
+- Every prized cut that becomes lost leaves a line in the record.
 - Giving a turn back, or using it again, changes no offer that has been made.
 - Every portion of an offered harvest is in exactly one place: with one village, waiting, or written
   off. It's never offered to the same village twice.
@@ -77,7 +78,8 @@
 - Villages that were saved before turns were counted all start at zero, with nothing owed. Their
   earlier cuts still say whether they've had one, and how long they've waited.
 - A village that's two below the highest count is owed one turn, three below is owed two, and so on.
-  The line shows that, and lists a paused village at its end for as long as it's owed any.
+  The line shows that, and lists a paused village at its end for as long as it's owed any, or has
+  a lost cut.
 - A proposal, and the harvest that it becomes, says when a cut makes up a missed turn. That's when
   its village was owed one.
 
@@ -93,6 +95,10 @@
   again, as of when it was offered. Either can leave a village owed turns.
 - The season, and a village's page, leave lost cuts out of its prized cuts. A harvest's own count and
   the spreadsheet include them.
+- A confirmation that loses prized cuts adds one line to the record, even if it's late. That gives
+  the village, the harvest, those cuts and the note. A correction adds just its own line, and cuts
+  that an earlier release saved as lost get none.
+- The line shows how many of each village's cuts are lost now, across all seasons, unless none is.
 - A delivery says "Turn given back" beside a lost cut, to every member.
 
 ### Weights and deliveries
@@ -169,7 +175,7 @@
 - A shortfall isn't made up once its season has ended. A late confirmation moves that season's
   figures, and can't be corrected.
 - Nobody checks a representative's weights. A village that reports 0 kg is sent that much again, and
-  if that was a prized cut, it gets its turn back.
+  if that was a prized cut, it gets its turn back. Nothing caps how many it may lose.
 - Two people may have the same name, and members then can't tell them apart. Nor can the app tell
   that two accounts are one person's, though the record says who invited or let in each.
 - A name is shown as it was typed, even if someone gives their email address as their name.

@@ -10,7 +10,7 @@ import ./history
 import ./ledger
 import ./record
 import ./sharing { Portion }
-import ./state { DeliveryKey, Harvest, Move, Note, Reason, Receipt, State, Village }
+import ./state { DeliveryKey, Harvest, Move, Note, PrizedCut, Reason, Receipt, State, Village }
 import ./whereabouts
 
 // What a representative says arrived. It has a line for each portion, in the delivery's order.
@@ -34,6 +34,17 @@ export mutation confirm(
   portions = access.delivery_to_confirm(db, user, key)
   check_awaited(db, key)
   db.receipts.insert(key, receipt_for(tx, portions, report))
+
+  // Nobody checks a 0 kg, and it wins the village another turn, so members have to see it.
+  lost = ledger.lost_cuts(db).filter(cut => cut.delivery == key)
+  if lost.is_empty() { return }
+  delivery = name_of(db, key)
+  record.write(edit db, tx, "Confirmed {delivery} with {describe_loss(lost, report.note)}")
+}
+
+fn describe_loss(lost: [PrizedCut], note: Str) -> Text {
+  cuts = lost.map(it => "portion {it.portion.number}, {it.portion.cut}, of {it.portion.weight} kg")
+  "{lost.size.with_noun("prized cut", "prized cuts")} lost: {cuts.join("; ")} (“{note}”)."
 }
 
 fn check_awaited(db: State, key: DeliveryKey) {

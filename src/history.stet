@@ -58,6 +58,10 @@ pub spec fn without_lost(db: State, some_cuts: [PrizedCut]) -> [PrizedCut] {
   some_cuts.filter(cut => not is_lost(db, cut))
 }
 
+pub spec fn lost_count(db: State, village_id: Int) -> Int {
+  cuts(db).count(cut => cut.delivery.1 == village_id and is_lost(db, cut))
+}
+
 spec fn villages_of(some_cuts: [PrizedCut]) -> [Int] { some_cuts.map(cut => cut.delivery.1) }
 
 // A lost cut was offered, but isn't a turn.

@@ -168,6 +168,13 @@ fn without_lost(db: State, cuts: [PrizedCut]) -> List<PrizedCut> {
   cuts.filter(cut => not is_lost(db, cut))
 }
 
+// These are from every season, oldest first.
+pub fn lost_cuts(db: State) -> List<PrizedCut> {
+  claim result == history.cuts(db).filter(cut => history.is_lost(db, cut))
+
+  prized_cuts(db).filter(cut => is_lost(db, cut))
+}
+
 // This goes by the confirmation as it is now, so a correction has nothing to undo.
 pub fn is_lost(db: State, cut: PrizedCut) -> Bool {
   claim result == history.is_lost(db, cut)

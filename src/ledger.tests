@@ -460,13 +460,19 @@ fn Model.compare(self, cast: Cast) {
     expect season.written_off_kg.units == @written_off_tenths[i]
     expect season.rotation.map(it => it.village_id - 1) == if is_open { @line() } else { [] }
 
-    owed = (season.rotation + season.paused_and_owed)
+    owed = (season.rotation + season.paused_in_line)
       .filter(it => it.owed != 0)
       .map(it => (it.village_id - 1, it.owed))
     expect owed.sorted() == if is_open { @debts() } else { [] }
 
     // Whatever the rule, no other village may fall behind.
     expect owed.all(((place, _)) => @ever_passed_over.has(place))
+
+    // This has a village once for each of its lost cuts, whether or not it's paused.
+    lost = (season.rotation + season.paused_in_line).flat_map(
+      it => List.filled(it.lost, it.village_id - 1)
+    )
+    expect lost.sorted() == @taken.filter(it => is_open and it.is_lost).map(it => it.place).sorted()
   }
 }
 

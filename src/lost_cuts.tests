@@ -292,7 +292,7 @@ test "a representative gives 0 kg and then corrects it, and every member's line 
     wait(2s)
     expect tab.texts(css(".delivery li"))[..2] == [lost_fillet, "2 Neck 6.0 kg"]
     expect tab.texts(css(".stats > div"))[2] == "Prized cuts 1 Number 1 in the line"
-    expect season.texts(css(".rotation li"))[0] == "North Last: Liver, 1 Mar 2027"
+    expect season.texts(css(".rotation li"))[0] == "North 1 cut lost Last: Liver, 1 Mar 2027"
     expect season.texts(css(".shares tbody tr"))[1] == "North 10 8.0 kg 0.0 kg 0.80 kg 1"
     tab.resize(320, 800)
     expect not tab.overflows_horizontally(css("html, .delivery"))

@@ -8,7 +8,7 @@ import ./history
 import ./ledger
 import ./seasons { ListedSeason }
 import ./sharing { Ledger, Standing }
-import ./state { Harvest, State, Village }
+import ./state { Harvest, PrizedCut, State, Village }
 import ./whereabouts
 
 // One village's season. `kg` includes what's still awaited, and `prized_cuts` leaves out lost ones.
@@ -36,9 +36,9 @@ pub data Spread {
 
 pub data Step { key harvest_number: Int, spread: Spread }
 
-// A village's place in the line for prized cuts, the last of its cuts that wasn't lost, and how
-// many turns it's owed.
-pub data Place { key village_id: Int, village: Text, last: LastCut?, owed: Int }
+// A village's place in the line for prized cuts, the last of its cuts that wasn't lost, how many
+// turns it's owed, and how many of its cuts from any season are lost.
+pub data Place { key village_id: Int, village: Text, last: LastCut?, owed: Int, lost: Int }
 pub data LastCut { cut: Text, date: time.Date }
 
 pub data Overview {
@@ -49,7 +49,7 @@ pub data Overview {
   spread: Spread?,
   steps: List<Step>,      // This has the spread after each harvest.
   rotation: List<Place>,  // This and the next are empty for a season that has ended.
-  paused_and_owed: List<Place>,
+  paused_in_line: List<Place>,
 }
 
 // With no number, this gives the current season, or none if the first hasn't started.
@@ -61,12 +61,16 @@ export query of_season(user: User, db: State, number: Int?) -> Overview? {
     overview.season.number == asked and are_true(db, asked, its_villages, overview.shares)
   }
 
+  claim if succeeds and result is some(overview) {
+    has_true_losses(db, overview.rotation) and has_true_losses(db, overview.paused_in_line)
+  }
+
   (season_number, season) = try access.season(db, user, number)
   villages = season.ending?.villages else access.villages(db, user)
   harvests = ledger.harvests_in(db, season_number)
   shares = shares_of(db, season_number, villages, harvests)
   sharing_villages = ledger.without_paused(villages)
-  (rotation, paused_and_owed) = if season.ending is none { places(db) } else { ([], []) }
+  (rotation, paused_in_line) = if season.ending is none { places(db) } else { ([], []) }
   Overview {
     season: seasons.listed(season_number, season),
     shares,
@@ -79,7 +83,7 @@ export query of_season(user: User, db: State, number: Int?) -> Overview? {
     spread: spread(ledger.standings(db, sharing_villages, harvests)),
     steps: steps(db, sharing_villages, harvests),
     rotation,
-    paused_and_owed,
+    paused_in_line,
   }
 }
 
@@ -92,6 +96,10 @@ spec fn are_true(db: State, season: Int, villages: [(Int, Village)], shares: [Sh
     and every share in shares {
       share.kg.units == history.season_weight(db, season, share.id)
     }
+}
+
+spec fn has_true_losses(db: State, line: [Place]) -> Bool {
+  every it in line { it.lost == history.lost_count(db, it.village_id) }
 }
 
 fn shares_of(
@@ -191,22 +199,34 @@ fn steps(db: State, villages: [(Int, Village)], harvests: [(Int, Harvest)]) -> L
   so_far
 }
 
-// Gives the villages that are in line, and then those that are paused but are owed turns.
+// Gives the villages that are in line, and then those that are paused but are owed turns or have
+// lost cuts.
 fn places(db: State) -> (List<Place>, List<Place>) {
-  (current, cuts) = (ledger.current(db), last_cuts(db))
+  claim has_true_losses(db, result.0) and has_true_losses(db, result.1)
+
+  (current, cuts, lost) = (ledger.current(db), last_cuts(db), ledger.lost_cuts(db))
   paused = db.villages.all().to_list().filter(((_, village)) => village.is_paused)
   (
-    current.rotation().map(standing => place(db, current, cuts, standing.village_id)),
-    paused.map(((id, _)) => place(db, current, cuts, id)).filter(it => it.owed > 0),
+    current.rotation().map(standing => place(db, current, cuts, lost, standing.village_id)),
+    paused
+      .map(((id, _)) => place(db, current, cuts, lost, id))
+      .filter(it => it.owed > 0 or it.lost > 0),
   )
 }
 
-fn place(db: State, current: Ledger, cuts: Map<Int, LastCut>, village_id: Int) -> Place {
+fn place(
+  db: State,
+  current: Ledger,
+  cuts: Map<Int, LastCut>,
+  lost: [PrizedCut],
+  village_id: Int,
+) -> Place {
   Place {
     village_id,
     village: db.village(village_id).name,
     last: cuts.get(village_id),
     owed: current.turns_owed(village_id),
+    lost: lost.count(cut => cut.village_id() == village_id),
   }
 }
 

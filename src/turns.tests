@@ -54,7 +54,7 @@ fn resume(cast: Cast, id: Int) {
 // Gives each village that the line shows as owed, and how many turns.
 fn owed(cast: Cast) -> List<(Text, Int)> {
   season = cast.chair.send(Server.overview.of_season(none)) else panic("it has started")
-  (season.rotation + season.paused_and_owed)
+  (season.rotation + season.paused_in_line)
     .filter(it => it.owed > 0)
     .map(it => (it.village, it.owed))
 }

@@ -124,7 +124,7 @@ view Charts(shown: Overview, average: KgPerHousehold) {
       <ShareBars shares={shown.shares.filter(share => not share.is_paused)} average={average}/>
     </section>
     if not shown.rotation.is_empty() {
-      <Rotation places={shown.rotation} paused={shown.paused_and_owed}/>
+      <Rotation places={shown.rotation} paused={shown.paused_in_line}/>
     }
   </div>
   if shown.steps.size > 1 {
@@ -167,6 +167,10 @@ view PlaceDetails(place: Place, is_paused: Bool = false) {
   <div>
     {place.village}
     if is_paused { " " <span class="badge">"Paused"</span> }
+    if place.lost > 0 {
+      " "
+      <span class="badge danger">"{place.lost.with_noun("cut", "cuts")} lost"</span>
+    }
     <small>
       if place.last is some(last) {
         "Last: {last.cut}, {words.date(last.date)}"
