@@ -1,0 +1,76 @@
+// How even a season is when a village is paused. The numbered cases are the owner's.
+import calls { Seen }
+import test_tabs { BrowserTab, css }
+import server/scenarios
+import ./conservancy { Cast, report, ribs }
+import ./deliveries
+import ./drafts { NewPortions }
+import ./flood { before_any_harvest, east, figures, hand_back, north, pass_on, representative }
+import ./harvests
+import ./main { play }
+import ./overview { Spread }
+import ./seasons
+
+const rump = NewPortions { cut: "Rump", weight: 20 }
+
+fn pause(cast: Cast, id: Int) {
+  cast.change_village(id, it => { it.is_paused = true })
+}
+
+// Gives the even share, and how even the season is.
+fn shown_spread(tab: BrowserTab) -> List<Text> { tab.texts(css(".stats > div"))[1..3].list() }
+
+test "case 5: a paused village counts in a season in which it was offered meat, and in no other"
+    with scenarios, test_tabs {
+  play(() => {
+    cast = before_any_harvest()
+    _ = cast.offer([rump, ribs(10), NewPortions { cut: "Neck", weight: 10 }])
+    representative(north).send(Server.deliveries.confirm(1, north, report([(2, 0)], "None came.")))
+    tab = cast.bo.open_tab("/")
+    uneven: List<Text> = [
+      "Even share 0.75 kg Each, for 40 households",
+      "How even 0% Least 0.00, most 1.00 kg",
+    ]
+    expect shown_spread(tab) == uneven
+
+    pause(cast, north)
+    tab.reload()
+    expect shown_spread(tab) == uneven
+    expect tab.texts(css(".bars li")) == ["North Paused 0.00 kg", "West 1.00 kg", "East 1.00 kg"]
+    expect cast.bo.send(Server.harvests.one(cast.offer([ribs(10)]))).offers[0].village == "West"
+    tab.reload()
+    expect_wet_season(tab)
+
+    cast.chair.send(Server.seasons.start(Seen.of(1), "Dry season"))
+    _ = cast.offer([rump, ribs(10)])
+    finish_case_5(cast)
+  })
+}
+
+fn expect_wet_season(tab: BrowserTab) {
+  expect shown_spread(tab)
+    == ["Even share 1.00 kg Each, for 40 households", "How even 0% Least 0.00, most 1.50 kg"]
+  expect tab.texts(css(".bars li")) == ["North Paused 0.00 kg", "East 1.00 kg", "West 1.50 kg"]
+  expect tab.texts(css(".x-axis span")) == ["Harvest 1: 0% even", "Harvest 2: 0% even"]
+}
+
+fn finish_case_5(cast: Cast) {
+  expect_wet_season(cast.bo.open_tab("/?season=1"))
+  tab = cast.bo.open_tab("/")
+  expect shown_spread(tab)
+    == ["Even share 1.00 kg Each, for 30 households", "How even 100% Least 1.00, most 1.00 kg"]
+  expect tab.texts(css(".bars li")) == ["West 1.00 kg", "East 1.00 kg"]
+}
+
+test "it counts even if all that it was offered was passed on to it and handed back"
+    with scenarios {
+  play(() => {
+    cast = before_any_harvest()
+    _ = cast.offer([rump, ribs(10)])
+    hand_back(1, north)
+    expect pass_on(cast, 1) == ["Ribs to East"]
+    hand_back(1, east)
+    for id in [north, east] { pause(cast, id) }
+    expect figures(cast).spread == Spread { least: 0, average: 0.50, most: 1, evenness: 0 }
+  })
+}
