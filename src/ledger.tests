@@ -2,11 +2,12 @@
 // after each step, with a model that keeps running totals and a plain list of turns.
 import calls { Edit, Seen }
 import server/scenarios { TestClient }
-import ../share/measures { ArrivedWeight, Kg, Weight, max_portions }
+import ../share/measures { ArrivedWeight, Kg, KgPerHousehold, Weight, max_portions }
 import ./conservancy { Cast, liver, report, ribs, set_up }
 import ./deliveries { Report }
+import ./flood { figures }
 import ./main { play }
-import ./overview
+import ./overview { Spread }
 import ./harvests
 import ./people { id_of, invited }
 import ./record
@@ -82,6 +83,31 @@ data Model {
 
 fn Model.villages(self) -> edit List<Tally> { @seasons[@seasons.size - 1] }
 fn Model.shares(self, place: Int) -> Bool { not @villages()[place].is_paused }
+
+fn Model.was_offered(self, season: Int, place: Int) -> Bool {
+  @deliveries.any(it => it.season == season and it.place == place)
+}
+
+// As in `neediest`, the divisions by households are exact until they're rounded to hundredths.
+fn Model.spread(self, season: Int) -> Spread {
+  var counted = List<Tally>()
+  for place, tally in @seasons[season - 1] {
+    if not tally.is_paused or @was_offered(season, place) { counted.push(tally) }
+  }
+
+  levels = counted.map(it => it.tenths * 120 / it.households).sorted()
+  (least, most) = (levels[0], levels[levels.size - 1])
+  households = counted.sum(it => it.households)
+  Spread {
+    least: KgPerHousehold.units((least + 6) / 12),
+    average: KgPerHousehold.units(
+      (20 * counted.sum(it => it.tenths) + households) / (2 * households)
+    ),
+    most: KgPerHousehold.units((most + 6) / 12),
+    evenness: if most == 0 { none } else { 100 * least / most },
+  }
+}
+
 fn Model.most_turns(self) -> Int { @turns.max() else panic("there are villages") }
 
 fn Model.owed(self, place: Int) -> Int { max(0, @most_turns() - @turns[place] - 1) }
@@ -377,7 +403,15 @@ fn Model.pause_or_resume(edit self, cast: Cast, place: Int) {
     return
   }
 
+  before = figures(cast)
   cast.change_village(place + 1, village => { village.is_paused = not village.is_paused })
+
+  // Whatever the rule, this mustn't hide how a village that was offered meat has fared.
+  if @was_offered(@seasons.size, place) {
+    after = figures(cast)
+    expect (after.spread, after.steps) == (before.spread, before.steps)
+  }
+
   @villages()[place].is_paused = @shares(place)
   @ever_passed_over.push(place)
 }
@@ -456,6 +490,8 @@ fn Model.compare(self, cast: Cast) {
     })
 
     expect shown == tallies
+    expect season.spread == @spread(i + 1)
+    if season.steps.last() is some(step) { expect step.spread == @spread(i + 1) }
     expect season.waiting_kg.units == if is_open { @waiting.sum(it => it.weight.units) } else { 0 }
     expect season.written_off_kg.units == @written_off_tenths[i]
     expect season.rotation.map(it => it.village_id - 1) == if is_open { @line() } else { [] }
@@ -579,6 +615,14 @@ test "and so it does when prized cuts keep being lost and found" (steps: List<(S
   play_steps(steps.flat_map(((step, lost, found)) => {
     [hunt, :lose(lost), step, :correct(found, [none, 0])]
   }))
+}
+
+test "and so it does when a village is paused or resumed after every step" (
+  steps: List<(Step, Pick)>,
+) with scenarios {
+  set_time_limit(5m)
+  hunt = Step.offer(:plain(30), [:plain(12)])
+  play_steps([hunt] + steps.flat_map(((step, village)) => [step, :pause_or_resume(village)]))
 }
 
 test "a harvest of 200 portions goes as the model says" with scenarios {
