@@ -44,6 +44,8 @@
 - Only the newest season is open. One that has ended takes no more harvests, and keeps the villages,
   with the names and household counts that it ended with.
 - A new season can't start while any portion waits.
+- Once a village has been offered meat in a season, pausing or resuming it doesn't change how even
+  that season is.
 - Once there's a village, some village always shares, so the last one can't be paused.
 
 ### People
@@ -156,8 +158,11 @@
 - Two villages, or two seasons, can't have names that differ only in case, spacing or unseen marks.
 - A new household count applies to the whole of the current season.
 - A village that's added or resumed partway through a season catches up on the whole season's
-  weight, so it can take every ordinary portion of several harvests. One that's paused is left out
-  of how even the season is.
+  weight, so it can take every ordinary portion of several harvests.
+- A paused village counts in a season once it has been offered anything in it, first or passed on,
+  whatever became of that. Any other paused village is left out. That goes for how even the season
+  is, its least and most, the even share and its households, and the whole of both charts, even if
+  the season has ended. A paused village's bar is marked as paused.
 - A season that ended before there was a village says that nothing was shared in it.
 - A harvest belongs to the season in which it's offered.
 - When a harvest's date is entered or changed, it can't be after today in Namibia, or more than 180

@@ -33,7 +33,7 @@ pub fn for_passing_on(db: State, number: Int) -> Ledger {
   Ledger { ..current(db), left_out: whereabouts.left_out(whereabouts.moves_of(db, number)) }
 }
 
-pub fn without_paused(villages: [(Int, Village)]) -> List<(Int, Village)> {
+fn without_paused(villages: [(Int, Village)]) -> List<(Int, Village)> {
   villages.filter(((_, village)) => not village.is_paused)
 }
 

@@ -12,10 +12,12 @@ import ./state { Harvest, PrizedCut, State, Village }
 import ./whereabouts
 
 // One village's season. `kg` includes what's still awaited, and `prized_cuts` leaves out lost ones.
+// It's compared with the others unless it's paused and has been offered nothing in this season.
 pub data Share {
   key id: Int,
   name: Text,
   is_paused: Bool,
+  is_compared: Bool,
   households: Int,
   kg: Kg,
   awaited_kg: Kg,
@@ -25,7 +27,7 @@ pub data Share {
 
 pub Share is fields.Fields
 
-// Kilograms per household, among the villages that aren't paused. `evenness` is the least as a
+// Kilograms per household, among the villages that are compared. `evenness` is the least as a
 // percentage of the most, and is none until there's some meat to compare.
 pub data Spread {
   least: KgPerHousehold,
@@ -69,7 +71,7 @@ export query of_season(user: User, db: State, number: Int?) -> Overview? {
   villages = season.ending?.villages else access.villages(db, user)
   harvests = ledger.harvests_in(db, season_number)
   shares = shares_of(db, season_number, villages, harvests)
-  sharing_villages = ledger.without_paused(villages)
+  compared = villages.filter(((id, _)) => shares.any(it => it.id == id and it.is_compared))
   (rotation, paused_in_line) = if season.ending is none { places(db) } else { ([], []) }
   Overview {
     season: seasons.listed(season_number, season),
@@ -80,8 +82,8 @@ export query of_season(user: User, db: State, number: Int?) -> Overview? {
     written_off_kg: harvests.sum(((it, _)) => {
       whereabouts.written_off(whereabouts.moves_of(db, it)).sum(portion => portion.weight)
     }),
-    spread: spread(ledger.standings(db, sharing_villages, harvests)),
-    steps: steps(db, sharing_villages, harvests),
+    spread: spread(ledger.standings(db, compared, harvests)),
+    steps: steps(db, compared, harvests),
     rotation,
     paused_in_line,
   }
@@ -144,11 +146,12 @@ fn share(
 
   Standing { village_id: id, households, kg } = standing
   (_, village) = villages.first_where(it => it.0 == id) else panic("it's one of those villages")
-  var awaited_kg = Kg.units(0), prized_cuts = 0
+  var awaited_kg = Kg.units(0), prized_cuts = 0, was_offered = false
   for (number, harvest) in harvests {
     moves = whereabouts.moves_of(db, number)
     for round in whereabouts.rounds(moves) {
       portions = whereabouts.portions_for(harvest, moves, id, round)
+      if not portions.is_empty() { was_offered = true }
       lost = ledger.lost_in(db, harvest, (number, id, round), portions)
       prized_cuts += portions.count(it => it.is_prized) - lost.size
       if ledger.is_awaited(db, moves, (number, id, round)) {
@@ -161,6 +164,7 @@ fn share(
     id,
     name: village.name,
     is_paused: village.is_paused,
+    is_compared: was_offered or not village.is_paused,
     households,
     kg,
     awaited_kg,

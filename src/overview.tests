@@ -46,14 +46,14 @@ test "a season that has ended keeps its figures when the villages change" with s
   })
 }
 
-test "a paused village keeps its figures, but is left out of the spread and the line"
+test "a paused village keeps its figures and its part in the spread, but is left out of the line"
     with scenarios {
   play(() => {
     cast = after_two_harvests()
     cast.change_village(2, west => { west.is_paused = true })
     now = overview(cast)
     expect now.shares.map(it => (it.id, it.kg.units)) == [(2, 220), (3, 600), (1, 280)]
-    expect now.spread == Spread { least: 1.50, average: 1.76, most: 2.80, evenness: 53 }
+    expect now.spread == Spread { least: 1.10, average: 1.57, most: 2.80, evenness: 39 }
     expect now.steps.last()?.spread == now.spread
     expect now.rotation.map(it => it.village) == ["North", "East"]
   })
@@ -194,14 +194,15 @@ test "a village's own screen has its figures and its place in the line" with sce
   })
 }
 
-test "a paused village is in the table, but has no bar and no part in the even share"
+test "a paused village is marked in the table and on its bar, and is part of the even share"
     with scenarios, test_tabs {
   play(() => {
     cast = after_two_harvests()
     cast.change_village(2, west => { west.is_paused = true })
     tab = cast.ann.open_tab("/")
-    expect tab.is_visible("Each, for 50 households") and tab.is_visible("110.0 kg")
-    expect tab.texts(css(".bars li")) == ["North 1.50 kg", "East 2.80 kg"]
+    expect tab.is_visible("Each, for 70 households") and tab.is_visible("110.0 kg")
+    expect tab.texts(css(".bars li")) == ["West Paused 1.10 kg", "North 1.50 kg", "East 2.80 kg"]
+    expect tab.has_text(css("section:has(.bars)"), "A paused village is offered nothing.")
     expect tab.texts(css(".shares tbody tr"))[2] == "West Paused 20 22.0 kg 0.0 kg 1.10 kg 1"
   })
 }

@@ -69,7 +69,7 @@ view FirstSteps() {
 
 view Figures(shown: Overview, spread: Spread) {
   live awaited = shown.shares.sum(share => share.awaited_kg)
-  live households = shown.shares.filter(share => not share.is_paused).sum(share => share.households)
+  live households = shown.shares.filter(share => share.is_compared).sum(share => share.households)
 
   <dl class="stats">
     <div>
@@ -110,6 +110,8 @@ view Figures(shown: Overview, spread: Spread) {
 }
 
 view Charts(shown: Overview, average: KgPerHousehold) {
+  live compared = shown.shares.filter(share => share.is_compared)
+
   <div class="columns" class.with-aside={not shown.rotation.is_empty()}>
     <section>
       <hgroup>
@@ -118,10 +120,11 @@ view Charts(shown: Overview, average: KgPerHousehold) {
           <p>
             "Each ordinary portion goes to the village with the least, "
             "counting any prized cuts from the same harvest."
+            if @compared.any(share => share.is_paused) { " A paused village is offered nothing." }
           </p>
         }
       </hgroup>
-      <ShareBars shares={shown.shares.filter(share => not share.is_paused)} average={average}/>
+      <ShareBars shares={@compared} average={average}/>
     </section>
     if not shown.rotation.is_empty() {
       <Rotation places={shown.rotation} paused={shown.paused_in_line}/>

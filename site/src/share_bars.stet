@@ -10,7 +10,10 @@ pub view ShareBars(shares: [Share], average: KgPerHousehold) {
   <ul class="bars">
     for share in shares {
       <li>
-        <span class="name">{share.name}</span>
+        <span class="name">
+          {share.name}
+          if share.is_paused { " " <span class="badge">"Paused"</span> }
+        </span>
         <span class="track" aria-hidden="true">
           <span class="bar" style.width="{percent(share.per_household.units, @most)}%">
             <span
