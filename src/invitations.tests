@@ -6,6 +6,7 @@ import extra/data_table { Query }
 import server/scenarios { TestClient, anonymous, checkpoint, kill, start }
 import ./account { mailed_code, signed_in }
 import ./flood { before_any_harvest }
+import ./losses { play_on_saved_losses }
 import ./main { play }
 import ./people { Admission, id_of, invited, seen_as }
 import ./record
@@ -91,6 +92,19 @@ test "case 2: that ends the invited person's appointment, and frees their addres
     expect last_lines(ben, 2)
       == ["Ben: Withdrew Dan's invitation to be a member.", "Ben: Dan no longer represents South."]
     expect accept(send_invitation(ben, "Dan", :member))
+  })
+}
+
+test "an invitation that an earlier release saved stays, unless it has been sent again"
+    with scenarios {
+  play_on_saved_losses(cast => {
+    since = checkpoint()
+    anonymous().send(Server.reset.send_link("cara@example.com"))
+    expect accept(mailed_code("Cara", since))
+    _ = send_invitation(signed_in("Cara"), "Eve", :member)
+    decide(cast.chair, "Cara", :disable)
+    expect cast.chair.send(Server.people.list()).filter(it => it.is_invited).map(it => it.name)
+      == ["Dan"]
   })
 }
 

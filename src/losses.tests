@@ -6,7 +6,9 @@ import server/scenarios
 import ./conservancy { Cast, liver, report, ribs }
 import ./deliveries
 import ./drafts { NewPortions }
-import ./flood { before_any_harvest, east, hand_back, north, pass_on, representative, west }
+import ./flood {
+  before_any_harvest, east, hand_back, north, pass_on, play_on, representative, west,
+}
 import ./main { play }
 import ./record
 import ./seasons
@@ -26,7 +28,7 @@ fn shown_line(cast: Cast) -> List<Text> {
   tab = cast.bo.open_tab("/")
   rows = tab.texts(css(".rotation li > div"))
   tab.close()
-  rows.map(it => it.replace(" Last: Liver, 1 Mar 2027", "").replace(" None yet", ""))
+  rows.map(it => it.replace(" None yet", "")).map(it => Text(it.cut_text(" Last: ").0))
 }
 
 fn lose_liver(harvest_number: Int) {
@@ -77,6 +79,23 @@ test "case 4: so is one that's confirmed late, but a short cut or missing ribs a
     }).is_empty()
 
     expect shown_line(cast) == ["West", "North 1 cut lost", "East"]
+  })
+}
+
+// Commit 5d35b4b's server saved these, and only the zeros that padded state.1 have been cut. They
+// have case 3 up to North's third 0 kg. Then Cara joined the committee, and invited Dan and Eve.
+const saved_0: [u8] = embed "../test/before_losses_shown/state.0"
+const saved_1: [u8] = embed "../test/before_losses_shown/state.1"
+const saved_end: [u8] = embed "../test/before_losses_shown/state.end"
+
+pub fn play_on_saved_losses(scene: fn(Cast)) { play_on(saved_0, saved_1, saved_end, scene) }
+
+test "case 6: cuts that an earlier release saved as lost are counted, and get no new line"
+    with scenarios, test_tabs {
+  play_on_saved_losses(cast => {
+    expect shown_line(cast) == ["North 3 cuts lost", "East", "West"]
+    representative(north).send(Server.deliveries.confirm(1, north, report([(1, 2)])))
+    expect cast.bo.send(Server.record.list()).total == 11  // That release wrote them all.
   })
 }
 

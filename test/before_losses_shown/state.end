@@ -1,0 +1,2 @@
+
+1878955447 31322 57 2 5706
