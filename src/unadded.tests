@@ -1,0 +1,75 @@
+// Offer stops while a portion has been typed but not added. The numbered case is the owner's.
+import test_tabs { BrowserTab, css, role, wait }
+import server/scenarios
+import ./conservancy { ribs, set_up }
+import ./drafts { NewPortions }
+import ./harvests
+import ./main { play }
+
+const offer = "Offer to the villages"
+const warning = "A portion hasn't been added. Press Add, or empty the cut and the kilograms."
+
+fn is_asking(tab: BrowserTab) -> Bool { tab.count(css("dialog[open]")) > 0 }
+
+// Whether all of it is between the bar at the top and Offer.
+fn is_in_view(tab: BrowserTab, target: Str) -> Bool {
+  (top, box) = (tab.bounding_box(css(".shell > header .brand")), tab.bounding_box(target))
+  max(0.0, top.y + top.height) <= box.y and box.y + box.height <= tab.bounding_box(offer).y
+}
+
+test "case 7: Offer stops for a portion that's typed, until it's added or emptied"
+    with scenarios, test_tabs {
+  ((cut, kg), is_added) = (each(("Liver", "3"), ("Liver", ""), ("", "3")), each(true, false))
+  play(() => {
+    cast = set_up()
+    tab = cast.ranger.open_tab("/harvests/drafts/{cast.enter([ribs(10)])}")
+    tab.resize(390, 800)
+    tab.type("Cut", cut)
+    tab.type("Kilograms each", kg)
+    tab.click("Prized cut")
+    tab.click(offer)
+    expect not is_asking(tab) and cast.bo.send(Server.harvests.list()).is_empty()
+    expect tab.value("Cut") == cut and tab.value("Kilograms each") == kg
+    expect tab.is_checked("Prized cut") and tab.is_visible(warning)
+
+    tab.type("Cut", if is_added { "Liver" } else { "" })
+    tab.type("Kilograms each", if is_added { "3" } else { "" })
+    if is_added { tab.click("Add") }
+    expect not tab.is_visible(warning)
+    tab.click(offer)
+    expect tab.is_visible(
+      if is_added {
+        "Offer 2 portions, 13.0 kg in all?"
+      } else {
+        "Offer 1 portion, 10.0 kg in all?"
+      }
+    )
+    tab.click("Offer")
+    expect tab.address() == "/harvests/1"
+  })
+}
+
+test "each press brings the form and its message into view, from the end of a long harvest"
+    with scenarios, test_tabs {
+  (width, height) = each((390, 800), (320, 568), (800, 1000))
+  play(() => {
+    cast = set_up()
+    tab = cast.ranger.open_tab(
+      "/harvests/drafts/{cast.enter([NewPortions { ..ribs(9), count: 40 }])}"
+    )
+    tab.resize(width, height)
+    tab.type("Cut", "Liver")
+    tab.type("Kilograms each", "3")
+    for _ in 0..2 {
+      tab.scroll_by(css(".shell > header .brand"), 0.0, 100_000.0)
+      wait(1s)
+      expect not is_in_view(tab, "Cut")
+      tab.click(offer)
+      wait(1s)
+      expect not is_asking(tab)
+      for target in [role(:alert), "Cut", "Kilograms each", "Add"] {
+        expect is_in_view(tab, target)
+      }
+    }
+  })
+}
