@@ -73,3 +73,90 @@ test "each press brings the form and its message into view, from the end of a lo
     }
   })
 }
+
+type Typed = nothing | spaces | fitting | unfitting
+
+fn Typed.text(self, fitting: Str) -> Text {
+  match self {
+    :nothing => ""
+    :spaces => " \u{a0}"
+    :fitting => fitting
+    :unfitting => "x".repeat(41)
+  }
+}
+
+type Step =
+  | cut(Typed)
+  | pick_cut
+  | kilograms(Typed)
+  | count
+  | tick
+  | add
+  | reload
+  | leave_and_return
+
+type Steps = List<Step> where it.size <= 5  // Each is played in a browser.
+
+fn follow(tab: BrowserTab, step: Step) {
+  match step {
+    :cut(typed) => tab.type("Cut", typed.text("Oxtail"))
+    :pick_cut => {
+      tab.type("Cut", "liv")
+      tab.click(role(:option, "Liver"))
+    }
+    :kilograms(typed) => tab.type("Kilograms each", typed.text("3"))
+    :count => tab.type("How many", "2")
+    :tick => tab.click("Prized cut")
+    :add => tab.click("Add")
+    :reload => tab.reload()
+    :leave_and_return => {
+      tab.click("Villages")
+      tab.back()
+    }
+  }
+
+  tab.focus("Add")  // This closes the list of cuts, which may be covering the other fields.
+}
+
+// This goes by what the fields show, however that got there.
+fn expect_offer_drops_nothing(tab: BrowserTab, has_portions: Bool) {
+  typed = (tab.value("Cut"), tab.value("Kilograms each"))
+  is_unadded = not (typed.0.is_blank() and typed.1.is_blank())
+  expect tab.is_disabled(offer) == not (has_portions or is_unadded)
+  if tab.is_disabled(offer) { return }
+  tab.click(offer)
+  expect is_asking(tab) == not is_unadded and tab.is_visible(warning) == is_unadded
+  if is_asking(tab) { tab.click("Cancel") }
+  expect (tab.value("Cut"), tab.value("Kilograms each")) == typed
+}
+
+test "whatever is done with the form, Offer asks only if its cut and kilograms are blank" (
+  has_ribs: Bool,
+  steps: Steps,
+) with scenarios, test_tabs {
+  set_time_limit(5m)
+  play(() => {
+    cast = set_up()
+    id = cast.enter(if has_ribs { [ribs(10)] } else { [] })
+    tab = cast.ranger.open_tab("/harvests/drafts/{id}")
+    for step in steps {
+      follow(tab, step)
+      expect_offer_drops_nothing(
+        tab,
+        not cast.ranger.send(Server.drafts.one(id)).portions.is_empty(),
+      )
+    }
+  })
+}
+
+test "typing that comes back after a reload or Back stops Offer too" with scenarios, test_tabs {
+  (typing, leaving): (Step, Step) =
+    (each(Step.cut(:fitting), :kilograms(:fitting)), each(Step.reload, :leave_and_return))
+  play(() => {
+    cast = set_up()
+    tab = cast.ranger.open_tab("/harvests/drafts/{cast.enter([ribs(10)])}")
+    for step in [typing, leaving] { follow(tab, step) }
+    expect tab.value("Cut") != "" or tab.value("Kilograms each") != ""
+    expect_offer_drops_nothing(tab, true)
+  })
+}
