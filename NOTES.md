@@ -169,6 +169,9 @@
   days before. A date that's already saved stays, and its harvest can still be edited and offered.
 - Rangers share the harvests that are being entered, so one can finish what another began.
 - On a phone or a tablet, Offer stays at the bottom of the screen while a harvest is being entered.
+- While the cut or the kilograms hold anything but spaces, Offer neither asks nor offers. It says
+  that a portion hasn't been added, keeps what was typed, and brings that form into view. It does so
+  even if the harvest has no portions yet. The message stays until that's added, or both are emptied.
 - Weights are to a tenth of a kilogram. A portion weighs up to 500 kg, a harvest has up to 200
   portions, and a village has from 1 to 10,000 households.
 

@@ -9,16 +9,17 @@ import ../../src/offers { Outcome, Plan }
 import ./harvest_dialogs { EditHarvestDialog }
 import ./layout { Shell }
 import ./offer_table { OfferTable }
-import ./portion_form { PortionForm }
+import ./portion_form { PortionForm, Unadded }
 import ./words
 
 view DraftScreen(id: Text) at "/harvests/drafts/{id}" in Shell {
   live draft = await Server.drafts.one(id)
   live proposal = await Server.offers.proposal(id)
+  var unadded = Unadded.nothing
 
   <title>{@draft.details.animals}</title>
   <DraftHeader draft={@draft}/>
-  <PortionForm draft_id={id}/>
+  <PortionForm draft_id={id} unadded={edit @unadded}/>
   <div class="columns with-aside">
     <section>
       <h2>"Proposal"</h2>
@@ -31,7 +32,7 @@ view DraftScreen(id: Text) at "/harvests/drafts/{id}" in Shell {
     <section>
       <h2>"What each village gets"</h2>
       <OutcomeTable outcomes={@proposal.outcomes}/>
-      <div class="offer"><OfferButton plan={@proposal.plan}/></div>
+      <div class="offer"><OfferButton plan={@proposal.plan} unadded={edit @unadded}/></div>
     </section>
   </div>
 }
@@ -91,15 +92,21 @@ pub view OutcomeTable(outcomes: List<Outcome>) {
   </data_table.Table>
 }
 
-view OfferButton(plan: Plan) {
+view OfferButton(plan: Plan, edit unadded: Unadded) {
   live decision = calls.deciding_on(plan)
   live count = words.portions(plan.destinations.size)
   live weight = words.kg(plan.destinations.sum(((portion, _)) => portion.weight))
 
   <button
     class="primary"
-    disabled={plan.destinations.is_empty()}
+    disabled={plan.destinations.is_empty() and @unadded is :nothing}
     on.click={
+      if @unadded is not :nothing {
+        @unadded = :stopped_offer
+        Window.scroll_to("portion")
+        return
+      }
+
       detail = "Check the weights first. An offer can't be changed or taken back."
       if await dialog.confirm(
         "Offer {@count}, {@weight} in all?",
