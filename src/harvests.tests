@@ -1,5 +1,5 @@
 import calls { Seen }
-import test_tabs { css, wait }
+import test_tabs { BrowserTab, css, wait }
 import server/scenarios
 import ./conservancy { liver, report, ribs, set_up }
 import ./flood { after_one_harvest, east, hand_back, north, pass_on, west }
@@ -162,5 +162,29 @@ test "each passing on names the villages that had handed back by then, once each
       "Left out for handing back some of this harvest: East.",
       "Left out for handing back some of this harvest: East, West.",
     ]
+  })
+}
+
+// ## Searching the list
+
+// Gives the titles of the rows that are found.
+fn search(tab: BrowserTab, words: Str) -> List<Text> {
+  tab.type("Search", words)
+  wait(1s)
+  tab.texts(css("tbody .row-link"))
+}
+
+test "case 8: a harvest is found by its title, or by any words from it" with scenarios, test_tabs {
+  play(() => {
+    cast = set_up()
+    for _ in 0..12 { _ = cast.offer([ribs(10)]) }
+    tab = cast.bo.open_tab("/harvests")
+    for words in ["Harvest 7", "harvest 7", "Harvest 7: Oryx", "7"] {
+      expect search(tab, words) == ["Harvest 7: Oryx"]
+    }
+
+    for words in ["harvest", "oryx", "wet"] { expect search(tab, words).size == 12 }
+    for words in ["Harvest 13", "Harvest 7: Kudu"] { expect search(tab, words).is_empty() }
+    expect search(tab, "Harvest 1").has("Harvest 1: Oryx")
   })
 }
