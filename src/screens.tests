@@ -1,11 +1,16 @@
-// How the screens fit a phone and a desk, with a season of a realistic size.
+// How the screens fit a phone and a desk, with a season of a realistic size, and what their
+// searches find.
+import calls { Seen }
 import test_tabs { css, wait }
+import unicode
 import server/scenarios
-import ./conservancy { ribs, set_up }
+import ./conservancy { oryx, ribs, set_up }
 import ./deliveries
 import ./drafts { NewPortions }
 import ./harvests
 import ./main { play }
+import ./offers
+import ./state { Animals, HarvestDetails }
 import ./whole_season { enter_hunt, play_season }
 
 test "the headings of what each village gets can be read whole" with scenarios, test_tabs {
@@ -78,5 +83,34 @@ test "on a phone or a tablet, Offer stays in view and covers nothing for good"
     tab.click("Offer to the villages")
     tab.click("Offer")
     expect tab.address() == "/harvests/1"
+  })
+}
+
+// These are all the screens that have a search.
+test "a row is found by its title as it reads, and by each word of that, in any case"
+    with scenarios, test_tabs {
+  set_time_limit(5m)
+  address = each("/harvests", "/people", "/record")
+  play(() => {
+    cast = set_up()
+    animals: List<Animals> = ["2 oryx, 1 Kudu", "Gemsbök (ǃNamib)"]
+    for it in animals {
+      id = cast.ranger.send(Server.drafts.start(HarvestDetails { ..oryx(), animals: it }))
+      cast.ranger.send(Server.drafts.add_portions(id, ribs(9)))
+      _ = cast.ranger.send(
+        Server.offers.make(Seen.of(cast.ranger.send(Server.offers.proposal(id)).plan))
+      )
+    }
+
+    (tab, titles) = (cast.chair.open_tab(address), css("tbody td:first-child"))
+    rows = tab.texts(titles)
+    expect rows.size >= 2
+    for title in rows[..2] {
+      for words in [title[..]] + title.words().list() {
+        tab.type("Search", unicode.upper(words))
+        wait(1s)
+        expect tab.texts(titles).has(title)
+      }
+    }
   })
 }
