@@ -167,6 +167,8 @@
 - A harvest belongs to the season in which it's offered.
 - When a harvest's date is entered or changed, it can't be after today in Namibia, or more than 180
   days before. A date that's already saved stays, and its harvest can still be edited and offered.
+- A search of the harvests finds one by its whole title, or by any words from it, in any case. Each
+  word may match part of a title, a season or a figure, so "Harvest 1" also lists harvest 12.
 - Rangers share the harvests that are being entered, so one can finish what another began.
 - On a phone or a tablet, Offer stays at the bottom of the screen while a harvest is being entered.
 - While the cut or the kilograms hold anything but spaces, Offer neither asks nor offers. It says

@@ -14,6 +14,7 @@ import ./whereabouts
 
 pub data ListedHarvest {
   key number: Int,
+  title: Text,  // what its row reads, which is a field so that the list's search can find it
   animals: Text,
   date: time.Date,
   season: Text,
@@ -33,6 +34,7 @@ export query list(user: User, db: State) -> List<ListedHarvest> {
 fn listed(db: State, number: Int, harvest: Harvest) -> ListedHarvest {
   ListedHarvest {
     number,
+    title: "Harvest {number}: {harvest.details.animals}",
     animals: harvest.details.animals,
     date: harvest.details.date,
     season: db.season(harvest.season).name,

@@ -86,7 +86,7 @@ test "on a phone or a tablet, Offer stays in view and covers nothing for good"
   })
 }
 
-// These are all the screens that have a search.
+// These are all the tables that have a search.
 test "a row is found by its title as it reads, and by each word of that, in any case"
     with scenarios, test_tabs {
   set_time_limit(5m)

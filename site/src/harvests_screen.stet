@@ -72,7 +72,7 @@ view Drafts() {
 
 view HarvestTable(rows: List<ListedHarvest>) {
   live columns = [
-    data_table.column("animals", "Harvest", also_shows: ["number"]),
+    data_table.column("animals", "Harvest", also_shows: ["number", "title"]),
     data_table.column("date", "Date", searchable: false),
     data_table.column("season", "Season", filter: true),
     data_table.column("kg", "Offered", numeric: true),
@@ -84,9 +84,7 @@ view HarvestTable(rows: List<ListedHarvest>) {
   <DataTable table={@table} label="Harvests" empty="No harvest has been offered yet.">
     view cell(harvest, field) {
       match field {
-        "animals" => <a class="row-link" href="/harvests/{harvest.number}">
-          "Harvest {harvest.number}: {harvest.animals}"
-        </a>
+        "animals" => <a class="row-link" href="/harvests/{harvest.number}">{harvest.title}</a>
         "date" => "{words.date(harvest.date)}"
         "kg" => "{words.kg(harvest.kg)}"
         "awaited" => <Progress harvest={harvest}/>
