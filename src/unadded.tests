@@ -49,6 +49,18 @@ test "case 7: Offer stops for a portion that's typed, until it's added or emptie
   })
 }
 
+test "on a wide screen, the message has a row to itself" with scenarios, test_tabs {
+  play(() => {
+    cast = set_up()
+    tab = cast.ranger.open_tab("/harvests/drafts/{cast.enter([ribs(10)])}")
+    tab.resize(1280, 800)
+    tab.type("Kilograms each", "3")
+    tab.click(offer)
+    message = tab.bounding_box(role(:alert))
+    expect message.y + message.height <= tab.bounding_box("Cut").y
+  })
+}
+
 test "each press brings the form and its message into view, from the end of a long harvest"
     with scenarios, test_tabs {
   (width, height) = each((390, 800), (320, 568), (800, 1000))
