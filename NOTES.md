@@ -1,12 +1,7 @@
 # Notes
 
 ## Open questions
-- Should a village whose only prized cuts were lost count as never having been offered one? The
-  ticket gives it back "the place in the line that it had", which was at the front. But SPEC.md says
-  that no village is *offered* a second cut before every village has been offered one, and the first
-  rule for cuts below then goes by the fewest turns. Those rules were kept. So it gets its turn back,
-  and goes first among those with as many turns, but stays behind a village that has never been
-  offered a cut, or has fewer turns.
+None.
 
 ## Rules that must always hold
 
@@ -93,6 +88,8 @@
 - A lost cut isn't a turn. Its village's wait runs from its last cut that wasn't lost, and the line
   shows that one. If there's none, the line says "None yet", and the village has waited longest.
   Among several such, the one that was added first has.
+- A lost cut was still offered. So a village whose only cuts were lost goes first among those with as
+  many turns, but stays behind one that has never been offered a cut, or has fewer turns.
 - Correcting a cut's weight to 0 kg gives the turn back, and correcting it from 0 kg uses the turn
   again, as of when it was offered. Either can leave a village owed turns.
 - The season, and a village's page, leave lost cuts out of its prized cuts. A harvest's own count and
@@ -182,14 +179,25 @@
   offering a 1 kg liver as a harvest of its own, they move a 9 kg one to the next village.
 - The committee can steer meat away from a village by handing back its delivery, and a ranger by
   choosing when to pass on and what to write off. The harvest's page says who did each.
+- The committee alone can use up a village's turn, by handing back its prized cut and writing it off.
+- A paused village is passed over for its first prized cut, while others get a second.
+- A village that has handed back meat it couldn't take may still be sent its first prized cut from
+  that harvest. If it hands that back too, it has used its turn.
+- A village with no representative is still offered meat, which counts as shared though nobody can
+  confirm it, or say that it never came.
+- The same harvest can be entered and offered twice, with no warning.
+- Adding a village redraws the open season's chart, as if it had been there from the first harvest.
 - A shortfall isn't made up once its season has ended. A late confirmation moves that season's
-  figures, and can't be corrected.
+  figures, and can't be corrected. The page doesn't say so, and "It all arrived" saves without asking.
 - Nobody checks a representative's weights. A village that reports 0 kg is sent that much again, and
   if that was a prized cut, it gets its turn back. Nothing caps how many it may lose.
 - Two people may have the same name, and members then can't tell them apart. Nor can the app tell
-  that two accounts are one person's, though the record says who invited or let in each.
+  that two accounts are one person's, though the record says who invited or let in each. So
+  one of the committee can become a representative by appointing a second account of their own.
 - A name is shown as it was typed, even if someone gives their email address as their name.
-- The record leaves out harvests that were deleted before they were offered, and anyone who is added
-  by ADMIN_EMAIL. A harvest names the ranger who offered it, and no other who entered its weights.
+- One ranger can remove portions from a harvest that another is entering, or delete it, and the record
+  has no line for either. A harvest names the ranger who offered it, and no other who entered it.
+- Whoever runs the server can join the committee off the record with a new ADMIN_EMAIL, even while
+  others can still sign in. Each such account is named "Committee" at first.
 - Nothing limits how many lines one member adds to the record, and in time they could fill the
   server's memory. The committee can disable that account.
