@@ -34,12 +34,15 @@ export mutation confirm(
   portions = access.delivery_to_confirm(db, user, key)
   check_awaited(db, key)
   db.receipts.insert(key, receipt_for(tx, portions, report))
+  if report.lines.any(line => line.arrived == 0) { record_loss(edit db, tx, key, report.note) }
+}
 
-  // Nobody checks a 0 kg, and it wins the village another turn, so members have to see it.
+// Nobody checks a 0 kg, and for a prized cut it wins another turn, so members have to see it.
+fn record_loss(edit db: State, tx: Tx, key: DeliveryKey, note: Str) {
   lost = ledger.lost_cuts(db).filter(cut => cut.delivery == key)
   if lost.is_empty() { return }
   delivery = name_of(db, key)
-  record.write(edit db, tx, "Confirmed {delivery} with {describe_loss(lost, report.note)}")
+  record.write(edit db, tx, "Confirmed {delivery} with {describe_loss(lost, note)}")
 }
 
 fn describe_loss(lost: [PrizedCut], note: Str) -> Text {
