@@ -118,6 +118,8 @@ export mutation withdraw(
 
 // Removes someone who hasn't accepted, which ends their link and frees their address.
 fn withdraw_invitation(staff: Staff, edit db: State, edit tx: Tx, invitee: Member) {
+  claim if succeeds { has_new_line(old db, db) }
+
   id = invitee.id
   members.withdraw_invitation(edit tx, id, members.as_staff(staff), database)
   (name, role) = (account.name_of(db, id), roles.with_rank(invitee.role))

@@ -10,7 +10,8 @@ const usual_cuts: List<Text> = [
   "Rump", "Shank", "Shoulder", "Stewing meat", "Tongue", "Tripe",
 ]
 
-// Whether the form has a cut or a weight that hasn't been added, and whether that has stopped Offer.
+// Whether the form has a cut or a weight that hasn't been added, and whether that has stopped
+// Offer.
 pub type Unadded = nothing | typed | stopped_offer
 
 pub view PortionForm(draft_id: Str, edit unadded: Unadded) {
@@ -59,7 +60,14 @@ pub view PortionForm(draft_id: Str, edit unadded: Unadded) {
         </Combobox>
       </label>
     </div>
-    <Field label="Kilograms each" name="weight" inputmode="decimal" required autocomplete="off" on.input={set_typed(@cut, value)}/>
+    <Field
+      label="Kilograms each"
+      name="weight"
+      inputmode="decimal"
+      required
+      autocomplete="off"
+      on.input={set_typed(@cut, value)}
+    />
     <Field label="How many" name="count" inputmode="numeric" value="1" required autocomplete="off"/>
     <div class="row finish">
       <label><input type="checkbox" name="is_prized"/> "Prized cut"</label>
