@@ -7,35 +7,35 @@ None.
 
 ### Sharing
 - A paused village is offered nothing. The next two rules are about the villages that aren't paused.
-- No village is offered a second prized cut while one has never had any. Once all have had one, none
-  is offered a cut while another has had fewer turns. That holds across harvests and seasons. In
-  these notes a village has *had* a cut once it's been offered one, whatever became of it.
+- No village is offered a second prized cut before every village has been offered one, whatever
+  became of those cuts. After that, none is offered a cut while another has fewer turns. That holds
+  across harvests and seasons.
 - Other portions go, heaviest first, to the village with the least per household this season.
 - Meat that's passed on goes by those two rules, among the villages that aren't left out. A village
-  is left out once it has handed back any of that harvest. Even then, no village is offered a second
-  prized cut while an unpaused one has never had any.
-- A village's turns are its start, plus one for each of its counted prized cuts that isn't lost,
-  however often a confirmation is corrected.
-- Every prized cut that becomes lost leaves a line in the record.
-- Giving a turn back, or using it again, changes no offer that has been made.
-- Every portion of an offered harvest is in exactly one place: with one village, waiting, or written
+  is *left out* once it has handed back any of that harvest. Even then, no village is offered a
+  second prized cut while an unpaused one has never been offered any.
+- A village's *turns* are its start, plus one for each prized cut that was offered or passed on to
+  it, in any season, and isn't lost. A cut that's awaited, arrives short or is handed back is a turn.
+- A prized cut is *lost* for as long as its confirmation says 0 kg, however late that came and however
+  often it's corrected. Every cut that becomes lost leaves a line in the record.
+- Every portion of an offered harvest is in exactly one state: with one village, waiting, or written
   off. It's never offered to the same village twice.
-- Nobody can choose a portion's village, though a ranger can steer it a little (see Limits).
-- A ranger offers just the proposal that they were looking at.
-- A harvest keeps the animals, date and permit that were entered. Once it has been offered, nobody
-  can change it or take it back. Handing back, passing on and writing off are final too.
+- A ranger offers just the proposal that they were looking at. Nobody can choose a portion's village,
+  though a ranger can steer it a little (see Limits).
+- A harvest keeps the animals, date and permit that were entered. An offer is never changed or taken
+  back, even when a cut is lost or found. Handing back, passing on and writing off are final too.
 
 ### Deliveries
 - Only a village's own representative can confirm its delivery. Not even the committee can.
+- A confirmation gives one weight for each portion in the delivery.
 - Only its own representative or the committee can hand a delivery back, and only in its own season.
 - No delivery is both confirmed and handed back.
 - Each handing back and writing off is in the record, with its reason.
-- Nobody becomes a representative by their own act.
-- A confirmation gives one weight for each portion that the village was offered.
 
 ### Villages and seasons
 - Only the committee changes villages, household counts, representatives and seasons, and every such
   change is written in a record that all members can read and nobody can edit.
+- Nobody becomes a representative by their own act.
 - Only the newest season is open. One that has ended takes no more harvests, and keeps the villages,
   with the names and household counts that it ended with.
 - A new season can't start while any portion waits.
@@ -63,42 +63,29 @@ None.
 ## Other rules that a user would notice
 
 ### Prized cuts
-- Prized cuts are handed out first, heaviest first. Villages that have never had one go first, in
-  the order that they were added. Otherwise a cut goes to the village with the fewest turns, and
-  among equals to the one that has waited longest. So a resumed village may get several in a row.
-- Each prized cut that's offered is one turn unless it's lost, even if it's awaited, arrives short or
-  is handed back. One that's passed on is a turn for its new village too, whose wait starts then.
-  Turns carry on from one season to the next.
-- A cut's weight counts toward its village's kilograms, but weight has no say in who gets one.
-- A village that's added starts one turn below the highest count, and never below zero. The highest
-  count may be a paused village's. That start stays, even if a cut is later found to be lost.
-- Villages that were saved before turns were counted all start at zero, with nothing owed. Their
-  earlier cuts still say whether they've had one, and how long they've waited.
+- Prized cuts are handed out first, heaviest first. A cut's weight counts toward its village's
+  kilograms, but kilograms have no say in who gets one.
+- The line begins with the villages that have never been offered a cut, in the order that they were
+  added. The rest go by fewest turns, and then by longest wait. So a resumed village may get several
+  cuts in a row.
+- A village's wait runs from when it was offered or passed on its last cut that isn't lost. The line
+  shows that cut, with its harvest's date. If there's none, the line says "None yet", and the village
+  has waited longest. Among several such, the one that was added first has.
+- A village that's added starts one turn below the highest count, which may be a paused village's,
+  and never below zero. That start never changes.
 - A village that's two below the highest count is owed one turn, three below is owed two, and so on.
-  The line shows that, and lists a paused village at its end for as long as it's owed any, or has
-  a lost cut.
-- A proposal, and the harvest that it becomes, says when a cut makes up a missed turn. That's when
-  its village was owed one.
-
-### Lost cuts
-- A prized cut is lost while its confirmation says 0 kg, whether it was first offered or passed on.
-  That includes late confirmations, and those that an earlier release saved.
-- A cut that was offered before turns were counted is never lost. If it's passed on, that's a counted
-  turn for its new village, which can be lost.
-- A lost cut isn't a turn. Its village's wait runs from its last cut that wasn't lost, and the line
-  shows that one. If there's none, the line says "None yet", and the village has waited longest.
-  Among several such, the one that was added first has.
-- A lost cut was still offered. So a village whose only cuts were lost goes first among those with as
-  many turns, but stays behind one that has never been offered a cut, or has fewer turns.
-- Correcting a cut's weight to 0 kg gives the turn back, and correcting it from 0 kg uses the turn
-  again, as of when it was offered. Either can leave a village owed turns.
-- The season, and a village's page, leave lost cuts out of its prized cuts. A harvest's own count and
-  the spreadsheet include them.
-- A confirmation that loses prized cuts adds one line to the record, even if it's late. That gives
-  the village, the harvest, those cuts and the note. A correction adds just its own line, and cuts
-  that an earlier release saved as lost get none.
-- The line shows how many of each village's cuts are lost now, across all seasons, unless none is.
-- A delivery says "Turn given back" beside a lost cut, to every member.
+  A pause, being left out, or a cut that's lost or found can bring that about. A proposal, and the
+  harvest that it becomes, says when a cut makes up a turn that was owed.
+- The line shows the turns that each village is owed, and how many of its cuts from any season are
+  lost now. A paused village is listed at its end for as long as it has either.
+- A delivery says "Turn given back" beside a lost cut, to every member. The season and a village's
+  page leave lost cuts out of its prized cuts. A harvest's own count and the spreadsheet include them.
+- A confirmation that loses prized cuts adds one line to the record, which gives the village, the
+  harvest, those cuts and the note. A correction adds just its own line. A loss that was saved before
+  the app recorded losses has no line.
+- In data from before turns were counted, every village starts at zero, and the cuts that had been
+  offered add no turn and are never lost. They still say whether a village has been offered one, and
+  how long it has waited. If one is passed on, it's a turn like any other for its new village.
 
 ### Weights and deliveries
 - If villages have the same per household, the one with more households gets the portion, and then
@@ -113,32 +100,29 @@ None.
 
 ### Handing back, passing on and writing off
 - A whole delivery is handed back, while it's unconfirmed. It then counts as 0 kg and is no longer
-  awaited, and its portions wait. A prized cut in it stays one of that village's cuts.
+  awaited, and its portions wait.
 - Handing back and writing off each ask first, and need a reason of up to 300 characters.
-- All of one harvest's waiting portions are passed on together, by the figures at that moment. Any of
-  them can be written off first. Those count for no village.
-- A village that's left out keeps its place in the line, and can come to be owed turns.
-- If a prized cut would be passed on to a village that has had one, it goes instead to an unpaused
-  village that's left out and has never had any. Among several, that's the one that was added first.
+- All of one harvest's waiting portions are passed on together, by the figures at that moment. That
+  makes new deliveries, apart from any that those villages already have. Any of the portions can be
+  written off first.
+- A village that's left out keeps its place in the line. It's only passed on its first prized cut,
+  and only where that would otherwise be another village's second. Among several such villages, the
+  one that was added first gets it.
 - If every village is paused or left out, there's no proposal, even for a prized cut. The portions
   wait until they're written off, or a village is added or resumed.
-- Each passing on makes new deliveries, apart from any that those villages already have.
-- It's still one harvest, with the number, weight and prized cuts that it was first offered with,
-  and one step in the season's chart. The line gives a passed-on cut its harvest's date.
+- Meat that's passed on belongs to its harvest, which has the number, weight and prized cuts that it
+  was first offered with, and one step in the season's chart.
 - A harvest's page begins with where each portion is now. Then come the first decision, and each
-  handing back, passing on and writing off. The list of harvests only says "All confirmed" of one
-  that had nothing handed back.
-- Each passing on there names the villages that had handed back some of that harvest by then.
+  handing back, passing on and writing off. Each passing on names the villages that were left out.
+- The list of harvests only says "All confirmed" of one that had nothing handed back.
 - The season shows the kilograms waiting and written off, if there are any. Neither counts as shared.
 - The spreadsheet has one row for each portion. Those with no village come last in their harvest.
 
 ### People
 - A village has one representative, and a person represents one village. Someone whose account is
   disabled stops being a representative.
-- A person may have two jobs. The committee can enter harvests, and a ranger or one of the committee
-  can represent a village.
-- One of the committee has to be appointed by another. Once they are, they may edit that village's
-  other details, and may step down.
+- A ranger or one of the committee can represent a village too. One of the committee who does may
+  edit that village's other details, and may step down.
 - If two of the committee decide about the same person at once, the later one is told to look again.
 - When one of the committee is disabled or given another role, each of their invitations that hasn't
   been accepted is withdrawn, just as if whoever decided had done that by hand. Enabling them, or
@@ -154,16 +138,14 @@ None.
 ### Villages, seasons and harvests
 - Two villages, or two seasons, can't have names that differ only in case, spacing or unseen marks.
 - A new household count applies to the whole of the current season.
-- A village that's added or resumed partway through a season catches up on the whole season's
-  weight, so it can take every ordinary portion of several harvests.
 - A paused village counts in a season once it has been offered anything in it, first or passed on,
-  whatever became of that. Any other paused village is left out. That goes for how even the season
+  whatever became of that. Any other paused village doesn't count. That goes for how even the season
   is, its least and most, the even share and its households, and the whole of both charts, even if
   the season has ended. A paused village's bar is marked as paused.
 - A season that ended before there was a village says that nothing was shared in it.
 - A harvest belongs to the season in which it's offered.
 - When a harvest's date is entered or changed, it can't be after today in Namibia, or more than 180
-  days before. A date that's already saved stays, and its harvest can still be edited and offered.
+  days before. A harvest whose saved date has grown older than that can still be edited and offered.
 - A search of the harvests finds one by its whole title, or by any words from it, in any case. Each
   word may match part of a title, a season or a figure, so "Harvest 1" also lists harvest 12.
 - Rangers share the harvests that are being entered, so one can finish what another began.
@@ -175,28 +157,36 @@ None.
   portions, and a village has from 1 to 10,000 households.
 
 ### Limits
+- Nobody checks a representative's weights. A village that reports 0 kg is sent that much again, and
+  if that was a prized cut, it gets its turn back. Nothing caps how many it may lose, so false reports
+  can win it every prized cut. Members can only see that happening, in the line and in the record.
+- A village whose only cut was lost may not get its old place back. It stays behind any village that
+  has never been offered one, or has fewer turns.
+- A shortfall isn't made up once its season has ended. A late confirmation moves that season's
+  figures, and can't be corrected. The page doesn't say so, and "It all arrived" saves without asking.
 - A ranger can steer a portion. They see the proposal first and say which cuts are prized, and by
   offering a 1 kg liver as a harvest of its own, they move a 9 kg one to the next village.
 - The committee can steer meat away from a village by handing back its delivery, and a ranger by
   choosing when to pass on and what to write off. The harvest's page says who did each.
 - The committee alone can use up a village's turn, by handing back its prized cut and writing it off.
+  Undoing a ranger's mistake that way costs the turn too.
 - A paused village is passed over for its first prized cut, while others get a second.
 - A village that has handed back meat it couldn't take may still be sent its first prized cut from
   that harvest. If it hands that back too, it has used its turn.
+- A village that's added or resumed partway through a season catches up on the whole season's
+  weight, so it can take every ordinary portion of several harvests.
+- Adding a village redraws the open season's chart, as if it had been there from the first harvest.
 - A village with no representative is still offered meat, which counts as shared though nobody can
   confirm it, or say that it never came.
 - The same harvest can be entered and offered twice, with no warning.
-- Adding a village redraws the open season's chart, as if it had been there from the first harvest.
-- A shortfall isn't made up once its season has ended. A late confirmation moves that season's
-  figures, and can't be corrected. The page doesn't say so, and "It all arrived" saves without asking.
-- Nobody checks a representative's weights. A village that reports 0 kg is sent that much again, and
-  if that was a prized cut, it gets its turn back. Nothing caps how many it may lose.
+- One ranger can remove portions from a harvest that another is entering, or delete it, and the record
+  has no line for either. A harvest names the ranger who offered it, and no other who entered it.
 - Two people may have the same name, and members then can't tell them apart. Nor can the app tell
   that two accounts are one person's, though the record says who invited or let in each. So
   one of the committee can become a representative by appointing a second account of their own.
 - A name is shown as it was typed, even if someone gives their email address as their name.
-- One ranger can remove portions from a harvest that another is entering, or delete it, and the record
-  has no line for either. A harvest names the ranger who offered it, and no other who entered it.
+- When one of the committee leaves, the accounts that they invited and that were accepted stay, and so
+  do invitations from before the app saved senders. Nothing warns of those, so look through People.
 - Whoever runs the server can join the committee off the record with a new ADMIN_EMAIL, even while
   others can still sign in. Each such account is named "Committee" at first.
 - Nothing limits how many lines one member adds to the record, and in time they could fill the
