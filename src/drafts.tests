@@ -6,7 +6,7 @@ import ./conservancy { liver, oryx, ribs, set_up }
 import ./harvests
 import ./main { play }
 import ./offers
-import ./turns { play_on_old_data }
+import ./older_data { play_on }
 import ./villages { Details }
 
 test "a ranger enters a harvest, puts right a mistake, and deletes it" with scenarios, test_tabs {
@@ -106,9 +106,9 @@ test "both harvest forms refuse a mistyped year beside the date" with scenarios,
   })
 }
 
-test "a draft that the last release dated in the year 27 can be corrected and offered"
+test "a draft that an earlier release dated in the year 27 can be corrected and offered"
     with scenarios {
-  play_on_old_data(cast => {
+  play_on(:before_turns, cast => {
     ListedDraft { id, details, .. } = copy cast.ranger.send(Server.drafts.list())[0]
     corrected = HarvestDetails { ..details, permit: "P-19" }
     _ = cast.ranger.send(Server.drafts.update(id, Edit.of(details, corrected)))

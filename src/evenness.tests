@@ -5,11 +5,10 @@ import server/scenarios
 import ./conservancy { Cast, report, ribs }
 import ./deliveries
 import ./drafts { NewPortions }
-import ./flood {
-  before_any_harvest, east, figures, hand_back, north, pass_on, play_on, representative,
-}
+import ./flood { before_any_harvest, east, figures, hand_back, north, pass_on, representative }
 import ./harvests
 import ./main { play }
+import ./older_data { play_on }
 import ./overview { Spread }
 import ./seasons
 
@@ -64,14 +63,8 @@ fn finish_case_5(cast: Cast) {
   expect tab.texts(css(".bars li")) == ["West 1.00 kg", "East 1.00 kg"]
 }
 
-// Commit 5d35b4b's server saved all of case 5, and only the zeros that padded state.1 have been
-// cut.
-const saved_0: [u8] = embed "../test/before_paused_counted/state.0"
-const saved_1: [u8] = embed "../test/before_paused_counted/state.1"
-const saved_end: [u8] = embed "../test/before_paused_counted/state.end"
-
 test "case 6: that goes for a season that an earlier release ended" with scenarios, test_tabs {
-  play_on(saved_0, saved_1, saved_end, finish_case_5)
+  play_on(:before_paused_counted, finish_case_5)
 }
 
 test "a village counts even if all that it was offered was passed on to it and handed back"

@@ -1,16 +1,13 @@
 // The conservancy that the scenes about handing back, passing on and writing off begin with.
 import calls { Seen }
-import server/scenarios { TestClient, anonymous, checkpoint }
+import server/scenarios { TestClient }
 import ../share/measures { Households, Kg }
-import ./account { mailed_code, signed_in }
+import ./account { signed_in }
 import ./conservancy { Cast }
 import ./deliveries
 import ./drafts { NewPortions }
-import ./harvests
-import ./main { play, play_with }
 import ./overview { Overview }
 import ./people { invited }
-import ./reset
 import ./seasons
 import ./state { Name }
 import ./villages { Details }
@@ -54,7 +51,7 @@ pub fn before_any_harvest() -> Cast {
   everyone()
 }
 
-fn everyone() -> Cast {
+pub fn everyone() -> Cast {
   Cast {
     chair: signed_in("admin"),
     ranger: signed_in("Rudi"),
@@ -98,56 +95,3 @@ pub fn kilograms(cast: Cast) -> List<Kg> {
 }
 
 pub fn line(cast: Cast) -> List<Text> { figures(cast).rotation.map(it => it.village) }
-
-// ## Data from before anything could be handed back
-
-// Commit a1fe12c's server saved these, and only the zeros that padded a log have been cut.
-const unconfirmed_0: [u8] = embed "../test/before_moves/unconfirmed/state.0"
-const unconfirmed_1: [u8] = embed "../test/before_moves/unconfirmed/state.1"
-const unconfirmed_end: [u8] = embed "../test/before_moves/unconfirmed/state.end"
-
-// East went on to confirm its shoulder at 14 kg.
-const confirmed_0: [u8] = embed "../test/before_moves/confirmed/state.0"
-const confirmed_1: [u8] = embed "../test/before_moves/confirmed/state.1"
-const confirmed_end: [u8] = embed "../test/before_moves/confirmed/state.end"
-
-pub fn play_on(log_0: [u8], log_1: [u8], end: [u8], scene: fn(Cast)) {
-  files: [(Str, [u8])] = [("data/state.0", log_0), ("data/state.1", log_1), ("data/state.end", end)]
-  play_with(files, () => {
-    // A scene can't check a password that a real server hashed.
-    for name in ["admin", "rudi", "nora", "ann", "bo"] {
-      since = checkpoint()
-      anonymous().send(Server.reset.send_link("{name}@example.com"))
-      anonymous().send(Server.reset.set_password(mailed_code(name, since), "a-password"))
-    }
-
-    scene(everyone())
-  })
-}
-
-// This begins as `after_one_harvest` does.
-pub fn play_on_saved_harvest(scene: fn(Cast)) {
-  play_on(unconfirmed_0, unconfirmed_1, unconfirmed_end, scene)
-}
-
-fn expect_first_harvest(cast: Cast) {
-  expect cast.bo.send(Server.harvests.one(1)).offers.map(it => (it.portion.number, it.village))
-    == [(1, "North"), (5, "West"), (4, "East"), (2, "North"), (3, "North")]
-  expect kilograms(cast) == [20, 20, 40] and line(cast) == ["East", "West", "North"]
-}
-
-test "a harvest that an earlier release saved is the same as a new one" with scenarios {
-  if each(true, false) {
-    play_on_saved_harvest(expect_first_harvest)
-  } else {
-    play(() => expect_first_harvest(after_one_harvest()))
-  }
-}
-
-test "a confirmation that an earlier release saved still counts" with scenarios {
-  play_on(confirmed_0, confirmed_1, confirmed_end, cast => {
-    expect kilograms(cast) == [20, 14, 40]
-    expect cast.bo.send(Server.harvests.one(1)).deliveries.map(it => it.status)
-      == [:awaited, :short, :awaited]
-  })
-}

@@ -6,8 +6,8 @@ import extra/data_table { Query }
 import server/scenarios { TestClient, anonymous, checkpoint, kill, start }
 import ./account { mailed_code, signed_in }
 import ./flood { before_any_harvest }
-import ./losses { play_on_saved_losses }
 import ./main { play }
+import ./older_data { play_on }
 import ./people { Admission, id_of, invited, seen_as }
 import ./record
 import ./reset
@@ -97,7 +97,7 @@ test "case 2: that ends the invited person's appointment, and frees their addres
 
 test "an invitation that an earlier release saved stays, unless it has been sent again"
     with scenarios {
-  play_on_saved_losses(cast => {
+  play_on(:before_losses_shown, cast => {
     since = checkpoint()
     anonymous().send(Server.reset.send_link("cara@example.com"))
     expect accept(mailed_code("Cara", since))

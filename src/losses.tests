@@ -6,10 +6,9 @@ import server/scenarios
 import ./conservancy { Cast, liver, report, ribs }
 import ./deliveries
 import ./drafts { NewPortions }
-import ./flood {
-  before_any_harvest, east, hand_back, north, pass_on, play_on, representative, west,
-}
+import ./flood { before_any_harvest, east, hand_back, north, pass_on, representative, west }
 import ./main { play }
+import ./older_data { play_on }
 import ./record
 import ./seasons
 
@@ -82,17 +81,9 @@ test "case 4: so is one that's confirmed late, but a short cut or missing ribs a
   })
 }
 
-// Commit 5d35b4b's server saved these, and only the zeros that padded state.1 have been cut. They
-// have case 3 up to North's third 0 kg. Then Cara joined the committee, and invited Dan and Eve.
-const saved_0: [u8] = embed "../test/before_losses_shown/state.0"
-const saved_1: [u8] = embed "../test/before_losses_shown/state.1"
-const saved_end: [u8] = embed "../test/before_losses_shown/state.end"
-
-pub fn play_on_saved_losses(scene: fn(Cast)) { play_on(saved_0, saved_1, saved_end, scene) }
-
 test "case 6: cuts that an earlier release saved as lost are counted, and get no new line"
     with scenarios, test_tabs {
-  play_on_saved_losses(cast => {
+  play_on(:before_losses_shown, cast => {
     expect shown_line(cast) == ["North 3 cuts lost", "East", "West"]
     representative(north).send(Server.deliveries.confirm(1, north, report([(1, 2)])))
     expect cast.bo.send(Server.record.list()).total == 11  // That release wrote them all.

@@ -8,16 +8,16 @@ import ./conservancy { Cast, liver, ribs }
 import ./deliveries { Report }
 import ./drafts { NewPortions }
 import ./flood {
-  before_any_harvest, east, figures, hand_back, kilograms, line, north, pass_on, play_on,
-  representative, west,
+  before_any_harvest, east, figures, hand_back, kilograms, line, north, pass_on, representative,
+  west,
 }
 import ./harvests
 import ./main { play }
 import ./offers
+import ./older_data { play_on }
 import ./people { id_of }
 import ./report
 import ./seasons
-import ./turns { play_on_old_data }
 import ./villages { Details }
 
 // Harvest 1 sent a 2 kg liver to each village, and those all arrived. Harvest 2 has sent this, and
@@ -26,7 +26,7 @@ import ./villages { Details }
 //   North   10 households   1 Fillet (prized) 4 kg, 2 Neck 6 kg
 //   East    10 households   3 Tongue (prized) 3 kg, 4 Ribs 10 kg
 //   West    20 households   5 Shoulder 20 kg
-fn after_two_harvests() -> Cast {
+fn with_a_fillet_on_its_way() -> Cast {
   cast = before_any_harvest()
   _ = cast.offer(livers(3))
   for id in [north, east, west] { confirm(1, id, conservancy.report([(id, 2)])) }
@@ -92,7 +92,7 @@ const lost_fillet = "1 Fillet Prized Turn given back 4.0 kg 0.0 kg"
 test "case 1: a village whose cut never arrived gets back its place in the line"
     with scenarios, test_tabs {
   play(() => {
-    cast = after_two_harvests()
+    cast = with_a_fillet_on_its_way()
     confirm(2, north, fillet_at(0))
     finish_case_1(cast)
   })
@@ -113,7 +113,7 @@ fn finish_case_1(cast: Cast) {
 test "case 2: a cut that arrives short is a turn, whatever else is missing"
     with scenarios, test_tabs {
   play(() => {
-    cast = after_two_harvests()
+    cast = with_a_fillet_on_its_way()
     confirm(2, north, fillet_at(0.1, neck: 0))
     expect line(cast) == ["West", "North", "East"] and prized_cuts(cast) == [2, 2, 1]
     expect given_back(cast, 2).is_empty()
@@ -122,7 +122,7 @@ test "case 2: a cut that arrives short is a turn, whatever else is missing"
 
 test "case 3: a lost cut changes an open proposal, and two keep their old order" with scenarios {
   play(() => {
-    cast = after_two_harvests()
+    cast = with_a_fillet_on_its_way()
     opened = cast.plan(livers(1))
     expect opened.destinations.map(it => it.1) == [west]
     confirm(2, east, no_tongue())
@@ -138,7 +138,7 @@ test "case 3: a lost cut changes an open proposal, and two keep their old order"
 test "case 4: a correction uses the turn again or gives it back, and changes no offer"
     with scenarios {
   play(() => {
-    cast = after_two_harvests()
+    cast = with_a_fillet_on_its_way()
     confirm(2, north, fillet_at(0))
     expect offered_in(cast, cast.offer(livers(1))) == ["North"]
     third = cast.bo.send(Server.harvests.one(3))
@@ -159,7 +159,7 @@ test "case 4: a correction uses the turn again or gives it back, and changes no 
 test "case 5: a cut that's handed back stays a turn, and one that's passed on can be lost"
     with scenarios, test_tabs {
   play(() => {
-    cast = after_two_harvests()
+    cast = with_a_fillet_on_its_way()
     hand_back(2, north)
     expect line(cast) == ["West", "North", "East"]
     expect pass_on(cast, 2) == ["Fillet to West", "Neck to West"]
@@ -176,7 +176,7 @@ test "case 5: a cut that's handed back stays a turn, and one that's passed on ca
 
 test "case 6: a cut that's confirmed as lost after its season has ended is made up" with scenarios {
   play(() => {
-    cast = after_two_harvests()
+    cast = with_a_fillet_on_its_way()
     expect offered_in(cast, cast.offer(livers(2))) == ["West", "North"]
     cast.chair.send(Server.seasons.start(Seen.of(1), "Dry season"))
     confirm(2, east, no_tongue())
@@ -185,15 +185,9 @@ test "case 6: a cut that's confirmed as lost after its season has ended is made 
   })
 }
 
-// Commit 4bfd3c6's server saved these, and only the zeros that padded state.1 have been cut. They
-// have both harvests, and North's confirmation from case 1.
-const saved_0: [u8] = embed "../test/before_lost_cuts/state.0"
-const saved_1: [u8] = embed "../test/before_lost_cuts/state.1"
-const saved_end: [u8] = embed "../test/before_lost_cuts/state.end"
-
 test "case 7: a 0 kg that an earlier release saved gives the turn back" with scenarios, test_tabs {
   restarts = each(false, true)
-  play_on(saved_0, saved_1, saved_end, cast => {
+  play_on(:before_lost_cuts, cast => {
     if restarts {
       kill()
       start([])
@@ -219,7 +213,7 @@ test "a village whose only cut is lost isn't offered a second before another has
 test "a new village starts by the new counts, and a start that's already set stays" with scenarios {
   is_added_first = each(true, false)
   play(() => {
-    cast = after_two_harvests()
+    cast = with_a_fillet_on_its_way()
     adding = Server.villages.add(Details { name: "South", households: 5 })
     if is_added_first { _ = cast.chair.send(adding) }
     confirm(2, north, fillet_at(0))
@@ -236,7 +230,7 @@ test "a new village starts by the new counts, and a start that's already set sta
 // There, harvest 2 sent two cuts each to East and West, before turns were counted.
 test "a cut from before turns were counted is never lost, until it's passed on"
     with scenarios, test_tabs {
-  play_on_old_data(cast => {
+  play_on(:before_turns, cast => {
     cast.change_village(east, it => { it.representative_id = id_of(cast.chair, "Ann") })
     before = figures(cast)
     lose_newest_delivery(cast)
@@ -261,7 +255,7 @@ fn lose_newest_delivery(cast: Cast) {
 test "an offer at the same moment as a lost cut is either made as it was seen, or refused"
     with scenarios {
   simulate(only: [], () => play(() => {
-    cast = after_two_harvests()
+    cast = with_a_fillet_on_its_way()
     offering = Server.offers.make(Seen.of(cast.plan(livers(1))))
     replies = tasks.map_index(2, i => match i {
       0 => cast.ranger.post_call(offering)
@@ -283,7 +277,7 @@ test "an offer at the same moment as a lost cut is either made as it was seen, o
 test "a representative gives 0 kg and then corrects it, and every member's line follows"
     with scenarios, test_tabs {
   play(() => {
-    cast = after_two_harvests()
+    cast = with_a_fillet_on_its_way()
     (season, tab) = (cast.bo.open_tab("/"), representative(north).open_tab("/villages/1"))
     tab.click("Not as sent from harvest 2")
     tab.type("Kilograms of portion 1", "0")

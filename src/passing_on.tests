@@ -7,11 +7,12 @@ import ./conservancy { Cast, liver, ribs }
 import ./deliveries
 import ./drafts { NewPortions }
 import ./flood {
-  after_one_harvest, east, figures, hand_back, kilograms, line, north, pass_on,
-  play_on_saved_harvest, proposal, representative, west,
+  after_one_harvest, east, figures, hand_back, kilograms, line, north, pass_on, proposal,
+  representative, west,
 }
 import ./harvests
 import ./main { play }
+import ./older_data { play_on }
 import ./report
 import ./seasons
 import ./villages { Details }
@@ -26,7 +27,7 @@ test "case 1: what North hands back goes to the others, and North catches up lat
 test "case 8: it's the same on older data, with restarts, and when requests are sent again"
     with scenarios {
   (restarts, repeats) = (each(false, true), each(false, true))
-  play_on_saved_harvest(cast => play_case_1(cast, restarts: restarts, repeats: repeats))
+  play_on(:before_moves, cast => play_case_1(cast, restarts: restarts, repeats: repeats))
 }
 
 fn restart() {

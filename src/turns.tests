@@ -5,7 +5,8 @@ import server/scenarios { TestClient, kill, start }
 import ./account { signed_in }
 import ./conservancy { Cast, liver }
 import ./harvests
-import ./main { play, play_with }
+import ./main { play }
+import ./older_data { play_on }
 import ./overview
 import ./people { invited }
 import ./seasons
@@ -128,24 +129,8 @@ test "one of six villages that's paused for seven of fifteen animals ends level"
 
 // ## Data from before turns were counted
 
-// Commit a3079d7's server saved these, and only the zeros that padded state.1 have been cut. North,
-// East and West each had a prized cut. North was paused, four went to East, West, East and West,
-// and North was resumed. There's also a draft of one kudu, which is dated in the year 27.
-const old_spare_log: [u8] = embed "../test/before_turns/state.0"
-const old_log: [u8] = embed "../test/before_turns/state.1"
-const old_log_end: [u8] = embed "../test/before_turns/state.end"
-
-pub fn play_on_old_data(scene: fn(Cast)) {
-  files: [(Str, [u8])] = [
-    ("data/state.0", old_spare_log),
-    ("data/state.1", old_log),
-    ("data/state.end", old_log_end),
-  ]
-  play_with(files, () => scene(with_people(signed_in("admin"))))
-}
-
 test "villages that were already saved start level, and keep their order" with scenarios {
-  play_on_old_data(cast => {
+  play_on(:before_turns, cast => {
     expect cast.ann.send(Server.harvests.one(2)).offers.map(it => it.village)
       == ["East", "West", "East", "West"]
     expect owed(cast).is_empty()
@@ -155,7 +140,7 @@ test "villages that were already saved start level, and keep their order" with s
 
 test "among villages that were already saved, a new one goes first, and a new pause is made up"
     with scenarios {
-  play_on_old_data(cast => {
+  play_on(:before_turns, cast => {
     _ = cast.chair.send(Server.villages.add(Details { name: "South", households: 5 }))
     pause(cast, north)
     expect offer_cuts(cast, 6) == "South East West South East West"
