@@ -2,10 +2,9 @@
 import calls { Seen }
 import test_tabs { BrowserTab, css }
 import server/scenarios
-import ./conservancy { Cast, report, ribs }
+import ./conservancy { Cast, east, north, report, ribs, set_up }
 import ./deliveries
 import ./drafts { NewPortions }
-import ./flood { before_any_harvest, east, figures, hand_back, north, pass_on, representative }
 import ./harvests
 import ./main { play }
 import ./older_data { play_on }
@@ -24,9 +23,9 @@ fn shown_spread(tab: BrowserTab) -> List<Text> { tab.texts(css(".stats > div"))[
 test "case 5: a paused village counts in a season in which it was offered meat, and in no other"
     with scenarios, test_tabs {
   play(() => {
-    cast = before_any_harvest()
+    cast = set_up()
     _ = cast.offer([rump, ribs(10), NewPortions { cut: "Neck", weight: 10 }])
-    representative(north).send(Server.deliveries.confirm(1, north, report([(2, 0)], "None came.")))
+    cast.nora.send(Server.deliveries.confirm(1, north, report([(2, 0)], "None came.")))
     tab = cast.bo.open_tab("/")
     uneven: List<Text> = [
       "Even share 0.75 kg Each, for 40 households",
@@ -70,12 +69,12 @@ test "case 6: that goes for a season that an earlier release ended" with scenari
 test "a village counts even if all that it was offered was passed on to it and handed back"
     with scenarios {
   play(() => {
-    cast = before_any_harvest()
+    cast = set_up()
     _ = cast.offer([rump, ribs(10)])
-    hand_back(1, north)
-    expect pass_on(cast, 1) == ["Ribs to East"]
-    hand_back(1, east)
+    cast.hand_back(1, north)
+    expect cast.pass_on(1) == ["Ribs to East"]
+    cast.hand_back(1, east)
     for id in [north, east] { pause(cast, id) }
-    expect figures(cast).spread == Spread { least: 0, average: 0.50, most: 1, evenness: 0 }
+    expect cast.figures().spread == Spread { least: 0, average: 0.50, most: 1, evenness: 0 }
   })
 }

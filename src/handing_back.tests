@@ -3,30 +3,23 @@ import calls { Edit, Seen }
 import tasks
 import test_tabs { css, wait }
 import server/scenarios
-import ./conservancy { Cast, report, ribs }
+import ./conservancy { after_one_harvest, east, north, report, ribs, west }
 import ./deliveries { Status }
-import ./flood {
-  after_one_harvest, east, figures, hand_back, kilograms, line, north, representative, west,
-}
 import ./main { play }
 import ./people { invited }
 import ./record
 import ./seasons
 import ./account
 
-fn status(cast: Cast, village_id: Int) -> Status {
-  cast.bo.send(Server.deliveries.to_village(village_id))[0].status
-}
-
 test "a delivery that's handed back counts as nothing, but its prized cut stays counted"
     with scenarios {
   play(() => {
     cast = after_one_harvest()
-    hand_back(1, north)
-    expect kilograms(cast) == [0, 20, 40] and line(cast) == ["East", "West", "North"]
-    share = copy figures(cast).shares[0]
+    cast.hand_back(1, north)
+    expect cast.kilograms() == [0, 20, 40] and cast.line() == ["East", "West", "North"]
+    share = copy cast.figures().shares[0]
     expect (share.name, share.awaited_kg, share.prized_cuts) == ("North", 0, 1)
-    expect representative(north).send(Server.account.me()).village?.awaited == 0
+    expect cast.nora.send(Server.account.me()).village?.awaited == 0
     expect cast.proposed([ribs(12), ribs(8)]) == ["North", "North"]
   })
 }
@@ -42,15 +35,14 @@ test "only its own representative or the committee hands a delivery back, with a
 
     for reason in ["", " ", "x".repeat(301)] {
       body = `{"harvest_number": 1, "village_id": 1, "reason": "` + reason + `"}`
-      expect representative(north)
-        .with_header("idempotency-key", "k{reason.size}")
+      expect cast.nora.with_header("idempotency-key", "k{reason.size}")
         .post("/_calls/deliveries/hand_back", body)
         .contains("Say why, in up to 300 characters.")
     }
 
-    expect status(cast, north) is :awaited
+    expect cast.status(north) is :awaited
     cast.chair.send(handing_back)
-    expect status(cast, north) is :handed_back
+    expect cast.status(north) is :handed_back
     entry = copy cast.bo.send(Server.record.list()).rows[0]
     expect entry.author == "Committee"
     expect entry.text
@@ -61,12 +53,13 @@ test "only its own representative or the committee hands a delivery back, with a
 test "a delivery is confirmed or handed back, once, and never both" with scenarios {
   play(() => {
     cast = after_one_harvest()
-    hand_back(1, north)
-    (nora, arrived) = (representative(north), report([(1, 4), (2, 10), (3, 6)]))
+    cast.hand_back(1, north)
+    arrived = report([(1, 4), (2, 10), (3, 6)])
     refusal = "This delivery has been handed back."
-    expect nora.send(Server.deliveries.confirm(1, north, arrived)) fails e and e.message == refusal
-    expect hand_back(1, north) fails e and e.message == refusal
-    expect nora.send(Server.deliveries.correct(1, north, Edit.of(arrived, arrived))) fails e
+    expect cast.nora.send(Server.deliveries.confirm(1, north, arrived)) fails e
+      and e.message == refusal
+    expect cast.hand_back(1, north) fails e and e.message == refusal
+    expect cast.nora.send(Server.deliveries.correct(1, north, Edit.of(arrived, arrived))) fails e
       and e.kind is :invalid
 
     cast.ann.send(Server.deliveries.confirm(1, east, report([(4, 20)])))
@@ -75,7 +68,7 @@ test "a delivery is confirmed or handed back, once, and never both" with scenari
         and e.message == "This delivery has already been confirmed."
     }
 
-    expect hand_back(cast.offer([ribs(1)]), west) fails e
+    expect cast.hand_back(cast.offer([ribs(1)]), west) fails e
       and e.message == "That harvest had nothing for West."
   })
 }
@@ -91,7 +84,7 @@ test "if a delivery is confirmed and handed back at once, just one succeeds" wit
 
     refused = replies.map(it => it.contains("This delivery has"))
     expect refused[0] != refused[1]
-    expect status(cast, west) == if refused[0] { Status.handed_back } else { Status.arrived }
+    expect cast.status(west) == if refused[0] { Status.handed_back } else { Status.arrived }
   }))
 }
 
@@ -100,7 +93,7 @@ test "a delivery can't be handed back once its season has ended" with scenarios 
     cast = after_one_harvest()
     cast.chair.send(Server.seasons.start(Seen.of(1), "Dry season"))
     expect not cast.bo.send(Server.deliveries.to_village(west))[0].may_hand_back
-    expect hand_back(1, west) fails e
+    expect cast.hand_back(1, west) fails e
       and e.message == "That season has ended, so this can no longer be handed back."
   })
 }
@@ -112,7 +105,7 @@ const hand_back_button = "Hand back North's delivery from harvest 1"
 test "a representative is asked first, and has to say why" with scenarios, test_tabs {
   play(() => {
     cast = after_one_harvest()
-    tab = representative(north).open_tab("/villages/1")
+    tab = cast.nora.open_tab("/villages/1")
     tab.click(hand_back_button)
     expect tab.texts(css("dialog .alert")) == [
       "North gives up 3 portions, 20.0 kg in all, from harvest 1. This can't be undone. A prized cut still uses its turn.",
@@ -120,7 +113,7 @@ test "a representative is asked first, and has to say why" with scenarios, test_
     tab.click("Cancel")
     tab.click(hand_back_button)
     tab.click("Hand it back")
-    expect tab.is_visible("Say why, in up to 300 characters.") and status(cast, north) is :awaited
+    expect tab.is_visible("Say why, in up to 300 characters.") and cast.status(north) is :awaited
 
     tab.type("Why?", "The river is up")
     tab.click("Hand it back")

@@ -1,16 +1,15 @@
 import calls { Seen }
 import test_tabs { BrowserTab, css, wait }
 import server/scenarios
-import ./conservancy { liver, report, ribs, set_up }
-import ./flood { after_one_harvest, east, hand_back, north, pass_on, west }
+import ./conservancy { after_one_harvest, east, liver, north, report, ribs, set_up, west }
 import ./main { play }
 import ./waiting
 import ./seasons
 
 test "a ranger sees where each portion goes and why, and offers them" with scenarios, test_tabs {
   play(() => {
-    cast = set_up()
-    _ = cast.offer([ribs(40), ribs(30), ribs(12)])  // East has 1.2 each, West 1.5 and North 1.
+    cast = set_up(households: [10, 20, 40])
+    _ = cast.offer([ribs(40), ribs(30), ribs(12)])  // North has 1.2 each, East 1.5 and West 1.
     tab = cast.ranger.open_tab("/harvests/drafts/{cast.enter([ribs(5), ribs(30)])}")
     tab.type("Cut", "Liver")
     tab.type("Kilograms each", "2.5")
@@ -18,13 +17,13 @@ test "a ranger sees where each portion goes and why, and offers them" with scena
     tab.click("Add")
 
     decided: List<Text> = [
-      "3 Liver Prized 2.5 kg East Its turn",
-      "2 Ribs 30.0 kg North Had least, at 1.00 kg each",
-      "1 Ribs 5.0 kg East Had least, at 1.45 kg each",
+      "3 Liver Prized 2.5 kg North Its turn",
+      "2 Ribs 30.0 kg West Had least, at 1.00 kg each",
+      "1 Ribs 5.0 kg North Had least, at 1.45 kg each",
     ]
     expect tab.texts(css(".offers tbody tr")) == decided
     expect tab.texts(css(".outcomes tbody tr"))
-      == ["East 7.5 1.20 → 1.95", "West 0.0 1.50 → 1.50", "North 30.0 1.00 → 1.75"]
+      == ["North 7.5 1.20 → 1.95", "East 0.0 1.50 → 1.50", "West 30.0 1.00 → 1.75"]
 
     tab.click("Offer to the villages")
     expect tab.is_visible("Offer 3 portions, 37.5 kg in all?")
@@ -52,7 +51,7 @@ test "a ranger is stopped once if another harvest has changed the proposal"
     wait(2s)
     tab.click("Offer")
     expect tab.has_text(css("body"), "changed since")
-    expect tab.texts(css(".offers tbody tr")) == ["1 Liver Prized 2.0 kg West Its turn"]
+    expect tab.texts(css(".offers tbody tr")) == ["1 Liver Prized 2.0 kg East Its turn"]
     tab.click("Offer to the villages")
     tab.click("Offer")
     expect tab.address() == "/harvests/2"
@@ -73,11 +72,11 @@ test "an offer whose reply is lost is made once" with scenarios, test_tabs {
 
 test "the list counts the deliveries that are still to be confirmed" with scenarios, test_tabs {
   play(() => {
-    cast = set_up()
+    cast = set_up(households: [10, 20, 40])
     _ = cast.offer([liver(2)])
     _ = cast.offer([ribs(500), ribs(400), ribs(300.5)])
-    cast.ann.send(Server.deliveries.confirm(1, 1, report([(1, 2)])))
-    cast.ann.send(Server.deliveries.confirm(2, 1, report([(3, 300.5)])))
+    cast.nora.send(Server.deliveries.confirm(1, north, report([(1, 2)])))
+    cast.nora.send(Server.deliveries.confirm(2, north, report([(3, 300.5)])))
     expect cast.bo.open_tab("/harvests").texts(css("tbody tr")) == [
       "Harvest 2: Oryx 1 Mar 2027 Wet season 1,200.5 kg 0 2 to confirm",
       "Harvest 1: Oryx 1 Mar 2027 Wet season 2.0 kg 1 All confirmed",
@@ -89,10 +88,10 @@ test "a harvest's page says where each portion goes now, and then how that came 
     with scenarios, test_tabs {
   play(() => {
     cast = after_one_harvest()
-    hand_back(1, north)
+    cast.hand_back(1, north)
     wait(1h)
-    _ = pass_on(cast, 1)
-    hand_back(1, east)
+    _ = cast.pass_on(1)
+    cast.hand_back(1, east)
     cast.chair.send(Server.waiting.write_off(1, [3], "It spoiled"))
 
     tab = cast.ranger.open_tab("/harvests/1")
@@ -137,9 +136,9 @@ test "a harvest's page says why a cut went to a village that was left out"
   play(() => {
     cast = after_one_harvest()
     _ = cast.offer([liver(2), ribs(10)])
-    for village_id in [east, west] { hand_back(2, village_id) }
-    _ = pass_on(cast, 2)
-    hand_back(2, north)
+    for village_id in [east, west] { cast.hand_back(2, village_id) }
+    _ = cast.pass_on(2)
+    cast.hand_back(2, north)
     expect cast.bo.open_tab("/harvests/2").texts(css(".move tbody tr")) == [
       "1 Liver Prized 2.0 kg West Its first prized cut comes before another's second",
       "2 Ribs 10.0 kg North Had least, at 2.00 kg each",
@@ -151,11 +150,11 @@ test "each passing on names the villages that had handed back by then, once each
     with scenarios, test_tabs {
   play(() => {
     cast = after_one_harvest()
-    hand_back(1, east)
-    expect pass_on(cast, 1) == ["Shoulder to West"]
-    hand_back(1, west)
+    cast.hand_back(1, east)
+    expect cast.pass_on(1) == ["Shoulder to West"]
+    cast.hand_back(1, west)
     cast.bo.send(Server.deliveries.hand_back(1, west, "The river is up"))
-    _ = pass_on(cast, 1)
+    _ = cast.pass_on(1)
     cast.chair.send(Server.seasons.start(Seen.of(1), "Dry season"))
     cast.change_village(west, it => { it.name = "Far West" })
     expect cast.ann.open_tab("/harvests/1").texts(css(".move .left-out")) == [

@@ -5,7 +5,7 @@ import test_tabs { css }
 import extra/data_table { Query }
 import server/scenarios { TestClient, anonymous, checkpoint, kill, start }
 import ./account { mailed_code, signed_in }
-import ./flood { before_any_harvest }
+import ./conservancy { set_up }
 import ./main { play }
 import ./older_data { play_on }
 import ./people { Admission, id_of, invited, seen_as }
@@ -82,7 +82,7 @@ test "case 1: the invitations of someone who leaves the committee are withdrawn 
 
 test "case 2: that ends the invited person's appointment, and frees their address" with scenarios {
   play(() => {
-    _ = before_any_harvest()
+    _ = set_up()
     ((ben, _), (cara, cara_id)) = (invited("Ben", :committee), invited("Cara", :committee))
     _ = send_invitation(cara, "Dan", :member)
     details = Details { name: "South", households: 5, representative_id: id_of(cara, "Dan") }

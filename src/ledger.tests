@@ -3,9 +3,8 @@
 import calls { Edit, Seen }
 import server/scenarios { TestClient }
 import ../share/measures { ArrivedWeight, Kg, KgPerHousehold, Weight, max_portions }
-import ./conservancy { Cast, liver, report, ribs, set_up }
+import ./conservancy { Cast, liver, report, ribs, set_up, west }
 import ./deliveries { Report }
-import ./flood { figures }
 import ./main { play }
 import ./overview { Spread }
 import ./harvests
@@ -18,7 +17,7 @@ import ./waiting
 
 type Pick = Int where 0 <= it <= 11          // This wraps round whatever there is to pick from.
 type FewHouseholds = Int where 1 <= it <= 5  // Small numbers make ties likely.
-type Person = ann | bo | rudi | admin
+type Person = nora | ann | bo | rudi | admin
 type Cut = plain(Weight) | prized(Weight)
 type Cuts = List<Cut> where it.size <= 8  // The largest harvest has a test of its own.
 
@@ -67,7 +66,7 @@ data Model {
   seasons: List<List<Tally>> = [
     [Tally { households: 10 }, Tally { households: 20 }, Tally { households: 40 }],
   ],
-  representatives: List<Person?> = [:ann, :bo, none],
+  representatives: List<Person?> = [:nora, :ann, none],
   never_prized: List<Int> = [0, 1, 2],  // These go ahead of the rest.
   taken: List<Turn> = [],               // This has the oldest first.
   turns: List<Int> = [0, 0, 0],
@@ -129,12 +128,20 @@ fn Model.debts(self) -> List<(Int, Int)> {
   List.filled_by(@turns.size, place => (Int(place), @owed(place))).filter(((_, owed)) => owed > 0)
 }
 
+// No two villages are the same size at first, and West has no representative.
+fn set_up_as_modeled() -> Cast {
+  cast = set_up(households: [10, 20, 40])
+  cast.change_village(west, it => { it.representative_id = none })
+  cast
+}
+
 fn name_of(place: Int) -> Name {
-  Name.of(["East", "West", "North"].get(place) else "Village {place + 1}") else panic("it's short")
+  Name.of(["North", "East", "West"].get(place) else "Village {place + 1}") else panic("it's short")
 }
 
 fn client_of(cast: Cast, person: Person) -> TestClient {
   match person {
+    :nora => cast.nora
     :ann => cast.ann
     :bo => cast.bo
     :rudi => cast.ranger
@@ -403,12 +410,12 @@ fn Model.pause_or_resume(edit self, cast: Cast, place: Int) {
     return
   }
 
-  before = figures(cast)
+  before = cast.figures()
   cast.change_village(place + 1, village => { village.is_paused = not village.is_paused })
 
   // Whatever the rule, this mustn't hide how a village that was offered meat has fared.
   if @was_offered(@seasons.size, place) {
-    after = figures(cast)
+    after = cast.figures()
     expect (after.spread, after.steps) == (before.spread, before.steps)
   }
 
@@ -514,7 +521,7 @@ fn Model.compare(self, cast: Cast) {
 
 fn play_steps(steps: [Step]) {
   play(() => {
-    cast = set_up()
+    cast = set_up_as_modeled()
     var model = Model {}
     for step in steps {
       model.follow(cast, step)
@@ -551,9 +558,9 @@ test "three eventful seasons go as the model says" with scenarios {
     :add_village(5, is_paused: true),
     :pause_or_resume(0),
     hunt,
-    :appoint(2, :ann),  // Ann moves from East to North.
+    :appoint(2, :nora),  // Nora moves from North to West.
     :appoint(0, :admin),
-    :correct(0, [9]),  // East's new representative says that it was heavier.
+    :correct(0, [9]),  // North's new representative says that it was heavier.
     :lose(1),
     :start_season,
     :recount(1, 3),
@@ -632,7 +639,7 @@ test "a harvest of 200 portions goes as the model says" with scenarios {
   })
 
   play(() => {
-    cast = set_up()
+    cast = set_up_as_modeled()
     var model = Model {}
     model.offer(cast, cuts)
     model.confirm(cast, 1, [0, none, 500])

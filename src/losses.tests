@@ -3,10 +3,9 @@
 import calls { Edit, Seen }
 import test_tabs { css }
 import server/scenarios
-import ./conservancy { Cast, liver, report, ribs }
+import ./conservancy { Cast, east, liver, north, report, ribs, set_up, west }
 import ./deliveries
 import ./drafts { NewPortions }
-import ./flood { before_any_harvest, east, hand_back, north, pass_on, representative, west }
 import ./main { play }
 import ./older_data { play_on }
 import ./record
@@ -30,9 +29,8 @@ fn shown_line(cast: Cast) -> List<Text> {
   rows.map(it => it.replace(" None yet", "")).map(it => Text(it.cut_text(" Last: ").0))
 }
 
-fn lose_liver(harvest_number: Int) {
-  representative(north)
-    .send(Server.deliveries.confirm(harvest_number, north, report([(1, 0)], missing)))
+fn lose_liver(cast: Cast, harvest_number: Int) {
+  cast.confirm(harvest_number, north, report([(1, 0)], missing))
 }
 
 fn north_lost(harvest_number: Int) -> Text {
@@ -43,17 +41,17 @@ fn north_lost(harvest_number: Int) -> Text {
 test "case 3: each lost cut is in the record, and the line counts those that are still lost"
     with scenarios, test_tabs {
   play(() => {
-    cast = before_any_harvest()
+    cast = set_up()
     _ = cast.offer([liver(2), liver(2), liver(2)])
     expect lines_added(cast, () => {
-      for _ in 0..3 { lose_liver(cast.offer([liver(2)])) }
+      for _ in 0..3 { lose_liver(cast, cast.offer([liver(2)])) }
     }) == [north_lost(2), north_lost(3), north_lost(4)]
 
     expect shown_line(cast) == ["North 3 cuts lost", "East", "West"]
 
     found = Edit.of(report([(1, 0)], missing), report([(1, 2)]))
     expect lines_added(cast, () => {
-      _ = representative(north).send(Server.deliveries.correct(4, north, found))
+      _ = cast.nora.send(Server.deliveries.correct(4, north, found))
     }).size == 1
 
     expect shown_line(cast) == ["East", "West", "North 2 cuts lost"]
@@ -65,10 +63,10 @@ test "case 3: each lost cut is in the record, and the line counts those that are
 test "case 4: so is one that's confirmed late, but a short cut or missing ribs aren't"
     with scenarios, test_tabs {
   play(() => {
-    cast = before_any_harvest()
+    cast = set_up()
     _ = cast.offer([liver(2)])
     cast.chair.send(Server.seasons.start(Seen.of(1), "Dry season"))
-    expect lines_added(cast, () => lose_liver(1)) == [north_lost(1)]
+    expect lines_added(cast, () => lose_liver(cast, 1)) == [north_lost(1)]
     expect shown_line(cast) == ["East", "West", "North 1 cut lost"]
 
     _ = cast.offer([liver(2), ribs(10)])
@@ -85,7 +83,7 @@ test "case 6: cuts that an earlier release saved as lost are counted, and get no
     with scenarios, test_tabs {
   play_on(:before_losses_shown, cast => {
     expect shown_line(cast) == ["North 3 cuts lost", "East", "West"]
-    representative(north).send(Server.deliveries.confirm(1, north, report([(1, 2)])))
+    cast.nora.send(Server.deliveries.confirm(1, north, report([(1, 2)])))
     expect cast.bo.send(Server.record.list()).total == 11  // That release wrote them all.
   })
 }
@@ -93,16 +91,16 @@ test "case 6: cuts that an earlier release saved as lost are counted, and get no
 test "one line names all the cuts that a delivery lost, even if it was passed on"
     with scenarios, test_tabs {
   play(() => {
-    cast = before_any_harvest()
+    cast = set_up()
     for id in [east, west] {
       cast.change_village(id, it => { it.is_paused = true })
     }
 
     tongue = NewPortions { cut: "Tongue", weight: 3, is_prized: true }
     _ = cast.offer([liver(2), tongue, liver(1), ribs(9)])
-    hand_back(1, north)
+    cast.hand_back(1, north)
     cast.change_village(east, it => { it.is_paused = false })
-    _ = pass_on(cast, 1)
+    _ = cast.pass_on(1)
     arrived = report([(2, 0), (1, 2), (3, 0), (4, 0)], missing)
     expect lines_added(cast, () => {
       cast.ann.send(Server.deliveries.confirm(1, east, arrived, round: 2))
@@ -116,8 +114,8 @@ test "one line names all the cuts that a delivery lost, even if it was passed on
 
 test "pausing a village doesn't hide its lost cuts" with scenarios, test_tabs {
   play(() => {
-    cast = before_any_harvest()
-    lose_liver(cast.offer([liver(2)]))
+    cast = set_up()
+    lose_liver(cast, cast.offer([liver(2)]))
     cast.change_village(north, it => { it.is_paused = true })
     expect shown_line(cast) == ["East", "West", "North Paused 1 cut lost"]
   })

@@ -4,13 +4,9 @@ import tasks
 import test_tabs { css, wait }
 import server/scenarios { kill, start }
 import ../share/measures { ArrivedWeight }
-import ./conservancy { Cast, liver, ribs }
+import ./conservancy { Cast, east, liver, north, ribs, set_up, west }
 import ./deliveries { Report }
 import ./drafts { NewPortions }
-import ./flood {
-  before_any_harvest, east, figures, hand_back, kilograms, line, north, pass_on, representative,
-  west,
-}
 import ./harvests
 import ./main { play }
 import ./offers
@@ -27,9 +23,9 @@ import ./villages { Details }
 //   East    10 households   3 Tongue (prized) 3 kg, 4 Ribs 10 kg
 //   West    20 households   5 Shoulder 20 kg
 fn with_a_fillet_on_its_way() -> Cast {
-  cast = before_any_harvest()
+  cast = set_up()
   _ = cast.offer(livers(3))
-  for id in [north, east, west] { confirm(1, id, conservancy.report([(id, 2)])) }
+  for id in [north, east, west] { cast.confirm(1, id, conservancy.report([(id, 2)])) }
   _ = cast.offer([
     NewPortions { cut: "Fillet", weight: 4, is_prized: true },
     NewPortions { cut: "Neck", weight: 6 },
@@ -38,7 +34,7 @@ fn with_a_fillet_on_its_way() -> Cast {
     NewPortions { cut: "Shoulder", weight: 20 },
   ])
 
-  expect line(cast) == ["West", "North", "East"]
+  expect cast.line() == ["West", "North", "East"]
   cast
 }
 
@@ -52,24 +48,19 @@ fn fillet_at(fillet: ArrivedWeight, neck: ArrivedWeight = 6) -> Report {
 
 fn no_tongue() -> Report { conservancy.report([(3, 0), (4, 10)], missing) }
 
-fn confirm(harvest_number: Int, village_id: Int, arrived: Report, round: Int = 0) {
-  representative(village_id)
-    .send(Server.deliveries.confirm(harvest_number, village_id, arrived, round: round))
-}
-
-fn correct_north(was: Report, now: Report) {
-  _ = representative(north).send(Server.deliveries.correct(2, north, Edit.of(was, now)))
+fn correct_north(cast: Cast, was: Report, now: Report) {
+  _ = cast.nora.send(Server.deliveries.correct(2, north, Edit.of(was, now)))
 }
 
 // These go in the order that the villages were added.
 fn prized_cuts(cast: Cast, season: Int? = none) -> List<Int> {
-  figures(cast, season).shares.sorted_by(it => it.id).map(it => it.prized_cuts)
+  cast.figures(season).shares.sorted_by(it => it.id).map(it => it.prized_cuts)
 }
 
-fn last_cuts(cast: Cast) -> List<Text> { figures(cast).rotation.map(it => it.last?.cut else "") }
+fn last_cuts(cast: Cast) -> List<Text> { cast.figures().rotation.map(it => it.last?.cut else "") }
 
 fn owed(cast: Cast) -> List<(Text, Int)> {
-  figures(cast).rotation.filter(it => it.owed > 0).map(it => (it.village, it.owed))
+  cast.figures().rotation.filter(it => it.owed > 0).map(it => (it.village, it.owed))
 }
 
 // Gives each offer's village, with a * if it makes up a turn.
@@ -93,14 +84,15 @@ test "case 1: a village whose cut never arrived gets back its place in the line"
     with scenarios, test_tabs {
   play(() => {
     cast = with_a_fillet_on_its_way()
-    confirm(2, north, fillet_at(0))
+    cast.confirm(2, north, fillet_at(0))
     finish_case_1(cast)
   })
 }
 
 fn finish_case_1(cast: Cast) {
-  expect line(cast) == ["North", "West", "East"] and last_cuts(cast) == ["Liver", "Liver", "Tongue"]
-  expect kilograms(cast) == [8, 15, 22] and prized_cuts(cast) == [1, 2, 1]
+  expect cast.line() == ["North", "West", "East"]
+    and last_cuts(cast) == ["Liver", "Liver", "Tongue"]
+  expect cast.kilograms() == [8, 15, 22] and prized_cuts(cast) == [1, 2, 1]
   expect given_back(cast, 2) == [lost_fillet]
   expect cast.bo.send(Server.harvests.list()).map(it => (it.number, it.prized_cuts))
     == [(2, 2), (1, 3)]
@@ -114,8 +106,8 @@ test "case 2: a cut that arrives short is a turn, whatever else is missing"
     with scenarios, test_tabs {
   play(() => {
     cast = with_a_fillet_on_its_way()
-    confirm(2, north, fillet_at(0.1, neck: 0))
-    expect line(cast) == ["West", "North", "East"] and prized_cuts(cast) == [2, 2, 1]
+    cast.confirm(2, north, fillet_at(0.1, neck: 0))
+    expect cast.line() == ["West", "North", "East"] and prized_cuts(cast) == [2, 2, 1]
     expect given_back(cast, 2).is_empty()
   })
 }
@@ -125,13 +117,13 @@ test "case 3: a lost cut changes an open proposal, and two keep their old order"
     cast = with_a_fillet_on_its_way()
     opened = cast.plan(livers(1))
     expect opened.destinations.map(it => it.1) == [west]
-    confirm(2, east, no_tongue())
-    expect line(cast) == ["East", "West", "North"]
+    cast.confirm(2, east, no_tongue())
+    expect cast.line() == ["East", "West", "North"]
     expect cast.ranger.send(Server.offers.make(Seen.of(opened))) fails e
       and e.message.starts_with("The proposal has changed")
 
-    confirm(2, north, fillet_at(0, neck: 0))
-    expect line(cast) == ["North", "East", "West"]
+    cast.confirm(2, north, fillet_at(0, neck: 0))
+    expect cast.line() == ["North", "East", "West"]
   })
 }
 
@@ -139,16 +131,16 @@ test "case 4: a correction uses the turn again or gives it back, and changes no 
     with scenarios {
   play(() => {
     cast = with_a_fillet_on_its_way()
-    confirm(2, north, fillet_at(0))
+    cast.confirm(2, north, fillet_at(0))
     expect offered_in(cast, cast.offer(livers(1))) == ["North"]
     third = cast.bo.send(Server.harvests.one(3))
 
-    correct_north(fillet_at(0), fillet_at(4))
+    correct_north(cast, fillet_at(0), fillet_at(4))
     expect cast.bo.send(Server.harvests.one(3)) == third
-    expect line(cast) == ["West", "East", "North"] and owed(cast) == [("West", 1)]
+    expect cast.line() == ["West", "East", "North"] and owed(cast) == [("West", 1)]
 
-    correct_north(fillet_at(4), fillet_at(0))
-    correct_north(fillet_at(0), Report { ..fillet_at(0), note: "We looked again." })
+    correct_north(cast, fillet_at(4), fillet_at(0))
+    correct_north(cast, fillet_at(0), Report { ..fillet_at(0), note: "We looked again." })
     expect prized_cuts(cast) == [2, 2, 1] and owed(cast).is_empty()
 
     // So North has as many turns as East, and one more than West.
@@ -160,15 +152,15 @@ test "case 5: a cut that's handed back stays a turn, and one that's passed on ca
     with scenarios, test_tabs {
   play(() => {
     cast = with_a_fillet_on_its_way()
-    hand_back(2, north)
-    expect line(cast) == ["West", "North", "East"]
-    expect pass_on(cast, 2) == ["Fillet to West", "Neck to West"]
-    expect line(cast) == ["North", "East", "West"]
+    cast.hand_back(2, north)
+    expect cast.line() == ["West", "North", "East"]
+    expect cast.pass_on(2) == ["Fillet to West", "Neck to West"]
+    expect cast.line() == ["North", "East", "West"]
     expect cast.ann.open_tab("/harvests/2").texts(css(".move .left-out"))
       == ["Left out for handing back some of this harvest: North."]
 
-    confirm(2, west, fillet_at(0), round: 2)
-    expect line(cast) == ["West", "North", "East"] and figures(cast).waiting_kg == 0
+    cast.confirm(2, west, fillet_at(0), round: 2)
+    expect cast.line() == ["West", "North", "East"] and cast.figures().waiting_kg == 0
     expect last_cuts(cast) == ["Liver", "Fillet", "Tongue"] and prized_cuts(cast) == [2, 2, 1]
     expect given_back(cast, 2) == [lost_fillet]
   })
@@ -179,7 +171,7 @@ test "case 6: a cut that's confirmed as lost after its season has ended is made 
     cast = with_a_fillet_on_its_way()
     expect offered_in(cast, cast.offer(livers(2))) == ["West", "North"]
     cast.chair.send(Server.seasons.start(Seen.of(1), "Dry season"))
-    confirm(2, east, no_tongue())
+    cast.confirm(2, east, no_tongue())
     expect owed(cast) == [("East", 1)] and prized_cuts(cast, 1) == [3, 1, 2]
     expect offered_in(cast, cast.offer(livers(2))) == ["East*", "West"]
   })
@@ -202,10 +194,10 @@ test "case 7: a 0 kg that an earlier release saved gives the turn back" with sce
 test "a village whose only cut is lost isn't offered a second before another has a first"
     with scenarios {
   play(() => {
-    cast = before_any_harvest()
+    cast = set_up()
     _ = cast.offer(livers(2))
-    confirm(1, east, conservancy.report([(2, 0)], missing))
-    expect line(cast) == ["West", "East", "North"] and last_cuts(cast) == ["", "", "Liver"]
+    cast.confirm(1, east, conservancy.report([(2, 0)], missing))
+    expect cast.line() == ["West", "East", "North"] and last_cuts(cast) == ["", "", "Liver"]
     expect cast.proposed(livers(4)) == ["West", "East", "North", "West"]
   })
 }
@@ -216,13 +208,13 @@ test "a new village starts by the new counts, and a start that's already set sta
     cast = with_a_fillet_on_its_way()
     adding = Server.villages.add(Details { name: "South", households: 5 })
     if is_added_first { _ = cast.chair.send(adding) }
-    confirm(2, north, fillet_at(0))
-    confirm(2, east, no_tongue())
+    cast.confirm(2, north, fillet_at(0))
+    cast.confirm(2, east, no_tongue())
     if not is_added_first { _ = cast.chair.send(adding) }
 
     // South has started at one or at zero, which shows once North has two turns again.
     expect owed(cast).is_empty()
-    correct_north(fillet_at(0), fillet_at(4))
+    correct_north(cast, fillet_at(0), fillet_at(4))
     expect owed(cast) == if is_added_first { [] } else { [("South", 1)] }
   })
 }
@@ -232,16 +224,16 @@ test "a cut from before turns were counted is never lost, until it's passed on"
     with scenarios, test_tabs {
   play_on(:before_turns, cast => {
     cast.change_village(east, it => { it.representative_id = id_of(cast.chair, "Ann") })
-    before = figures(cast)
+    before = cast.figures()
     lose_newest_delivery(cast)
-    expect figures(cast).rotation == before.rotation and prized_cuts(cast) == [1, 3, 3]
+    expect cast.figures().rotation == before.rotation and prized_cuts(cast) == [1, 3, 3]
     expect given_back(cast, 2).is_empty()
 
     cast.chair.send(Server.deliveries.hand_back(2, west, "The river is up"))
-    expect pass_on(cast, 2).size == 2 and prized_cuts(cast) == [2, 4, 3]
-    expect line(cast) == ["West", "North", "East"]
+    expect cast.pass_on(2).size == 2 and prized_cuts(cast) == [2, 4, 3]
+    expect cast.line() == ["West", "North", "East"]
     lose_newest_delivery(cast)
-    expect line(cast) == ["East", "West", "North"] and prized_cuts(cast) == [2, 3, 3]
+    expect cast.line() == ["East", "West", "North"] and prized_cuts(cast) == [2, 3, 3]
     expect given_back(cast, 2).size == 1
   })
 }
@@ -249,7 +241,7 @@ test "a cut from before turns were counted is never lost, until it's passed on"
 fn lose_newest_delivery(cast: Cast) {
   newest = copy cast.ann.send(Server.deliveries.to_village(east))[0]
   nothing = conservancy.report(newest.portions.map(it => (it.number, ArrivedWeight(0))), missing)
-  confirm(newest.harvest_number, east, nothing, round: newest.round)
+  cast.confirm(newest.harvest_number, east, nothing, round: newest.round)
 }
 
 test "an offer at the same moment as a lost cut is either made as it was seen, or refused"
@@ -263,7 +255,7 @@ test "an offer at the same moment as a lost cut is either made as it was seen, o
     })
 
     expect replies[1].status() == 200
-    expect (prized_cuts(cast), line(cast))
+    expect (prized_cuts(cast), cast.line())
       == if replies[0].status() == 200 {
         ([2, 1, 2], ["East", "North", "West"])
       } else {
@@ -278,7 +270,7 @@ test "a representative gives 0 kg and then corrects it, and every member's line 
     with scenarios, test_tabs {
   play(() => {
     cast = with_a_fillet_on_its_way()
-    (season, tab) = (cast.bo.open_tab("/"), representative(north).open_tab("/villages/1"))
+    (season, tab) = (cast.bo.open_tab("/"), cast.nora.open_tab("/villages/1"))
     tab.click("Not as sent from harvest 2")
     tab.type("Kilograms of portion 1", "0")
     tab.type("What happened?", missing)

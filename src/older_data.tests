@@ -2,9 +2,8 @@
 // real server's DATA, from which only the zeros that padded a log have been cut. All of them have
 // North, East and West, as conservancy.tests does.
 import server/scenarios { anonymous, checkpoint }
-import ./account { mailed_code }
-import ./conservancy { Cast }
-import ./flood { after_one_harvest, everyone, kilograms, line }
+import ./account { mailed_code, signed_in }
+import ./conservancy { Cast, after_one_harvest }
 import ./harvests
 import ./main { play, play_with }
 import ./people { invited }
@@ -40,7 +39,13 @@ pub fn play_on(older: OlderData, scene: fn(Cast)) {
 
   play_with(List.filled_by(paths.size, i => (paths[i][..], contents[i])), () => {
     if older is :before_turns { invite_everyone() } else { reset_passwords() }
-    scene(everyone())
+    scene(Cast {
+      chair: signed_in("admin"),
+      ranger: signed_in("Rudi"),
+      nora: signed_in("Nora"),
+      ann: signed_in("Ann"),
+      bo: signed_in("Bo"),
+    })
   })
 }
 
@@ -61,7 +66,7 @@ fn reset_passwords() {
 fn expect_first_harvest(cast: Cast) {
   expect cast.bo.send(Server.harvests.one(1)).offers.map(it => (it.portion.number, it.village))
     == [(1, "North"), (5, "West"), (4, "East"), (2, "North"), (3, "North")]
-  expect kilograms(cast) == [20, 20, 40] and line(cast) == ["East", "West", "North"]
+  expect cast.kilograms() == [20, 20, 40] and cast.line() == ["East", "West", "North"]
 }
 
 test "a harvest that an earlier release saved is the same as a new one" with scenarios {
@@ -74,7 +79,7 @@ test "a harvest that an earlier release saved is the same as a new one" with sce
 
 test "a confirmation that an earlier release saved still counts" with scenarios {
   play_on(:before_moves_confirmed, cast => {
-    expect kilograms(cast) == [20, 14, 40]
+    expect cast.kilograms() == [20, 14, 40]
     expect cast.bo.send(Server.harvests.one(1)).deliveries.map(it => it.status)
       == [:awaited, :short, :awaited]
   })

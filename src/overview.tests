@@ -2,7 +2,7 @@ import calls { Seen }
 import test_tabs { BrowserTab, css }
 import server/scenarios
 import ./account { signed_in }
-import ./conservancy { Cast, liver, report, ribs, set_up }
+import ./conservancy { Cast, east, liver, north, report, ribs, set_up, west }
 import ./main { play }
 import ./people { invited }
 import ./state { Name }
@@ -12,37 +12,33 @@ import ./deliveries
 // The figures that this leaves were worked out by hand.
 //
 //   Village   Households   Harvest 1           Harvest 2   In all   Each
-//   East      10           4, confirmed        24          28       2.80
-//   West      20           32, but 22 came                 22       1.10
-//   North     40           60                              60       1.50
+//   North     10           4, confirmed        24          28       2.80
+//   East      20           32, but 22 came                 22       1.10
+//   West      40           60                              60       1.50
 pub fn after_two_harvests() -> Cast {
-  cast = set_up()
+  cast = set_up(households: [10, 20, 40])
   _ = cast.offer([liver(4), liver(2), ribs(60), ribs(30)])
-  cast.ann.send(Server.deliveries.confirm(1, 1, report([(1, 4)])))
-  cast.bo.send(Server.deliveries.confirm(1, 2, report([(2, 2), (4, 20)], "Some had spoiled.")))
+  cast.nora.send(Server.deliveries.confirm(1, north, report([(1, 4)])))
+  cast.ann.send(Server.deliveries.confirm(1, east, report([(2, 2), (4, 20)], "Some had spoiled.")))
   _ = cast.offer([ribs(24)])
   cast
-}
-
-fn overview(cast: Cast, season: Int? = none) -> Overview {
-  cast.bo.send(Server.overview.of_season(season)) else panic("a season has started")
 }
 
 test "a season that has ended keeps its figures when the villages change" with scenarios {
   play(() => {
     cast = after_two_harvests()
-    at_end = overview(cast)
+    at_end = cast.figures()
     expect at_end.spread == Spread { least: 1.10, average: 1.57, most: 2.80, evenness: 39 }
     cast.chair.send(Server.seasons.start(Seen.of(1), "Dry season"))
-    cast.change_village(1, east => { east.households = 99 })
-    cast.change_village(3, north => { north.is_paused = true })
+    cast.change_village(north, it => { it.households = 99 })
+    cast.change_village(west, it => { it.is_paused = true })
     _ = cast.chair.send(Server.villages.add(Details { name: "South", households: 5 }))
     _ = cast.offer([ribs(50)])
 
-    later = overview(cast, 1)
+    later = cast.figures(1)
     expect (later.shares, later.spread, later.steps) == (at_end.shares, at_end.spread, at_end.steps)
     expect later.rotation.is_empty()
-    expect overview(cast).shares.sum(it => it.kg) == 50
+    expect cast.figures().shares.sum(it => it.kg) == 50
   })
 }
 
@@ -50,18 +46,18 @@ test "a paused village keeps its figures and its part in the spread, but is left
     with scenarios {
   play(() => {
     cast = after_two_harvests()
-    cast.change_village(2, west => { west.is_paused = true })
-    now = overview(cast)
-    expect now.shares.map(it => (it.id, it.kg.units)) == [(2, 220), (3, 600), (1, 280)]
+    cast.change_village(east, it => { it.is_paused = true })
+    now = cast.figures()
+    expect now.shares.map(it => (it.id, it.kg.units)) == [(east, 220), (west, 600), (north, 280)]
     expect now.spread == Spread { least: 1.10, average: 1.57, most: 2.80, evenness: 39 }
     expect now.steps.last()?.spread == now.spread
-    expect now.rotation.map(it => it.village) == ["North", "East"]
+    expect now.rotation.map(it => it.village) == ["West", "North"]
   })
 }
 
 test "a season that doesn't exist is refused" with scenarios {
   play(() => {
-    expect set_up().bo.send(Server.overview.of_season(each(0, 2))) fails e
+    expect set_up().ann.send(Server.overview.of_season(each(0, 2))) fails e
       and e.message == "There's no such season."
   })
 }
@@ -77,28 +73,28 @@ test "evenness is 100 only if the villages are level" {
 
 test "a member reads the season's figures, bars, line and table" with scenarios, test_tabs {
   play(() => {
-    tab = after_two_harvests().ann.open_tab("/")
-    expect tab.is_visible("East has 1 delivery for you to confirm.")
+    tab = after_two_harvests().nora.open_tab("/")
+    expect tab.is_visible("North has 1 delivery for you to confirm.")
     expect tab.texts(css(".stats > div")) == [
       "Meat shared 110.0 kg 84.0 kg not confirmed",
       "Even share 1.57 kg Each, for 70 households",
       "How even 39% Least 1.10, most 2.80 kg",
-      "Next prized cut North First in line",
+      "Next prized cut West First in line",
     ]
-    expect tab.texts(css(".bars li")) == ["West 1.10 kg", "North 1.50 kg", "East 2.80 kg"]
+    expect tab.texts(css(".bars li")) == ["East 1.10 kg", "West 1.50 kg", "North 2.80 kg"]
     expect tab.texts(css(".rotation div"))
-      == ["North None yet", "East Last: Liver, 1 Mar 2027", "West Last: Liver, 1 Mar 2027"]
+      == ["West None yet", "North Last: Liver, 1 Mar 2027", "East Last: Liver, 1 Mar 2027"]
     expect tab.texts(css(".shares tbody tr")) == [
-      "East 10 28.0 kg 24.0 kg 2.80 kg 1",
-      "North 40 60.0 kg 60.0 kg 1.50 kg 0",
-      "West 20 22.0 kg 0.0 kg 1.10 kg 1",
+      "East 20 22.0 kg 0.0 kg 1.10 kg 1",
+      "North 10 28.0 kg 24.0 kg 2.80 kg 1",
+      "West 40 60.0 kg 60.0 kg 1.50 kg 0",
     ]
   })
 }
 
 test "the drawings are to scale" with scenarios, test_tabs {
   play(() => {
-    tab = after_two_harvests().bo.open_tab("/")
+    tab = after_two_harvests().ann.open_tab("/")
     track = tab.bounding_boxes(css(".track"))[0]
     percents =
       tab.bounding_boxes(css(".track .bar")).map(box => (100.0 * box.width / track.width).round())
@@ -120,9 +116,9 @@ test "a new conservancy is told what to do, and a new season starts from nothing
   play(() => {
     tab = signed_in("admin").open_tab("/")
     expect tab.is_visible("Set up your conservancy")
-    _ = set_up()
+    _ = set_up(households: [10, 20, 40])
     tab.reload()
-    expect tab.texts(css(".bars li")) == ["North 0.00 kg", "West 0.00 kg", "East 0.00 kg"]
+    expect tab.texts(css(".bars li")) == ["West 0.00 kg", "East 0.00 kg", "North 0.00 kg"]
     expect not tab.is_visible("How even") and not tab.is_visible("Harvest by harvest")
   })
 }
@@ -186,7 +182,7 @@ fn speaks_of_setting_up(tab: BrowserTab) -> Bool {
 
 test "a village's own screen has its figures and its place in the line" with scenarios, test_tabs {
   play(() => {
-    expect after_two_harvests().ann.open_tab("/villages/2").texts(css(".stats > div")) == [
+    expect after_two_harvests().nora.open_tab("/villages/2").texts(css(".stats > div")) == [
       "Meat this season 22.0 kg",
       "Per household 1.10 kg An even share is 1.57 kg",
       "Prized cuts 1 Number 3 in the line",
@@ -198,23 +194,23 @@ test "a paused village is marked in the table and on its bar, and is part of the
     with scenarios, test_tabs {
   play(() => {
     cast = after_two_harvests()
-    cast.change_village(2, west => { west.is_paused = true })
-    tab = cast.ann.open_tab("/")
+    cast.change_village(east, it => { it.is_paused = true })
+    tab = cast.nora.open_tab("/")
     expect tab.is_visible("Each, for 70 households") and tab.is_visible("110.0 kg")
-    expect tab.texts(css(".bars li")) == ["West Paused 1.10 kg", "North 1.50 kg", "East 2.80 kg"]
+    expect tab.texts(css(".bars li")) == ["East Paused 1.10 kg", "West 1.50 kg", "North 2.80 kg"]
     expect tab.has_text(css("section:has(.bars)"), "A paused village is offered nothing.")
-    expect tab.texts(css(".shares tbody tr"))[2] == "West Paused 20 22.0 kg 0.0 kg 1.10 kg 1"
+    expect tab.texts(css(".shares tbody tr"))[0] == "East Paused 20 22.0 kg 0.0 kg 1.10 kg 1"
   })
 }
 
 test "the season doesn't promise the next ordinary portion to the village at the top"
     with scenarios, test_tabs {
   play(() => {
-    cast = set_up()
-    _ = cast.offer([ribs(80), ribs(30), ribs(10)])  // East has 1 each, West 1.5 and North 2.
-    tab = cast.ann.open_tab("/")
-    expect tab.texts(css(".bars .name"))[0] == "East"
-    expect cast.proposed([liver(6), ribs(9)]) == ["East", "West"]
+    cast = set_up(households: [10, 20, 40])
+    _ = cast.offer([ribs(80), ribs(30), ribs(10)])  // North has 1 each, East 1.5 and West 2.
+    tab = cast.nora.open_tab("/")
+    expect tab.texts(css(".bars .name"))[0] == "North"
+    expect cast.proposed([liver(6), ribs(9)]) == ["North", "East"]
     expect tab.texts(css("section:has(.bars) hgroup p")) == [
       "Each ordinary portion goes to the village with the least, counting any prized cuts from the same harvest.",
     ]

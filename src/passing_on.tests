@@ -3,13 +3,9 @@ import calls { Edit, Seen }
 import tasks
 import server/scenarios { kill, start }
 import ../share/measures { ArrivedWeight }
-import ./conservancy { Cast, liver, ribs }
+import ./conservancy { Cast, after_one_harvest, east, liver, north, ribs, west }
 import ./deliveries
 import ./drafts { NewPortions }
-import ./flood {
-  after_one_harvest, east, figures, hand_back, kilograms, line, north, pass_on, proposal,
-  representative, west,
-}
 import ./harvests
 import ./main { play }
 import ./older_data { play_on }
@@ -36,15 +32,15 @@ fn restart() {
 }
 
 fn play_case_1(cast: Cast, restarts: Bool = false, repeats: Bool = false) {
-  nora = representative(north).with_header("idempotency-key", "k1")
+  nora = cast.nora.with_header("idempotency-key", "k1")
   lines_before = cast.bo.send(Server.record.list()).total
   for _ in 0..if repeats { 2 } else { 1 } {
     nora.send(Server.deliveries.hand_back(1, north, "The river is up"))
     if restarts { restart() }
   }
 
-  expect kilograms(cast).sum() == 60 and figures(cast).waiting_kg == 20
-  shown = proposal(cast, 1)
+  expect cast.kilograms().sum() == 60 and cast.figures().waiting_kg == 20
+  shown = cast.proposal_to_pass_on(1)
   expect shown.offers.map(it => "{it.portion.cut} to {it.village}")
     == ["Fillet to East", "Ribs to West", "Neck to East"]
   for _ in 0..if repeats { 2 } else { 1 } {
@@ -56,8 +52,8 @@ fn play_case_1(cast: Cast, restarts: Bool = false, repeats: Bool = false) {
   expect cast.bo.send(Server.record.list()).total == lines_before + 1
   rows = cast.bo.send(Server.report.spreadsheet(1)).lines()[1..].map(it => Text(it))
   expect rows.size == 5 and rows.count(it => it.ends_with(",North")) == 3
-  expect kilograms(cast) == [0, 30, 50] and line(cast) == ["West", "North", "East"]
-  season = figures(cast)
+  expect cast.kilograms() == [0, 30, 50] and cast.line() == ["West", "North", "East"]
+  season = cast.figures()
   expect season.waiting_kg == 0 and season.steps.map(it => some(it.spread)) == [season.spread]
   expect season.rotation.map(it => it.last?.cut else "") == ["", "Fillet", "Fillet"]
   expect cast.bo.send(Server.harvests.list()).map(it => (it.kg.units, it.prized_cuts, it.awaited))
@@ -68,16 +64,16 @@ fn play_case_1(cast: Cast, restarts: Bool = false, repeats: Bool = false) {
 test "case 2: a ranger offers just what they saw, and it's a delivery of its own" with scenarios {
   play(() => {
     cast = after_one_harvest()
-    hand_back(1, north)
-    opened = proposal(cast, 1)
+    cast.hand_back(1, north)
+    opened = cast.proposal_to_pass_on(1)
     cast.ann.send(
       Server.deliveries.confirm(1, east, conservancy.report([(4, 14)], "Some had spoiled."))
     )
     expect cast.ranger.send(Server.waiting.pass_on(Seen.of(opened.plan))) fails e
       and e.message.starts_with("The proposal has changed")
 
-    offered = proposal(cast, 1)
-    expect pass_on(cast, 1) == ["Fillet to East", "Ribs to East", "Neck to West"]
+    offered = cast.proposal_to_pass_on(1)
+    expect cast.pass_on(1) == ["Fillet to East", "Ribs to East", "Neck to West"]
     expect cast.chair.send(Server.waiting.pass_on(Seen.of(offered.plan))) fails e
       and e.message == "Nothing from harvest 1 is waiting now."
 
@@ -85,14 +81,14 @@ test "case 2: a ranger offers just what they saw, and it's a delivery of its own
     expect theirs.map(it => (it.kg.units, it.status)) == [(140, :awaited), (200, :short)]
     (whole, round) = (conservancy.report([(1, 4), (2, 10)]), theirs[0].round)
     confirming = Server.deliveries.confirm(1, east, whole, round: round)
-    for other in [representative(north), copy cast.bo, copy cast.ranger, copy cast.chair] {
+    for other in [copy cast.nora, copy cast.bo, copy cast.ranger, copy cast.chair] {
       expect other.send(confirming) fails e and e.kind is :forbidden
     }
 
     cast.ann.send(confirming)
     short = conservancy.report([(1, 4), (2, 9)], "We weighed it.")
     _ = cast.ann.send(Server.deliveries.correct(1, east, Edit.of(whole, short), round: round))
-    expect kilograms(cast) == [0, 27, 46]
+    expect cast.kilograms() == [0, 27, 46]
     expect cast.bo.send(Server.record.list()).rows[0].text
       .starts_with("Corrected East's passed-on delivery from harvest 1, from 14.0 kg to 13.0 kg")
   })
@@ -100,11 +96,11 @@ test "case 2: a ranger offers just what they saw, and it's a delivery of its own
 
 // This is case 3, up to the point at which no village is left.
 pub fn hand_back_everywhere(cast: Cast) {
-  hand_back(1, north)
-  _ = pass_on(cast, 1)
-  hand_back(1, east)
-  expect pass_on(cast, 1) == ["Fillet to West", "Neck to West"]
-  hand_back(1, west)
+  cast.hand_back(1, north)
+  _ = cast.pass_on(1)
+  cast.hand_back(1, east)
+  expect cast.pass_on(1) == ["Fillet to West", "Neck to West"]
+  cast.hand_back(1, west)
 }
 
 test "case 3: meat never goes back to a village, and is written off when none is left"
@@ -115,10 +111,10 @@ test "case 3: meat never goes back to a village, and is written off when none is
     hand_back_everywhere(cast)
     expect cast.ranger.send(Server.waiting.one(1)).proposal is none
     cast.ranger.send(Server.waiting.write_off(1, [1, 3], "It spoiled"))
-    season = figures(cast)
-    expect kilograms(cast) == [0, 20, 50] and (season.waiting_kg, season.written_off_kg) == (0, 10)
+    season = cast.figures()
+    expect cast.kilograms() == [0, 20, 50] and (season.waiting_kg, season.written_off_kg) == (0, 10)
     expect season.shares.map(it => it.prized_cuts) == [1, 1, 1]
-    expect line(cast) == ["North", "East", "West"]
+    expect cast.line() == ["North", "East", "West"]
     expect cast.bo.send(Server.record.list()).total == lines_before + 4
   })
 }
@@ -129,11 +125,11 @@ test "case 4: a village that's left out has its first cut before another has a s
     cast = after_one_harvest()
     expect cast.proposed([liver(2), ribs(10)]) == ["East", "West"]
     _ = cast.offer([liver(2), ribs(10)])
-    for village_id in [east, west] { hand_back(2, village_id) }
-    expect proposal(cast, 2).offers.map(it => it.was_left_out) == [true, false]
-    expect pass_on(cast, 2) == ["Liver to West", "Ribs to North"]
-    hand_back(2, west)
-    expect pass_on(cast, 2) == ["Liver to North"]
+    for village_id in [east, west] { cast.hand_back(2, village_id) }
+    expect cast.proposal_to_pass_on(2).offers.map(it => it.was_left_out) == [true, false]
+    expect cast.pass_on(2) == ["Liver to West", "Ribs to North"]
+    cast.hand_back(2, west)
+    expect cast.pass_on(2) == ["Liver to North"]
   })
 }
 
@@ -144,9 +140,9 @@ test "case 5: a village that's left out keeps its place in the line" with scenar
     third = [liver(3), ribs(10), NewPortions { cut: "Neck", weight: 6 }]
     expect cast.proposed(third) == ["North", "West", "East"]
     _ = cast.offer(third)
-    for village_id in [north, east] { hand_back(3, village_id) }
-    expect pass_on(cast, 3) == ["Liver to West", "Neck to West"]
-    expect line(cast) == ["East", "North", "West"]
+    for village_id in [north, east] { cast.hand_back(3, village_id) }
+    expect cast.pass_on(3) == ["Liver to West", "Neck to West"]
+    expect cast.line() == ["East", "North", "West"]
   })
 }
 
@@ -154,8 +150,8 @@ test "case 6: a representative who is only a member can't see a proposal, or pas
     with scenarios {
   play(() => {
     cast = after_one_harvest()
-    hand_back(1, north)
-    passing = Server.waiting.pass_on(Seen.of(proposal(cast, 1).plan))
+    cast.hand_back(1, north)
+    passing = Server.waiting.pass_on(Seen.of(cast.proposal_to_pass_on(1).plan))
     expect cast.ann.send(Server.waiting.one(1)) fails e and e.kind is :forbidden
     expect cast.ann.send(passing) fails e and e.kind is :forbidden
     cast.chair.send(passing)
@@ -165,12 +161,12 @@ test "case 6: a representative who is only a member can't see a proposal, or pas
 test "case 7: a season ends once nothing waits, and keeps what was written off" with scenarios {
   play(() => {
     cast = after_one_harvest()
-    hand_back(1, north)
+    cast.hand_back(1, north)
     starting = Server.seasons.start(Seen.of(1), "Dry season")
     expect cast.chair.send(starting) fails e and e.message.contains("harvest 1")
     cast.ranger.send(Server.waiting.write_off(1, [1], "It spoiled"))
-    expect pass_on(cast, 1) == ["Ribs to West", "Neck to East"]
-    expect line(cast) == ["East", "West", "North"]
+    expect cast.pass_on(1) == ["Ribs to West", "Neck to East"]
+    expect cast.line() == ["East", "West", "North"]
     cast.chair.send(starting)
 
     theirs = cast.bo.send(Server.deliveries.to_village(west))
@@ -183,7 +179,7 @@ test "case 7: a season ends once nothing waits, and keeps what was written off" 
       cast.bo.send(Server.deliveries.confirm(1, west, whole, round: late.round))
     }
 
-    ended = figures(cast, 1)
+    ended = cast.figures(1)
     expect ended.shares.sum(it => it.kg) == 76 and ended.written_off_kg == 4
   })
 }
@@ -193,11 +189,11 @@ test "a cut that's passed on takes its turn then, and not when its harvest was o
   play(() => {
     cast = after_one_harvest()
     _ = cast.offer([liver(2), liver(2), liver(2)])  // These go to East, West and North.
-    hand_back(1, north)
-    expect pass_on(cast, 1)[0] == "Fillet to East"
+    cast.hand_back(1, north)
+    expect cast.pass_on(1)[0] == "Fillet to East"
     _ = cast.offer([liver(2)])
-    expect line(cast) == ["North", "East", "West"]
-    expect figures(cast).rotation.map(it => it.last?.cut else "") == ["Liver", "Fillet", "Liver"]
+    expect cast.line() == ["North", "East", "West"]
+    expect cast.figures().rotation.map(it => it.last?.cut else "") == ["Liver", "Fillet", "Liver"]
   })
 }
 
@@ -205,8 +201,8 @@ test "a paused village is left out, even of a first cut, and a new or resumed on
     with scenarios {
   play(() => {
     cast = after_one_harvest()
-    hand_back(1, north)
-    first = proposal(cast, 1)
+    cast.hand_back(1, north)
+    first = cast.proposal_to_pass_on(1)
     for village_id in [east, west] {
       cast.change_village(village_id, it => { it.is_paused = true })
     }
@@ -216,17 +212,17 @@ test "a paused village is left out, even of a first cut, and a new or resumed on
       and e.message == "Every village is paused, or has handed back some of this harvest."
 
     _ = cast.chair.send(Server.villages.add(Details { name: "South", households: 5 }))
-    expect proposal(cast, 1).offers.map(it => it.village) == ["South", "South", "South"]
+    expect cast.proposal_to_pass_on(1).offers.map(it => it.village) == ["South", "South", "South"]
     cast.change_village(west, it => { it.is_paused = false })
-    expect pass_on(cast, 1) == ["Fillet to West", "Ribs to South", "Neck to South"]
+    expect cast.pass_on(1) == ["Fillet to West", "Ribs to South", "Neck to South"]
   })
 }
 
 test "of two passings and a writing off at the same moment, just one succeeds" with scenarios {
   simulate(only: [], () => play(() => {
     cast = after_one_harvest()
-    hand_back(1, north)
-    passing = Server.waiting.pass_on(Seen.of(proposal(cast, 1).plan))
+    cast.hand_back(1, north)
+    passing = Server.waiting.pass_on(Seen.of(cast.proposal_to_pass_on(1).plan))
     replies = tasks.map_index(3, i => match i {
       0 => cast.ranger.post_call(passing)
       1 => cast.chair.post_call(passing)
@@ -234,8 +230,8 @@ test "of two passings and a writing off at the same moment, just one succeeds" w
     })
 
     expect replies.count(it => it.status() == 200) == 1
-    season = figures(cast)
-    expect (kilograms(cast).sum(), season.waiting_kg, season.written_off_kg)
+    season = cast.figures()
+    expect (cast.kilograms().sum(), season.waiting_kg, season.written_off_kg)
       == if replies[2].status() == 200 { (60, 10, 10) } else { (80, 0, 0) }
   }))
 }

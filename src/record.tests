@@ -1,7 +1,7 @@
 import calls { Edit }
 import test_tabs { css, role, wait }
 import server/scenarios { TestClient }
-import ./conservancy { Cast, liver, report, set_up }
+import ./conservancy { Cast, east, liver, report, set_up }
 import ./main { play }
 import ./profile { Profile }
 import ./deliveries
@@ -30,10 +30,10 @@ test "a line that's buried can be found by its page, its words or its author"
     rename_and_back(cast.ann, 13)
     tab = cast.bo.open_tab("/record")
     lines = css("tbody td:first-child")
-    (newest, oldest) = ("Changed their name from Zoë to Ann.", "Invited Ann to be a member.")
+    (newest, oldest) = ("Changed their name from Zoë to Ann.", "Invited Nora to be a member.")
     expect tab.count(lines) == 25 and tab.texts(lines)[0] == newest
     tab.click("Next page")
-    expect tab.count(lines) == 8 and tab.texts(lines)[7] == oldest
+    expect tab.count(lines) == 9 and tab.texts(lines)[8] == oldest
 
     tab.type("Search", "east COMMITTEE")
     wait(1s)
@@ -47,7 +47,7 @@ test "a line that's buried can be found by its page, its words or its author"
 
     tab.click("Filter by By")
     tab.click(role(:checkbox, "Committee"))
-    expect tab.texts(css("tbody td:nth-child(2)")) == List.filled(7, Text("Committee"))
+    expect tab.texts(css("tbody td:nth-child(2)")) == List.filled(8, Text("Committee"))
   })
 }
 
@@ -68,17 +68,17 @@ test "a search of the record has up to 4,000 bytes, with its filter and order" w
 // These are all that someone who isn't a ranger or on the committee can save again and again.
 fn repeat_changes(ann: TestClient, times: Int) {
   rename_and_back(ann, times)
-  (whole, short) = (report([(1, 2)]), report([(1, 1)], "Short."))
+  (whole, short) = (report([(2, 2)]), report([(2, 1)], "Short."))
   for _ in 0..times {
-    _ = ann.send(Server.deliveries.correct(1, 1, Edit.of(whole, short)))
-    _ = ann.send(Server.deliveries.correct(1, 1, Edit.of(short, whole)))
+    _ = ann.send(Server.deliveries.correct(1, east, Edit.of(whole, short)))
+    _ = ann.send(Server.deliveries.correct(1, east, Edit.of(short, whole)))
   }
 }
 
 fn reply_sizes(cast: Cast) -> List<Int> {
   queries: List<(Text, Text)> = [
     ("account/me", "\{}"),
-    ("deliveries/to_village", `{"village_id":1}`),
+    ("deliveries/to_village", `{"village_id":2}`),
     ("harvests/list", "\{}"),
     ("harvests/one", `{"number":1}`),
     ("overview/of_season", "\{}"),
@@ -100,7 +100,7 @@ test "nothing that a member can repeat makes the other members' screens keep gro
     with scenarios {
   play(() => {
     cast = set_up()
-    cast.ann.send(Server.deliveries.confirm(cast.offer([liver(2)]), 1, report([(1, 2)])))
+    cast.confirm(cast.offer([liver(2), liver(2)]), east, report([(2, 2)]))
     repeat_changes(cast.ann, 30)
     before = reply_sizes(cast)
     repeat_changes(cast.ann, 30)

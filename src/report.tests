@@ -1,8 +1,7 @@
 import test_tabs
 import server/scenarios
-import ./conservancy { Cast, liver, set_up }
+import ./conservancy { Cast, after_one_harvest, east, liver, north, set_up }
 import ./drafts { NewPortions }
-import ./flood { after_one_harvest, hand_back, north, pass_on }
 import ./main { play }
 import ./overview { after_two_harvests }
 import ./passing_on { hand_back_everywhere }
@@ -10,7 +9,7 @@ import ./waiting
 
 test "a member downloads a row for each portion of a season" with scenarios, test_tabs {
   play(() => {
-    tab = after_two_harvests().ann.open_tab("/")
+    tab = after_two_harvests().nora.open_tab("/")
     tab.click("Download")
     file = copy tab.downloads()[0]
     expect file.name == "Wet season.csv"
@@ -20,11 +19,11 @@ test "a member downloads a row for each portion of a season" with scenarios, tes
         "Harvest,Date,Animals,Permit,Village,Portion,Cut,Prized,Kg offered,Kg arrived,Confirmed by,Note,Status,Handed back by"
       )
     expect file.text().lines()[1..] == [
-      "1,2027-03-01,Oryx,P-17,East,1,Liver,Yes,4.0,4.0,Ann,,Confirmed,",
-      "1,2027-03-01,Oryx,P-17,West,2,Liver,Yes,2.0,2.0,Bo,Some had spoiled.,Confirmed,",
-      "1,2027-03-01,Oryx,P-17,West,4,Ribs,No,30.0,20.0,Bo,Some had spoiled.,Confirmed,",
-      "1,2027-03-01,Oryx,P-17,North,3,Ribs,No,60.0,,,,Awaited,",
-      "2,2027-03-01,Oryx,P-17,East,1,Ribs,No,24.0,,,,Awaited,",
+      "1,2027-03-01,Oryx,P-17,North,1,Liver,Yes,4.0,4.0,Nora,,Confirmed,",
+      "1,2027-03-01,Oryx,P-17,East,2,Liver,Yes,2.0,2.0,Ann,Some had spoiled.,Confirmed,",
+      "1,2027-03-01,Oryx,P-17,East,4,Ribs,No,30.0,20.0,Ann,Some had spoiled.,Confirmed,",
+      "1,2027-03-01,Oryx,P-17,West,3,Ribs,No,60.0,,,,Awaited,",
+      "2,2027-03-01,Oryx,P-17,North,1,Ribs,No,24.0,,,,Awaited,",
     ]
   })
 }
@@ -33,9 +32,9 @@ test "a cut or a note that looks like a date is marked as text" with scenarios {
   play(() => {
     cast = set_up()
     _ = cast.offer([NewPortions { ..liver(2), cut: "1/2" }])
-    cast.ann.send(Server.deliveries.confirm(1, 1, conservancy.report([(1, 1)], "3-4")))
-    expect cast.bo.send(Server.report.spreadsheet(1)).lines()[1]
-      == `"1","2027-03-01","Oryx","P-17","East","1","'1/2","Yes","2.0","1.0","Ann","'3-4","Confirmed",""`
+    cast.nora.send(Server.deliveries.confirm(1, north, conservancy.report([(1, 1)], "3-4")))
+    expect cast.ann.send(Server.report.spreadsheet(1)).lines()[1]
+      == `"1","2027-03-01","Oryx","P-17","North","1","'1/2","Yes","2.0","1.0","Nora","'3-4","Confirmed",""`
   })
 }
 
@@ -49,14 +48,14 @@ pub fn rows(cast: Cast) -> List<Text> {
 test "a portion has one row, with the village that has it now" with scenarios {
   play(() => {
     cast = after_one_harvest()
-    hand_back(1, north)
+    cast.hand_back(1, north)
     expect rows(cast)[2..] == [
       ",1,Fillet,Yes,4.0,,,,Waiting,North",
       ",2,Ribs,No,10.0,,,,Waiting,North",
       ",3,Neck,No,6.0,,,,Waiting,North",
     ]
-    _ = pass_on(cast, 1)
-    cast.ann.send(Server.deliveries.confirm(1, 2, conservancy.report([(4, 20)])))
+    _ = cast.pass_on(1)
+    cast.ann.send(Server.deliveries.confirm(1, east, conservancy.report([(4, 20)])))
     expect rows(cast) == [
       "East,4,Shoulder,No,20.0,20.0,Ann,,Confirmed,",
       "East,1,Fillet,Yes,4.0,,,,Awaited,North",

@@ -28,11 +28,11 @@ test "the headings of what each village gets can be read whole" with scenarios, 
 test "no screen cuts off a table's heading, or is wider than the window" with scenarios, test_tabs {
   set_time_limit(5m)
   play(() => {
-    cast = play_season()
-    draft: Text = "/harvests/drafts/{enter_hunt(cast.ranger, 5, "2 oryx", 2)}"
-    village_id = cast.chair.send(Server.harvests.one(6)).deliveries[0].village_id
-    cast.chair.send(Server.deliveries.hand_back(6, village_id, "x".repeat(300)))
-    tab = cast.chair.open_tab("/")
+    people = play_season()
+    draft: Text = "/harvests/drafts/{enter_hunt(people.ranger, 5, "2 oryx", 2)}"
+    village_id = people.chair.send(Server.harvests.one(6)).deliveries[0].village_id
+    people.chair.send(Server.deliveries.hand_back(6, village_id, "x".repeat(300)))
+    tab = people.chair.open_tab("/")
     var cut_off = List<(Text, Int)>()
     for address in [
       "/",
@@ -77,7 +77,7 @@ test "on a phone or a tablet, Offer stays in view and covers nothing for good"
       expect not offer.overlaps(tab.bounding_box(css("nav")))
     }
 
-    last_row = tab.bounding_box(css(".outcomes tbody tr", showing: "North"))
+    last_row = tab.bounding_box(css(".outcomes tbody tr", showing: "West"))
     expect last_row.y >= 0.0
       and last_row.y + last_row.height <= tab.bounding_box("Offer to the villages").y
     tab.click("Offer to the villages")

@@ -3,7 +3,7 @@ import test_tabs { css }
 import server/scenarios { move_clock }
 import ../share/measures { Households }
 import ./account { signed_in }
-import ./conservancy { Cast, liver, ribs, set_up }
+import ./conservancy { Cast, east, liver, north, ribs, set_up }
 import ./harvests
 import ./main { play }
 import ./overview
@@ -42,9 +42,9 @@ test "a harvest stays with its own season, and the record says which season ende
       == "Ended Wet season. Started Dry season."
     expect cast.bo.send(Server.harvests.list()).map(it => it.season) == ["Dry season", "Wet season"]
     expect cast.bo.send(Server.report.spreadsheet(1)).lines()[1..]
-      == ["1,2027-03-01,Oryx,P-17,North,1,Ribs,No,9.0,,,,Awaited,"]
+      == ["1,2027-03-01,Oryx,P-17,West,1,Ribs,No,9.0,,,,Awaited,"]
     expect cast.bo.send(Server.report.spreadsheet(2)).lines()[1..]
-      == ["2,2027-03-01,Oryx,P-17,East,1,Liver,Yes,2.0,,,,Awaited,"]
+      == ["2,2027-03-01,Oryx,P-17,North,1,Liver,Yes,2.0,,,,Awaited,"]
   })
 }
 
@@ -53,11 +53,11 @@ test "an ended season's spreadsheet has the names that its villages ended with" 
     cast = set_up()
     _ = cast.offer([liver(2), liver(1)])
     cast.chair.send(Server.seasons.start(Seen.of(1), "Dry season"))
-    cast.change_village(1, east => { east.name = "Far East" })
-    cast.change_village(2, west => { west.name = "East" })
+    cast.change_village(north, it => { it.name = "Far North" })
+    cast.change_village(east, it => { it.name = "North" })
     expect cast.bo.send(Server.report.spreadsheet(1)).lines()[1..] == [
-      "1,2027-03-01,Oryx,P-17,East,1,Liver,Yes,2.0,,,,Awaited,",
-      "1,2027-03-01,Oryx,P-17,West,2,Liver,Yes,1.0,,,,Awaited,",
+      "1,2027-03-01,Oryx,P-17,North,1,Liver,Yes,2.0,,,,Awaited,",
+      "1,2027-03-01,Oryx,P-17,East,2,Liver,Yes,1.0,,,,Awaited,",
     ]
   })
 }
@@ -68,7 +68,7 @@ type Later =
   | rename(VillageId)
   | recount(VillageId, Households)
   | dismiss(VillageId)
-  | pause_or_resume_east
+  | pause_or_resume_north
   | add_village
   | offer
   | start_season
@@ -78,7 +78,7 @@ fn make_change(cast: Cast, change: Later, unused_name: Name) {
     :rename(id) => cast.change_village(id, it => { it.name = copy unused_name })
     :recount(id, households) => cast.change_village(id, it => { it.households = households })
     :dismiss(id) => cast.change_village(id, it => { it.representative_id = none })
-    :pause_or_resume_east => cast.change_village(1, it => { it.is_paused = not it.is_paused })
+    :pause_or_resume_north => cast.change_village(north, it => { it.is_paused = not it.is_paused })
     :add_village =>
       _ = cast.chair.send(Server.villages.add(Details { name: unused_name, households: 5 }))
     :offer => _ = cast.offer([liver(1), ribs(9)])

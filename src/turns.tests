@@ -1,35 +1,20 @@
 // Turns at prized cuts, and making up those that a paused village missed.
 import calls { Seen }
 import test_tabs { css, wait }
-import server/scenarios { TestClient, kill, start }
-import ./account { signed_in }
-import ./conservancy { Cast, liver }
+import server/scenarios { kill, start }
+import ./conservancy { Cast, east, liver, north, set_up, west }
 import ./harvests
 import ./main { play }
 import ./older_data { play_on }
 import ./overview
-import ./people { invited }
 import ./seasons
 import ./villages { Details }
 
-const north = 1
-const east = 2
-const west = 3
-
-// North, East and West were added in that order, and have each been offered one prized cut.
+// North, East and West have each been offered one prized cut.
 fn after_one_round() -> Cast {
-  chair = signed_in("admin")
-  _ = chair.send(Server.villages.add(Details { name: "North", households: 40 }))
-  _ = chair.send(Server.villages.add(Details { name: "East", households: 10 }))
-  _ = chair.send(Server.villages.add(Details { name: "West", households: 20 }))
-  chair.send(Server.seasons.start(Seen.of(0), "Wet season"))
-  cast = with_people(chair)
+  cast = set_up()
   expect offer_cuts(cast, 3) == "North East West"
   cast
-}
-
-fn with_people(chair: TestClient) -> Cast {
-  Cast { chair, ranger: invited("Rudi", :ranger).0, ann: invited("Ann").0, bo: invited("Bo").0 }
 }
 
 // Returns the villages that they went to, in order, with a * for each cut that makes up a turn.

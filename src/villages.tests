@@ -153,19 +153,20 @@ test "one of the committee only represents a village if another appoints them" w
   play(() => {
     (cast, (ada, ada_id), (ben, _)) =
       (set_up(), invited("Ada", :committee), invited("Ben", :committee))
-    north = Details { name: "North", households: 40 }
-    hers = Details { ..north, representative_id: ada_id }
+    cast.change_village(3, it => { it.representative_id = none })
+    west = Details { name: "West", households: 20 }
+    hers = Details { ..west, representative_id: ada_id }
     (listed, lines) = (ada.send(Server.villages.list()), ada.send(Server.record.list()).total)
     expect ada.send(Server.villages.add(Details { ..hers, name: "South" })) fails e
       and e.message == not_yourself
-    expect ada.send(Server.villages.update(3, Edit.of(north, hers))) fails e
+    expect ada.send(Server.villages.update(3, Edit.of(west, hers))) fails e
       and e.message == not_yourself
     expect ada.send(Server.villages.list()) == listed
     expect ada.send(Server.record.list()).total == lines
 
-    _ = ben.send(Server.villages.update(3, Edit.of(north, hers)))
+    _ = ben.send(Server.villages.update(3, Edit.of(west, hers)))
     ada.send(Server.deliveries.confirm(cast.offer([ribs(9)]), 3, report([(1, 9)])))
-    larger = Details { ..hers, households: 41 }
+    larger = Details { ..hers, households: 21 }
     expect ada.send(Server.villages.update(3, Edit.of(hers, larger))) == larger
     vacant = Details { ..larger, representative_id: none }
     expect ada.send(Server.villages.update(3, Edit.of(larger, vacant))) == vacant
@@ -180,7 +181,7 @@ test "one of the committee only represents a village if another appoints them" w
 
 test "both village forms say beside the field that another has to appoint you"
     with scenarios, test_tabs {
-  (opener, accept) = each(("Add a village", "Add village"), ("Edit North", "Save"))
+  (opener, accept) = each(("Add a village", "Add village"), ("Edit West", "Save"))
   play(() => {
     office = set_up().chair.open_tab("/villages")
     office.click(opener)

@@ -1,10 +1,7 @@
 import calls { Seen }
 import test_tabs { css, wait }
 import server/scenarios
-import ./conservancy { report, ribs }
-import ./flood {
-  after_one_harvest, east, figures, hand_back, kilograms, line, north, representative,
-}
+import ./conservancy { after_one_harvest, east, north, report, ribs }
 import ./main { play }
 import ./passing_on { hand_back_everywhere }
 import ./seasons
@@ -16,11 +13,11 @@ import ./deliveries
 test "a ranger writes off any portions that wait, and they count for no village" with scenarios {
   play(() => {
     cast = after_one_harvest()
-    hand_back(1, north)
-    expect (figures(cast).waiting_kg, figures(cast).written_off_kg) == (20, 0)
+    cast.hand_back(1, north)
+    expect (cast.figures().waiting_kg, cast.figures().written_off_kg) == (20, 0)
     cast.ranger.send(Server.waiting.write_off(1, [3, 1, 3], "It spoiled"))
-    expect (figures(cast).waiting_kg, figures(cast).written_off_kg) == (10, 10)
-    expect kilograms(cast) == [0, 20, 40] and line(cast) == ["East", "West", "North"]
+    expect (cast.figures().waiting_kg, cast.figures().written_off_kg) == (10, 10)
+    expect cast.kilograms() == [0, 20, 40] and cast.line() == ["East", "West", "North"]
     entry = copy cast.bo.send(Server.record.list()).rows[0]
     expect (entry.author, entry.text)
       == ("Rudi", "Wrote off meat from harvest 1: portions 1, 3, of 10.0 kg (“It spoiled”).")
@@ -30,7 +27,7 @@ test "a ranger writes off any portions that wait, and they count for no village"
 test "nothing is written off unless all that was chosen is waiting" with scenarios {
   play(() => {
     cast = after_one_harvest()
-    hand_back(1, north)
+    cast.hand_back(1, north)
     cast.chair.send(Server.waiting.write_off(1, [1], "It spoiled"))
     for number in [1, 4, 9] {
       expect cast.ranger.send(Server.waiting.write_off(1, [2, number], "Lost")) fails e
@@ -39,17 +36,16 @@ test "nothing is written off unless all that was chosen is waiting" with scenari
 
     expect cast.ranger.send(Server.waiting.write_off(1, [], "Lost")) fails e
       and e.message == "Choose at least one portion."
-    expect representative(north).send(Server.waiting.write_off(1, [2], "Lost")) fails e
-      and e.kind is :forbidden
-    expect figures(cast).written_off_kg == 4
+    expect cast.nora.send(Server.waiting.write_off(1, [2], "Lost")) fails e and e.kind is :forbidden
+    expect cast.figures().written_off_kg == 4
   })
 }
 
 test "a new season can't start while a portion waits, and says from which harvests" with scenarios {
   play(() => {
     cast = after_one_harvest()
-    hand_back(1, north)
-    hand_back(cast.offer([ribs(9)]), north)
+    cast.hand_back(1, north)
+    cast.hand_back(cast.offer([ribs(9)]), north)
     starting = Server.seasons.start(Seen.of(1), "Dry season")
     expect cast.chair.send(starting) fails e
       and e.message.starts_with("Meat from harvest 1 and harvest 2 is still waiting.")
@@ -58,7 +54,7 @@ test "a new season can't start while a portion waits, and says from which harves
       and e.message.starts_with("Meat from harvest 2 is still waiting.")
     cast.ranger.send(Server.waiting.write_off(2, [1], "It spoiled"))
     cast.chair.send(starting)
-    expect figures(cast).written_off_kg == 0 and figures(cast, 1).written_off_kg == 29
+    expect cast.figures().written_off_kg == 0 and cast.figures(1).written_off_kg == 29
     expect cast.bo.send(Server.deliveries.to_village(north)).is_empty()
   })
 }
@@ -68,7 +64,7 @@ test "a new season can't start while a portion waits, and says from which harves
 test "the season shows what's waiting and written off, when there's any" with scenarios, test_tabs {
   play(() => {
     cast = after_one_harvest()
-    hand_back(1, north)
+    cast.hand_back(1, north)
     tab = cast.ann.open_tab("/")
     (shared, even) =
       ("Meat shared 60.0 kg 60.0 kg not confirmed", "Even share 1.50 kg Each, for 40 households")
@@ -84,7 +80,7 @@ test "a ranger finds what waits, sees where it would go, and passes it on"
     with scenarios, test_tabs {
   play(() => {
     cast = after_one_harvest()
-    hand_back(1, north)
+    cast.hand_back(1, north)
     expect cast.ann.open_tab("/harvests").count(css(".waiting")) == 0
     tab = cast.ranger.open_tab("/harvests")
     expect tab.texts(css("main > header + .waiting li"))
@@ -104,7 +100,7 @@ test "a ranger finds what waits, sees where it would go, and passes it on"
     tab.set_network(each(:ok, :lost_reply(1)), only: "/_calls/waiting/pass_on")
     tab.click("Offer")
     wait(30s)
-    expect tab.address() == "/harvests/1" and kilograms(cast) == [0, 30, 50]
+    expect tab.address() == "/harvests/1" and cast.kilograms() == [0, 30, 50]
     tab.visit("/harvests")
     expect tab.count(css(".waiting")) == 0
   })
@@ -114,13 +110,13 @@ test "a ranger is stopped if the proposal has changed, or another has offered it
     with scenarios, test_tabs {
   play(() => {
     cast = after_one_harvest()
-    hand_back(1, north)
+    cast.hand_back(1, north)
     tab = cast.ranger.open_tab("/harvests/waiting/1")
     tab.click("Pass on")
     cast.ann.send(Server.deliveries.confirm(1, east, report([(4, 14)], "Some had spoiled.")))
     wait(2s)
     tab.click("Offer")
-    expect tab.has_text(css("body"), "changed since") and figures(cast).waiting_kg == 20
+    expect tab.has_text(css("body"), "changed since") and cast.figures().waiting_kg == 20
 
     other = cast.chair.open_tab("/harvests/waiting/1")
     other.click("Pass on")
@@ -129,7 +125,7 @@ test "a ranger is stopped if the proposal has changed, or another has offered it
     wait(2s)
     expect other.is_visible("Nothing from this harvest is waiting.")
     expect other.has_text(css("body"), "This page changed before you could answer")
-    expect kilograms(cast) == [0, 28, 46]
+    expect cast.kilograms() == [0, 28, 46]
   })
 }
 
@@ -137,8 +133,8 @@ test "a representative's two deliveries from one harvest have their own buttons"
     with scenarios, test_tabs {
   play(() => {
     cast = after_one_harvest()
-    hand_back(1, north)
-    _ = flood.pass_on(cast, 1)
+    cast.hand_back(1, north)
+    _ = cast.pass_on(1)
     (tab, passed_on) = (cast.ann.open_tab("/villages/2"), "harvest 1, passed on with portion 1")
     expect tab.texts(css("nav .count")) == ["2"]
     match each(0..3) {
@@ -151,13 +147,13 @@ test "a representative's two deliveries from one harvest have their own buttons"
         tab.click("Change the weights from {passed_on}")
         tab.type("Kilograms of portion 3", "4")
         tab.click("Save correction")
-        expect kilograms(cast)[1] == 28
+        expect cast.kilograms()[1] == 28
       }
       else => {
         tab.click("Hand back East's delivery from {passed_on}")
         tab.type("Why?", "We have no room")
         tab.click("Hand it back")
-        expect kilograms(cast)[1] == 20
+        expect cast.kilograms()[1] == 20
       }
     }
 
@@ -194,6 +190,6 @@ test "with no village left, the screen says why, and a ranger writes the meat of
     wait(30s)
     expect tab.is_visible("Nothing from this harvest is waiting.")
       and tab.count(css("dialog[open]")) == 0
-    expect figures(cast).written_off_kg == 10
+    expect cast.figures().written_off_kg == 10
   })
 }

@@ -5,7 +5,7 @@ import server/scenarios { TestClient, move_clock }
 
 import ../share/measures { Households, Kg, Weight }
 import ./account { signed_in }
-import ./conservancy { Cast }
+import ./conservancy { add_represented }
 import ./deliveries { Line, Report }
 import ./drafts { NewPortions }
 import ./main { play }
@@ -14,9 +14,8 @@ import ./overview
 import ./people { invited }
 import ./seasons
 import ./state { Animals, HarvestDetails, Name }
-import ./villages { Details }
 
-const places: List<(Name, Households, Text)> = [
+const represented: List<(Name, Households, Text)> = [
   ("Otjikondavirongo", 46, "Uerihepa"),
   ("Okatumba", 28, "Kavezeri"),
   ("Ombombo", 63, "Maria"),
@@ -30,15 +29,14 @@ const hunts: List<(Animals, Int)> = [
   ("2 oryx", 2),
 ]
 
-// The last harvest is left unconfirmed. `ann` and `bo` represent the first two villages.
-pub fn play_season() -> Cast {
+pub data People { chair: TestClient, ranger: TestClient, member: TestClient }
+
+// The last harvest is left unconfirmed.
+pub fn play_season() -> People {
   (chair, ranger) = (signed_in("admin"), invited("Petrus", :ranger).0)
-  var representatives = List<TestClient>()
-  for (name, households, person) in places {
-    (client, id) = invited(person)
-    _ = chair.send(Server.villages.add(Details { name, households, representative_id: id }))
-    representatives.push(client)
-  }
+  representatives = represented.map(((name, households, person)) => {
+    add_represented(chair, name, households, person)
+  })
 
   chair.send(Server.seasons.start(Seen.of(0), "2027 season"))
   for i, hunt in hunts {
@@ -53,7 +51,7 @@ pub fn play_season() -> Cast {
     _ = ranger.send(Server.offers.make(Seen.of(plan)))
   }
 
-  Cast { chair, ranger, ann: copy representatives[0], bo: copy representatives[1] }
+  People { chair, ranger, member: representatives[1] }
 }
 
 pub fn enter_hunt(ranger: TestClient, index: Int, animals: Animals, size: Int) -> Text {
@@ -94,7 +92,7 @@ fn confirm_all(representative: TestClient, village_id: Int, is_short: Bool) {
 
 test "a whole season accounts for all of its meat" with scenarios {
   play(() => {
-    season = play_season().bo.send(Server.overview.of_season(none)) else panic("it has started")
+    season = play_season().member.send(Server.overview.of_season(none)) else panic("it has started")
 
     // There were 11 sets of cuts at 92 kg, 29 steps up of 3.5 kg, and 2 kg that spoiled.
     expect season.shares.sum(it => it.kg) == 1_111.5
