@@ -6,6 +6,7 @@ import ../share/measures { ArrivedWeight, Households, Kg, Weight }
 import ./account { signed_in }
 import ./deliveries { Line, Report, Status }
 import ./drafts { NewPortions }
+import ./harvests
 import ./offers { Plan }
 import ./overview { Overview }
 import ./people { invited }
@@ -84,6 +85,8 @@ pub fn liver(weight: Weight) -> NewPortions {
   NewPortions { cut: "Liver", weight, is_prized: true }
 }
 
+pub fn livers(count: Size) -> List<NewPortions> { List.filled(count, liver(2)) }
+
 // Each line is a portion's number and the weight that arrived.
 pub fn report(lines: [(Int, ArrivedWeight)], note: Str = "") -> Report {
   Report { lines: lines.map(((number, arrived)) => Line { number, arrived }), note }
@@ -110,6 +113,14 @@ pub fn Cast.proposed(self, portions: [NewPortions]) -> List<Text> {
 // Returns the harvest's number.
 pub fn Cast.offer(self, portions: [NewPortions]) -> Int {
   @ranger.send(Server.offers.make(Seen.of(@plan(portions))))
+}
+
+// Offers a harvest of this many livers. Returns the villages that they went to, in order, with a *
+// for each that makes up a turn.
+pub fn Cast.offer_cuts(self, count: Size) -> Text {
+  @bo.send(Server.harvests.one(@offer(livers(count)))).offers
+    .map(it => if it.makes_up_turn { "{it.village}*" } else { it.village })
+    .join(" ")
 }
 
 pub fn Cast.proposal_to_pass_on(self, harvest_number: Int) -> Proposal {
@@ -153,6 +164,21 @@ pub fn Cast.change_village(self, id: Int, change: fn(edit Details)) {
   _ = @chair.send(Server.villages.update(id, Edit.of(was, now)))
 }
 
+pub fn Cast.pause(self, id: Int) {
+  @change_village(id, it => { it.is_paused = true })
+}
+
+pub fn Cast.resume(self, id: Int) {
+  @change_village(id, it => { it.is_paused = false })
+}
+
+// It has 5 households, and no representative. Returns its id.
+pub fn Cast.add_village(self, name: Name) -> Int {
+  @chair.send(Server.villages.add(Details { name, households: 5 }))
+}
+
+pub fn Cast.start_dry_season(self) { @chair.send(Server.seasons.start(Seen.of(1), "Dry season")) }
+
 // ## What a member reads
 
 pub fn Cast.figures(self, season: Int? = none) -> Overview {
@@ -165,6 +191,14 @@ pub fn Cast.kilograms(self) -> List<Kg> {
 }
 
 pub fn Cast.line(self) -> List<Text> { @figures().rotation.map(it => it.village) }
+
+// Gives each village that the line shows as owed, whether or not it's paused, and how many turns.
+pub fn Cast.owed(self) -> List<(Text, Int)> {
+  season = @figures()
+  (season.rotation + season.paused_in_line)
+    .filter(it => it.owed > 0)
+    .map(it => (it.village, it.owed))
+}
 
 // This is of the village's newest delivery.
 pub fn Cast.status(self, village_id: Int) -> Status {

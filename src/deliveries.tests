@@ -6,7 +6,6 @@ import ./conservancy { Cast, east, liver, north, report, ribs, set_up }
 import ./harvests
 import ./main { play }
 import ./people { id_of }
-import ./seasons
 
 // Harvest 1 sends portion 1 (3 kg) to North, portion 2 (2 kg) to East, and 30 kg to West.
 fn with_a_harvest() -> Cast {
@@ -85,7 +84,7 @@ test "a delivery's status says how it compares with what was sent" with scenario
       (3, :arrived), (2.9, :short), (0, :missing), (3.1, :different),
     ]
     (weight, status) = cases[each(0..4)]
-    cast.nora.send(Server.deliveries.confirm(1, north, report([(1, weight)], "Weighed here.")))
+    cast.confirm(1, north, report([(1, weight)], "Weighed here."))
     expect cast.status(north) == status
   })
 }
@@ -95,7 +94,7 @@ test "weights that differ need explaining, even if they come to what was sent" w
     cast = with_two_portions_for_east()
     expect cast.ann.send(Server.deliveries.confirm(1, east, report([(3, 9), (4, 5)]))) fails e
       and e.message == "Say what happened, since this isn't what was sent."
-    cast.ann.send(Server.deliveries.confirm(1, east, report([(3, 9), (4, 5)], "It was repacked.")))
+    cast.confirm(1, east, report([(3, 9), (4, 5)], "It was repacked."))
     expect cast.status(east) is :different
   })
 }
@@ -104,7 +103,7 @@ test "a correction to just the note is saved and recorded" with scenarios {
   play(() => {
     cast = with_a_harvest()
     (was, now) = (report([(1, 1)], "Stolen."), report([(1, 1)], "Spoiled."))
-    cast.nora.send(Server.deliveries.confirm(1, north, was))
+    cast.confirm(1, north, was)
     _ = cast.nora.send(Server.deliveries.correct(1, north, Edit.of(was, now)))
     expect cast.bo.send(Server.deliveries.to_village(north))[0].confirmation?.report == now
     expect cast.bo.send(Server.record.list()).rows[0].text
@@ -117,7 +116,7 @@ test "a correction that keeps the total says which weights it changed, and whose
   play(() => {
     cast = with_two_portions_for_east()
     (was, now) = (report([(3, 0), (4, 6)], "Lost."), report([(3, 6), (4, 0)], "Lost."))
-    cast.ann.send(Server.deliveries.confirm(1, east, was))
+    cast.confirm(1, east, was)
     rudi_id = id_of(cast.chair, "rudi")
     cast.change_village(east, it => { it.representative_id = copy rudi_id })
     _ = cast.ranger.send(Server.deliveries.correct(1, east, Edit.of(was, now)))
@@ -144,7 +143,7 @@ test "whatever a correction replaces can be read back from the record" (
     cast = with_two_portions_for_east()
     was = report([(3, first.0), (4, first.1)], "By eye.")
     now = report([(3, changes.0 else first.0), (4, changes.1 else first.1)], "By the scale.")
-    cast.ann.send(Server.deliveries.confirm(1, east, was))
+    cast.confirm(1, east, was)
     if is_by_successor {
       rudi_id = id_of(cast.chair, "rudi")
       cast.change_village(east, it => { it.representative_id = copy rudi_id })
@@ -165,7 +164,7 @@ test "a village that was short catches up, but its next cut comes after another'
   play(() => {
     cast = with_a_harvest()  // North has 0.3 kg a household, East 0.2 and West 1.5.
     expect cast.proposed([ribs(9)]) == ["East"]
-    cast.nora.send(Server.deliveries.confirm(1, north, report([(1, 0)], "It never came.")))
+    cast.confirm(1, north, report([(1, 0)], "It never came."))
     expect cast.proposed([ribs(9)]) == ["North"]
     expect cast.proposed([liver(1)]) == ["West"]
   })
@@ -202,9 +201,9 @@ test "if a representative confirms on two phones at once, one is told" with scen
 test "once a season has ended, a delivery can be confirmed but not corrected" with scenarios {
   play(() => {
     cast = with_a_harvest()
-    cast.chair.send(Server.seasons.start(Seen.of(1), "Dry season"))
+    cast.start_dry_season()
     expect cast.status(north) is :awaited
-    cast.nora.send(Server.deliveries.confirm(1, north, all_arrived))
+    cast.confirm(1, north, all_arrived)
     expect cast.nora.send(Server.deliveries.to_village(north)).is_empty()
     expect not cast.nora.send(Server.harvests.one(1)).deliveries[0].may_correct
     change = Edit.of(all_arrived, report([(1, 0)], "Lost."))

@@ -3,19 +3,13 @@ import calls { Seen }
 import test_tabs { BrowserTab, css }
 import server/scenarios
 import ./conservancy { Cast, east, north, report, ribs, set_up }
-import ./deliveries
 import ./drafts { NewPortions }
 import ./harvests
 import ./main { play }
 import ./older_data { play_on }
 import ./overview { Spread }
-import ./seasons
 
 const rump = NewPortions { cut: "Rump", weight: 20 }
-
-fn pause(cast: Cast, id: Int) {
-  cast.change_village(id, it => { it.is_paused = true })
-}
 
 // Gives the even share, and how even the season is.
 fn shown_spread(tab: BrowserTab) -> List<Text> { tab.texts(css(".stats > div"))[1..3].list() }
@@ -25,7 +19,7 @@ test "case 5: a paused village counts in a season in which it was offered meat, 
   play(() => {
     cast = set_up()
     _ = cast.offer([rump, ribs(10), NewPortions { cut: "Neck", weight: 10 }])
-    cast.nora.send(Server.deliveries.confirm(1, north, report([(2, 0)], "None came.")))
+    cast.confirm(1, north, report([(2, 0)], "None came."))
     tab = cast.bo.open_tab("/")
     uneven: List<Text> = [
       "Even share 0.75 kg Each, for 40 households",
@@ -33,7 +27,7 @@ test "case 5: a paused village counts in a season in which it was offered meat, 
     ]
     expect shown_spread(tab) == uneven
 
-    pause(cast, north)
+    cast.pause(north)
     tab.reload()
     expect shown_spread(tab) == uneven
     expect tab.texts(css(".bars li")) == ["North Paused 0.00 kg", "West 1.00 kg", "East 1.00 kg"]
@@ -41,7 +35,7 @@ test "case 5: a paused village counts in a season in which it was offered meat, 
     tab.reload()
     expect_wet_season(tab)
 
-    cast.chair.send(Server.seasons.start(Seen.of(1), "Dry season"))
+    cast.start_dry_season()
     _ = cast.offer([rump, ribs(10)])
     finish_case_5(cast)
   })
@@ -74,7 +68,7 @@ test "a village counts even if all that it was offered was passed on to it and h
     cast.hand_back(1, north)
     expect cast.pass_on(1) == ["Ribs to East"]
     cast.hand_back(1, east)
-    for id in [north, east] { pause(cast, id) }
+    for id in [north, east] { cast.pause(id) }
     expect cast.figures().spread == Spread { least: 0, average: 0.50, most: 1, evenness: 0 }
   })
 }

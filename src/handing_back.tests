@@ -8,7 +8,6 @@ import ./deliveries { Status }
 import ./main { play }
 import ./people { invited }
 import ./record
-import ./seasons
 import ./account
 
 test "a delivery that's handed back counts as nothing, but its prized cut stays counted"
@@ -62,7 +61,7 @@ test "a delivery is confirmed or handed back, once, and never both" with scenari
     expect cast.nora.send(Server.deliveries.correct(1, north, Edit.of(arrived, arrived))) fails e
       and e.kind is :invalid
 
-    cast.ann.send(Server.deliveries.confirm(1, east, report([(4, 20)])))
+    cast.confirm(1, east, report([(4, 20)]))
     for person in [copy cast.ann, copy cast.chair] {
       expect person.send(Server.deliveries.hand_back(1, east, "Too late")) fails e
         and e.message == "This delivery has already been confirmed."
@@ -91,7 +90,7 @@ test "if a delivery is confirmed and handed back at once, just one succeeds" wit
 test "a delivery can't be handed back once its season has ended" with scenarios {
   play(() => {
     cast = after_one_harvest()
-    cast.chair.send(Server.seasons.start(Seen.of(1), "Dry season"))
+    cast.start_dry_season()
     expect not cast.bo.send(Server.deliveries.to_village(west))[0].may_hand_back
     expect cast.hand_back(1, west) fails e
       and e.message == "That season has ended, so this can no longer be handed back."
@@ -127,8 +126,8 @@ test "the committee hands a delivery back, and no screen calls it confirmed"
     with scenarios, test_tabs {
   play(() => {
     cast = after_one_harvest()
-    cast.ann.send(Server.deliveries.confirm(1, east, report([(4, 20)])))
-    cast.bo.send(Server.deliveries.confirm(1, west, report([(5, 40)])))
+    cast.confirm(1, east, report([(4, 20)]))
+    cast.confirm(1, west, report([(5, 40)]))
     for other in [copy cast.ranger, copy cast.ann] {
       expect not other.open_tab("/harvests/1").is_visible(hand_back_button)
     }

@@ -4,7 +4,6 @@ import server/scenarios
 import ./conservancy { after_one_harvest, east, liver, north, report, ribs, set_up, west }
 import ./main { play }
 import ./waiting
-import ./seasons
 
 test "a ranger sees where each portion goes and why, and offers them" with scenarios, test_tabs {
   play(() => {
@@ -75,8 +74,8 @@ test "the list counts the deliveries that are still to be confirmed" with scenar
     cast = set_up(households: [10, 20, 40])
     _ = cast.offer([liver(2)])
     _ = cast.offer([ribs(500), ribs(400), ribs(300.5)])
-    cast.nora.send(Server.deliveries.confirm(1, north, report([(1, 2)])))
-    cast.nora.send(Server.deliveries.confirm(2, north, report([(3, 300.5)])))
+    cast.confirm(1, north, report([(1, 2)]))
+    cast.confirm(2, north, report([(3, 300.5)]))
     expect cast.bo.open_tab("/harvests").texts(css("tbody tr")) == [
       "Harvest 2: Oryx 1 Mar 2027 Wet season 1,200.5 kg 0 2 to confirm",
       "Harvest 1: Oryx 1 Mar 2027 Wet season 2.0 kg 1 All confirmed",
@@ -155,7 +154,7 @@ test "each passing on names the villages that had handed back by then, once each
     cast.hand_back(1, west)
     cast.bo.send(Server.deliveries.hand_back(1, west, "The river is up"))
     _ = cast.pass_on(1)
-    cast.chair.send(Server.seasons.start(Seen.of(1), "Dry season"))
+    cast.start_dry_season()
     cast.change_village(west, it => { it.name = "Far West" })
     expect cast.ann.open_tab("/harvests/1").texts(css(".move .left-out")) == [
       "Left out for handing back some of this harvest: East.",

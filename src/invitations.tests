@@ -3,13 +3,13 @@ import calls { Seen }
 import tasks
 import test_tabs { css }
 import extra/data_table { Query }
-import server/scenarios { TestClient, anonymous, checkpoint, kill, start }
+import server/scenarios { TestClient, anonymous, checkpoint }
 import ./account { mailed_code, signed_in }
 import ./conservancy { set_up }
-import ./main { play }
+import ./main { play, restart }
 import ./older_data { play_on }
 import ./people { Admission, id_of, invited, seen_as }
-import ./record
+import ./record { record_lines, record_size }
 import ./reset
 import ./roles { Role }
 import ./state { UserName }
@@ -32,11 +32,6 @@ fn accept(code: Str) -> Bool {
   true
 }
 
-// Gives the newest of the record's lines with their authors, oldest first.
-fn last_lines(reader: TestClient, count: Size) -> List<Text> {
-  reader.send(Server.record.list()).rows[..count].reversed().map(it => "{it.author}: {it.text}")
-}
-
 // ## The owner's cases
 
 test "case 1: the invitations of someone who leaves the committee are withdrawn for good"
@@ -48,18 +43,16 @@ test "case 1: the invitations of someone who leaves the committee are withdrawn 
     _ = send_invitation(cara, "Eve", :ranger)
     expect accept(send_invitation(cara, "Fay", :member))
     (eves, guss) = (send_invitation(ben, "Eve", :ranger), send_invitation(ben, "Gus", :member))
-    if restarts {
-      kill()
-      start([])
-    }
+    if restarts { restart() }
 
+    before = record_size(ben)
     office = ben.open_tab("/people")
     office.click("Change cara@example.com")
     office.click(if is_disabled { "Disable" } else { "Make ranger" })
     expect not accept(dans)
     expect office.texts(css("tbody td:first-child"))
       == ["Ben", "Cara", "Committee", "Eve", "Fay", "Gus"]
-    expect last_lines(signed_in("Fay"), 2) == [
+    expect record_lines(signed_in("Fay"), after: before) == [
       if is_disabled {
         "Ben: Disabled Cara, one of the committee."
       } else {
@@ -87,10 +80,14 @@ test "case 2: that ends the invited person's appointment, and frees their addres
     _ = send_invitation(cara, "Dan", :member)
     details = Details { name: "South", households: 5, representative_id: id_of(cara, "Dan") }
     south = cara.send(Server.villages.add(details))
+    before = record_size(ben)
     ben.send(Server.people.set_disabled(cara_id, seen_as(:committee), true))
     expect ben.send(Server.villages.one(south)).representative is none
-    expect last_lines(ben, 2)
-      == ["Ben: Withdrew Dan's invitation to be a member.", "Ben: Dan no longer represents South."]
+    expect record_lines(ben, after: before) == [
+      "Ben: Disabled Cara, one of the committee.",
+      "Ben: Withdrew Dan's invitation to be a member.",
+      "Ben: Dan no longer represents South.",
+    ]
     expect accept(send_invitation(ben, "Dan", :member))
   })
 }
@@ -188,10 +185,7 @@ fn Model.follow(edit self, admin: TestClient, step: Step) {
       decide(admin, guest.name, decision)
       if decision is :disable and edit @open.get(guest) is some(it) { it.has_link = false }
     }
-    :restart => {
-      kill()
-      start([])
-    }
+    :restart => restart()
   }
 }
 

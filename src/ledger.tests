@@ -9,7 +9,7 @@ import ./main { play }
 import ./overview { Spread }
 import ./harvests
 import ./people { id_of, invited }
-import ./record
+import ./record { record_size }
 import ./seasons
 import ./state { Name }
 import ./villages { Details }
@@ -233,8 +233,6 @@ fn Delivery.report_of(self, arrivals: [ArrivedWeight?]) -> Report {
   report(lines, "Weighed here.")
 }
 
-fn record_size(cast: Cast) -> Int { cast.bo.send(Server.record.list()).total }
-
 fn tenths_in(arrived: Report) -> Int { arrived.lines.sum(line => line.arrived.units) }
 
 // It may be from any season, but its village has to have a representative.
@@ -259,13 +257,13 @@ fn Model.confirm(edit self, cast: Cast, pick: Pick, arrivals: [ArrivedWeight?]) 
     expect client_of(cast, other).send(confirming) fails e and e.kind is :forbidden
   }
 
-  lines = record_size(cast)
+  lines = record_size(cast.bo)
   client_of(cast, representative).send(confirming)
   loses_a_cut = arrived.lines.any(line => {
     line.arrived == 0 and delivery.sent.any(it => it.number == line.number and it.is_prized)
   })
 
-  expect record_size(cast) == lines + if loses_a_cut { 1 } else { 0 }
+  expect record_size(cast.bo) == lines + if loses_a_cut { 1 } else { 0 }
   sent_tenths = delivery.sent.sum(it => it.weight.units)
   edit tally = @seasons[delivery.season - 1][delivery.place]
   tally.tenths += tenths_in(arrived) - sent_tenths
@@ -312,9 +310,9 @@ fn Model.correct(edit self, cast: Cast, pick: Pick, arrivals: [ArrivedWeight?]) 
     return
   }
 
-  lines = record_size(cast)
+  lines = record_size(cast.bo)
   expect client_of(cast, representative).send(correcting) == now
-  expect record_size(cast) == lines + if now == was { 0 } else { 1 }
+  expect record_size(cast.bo) == lines + if now == was { 0 } else { 1 }
   @seasons[delivery.season - 1][delivery.place].tenths += tenths_in(now) - tenths_in(was)
   delivery.report = now
   @settle_turns(copy delivery, now)
@@ -405,7 +403,7 @@ fn Model.add_village(edit self, cast: Cast, households: FewHouseholds, is_paused
 
 fn Model.pause_or_resume(edit self, cast: Cast, place: Int) {
   if @line() == [place] {
-    expect cast.change_village(place + 1, village => { village.is_paused = true }) fails e
+    expect cast.pause(place + 1) fails e
       and e.message.ends_with("the last village can't be paused.")
     return
   }
@@ -486,8 +484,7 @@ fn Model.follow(edit self, cast: Cast, step: Step) {
 fn Model.compare(self, cast: Cast) {
   for i, tallies in @seasons {
     is_open = i + 1 == @seasons.size
-    season = cast.bo.send(Server.overview.of_season(if is_open { none } else { i + 1 }))
-      else panic("it has started")
+    season = cast.figures(if is_open { none } else { i + 1 })
     shown = season.shares.sorted_by(it => it.id).map(share => Tally {
       households: share.households,
       is_paused: share.is_paused,

@@ -8,18 +8,9 @@ import ./deliveries
 import ./drafts { NewPortions }
 import ./main { play }
 import ./older_data { play_on }
-import ./record
-import ./seasons
+import ./record { record_lines, record_size }
 
 const missing = "It wasn't on the truck."
-
-// Gives each line that this adds to the record, with its author, oldest first.
-fn lines_added(cast: Cast, change: fn()) -> List<Text> {
-  before = cast.bo.send(Server.record.list()).total
-  change()
-  found = cast.bo.send(Server.record.list())
-  found.rows[..found.total - before].reversed().map(it => "{it.author}: {it.text}")
-}
 
 // Gives the line for prized cuts as a member reads it, without the places and the last cuts.
 fn shown_line(cast: Cast) -> List<Text> {
@@ -43,19 +34,17 @@ test "case 3: each lost cut is in the record, and the line counts those that are
   play(() => {
     cast = set_up()
     _ = cast.offer([liver(2), liver(2), liver(2)])
-    expect lines_added(cast, () => {
-      for _ in 0..3 { lose_liver(cast, cast.offer([liver(2)])) }
-    }) == [north_lost(2), north_lost(3), north_lost(4)]
+    before = record_size(cast.bo)
+    for _ in 0..3 { lose_liver(cast, cast.offer([liver(2)])) }
+    expect record_lines(cast.bo, after: before) == [north_lost(2), north_lost(3), north_lost(4)]
 
     expect shown_line(cast) == ["North 3 cuts lost", "East", "West"]
 
     found = Edit.of(report([(1, 0)], missing), report([(1, 2)]))
-    expect lines_added(cast, () => {
-      _ = cast.nora.send(Server.deliveries.correct(4, north, found))
-    }).size == 1
-
+    _ = cast.nora.send(Server.deliveries.correct(4, north, found))
+    expect record_size(cast.bo) == before + 4
     expect shown_line(cast) == ["East", "West", "North 2 cuts lost"]
-    cast.chair.send(Server.seasons.start(Seen.of(1), "Dry season"))
+    cast.start_dry_season()
     expect shown_line(cast) == ["East", "West", "North 2 cuts lost"]
   })
 }
@@ -65,16 +54,16 @@ test "case 4: so is one that's confirmed late, but a short cut or missing ribs a
   play(() => {
     cast = set_up()
     _ = cast.offer([liver(2)])
-    cast.chair.send(Server.seasons.start(Seen.of(1), "Dry season"))
-    expect lines_added(cast, () => lose_liver(cast, 1)) == [north_lost(1)]
+    cast.start_dry_season()
+    before = record_size(cast.bo)
+    lose_liver(cast, 1)
+    expect record_lines(cast.bo, after: before) == [north_lost(1)]
     expect shown_line(cast) == ["East", "West", "North 1 cut lost"]
 
     _ = cast.offer([liver(2), ribs(10)])
-    expect lines_added(cast, () => {
-      cast.ann.send(Server.deliveries.confirm(2, east, report([(1, 0.1)], missing)))
-      cast.bo.send(Server.deliveries.confirm(2, west, report([(2, 0)], missing)))
-    }).is_empty()
-
+    cast.confirm(2, east, report([(1, 0.1)], missing))
+    cast.confirm(2, west, report([(2, 0)], missing))
+    expect record_size(cast.bo) == before + 1
     expect shown_line(cast) == ["West", "North 1 cut lost", "East"]
   })
 }
@@ -83,8 +72,8 @@ test "case 6: cuts that an earlier release saved as lost are counted, and get no
     with scenarios, test_tabs {
   play_on(:before_losses_shown, cast => {
     expect shown_line(cast) == ["North 3 cuts lost", "East", "West"]
-    cast.nora.send(Server.deliveries.confirm(1, north, report([(1, 2)])))
-    expect cast.bo.send(Server.record.list()).total == 11  // That release wrote them all.
+    cast.confirm(1, north, report([(1, 2)]))
+    expect record_size(cast.bo) == 11  // That release wrote them all.
   })
 }
 
@@ -92,23 +81,18 @@ test "one line names all the cuts that a delivery lost, even if it was passed on
     with scenarios, test_tabs {
   play(() => {
     cast = set_up()
-    for id in [east, west] {
-      cast.change_village(id, it => { it.is_paused = true })
-    }
-
+    for id in [east, west] { cast.pause(id) }
     tongue = NewPortions { cut: "Tongue", weight: 3, is_prized: true }
     _ = cast.offer([liver(2), tongue, liver(1), ribs(9)])
     cast.hand_back(1, north)
-    cast.change_village(east, it => { it.is_paused = false })
+    cast.resume(east)
     _ = cast.pass_on(1)
-    arrived = report([(2, 0), (1, 2), (3, 0), (4, 0)], missing)
-    expect lines_added(cast, () => {
-      cast.ann.send(Server.deliveries.confirm(1, east, arrived, round: 2))
-    })
-      == [
-        "Ann: Confirmed East's passed-on delivery from harvest 1 with 2 prized cuts lost: "
-          + "portion 2, Tongue, of 3.0 kg; portion 3, Liver, of 1.0 kg (“{missing}”).",
-      ]
+    before = record_size(cast.bo)
+    cast.confirm(1, east, report([(2, 0), (1, 2), (3, 0), (4, 0)], missing), round: 2)
+    expect record_lines(cast.bo, after: before) == [
+      "Ann: Confirmed East's passed-on delivery from harvest 1 with 2 prized cuts lost: "
+        + "portion 2, Tongue, of 3.0 kg; portion 3, Liver, of 1.0 kg (“{missing}”).",
+    ]
   })
 }
 
@@ -116,7 +100,7 @@ test "pausing a village doesn't hide its lost cuts" with scenarios, test_tabs {
   play(() => {
     cast = set_up()
     lose_liver(cast, cast.offer([liver(2)]))
-    cast.change_village(north, it => { it.is_paused = true })
+    cast.pause(north)
     expect shown_line(cast) == ["East", "West", "North Paused 1 cut lost"]
   })
 }

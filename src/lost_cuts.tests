@@ -2,19 +2,17 @@
 import calls { Edit, Seen }
 import tasks
 import test_tabs { css, wait }
-import server/scenarios { kill, start }
+import server/scenarios
 import ../share/measures { ArrivedWeight }
-import ./conservancy { Cast, east, liver, north, ribs, set_up, west }
+import ./conservancy { Cast, east, livers, north, ribs, set_up, west }
 import ./deliveries { Report }
 import ./drafts { NewPortions }
 import ./harvests
-import ./main { play }
+import ./main { play, restart }
 import ./offers
 import ./older_data { play_on }
 import ./people { id_of }
 import ./report
-import ./seasons
-import ./villages { Details }
 
 // Harvest 1 sent a 2 kg liver to each village, and those all arrived. Harvest 2 has sent this, and
 // none of it is confirmed:
@@ -38,8 +36,6 @@ fn with_a_fillet_on_its_way() -> Cast {
   cast
 }
 
-fn livers(count: Size) -> List<NewPortions> { List.filled(count, liver(2)) }
-
 const missing = "It wasn't on the truck."
 
 fn fillet_at(fillet: ArrivedWeight, neck: ArrivedWeight = 6) -> Report {
@@ -58,16 +54,6 @@ fn prized_cuts(cast: Cast, season: Int? = none) -> List<Int> {
 }
 
 fn last_cuts(cast: Cast) -> List<Text> { cast.figures().rotation.map(it => it.last?.cut else "") }
-
-fn owed(cast: Cast) -> List<(Text, Int)> {
-  cast.figures().rotation.filter(it => it.owed > 0).map(it => (it.village, it.owed))
-}
-
-// Gives each offer's village, with a * if it makes up a turn.
-fn offered_in(cast: Cast, harvest_number: Int) -> List<Text> {
-  cast.bo.send(Server.harvests.one(harvest_number)).offers
-    .map(it => if it.makes_up_turn { "{it.village}*" } else { it.village })
-}
 
 // Gives each line of a harvest's deliveries on which a member reads that a turn was given back.
 fn given_back(cast: Cast, harvest_number: Int) -> List<Text> {
@@ -99,7 +85,7 @@ fn finish_case_1(cast: Cast) {
   expect cast.bo.send(Server.report.spreadsheet(1))
     .lines()
     .any(it => it.ends_with(",North,1,Fillet,Yes,4.0,0.0,Nora,{missing},Confirmed,"))
-  expect offered_in(cast, cast.offer(livers(3))) == ["North", "West", "East"]
+  expect cast.offer_cuts(3) == "North West East"
 }
 
 test "case 2: a cut that arrives short is a turn, whatever else is missing"
@@ -132,16 +118,16 @@ test "case 4: a correction uses the turn again or gives it back, and changes no 
   play(() => {
     cast = with_a_fillet_on_its_way()
     cast.confirm(2, north, fillet_at(0))
-    expect offered_in(cast, cast.offer(livers(1))) == ["North"]
+    expect cast.offer_cuts(1) == "North"
     third = cast.bo.send(Server.harvests.one(3))
 
     correct_north(cast, fillet_at(0), fillet_at(4))
     expect cast.bo.send(Server.harvests.one(3)) == third
-    expect cast.line() == ["West", "East", "North"] and owed(cast) == [("West", 1)]
+    expect cast.line() == ["West", "East", "North"] and cast.owed() == [("West", 1)]
 
     correct_north(cast, fillet_at(4), fillet_at(0))
     correct_north(cast, fillet_at(0), Report { ..fillet_at(0), note: "We looked again." })
-    expect prized_cuts(cast) == [2, 2, 1] and owed(cast).is_empty()
+    expect prized_cuts(cast) == [2, 2, 1] and cast.owed().is_empty()
 
     // So North has as many turns as East, and one more than West.
     expect cast.proposed(livers(4)) == ["West", "East", "North", "West"]
@@ -169,21 +155,18 @@ test "case 5: a cut that's handed back stays a turn, and one that's passed on ca
 test "case 6: a cut that's confirmed as lost after its season has ended is made up" with scenarios {
   play(() => {
     cast = with_a_fillet_on_its_way()
-    expect offered_in(cast, cast.offer(livers(2))) == ["West", "North"]
-    cast.chair.send(Server.seasons.start(Seen.of(1), "Dry season"))
+    expect cast.offer_cuts(2) == "West North"
+    cast.start_dry_season()
     cast.confirm(2, east, no_tongue())
-    expect owed(cast) == [("East", 1)] and prized_cuts(cast, 1) == [3, 1, 2]
-    expect offered_in(cast, cast.offer(livers(2))) == ["East*", "West"]
+    expect cast.owed() == [("East", 1)] and prized_cuts(cast, 1) == [3, 1, 2]
+    expect cast.offer_cuts(2) == "East* West"
   })
 }
 
 test "case 7: a 0 kg that an earlier release saved gives the turn back" with scenarios, test_tabs {
   restarts = each(false, true)
   play_on(:before_lost_cuts, cast => {
-    if restarts {
-      kill()
-      start([])
-    }
+    if restarts { restart() }
 
     finish_case_1(cast)
   })
@@ -206,16 +189,15 @@ test "a new village starts by the new counts, and a start that's already set sta
   is_added_first = each(true, false)
   play(() => {
     cast = with_a_fillet_on_its_way()
-    adding = Server.villages.add(Details { name: "South", households: 5 })
-    if is_added_first { _ = cast.chair.send(adding) }
+    if is_added_first { _ = cast.add_village("South") }
     cast.confirm(2, north, fillet_at(0))
     cast.confirm(2, east, no_tongue())
-    if not is_added_first { _ = cast.chair.send(adding) }
+    if not is_added_first { _ = cast.add_village("South") }
 
     // South has started at one or at zero, which shows once North has two turns again.
-    expect owed(cast).is_empty()
+    expect cast.owed().is_empty()
     correct_north(cast, fillet_at(0), fillet_at(4))
-    expect owed(cast) == if is_added_first { [] } else { [("South", 1)] }
+    expect cast.owed() == if is_added_first { [] } else { [("South", 1)] }
   })
 }
 

@@ -1,8 +1,7 @@
 import tasks
-import server/scenarios { kill, start }
+import server/scenarios
 import ./conservancy { east, liver, north, ribs, set_up, west }
-import ./main { play }
-import ./seasons
+import ./main { play, restart }
 
 test "each harvest goes on from those that were offered, and not from drafts" with scenarios {
   play(() => {
@@ -18,7 +17,7 @@ test "a new season clears the kilograms, but not the rotation" with scenarios {
   play(() => {
     cast = set_up()
     _ = cast.offer([liver(2), ribs(400)])  // North has the liver, and West the ribs.
-    cast.chair.send(Server.seasons.start(Seen.of(1), "Dry season"))
+    cast.start_dry_season()
     expect cast.proposed([ribs(9)]) == ["West"]
     expect cast.proposed([liver(2), liver(2), liver(2)]) == ["East", "West", "North"]
   })
@@ -27,11 +26,11 @@ test "a new season clears the kilograms, but not the rotation" with scenarios {
 test "a paused village is passed over, and is first in line when it's back" with scenarios {
   play(() => {
     cast = set_up()
-    cast.change_village(west, it => { it.is_paused = true })
+    cast.pause(west)
     expect cast.proposed([liver(1), liver(1), liver(1), ribs(9)])
       == ["North", "East", "North", "East"]
     _ = cast.offer([liver(1), liver(1), liver(1)])
-    cast.change_village(west, it => { it.is_paused = false })
+    cast.resume(west)
     expect cast.proposed([liver(1), liver(1)]) == ["West", "East"]
   })
 }
@@ -53,7 +52,7 @@ test "a plan isn't offered once a household count or the season has changed it" 
     if each(true, false) {
       cast.change_village(north, it => { it.households = 50 })
     } else {
-      cast.chair.send(Server.seasons.start(Seen.of(1), "Dry season"))
+      cast.start_dry_season()
     }
 
     expect cast.ranger.send(Server.offers.make(Seen.of(plan))) fails e
@@ -78,8 +77,7 @@ test "a harvest is offered once, even if it's sent again after a restart" with s
     offering = Server.offers.make(Seen.of(cast.plan([liver(2)])))
     same_call = cast.ranger.with_header("idempotency-key", "k1")
     expect same_call.send(offering) == 1
-    kill()
-    start([])
+    restart()
     expect same_call.send(offering) == 1
     expect cast.chair.send(offering) fails e
       and e.message == "That harvest has already been offered or deleted."

@@ -7,7 +7,6 @@ import ./main { play }
 import ./people { invited }
 import ./state { Name }
 import ./villages { Details }
-import ./deliveries
 
 // The figures that this leaves were worked out by hand.
 //
@@ -18,8 +17,8 @@ import ./deliveries
 pub fn after_two_harvests() -> Cast {
   cast = set_up(households: [10, 20, 40])
   _ = cast.offer([liver(4), liver(2), ribs(60), ribs(30)])
-  cast.nora.send(Server.deliveries.confirm(1, north, report([(1, 4)])))
-  cast.ann.send(Server.deliveries.confirm(1, east, report([(2, 2), (4, 20)], "Some had spoiled.")))
+  cast.confirm(1, north, report([(1, 4)]))
+  cast.confirm(1, east, report([(2, 2), (4, 20)], "Some had spoiled."))
   _ = cast.offer([ribs(24)])
   cast
 }
@@ -29,10 +28,10 @@ test "a season that has ended keeps its figures when the villages change" with s
     cast = after_two_harvests()
     at_end = cast.figures()
     expect at_end.spread == Spread { least: 1.10, average: 1.57, most: 2.80, evenness: 39 }
-    cast.chair.send(Server.seasons.start(Seen.of(1), "Dry season"))
+    cast.start_dry_season()
     cast.change_village(north, it => { it.households = 99 })
-    cast.change_village(west, it => { it.is_paused = true })
-    _ = cast.chair.send(Server.villages.add(Details { name: "South", households: 5 }))
+    cast.pause(west)
+    _ = cast.add_village("South")
     _ = cast.offer([ribs(50)])
 
     later = cast.figures(1)
@@ -46,7 +45,7 @@ test "a paused village keeps its figures and its part in the spread, but is left
     with scenarios {
   play(() => {
     cast = after_two_harvests()
-    cast.change_village(east, it => { it.is_paused = true })
+    cast.pause(east)
     now = cast.figures()
     expect now.shares.map(it => (it.id, it.kg.units)) == [(east, 220), (west, 600), (north, 280)]
     expect now.spread == Spread { least: 1.10, average: 1.57, most: 2.80, evenness: 39 }
@@ -194,7 +193,7 @@ test "a paused village is marked in the table and on its bar, and is part of the
     with scenarios, test_tabs {
   play(() => {
     cast = after_two_harvests()
-    cast.change_village(east, it => { it.is_paused = true })
+    cast.pause(east)
     tab = cast.nora.open_tab("/")
     expect tab.is_visible("Each, for 70 households") and tab.is_visible("110.0 kg")
     expect tab.texts(css(".bars li")) == ["East Paused 1.10 kg", "West 1.50 kg", "North 2.80 kg"]

@@ -1,19 +1,18 @@
 // Passing on what was handed back. The numbered cases are those that the owner gave.
 import calls { Edit, Seen }
 import tasks
-import server/scenarios { kill, start }
+import server/scenarios
 import ../share/measures { ArrivedWeight }
 import ./conservancy { Cast, after_one_harvest, east, liver, north, ribs, west }
 import ./deliveries
 import ./drafts { NewPortions }
 import ./harvests
-import ./main { play }
+import ./main { play, restart }
 import ./older_data { play_on }
+import ./record { record_size }
 import ./report
 import ./seasons
-import ./villages { Details }
 import ./waiting
-import ./record
 import ./account
 
 test "case 1: what North hands back goes to the others, and North catches up later" with scenarios {
@@ -26,14 +25,9 @@ test "case 8: it's the same on older data, with restarts, and when requests are 
   play_on(:before_moves, cast => play_case_1(cast, restarts: restarts, repeats: repeats))
 }
 
-fn restart() {
-  kill()
-  start([])
-}
-
 fn play_case_1(cast: Cast, restarts: Bool = false, repeats: Bool = false) {
   nora = cast.nora.with_header("idempotency-key", "k1")
-  lines_before = cast.bo.send(Server.record.list()).total
+  lines_before = record_size(cast.bo)
   for _ in 0..if repeats { 2 } else { 1 } {
     nora.send(Server.deliveries.hand_back(1, north, "The river is up"))
     if restarts { restart() }
@@ -49,7 +43,7 @@ fn play_case_1(cast: Cast, restarts: Bool = false, repeats: Bool = false) {
     if restarts { restart() }
   }
 
-  expect cast.bo.send(Server.record.list()).total == lines_before + 1
+  expect record_size(cast.bo) == lines_before + 1
   rows = cast.bo.send(Server.report.spreadsheet(1)).lines()[1..].map(it => Text(it))
   expect rows.size == 5 and rows.count(it => it.ends_with(",North")) == 3
   expect cast.kilograms() == [0, 30, 50] and cast.line() == ["West", "North", "East"]
@@ -107,7 +101,7 @@ test "case 3: meat never goes back to a village, and is written off when none is
     with scenarios {
   play(() => {
     cast = after_one_harvest()
-    lines_before = cast.bo.send(Server.record.list()).total
+    lines_before = record_size(cast.bo)
     hand_back_everywhere(cast)
     expect cast.ranger.send(Server.waiting.one(1)).proposal is none
     cast.ranger.send(Server.waiting.write_off(1, [1, 3], "It spoiled"))
@@ -115,7 +109,7 @@ test "case 3: meat never goes back to a village, and is written off when none is
     expect cast.kilograms() == [0, 20, 50] and (season.waiting_kg, season.written_off_kg) == (0, 10)
     expect season.shares.map(it => it.prized_cuts) == [1, 1, 1]
     expect cast.line() == ["North", "East", "West"]
-    expect cast.bo.send(Server.record.list()).total == lines_before + 4
+    expect record_size(cast.bo) == lines_before + 4
   })
 }
 
@@ -176,7 +170,7 @@ test "case 7: a season ends once nothing waits, and keeps what was written off" 
         Server.deliveries.hand_back(1, west, "Too late", round: late.round)
       ) fails e and e.message.starts_with("That season has ended")
       whole = conservancy.report(late.portions.map(it => (it.number, ArrivedWeight(it.weight))))
-      cast.bo.send(Server.deliveries.confirm(1, west, whole, round: late.round))
+      cast.confirm(1, west, whole, round: late.round)
     }
 
     ended = cast.figures(1)
@@ -203,17 +197,14 @@ test "a paused village is left out, even of a first cut, and a new or resumed on
     cast = after_one_harvest()
     cast.hand_back(1, north)
     first = cast.proposal_to_pass_on(1)
-    for village_id in [east, west] {
-      cast.change_village(village_id, it => { it.is_paused = true })
-    }
-
+    for village_id in [east, west] { cast.pause(village_id) }
     expect cast.ranger.send(Server.waiting.one(1)).proposal is none
     expect cast.ranger.send(Server.waiting.pass_on(Seen.of(first.plan))) fails e
       and e.message == "Every village is paused, or has handed back some of this harvest."
 
-    _ = cast.chair.send(Server.villages.add(Details { name: "South", households: 5 }))
+    _ = cast.add_village("South")
     expect cast.proposal_to_pass_on(1).offers.map(it => it.village) == ["South", "South", "South"]
-    cast.change_village(west, it => { it.is_paused = false })
+    cast.resume(west)
     expect cast.pass_on(1) == ["Fillet to West", "Ribs to South", "Neck to South"]
   })
 }

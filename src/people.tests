@@ -3,10 +3,10 @@ import server/scenarios { TestClient, anonymous, checkpoint }
 import ./account { joined, mailed_code, signed_in }
 import ./main { play }
 import ./people
+import ./record { record_lines, record_size }
 import ./reset
 import ./roles { Role }
 import ./villages
-import ./record
 
 // Returns someone whom the admin has invited, and their account's id.
 pub fn invited(name: Str, role: Role = :member) -> (TestClient, Text) {
@@ -144,11 +144,6 @@ test "inviting a representative again under another name goes in the record" wit
 
 // ## The record
 
-// Gives each line and its author, oldest first.
-fn record_lines(reader: TestClient) -> List<Text> {
-  reader.send(Server.record.list()).rows.reversed().map(it => "{it.author}: {it.text}")
-}
-
 test "a member reads who let someone in, promoted, disabled and enabled them"
     with scenarios, test_tabs {
   play(() => {
@@ -239,7 +234,7 @@ test "whatever the committee does to an account is recorded, unless they were ne
     (admin, _, _) = (signed_in("admin"), joined("asked"), invited("accepted"))
     admin.send(Server.people.invite("absent", "absent@example.com", :member))
     for (subject, act) in steps {
-      (was, lines) = (listing(admin, subject), admin.send(Server.record.list()).total)
+      (was, lines) = (listing(admin, subject), record_size(admin))
       is_invitation = try_act(admin, subject, act) and act is :invite(_)
       (now, found) = (listing(admin, subject), admin.send(Server.record.list()))
       is_news = (is_invitation or now != was) and now?.role != :waiting

@@ -6,6 +6,14 @@ import ./main { play }
 import ./profile { Profile }
 import ./deliveries
 
+pub fn record_size(reader: TestClient) -> Int { reader.send(Server.record.list()).total }
+
+// Gives each line with its author, oldest first. `after` is how many to skip.
+pub fn record_lines(reader: TestClient, after: Int = 0) -> List<Text> {
+  found = reader.send(Server.record.list())
+  found.rows[..found.total - after].reversed().map(it => "{it.author}: {it.text}")
+}
+
 // This leaves Ann's name as it was, and adds twice as many lines.
 fn rename_and_back(ann: TestClient, times: Int) {
   (own, other) = (Profile { name: "Ann", phone: none }, Profile { name: "Zoë", phone: none })

@@ -32,7 +32,7 @@ test "a cut or a note that looks like a date is marked as text" with scenarios {
   play(() => {
     cast = set_up()
     _ = cast.offer([NewPortions { ..liver(2), cut: "1/2" }])
-    cast.nora.send(Server.deliveries.confirm(1, north, conservancy.report([(1, 1)], "3-4")))
+    cast.confirm(1, north, conservancy.report([(1, 1)], "3-4"))
     expect cast.ann.send(Server.report.spreadsheet(1)).lines()[1]
       == `"1","2027-03-01","Oryx","P-17","North","1","'1/2","Yes","2.0","1.0","Nora","'3-4","Confirmed",""`
   })
@@ -55,7 +55,7 @@ test "a portion has one row, with the village that has it now" with scenarios {
       ",3,Neck,No,6.0,,,,Waiting,North",
     ]
     _ = cast.pass_on(1)
-    cast.ann.send(Server.deliveries.confirm(1, east, conservancy.report([(4, 20)])))
+    cast.confirm(1, east, conservancy.report([(4, 20)]))
     expect rows(cast) == [
       "East,4,Shoulder,No,20.0,20.0,Ann,,Confirmed,",
       "East,1,Fillet,Yes,4.0,,,,Awaited,North",

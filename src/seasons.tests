@@ -9,7 +9,6 @@ import ./main { play }
 import ./overview
 import ./people { invited }
 import ./report
-import ./villages { Details }
 
 test "starting a season ends the one before it" with scenarios, test_tabs {
   play(() => {
@@ -36,7 +35,7 @@ test "a harvest stays with its own season, and the record says which season ende
   play(() => {
     cast = set_up()
     _ = cast.offer([ribs(9)])
-    cast.chair.send(Server.seasons.start(Seen.of(1), "Dry season"))
+    cast.start_dry_season()
     _ = cast.offer([liver(2)])
     expect cast.bo.send(Server.record.list()).rows[0].text
       == "Ended Wet season. Started Dry season."
@@ -52,7 +51,7 @@ test "an ended season's spreadsheet has the names that its villages ended with" 
   play(() => {
     cast = set_up()
     _ = cast.offer([liver(2), liver(1)])
-    cast.chair.send(Server.seasons.start(Seen.of(1), "Dry season"))
+    cast.start_dry_season()
     cast.change_village(north, it => { it.name = "Far North" })
     cast.change_village(east, it => { it.name = "North" })
     expect cast.bo.send(Server.report.spreadsheet(1)).lines()[1..] == [
@@ -79,8 +78,7 @@ fn make_change(cast: Cast, change: Later, unused_name: Name) {
     :recount(id, households) => cast.change_village(id, it => { it.households = households })
     :dismiss(id) => cast.change_village(id, it => { it.representative_id = none })
     :pause_or_resume_north => cast.change_village(north, it => { it.is_paused = not it.is_paused })
-    :add_village =>
-      _ = cast.chair.send(Server.villages.add(Details { name: unused_name, households: 5 }))
+    :add_village => _ = cast.add_village(unused_name)
     :offer => _ = cast.offer([liver(1), ribs(9)])
     :start_season => {
       current = cast.chair.send(Server.seasons.list()).size
@@ -105,7 +103,7 @@ test "nothing that the committee or a ranger does later changes how an ended sea
   play(() => {
     cast = set_up()
     _ = cast.offer([liver(2), liver(1), ribs(30)])
-    cast.chair.send(Server.seasons.start(Seen.of(1), "Dry season"))
+    cast.start_dry_season()
     at_end = first_season(cast)
     for i, change in changes {
       make_change(cast, change, Name.of("Name {i}") else panic("it's short"))

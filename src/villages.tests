@@ -5,6 +5,7 @@ import ./account { joined, signed_in }
 import ./conservancy { report, ribs, set_up }
 import ./deliveries
 import ./main { play }
+import ./record { record_size }
 import ./seasons
 import ./people { id_of, invited, seen_as }
 
@@ -156,13 +157,13 @@ test "one of the committee only represents a village if another appoints them" w
     cast.change_village(3, it => { it.representative_id = none })
     west = Details { name: "West", households: 20 }
     hers = Details { ..west, representative_id: ada_id }
-    (listed, lines) = (ada.send(Server.villages.list()), ada.send(Server.record.list()).total)
+    (listed, lines) = (ada.send(Server.villages.list()), record_size(ada))
     expect ada.send(Server.villages.add(Details { ..hers, name: "South" })) fails e
       and e.message == not_yourself
     expect ada.send(Server.villages.update(3, Edit.of(west, hers))) fails e
       and e.message == not_yourself
     expect ada.send(Server.villages.list()) == listed
-    expect ada.send(Server.record.list()).total == lines
+    expect record_size(ada) == lines
 
     _ = ben.send(Server.villages.update(3, Edit.of(west, hers)))
     ada.send(Server.deliveries.confirm(cast.offer([ribs(9)]), 3, report([(1, 9)])))

@@ -113,7 +113,7 @@ test "a ranger is stopped if the proposal has changed, or another has offered it
     cast.hand_back(1, north)
     tab = cast.ranger.open_tab("/harvests/waiting/1")
     tab.click("Pass on")
-    cast.ann.send(Server.deliveries.confirm(1, east, report([(4, 14)], "Some had spoiled.")))
+    cast.confirm(1, east, report([(4, 14)], "Some had spoiled."))
     wait(2s)
     tab.click("Offer")
     expect tab.has_text(css("body"), "changed since") and cast.figures().waiting_kg == 20
