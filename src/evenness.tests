@@ -1,4 +1,4 @@
-// How even a season is when a village is paused. The numbered cases are the owner's.
+// How even a season is when a village is paused.
 import calls { Seen }
 import test_tabs { BrowserTab, css }
 import server/scenarios
@@ -14,7 +14,7 @@ const rump = NewPortions { cut: "Rump", weight: 20 }
 // Gives the even share, and how even the season is.
 fn shown_spread(tab: BrowserTab) -> List<Text> { tab.texts(css(".stats > div"))[1..3].list() }
 
-test "case 5: a paused village counts in a season in which it was offered meat, and in no other"
+test "a paused village counts in a season in which it was offered meat, and in no other"
     with scenarios, test_tabs {
   play(() => {
     cast = set_up()
@@ -37,7 +37,7 @@ test "case 5: a paused village counts in a season in which it was offered meat, 
 
     cast.start_dry_season()
     _ = cast.offer([rump, ribs(10)])
-    finish_case_5(cast)
+    expect_both_seasons(cast)
   })
 }
 
@@ -48,7 +48,7 @@ fn expect_wet_season(tab: BrowserTab) {
   expect tab.texts(css(".x-axis span")) == ["Harvest 1: 0% even", "Harvest 2: 0% even"]
 }
 
-fn finish_case_5(cast: Cast) {
+fn expect_both_seasons(cast: Cast) {
   expect_wet_season(cast.bo.open_tab("/?season=1"))
   tab = cast.bo.open_tab("/")
   expect shown_spread(tab)
@@ -56,8 +56,9 @@ fn finish_case_5(cast: Cast) {
   expect tab.texts(css(".bars li")) == ["West 1.00 kg", "East 1.00 kg"]
 }
 
-test "case 6: that goes for a season that an earlier release ended" with scenarios, test_tabs {
-  play_on(:before_paused_counted, finish_case_5)
+test "a paused village also counts in a season that an earlier release ended"
+    with scenarios, test_tabs {
+  play_on(:before_paused_counted, expect_both_seasons)
 }
 
 test "a village counts even if all that it was offered was passed on to it and handed back"

@@ -172,7 +172,7 @@ fn search(tab: BrowserTab, words: Str) -> List<Text> {
   tab.texts(css("tbody .row-link"))
 }
 
-test "case 8: a harvest is found by its title, or by any words from it" with scenarios, test_tabs {
+test "a harvest is found by its title, or by any words from it" with scenarios, test_tabs {
   play(() => {
     cast = set_up()
     for _ in 0..12 { _ = cast.offer([ribs(10)]) }

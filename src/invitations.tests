@@ -1,4 +1,4 @@
-// An invitation ends with its sender's place on the committee. The numbered cases are the owner's.
+// An invitation ends with its sender's place on the committee.
 import calls { Seen }
 import tasks
 import test_tabs { css }
@@ -32,9 +32,9 @@ fn accept(code: Str) -> Bool {
   true
 }
 
-// ## The owner's cases
+// ## When a sender leaves
 
-test "case 1: the invitations of someone who leaves the committee are withdrawn for good"
+test "the invitations of someone who leaves the committee are withdrawn for good"
     with scenarios, test_tabs {
   (is_disabled, restarts) = (each(true, false), each(false, true))
   play(() => {
@@ -73,7 +73,8 @@ test "case 1: the invitations of someone who leaves the committee are withdrawn 
   })
 }
 
-test "case 2: that ends the invited person's appointment, and frees their address" with scenarios {
+test "a sender's leaving ends the invited person's appointment, and frees their address"
+    with scenarios {
   play(() => {
     _ = set_up()
     ((ben, _), (cara, cara_id)) = (invited("Ben", :committee), invited("Cara", :committee))

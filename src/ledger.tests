@@ -533,7 +533,7 @@ test "the server shares any run of seasons as a plain model does" (steps: List<S
   play_steps(steps)
 }
 
-test "and so it does when meat is handed back and passed on after every step" (
+test "the server agrees with the model when meat is handed back and passed on after every step" (
   steps: List<(Step, Pick, Pick)>,
 ) with scenarios {
   set_time_limit(5m)
@@ -612,8 +612,9 @@ test "a wet season in which two harvests are passed on by turns goes as the mode
   ])
 }
 
-test "and so it does when prized cuts keep being lost and found" (steps: List<(Step, Pick, Pick)>)
-    with scenarios {
+test "the server agrees with the model when prized cuts keep being lost and found" (
+  steps: List<(Step, Pick, Pick)>,
+) with scenarios {
   set_time_limit(5m)
   hunt = Step.offer(:prized(3), [:prized(2), :prized(2), :prized(1), :plain(12)])
   play_steps(steps.flat_map(((step, lost, found)) => {
@@ -621,7 +622,7 @@ test "and so it does when prized cuts keep being lost and found" (steps: List<(S
   }))
 }
 
-test "and so it does when a village is paused or resumed after every step" (
+test "the server agrees with the model when a village is paused or resumed after every step" (
   steps: List<(Step, Pick)>,
 ) with scenarios {
   set_time_limit(5m)

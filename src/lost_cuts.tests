@@ -1,10 +1,10 @@
-// Giving back the turn for a prized cut that never arrived. The numbered cases are the owner's.
+// A prized cut that never arrived gives its village the turn back, and members can see that.
 import calls { Edit, Seen }
 import tasks
 import test_tabs { css, wait }
 import server/scenarios
 import ../share/measures { ArrivedWeight }
-import ./conservancy { Cast, east, livers, north, ribs, set_up, west }
+import ./conservancy { Cast, east, liver, livers, north, ribs, set_up, west }
 import ./deliveries { Report }
 import ./drafts { NewPortions }
 import ./harvests
@@ -12,6 +12,7 @@ import ./main { play, restart }
 import ./offers
 import ./older_data { play_on }
 import ./people { id_of }
+import ./record { record_lines, record_size }
 import ./report
 
 // Harvest 1 sent a 2 kg liver to each village, and those all arrived. Harvest 2 has sent this, and
@@ -64,18 +65,17 @@ fn given_back(cast: Cast, harvest_number: Int) -> List<Text> {
 
 const lost_fillet = "1 Fillet Prized Turn given back 4.0 kg 0.0 kg"
 
-// ## The owner's cases
+// ## Giving the turn back
 
-test "case 1: a village whose cut never arrived gets back its place in the line"
-    with scenarios, test_tabs {
+test "a village whose cut never arrived gets back its place in the line" with scenarios, test_tabs {
   play(() => {
     cast = with_a_fillet_on_its_way()
     cast.confirm(2, north, fillet_at(0))
-    finish_case_1(cast)
+    expect_fillet_is_lost(cast)
   })
 }
 
-fn finish_case_1(cast: Cast) {
+fn expect_fillet_is_lost(cast: Cast) {
   expect cast.line() == ["North", "West", "East"]
     and last_cuts(cast) == ["Liver", "Liver", "Tongue"]
   expect cast.kilograms() == [8, 15, 22] and prized_cuts(cast) == [1, 2, 1]
@@ -88,8 +88,7 @@ fn finish_case_1(cast: Cast) {
   expect cast.offer_cuts(3) == "North West East"
 }
 
-test "case 2: a cut that arrives short is a turn, whatever else is missing"
-    with scenarios, test_tabs {
+test "a cut that arrives short is a turn, whatever else is missing" with scenarios, test_tabs {
   play(() => {
     cast = with_a_fillet_on_its_way()
     cast.confirm(2, north, fillet_at(0.1, neck: 0))
@@ -98,7 +97,7 @@ test "case 2: a cut that arrives short is a turn, whatever else is missing"
   })
 }
 
-test "case 3: a lost cut changes an open proposal, and two keep their old order" with scenarios {
+test "a lost cut changes an open proposal, and two keep their old order" with scenarios {
   play(() => {
     cast = with_a_fillet_on_its_way()
     opened = cast.plan(livers(1))
@@ -113,8 +112,7 @@ test "case 3: a lost cut changes an open proposal, and two keep their old order"
   })
 }
 
-test "case 4: a correction uses the turn again or gives it back, and changes no offer"
-    with scenarios {
+test "a correction uses the turn again or gives it back, and changes no offer" with scenarios {
   play(() => {
     cast = with_a_fillet_on_its_way()
     cast.confirm(2, north, fillet_at(0))
@@ -134,7 +132,7 @@ test "case 4: a correction uses the turn again or gives it back, and changes no 
   })
 }
 
-test "case 5: a cut that's handed back stays a turn, and one that's passed on can be lost"
+test "a cut that's handed back stays a turn, and one that's passed on can be lost"
     with scenarios, test_tabs {
   play(() => {
     cast = with_a_fillet_on_its_way()
@@ -152,7 +150,7 @@ test "case 5: a cut that's handed back stays a turn, and one that's passed on ca
   })
 }
 
-test "case 6: a cut that's confirmed as lost after its season has ended is made up" with scenarios {
+test "a cut that's confirmed as lost after its season has ended is made up" with scenarios {
   play(() => {
     cast = with_a_fillet_on_its_way()
     expect cast.offer_cuts(2) == "West North"
@@ -163,12 +161,12 @@ test "case 6: a cut that's confirmed as lost after its season has ended is made 
   })
 }
 
-test "case 7: a 0 kg that an earlier release saved gives the turn back" with scenarios, test_tabs {
+test "a 0 kg that an earlier release saved gives the turn back" with scenarios, test_tabs {
   restarts = each(false, true)
   play_on(:before_lost_cuts, cast => {
     if restarts { restart() }
 
-    finish_case_1(cast)
+    expect_fillet_is_lost(cast)
   })
 }
 
@@ -244,6 +242,101 @@ test "an offer at the same moment as a lost cut is either made as it was seen, o
         ([2, 1, 1], ["East", "West", "North"])
       }
   }))
+}
+
+// ## In the record and in the line
+
+// Gives the line for prized cuts as a member reads it, without the places and the last cuts.
+fn shown_line(cast: Cast) -> List<Text> {
+  tab = cast.bo.open_tab("/")
+  rows = tab.texts(css(".rotation li > div"))
+  tab.close()
+  rows.map(it => it.replace(" None yet", "")).map(it => Text(it.cut_text(" Last: ").0))
+}
+
+fn lose_liver(cast: Cast, harvest_number: Int) {
+  cast.confirm(harvest_number, north, conservancy.report([(1, 0)], missing))
+}
+
+fn north_lost(harvest_number: Int) -> Text {
+  "Nora: Confirmed North's delivery from harvest {harvest_number} with 1 prized cut lost: "
+    + "portion 1, Liver, of 2.0 kg (“{missing}”)."
+}
+
+test "each lost cut is in the record, and the line counts those that are still lost"
+    with scenarios, test_tabs {
+  play(() => {
+    cast = set_up()
+    _ = cast.offer([liver(2), liver(2), liver(2)])
+    before = record_size(cast.bo)
+    for _ in 0..3 { lose_liver(cast, cast.offer([liver(2)])) }
+    expect record_lines(cast.bo, after: before) == [north_lost(2), north_lost(3), north_lost(4)]
+
+    expect shown_line(cast) == ["North 3 cuts lost", "East", "West"]
+
+    found = Edit.of(conservancy.report([(1, 0)], missing), conservancy.report([(1, 2)]))
+    _ = cast.nora.send(Server.deliveries.correct(4, north, found))
+    expect record_size(cast.bo) == before + 4
+    expect shown_line(cast) == ["East", "West", "North 2 cuts lost"]
+    cast.start_dry_season()
+    expect shown_line(cast) == ["East", "West", "North 2 cuts lost"]
+  })
+}
+
+test "a cut that's lost late is recorded and counted, but a short cut or missing ribs aren't"
+    with scenarios, test_tabs {
+  play(() => {
+    cast = set_up()
+    _ = cast.offer([liver(2)])
+    cast.start_dry_season()
+    before = record_size(cast.bo)
+    lose_liver(cast, 1)
+    expect record_lines(cast.bo, after: before) == [north_lost(1)]
+    expect shown_line(cast) == ["East", "West", "North 1 cut lost"]
+
+    _ = cast.offer([liver(2), ribs(10)])
+    cast.confirm(2, east, conservancy.report([(1, 0.1)], missing))
+    cast.confirm(2, west, conservancy.report([(2, 0)], missing))
+    expect record_size(cast.bo) == before + 1
+    expect shown_line(cast) == ["West", "North 1 cut lost", "East"]
+  })
+}
+
+test "cuts that an earlier release saved as lost are counted, and get no new line"
+    with scenarios, test_tabs {
+  play_on(:before_losses_shown, cast => {
+    expect shown_line(cast) == ["North 3 cuts lost", "East", "West"]
+    cast.confirm(1, north, conservancy.report([(1, 2)]))
+    expect record_size(cast.bo) == 11  // That release wrote them all.
+  })
+}
+
+test "one line names all the cuts that a delivery lost, even if it was passed on"
+    with scenarios, test_tabs {
+  play(() => {
+    cast = set_up()
+    for id in [east, west] { cast.pause(id) }
+    tongue = NewPortions { cut: "Tongue", weight: 3, is_prized: true }
+    _ = cast.offer([liver(2), tongue, liver(1), ribs(9)])
+    cast.hand_back(1, north)
+    cast.resume(east)
+    _ = cast.pass_on(1)
+    before = record_size(cast.bo)
+    cast.confirm(1, east, conservancy.report([(2, 0), (1, 2), (3, 0), (4, 0)], missing), round: 2)
+    expect record_lines(cast.bo, after: before) == [
+      "Ann: Confirmed East's passed-on delivery from harvest 1 with 2 prized cuts lost: "
+        + "portion 2, Tongue, of 3.0 kg; portion 3, Liver, of 1.0 kg (“{missing}”).",
+    ]
+  })
+}
+
+test "pausing a village doesn't hide its lost cuts" with scenarios, test_tabs {
+  play(() => {
+    cast = set_up()
+    lose_liver(cast, cast.offer([liver(2)]))
+    cast.pause(north)
+    expect shown_line(cast) == ["East", "West", "North Paused 1 cut lost"]
+  })
 }
 
 // ## Through the page

@@ -1,4 +1,4 @@
-// Passing on what was handed back. The numbered cases are those that the owner gave.
+// Passing on what was handed back.
 import calls { Edit, Seen }
 import tasks
 import server/scenarios
@@ -15,17 +15,20 @@ import ./seasons
 import ./waiting
 import ./account
 
-test "case 1: what North hands back goes to the others, and North catches up later" with scenarios {
-  play(() => play_case_1(after_one_harvest()))
+test "what North hands back goes to the others, and North catches up later" with scenarios {
+  play(() => pass_on_norths_delivery(after_one_harvest()))
 }
 
-test "case 8: it's the same on older data, with restarts, and when requests are sent again"
+test "passing on is the same on older data, with restarts, and when requests are sent again"
     with scenarios {
   (restarts, repeats) = (each(false, true), each(false, true))
-  play_on(:before_moves, cast => play_case_1(cast, restarts: restarts, repeats: repeats))
+  play_on(
+    :before_moves,
+    cast => pass_on_norths_delivery(cast, restarts: restarts, repeats: repeats),
+  )
 }
 
-fn play_case_1(cast: Cast, restarts: Bool = false, repeats: Bool = false) {
+fn pass_on_norths_delivery(cast: Cast, restarts: Bool = false, repeats: Bool = false) {
   nora = cast.nora.with_header("idempotency-key", "k1")
   lines_before = record_size(cast.bo)
   for _ in 0..if repeats { 2 } else { 1 } {
@@ -55,7 +58,7 @@ fn play_case_1(cast: Cast, restarts: Bool = false, repeats: Bool = false) {
   expect cast.proposed([ribs(20), ribs(10)]) == ["North", "North"]
 }
 
-test "case 2: a ranger offers just what they saw, and it's a delivery of its own" with scenarios {
+test "a ranger offers just what they saw, and it's a delivery of its own" with scenarios {
   play(() => {
     cast = after_one_harvest()
     cast.hand_back(1, north)
@@ -88,7 +91,7 @@ test "case 2: a ranger offers just what they saw, and it's a delivery of its own
   })
 }
 
-// This is case 3, up to the point at which no village is left.
+// Each village in turn hands back the fillet and the neck, which leaves nowhere for them to go.
 pub fn hand_back_everywhere(cast: Cast) {
   cast.hand_back(1, north)
   _ = cast.pass_on(1)
@@ -97,8 +100,7 @@ pub fn hand_back_everywhere(cast: Cast) {
   cast.hand_back(1, west)
 }
 
-test "case 3: meat never goes back to a village, and is written off when none is left"
-    with scenarios {
+test "meat never goes back to a village, and is written off when none is left" with scenarios {
   play(() => {
     cast = after_one_harvest()
     lines_before = record_size(cast.bo)
@@ -113,8 +115,7 @@ test "case 3: meat never goes back to a village, and is written off when none is
   })
 }
 
-test "case 4: a village that's left out has its first cut before another has a second"
-    with scenarios {
+test "a village that's left out has its first cut before another has a second" with scenarios {
   play(() => {
     cast = after_one_harvest()
     expect cast.proposed([liver(2), ribs(10)]) == ["East", "West"]
@@ -127,7 +128,7 @@ test "case 4: a village that's left out has its first cut before another has a s
   })
 }
 
-test "case 5: a village that's left out keeps its place in the line" with scenarios {
+test "a village that's left out keeps its place in the line" with scenarios {
   play(() => {
     cast = after_one_harvest()
     _ = cast.offer([liver(2), liver(2)])
@@ -140,8 +141,7 @@ test "case 5: a village that's left out keeps its place in the line" with scenar
   })
 }
 
-test "case 6: a representative who is only a member can't see a proposal, or pass on"
-    with scenarios {
+test "a representative who is only a member can't see a proposal, or pass on" with scenarios {
   play(() => {
     cast = after_one_harvest()
     cast.hand_back(1, north)
@@ -152,7 +152,7 @@ test "case 6: a representative who is only a member can't see a proposal, or pas
   })
 }
 
-test "case 7: a season ends once nothing waits, and keeps what was written off" with scenarios {
+test "a season ends once nothing waits, and keeps what was written off" with scenarios {
   play(() => {
     cast = after_one_harvest()
     cast.hand_back(1, north)

@@ -39,7 +39,7 @@ test "a cut or a note that looks like a date is marked as text" with scenarios {
 }
 
 // Gives the first season's rows, from the village on.
-pub fn rows(cast: Cast) -> List<Text> {
+fn rows(cast: Cast) -> List<Text> {
   cast.bo.send(Server.report.spreadsheet(1))
     .lines()[1..]
     .map(line => Text(line.cut_text("P-17,").1 else line))

@@ -1,4 +1,4 @@
-// Offer stops while a portion has been typed but not added. The numbered case is the owner's.
+// Offer stops while a portion has been typed but not added.
 import test_tabs { BrowserTab, css, role, wait }
 import server/scenarios
 import ./conservancy { ribs, set_up }
@@ -17,7 +17,7 @@ fn is_in_view(tab: BrowserTab, target: Str) -> Bool {
   max(0.0, top.y + top.height) <= box.y and box.y + box.height <= tab.bounding_box(offer).y
 }
 
-test "case 7: Offer stops for a portion that's typed, until it's added or emptied"
+test "Offer stops for a portion that's typed, until it's added or emptied"
     with scenarios, test_tabs {
   ((cut, kg), is_added) = (each(("Liver", "3"), ("Liver", ""), ("", "3")), each(true, false))
   play(() => {
