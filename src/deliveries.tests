@@ -2,7 +2,7 @@ import calls { Seen }
 import tasks
 import test_tabs { becomes_true, css, wait }
 import server/scenarios { anonymous, power_loss, start }
-import ./conservancy { Cast, east, liver, north, report, ribs, set_up }
+import ./conservancy { Cast, after_one_harvest, east, liver, north, report, ribs, set_up, west }
 import ./harvests
 import ./main { play }
 import ./people { id_of }
@@ -212,6 +212,20 @@ test "once a season has ended, a delivery can be confirmed but not corrected" wi
   })
 }
 
+test "a call about a delivery that isn't there, or isn't confirmed, says so" with scenarios {
+  play(() => {
+    (cast, arrived) = (after_one_harvest(), report([(4, 20)]))
+    expect cast.ann.send(Server.deliveries.correct(1, east, Edit.of(arrived, arrived))) fails e
+      and e.message == "This delivery hasn't been confirmed yet."
+    expect cast.confirm(9, east, arrived) fails e and e.message == "There's no such harvest."
+    expect cast.ann.send(Server.deliveries.confirm(1, 9, arrived)) fails e
+      and e.message == "There's no such village."
+    cast.hand_back(1, north)
+    expect cast.confirm(1, east, arrived, round: 1) fails e
+      and e.message == "That harvest had nothing for East."
+  })
+}
+
 // ## Through the page
 
 test "a representative confirms a delivery, and others see it at once" with scenarios, test_tabs {
@@ -258,6 +272,46 @@ test "a representative reports a shortfall, and then corrects it" with scenarios
     expect cast.bo.send(Server.record.list()).rows[0].text
       == "Corrected East's delivery from harvest 1, from 9.5 kg (“The bag was torn.”) to 14.5 kg."
         + " Portion 4 went from 1.5 to 6.5 kg."
+  })
+}
+
+test "members read how each delivery differed from what was sent" with scenarios, test_tabs {
+  play(() => {
+    cast = after_one_harvest()
+    cast.confirm(1, north, report([(1, 4), (2, 6), (3, 10)], "It was repacked."))
+    cast.confirm(1, east, report([(4, 0)], "None came."))
+    cast.confirm(1, west, report([(5, 37.5)], "Some had spoiled."))
+    tab = cast.bo.open_tab("/harvests/1")
+    expect tab.texts(css(".delivery header .badge"))
+      == ["Not as sent", "Never arrived", "2.5 kg short"]
+    tab.visit("/")
+    expect tab.texts(css(".stats > div"))[..3] == [
+      "Meat shared 57.5 kg Nothing to confirm",
+      "Even share 1.44 kg Each, for 40 households",
+      "How even 0% Least 0.00, most 2.00 kg",
+    ]
+    tab.visit("/harvests")
+    expect tab.texts(css("tbody .status")) == ["All confirmed"]
+  })
+}
+
+test "a delivery from a season that has ended is listed until it's confirmed, and is then final"
+    with scenarios, test_tabs {
+  play(() => {
+    cast = after_one_harvest()
+    cast.start_dry_season()
+    tab = cast.nora.open_tab("/villages/1")
+    expect tab.texts(css("section:has(.delivery) :is(h2, h3)"))
+      == ["To be confirmed", "Harvest 1: Oryx"]
+    expect tab.texts(css(".delivery button")) == ["It all arrived", "Not as sent"]
+
+    tab.click("It all arrived from harvest 1")
+    expect tab.count(css(".delivery")) == 0
+    expect tab.is_visible("No meat has been offered to this village yet this season.")
+    tab.visit("/harvests/1")
+    expect tab.texts(css("h1")) == ["Harvest 1: Oryx"]
+    expect tab.texts(css(".delivery header"))[0] == "North Arrived"
+    expect tab.count(css(".delivery button")) == 0
   })
 }
 

@@ -2,7 +2,7 @@
 import calls { Seen }
 import test_tabs { BrowserTab, css }
 import server/scenarios
-import ./conservancy { Cast, east, north, report, ribs, set_up }
+import ./conservancy { Cast, after_one_harvest, east, north, report, ribs, set_up }
 import ./drafts { NewPortions }
 import ./harvests
 import ./main { play }
@@ -59,6 +59,28 @@ fn expect_both_seasons(cast: Cast) {
 test "a paused village also counts in a season that an earlier release ended"
     with scenarios, test_tabs {
   play_on(:before_paused_counted, expect_both_seasons)
+}
+
+test "a new village counts at once, and no longer does if it's paused before it's offered meat"
+    with scenarios, test_tabs {
+  play(() => {
+    cast = after_one_harvest()
+    south = cast.add_village("South")
+    tab = cast.bo.open_tab("/villages/{south}")
+    expect tab.is_visible("5 households · No representative yet")
+      and tab.is_visible("Number 3 in the line")
+    tab.visit("/")
+    expect shown_spread(tab)
+      == ["Even share 1.78 kg Each, for 45 households", "How even 0% Least 0.00, most 2.00 kg"]
+
+    cast.pause(south)
+    tab.reload()
+    expect shown_spread(tab)
+      == ["Even share 2.00 kg Each, for 40 households", "How even 100% Least 2.00, most 2.00 kg"]
+    expect tab.texts(css(".shares tbody tr"))[2] == "South Paused 5 0.0 kg 0.0 kg 0.00 kg 0"
+    expect tab.texts(css(".bars li")) == ["West 2.00 kg", "North 2.00 kg", "East 2.00 kg"]
+    expect tab.count(css(".rotation li")) == 3 and not tab.has_text(css(".rotation"), "South")
+  })
 }
 
 test "a village counts even if all that it was offered was passed on to it and handed back"

@@ -83,6 +83,28 @@ test "the list counts the deliveries that are still to be confirmed" with scenar
   })
 }
 
+test "the list says that some was handed back, unless a delivery is still to be confirmed"
+    with scenarios, test_tabs {
+  play(() => {
+    cast = after_one_harvest()
+    cast.hand_back(1, north)
+    cast.confirm(1, east, report([(4, 20)]))
+    cast.confirm(1, west, report([(5, 40)]))
+    (tab, harvest) =
+      (cast.bo.open_tab("/harvests"), "Harvest 1: Oryx 1 Mar 2027 Wet season 80.0 kg 1")
+    expect tab.texts(css("tbody tr")) == ["{harvest} Some handed back"]
+
+    expect cast.pass_on(1) == ["Fillet to East", "Ribs to West", "Neck to East"]
+    tab.reload()
+    expect tab.texts(css("tbody tr")) == ["{harvest} 2 to confirm"]
+
+    cast.confirm(1, east, report([(1, 4), (3, 6)]), round: 2)
+    cast.confirm(1, west, report([(2, 10)]), round: 2)
+    tab.reload()
+    expect tab.texts(css("tbody tr")) == ["{harvest} Some handed back"]
+  })
+}
+
 test "a harvest's page says where each portion goes now, and then how that came about"
     with scenarios, test_tabs {
   play(() => {

@@ -4,7 +4,7 @@ import tasks
 import test_tabs { css, wait }
 import server/scenarios
 import ../share/measures { ArrivedWeight }
-import ./conservancy { Cast, east, liver, livers, north, ribs, set_up, west }
+import ./conservancy { Cast, after_one_harvest, east, liver, livers, north, ribs, set_up, west }
 import ./deliveries { Report }
 import ./drafts { NewPortions }
 import ./harvests
@@ -328,6 +328,39 @@ test "one line names all the cuts that a delivery lost, even if it was passed on
         + "portion 2, Tongue, of 3.0 kg; portion 3, Liver, of 1.0 kg (“{missing}”).",
     ]
   })
+}
+
+test "a 0 kg only loses a cut in its own delivery, of two from one harvest"
+    with scenarios, test_tabs {
+  play(() => {
+    cast = after_one_harvest()
+    cast.hand_back(1, north)
+    _ = cast.pass_on(1)
+    before = record_size(cast.bo)
+    cast.confirm(1, east, conservancy.report([(4, 0)], "None came"))
+    expect record_size(cast.bo) == before and cast.line() == ["West", "North", "East"]
+
+    cast.confirm(1, east, conservancy.report([(1, 0), (3, 6)], "None came"), round: 2)
+    expect_passed_on_fillet_is_lost(cast)
+  })
+}
+
+test "a passed-on cut that an earlier release saved as lost is shown the same"
+    with scenarios, test_tabs {
+  play_on(:after_a_passed_on_loss, expect_passed_on_fillet_is_lost)
+}
+
+fn expect_passed_on_fillet_is_lost(cast: Cast) {
+  // Setting up wrote eight lines, and handing back wrote the ninth.
+  expect record_lines(cast.bo, after: 9) == [
+    "Ann: Confirmed East's passed-on delivery from harvest 1 with 1 prized cut lost: "
+      + "portion 1, Fillet, of 4.0 kg (“None came”).",
+  ]
+  expect cast.line() == ["West", "East", "North"] and prized_cuts(cast) == [1, 0, 0]
+  expect cast.bo.open_tab("/").texts(css(".rotation li"))[1] == "2 East 1 cut lost None yet"
+  expect given_back(cast, 1) == [lost_fillet]
+  expect cast.bo.send(Server.deliveries.to_village(east)).map(it => it.lost_cuts) == [[1], []]
+  expect cast.bo.send(Server.deliveries.to_village(north))[0].lost_cuts.is_empty()
 }
 
 test "pausing a village doesn't hide its lost cuts" with scenarios, test_tabs {

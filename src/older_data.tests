@@ -27,6 +27,9 @@ pub type OlderData =
   | before_losses_shown
   // These are the two seasons that evenness.tests plays, with North paused. (5d35b4b)
   | before_paused_counted
+  // After `after_one_harvest`, North handed back, and East confirmed its shoulder and the fillet
+  // that was passed on to it at 0 kg. (7ee87b7)
+  | after_a_passed_on_loss
 
 const saved_files = embed "../test/older_data/"
 

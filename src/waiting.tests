@@ -106,6 +106,28 @@ test "a ranger finds what waits, sees where it would go, and passes it on"
   })
 }
 
+test "passing on and offering each ask first, and then show the harvest" with scenarios, test_tabs {
+  play(() => {
+    cast = after_one_harvest()
+    cast.hand_back(1, north)
+    tab = cast.ranger.open_tab("/harvests/waiting/1")
+    tab.click("Pass on")
+    expect tab.is_visible("Pass on 3 portions, 20.0 kg in all?")
+    expect tab.is_visible("An offer can't be changed or taken back.")
+    tab.click("Offer")
+    expect tab.address() == "/harvests/1"
+    expect tab.is_visible("Passed on. The villages can now see what's coming.")
+
+    tab.visit("/harvests/drafts/{cast.enter([ribs(10)])}")
+    tab.click("Offer to the villages")
+    expect tab.is_visible("Offer 1 portion, 10.0 kg in all?")
+    expect tab.is_visible("Check the weights first. An offer can't be changed or taken back.")
+    tab.click("Offer")
+    expect tab.address() == "/harvests/2"
+    expect tab.is_visible("Offered. The villages can now see what's coming.")
+  })
+}
+
 test "a ranger is stopped if the proposal has changed, or another has offered it"
     with scenarios, test_tabs {
   play(() => {
