@@ -87,7 +87,7 @@ pub fn own_village(db: State, user: User) -> (Int, Village)? {
 
 // Returns the portions that were sent.
 pub fn delivery_to_confirm(db: State, user: User, key: DeliveryKey) -> List<Portion> {
-  place = village(db, user, key.1)
+  place = village(db, user, key.village_id)
   if not represents(user, place) {
     fail calls.forbidden("Only {place.name}'s own representative can confirm its delivery.")
   }
@@ -100,7 +100,7 @@ pub fn may_hand_back(user: User, place: Village) -> Bool {
 }
 
 pub fn delivery_to_hand_back(db: State, user: User, key: DeliveryKey) -> List<Portion> {
-  place = village(db, user, key.1)
+  place = village(db, user, key.village_id)
   if not may_hand_back(user, place) {
     fail calls.forbidden(
       "Only {place.name}'s own representative or the committee can hand back its delivery."
@@ -111,11 +111,10 @@ pub fn delivery_to_hand_back(db: State, user: User, key: DeliveryKey) -> List<Po
 }
 
 fn delivery(db: State, user: User, key: DeliveryKey) -> List<Portion> {
-  (number, village_id, round) = key
-  moves = whereabouts.moves_of(db, number)
-  portions = whereabouts.portions_for(harvest(db, user, number), moves, village_id, round)
+  moves = whereabouts.moves_of(db, key.harvest_number)
+  portions = whereabouts.portions_in(harvest(db, user, key.harvest_number), moves, key)
   if portions.is_empty() {
-    fail calls.not_found("That harvest had nothing for {db.village(village_id).name}.")
+    fail calls.not_found("That harvest had nothing for {db.village(key.village_id).name}.")
   }
 
   portions

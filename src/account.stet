@@ -4,8 +4,8 @@ import server/backend { Password, Session, User }
 import ../share/joining { anyone_may_join }
 import ./access
 import ./account_mail
-import ./ledger
 import ./state { database, State }
+import ./whereabouts
 
 pub type UserName = state.UserName
 
@@ -38,8 +38,10 @@ export query me(user: User, db: State) -> Me {
 fn my_village(db: State, user: User) -> MyVillage? {
   (id, village) = try access.own_village(db, user)
   harvests = access.harvests(db, user)
-  awaited =
-    harvests.sum(((number, harvest)) => ledger.awaited(db, number, harvest).count(it => it == id))
+  awaited = harvests.sum(((number, harvest)) => {
+    whereabouts.awaited(db, number, harvest).count(it => it.village_id == id)
+  })
+
   MyVillage { id, name: village.name, awaited }
 }
 

@@ -9,9 +9,9 @@ pub spec fn offers_in(move: Move) -> [Offer] {
   if move.kind is :passed_on(offers) { offers } else { [] }
 }
 
-pub spec fn is_handed_back(moves: [(Int, Move)], village_id: Int, round: Int) -> Bool {
+pub spec fn is_handed_back(moves: [(Int, Move)], village_id: Int, move_number: Int) -> Bool {
   any (_, move) in moves {
-    move.kind is :handed_back(by, of, _) and by == village_id and of == round
+    move.kind is :handed_back(by, of, _) and by == village_id and of == move_number
   }
 }
 
@@ -23,21 +23,28 @@ pub spec fn left_out(moves: [(Int, Move)]) -> [Int] {
 // been written off.
 pub spec fn places(harvest: Harvest, moves: [(Int, Move)], portion: Portion) -> Int {
   times_held(moves, 0, harvest.offers, portion)
-    + moves.sum(((round, move)) => places_from(moves, round, move, portion))
+    + moves.sum(((move_number, move)) => places_from(moves, move_number, move, portion))
 }
 
-spec fn places_from(moves: [(Int, Move)], round: Int, move: Move, portion: Portion) -> Int {
+spec fn places_from(moves: [(Int, Move)], move_number: Int, move: Move, portion: Portion) -> Int {
   claim result >= 0
 
   match move.kind {
     :handed_back(_, _, _) => 0
-    :passed_on(offers) => times_held(moves, round, offers, portion)
+    :passed_on(offers) => times_held(moves, move_number, offers, portion)
     :written_off(portions, _) => portions.count(it => it == portion)
   }
 }
 
-pub spec fn times_held(moves: [(Int, Move)], round: Int, offers: [Offer], portion: Portion) -> Int {
-  offers.count(it => it.portion == portion and not is_handed_back(moves, it.to.village_id, round))
+pub spec fn times_held(
+  moves: [(Int, Move)],
+  move_number: Int,
+  offers: [Offer],
+  portion: Portion,
+) -> Int {
+  offers.count(
+    it => it.portion == portion and not is_handed_back(moves, it.to.village_id, move_number)
+  )
 }
 
 // Whatever is in no other place is waiting, so nothing is lost.

@@ -30,10 +30,10 @@ export mutation confirm(
 ) {
   claim if succeeds { history.moves_only_its_own_turns(old db, db, village_id) }
 
-  key = (harvest_number, village_id, round)
+  key = DeliveryKey { harvest_number, village_id, move_number: round }
   portions = access.delivery_to_confirm(db, user, key)
   check_awaited(db, key)
-  db.receipts.insert(key, receipt_for(tx, portions, report))
+  db.receipts.insert(key.receipt_key(), receipt_for(tx, portions, report))
   if report.lines.any(line => line.arrived == 0) { record_loss(edit db, tx, key, report.note) }
 }
 
@@ -51,13 +51,10 @@ fn describe_loss(lost: [PrizedCut], note: Str) -> Text {
 }
 
 fn check_awaited(db: State, key: DeliveryKey) {
-  (harvest_number, village_id, round) = key
-  if db.receipts.has(key) {
-    fail calls.invalid("This delivery has already been confirmed.")
-  }
-
-  if whereabouts.is_handed_back(whereabouts.moves_of(db, harvest_number), village_id, round) {
-    fail calls.invalid("This delivery has been handed back.")
+  match whereabouts.stage(db, whereabouts.moves_of(db, key.harvest_number), key) {
+    :awaited => {}
+    :confirmed => fail calls.invalid("This delivery has already been confirmed.")
+    :handed_back => fail calls.invalid("This delivery has been handed back.")
   }
 }
 
@@ -72,9 +69,10 @@ export mutation correct(
 ) -> Report {
   claim if succeeds { history.moves_only_its_own_turns(old db, db, village_id) }
 
-  key = (harvest_number, village_id, round)
+  key = DeliveryKey { harvest_number, village_id, move_number: round }
   portions = access.delivery_to_confirm(db, user, key)
-  saved = db.receipts.get(key) else fail calls.invalid("This delivery hasn't been confirmed yet.")
+  saved = db.receipts.get(key.receipt_key())
+    else fail calls.invalid("This delivery hasn't been confirmed yet.")
   if db.harvests.get(harvest_number)?.season != db.current_season() {
     fail calls.invalid("That season has ended, so this can no longer be corrected.")
   }
@@ -82,16 +80,15 @@ export mutation correct(
   report = change.over(report_of(portions, saved))
   if report == report_of(portions, saved) { return report }
   receipt = receipt_for(tx, portions, report)
-  db.receipts.put(key, receipt)
+  db.receipts.put(key.receipt_key(), receipt)
   delivery = name_of(db, key)
   record.write(edit db, tx, "Corrected {delivery}, {describe_change(db, portions, saved, receipt)}")
   report
 }
 
 fn name_of(db: State, key: DeliveryKey) -> Text {
-  (harvest_number, village_id, round) = key
-  noun = if round == 0 { "delivery" } else { "passed-on delivery" }
-  "{db.village(village_id).name}'s {noun} from harvest {harvest_number}"
+  noun = if key.was_passed_on() { "passed-on delivery" } else { "delivery" }
+  "{db.village(key.village_id).name}'s {noun} from harvest {key.harvest_number}"
 }
 
 fn receipt_for(tx: Tx, portions: [Portion], report: Report) -> Receipt {
@@ -154,7 +151,7 @@ export mutation hand_back(
 ) {
   claim if succeeds and (old db).is_valid() { history.is_fair_change(old db, db) }
 
-  key = (harvest_number, village_id, round)
+  key = DeliveryKey { harvest_number, village_id, move_number: round }
   portions = access.delivery_to_hand_back(db, user, key)
   check_awaited(db, key)
   harvest = access.harvest(db, user, harvest_number)
@@ -167,7 +164,7 @@ export mutation hand_back(
     tx,
     harvest_number,
     harvest,
-    :handed_back(village_id, round, reason),
+    :handed_back(village_id, key.move_number, reason),
   )
   delivery = name_of(db, key)
   record.write(edit db, tx, "Handed back {delivery}: {record.describe(portions)} (“{reason}”).")
@@ -191,7 +188,7 @@ pub data Delivery {
   date: time.Date,
   village_id: Int,
   village: Text,
-  round: Int,
+  round: Int,  // This is its key's `move_number`.
   portions: List<Portion>,
   lost_cuts: List<Int>,  // These are the numbers of the portions whose turns were given back.
   kg: Kg,
@@ -206,38 +203,39 @@ pub data Delivery {
 
 pub fn of_harvest(db: State, user: User, number: Int, harvest: Harvest) -> List<Delivery> {
   moves = whereabouts.moves_of(db, number)
-  whereabouts.deliveries(harvest, moves)
-    .filter_map(((id, round)) => shown(db, user, harvest, moves, (number, id, round)))
+  whereabouts.deliveries(number, harvest, moves).map(key => shown(db, user, harvest, moves, key))
 }
 
-// Returns none if that round had nothing for the village.
 fn shown(
   db: State,
   user: User,
   harvest: Harvest,
   moves: [(Int, Move)],
   key: DeliveryKey,
-) -> Delivery? {
-  (number, village_id, round) = key
-  portions = whereabouts.portions_for(harvest, moves, village_id, round)
-  if portions.is_empty() { return none }
-  (village, receipt) = (db.village(village_id), db.receipts.get(key))
+) -> Delivery {
+  DeliveryKey { harvest_number, village_id, move_number } = key
+  portions = whereabouts.portions_in(harvest, moves, key)
+  (village, receipt) = (db.village(village_id), db.receipts.get(key.receipt_key()))
   (is_theirs, is_open) = (access.represents(user, village), harvest.season == db.current_season())
-  handing_back = handing_back_of(db, moves, key)
-  status = if handing_back is none { status_of(portions, receipt) } else { Status.handed_back }
+  status: Status = match whereabouts.stage(db, moves, key) {
+    :awaited => :awaited
+    :confirmed => status_of(portions, receipt else panic("it's confirmed"))
+    :handed_back => :handed_back
+  }
+
   Delivery {
-    harvest_number: number,
+    harvest_number,
     animals: harvest.details.animals,
     date: harvest.details.date,
     village_id,
     village: db.village_name(harvest.season, village_id),
-    round,
+    round: move_number,
     portions,
     lost_cuts: ledger.lost_in(db, harvest, key, portions),
     kg: portions.sum(portion => portion.weight),
     status,
     confirmation: receipt.map(it => confirmation(db, portions, it)),
-    handing_back,
+    handing_back: handing_back_of(db, moves, key),
     contact: if status is :awaited and not is_theirs { contact(db, user, village) } else { none },
     may_confirm: is_theirs and status is :awaited,
     may_correct: is_theirs and receipt is not none and is_open,
@@ -256,8 +254,7 @@ fn confirmation(db: State, portions: [Portion], receipt: Receipt) -> Confirmatio
 
 fn handing_back_of(db: State, moves: [(Int, Move)], key: DeliveryKey) -> HandingBack? {
   for (_, move) in moves {
-    if move.kind is :handed_back(village_id, round, reason)
-        and (village_id, round) == (key.1, key.2) {
+    if whereabouts.hands_back(move, key) and move.kind is :handed_back(_, _, reason) {
       return HandingBack { reason, author: account.name_of(db, move.author_id), at: move.at }
     }
   }
@@ -270,8 +267,7 @@ fn contact(db: State, user: User, village: Village) -> Contact? {
   Contact { name: account.name_of(db, person_id), phone: try access.phone(db, user, person_id) }
 }
 
-fn status_of(portions: [Portion], found: Receipt?) -> Status {
-  receipt = found else return :awaited
+fn status_of(portions: [Portion], receipt: Receipt) -> Status {
   if is_as_sent(portions, receipt.arrived) { return :arrived }
   if receipt.kg() == 0 { return :missing }
   if receipt.kg() < portions.sum(portion => portion.weight) { :short } else { :different }
@@ -282,10 +278,10 @@ export query to_village(user: User, db: State, village_id: Int) -> List<Delivery
   _ = access.village(db, user, village_id)
   access.harvests(db, user).reversed().flat_map(((number, harvest)) => {
     moves = whereabouts.moves_of(db, number)
-    whereabouts.rounds(moves).reversed().filter_map(round => {
-      key = (number, village_id, round)
-      is_settled = harvest.season != db.current_season() and not ledger.is_awaited(db, moves, key)
-      if is_settled { none } else { shown(db, user, harvest, moves, key) }
-    })
+    is_open = harvest.season == db.current_season()
+    whereabouts.deliveries_to(village_id, number, harvest, moves)
+      .reversed()
+      .filter(key => is_open or whereabouts.stage(db, moves, key) is :awaited)
+      .map(key => shown(db, user, harvest, moves, key))
   })
 }

@@ -6,10 +6,9 @@ import ../share/measures { Kg }
 import ./access
 import ./account
 import ./deliveries { Delivery }
-import ./ledger
 import ./offers { ShownOffer }
 import ./sharing { Portion }
-import ./state { Harvest, HarvestDetails, Move, State }
+import ./state { DeliveryKey, Harvest, HarvestDetails, Move, State }
 import ./whereabouts
 
 pub data ListedHarvest {
@@ -40,7 +39,7 @@ fn listed(db: State, number: Int, harvest: Harvest) -> ListedHarvest {
     season: db.season(harvest.season).name,
     kg: harvest.offers.sum(offer => offer.portion.weight),
     prized_cuts: harvest.offers.count(offer => offer.portion.is_prized),
-    awaited: ledger.awaited(db, number, harvest).size,
+    awaited: whereabouts.awaited(db, number, harvest).size,
     has_moved: not whereabouts.moves_of(db, number).is_empty(),
   }
 }
@@ -73,7 +72,7 @@ export query one(user: User, db: State, number: Int) -> ShownHarvest {
     offered_at: harvest.offered_at,
     offers: harvest.offers.map(offer => offers.shown(db, harvest.season, offer)),
     deliveries: deliveries.of_harvest(db, user, number, harvest),
-    waiting: whereabouts.waiting(harvest, moves),
+    waiting: whereabouts.waiting(number, harvest, moves),
     written_off: whereabouts.written_off(moves),
     moves: List.filled_by(moves.size, i => shown_move(db, harvest, moves[..i], moves[i])),
   }
@@ -82,11 +81,11 @@ export query one(user: User, db: State, number: Int) -> ShownHarvest {
 fn shown_move(db: State, harvest: Harvest, earlier: [(Int, Move)], row: (Int, Move)) -> ShownMove {
   (number, move) = row
   kind: ShownKind = match move.kind {
-    :handed_back(village_id, round, reason) => :handed_back(
-      db.village_name(harvest.season, village_id),
-      whereabouts.portions_for(harvest, earlier, village_id, round),
-      reason,
-    )
+    :handed_back(village_id, move_number, reason) => {
+      key = DeliveryKey { harvest_number: move.harvest_number, village_id, move_number }
+      portions = whereabouts.portions_in(harvest, earlier, key)
+      :handed_back(db.village_name(harvest.season, village_id), portions, reason)
+    }
     :passed_on(passed) => {
       left_out = whereabouts.left_out(earlier)
       :passed_on(

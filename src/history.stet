@@ -4,7 +4,7 @@ part proofs/history
 
 import ./custody { offers_in }
 import ./sharing { Ledger, Offer, Standing }
-import ./state { DeliveryKey, Harvest, Move, PrizedCut, State }
+import ./state { DeliveryKey, Harvest, Move, PrizedCut, Receipt, State }
 
 // Has every prized cut that was ever offered or passed on, oldest first.
 pub spec fn cuts(db: State) -> [PrizedCut] { cuts_among(db.harvests.entries(), db.moves.entries()) }
@@ -18,9 +18,9 @@ pub spec fn cuts_among(harvests: [(Int, Harvest)], moves: [(Int, Move)]) -> [Pri
 
 // These were passed on, from any harvest, after this one was offered and before the next was.
 pub spec fn cuts_passed_after(moves: [(Int, Move)], number: Int) -> [PrizedCut] {
-  (round, move) = moves.last() else return []
+  (move_number, move) = moves.last() else return []
   earlier = cuts_passed_after(moves[..moves.size - 1], number)
-  if move.newest_harvest == number { earlier + passed_cuts(round, move) } else { earlier }
+  if move.newest_harvest == number { earlier + passed_cuts(move_number, move) } else { earlier }
 }
 
 spec fn first_cuts(number: Int, harvest: Harvest) -> [PrizedCut] {
@@ -28,12 +28,17 @@ spec fn first_cuts(number: Int, harvest: Harvest) -> [PrizedCut] {
 }
 
 // Passing on is counted, however old the harvest is.
-spec fn passed_cuts(round: Int, move: Move) -> [PrizedCut] {
-  cuts_in(move.harvest_number, round, offers_in(move), true)
+spec fn passed_cuts(move_number: Int, move: Move) -> [PrizedCut] {
+  cuts_in(move.harvest_number, move_number, offers_in(move), true)
 }
 
 // A confirmation has a weight for each of its village's offers, in their order.
-pub spec fn cuts_in(number: Int, round: Int, offers: [Offer], is_counted: Bool) -> [PrizedCut] {
+pub spec fn cuts_in(
+  number: Int,
+  move_number: Int,
+  offers: [Offer],
+  is_counted: Bool,
+) -> [PrizedCut] {
   require offers.size <= Int.max_value()  // so that a line fits in a PrizedCut
   claim villages_of(result) == turns_in(offers)
 
@@ -41,17 +46,22 @@ pub spec fn cuts_in(number: Int, round: Int, offers: [Offer], is_counted: Bool) 
   (earlier, id) = (offers[..offers.size - 1], offer.to.village_id)
   cut = PrizedCut {
     portion: offer.portion,
-    delivery: (number, id, round),
+    delivery: DeliveryKey { harvest_number: number, village_id: id, move_number },
     line: earlier.count(it => it.to.village_id == id),
     is_counted,
   }
 
-  cuts_in(number, round, earlier, is_counted) + if offer.portion.is_prized { [cut] } else { [] }
+  cuts_in(number, move_number, earlier, is_counted)
+    + if offer.portion.is_prized { [cut] } else { [] }
+}
+
+spec fn receipt_of(db: State, key: DeliveryKey) -> Receipt? {
+  db.receipts.row((key.harvest_number, key.village_id, key.move_number))
 }
 
 // A cut is lost while its confirmation says 0 kg, unless it's from before turns were counted.
 pub spec fn is_lost(db: State, cut: PrizedCut) -> Bool {
-  cut.is_counted and db.receipts.row(cut.delivery)?.arrived.get(cut.line)?.units == 0
+  cut.is_counted and receipt_of(db, cut.delivery)?.arrived.get(cut.line)?.units == 0
 }
 
 pub spec fn without_lost(db: State, some_cuts: [PrizedCut]) -> [PrizedCut] {
@@ -59,10 +69,12 @@ pub spec fn without_lost(db: State, some_cuts: [PrizedCut]) -> [PrizedCut] {
 }
 
 pub spec fn lost_count(db: State, village_id: Int) -> Int {
-  cuts(db).count(cut => cut.delivery.1 == village_id and is_lost(db, cut))
+  cuts(db).count(cut => cut.delivery.village_id == village_id and is_lost(db, cut))
 }
 
-spec fn villages_of(some_cuts: [PrizedCut]) -> [Int] { some_cuts.map(cut => cut.delivery.1) }
+spec fn villages_of(some_cuts: [PrizedCut]) -> [Int] {
+  some_cuts.map(cut => cut.delivery.village_id)
+}
 
 // A lost cut was offered, but isn't a turn.
 spec fn offered(db: State) -> [Int] { villages_of(cuts(db)) }
@@ -78,7 +90,9 @@ pub spec fn turn_count(db: State, village_id: Int) -> Int {
 }
 
 spec fn turns_from(db: State, some_cuts: [PrizedCut], village_id: Int) -> Int {
-  some_cuts.count(cut => cut.delivery.1 == village_id and cut.is_counted and not is_lost(db, cut))
+  some_cuts.count(
+    cut => cut.delivery.village_id == village_id and cut.is_counted and not is_lost(db, cut)
+  )
 }
 
 spec fn cuts_to(offers: [Offer], village_id: Int) -> Int {
@@ -91,7 +105,7 @@ pub proof fn each_cut_counts_once(db: State, village_id: Int) {
   claim if db.is_valid() {
     turns_from(db, cuts(db), village_id)
       == harvests.sum(((number, it)) => turns_from(db, first_cuts(number, it), village_id))
-        + moves.sum(((round, it)) => turns_from(db, passed_cuts(round, it), village_id))
+        + moves.sum(((move_number, it)) => turns_from(db, passed_cuts(move_number, it), village_id))
   }
 
   if not db.is_valid() { return }
@@ -129,8 +143,10 @@ pub spec fn season_weight(db: State, season: Int, village_id: Int) -> Int {
 
 pub spec fn harvest_weight(db: State, number: Int, harvest: Harvest, village_id: Int) -> Int {
   moves = moves_of(db, number)
-  delivery_weight(db, moves, (number, village_id, 0), harvest.offers)
-    + moves.sum(((round, move)) => passed_weight(db, moves, (number, village_id, round), move))
+  first = DeliveryKey { harvest_number: number, village_id, move_number: 0 }
+  delivery_weight(db, moves, first, harvest.offers) + moves.sum(((move_number, move)) => {
+    passed_weight(db, moves, DeliveryKey { ..first, move_number }, move)
+  })
 }
 
 pub spec fn passed_weight(db: State, moves: [(Int, Move)], key: DeliveryKey, move: Move) -> Int {
@@ -145,10 +161,10 @@ pub spec fn delivery_weight(
   key: DeliveryKey,
   offers: [Offer],
 ) -> Int {
-  match db.receipts.row(key) {
+  match receipt_of(db, key) {
     some(receipt) => receipt.arrived.sum(weight => weight.units)
-    none if custody.is_handed_back(moves, key.1, key.2) => 0
-    none => offered_weight(offers, key.1)
+    none if custody.is_handed_back(moves, key.village_id, key.move_number) => 0
+    none => offered_weight(offers, key.village_id)
   }
 }
 

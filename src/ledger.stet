@@ -4,7 +4,7 @@ import ../share/measures { Kg }
 import ./custody
 import ./history
 import ./sharing { Ledger, Offer, Portion, Standing }
-import ./state { DeliveryKey, Harvest, Move, PrizedCut, State, Village }
+import ./state { DeliveryKey, Harvest, Move, PrizedCut, State, Village, first_offers }
 import ./whereabouts
 
 // What the next harvest will be shared by.
@@ -19,8 +19,8 @@ pub fn current(db: State) -> Ledger {
   kept = without_lost(db, cuts)
   Ledger {
     standings: standings(db, villages, harvests_in(db, db.current_season())),
-    offered: cuts.map(cut => cut.village_id()),
-    turns: kept.map(cut => cut.village_id()),
+    offered: cuts.map(cut => cut.delivery.village_id),
+    turns: kept.map(cut => cut.delivery.village_id),
     counts: turn_counts(db, kept),
   }
 }
@@ -87,8 +87,10 @@ pub fn counted_kg(db: State, number: Int, harvest: Harvest, village_id: Int) -> 
   claim result.units == history.harvest_weight(db, number, harvest, village_id)
 
   moves = whereabouts.moves_of(db, number)
-  delivery_kg(db, moves, (number, village_id, 0), harvest.offers)
-    + moves.sum(((round, move)) => passed_kg(db, moves, (number, village_id, round), move))
+  first = DeliveryKey { harvest_number: number, village_id, move_number: first_offers }
+  delivery_kg(db, moves, first, harvest.offers) + moves.sum(((move_number, move)) => {
+    passed_kg(db, moves, DeliveryKey { ..first, move_number }, move)
+  })
 }
 
 fn passed_kg(db: State, moves: [(Int, Move)], key: DeliveryKey, move: Move) -> Kg {
@@ -102,10 +104,9 @@ fn passed_kg(db: State, moves: [(Int, Move)], key: DeliveryKey, move: Move) -> K
 fn delivery_kg(db: State, moves: [(Int, Move)], key: DeliveryKey, offers: [Offer]) -> Kg {
   claim result.units == history.delivery_weight(db, moves, key, offers)
 
-  (_, village_id, round) = key
-  if db.receipts.get(key) is some(receipt) { return receipt.kg() }
-  if whereabouts.is_handed_back(moves, village_id, round) { return 0 }
-  offers.filter(it => it.to.village_id == village_id).sum(it => it.portion.weight)
+  if db.receipts.get(key.receipt_key()) is some(receipt) { return receipt.kg() }
+  if whereabouts.is_handed_back(moves, key) { return 0 }
+  offers.filter(it => it.to.village_id == key.village_id).sum(it => it.portion.weight)
 }
 
 // ## Prized cuts
@@ -119,7 +120,7 @@ pub fn prized_cuts(db: State) -> List<PrizedCut> {
   for done, (number, harvest) in harvests {
     invariant so_far == history.cuts_among(harvests[..done], moves)
 
-    so_far += cuts_in(number, 0, harvest.offers, harvest.counts_turns)
+    so_far += cuts_in(number, first_offers, harvest.offers, harvest.counts_turns)
     so_far += cuts_passed_after(moves, number)
   }
 
@@ -130,33 +131,28 @@ fn cuts_passed_after(moves: [(Int, Move)], number: Int) -> List<PrizedCut> {
   claim result == history.cuts_passed_after(moves, number)
 
   var so_far = List<PrizedCut>()
-  for done, (round, move) in moves {
+  for done, (move_number, move) in moves {
     invariant so_far == history.cuts_passed_after(moves[..done], number)
 
     if move.newest_harvest == number {
-      so_far += cuts_in(move.harvest_number, round, move.offers(), true)
+      so_far += cuts_in(move.harvest_number, move_number, move.offers(), true)
     }
   }
 
   so_far
 }
 
-fn cuts_in(number: Int, round: Int, offers: [Offer], is_counted: Bool) -> List<PrizedCut> {
-  claim result == history.cuts_in(number, round, offers, is_counted)
+fn cuts_in(number: Int, move_number: Int, offers: [Offer], is_counted: Bool) -> List<PrizedCut> {
+  claim result == history.cuts_in(number, move_number, offers, is_counted)
 
   var so_far = List<PrizedCut>()
   for done, offer in offers {
-    invariant so_far == history.cuts_in(number, round, offers[..done], is_counted)
+    invariant so_far == history.cuts_in(number, move_number, offers[..done], is_counted)
 
     if not offer.portion.is_prized { continue }
-    id = offer.to.village_id
-    line = offers[..done].count(it => it.to.village_id == id)
-    so_far.push(PrizedCut {
-      portion: offer.portion,
-      delivery: (number, id, round),
-      line,
-      is_counted,
-    })
+    delivery = whereabouts.delivery_with(number, move_number, offer)
+    line = offers[..done].count(it => it.to.village_id == delivery.village_id)
+    so_far.push(PrizedCut { portion: offer.portion, delivery, line, is_counted })
   }
 
   so_far
@@ -179,7 +175,9 @@ pub fn lost_cuts(db: State) -> List<PrizedCut> {
 pub fn is_lost(db: State, cut: PrizedCut) -> Bool {
   claim result == history.is_lost(db, cut)
 
-  cut.is_counted and db.receipts.get(cut.delivery) is some(it) and it.arrived[cut.line] == 0
+  cut.is_counted
+    and db.receipts.get(cut.delivery.receipt_key()) is some(it)
+    and it.arrived[cut.line] == 0
 }
 
 // Gives the numbers of the lost cuts among a delivery's portions.
@@ -189,7 +187,7 @@ pub fn lost_in(
   delivery: DeliveryKey,
   portions: [Portion],
 ) -> List<Int> {
-  is_counted = harvest.counts_turns or delivery.2 > 0
+  is_counted = harvest.counts_turns or delivery.was_passed_on()
   var numbers = List<Int>()
   for line, portion in portions {
     if portion.is_prized and is_lost(db, PrizedCut { portion, delivery, line, is_counted }) {
@@ -205,7 +203,7 @@ fn turn_counts(db: State, kept: [PrizedCut]) -> Map<Int, Int> {
   claim history.are_true_counts(db, result)
 
   villages = db.villages.all().to_list()
-  counted = kept.filter(cut => cut.is_counted).map(cut => cut.village_id())
+  counted = kept.filter(cut => cut.is_counted).map(cut => cut.delivery.village_id)
   var counts = Map<Int, Int>()
   for done, (id, village) in villages {
     invariant every it, count in counts {
@@ -227,19 +225,7 @@ pub fn starting_turns(db: State) -> Int {
   sharing.par(turn_counts(db, without_lost(db, prized_cuts(db))))
 }
 
-// ## What's outstanding
-
-// Gives the village of each of a harvest's deliveries that hasn't been confirmed or handed back.
-pub fn awaited(db: State, number: Int, harvest: Harvest) -> List<Int> {
-  moves = whereabouts.moves_of(db, number)
-  whereabouts.deliveries(harvest, moves)
-    .filter(((id, round)) => is_awaited(db, moves, (number, id, round)))
-    .map(((id, _)) => id)
-}
-
-pub fn is_awaited(db: State, moves: [(Int, Move)], key: DeliveryKey) -> Bool {
-  not db.receipts.has(key) and not whereabouts.is_handed_back(moves, key.1, key.2)
-}
+// ## What's waiting
 
 // Gives the numbers of the open season's harvests that have portions waiting.
 pub fn with_waiting(db: State) -> List<Int> {
@@ -250,7 +236,7 @@ pub fn with_waiting(db: State) -> List<Int> {
 
   harvests_in(db, db.current_season())
     .filter(((number, harvest)) => {
-      not whereabouts.waiting(harvest, whereabouts.moves_of(db, number)).is_empty()
+      not whereabouts.waiting(number, harvest, whereabouts.moves_of(db, number)).is_empty()
     })
     .map(((number, _)) => number)
 }

@@ -77,7 +77,7 @@ export query of_season(user: User, db: State, number: Int?) -> Overview? {
     season: seasons.listed(season_number, season),
     shares,
     waiting_kg: harvests.sum(((it, harvest)) => {
-      whereabouts.waiting(harvest, whereabouts.moves_of(db, it)).sum(portion => portion.weight)
+      whereabouts.waiting(it, harvest, whereabouts.moves_of(db, it)).sum(portion => portion.weight)
     }),
     written_off_kg: harvests.sum(((it, _)) => {
       whereabouts.written_off(whereabouts.moves_of(db, it)).sum(portion => portion.weight)
@@ -149,12 +149,12 @@ fn share(
   var awaited_kg = Kg.units(0), prized_cuts = 0, was_offered = false
   for (number, harvest) in harvests {
     moves = whereabouts.moves_of(db, number)
-    for round in whereabouts.rounds(moves) {
-      portions = whereabouts.portions_for(harvest, moves, id, round)
-      if not portions.is_empty() { was_offered = true }
-      lost = ledger.lost_in(db, harvest, (number, id, round), portions)
+    for key in whereabouts.deliveries_to(id, number, harvest, moves) {
+      was_offered = true
+      portions = whereabouts.portions_in(harvest, moves, key)
+      lost = ledger.lost_in(db, harvest, key, portions)
       prized_cuts += portions.count(it => it.is_prized) - lost.size
-      if ledger.is_awaited(db, moves, (number, id, round)) {
+      if whereabouts.stage(db, moves, key) is :awaited {
         awaited_kg += portions.sum(it => it.weight)
       }
     }
@@ -230,17 +230,17 @@ fn place(
     village: db.village(village_id).name,
     last: cuts.get(village_id),
     owed: current.turns_owed(village_id),
-    lost: lost.count(cut => cut.village_id() == village_id),
+    lost: lost.count(cut => cut.delivery.village_id == village_id),
   }
 }
 
 fn last_cuts(db: State) -> Map<Int, LastCut> {
   var cuts = Map<Int, LastCut>()
   for _, cut in reverse ledger.prized_cuts(db) {
-    if cuts.has(cut.village_id()) or ledger.is_lost(db, cut) { continue }
-    date = db.harvests.read(cut.delivery.0, it => it.details.date)
+    if cuts.has(cut.delivery.village_id) or ledger.is_lost(db, cut) { continue }
+    date = db.harvests.read(cut.delivery.harvest_number, it => it.details.date)
       else panic("a harvest is never removed")
-    cuts[cut.village_id()] = LastCut { cut: cut.portion.cut, date }
+    cuts[cut.delivery.village_id] = LastCut { cut: cut.portion.cut, date }
   }
 
   cuts

@@ -59,7 +59,7 @@ fn places(db: State, number: Int, harvest: Harvest, all: [Delivery]) -> List<(Po
   })
 
   held
-    + whereabouts.waiting(harvest, moves).map(it => (it, Place { status: "Waiting" }))
+    + whereabouts.waiting(number, harvest, moves).map(it => (it, Place { status: "Waiting" }))
     + whereabouts.written_off(moves).map(it => (it, Place { status: "Written off" }))
 }
 

@@ -125,20 +125,22 @@ fn is_offered_in_time(before: State, after: State) -> Bool {
 }
 
 fn portions_in(db: State, key: DeliveryKey) -> List<Portion> {
-  (number, village_id, round) = key
-  harvest = db.harvests.get(number) else return []
-  whereabouts.portions_for(harvest, whereabouts.moves_of(db, number), village_id, round)
+  harvest = db.harvests.get(key.harvest_number) else return []
+  whereabouts.portions_in(harvest, whereabouts.moves_of(db, key.harvest_number), key)
+}
+
+fn is_handed_back(db: State, key: DeliveryKey) -> Bool {
+  whereabouts.is_handed_back(whereabouts.moves_of(db, key.harvest_number), key)
 }
 
 fn waiting_from(db: State, number: Int) -> List<Portion> {
   harvest = db.harvests.get(number) else return []
-  whereabouts.waiting(harvest, whereabouts.moves_of(db, number))
+  whereabouts.waiting(number, harvest, whereabouts.moves_of(db, number))
 }
 
 fn guard_receipts(before: State, after: State, edit tx: Tx) {
   by_representative = after.receipts.all_changes(before.receipts, (key, _, receipt) => {
-    (_, village_id, _) = key
-    before.villages.get(village_id) is some(village)
+    before.villages.get(delivery_of(key).village_id) is some(village)
       and village.representative_id == tx.user_id
       and receipt?.representative_id == tx.user_id
   })
@@ -148,7 +150,7 @@ fn guard_receipts(before: State, after: State, edit tx: Tx) {
   proved require kept_by_representative
 
   is_complete = after.receipts.all_changes(before.receipts, (key, _, receipt) => {
-    sent = portions_in(before, key)
+    sent = portions_in(before, delivery_of(key))
     not sent.is_empty() and receipt?.arrived.size == sent.size
   })
 
@@ -156,7 +158,8 @@ fn guard_receipts(before: State, after: State, edit tx: Tx) {
   proved require kept_is_complete
 
   corrected_openly = after.receipts.all_changes(before.receipts, (key, old_receipt, _) => {
-    is_open = before.harvests.get(key.0)?.season == before.current_season()
+    is_open =
+      before.harvests.get(delivery_of(key).harvest_number)?.season == before.current_season()
     old_receipt is none or (is_open and after.record.size() > before.record.size())
   })
 
@@ -203,11 +206,12 @@ fn guard_hand_backs(before: State, after: State, edit tx: Tx) {
   proved require kept_by_its_own
 
   was_awaited = after.moves.all_changes(before.moves, (_, _, move) => {
-    some(Move { harvest_number: number, kind: :handed_back(village_id, round, _), .. }) =
+    some(Move { harvest_number, kind: :handed_back(village_id, move_number, _), .. }) =
       move else return true
-    not portions_in(before, (number, village_id, round)).is_empty()
-      and not whereabouts.is_handed_back(whereabouts.moves_of(before, number), village_id, round)
-      and not after.receipts.has((number, village_id, round))
+    key = DeliveryKey { harvest_number, village_id, move_number }
+    not portions_in(before, key).is_empty()
+      and not is_handed_back(before, key)
+      and not after.receipts.has(key.receipt_key())
   })
 
   kept_was_awaited = tx.keeps_rule("only a delivery that's awaited is handed back", was_awaited)
@@ -215,8 +219,7 @@ fn guard_hand_backs(before: State, after: State, edit tx: Tx) {
 
   // By the rule above, one that has already been confirmed wasn't handed back.
   is_still_theirs = after.receipts.all_changes(before.receipts, (key, old_receipt, _) => {
-    old_receipt is not none
-      or not whereabouts.is_handed_back(whereabouts.moves_of(before, key.0), key.1, key.2)
+    old_receipt is not none or not is_handed_back(before, delivery_of(key))
   })
 
   kept_is_still_theirs =

@@ -80,10 +80,6 @@ pub data Harvest {
   counts_turns: Bool = false,
 }
 
-pub fn Harvest.portions_for(self, village_id: Int) -> List<Portion> {
-  @offers.filter(offer => offer.to.village_id == village_id).map(offer => offer.portion)
-}
-
 pub data HarvestIndexes { season: store.Index<Int> }
 
 pub HarvestIndexes is store.Indexes<Int, Harvest> {
@@ -92,9 +88,25 @@ pub HarvestIndexes is store.Indexes<Int, Harvest> {
 
 pub type Note = Text where it.char_count() <= 300, "Keep this to 300 characters."
 
-// A delivery's harvest, village and round. Round 0 is the harvest's first offers, and each later
-// round has the number of the move that passed it on.
-pub type DeliveryKey = (Int, Int, Int)
+// Tells a delivery from every other. `move_number` is that of the move that passed it on, or else
+// `first_offers`. Calls and their answers have always named it `round`.
+pub data DeliveryKey { harvest_number: Int, village_id: Int, move_number: Int }
+
+pub DeliveryKey is Ordered
+
+pub const first_offers = 0  // No move has this number.
+
+pub fn DeliveryKey.was_passed_on(self) -> Bool { @move_number != first_offers }
+
+// This is a DeliveryKey as it's saved. To save the record itself would take an upgrade of the data.
+pub type ReceiptKey = (Int, Int, Int)
+
+pub fn DeliveryKey.receipt_key(self) -> ReceiptKey { (@harvest_number, @village_id, @move_number) }
+
+fn delivery_of(key: ReceiptKey) -> DeliveryKey {
+  (harvest_number, village_id, move_number) = key
+  DeliveryKey { harvest_number, village_id, move_number }
+}
 
 // A representative's confirmation. `arrived` has a weight for each of the delivery's portions, in
 // the order that they were offered.
@@ -102,11 +114,9 @@ pub data Receipt { arrived: List<ArrivedWeight>, note: Note, representative_id: 
 
 pub fn Receipt.kg(self) -> Kg { @arrived.sum(weight => weight) }
 
-// One offer of a prized cut, which is worked out from the rows and isn't saved. `line` is its place
+// One offer of a prized cut, which is worked out from the rows and isn't saved. `line` is its index
 // in its receipt's `arrived`. `is_counted` is only false if it's from before turns were counted.
 pub data PrizedCut { portion: Portion, delivery: DeliveryKey, line: Int, is_counted: Bool }
-
-pub fn PrizedCut.village_id(self) -> Int { @delivery.1 }
 
 pub type Reason = Text
   where not it.is_blank() and it.char_count() <= 300, "Say why, in up to 300 characters."
@@ -122,7 +132,7 @@ pub data Move {
 }
 
 pub type MoveKind =
-  | handed_back(village_id: Int, round: Int, reason: Reason)
+  | handed_back(village_id: Int, move_number: Int, reason: Reason)
   | passed_on(offers: List<Offer>)
   | written_off(portions: List<Portion>, reason: Reason)
 
@@ -155,13 +165,13 @@ pub type State {
   pub record: store.Table<Int, Entry> = store.Table(),
 
   pub drafts: store.Table<Text, DraftHarvest> = store.Table(),  // by id
-  pub receipts: store.Table<DeliveryKey, Receipt> = store.Table(),
+  pub receipts: store.Table<ReceiptKey, Receipt> = store.Table(),
 }
 
-pub State is store.Tables { receipts as store.key_version(2, by: in_first_round) }
+pub State is store.Tables { receipts as store.key_version(2, by: of_first_offers) }
 
 // Receipts were saved by harvest and village until meat could be passed on.
-fn in_first_round(key: (Int, Int)) -> DeliveryKey? { (key.0, key.1, 0) }
+fn of_first_offers(key: (Int, Int)) -> ReceiptKey? { (key.0, key.1, first_offers) }
 
 // The newest season is the one that's open. This is 0 until the first has started.
 pub fn State.current_season(self) -> Int { @seasons.size() }

@@ -13,7 +13,7 @@ import ./whereabouts
 // Nothing waits once a season has ended.
 fn portions_of(db: State, number: Int, harvest: Harvest) -> List<Portion> {
   if harvest.season != db.current_season() { return [] }
-  whereabouts.waiting(harvest, whereabouts.moves_of(db, number))
+  whereabouts.waiting(number, harvest, whereabouts.moves_of(db, number))
 }
 
 pub data ListedWaiting { key harvest_number: Int, details: HarvestDetails, portions: List<Portion> }

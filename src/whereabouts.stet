@@ -4,7 +4,7 @@ import server/backend { Tx }
 import ./custody
 import ./history
 import ./sharing { Offer, Portion }
-import ./state { Harvest, Move, MoveKind, State }
+import ./state { DeliveryKey, Harvest, Move, MoveKind, State, first_offers }
 
 pub fn moves_of(db: State, number: Int) -> List<(Int, Move)> {
   claim identical(result, history.moves_of(db, number))
@@ -56,34 +56,79 @@ pub fn add_move(edit db: State, tx: Tx, harvest_number: Int, harvest: Harvest, k
 
 // ## Deliveries
 
-// Gives each delivery's village and round, in that order, even if it was handed back.
-pub fn deliveries(harvest: Harvest, moves: [(Int, Move)]) -> List<(Int, Int)> {
-  first = harvest.offers.map(it => (it.to.village_id, 0))
-  later = moves.flat_map(((round, move)) => move.offers().map(it => (it.to.village_id, round)))
+// Gives all of a harvest's deliveries, even those that were handed back. They go by village, and
+// then oldest first.
+pub fn deliveries(
+  harvest_number: Int,
+  harvest: Harvest,
+  moves: [(Int, Move)],
+) -> List<DeliveryKey> {
+  first = harvest.offers.map(offer => delivery_with(harvest_number, first_offers, offer))
+  later = moves.flat_map(((move_number, move)) => {
+    move.offers().map(offer => delivery_with(harvest_number, move_number, offer))
+  })
+
   Set.of(first + later).keys().sorted()
 }
 
-pub fn rounds(moves: [(Int, Move)]) -> List<Int> {
-  [0] + moves.filter(((_, move)) => move.kind is :passed_on(_)).map(((round, _)) => round)
-}
-
-pub fn portions_for(
+// Gives just one village's, oldest first.
+pub fn deliveries_to(
+  village_id: Int,
+  harvest_number: Int,
   harvest: Harvest,
   moves: [(Int, Move)],
-  village_id: Int,
-  round: Int,
-) -> List<Portion> {
-  if round == 0 { return harvest.portions_for(village_id) }
-  (_, move) = moves.first_where(it => it.0 == round) else return []
-  move.offers().filter(it => it.to.village_id == village_id).map(it => it.portion)
+) -> List<DeliveryKey> {
+  var numbers: List<Int> = if has_any_for(harvest.offers, village_id) { [first_offers] } else { [] }
+  for (move_number, move) in moves {
+    if has_any_for(move.offers(), village_id) { numbers.push(move_number) }
+  }
+
+  numbers.map(move_number => DeliveryKey { harvest_number, village_id, move_number })
 }
 
-pub fn is_handed_back(moves: [(Int, Move)], village_id: Int, round: Int) -> Bool {
-  claim result == custody.is_handed_back(moves, village_id, round)
+fn has_any_for(offers: [Offer], village_id: Int) -> Bool {
+  offers.any(it => it.to.village_id == village_id)
+}
 
-  moves.any(
-    ((_, move)) => move.kind is :handed_back(by, of, _) and by == village_id and of == round
-  )
+pub fn delivery_with(harvest_number: Int, move_number: Int, offer: Offer) -> DeliveryKey {
+  DeliveryKey { harvest_number, village_id: offer.to.village_id, move_number }
+}
+
+// This is empty if there's no such delivery.
+pub fn portions_in(harvest: Harvest, moves: [(Int, Move)], key: DeliveryKey) -> List<Portion> {
+  offers_made(harvest, moves, key.move_number)
+    .filter(it => it.to.village_id == key.village_id)
+    .map(it => it.portion)
+}
+
+fn offers_made(harvest: Harvest, moves: [(Int, Move)], move_number: Int) -> [Offer] {
+  if move_number == first_offers { return harvest.offers }
+  at = moves.find_where(((number, _)) => number == move_number) else return []
+  moves[at].1.offers()
+}
+
+pub type Stage = awaited | confirmed | handed_back
+
+pub fn stage(db: State, moves: [(Int, Move)], key: DeliveryKey) -> Stage {
+  if db.receipts.has(key.receipt_key()) { return :confirmed }
+  if is_handed_back(moves, key) { :handed_back } else { :awaited }
+}
+
+pub fn awaited(db: State, number: Int, harvest: Harvest) -> List<DeliveryKey> {
+  moves = moves_of(db, number)
+  deliveries(number, harvest, moves).filter(key => stage(db, moves, key) is :awaited)
+}
+
+pub fn is_handed_back(moves: [(Int, Move)], key: DeliveryKey) -> Bool {
+  claim result == custody.is_handed_back(moves, key.village_id, key.move_number)
+
+  moves.any(((_, move)) => hands_back(move, key))
+}
+
+pub fn hands_back(move: Move, key: DeliveryKey) -> Bool {
+  move.kind is :handed_back(village_id, move_number, _)
+    and village_id == key.village_id
+    and move_number == key.move_number
 }
 
 // Gives the village of each delivery that was handed back.
@@ -96,28 +141,40 @@ pub fn left_out(moves: [(Int, Move)]) -> List<Int> {
 // ## Portions
 
 // These are in the order that they were first decided.
-pub fn waiting(harvest: Harvest, moves: [(Int, Move)]) -> List<Portion> {
+pub fn waiting(number: Int, harvest: Harvest, moves: [(Int, Move)]) -> List<Portion> {
   claim result == custody.waiting(harvest, moves)
 
   if moves.is_empty() { return [] }
-  harvest.offers.map(it => it.portion).filter(portion => not is_placed(harvest, moves, portion))
+  harvest.offers
+    .map(it => it.portion)
+    .filter(portion => not is_placed(number, harvest, moves, portion))
 }
 
-fn is_placed(harvest: Harvest, moves: [(Int, Move)], portion: Portion) -> Bool {
+fn is_placed(number: Int, harvest: Harvest, moves: [(Int, Move)], portion: Portion) -> Bool {
   claim result == (custody.places(harvest, moves, portion) != 0)
 
-  is_held(moves, 0, harvest.offers, portion) or moves.any(((round, move)) => match move.kind {
-    :handed_back(_, _, _) => false
-    :passed_on(offers) => is_held(moves, round, offers, portion)
-    :written_off(portions, _) => portions.has(portion)
-  })
+  is_held(moves, number, first_offers, harvest.offers, portion)
+    or moves.any(((move_number, move)) => match move.kind {
+      :handed_back(_, _, _) => false
+      :passed_on(offers) => is_held(moves, number, move_number, offers, portion)
+      :written_off(portions, _) => portions.has(portion)
+    })
 }
 
-// Whether the portion is still with a village that this round offered it to.
-fn is_held(moves: [(Int, Move)], round: Int, offers: [Offer], portion: Portion) -> Bool {
-  claim result == (custody.times_held(moves, round, offers, portion) > 0)
+// Whether the portion is still with a village that these offers sent it to.
+fn is_held(
+  moves: [(Int, Move)],
+  number: Int,
+  move_number: Int,
+  offers: [Offer],
+  portion: Portion,
+) -> Bool {
+  claim result == (custody.times_held(moves, move_number, offers, portion) > 0)
 
-  offers.any(it => it.portion == portion and not is_handed_back(moves, it.to.village_id, round))
+  offers.any(
+    it => it.portion == portion
+      and not is_handed_back(moves, delivery_with(number, move_number, it))
+  )
 }
 
 pub fn written_off(moves: [(Int, Move)]) -> List<Portion> {

@@ -48,7 +48,10 @@ pub proof fn earlier_village_is_left_out(harvest: Harvest, moves: [(Int, Move)],
   claim left_out(moves).has(offer.to.village_id)
 
   prove places(harvest, moves, offer.portion) == 0
-  prove every (round, move) in moves { places_from(moves, round, move, offer.portion) == 0 }
+  prove every (move_number, move) in moves {
+    places_from(moves, move_number, move, offer.portion) == 0
+  }
+
   prove times_held(moves, 0, harvest.offers, offer.portion) == 0
-  prove any round: Int { is_handed_back(moves, offer.to.village_id, round) }
+  prove any move_number: Int { is_handed_back(moves, offer.to.village_id, move_number) }
 }

@@ -238,9 +238,9 @@ proof fn cuts_add_up(db: State, harvests: [(Int, Harvest)], moves: [(Int, Move)]
 
   claim turns_from(db, cuts_among(harvests, moves), id)
     == harvests.sum(((number, it)) => turns_from(db, first_cuts(number, it), id))
-      + moves.sum(((round, move)) => {
+      + moves.sum(((move_number, move)) => {
         is_among = harvests.any(it => it.0 == move.newest_harvest)
-        if is_among { turns_from(db, passed_cuts(round, move), id) } else { 0 }
+        if is_among { turns_from(db, passed_cuts(move_number, move), id) } else { 0 }
       })
 
   (number, _) = harvests.last() else return
@@ -249,8 +249,12 @@ proof fn cuts_add_up(db: State, harvests: [(Int, Harvest)], moves: [(Int, Move)]
 }
 
 proof fn passed_cuts_add_up(db: State, moves: [(Int, Move)], number: Int, id: Int) {
-  claim turns_from(db, cuts_passed_after(moves, number), id) == moves.sum(((round, move)) => {
-    if move.newest_harvest == number { turns_from(db, passed_cuts(round, move), id) } else { 0 }
+  claim turns_from(db, cuts_passed_after(moves, number), id) == moves.sum(((move_number, move)) => {
+    if move.newest_harvest == number {
+      turns_from(db, passed_cuts(move_number, move), id)
+    } else {
+      0
+    }
   })
 
   if not moves.is_empty() { passed_cuts_add_up(db, moves[..moves.size - 1], number, id) }
