@@ -39,7 +39,8 @@ fn my_village(db: State, user: User) -> MyVillage? {
   (id, village) = try access.own_village(db, user)
   harvests = access.harvests(db, user)
   awaited = harvests.sum(((number, harvest)) => {
-    whereabouts.awaited(db, number, harvest).count(it => it.village_id == id)
+    moves = whereabouts.moves_of(db, number)
+    whereabouts.awaited(db, number, harvest, moves).count(it => it.village_id == id)
   })
 
   MyVillage { id, name: village.name, awaited }

@@ -34,12 +34,14 @@ export mutation confirm(
   portions = access.delivery_to_confirm(db, user, key)
   check_awaited(db, key)
   db.receipts.insert(key.receipt_key(), receipt_for(tx, portions, report))
-  if report.lines.any(line => line.arrived == 0) { record_loss(edit db, tx, key, report.note) }
+  record_loss(edit db, tx, key, access.harvest(db, user, harvest_number), report.note)
 }
 
 // Nobody checks a 0 kg, and for a prized cut it wins another turn, so members have to see it.
-fn record_loss(edit db: State, tx: Tx, key: DeliveryKey, note: Str) {
-  lost = ledger.lost_cuts(db).filter(cut => cut.delivery == key)
+fn record_loss(edit db: State, tx: Tx, key: DeliveryKey, harvest: Harvest, note: Str) {
+  moves = whereabouts.moves_of(db, key.harvest_number)
+  cuts = ledger.cuts_of(key.harvest_number, harvest, moves).filter(cut => cut.delivery == key)
+  lost = ledger.only_lost(db, cuts)
   if lost.is_empty() { return }
   delivery = name_of(db, key)
   record.write(edit db, tx, "Confirmed {delivery} with {describe_loss(lost, note)}")
@@ -203,7 +205,20 @@ pub data Delivery {
 
 pub fn of_harvest(db: State, user: User, number: Int, harvest: Harvest) -> List<Delivery> {
   moves = whereabouts.moves_of(db, number)
-  whereabouts.deliveries(number, harvest, moves).map(key => shown(db, user, harvest, moves, key))
+  all_shown(db, user, harvest, moves, whereabouts.deliveries(number, harvest, moves))
+}
+
+// The keys are all from this harvest.
+fn all_shown(
+  db: State,
+  user: User,
+  harvest: Harvest,
+  moves: [(Int, Move)],
+  keys: [DeliveryKey],
+) -> List<Delivery> {
+  first = keys.first() else return []
+  lost = ledger.only_lost(db, ledger.cuts_of(first.harvest_number, harvest, moves))
+  keys.map(key => shown(db, user, harvest, moves, lost, key))
 }
 
 fn shown(
@@ -211,6 +226,7 @@ fn shown(
   user: User,
   harvest: Harvest,
   moves: [(Int, Move)],
+  lost: [PrizedCut],
   key: DeliveryKey,
 ) -> Delivery {
   DeliveryKey { harvest_number, village_id, move_number } = key
@@ -231,7 +247,7 @@ fn shown(
     village: db.village_name(harvest.season, village_id),
     round: move_number,
     portions,
-    lost_cuts: ledger.lost_in(db, harvest, key, portions),
+    lost_cuts: lost.filter(cut => cut.delivery == key).map(cut => cut.portion.number),
     kg: portions.sum(portion => portion.weight),
     status,
     confirmation: receipt.map(it => confirmation(db, portions, it)),
@@ -279,9 +295,9 @@ export query to_village(user: User, db: State, village_id: Int) -> List<Delivery
   access.harvests(db, user).reversed().flat_map(((number, harvest)) => {
     moves = whereabouts.moves_of(db, number)
     is_open = harvest.season == db.current_season()
-    whereabouts.deliveries_to(village_id, number, harvest, moves)
+    keys = whereabouts.deliveries_to(village_id, number, harvest, moves)
       .reversed()
       .filter(key => is_open or whereabouts.stage(db, moves, key) is :awaited)
-      .map(key => shown(db, user, harvest, moves, key))
+    all_shown(db, user, harvest, moves, keys)
   })
 }

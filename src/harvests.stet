@@ -31,6 +31,7 @@ export query list(user: User, db: State) -> List<ListedHarvest> {
 }
 
 fn listed(db: State, number: Int, harvest: Harvest) -> ListedHarvest {
+  moves = whereabouts.moves_of(db, number)
   ListedHarvest {
     number,
     title: "Harvest {number}: {harvest.details.animals}",
@@ -39,8 +40,8 @@ fn listed(db: State, number: Int, harvest: Harvest) -> ListedHarvest {
     season: db.season(harvest.season).name,
     kg: harvest.offers.sum(offer => offer.portion.weight),
     prized_cuts: harvest.offers.count(offer => offer.portion.is_prized),
-    awaited: whereabouts.awaited(db, number, harvest).size,
-    has_moved: not whereabouts.moves_of(db, number).is_empty(),
+    awaited: whereabouts.awaited(db, number, harvest, moves).size,
+    has_moved: not moves.is_empty(),
   }
 }
 

@@ -23,6 +23,12 @@ pub spec fn cuts_passed_after(moves: [(Int, Move)], number: Int) -> [PrizedCut] 
   if move.newest_harvest == number { earlier + passed_cuts(move_number, move) } else { earlier }
 }
 
+// These are just one harvest's, given its own moves.
+pub spec fn cuts_of(number: Int, harvest: Harvest, moves: [(Int, Move)]) -> [PrizedCut] {
+  first_cuts(number, harvest)
+    + moves.flat_map(((move_number, move)) => passed_cuts(move_number, move))
+}
+
 spec fn first_cuts(number: Int, harvest: Harvest) -> [PrizedCut] {
   cuts_in(number, 0, harvest.offers, harvest.counts_turns)
 }
@@ -40,7 +46,7 @@ pub spec fn cuts_in(
   is_counted: Bool,
 ) -> [PrizedCut] {
   require offers.size <= Int.max_value()  // so that a line fits in a PrizedCut
-  claim villages_of(result) == turns_in(offers)
+  claim villages_of(result) == offered_in(offers)
 
   offer = offers.last() else return []
   (earlier, id) = (offers[..offers.size - 1], offer.to.village_id)
@@ -76,11 +82,13 @@ spec fn villages_of(some_cuts: [PrizedCut]) -> [Int] {
   some_cuts.map(cut => cut.delivery.village_id)
 }
 
-// A lost cut was offered, but isn't a turn.
+// These give the village of each prized cut. A lost cut was offered, but isn't a turn.
 spec fn offered(db: State) -> [Int] { villages_of(cuts(db)) }
 spec fn turns(db: State) -> [Int] { villages_of(without_lost(db, cuts(db))) }
 
-spec fn turns_in(offers: [Offer]) -> [Int] {
+// This is `offered`, for just these offers. None of them is lost when it's made, so each is then a
+// turn too.
+spec fn offered_in(offers: [Offer]) -> [Int] {
   offers.filter(it => it.portion.is_prized).map(it => it.to.village_id)
 }
 
@@ -294,7 +302,7 @@ spec fn goes_by_turns(db: State, offers: [Offer], left_out: [Int]) -> Bool {
 
 // A village that's left out only gets its first cut, and only once the rest have all had theirs.
 spec fn stops_a_second_cut(db: State, earlier: [Offer], left_out: [Int], village_id: Int) -> Bool {
-  so_far = offered(db) + turns_in(earlier)
+  so_far = offered(db) + offered_in(earlier)
   not so_far.has(village_id) and every (id, other) in db.villages.entries() {
     other.is_paused or left_out.has(id) or so_far.has(id)
   }
@@ -304,7 +312,7 @@ spec fn stops_a_second_cut(db: State, earlier: [Offer], left_out: [Int], village
 // whether or not any was lost. Of those that aren't left out, none has had fewer turns, and each
 // that has had as many has waited no longer.
 spec fn has_the_turn(db: State, earlier: [Offer], left_out: [Int], village_id: Int) -> Bool {
-  so_far = offered(db) + turns_in(earlier)
+  so_far = offered(db) + offered_in(earlier)
   if so_far.has(village_id) {
     every (id, other) in db.villages.entries() {
       lead = count_after(db, earlier, village_id) - count_after(db, earlier, id)
@@ -320,7 +328,7 @@ spec fn has_the_turn(db: State, earlier: [Offer], left_out: [Int], village_id: I
 
 // The other village has had a turn since each of this one's.
 spec fn has_waited_as_long(db: State, earlier: [Offer], village_id: Int, other_id: Int) -> Bool {
-  so_far = turns(db) + turns_in(earlier)
+  so_far = turns(db) + offered_in(earlier)
   every last in 0..so_far.size {
     if so_far[last] == village_id {
       any since in last..so_far.size { so_far[since] == other_id }

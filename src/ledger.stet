@@ -3,7 +3,7 @@
 import ../share/measures { Kg }
 import ./custody
 import ./history
-import ./sharing { Ledger, Offer, Portion, Standing }
+import ./sharing { Ledger, Offer, Standing }
 import ./state { DeliveryKey, Harvest, Move, PrizedCut, State, Village, first_offers }
 import ./whereabouts
 
@@ -120,7 +120,7 @@ pub fn prized_cuts(db: State) -> List<PrizedCut> {
   for done, (number, harvest) in harvests {
     invariant so_far == history.cuts_among(harvests[..done], moves)
 
-    so_far += cuts_in(number, first_offers, harvest.offers, harvest.counts_turns)
+    so_far += first_cuts(number, harvest)
     so_far += cuts_passed_after(moves, number)
   }
 
@@ -134,12 +134,27 @@ fn cuts_passed_after(moves: [(Int, Move)], number: Int) -> List<PrizedCut> {
   for done, (move_number, move) in moves {
     invariant so_far == history.cuts_passed_after(moves[..done], number)
 
-    if move.newest_harvest == number {
-      so_far += cuts_in(move.harvest_number, move_number, move.offers(), true)
-    }
+    if move.newest_harvest == number { so_far += passed_cuts(move_number, move) }
   }
 
   so_far
+}
+
+// These are just one harvest's, whether they were first offered or passed on.
+pub fn cuts_of(number: Int, harvest: Harvest, moves: [(Int, Move)]) -> List<PrizedCut> {
+  claim result == history.cuts_of(number, harvest, moves)
+
+  first_cuts(number, harvest)
+    + moves.flat_map(((move_number, move)) => passed_cuts(move_number, move))
+}
+
+fn first_cuts(number: Int, harvest: Harvest) -> List<PrizedCut> {
+  cuts_in(number, first_offers, harvest.offers, harvest.counts_turns)
+}
+
+// Passing on is counted, however old the harvest is.
+fn passed_cuts(move_number: Int, move: Move) -> List<PrizedCut> {
+  cuts_in(move.harvest_number, move_number, move.offers(), true)
 }
 
 fn cuts_in(number: Int, move_number: Int, offers: [Offer], is_counted: Bool) -> List<PrizedCut> {
@@ -158,17 +173,16 @@ fn cuts_in(number: Int, move_number: Int, offers: [Offer], is_counted: Bool) -> 
   so_far
 }
 
-fn without_lost(db: State, cuts: [PrizedCut]) -> List<PrizedCut> {
+pub fn without_lost(db: State, cuts: [PrizedCut]) -> List<PrizedCut> {
   claim result == history.without_lost(db, cuts)
 
   cuts.filter(cut => not is_lost(db, cut))
 }
 
-// These are from every season, oldest first.
-pub fn lost_cuts(db: State) -> List<PrizedCut> {
-  claim result == history.cuts(db).filter(cut => history.is_lost(db, cut))
+pub fn only_lost(db: State, cuts: [PrizedCut]) -> List<PrizedCut> {
+  claim result == cuts.filter(cut => history.is_lost(db, cut))
 
-  prized_cuts(db).filter(cut => is_lost(db, cut))
+  cuts.filter(cut => is_lost(db, cut))
 }
 
 // This goes by the confirmation as it is now, so a correction has nothing to undo.
@@ -178,24 +192,6 @@ pub fn is_lost(db: State, cut: PrizedCut) -> Bool {
   cut.is_counted
     and db.receipts.get(cut.delivery.receipt_key()) is some(it)
     and it.arrived[cut.line] == 0
-}
-
-// Gives the numbers of the lost cuts among a delivery's portions.
-pub fn lost_in(
-  db: State,
-  harvest: Harvest,
-  delivery: DeliveryKey,
-  portions: [Portion],
-) -> List<Int> {
-  is_counted = harvest.counts_turns or delivery.was_passed_on()
-  var numbers = List<Int>()
-  for line, portion in portions {
-    if portion.is_prized and is_lost(db, PrizedCut { portion, delivery, line, is_counted }) {
-      numbers.push(portion.number)
-    }
-  }
-
-  numbers
 }
 
 fn turn_counts(db: State, kept: [PrizedCut]) -> Map<Int, Int> {

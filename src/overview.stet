@@ -118,7 +118,13 @@ fn shares_of(
 
   standings = ledger.standings(db, villages, harvests)
   by_need = sharing.least_first(standings)
-  shares = by_need.map(standing => share(db, villages, harvests, standing))
+  counts = Counts {
+    offered: villages_offered(db, harvests),
+    awaited_kg: awaited_kg_by_village(db, harvests),
+    prized_cuts: prized_cuts_by_village(db, harvests),
+  }
+
+  shares = by_need.map(standing => share(villages, counts, standing))
   prove every it in standings {
     it.kg.units == history.season_weight(db, season, it.village_id)
   }
@@ -135,42 +141,61 @@ fn shares_of(
   shares
 }
 
-fn share(
-  db: State,
-  villages: [(Int, Village)],
-  harvests: [(Int, Harvest)],
-  standing: Standing,
-) -> Share {
+// These go by the villages' ids. A village with nothing to count is missing.
+data Counts { offered: Set<Int>, awaited_kg: Map<Int, Kg>, prized_cuts: Map<Int, Int> }
+
+fn share(villages: [(Int, Village)], counts: Counts, standing: Standing) -> Share {
   claim (result.id, result.households, result.kg)
     == (standing.village_id, standing.households, standing.kg)
 
   Standing { village_id: id, households, kg } = standing
   (_, village) = villages.first_where(it => it.0 == id) else panic("it's one of those villages")
-  var awaited_kg = Kg.units(0), prized_cuts = 0, was_offered = false
-  for (number, harvest) in harvests {
-    moves = whereabouts.moves_of(db, number)
-    for key in whereabouts.deliveries_to(id, number, harvest, moves) {
-      was_offered = true
-      portions = whereabouts.portions_in(harvest, moves, key)
-      lost = ledger.lost_in(db, harvest, key, portions)
-      prized_cuts += portions.count(it => it.is_prized) - lost.size
-      if whereabouts.stage(db, moves, key) is :awaited {
-        awaited_kg += portions.sum(it => it.weight)
-      }
-    }
-  }
-
   Share {
     id,
     name: village.name,
     is_paused: village.is_paused,
-    is_compared: was_offered or not village.is_paused,
+    is_compared: counts.offered.has(id) or not village.is_paused,
     households,
     kg,
-    awaited_kg,
+    awaited_kg: counts.awaited_kg.get(id) else 0,
     per_household: per_household(kg, households),
-    prized_cuts,
+    prized_cuts: counts.prized_cuts.get(id) else 0,
   }
+}
+
+fn villages_offered(db: State, harvests: [(Int, Harvest)]) -> Set<Int> {
+  var offered = Set<Int>()
+  for (number, harvest) in harvests {
+    moves = whereabouts.moves_of(db, number)
+    for key in whereabouts.deliveries(number, harvest, moves) { offered.add(key.village_id) }
+  }
+
+  offered
+}
+
+fn awaited_kg_by_village(db: State, harvests: [(Int, Harvest)]) -> Map<Int, Kg> {
+  var totals = Map<Int, Kg>()
+  for (number, harvest) in harvests {
+    moves = whereabouts.moves_of(db, number)
+    for key in whereabouts.awaited(db, number, harvest, moves) {
+      portions = whereabouts.portions_in(harvest, moves, key)
+      totals.get_or_insert(key.village_id, 0) += portions.sum(it => it.weight)
+    }
+  }
+
+  totals
+}
+
+fn prized_cuts_by_village(db: State, harvests: [(Int, Harvest)]) -> Map<Int, Int> {
+  var counts = Map<Int, Int>()
+  for (number, harvest) in harvests {
+    cuts = ledger.cuts_of(number, harvest, whereabouts.moves_of(db, number))
+    for cut in ledger.without_lost(db, cuts) {
+      counts.get_or_insert(cut.delivery.village_id, 0) += 1
+    }
+  }
+
+  counts
 }
 
 fn spread(standings: [Standing]) -> Spread? {
@@ -208,7 +233,8 @@ fn steps(db: State, villages: [(Int, Village)], harvests: [(Int, Harvest)]) -> L
 fn places(db: State) -> (List<Place>, List<Place>) {
   claim has_true_losses(db, result.0) and has_true_losses(db, result.1)
 
-  (current, cuts, lost) = (ledger.current(db), last_cuts(db), ledger.lost_cuts(db))
+  (current, cuts, lost) =
+    (ledger.current(db), last_cuts(db), ledger.only_lost(db, ledger.prized_cuts(db)))
   paused = db.villages.all().to_list().filter(((_, village)) => village.is_paused)
   (
     current.rotation().map(standing => place(db, current, cuts, lost, standing.village_id)),

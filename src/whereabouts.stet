@@ -114,8 +114,12 @@ pub fn stage(db: State, moves: [(Int, Move)], key: DeliveryKey) -> Stage {
   if is_handed_back(moves, key) { :handed_back } else { :awaited }
 }
 
-pub fn awaited(db: State, number: Int, harvest: Harvest) -> List<DeliveryKey> {
-  moves = moves_of(db, number)
+pub fn awaited(
+  db: State,
+  number: Int,
+  harvest: Harvest,
+  moves: [(Int, Move)],
+) -> List<DeliveryKey> {
   deliveries(number, harvest, moves).filter(key => stage(db, moves, key) is :awaited)
 }
 

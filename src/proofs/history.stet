@@ -112,14 +112,14 @@ proof fn earlier_cut_was_offered(db: State, number: Int, harvest: Harvest, offer
     any (it, _) in harvests { it == move.newest_harvest }
   }
 
-  prove turns_in(harvest.offers).has(offer.to.village_id)
-    or any (_, move) in moves { turns_in(offers_in(move)).has(offer.to.village_id) }
+  prove offered_in(harvest.offers).has(offer.to.village_id)
+    or any (_, move) in moves { offered_in(offers_in(move)).has(offer.to.village_id) }
 }
 
 proof fn every_cut_is_listed(harvests: [(Int, Harvest)], moves: [(Int, Move)], village_id: Int) {
   claim every (number, harvest) in harvests {
-    is_its = turns_in(harvest.offers).has(village_id) or any (_, move) in moves {
-      move.newest_harvest == number and turns_in(offers_in(move)).has(village_id)
+    is_its = offered_in(harvest.offers).has(village_id) or any (_, move) in moves {
+      move.newest_harvest == number and offered_in(offers_in(move)).has(village_id)
     }
 
     if is_its { villages_of(cuts_among(harvests, moves)).has(village_id) }
@@ -132,7 +132,7 @@ proof fn every_cut_is_listed(harvests: [(Int, Harvest)], moves: [(Int, Move)], v
 
 proof fn every_passed_cut_is_listed(moves: [(Int, Move)], number: Int, village_id: Int) {
   claim every (_, move) in moves {
-    if move.newest_harvest == number and turns_in(offers_in(move)).has(village_id) {
+    if move.newest_harvest == number and offered_in(offers_in(move)).has(village_id) {
       villages_of(cuts_passed_after(moves, number)).has(village_id)
     }
   }
