@@ -1,14 +1,14 @@
 // How evenly a season has gone, which every member may see.
 import fields
-import time
 import server/backend { User }
 import ../share/measures { Kg, KgPerHousehold, per_household }
 import ./access
 import ./history
 import ./ledger
+import ./rotation { Place }
 import ./seasons { ListedSeason }
-import ./sharing { Ledger, Standing }
-import ./state { Harvest, PrizedCut, State, Village }
+import ./sharing { Standing }
+import ./state { Harvest, State, Village }
 import ./whereabouts
 
 // One village's season. `kg` includes what's still awaited, and `prized_cuts` leaves out lost ones.
@@ -38,11 +38,6 @@ pub data Spread {
 
 pub data Step { key harvest_number: Int, spread: Spread }
 
-// A village's place in the line for prized cuts, the last of its cuts that wasn't lost, how many
-// turns it's owed, and how many of its cuts from any season are lost.
-pub data Place { key village_id: Int, village: Text, last: LastCut?, owed: Int, lost: Int }
-pub data LastCut { cut: Text, date: time.Date }
-
 pub data Overview {
   season: ListedSeason,
   shares: List<Share>,  // The village with the least per household is first.
@@ -64,7 +59,8 @@ export query of_season(user: User, db: State, number: Int?) -> Overview? {
   }
 
   claim if succeeds and result is some(overview) {
-    has_true_losses(db, overview.rotation) and has_true_losses(db, overview.paused_in_line)
+    rotation.has_true_losses(db, overview.rotation)
+      and rotation.has_true_losses(db, overview.paused_in_line)
   }
 
   (season_number, season) = try access.season(db, user, number)
@@ -72,7 +68,7 @@ export query of_season(user: User, db: State, number: Int?) -> Overview? {
   harvests = ledger.harvests_in(db, season_number)
   shares = shares_of(db, season_number, villages, harvests)
   compared = villages.filter(((id, _)) => shares.any(it => it.id == id and it.is_compared))
-  (rotation, paused_in_line) = if season.ending is none { places(db) } else { ([], []) }
+  (in_line, paused_in_line) = if season.ending is none { rotation.places(db) } else { ([], []) }
   Overview {
     season: seasons.listed(season_number, season),
     shares,
@@ -84,7 +80,7 @@ export query of_season(user: User, db: State, number: Int?) -> Overview? {
     }),
     spread: spread(ledger.standings(db, compared, harvests)),
     steps: steps(db, compared, harvests),
-    rotation,
+    rotation: in_line,
     paused_in_line,
   }
 }
@@ -98,10 +94,6 @@ spec fn are_true(db: State, season: Int, villages: [(Int, Village)], shares: [Sh
     and every share in shares {
       share.kg.units == history.season_weight(db, season, share.id)
     }
-}
-
-spec fn has_true_losses(db: State, line: [Place]) -> Bool {
-  every it in line { it.lost == history.lost_count(db, it.village_id) }
 }
 
 fn shares_of(
@@ -226,48 +218,4 @@ fn steps(db: State, villages: [(Int, Village)], harvests: [(Int, Harvest)]) -> L
   }
 
   so_far
-}
-
-// Gives the villages that are in line, and then those that are paused but are owed turns or have
-// lost cuts.
-fn places(db: State) -> (List<Place>, List<Place>) {
-  claim has_true_losses(db, result.0) and has_true_losses(db, result.1)
-
-  (current, cuts, lost) =
-    (ledger.current(db), last_cuts(db), ledger.only_lost(db, ledger.prized_cuts(db)))
-  paused = db.villages.all().to_list().filter(((_, village)) => village.is_paused)
-  (
-    current.rotation().map(standing => place(db, current, cuts, lost, standing.village_id)),
-    paused
-      .map(((id, _)) => place(db, current, cuts, lost, id))
-      .filter(it => it.owed > 0 or it.lost > 0),
-  )
-}
-
-fn place(
-  db: State,
-  current: Ledger,
-  cuts: Map<Int, LastCut>,
-  lost: [PrizedCut],
-  village_id: Int,
-) -> Place {
-  Place {
-    village_id,
-    village: db.village(village_id).name,
-    last: cuts.get(village_id),
-    owed: current.turns_owed(village_id),
-    lost: lost.count(cut => cut.delivery.village_id == village_id),
-  }
-}
-
-fn last_cuts(db: State) -> Map<Int, LastCut> {
-  var cuts = Map<Int, LastCut>()
-  for _, cut in reverse ledger.prized_cuts(db) {
-    if cuts.has(cut.delivery.village_id) or ledger.is_lost(db, cut) { continue }
-    date = db.harvests.read(cut.delivery.harvest_number, it => it.details.date)
-      else panic("a harvest is never removed")
-    cuts[cut.delivery.village_id] = LastCut { cut: cut.portion.cut, date }
-  }
-
-  cuts
 }

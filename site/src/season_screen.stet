@@ -3,8 +3,9 @@ import icons { Icon }
 import extra/data_table
 import ../../share/measures { KgPerHousehold }
 import ../../src/account { MyVillage }
-import ../../src/overview { Overview, Place, Share, Spread }
+import ../../src/overview { Overview, Share, Spread }
 import ../../src/report
+import ../../src/rotation { Place }
 import ../../src/seasons { ListedSeason }
 import ./layout { Shell }
 import ./season_header { SeasonHeader }
