@@ -4,13 +4,15 @@ import time
 import server/scenarios { TestClient }
 import ../share/measures { ArrivedWeight, Households, Kg, Weight }
 import ./account { signed_in }
-import ./deliveries { Line, Report, Status }
+import ./arrivals { Line, Report }
+import ./deliveries
 import ./drafts { NewPortions }
 import ./harvests
 import ./offers { Plan }
 import ./overview { Overview }
 import ./people { invited }
 import ./seasons
+import ./shown_deliveries { Status }
 import ./state { HarvestDetails, Name }
 import ./villages { Details }
 import ./waiting { Proposal }

@@ -2,10 +2,12 @@ import calls { Seen }
 import tasks
 import test_tabs { becomes_true, css, wait }
 import server/scenarios { anonymous, power_loss, start }
+import ../share/measures { ArrivedWeight, Kg }
 import ./conservancy { Cast, after_one_harvest, east, liver, north, report, ribs, set_up, west }
 import ./harvests
 import ./main { play }
 import ./people { id_of }
+import ./shown_deliveries { Status }
 
 // Harvest 1 sends portion 1 (3 kg) to North, portion 2 (2 kg) to East, and 30 kg to West.
 fn with_a_harvest() -> Cast {

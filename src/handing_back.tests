@@ -4,11 +4,12 @@ import tasks
 import test_tabs { css, wait }
 import server/scenarios
 import ./conservancy { after_one_harvest, east, north, report, ribs, west }
-import ./deliveries { Status }
+import ./deliveries
 import ./main { play }
 import ./people { invited }
 import ./record
 import ./account
+import ./shown_deliveries { Status }
 
 test "a delivery that's handed back counts as nothing, but its prized cut stays counted"
     with scenarios {

@@ -5,9 +5,9 @@ import server/backend { User }
 import ../share/measures { Kg }
 import ./access
 import ./account
-import ./deliveries { Delivery }
 import ./offers { ShownOffer }
 import ./sharing { Portion }
+import ./shown_deliveries { Delivery }
 import ./state { DeliveryKey, Harvest, HarvestDetails, Move, State }
 import ./whereabouts
 
@@ -72,7 +72,7 @@ export query one(user: User, db: State, number: Int) -> ShownHarvest {
     ranger: account.name_of(db, harvest.ranger_id),
     offered_at: harvest.offered_at,
     offers: harvest.offers.map(offer => offers.shown(db, harvest.season, offer)),
-    deliveries: deliveries.of_harvest(db, user, number, harvest),
+    deliveries: shown_deliveries.of_harvest(db, user, number, harvest),
     waiting: whereabouts.waiting(number, harvest, moves),
     written_off: whereabouts.written_off(moves),
     moves: List.filled_by(moves.size, i => shown_move(db, harvest, moves[..i], moves[i])),

@@ -4,6 +4,7 @@ import server/scenarios
 import ./conservancy { after_one_harvest, east, liver, north, report, ribs, set_up, west }
 import ./main { play }
 import ./waiting
+import ./deliveries
 
 test "a ranger sees where each portion goes and why, and offers them" with scenarios, test_tabs {
   play(() => {

@@ -3,8 +3,9 @@
 import calls { Edit, Seen }
 import server/scenarios { TestClient }
 import ../share/measures { ArrivedWeight, Kg, KgPerHousehold, Weight, max_portions }
+import ./arrivals { Report }
 import ./conservancy { Cast, liver, report, ribs, set_up, west }
-import ./deliveries { Report }
+import ./deliveries
 import ./main { play }
 import ./overview { Spread }
 import ./harvests

@@ -4,8 +4,9 @@ import tasks
 import test_tabs { css, wait }
 import server/scenarios
 import ../share/measures { ArrivedWeight }
+import ./arrivals { Report }
 import ./conservancy { Cast, after_one_harvest, east, liver, livers, north, ribs, set_up, west }
-import ./deliveries { Report }
+import ./deliveries
 import ./drafts { NewPortions }
 import ./harvests
 import ./main { play, restart }

@@ -2,9 +2,9 @@
 import csv
 import server/backend { User }
 import ./access
-import ./deliveries { Delivery }
 import ./ledger
 import ./sharing { Portion }
+import ./shown_deliveries { Delivery }
 import ./state { Harvest, State }
 import ./whereabouts
 
@@ -32,7 +32,7 @@ export query spreadsheet(user: User, db: State, season: Int) -> Text {
   var sheet = csv.Writer.for_people(',', columns.map(((_, format)) => format))
   sheet.write_row(columns.map(((heading, _)) => heading))
   for (number, harvest) in ledger.harvests_in(db, season) {
-    all = deliveries.of_harvest(db, user, number, harvest)
+    all = shown_deliveries.of_harvest(db, user, number, harvest)
     handed_back = all.filter(it => it.status is :handed_back).sorted_by(it => it.round)
     for (portion, place) in places(db, number, harvest, all) {
       villages = handed_back.filter(it => it.portions.has(portion)).map(it => it.village)

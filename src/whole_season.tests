@@ -5,8 +5,9 @@ import server/scenarios { TestClient, move_clock }
 
 import ../share/measures { Households, Kg, Weight }
 import ./account { signed_in }
+import ./arrivals { Line, Report }
 import ./conservancy { add_represented }
-import ./deliveries { Line, Report }
+import ./deliveries
 import ./drafts { NewPortions }
 import ./main { play }
 import ./offers

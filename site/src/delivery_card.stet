@@ -3,8 +3,10 @@ import icons { Icon }
 import widgets/dialog { Dialog }
 import widgets/toasts
 import ../../share/measures { Kg }
-import ../../src/deliveries { Contact, Delivery, Line, Report, Status }
+import ../../src/arrivals { Line, Report }
+import ../../src/deliveries
 import ../../src/sharing { Portion }
+import ../../src/shown_deliveries { Contact, Delivery, Status }
 import ./layout { DialogButtons, ReasonField }
 import ./offer_table { PortionName }
 import ./report_dialogs { CorrectionDialog, DifferenceDialog }

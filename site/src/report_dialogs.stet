@@ -1,7 +1,9 @@
 // A representative's forms for saying how much of each portion arrived.
 import editing { Draft }
 import widgets/dialog { Dialog }
-import ../../src/deliveries { Delivery, Report }
+import ../../src/arrivals { Report }
+import ../../src/deliveries
+import ../../src/shown_deliveries { Delivery }
 import ./layout { DialogButtons }
 import ./offer_table { PortionName }
 import ./words

@@ -1,6 +1,7 @@
 // One village's deliveries. This is where its representative confirms them.
-import ../../src/deliveries { Delivery }
+import ../../src/deliveries
 import ../../src/overview { Overview }
+import ../../src/shown_deliveries { Delivery }
 import ../../src/villages { ListedVillage }
 import ./delivery_card { DeliveryCard }
 import ./layout { Shell }
