@@ -17,6 +17,12 @@ pub fn may_represent(person: members.Member) -> Bool {
   person.role >= Role.member.rank() and not person.disabled
 }
 
+pub fn check_can_give(role: Role) {
+  if role is :waiting {
+    fail calls.invalid("To keep someone out, disable their account.")
+  }
+}
+
 fn check_member(user: User) {
   if not is_member(user) {
     fail calls.forbidden("You've joined. Now ask the committee to let you in.")

@@ -15,6 +15,7 @@ import server/password_reset
 import server/private_rows
 import server/saved_state
 import ./access
+import ./invitations
 import ./people
 import ./routes
 import ./state { database }
@@ -23,12 +24,12 @@ import ./state { database }
 claim never uses private_rows.read_as except [access.phone]
 
 // Only these change an account's role or access, and each claims that it's recorded.
-claim never uses members.set_role except [people.set_role, people.Invitation.save]
+claim never uses members.set_role except [people.set_role, invitations.Invitation.save]
 claim never uses members.disable except [people.set_disabled]
 claim never uses members.enable except [people.set_disabled]
-claim never uses members.withdraw_invitation except [people.withdraw_invitation]
+claim never uses members.withdraw_invitation except [invitations.remove_invitee]
 claim never uses members.remove_account
-claim never uses password_reset.invite except [people.Invitation.save]
+claim never uses password_reset.invite except [invitations.Invitation.save]
 
 fn main() {
   system.private_file_modes()  // so that this machine's other users can't read what it saves

@@ -7,15 +7,15 @@ import calls { Seen }
 import fields
 import server/backend { After, Staff, Tx }
 import server/members { Member }
-import server/password_reset
 import ./access
 import ./account
 import ./account { UserName }
 import ./account_mail
-import ./record
+import ./invitations { Invitation }
+import ./people_record
 import ./roles
 import ./roles { Role }
-import ./state { database, State, Village }
+import ./state { database, State }
 import ./villages
 
 // If the role went to whoever joined first, a stranger could take over a new server. If none of the
@@ -71,22 +71,6 @@ export mutation invite(_: Staff, name: UserName, email: Text, role: Role) -> Aft
   After(Invitation { name, email, role })
 }
 
-data Invitation { name: UserName, email: Text, role: Role }
-
-Invitation is backend.Change {
-  fn save(self, staff: Staff, edit db: State, edit tx: Tx) {
-    claim if succeeds { has_new_line(old db, db) }
-
-    check_can_give(@role)
-    member = password_reset.invite(edit tx, @email, members.as_staff(staff), database)
-    members.set_role(edit tx, member.id, @role.rank(), members.as_staff(staff), database)
-
-    record.write(edit db, tx, describe_invitation(db, member, self))
-    db.names.put(member.id, @name)
-    db.inviters.put(member.id, tx.user_id)
-  }
-}
-
 // ## Decisions about someone
 
 // How an account stood when one of the committee decided about it. Each decision takes this, so
@@ -104,6 +88,7 @@ fn check_unchanged(tx: Tx, id: Str, seen: Seen<Admission>) -> Member {
   member
 }
 
+// Withdraws the invitation of someone who has yet to accept it.
 export mutation withdraw(
   staff: Staff,
   edit db: State,
@@ -111,58 +96,9 @@ export mutation withdraw(
   id: Text,
   seen: Seen<Admission>,
 ) {
-  claim if succeeds { has_new_line(old db, db) }
+  claim if succeeds { people_record.has_new_line(old db, db) }
 
-  withdraw_invitation(staff, edit db, edit tx, check_unchanged(tx, id, seen))
-}
-
-// Removes someone who hasn't accepted, which ends their link and frees their address.
-fn withdraw_invitation(staff: Staff, edit db: State, edit tx: Tx, invitee: Member) {
-  claim if succeeds { has_new_line(old db, db) }
-
-  id = invitee.id
-  members.withdraw_invitation(edit tx, id, members.as_staff(staff), database)
-  (name, role) = (account.name_of(db, id), roles.with_rank(invitee.role))
-  record.write(edit db, tx, "Withdrew {name}'s invitation to be {title(role)}.")
-  villages.dismiss_representative(edit db, tx, id)
-  db.names.remove(id)
-  db.inviters.remove(id)
-}
-
-// Otherwise someone who has left the committee could come back by another address of theirs.
-fn withdraw_invitations_from(staff: Staff, edit db: State, edit tx: Tx, sender_id: Str) {
-  for (id, inviter_id) in db.inviters.all().to_list() {
-    invariant only_withdraws(old db, db, tx.user_id)
-    invariant has_new_line(old db, db)
-      or (identical(db, old db) and tx.members.get(sender_id) == (old tx).members.get(sender_id))
-
-    if inviter_id == sender_id and tx.members.get(id) is some(invitee) and invitee.invited {
-      withdraw_invitation(staff, edit db, edit tx, invitee)
-    }
-  }
-}
-
-// All that withdrawals do to the rows, which shows that any number of them keep the store's rules.
-spec fn only_withdraws(before: State, after: State, author_id: Str) -> Bool {
-  State { names, inviters, villages: places, record: lines, .. } = after
-  identical(after, State { ..before, names, inviters, villages: places, record: lines })
-    and (every id: Text {
-      names.row(id) is none or names.row(id) == before.names.row(id)
-    })
-    and (every id: Text {
-      inviters.row(id) is none or inviters.row(id) == before.inviters.row(id)
-    })
-    and places.count_in(:all) == before.villages.count_in(:all)
-    and (every id: Int {
-      was = before.villages.row(id)
-      places.row(id) == was
-        or places.row(id) == was.map(it => Village { ..it, representative_id: none })
-    })
-    and every number: Int {
-      was = before.record.row(number)
-      identical(lines.row(number), was)
-        or (was is none and lines.row(number)?.author_id == author_id)
-    }
+  invitations.remove_invitee(staff, edit db, edit tx, check_unchanged(tx, id, seen))
 }
 
 // Giving someone a role is also how they're let in.
@@ -175,20 +111,14 @@ export mutation set_role(
   role: Role,
 ) {
   claim if succeeds {
-    is_on_record((old tx).members.get(id), tx.members.get(id), old db, db)
+    people_record.has_change((old tx).members.get(id), tx.members.get(id), old db, db)
   }
 
-  check_can_give(role)
+  access.check_can_give(role)
   was = check_unchanged(tx, id, seen)
   members.set_role(edit tx, id, role.rank(), members.as_staff(staff), database)
-  record_change(edit db, tx, id, was)
-  if role is not :committee { withdraw_invitations_from(staff, edit db, edit tx, id) }
-}
-
-fn check_can_give(role: Role) {
-  if role is :waiting {
-    fail calls.invalid("To keep someone out, disable their account.")
-  }
+  people_record.write_change(edit db, tx, id, was)
+  if role is not :committee { invitations.end_with_sender(staff, edit db, edit tx, id) }
 }
 
 // For someone who has left. They're signed out and can't sign in, and their rows stay.
@@ -201,7 +131,7 @@ export mutation set_disabled(
   is_disabled: Bool,
 ) {
   claim if succeeds {
-    is_on_record((old tx).members.get(id), tx.members.get(id), old db, db)
+    people_record.has_change((old tx).members.get(id), tx.members.get(id), old db, db)
   }
 
   was = check_unchanged(tx, id, seen)
@@ -211,76 +141,9 @@ export mutation set_disabled(
     members.enable(edit tx, id, members.as_staff(staff), database)
   }
 
-  record_change(edit db, tx, id, was)
+  people_record.write_change(edit db, tx, id, was)
   if is_disabled {
     villages.dismiss_representative(edit db, tx, id)
-    withdraw_invitations_from(staff, edit db, edit tx, id)
+    invitations.end_with_sender(staff, edit db, edit tx, id)
   }
-}
-
-// ## What the record says
-
-spec fn has_new_line(before: State, after: State) -> Bool {
-  after.record.count_in(:all) > before.record.count_in(:all)
-}
-
-// A change to an account's role or access adds a line, unless it still has no role.
-spec fn is_on_record(was: Member?, now: Member?, before: State, after: State) -> Bool {
-  (was?.role == now?.role and was?.disabled == now?.disabled)
-    or now?.role == Role.waiting.rank()
-    or has_new_line(before, after)
-}
-
-// Members aren't told of someone who only asked to join.
-fn record_change(edit db: State, tx: Tx, id: Str, was: Member) {
-  now = tx.members.get(id) else panic("only a withdrawal removes an account")
-  is_same = now.role == was.role and now.disabled == was.disabled
-  if is_same or now.role == Role.waiting.rank() { return }
-  record.write(
-    edit db,
-    tx,
-    describe_change(account.name_of(db, id), admission_of(was), admission_of(now)),
-  )
-}
-
-// Each decision changes either the role or the access.
-fn describe_change(name: Str, was: Admission, now: Admission) -> Text {
-  role = title(now.role)
-  if now.is_disabled != was.is_disabled {
-    return if now.is_disabled { "Disabled {name}, {role}." } else { "Enabled {name}, {role}." }
-  }
-
-  if was.role is not :waiting { return "Changed {name} from {title(was.role)} to {role}." }
-  if now.is_disabled {
-    return "Let {name} in as {role}, with their account still disabled."
-  }
-
-  "Let {name} in as {role}."
-}
-
-// `member` is their account as it was before this invitation's role was given.
-fn describe_invitation(db: State, member: Member, invitation: Invitation) -> Text {
-  Invitation { name, role, email: _ } = invitation
-  earlier = db.names.get(member.id) else return "Invited {name} to be {title(role)}."
-
-  // They may already have been appointed under the earlier name.
-  var text: Text = if earlier == name {
-    "Invited {name} again."
-  } else {
-    "Invited {earlier} again, under the name {name}."
-  }
-
-  was = admission_of(member)
-  if role != was.role {
-    text += " {describe_change(name, was, Admission { ..was, role })}"
-  }
-
-  text
-}
-
-table title(role: Role) -> Str {
-  :waiting   => "someone who is waiting"
-  :member    => "a member"
-  :ranger    => "a ranger"
-  :committee => "one of the committee"
 }
