@@ -11,11 +11,12 @@ import ./harvests
 import ./offers { Plan }
 import ./overview { Overview }
 import ./people { invited }
+import ./proposals { Proposal }
 import ./seasons
 import ./shown_deliveries { Status }
 import ./state { HarvestDetails, Name }
 import ./villages { Details }
-import ./waiting { Proposal }
+import ./waiting
 
 // These are the villages' ids.
 pub const north = 1
@@ -125,7 +126,7 @@ pub fn Cast.offer_cuts(self, count: Size) -> Text {
     .join(" ")
 }
 
-pub fn Cast.proposal_to_pass_on(self, harvest_number: Int) -> Proposal {
+pub fn Cast.proposal_to_pass_on(self, harvest_number: Int) -> Proposal<waiting.Plan> {
   @ranger.send(Server.waiting.one(harvest_number)).proposal else panic("there's a proposal")
 }
 

@@ -5,7 +5,7 @@ import server/backend { User }
 import ../share/measures { Kg }
 import ./access
 import ./account
-import ./offers { ShownOffer }
+import ./proposals { ShownOffer }
 import ./sharing { Portion }
 import ./shown_deliveries { Delivery }
 import ./state { DeliveryKey, Harvest, HarvestDetails, Move, State }
@@ -71,7 +71,7 @@ export query one(user: User, db: State, number: Int) -> ShownHarvest {
     details: harvest.details,
     ranger: account.name_of(db, harvest.ranger_id),
     offered_at: harvest.offered_at,
-    offers: harvest.offers.map(offer => offers.shown(db, harvest.season, offer)),
+    offers: harvest.offers.map(offer => proposals.shown(db, harvest.season, offer)),
     deliveries: shown_deliveries.of_harvest(db, user, number, harvest),
     waiting: whereabouts.waiting(number, harvest, moves),
     written_off: whereabouts.written_off(moves),
@@ -90,7 +90,7 @@ fn shown_move(db: State, harvest: Harvest, earlier: [(Int, Move)], row: (Int, Mo
     :passed_on(passed) => {
       left_out = whereabouts.left_out(earlier)
       :passed_on(
-        passed.map(it => offers.shown(db, harvest.season, it, left_out: left_out)),
+        passed.map(it => proposals.shown(db, harvest.season, it, left_out: left_out)),
         Set.of(left_out).keys().sorted().map(id => Text(db.village_name(harvest.season, id))),
       )
     }

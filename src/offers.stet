@@ -1,12 +1,11 @@
 // The proposal for a draft, and offering it to the villages.
 import calls { Seen }
-import fields
 import server/backend { Tx, User }
-import ../share/measures { Kg, KgPerHousehold, per_household }
 import ./access
 import ./history
 import ./ledger
-import ./sharing { Offer, Portion, Standing }
+import ./proposals { Proposal }
+import ./sharing { Offer, Portion }
 import ./state { DraftHarvest, Harvest, HarvestDetails, State }
 
 // What a ranger agrees to by offering. It leaves out the villages' totals, which may move without
@@ -18,40 +17,11 @@ pub data Plan {
   destinations: List<(Portion, Int)>,
 }
 
-// `had` is what the village had just before this portion. `was_left_out` is for a village's first
-// prized cut, which it gets even if it has handed back some of that harvest.
-pub data ShownOffer {
-  portion: Portion,
-  village: Text,
-  had: KgPerHousehold,
-  makes_up_turn: Bool,
-  was_left_out: Bool,
-}
-
-pub ShownOffer is fields.Fields
-
-// What a proposal comes to for one village.
-pub data Outcome {
-  key village_id: Int,
-  village: Text,
-  kg: Kg,
-  before: KgPerHousehold,
-  after: KgPerHousehold,
-}
-
-pub Outcome is fields.Fields
-
-pub data Proposal { plan: Plan, offers: List<ShownOffer>, outcomes: List<Outcome> }
-
-export query proposal(user: User, db: State, draft_id: Text) -> Proposal {
+export query proposal(user: User, db: State, draft_id: Text) -> Proposal<Plan> {
   draft = access.draft(db, user, draft_id)
   current = ledger.current(db)
   offers = sharing.propose(current, draft.portions)
-  Proposal {
-    plan: plan_of(db, draft_id, draft, offers),
-    offers: offers.map(it => shown(db, db.current_season(), it)),
-    outcomes: current.standings.map(standing => outcome(db, standing, offers)),
-  }
+  proposals.of(db, current, offers, plan_of(db, draft_id, draft, offers))
 }
 
 // The server works the offers out again, so nothing that the browser sends can choose a village.
@@ -72,10 +42,7 @@ export mutation make(user: User, edit db: State, edit tx: Tx, seen: Seen<Plan>) 
   if draft.portions.is_empty() { fail calls.invalid("Add at least one portion first.") }
   current = ledger.current(db)
   offers = sharing.propose(current, draft.portions)
-  seen.check_unchanged(
-    plan_of(db, draft_id, draft, offers),
-    message: "The proposal has changed since you saw it. Look it over, and offer it again.",
-  )
+  proposals.check_unchanged(seen, plan_of(db, draft_id, draft, offers))
 
   number = db.harvests.size() + 1
   harvest = Harvest {
@@ -100,28 +67,6 @@ fn plan_of(db: State, draft_id: Str, draft: DraftHarvest, offers: [Offer]) -> Pl
     draft_id,
     details: draft.details,
     season: db.current_season(),
-    destinations: offers.map(offer => (offer.portion, offer.to.village_id)),
-  }
-}
-
-pub fn shown(db: State, season: Int, offer: Offer, left_out: [Int] = []) -> ShownOffer {
-  ShownOffer {
-    portion: offer.portion,
-    village: db.village_name(season, offer.to.village_id),
-    had: per_household(offer.to.kg, offer.to.households),
-    makes_up_turn: offer.makes_up_turn,
-    was_left_out: left_out.has(offer.to.village_id),
-  }
-}
-
-pub fn outcome(db: State, standing: Standing, offers: [Offer]) -> Outcome {
-  Standing { village_id, households, kg: kg_before } = standing
-  kg = offers.filter(offer => offer.to.village_id == village_id).sum(offer => offer.portion.weight)
-  Outcome {
-    village_id,
-    village: db.village(village_id).name,
-    kg,
-    before: per_household(kg_before, households),
-    after: per_household(kg_before + kg, households),
+    destinations: proposals.destinations(offers),
   }
 }

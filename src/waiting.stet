@@ -4,7 +4,7 @@ import server/backend { Tx, User }
 import ./access
 import ./history
 import ./ledger
-import ./offers { Outcome, ShownOffer }
+import ./proposals { Proposal }
 import ./record
 import ./sharing { Ledger, Offer, Portion }
 import ./state { Harvest, HarvestDetails, Reason, State }
@@ -35,15 +35,13 @@ export query list(user: User, db: State) -> List<ListedWaiting> {
 // What a ranger agrees to by passing on.
 pub data Plan { key harvest_number: Int, destinations: List<(Portion, Int)> }
 
-pub data Proposal { plan: Plan, offers: List<ShownOffer>, outcomes: List<Outcome> }
-
 // There's no proposal if nothing waits, or if every village is left out.
 pub data ShownWaiting {
   details: HarvestDetails,
   portions: List<Portion>,
   handed_back_by: List<Text>,
   paused: List<Text>,
-  proposal: Proposal?,
+  proposal: Proposal<Plan>?,
 }
 
 export query one(user: User, db: State, harvest_number: Int) -> ShownWaiting {
@@ -60,20 +58,19 @@ export query one(user: User, db: State, harvest_number: Int) -> ShownWaiting {
   }
 }
 
-fn proposal_for(db: State, harvest_number: Int, current: Ledger, portions: [Portion]) -> Proposal? {
+fn proposal_for(
+  db: State,
+  harvest_number: Int,
+  current: Ledger,
+  portions: [Portion],
+) -> Proposal<Plan>? {
   if portions.is_empty() or not current.has_a_taker() { return none }
   proposed = sharing.propose(current, portions)
-  Proposal {
-    plan: plan_of(harvest_number, proposed),
-    offers: proposed.map(
-      it => offers.shown(db, db.current_season(), it, left_out: current.left_out)
-    ),
-    outcomes: current.standings.map(standing => offers.outcome(db, standing, proposed)),
-  }
+  proposals.of(db, current, proposed, plan_of(harvest_number, proposed))
 }
 
 fn plan_of(harvest_number: Int, proposed: [Offer]) -> Plan {
-  Plan { harvest_number, destinations: proposed.map(it => (it.portion, it.to.village_id)) }
+  Plan { harvest_number, destinations: proposals.destinations(proposed) }
 }
 
 // The server works the offers out again, so nothing that the browser sends can choose a village.
@@ -100,10 +97,7 @@ export mutation pass_on(user: User, edit db: State, edit tx: Tx, seen: Seen<Plan
   }
 
   proposed = sharing.propose(current, portions)
-  seen.check_unchanged(
-    plan_of(number, proposed),
-    message: "The proposal has changed since you saw it. Look it over, and offer it again.",
-  )
+  proposals.check_unchanged(seen, plan_of(number, proposed))
 
   proof history.proposal_is_fair_passing(db, current, number, harvest, proposed)
   whereabouts.add_move(edit db, tx, number, harvest, :passed_on(proposed))

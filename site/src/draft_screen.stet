@@ -5,7 +5,8 @@ import extra/data_table
 import widgets/dialog
 import widgets/toasts
 import ../../src/drafts { ShownDraft }
-import ../../src/offers { Outcome, Plan }
+import ../../src/offers { Plan }
+import ../../src/proposals { Outcome }
 import ./harvest_dialogs { EditHarvestDialog }
 import ./layout { Shell }
 import ./offer_table { OfferTable }

@@ -1,7 +1,7 @@
 // Where each portion of a harvest goes, and why, in the order that they were decided.
 import icons { Icon }
 import extra/data_table
-import ../../src/offers { ShownOffer }
+import ../../src/proposals { ShownOffer }
 import ../../src/sharing { Portion }
 import ./words
 
