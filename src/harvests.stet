@@ -3,6 +3,7 @@ import fields
 import time
 import server/backend { User }
 import ../share/measures { Kg }
+import ../share/titles
 import ./access
 import ./account
 import ./proposals { ShownOffer }
@@ -34,7 +35,7 @@ fn listed(db: State, number: Int, harvest: Harvest) -> ListedHarvest {
   moves = whereabouts.moves_of(db, number)
   ListedHarvest {
     number,
-    title: "Harvest {number}: {harvest.details.animals}",
+    title: titles.harvest(number, harvest.details.animals),
     animals: harvest.details.animals,
     date: harvest.details.date,
     season: db.season(harvest.season).name,

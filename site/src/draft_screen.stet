@@ -1,15 +1,14 @@
 // Where a ranger enters a harvest's portions, sees where they would go, and offers them.
 import calls
 import router
-import extra/data_table
 import widgets/dialog
-import widgets/toasts
 import ../../src/drafts { ShownDraft }
 import ../../src/offers { Plan }
-import ../../src/proposals { Outcome }
 import ./harvest_dialogs { EditHarvestDialog }
 import ./layout { Shell }
 import ./offer_table { OfferTable }
+import ./offering
+import ./outcome_table { OutcomeTable }
 import ./portion_form { PortionForm, Unadded }
 import ./words
 
@@ -71,32 +70,8 @@ view DraftHeader(draft: ShownDraft) {
   }
 }
 
-pub view OutcomeTable(outcomes: List<Outcome>) {
-  live columns = [
-    data_table.column("village", "Village"),
-    data_table.column("kg", "Gets (kg)", numeric: true),
-    data_table.column("after", "Per household", numeric: true),
-  ]
-  live table = data_table.table(outcomes, it => "{it.village_id}", @columns, is_paged: false)
-
-  <data_table.Table table={@table} label="What each village gets" class="outcomes" cards={false}>
-    view cell(outcome, field) {
-      match field {
-        "village" => "{outcome.village}"
-        "kg" => "{outcome.kg}"
-        else => {
-          <span class="muted">"{outcome.before} → "</span>
-          "{outcome.after}"
-        }
-      }
-    }
-  </data_table.Table>
-}
-
 view OfferButton(plan: Plan, edit unadded: Unadded) {
   live decision = calls.deciding_on(plan)
-  live count = words.portions(plan.destinations.size)
-  live weight = words.kg(plan.destinations.sum(((portion, _)) => portion.weight))
 
   <button
     class="primary"
@@ -108,15 +83,9 @@ view OfferButton(plan: Plan, edit unadded: Unadded) {
         return
       }
 
-      detail = "Check the weights first. An offer can't be changed or taken back."
-      if await dialog.confirm(
-        "Offer {@count}, {@weight} in all?",
-        detail: detail,
-        accept: "Offer",
-      ) {
+      if await offering.confirm(:first_offer, plan.destinations) {
         number = await Server.offers.make(@decision.seen)
-        router.replace("/harvests/{number}")
-        toasts.show("Offered. The villages can now see what's coming.", kind: :success)
+        offering.show_harvest(:first_offer, number)
       }
     }
   >

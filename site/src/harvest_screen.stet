@@ -1,5 +1,6 @@
 // One harvest that has been offered. Printed, it's the list that the truck is loaded by.
 import icons { Icon }
+import ../../share/titles
 import ../../src/harvests { ShownMove }
 import ../../src/sharing { Portion }
 import ./delivery_card { DeliveryCard }
@@ -16,7 +17,7 @@ view HarvestScreen(number: Int) at "/harvests/{number}" in Shell {
   <title>"Harvest {number}"</title>
   <header>
     <hgroup>
-      <h1>"Harvest {number}: {@details.animals}"</h1>
+      <h1>{titles.harvest(number, @details.animals)}</h1>
       <p>
         "{words.date(@details.date)} · Permit {@details.permit} · "
         "Offered by {@harvest.ranger} on {words.moment(@harvest.offered_at)}"

@@ -1,4 +1,5 @@
 // One village's deliveries. This is where its representative confirms them.
+import ../../share/titles
 import ../../src/deliveries
 import ../../src/overview { Overview }
 import ../../src/shown_deliveries { Delivery }
@@ -77,7 +78,7 @@ view Deliveries(title: Str, listed: [Delivery]) {
         <DeliveryCard delivery={delivery}>
           <h3>
             <a href="/harvests/{delivery.harvest_number}">
-              "Harvest {delivery.harvest_number}: {delivery.animals}"
+              {titles.harvest(delivery.harvest_number, delivery.animals)}
             </a>
           </h3>
           <p>{words.date(delivery.date)}</p>

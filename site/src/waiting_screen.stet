@@ -1,13 +1,12 @@
 // Where a ranger passes on or writes off what was handed back from one harvest.
 import calls
-import router
 import widgets/dialog { Dialog }
-import widgets/toasts
 import ../../src/sharing { Portion }
 import ../../src/waiting { Plan, ShownWaiting }
-import ./draft_screen { OutcomeTable }
 import ./layout { DialogButtons, ReasonField, Shell }
 import ./offer_table { OfferTable, PortionList, PortionName }
+import ./offering
+import ./outcome_table { OutcomeTable }
 import ./words
 
 view WaitingScreen(number: Int) at "/harvests/waiting/{number}" in Shell {
@@ -63,21 +62,13 @@ fn who_is_left_out(shown: ShownWaiting) -> Text {
 
 view PassOnButton(plan: Plan) {
   live decision = calls.deciding_on(plan)
-  live count = words.portions(plan.destinations.size)
-  live weight = words.kg(plan.destinations.sum(((portion, _)) => portion.weight))
 
   <button
     class="primary"
     on.click={
-      detail = "An offer can't be changed or taken back."
-      if await dialog.confirm(
-        "Pass on {@count}, {@weight} in all?",
-        detail: detail,
-        accept: "Offer",
-      ) {
+      if await offering.confirm(:passing_on, plan.destinations) {
         await Server.waiting.pass_on(@decision.seen)
-        router.replace("/harvests/{plan.harvest_number}")
-        toasts.show("Passed on. The villages can now see what's coming.", kind: :success)
+        offering.show_harvest(:passing_on, plan.harvest_number)
       }
     }
   >
