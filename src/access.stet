@@ -85,7 +85,7 @@ pub fn record(db: State, user: User) -> List<(Int, Entry)> {
 
 // ## What a representative may do
 
-pub fn represents(user: User, place: Village) -> Bool { place.representative_id == user.id }
+pub fn represents(user: User, recipient: Village) -> Bool { recipient.representative_id == user.id }
 
 pub fn own_village(db: State, user: User) -> (Int, Village)? {
   db.villages.find(it => it.representative, user.id)
@@ -93,23 +93,23 @@ pub fn own_village(db: State, user: User) -> (Int, Village)? {
 
 // Returns the portions that were sent.
 pub fn delivery_to_confirm(db: State, user: User, key: DeliveryKey) -> List<Portion> {
-  place = village(db, user, key.village_id)
-  if not represents(user, place) {
-    fail calls.forbidden("Only {place.name}'s own representative can confirm its delivery.")
+  recipient = village(db, user, key.village_id)
+  if not represents(user, recipient) {
+    fail calls.forbidden("Only {recipient.name}'s own representative can confirm its delivery.")
   }
 
   delivery(db, user, key)
 }
 
-pub fn may_hand_back(user: User, place: Village) -> Bool {
-  represents(user, place) or is_committee(user)
+pub fn may_hand_back(user: User, recipient: Village) -> Bool {
+  represents(user, recipient) or is_committee(user)
 }
 
 pub fn delivery_to_hand_back(db: State, user: User, key: DeliveryKey) -> List<Portion> {
-  place = village(db, user, key.village_id)
-  if not may_hand_back(user, place) {
+  recipient = village(db, user, key.village_id)
+  if not may_hand_back(user, recipient) {
     fail calls.forbidden(
-      "Only {place.name}'s own representative or the committee can hand back its delivery."
+      "Only {recipient.name}'s own representative or the committee can hand back its delivery."
     )
   }
 

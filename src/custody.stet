@@ -21,12 +21,17 @@ pub spec fn left_out(moves: [(Int, Move)]) -> [Int] {
 
 // How many deliveries that haven't been handed back have this portion, plus how many times it has
 // been written off.
-pub spec fn places(harvest: Harvest, moves: [(Int, Move)], portion: Portion) -> Int {
+pub spec fn times_accounted_for(harvest: Harvest, moves: [(Int, Move)], portion: Portion) -> Int {
   times_held(moves, 0, harvest.offers, portion)
-    + moves.sum(((move_number, move)) => places_from(moves, move_number, move, portion))
+    + moves.sum(((move_number, move)) => times_accounted_for_by(moves, move_number, move, portion))
 }
 
-spec fn places_from(moves: [(Int, Move)], move_number: Int, move: Move, portion: Portion) -> Int {
+spec fn times_accounted_for_by(
+  moves: [(Int, Move)],
+  move_number: Int,
+  move: Move,
+  portion: Portion,
+) -> Int {
   claim result >= 0
 
   match move.kind {
@@ -47,15 +52,18 @@ pub spec fn times_held(
   )
 }
 
-// Whatever is in no other place is waiting, so nothing is lost.
+// Whatever isn't accounted for is waiting, so nothing is lost.
 pub spec fn waiting(harvest: Harvest, moves: [(Int, Move)]) -> [Portion] {
-  harvest.offers.map(it => it.portion).filter(portion => places(harvest, moves, portion) == 0)
+  harvest.offers
+    .map(it => it.portion)
+    .filter(portion => times_accounted_for(harvest, moves, portion) == 0)
 }
 
 // Portions are numbered, so each is in its harvest's first offers once.
-pub spec fn has_none_in_two_places(harvest: Harvest, moves: [(Int, Move)]) -> Bool {
+pub spec fn accounts_for_none_twice(harvest: Harvest, moves: [(Int, Move)]) -> Bool {
   every offer in harvest.offers {
-    places(harvest, moves, offer.portion) <= harvest.offers.count(it => it.portion == offer.portion)
+    times_accounted_for(harvest, moves, offer.portion)
+      <= harvest.offers.count(it => it.portion == offer.portion)
   }
 }
 

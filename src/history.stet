@@ -218,7 +218,7 @@ spec fn weight_after(db: State, season: Int, earlier: [Offer], village_id: Int) 
 pub spec fn is_fair_change(before: State, after: State) -> Bool {
   keeps_cuts(before, after)
     and keeps_starts(before, after)
-    and (if has_none_in_two_places(before) { has_none_in_two_places(after) })
+    and (if accounts_for_none_twice(before) { accounts_for_none_twice(after) })
     and (every (number, harvest) in after.harvests.entries() {
       if before.harvests.row(number) is none {
         has_its_drafts_portions(before, harvest)
@@ -237,14 +237,14 @@ pub spec fn is_fair_change(before: State, after: State) -> Bool {
 }
 
 // This is true while nothing has been handed back, and so by the rule above, it stays true.
-pub spec fn has_none_in_two_places(db: State) -> Bool {
+pub spec fn accounts_for_none_twice(db: State) -> Bool {
   every (number, harvest) in db.harvests.entries() {
-    custody.has_none_in_two_places(harvest, moves_of(db, number))
+    custody.accounts_for_none_twice(harvest, moves_of(db, number))
   }
 }
 
-pub proof fn none_is_in_two_places_at_first(db: State) {
-  claim if db.moves.entries().is_empty() { has_none_in_two_places(db) }
+pub proof fn accounts_for_none_twice_at_first(db: State) {
+  claim if db.moves.entries().is_empty() { accounts_for_none_twice(db) }
 }
 
 // All that waits is offered, by both rules, and none of it to a village that has had it before.

@@ -216,10 +216,10 @@ test "a passing on is refused if it leaves out what waits, or takes what doesn't
   claim not is_fair_change(before, after)
 }
 
-test "a portion is in two places if it's passed on or written off while it isn't waiting" {
+test "a portion is accounted for twice if it's passed on or written off while it isn't waiting" {
   kinds: List<MoveKind> = [:passed_on([offer(liver, 2, 6)]), :written_off([liver], "Lost")]
   once = with_move(handed_back(liver), kinds[each(0, 1)])
   twice = with_move(once, kinds[each(0, 1)])
-  claim has_none_in_two_places(once) and not has_none_in_two_places(twice)
+  claim accounts_for_none_twice(once) and not accounts_for_none_twice(twice)
   claim not is_fair_change(once, twice)
 }

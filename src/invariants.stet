@@ -28,7 +28,7 @@ spec fn State.newest_harvest_is_there(self) -> Bool {
   }
 }
 
-// The moves' numbers give their order too, and each has its place among the harvests.
+// The moves' numbers give their order too, and each says which harvest it came after.
 spec fn State.moves_are_in_order(self) -> Bool {
   every number: Int {
     if @moves.row(number) is some(move) {

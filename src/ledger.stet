@@ -218,7 +218,7 @@ fn turn_counts(db: State, kept: [PrizedCut]) -> Map<Int, Int> {
 pub fn starting_turns(db: State) -> Int {
   claim history.is_fair_start(db, result)
 
-  sharing.par(turn_counts(db, without_lost(db, prized_cuts(db))))
+  sharing.turns_due(turn_counts(db, without_lost(db, prized_cuts(db))))
 }
 
 // ## What's waiting

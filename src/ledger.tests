@@ -39,7 +39,8 @@ type Step =
   | appoint(village: Pick, Person?)
   | start_season
 
-// A village in one season. Its place in that season's list is its id, less one.
+// A village in one season. The model knows a village by its index in that season's list, which is
+// its id less one.
 data Tally {
   households: Int,
   is_paused: Bool = false,
@@ -52,16 +53,16 @@ data Piece { harvest: Int, number: Int, weight: Weight, is_prized: Bool }
 
 data Delivery {
   harvest: Int,
-  round: Int,
+  move_number: Int,
   season: Int,
-  place: Int,
+  village: Int,
   sent: List<Piece>,
   report: Report? = none,
   is_handed_back: Bool = false,
 }
 
 // A prized cut that was sent to a village, as the portion with this number.
-data Turn { place: Int, harvest: Int, number: Int, is_lost: Bool = false }
+data Turn { village: Int, harvest: Int, number: Int, is_lost: Bool = false }
 
 data Model {
   seasons: List<List<Tally>> = [
@@ -82,17 +83,17 @@ data Model {
 }
 
 fn Model.villages(self) -> edit List<Tally> { @seasons[@seasons.size - 1] }
-fn Model.shares(self, place: Int) -> Bool { not @villages()[place].is_paused }
+fn Model.shares(self, village: Int) -> Bool { not @villages()[village].is_paused }
 
-fn Model.was_offered(self, season: Int, place: Int) -> Bool {
-  @deliveries.any(it => it.season == season and it.place == place)
+fn Model.was_offered(self, season: Int, village: Int) -> Bool {
+  @deliveries.any(it => it.season == season and it.village == village)
 }
 
 // As in `neediest`, the divisions by households are exact until they're rounded to hundredths.
 fn Model.spread(self, season: Int) -> Spread {
   var counted = List<Tally>()
-  for place, tally in @seasons[season - 1] {
-    if not tally.is_paused or @was_offered(season, place) { counted.push(tally) }
+  for village, tally in @seasons[season - 1] {
+    if not tally.is_paused or @was_offered(season, village) { counted.push(tally) }
   }
 
   levels = counted.map(it => it.tenths * 120 / it.households).sorted()
@@ -110,23 +111,25 @@ fn Model.spread(self, season: Int) -> Spread {
 
 fn Model.most_turns(self) -> Int { @turns.max() else panic("there are villages") }
 
-fn Model.owed(self, place: Int) -> Int { max(0, @most_turns() - @turns[place] - 1) }
+fn Model.owed(self, village: Int) -> Int { max(0, @most_turns() - @turns[village] - 1) }
 
 fn Model.line(self) -> List<Int> {
   rest = List
-    .filled_by(@turns.size, place => Int(place))
-    .filter(place => not @never_prized.has(place))
-    .sorted_by(place => (@turns[place], @last_turn(place) else -1))
+    .filled_by(@turns.size, village => Int(village))
+    .filter(village => not @never_prized.has(village))
+    .sorted_by(village => (@turns[village], @last_turn(village) else -1))
   (@never_prized + rest).filter(it => @shares(it))
 }
 
-fn Model.last_turn(self, place: Int) -> Int? {
-  @taken.find_last_where(it => it.place == place and not it.is_lost)
+fn Model.last_turn(self, village: Int) -> Int? {
+  @taken.find_last_where(it => it.village == village and not it.is_lost)
 }
 
 // Gives each village that's owed turns, and how many.
 fn Model.debts(self) -> List<(Int, Int)> {
-  List.filled_by(@turns.size, place => (Int(place), @owed(place))).filter(((_, owed)) => owed > 0)
+  List
+    .filled_by(@turns.size, village => (Int(village), @owed(village)))
+    .filter(((_, owed)) => owed > 0)
 }
 
 // No two villages are the same size at first, and West has no representative.
@@ -136,8 +139,9 @@ fn set_up_as_modeled() -> Cast {
   cast
 }
 
-fn name_of(place: Int) -> Name {
-  Name.of(["North", "East", "West"].get(place) else "Village {place + 1}") else panic("it's short")
+fn name_of(village: Int) -> Name {
+  Name.of(["North", "East", "West"].get(village) else "Village {village + 1}")
+    else panic("it's short")
 }
 
 fn client_of(cast: Cast, person: Person) -> TestClient {
@@ -154,8 +158,8 @@ fn client_of(cast: Cast, person: Person) -> TestClient {
 
 // The villages that may be offered some of this harvest, in the order of the line.
 fn Model.takers(self, harvest: Int) -> List<Int> {
-  @line().filter(place => {
-    not @deliveries.any(it => it.harvest == harvest and it.place == place and it.is_handed_back)
+  @line().filter(village => {
+    not @deliveries.any(it => it.harvest == harvest and it.village == village and it.is_handed_back)
   })
 }
 
@@ -165,42 +169,43 @@ fn Model.whose_turn(self, harvest: Int) -> Int {
   @never_prized.filter(it => @shares(it)).min() else usual
 }
 
-fn Model.take_turn(edit self, place: Int, piece: Piece) {
-  @never_prized.retain(it => it != place)
-  @taken.push(Turn { place, harvest: piece.harvest, number: piece.number })
-  @turns[place] += 1
-  @villages()[place].prized_cuts += 1
+fn Model.take_turn(edit self, village: Int, piece: Piece) {
+  @never_prized.retain(it => it != village)
+  @taken.push(Turn { village, harvest: piece.harvest, number: piece.number })
+  @turns[village] += 1
+  @villages()[village].prized_cuts += 1
 }
 
 // 120 is a multiple of every count of households here, so the division is exact.
 fn Model.neediest(self, harvest: Int) -> Int {
   @takers(harvest)
-    .sorted_by(place => {
-      Tally { households, tenths, .. } = @villages()[place]
-      (tenths * 120 / households, -households, place)
+    .sorted_by(village => {
+      Tally { households, tenths, .. } = @villages()[village]
+      (tenths * 120 / households, -households, village)
     })[0]
 }
 
-fn Model.send(edit self, place: Int, round: Int, piece: Piece) {
-  @villages()[place].tenths += piece.weight.units
-  @villages()[place].awaited_tenths += piece.weight.units
+fn Model.send(edit self, village: Int, move_number: Int, piece: Piece) {
+  @villages()[village].tenths += piece.weight.units
+  @villages()[village].awaited_tenths += piece.weight.units
   (harvest, season) = (piece.harvest, @seasons.size)
-  if @deliveries.find_where(it => (it.harvest, it.round, it.place) == (harvest, round, place))
-      is some(at) {
+  if @deliveries.find_where(
+    it => (it.harvest, it.move_number, it.village) == (harvest, move_number, village)
+  ) is some(at) {
     @deliveries[at].sent.push(piece)
   } else {
-    @deliveries.push(Delivery { harvest, round, season, place, sent: [piece] })
+    @deliveries.push(Delivery { harvest, move_number, season, village, sent: [piece] })
   }
 }
 
 // Returns each portion's number and village, and whether it makes up a turn.
-fn Model.share_out(edit self, round: Int, pieces: [Piece]) -> List<(Int, Text, Bool)> {
+fn Model.share_out(edit self, move_number: Int, pieces: [Piece]) -> List<(Int, Text, Bool)> {
   var decided = List<(Int, Text, Bool)>()
   for piece in pieces.sorted_by(it => (not it.is_prized, -it.weight.units, it.number)) {
-    place = if piece.is_prized { @whose_turn(piece.harvest) } else { @neediest(piece.harvest) }
-    decided.push((piece.number, name_of(place), piece.is_prized and @owed(place) > 0))
-    if piece.is_prized { @take_turn(place, piece) }
-    @send(place, round, piece)
+    village = if piece.is_prized { @whose_turn(piece.harvest) } else { @neediest(piece.harvest) }
+    decided.push((piece.number, name_of(village), piece.is_prized and @owed(village) > 0))
+    if piece.is_prized { @take_turn(village, piece) }
+    @send(village, move_number, piece)
   }
 
   decided
@@ -240,7 +245,7 @@ fn tenths_in(arrived: Report) -> Int { arrived.lines.sum(line => line.arrived.un
 fn Model.pick_delivery(self, pick: Pick, is_confirmed: Bool) -> (Int, Person)? {
   var choices = List<(Int, Person)>()
   for at, delivery in @deliveries {
-    person = @representatives[delivery.place] else continue
+    person = @representatives[delivery.village] else continue
     if delivery.is_handed_back { continue }
     if (delivery.report is not none) == is_confirmed { choices.push((at, person)) }
   }
@@ -252,8 +257,12 @@ fn Model.confirm(edit self, cast: Cast, pick: Pick, arrivals: [ArrivedWeight?]) 
   (at, representative) = @pick_delivery(pick, false) else return
   edit delivery = @deliveries[at]
   arrived = delivery.report_of(arrivals)
-  confirming =
-    Server.deliveries.confirm(delivery.harvest, delivery.place + 1, arrived, round: delivery.round)
+  confirming = Server.deliveries.confirm(
+    delivery.harvest,
+    delivery.village + 1,
+    arrived,
+    round: delivery.move_number,
+  )
   for other in Person.all.filter(it => it != representative) {
     expect client_of(cast, other).send(confirming) fails e and e.kind is :forbidden
   }
@@ -266,7 +275,7 @@ fn Model.confirm(edit self, cast: Cast, pick: Pick, arrivals: [ArrivedWeight?]) 
 
   expect record_size(cast.bo) == lines + if loses_a_cut { 1 } else { 0 }
   sent_tenths = delivery.sent.sum(it => it.weight.units)
-  edit tally = @seasons[delivery.season - 1][delivery.place]
+  edit tally = @seasons[delivery.season - 1][delivery.village]
   tally.tenths += tenths_in(arrived) - sent_tenths
   tally.awaited_tenths -= sent_tenths
   delivery.report = arrived
@@ -275,19 +284,19 @@ fn Model.confirm(edit self, cast: Cast, pick: Pick, arrivals: [ArrivedWeight?]) 
 
 // Gives back the turn for each cut that's newly at 0 kg, and uses it again for each that was.
 fn Model.settle_turns(edit self, delivery: Delivery, arrived: Report) {
-  place = delivery.place
+  village = delivery.village
   for line in arrived.lines {
     at = @taken.find_where(it => {
-      (it.place, it.harvest, it.number) == (place, delivery.harvest, line.number)
+      (it.village, it.harvest, it.number) == (village, delivery.harvest, line.number)
     }) else continue
 
     is_lost = line.arrived == 0
     if is_lost == @taken[at].is_lost { continue }
     @taken[at].is_lost = is_lost
     change = if is_lost { -1 } else { 1 }
-    @turns[place] += change
-    @seasons[delivery.season - 1][place].prized_cuts += change
-    @ever_passed_over += if is_lost { [place] } else { @debts().map(it => it.0) }
+    @turns[village] += change
+    @seasons[delivery.season - 1][village].prized_cuts += change
+    @ever_passed_over += if is_lost { [village] } else { @debts().map(it => it.0) }
   }
 }
 
@@ -297,9 +306,9 @@ fn Model.correct(edit self, cast: Cast, pick: Pick, arrivals: [ArrivedWeight?]) 
   (was, now) = (copy delivery.report else panic("it's confirmed"), delivery.report_of(arrivals))
   correcting = Server.deliveries.correct(
     delivery.harvest,
-    delivery.place + 1,
+    delivery.village + 1,
     Edit.of(was, now),
-    round: delivery.round,
+    round: delivery.move_number,
   )
   for other in Person.all.filter(it => it != representative) {
     expect client_of(cast, other).send(correcting) fails e and e.kind is :forbidden
@@ -314,7 +323,7 @@ fn Model.correct(edit self, cast: Cast, pick: Pick, arrivals: [ArrivedWeight?]) 
   lines = record_size(cast.bo)
   expect client_of(cast, representative).send(correcting) == now
   expect record_size(cast.bo) == lines + if now == was { 0 } else { 1 }
-  @seasons[delivery.season - 1][delivery.place].tenths += tenths_in(now) - tenths_in(was)
+  @seasons[delivery.season - 1][delivery.village].tenths += tenths_in(now) - tenths_in(was)
   delivery.report = now
   @settle_turns(copy delivery, now)
 }
@@ -325,9 +334,10 @@ fn Model.correct(edit self, cast: Cast, pick: Pick, arrivals: [ArrivedWeight?]) 
 fn Model.hand_back(edit self, cast: Cast, pick: Pick) {
   if @deliveries.is_empty() { return }
   edit delivery = @deliveries[@deliveries.size - 1 - pick % @deliveries.size]
-  Delivery { harvest, place, round, .. } = copy delivery
-  handing_back = Server.deliveries.hand_back(harvest, place + 1, "The river is up", round: round)
-  person = @representatives[place] else Person.admin
+  Delivery { harvest, village, move_number, .. } = copy delivery
+  handing_back =
+    Server.deliveries.hand_back(harvest, village + 1, "The river is up", round: move_number)
+  person = @representatives[village] else Person.admin
   for other in Person.all.filter(it => it != person and it != :admin) {
     expect client_of(cast, other).send(handing_back) fails e and e.kind is :forbidden
   }
@@ -340,10 +350,10 @@ fn Model.hand_back(edit self, cast: Cast, pick: Pick) {
   client_of(cast, person).send(handing_back)
   delivery.is_handed_back = true
   sent = copy delivery.sent
-  @villages()[place].tenths -= sent.sum(it => it.weight.units)
-  @villages()[place].awaited_tenths -= sent.sum(it => it.weight.units)
+  @villages()[village].tenths -= sent.sum(it => it.weight.units)
+  @villages()[village].awaited_tenths -= sent.sum(it => it.weight.units)
   @waiting += sent
-  @ever_passed_over.push(place)
+  @ever_passed_over.push(village)
   @moves += 1
 }
 
@@ -376,7 +386,8 @@ fn Model.write_off(edit self, cast: Cast, pick: Pick, every_nth: Pick) {
   expect_no_harm(cast, harvest)
 }
 
-// Whatever the rules, each portion is in one place, and hasn't been to the same village twice.
+// Whatever the rules, each portion is accounted for once, and hasn't been to the same village
+// twice.
 fn expect_no_harm(cast: Cast, number: Int) {
   harvest = cast.bo.send(Server.harvests.one(number))
   held = harvest.deliveries.filter(it => it.status is not :handed_back).flat_map(it => it.portions)
@@ -389,59 +400,58 @@ fn expect_no_harm(cast: Cast, number: Int) {
 // ## The committee's changes
 
 fn Model.add_village(edit self, cast: Cast, households: FewHouseholds, is_paused: Bool) {
-  place = @villages().size
-  details = Details { name: name_of(place), households, is_paused }
-  expect cast.chair.send(Server.villages.add(details)) == place + 1
+  village = @villages().size
+  details = Details { name: name_of(village), households, is_paused }
+  expect cast.chair.send(Server.villages.add(details)) == village + 1
   @villages().push(Tally { households, is_paused })
   @representatives.push(none)
-  @never_prized.push(place)
+  @never_prized.push(village)
   @turns.push(max(0, @most_turns() - 1))
 
   // Another newcomer may have a higher start, from before some cuts were found to be lost.
-  starts_behind = @never_prized.any(other => @turns[other] > @turns[place])
-  if is_paused or starts_behind { @ever_passed_over.push(place) }
+  starts_behind = @never_prized.any(other => @turns[other] > @turns[village])
+  if is_paused or starts_behind { @ever_passed_over.push(village) }
 }
 
-fn Model.pause_or_resume(edit self, cast: Cast, place: Int) {
-  if @line() == [place] {
-    expect cast.pause(place + 1) fails e
+fn Model.pause_or_resume(edit self, cast: Cast, village: Int) {
+  if @line() == [village] {
+    expect cast.pause(village + 1) fails e
       and e.message.ends_with("the last village can't be paused.")
     return
   }
 
   before = cast.figures()
-  cast.change_village(place + 1, village => { village.is_paused = not village.is_paused })
+  cast.change_village(village + 1, it => { it.is_paused = not it.is_paused })
 
   // Whatever the rule, this mustn't hide how a village that was offered meat has fared.
-  if @was_offered(@seasons.size, place) {
+  if @was_offered(@seasons.size, village) {
     after = cast.figures()
     expect (after.spread, after.steps) == (before.spread, before.steps)
   }
 
-  @villages()[place].is_paused = @shares(place)
-  @ever_passed_over.push(place)
+  @villages()[village].is_paused = @shares(village)
+  @ever_passed_over.push(village)
 }
 
 // Someone who represents another village leaves that one first.
-fn Model.appoint(edit self, cast: Cast, place: Int, person: Person?) {
+fn Model.appoint(edit self, cast: Cast, village: Int, person: Person?) {
   if person is not none and @representatives.find(person) is some(other) {
-    cast.change_village(other + 1, village => { village.representative_id = none })
+    cast.change_village(other + 1, it => { it.representative_id = none })
     @representatives[other] = none
   }
 
   id = person.map(it => id_of(cast.chair, it.name))
   var committee = copy cast
   if person == :admin {
-    expect cast.change_village(place + 1, village => {
-      village.representative_id = copy id
-    }) fails e and e.message.starts_with("You can't appoint yourself.")
+    expect cast.change_village(village + 1, it => { it.representative_id = copy id }) fails e
+      and e.message.starts_with("You can't appoint yourself.")
 
     committee.chair = copy @deputy else invited("Deputy", :committee).0
     @deputy = committee.chair
   }
 
-  committee.change_village(place + 1, village => { village.representative_id = copy id })
-  @representatives[place] = person
+  committee.change_village(village + 1, it => { it.representative_id = copy id })
+  @representatives[village] = person
 }
 
 fn Model.start_season(edit self, cast: Cast) {
@@ -472,7 +482,7 @@ fn Model.follow(edit self, cast: Cast, step: Step) {
     :write_off(pick, every_nth) => @write_off(cast, pick, every_nth)
     :add_village(households, is_paused) => @add_village(cast, households, is_paused)
     :recount(pick, households) => {
-      cast.change_village(pick % count + 1, village => { village.households = households })
+      cast.change_village(pick % count + 1, it => { it.households = households })
       @villages()[pick % count].households = households
     }
     :pause_or_resume(pick) => @pause_or_resume(cast, pick % count)
@@ -507,13 +517,14 @@ fn Model.compare(self, cast: Cast) {
     expect owed.sorted() == if is_open { @debts() } else { [] }
 
     // Whatever the rule, no other village may fall behind.
-    expect owed.all(((place, _)) => @ever_passed_over.has(place))
+    expect owed.all(((village, _)) => @ever_passed_over.has(village))
 
     // This has a village once for each of its lost cuts, whether or not it's paused.
     lost = (season.rotation + season.paused_in_line).flat_map(
       it => List.filled(it.lost, it.village_id - 1)
     )
-    expect lost.sorted() == @taken.filter(it => is_open and it.is_lost).map(it => it.place).sorted()
+    expect lost.sorted()
+      == @taken.filter(it => is_open and it.is_lost).map(it => it.village).sorted()
   }
 }
 

@@ -34,9 +34,9 @@ export query spreadsheet(user: User, db: State, season: Int) -> Text {
   for (number, harvest) in ledger.harvests_in(db, season) {
     all = shown_deliveries.of_harvest(db, user, number, harvest)
     handed_back = all.filter(it => it.status is :handed_back).sorted_by(it => it.round)
-    for (portion, place) in places(db, number, harvest, all) {
+    for (portion, now) in all_whereabouts(db, number, harvest, all) {
       villages = handed_back.filter(it => it.portions.has(portion)).map(it => it.village)
-      sheet.write_row(row(number, harvest, portion, place, villages))
+      sheet.write_row(row(number, harvest, portion, now, villages))
     }
   }
 
@@ -44,7 +44,7 @@ export query spreadsheet(user: User, db: State, season: Int) -> Text {
 }
 
 // Where a portion is now, in the words of its row.
-data Place {
+data Whereabouts {
   status: Text,
   village: Text = "",
   arrived: Text = "",
@@ -52,21 +52,26 @@ data Place {
   note: Text = "",
 }
 
-fn places(db: State, number: Int, harvest: Harvest, all: [Delivery]) -> List<(Portion, Place)> {
+fn all_whereabouts(
+  db: State,
+  number: Int,
+  harvest: Harvest,
+  all: [Delivery],
+) -> List<(Portion, Whereabouts)> {
   moves = whereabouts.moves_of(db, number)
   held = all.filter(it => it.status is not :handed_back).flat_map(delivery => {
-    List.filled_by(delivery.portions.size, i => (delivery.portions[i], place_in(delivery, i)))
+    List.filled_by(delivery.portions.size, i => (delivery.portions[i], whereabouts_in(delivery, i)))
   })
 
   held
-    + whereabouts.waiting(number, harvest, moves).map(it => (it, Place { status: "Waiting" }))
-    + whereabouts.written_off(moves).map(it => (it, Place { status: "Written off" }))
+    + whereabouts.waiting(number, harvest, moves).map(it => (it, Whereabouts { status: "Waiting" }))
+    + whereabouts.written_off(moves).map(it => (it, Whereabouts { status: "Written off" }))
 }
 
-fn place_in(delivery: Delivery, index: Int) -> Place {
+fn whereabouts_in(delivery: Delivery, index: Int) -> Whereabouts {
   confirmation = delivery.confirmation
-    else return Place { status: "Awaited", village: delivery.village }
-  Place {
+    else return Whereabouts { status: "Awaited", village: delivery.village }
+  Whereabouts {
     status: "Confirmed",
     village: delivery.village,
     arrived: "{confirmation.report.lines[index].arrived}",
@@ -79,7 +84,7 @@ fn row(
   number: Int,
   harvest: Harvest,
   portion: Portion,
-  place: Place,
+  now: Whereabouts,
   handed_back_by: [Text],
 ) -> List<Text> {
   [
@@ -87,15 +92,15 @@ fn row(
     "{harvest.details.date}",
     harvest.details.animals,
     harvest.details.permit,
-    place.village,
+    now.village,
     "{portion.number}",
     portion.cut,
     if portion.is_prized { "Yes" } else { "No" },
     "{portion.weight}",
-    place.arrived,
-    place.representative,
-    place.note,
-    place.status,
+    now.arrived,
+    now.representative,
+    now.note,
+    now.status,
     handed_back_by.join(", "),
   ]
 }

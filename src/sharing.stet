@@ -111,11 +111,12 @@ fn Ledger.next_in_turn(self) -> Standing {
   }
 }
 
-// The count of a village that has missed nothing, but has yet to have its turn in the latest round.
-pub fn par(counts: Map<Int, Int>) -> Int { max(0, (counts.values().max() else 0) - 1) }
+// How many turns every village should have by now. That's one below the highest count, since the
+// rest may still be waiting for that last turn.
+pub fn turns_due(counts: Map<Int, Int>) -> Int { max(0, (counts.values().max() else 0) - 1) }
 
 pub fn Ledger.turns_owed(self, village_id: Int) -> Int {
-  max(0, par(@counts) - @count_of(village_id))
+  max(0, turns_due(@counts) - @count_of(village_id))
 }
 
 // ## Other portions

@@ -110,7 +110,7 @@ test "if nobody is paused, cuts go round a plain queue that newcomers join at th
   for step in steps {
     :offer_cuts(count) = step else {
       village_id = ledger.standings.size + 1
-      ledger.counts[village_id] = par(ledger.counts)
+      ledger.counts[village_id] = turns_due(ledger.counts)
       ledger.standings.push(Standing { village_id, households: 9, kg: 0 })
       continue
     }

@@ -89,7 +89,7 @@ pub HarvestIndexes is store.Indexes<Int, Harvest> {
 pub type Note = Text where it.char_count() <= 300, "Keep this to 300 characters."
 
 // Tells a delivery from every other. `move_number` is that of the move that passed it on, or else
-// `first_offers`. Calls and their answers have always named it `round`.
+// `first_offers`. Calls and their answers name it `round`.
 pub data DeliveryKey { harvest_number: Int, village_id: Int, move_number: Int }
 
 pub DeliveryKey is Ordered

@@ -151,11 +151,11 @@ pub fn waiting(number: Int, harvest: Harvest, moves: [(Int, Move)]) -> List<Port
   if moves.is_empty() { return [] }
   harvest.offers
     .map(it => it.portion)
-    .filter(portion => not is_placed(number, harvest, moves, portion))
+    .filter(portion => not is_accounted_for(number, harvest, moves, portion))
 }
 
-fn is_placed(number: Int, harvest: Harvest, moves: [(Int, Move)], portion: Portion) -> Bool {
-  claim result == (custody.places(harvest, moves, portion) != 0)
+fn is_accounted_for(number: Int, harvest: Harvest, moves: [(Int, Move)], portion: Portion) -> Bool {
+  claim result == (custody.times_accounted_for(harvest, moves, portion) != 0)
 
   is_held(moves, number, first_offers, harvest.offers, portion)
     or moves.any(((move_number, move)) => match move.kind {

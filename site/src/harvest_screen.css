@@ -1,3 +1,3 @@
-.unplaced { align-content: start; border-style: dashed; break-inside: avoid }
+.no-village { align-content: start; border-style: dashed; break-inside: avoid }
 .move { break-inside: avoid }
 .move p { overflow-wrap: anywhere }

@@ -11,7 +11,7 @@ import ./words
 view HarvestScreen(number: Int) at "/harvests/{number}" in Shell {
   live harvest = await Server.harvests.one(number)
   live details = @harvest.details
-  live standing = @harvest.deliveries.filter(it => it.status is not :handed_back)
+  live not_handed_back = @harvest.deliveries.filter(it => it.status is not :handed_back)
   live has_moved = not @harvest.moves.is_empty()
 
   <title>"Harvest {number}"</title>
@@ -27,17 +27,17 @@ view HarvestScreen(number: Int) at "/harvests/{number}" in Shell {
   </header>
   if @has_moved { <h2>"Where it goes now"</h2> }
   <div class="cards">
-    for delivery in @standing key (delivery.village_id, delivery.round) {
+    for delivery in @not_handed_back key (delivery.village_id, delivery.round) {
       <DeliveryCard delivery={delivery}>
         <h2><a href="/villages/{delivery.village_id}">{delivery.village}</a></h2>
       </DeliveryCard>
     }
-    <Unplaced
+    <WithNoVillage
       title="Waiting"
       hint="No village yet. Don't deliver these."
       portions={@harvest.waiting}
     />
-    <Unplaced title="Written off" hint="Don't deliver these." portions={@harvest.written_off}/>
+    <WithNoVillage title="Written off" hint="Don't deliver these." portions={@harvest.written_off}/>
   </div>
   <section>
     <h2>
@@ -48,9 +48,9 @@ view HarvestScreen(number: Int) at "/harvests/{number}" in Shell {
   for move in @harvest.moves { <MoveSection move={move}/> }
 }
 
-view Unplaced(title: Str, hint: Str, portions: [Portion]) {
+view WithNoVillage(title: Str, hint: Str, portions: [Portion]) {
   if portions.is_empty() { return }
-  <article class="card stack unplaced">
+  <article class="card stack no-village">
     <hgroup><h2>{title}</h2><p>{hint}</p></hgroup>
     <PortionList portions={portions}/>
   </article>

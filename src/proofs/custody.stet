@@ -1,4 +1,4 @@
-// Shows that no move puts a portion in a second place.
+// Shows that no move leaves a portion accounted for twice.
 part of custody
 
 import ../state { MoveKind }
@@ -17,15 +17,20 @@ spec fn times_taken(kind: MoveKind, portion: Portion) -> Int {
   }
 }
 
-pub proof fn move_keeps_places(harvest: Harvest, moves: [(Int, Move)], number: Int, move: Move) {
+pub proof fn move_accounts_for_none_twice(
+  harvest: Harvest,
+  moves: [(Int, Move)],
+  number: Int,
+  move: Move,
+) {
   require takes_only_waiting(harvest, moves, move.kind)
-  claim if has_none_in_two_places(harvest, moves) {
-    has_none_in_two_places(harvest, moves + [(number, move)])
+  claim if accounts_for_none_twice(harvest, moves) {
+    accounts_for_none_twice(harvest, moves + [(number, move)])
   }
 
   prove every offer in harvest.offers {
-    places(harvest, moves + [(number, move)], offer.portion)
-      <= places(harvest, moves, offer.portion) + times_taken(move.kind, offer.portion)
+    times_accounted_for(harvest, moves + [(number, move)], offer.portion)
+      <= times_accounted_for(harvest, moves, offer.portion) + times_taken(move.kind, offer.portion)
   } by {
     adds_only_what_it_takes(harvest, moves, number, move, offer.portion)
   }
@@ -38,8 +43,8 @@ proof fn adds_only_what_it_takes(
   move: Move,
   portion: Portion,
 ) {
-  claim places(harvest, moves + [(number, move)], portion)
-    <= places(harvest, moves, portion) + times_taken(move.kind, portion)
+  claim times_accounted_for(harvest, moves + [(number, move)], portion)
+    <= times_accounted_for(harvest, moves, portion) + times_taken(move.kind, portion)
 }
 
 // A village that was offered a portion which is now waiting has handed it back.
@@ -47,9 +52,9 @@ pub proof fn earlier_village_is_left_out(harvest: Harvest, moves: [(Int, Move)],
   require waiting(harvest, moves).has(offer.portion) and was_offered_before(harvest, moves, offer)
   claim left_out(moves).has(offer.to.village_id)
 
-  prove places(harvest, moves, offer.portion) == 0
+  prove times_accounted_for(harvest, moves, offer.portion) == 0
   prove every (move_number, move) in moves {
-    places_from(moves, move_number, move, offer.portion) == 0
+    times_accounted_for_by(moves, move_number, move, offer.portion) == 0
   }
 
   prove times_held(moves, 0, harvest.offers, offer.portion) == 0

@@ -177,7 +177,7 @@ pub proof fn move_is_fair_change(before: State, after: State, harvest: Harvest, 
   newest_harvest_is_last(before, move.newest_harvest)
   cuts_of_move_come_last(harvests, before.moves.entries(), number, move)
   prove keeps_cuts(before, after)
-  move_keeps_places(before, after, harvest, number, move)
+  move_accounts_for_none_twice(before, after, harvest, number, move)
 }
 
 proof fn newest_harvest_is_last(db: State, newest: Int) {
@@ -211,7 +211,13 @@ proof fn cuts_of_move_come_last(
   cuts_of_move_come_last(harvests[..harvests.size - 1], moves, number, move)
 }
 
-proof fn move_keeps_places(before: State, after: State, harvest: Harvest, number: Int, move: Move) {
+proof fn move_accounts_for_none_twice(
+  before: State,
+  after: State,
+  harvest: Harvest,
+  number: Int,
+  move: Move,
+) {
   spec moves = moves_of(before, move.harvest_number)
 
   require identical(after.harvests, before.harvests)
@@ -219,14 +225,14 @@ proof fn move_keeps_places(before: State, after: State, harvest: Harvest, number
   require identical(before.harvests.row(move.harvest_number), some(harvest))
   require custody.takes_only_waiting(harvest, moves, move.kind)
 
-  claim if has_none_in_two_places(before) { has_none_in_two_places(after) }
+  claim if accounts_for_none_twice(before) { accounts_for_none_twice(after) }
 
   prove identical(moves_of(after, move.harvest_number), moves + [(number, move)])
   prove every other: Int {
     other == move.harvest_number or identical(moves_of(after, other), moves_of(before, other))
   }
 
-  custody.move_keeps_places(harvest, moves, number, move)
+  custody.move_accounts_for_none_twice(harvest, moves, number, move)
 }
 
 // ## Counting turns
