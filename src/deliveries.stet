@@ -37,8 +37,7 @@ export mutation confirm(
 // Nobody checks a 0 kg, and for a prized cut it wins another turn, so members have to see it.
 fn record_loss(edit db: State, tx: Tx, key: DeliveryKey, harvest: Harvest, note: Str) {
   moves = whereabouts.moves_of(db, key.harvest_number)
-  cuts = ledger.cuts_of(key.harvest_number, harvest, moves).filter(cut => cut.delivery == key)
-  lost = ledger.only_lost(db, cuts)
+  lost = ledger.lost_in(db, ledger.cuts_of(key.harvest_number, harvest, moves), key)
   if lost.is_empty() { return }
   delivery = name_of(db, key)
   record.write(edit db, tx, "Confirmed {delivery} with {describe_loss(lost, note)}")

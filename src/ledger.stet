@@ -173,7 +173,7 @@ fn cuts_in(number: Int, move_number: Int, offers: [Offer], is_counted: Bool) -> 
   so_far
 }
 
-pub fn without_lost(db: State, cuts: [PrizedCut]) -> List<PrizedCut> {
+fn without_lost(db: State, cuts: [PrizedCut]) -> List<PrizedCut> {
   claim result == history.without_lost(db, cuts)
 
   cuts.filter(cut => not is_lost(db, cut))
@@ -185,13 +185,19 @@ pub fn only_lost(db: State, cuts: [PrizedCut]) -> List<PrizedCut> {
   cuts.filter(cut => is_lost(db, cut))
 }
 
+// Gives those of these cuts that were lost from one delivery.
+pub fn lost_in(db: State, cuts: [PrizedCut], key: DeliveryKey) -> List<PrizedCut> {
+  claim result == cuts.filter(cut => cut.delivery == key and history.is_lost(db, cut))
+
+  cuts.filter(cut => cut.delivery == key and is_lost(db, cut))
+}
+
 // This goes by the confirmation as it is now, so a correction has nothing to undo.
 pub fn is_lost(db: State, cut: PrizedCut) -> Bool {
   claim result == history.is_lost(db, cut)
 
   cut.is_counted
-    and db.receipts.get(cut.delivery.receipt_key()) is some(it)
-    and it.arrived[cut.line] == 0
+    and db.receipts.read(cut.delivery.receipt_key(), it => it.arrived[cut.line] == 0) == true
 }
 
 fn turn_counts(db: State, kept: [PrizedCut]) -> Map<Int, Int> {

@@ -181,9 +181,8 @@ fn awaited_kg_by_village(db: State, harvests: [(Int, Harvest)]) -> Map<Int, Kg> 
 fn prized_cuts_by_village(db: State, harvests: [(Int, Harvest)]) -> Map<Int, Int> {
   var counts = Map<Int, Int>()
   for (number, harvest) in harvests {
-    cuts = ledger.cuts_of(number, harvest, whereabouts.moves_of(db, number))
-    for cut in ledger.without_lost(db, cuts) {
-      counts.get_or_insert(cut.delivery.village_id, 0) += 1
+    for cut in ledger.cuts_of(number, harvest, whereabouts.moves_of(db, number)) {
+      if not ledger.is_lost(db, cut) { counts.get_or_insert(cut.delivery.village_id, 0) += 1 }
     }
   }
 

@@ -59,7 +59,8 @@ fn all_whereabouts(
   all: [Delivery],
 ) -> List<(Portion, Whereabouts)> {
   moves = whereabouts.moves_of(db, number)
-  held = all.filter(it => it.status is not :handed_back).flat_map(delivery => {
+  held = all.flat_map(delivery => {
+    if delivery.status is :handed_back { return [] }
     List.filled_by(delivery.portions.size, i => (delivery.portions[i], whereabouts_in(delivery, i)))
   })
 

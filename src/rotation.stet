@@ -20,7 +20,7 @@ pub fn places(db: State) -> (List<Place>, List<Place>) {
   claim has_true_losses(db, result.0) and has_true_losses(db, result.1)
 
   (current, cuts) = (ledger.current(db), ledger.prized_cuts(db))
-  (last, lost) = (last_cuts(db, ledger.without_lost(db, cuts)), ledger.only_lost(db, cuts))
+  (last, lost) = (last_cuts(db, cuts), ledger.only_lost(db, cuts))
   paused = db.villages.all().to_list().filter(((_, village)) => village.is_paused)
   (
     current.rotation().map(standing => place(db, current, last, lost, standing.village_id)),
@@ -46,11 +46,11 @@ fn place(
   }
 }
 
-// Gives the newest of these cuts for each village that has any.
+// Gives each village's newest cut that isn't lost, if it has any.
 fn last_cuts(db: State, cuts: [PrizedCut]) -> Map<Int, LastCut> {
   var last = Map<Int, LastCut>()
   for _, cut in reverse cuts {
-    if last.has(cut.delivery.village_id) { continue }
+    if last.has(cut.delivery.village_id) or ledger.is_lost(db, cut) { continue }
     date = db.harvests.read(cut.delivery.harvest_number, it => it.details.date)
       else panic("a harvest is never removed")
     last[cut.delivery.village_id] = LastCut { cut: cut.portion.cut, date }

@@ -46,14 +46,17 @@ pub fn of_harvest(db: State, user: User, number: Int, harvest: Harvest) -> List<
 
 // Gives this season's deliveries and any older ones that are still awaited, newest first.
 pub fn of_village(db: State, user: User, village_id: Int) -> List<Delivery> {
-  access.harvests(db, user).reversed().flat_map(((number, harvest)) => {
+  var found = List<Delivery>()
+  for _, (number, harvest) in reverse access.harvests(db, user) {
     moves = whereabouts.moves_of(db, number)
     is_open = harvest.season == db.current_season()
     keys = whereabouts.deliveries_to(village_id, number, harvest, moves)
       .reversed()
       .filter(key => is_open or whereabouts.stage(db, moves, key) is :awaited)
-    all_shown(db, user, harvest, moves, keys)
-  })
+    found += all_shown(db, user, harvest, moves, keys)
+  }
+
+  found
 }
 
 // The keys are all from this harvest.
@@ -65,8 +68,8 @@ fn all_shown(
   keys: [DeliveryKey],
 ) -> List<Delivery> {
   first = keys.first() else return []
-  lost = ledger.only_lost(db, ledger.cuts_of(first.harvest_number, harvest, moves))
-  keys.map(key => shown(db, user, harvest, moves, lost, key))
+  cuts = ledger.cuts_of(first.harvest_number, harvest, moves)
+  keys.map(key => shown(db, user, harvest, moves, cuts, key))
 }
 
 fn shown(
@@ -74,7 +77,7 @@ fn shown(
   user: User,
   harvest: Harvest,
   moves: [(Int, Move)],
-  lost: [PrizedCut],
+  cuts: [PrizedCut],
   key: DeliveryKey,
 ) -> Delivery {
   DeliveryKey { harvest_number, village_id, move_number } = key
@@ -95,7 +98,7 @@ fn shown(
     village: db.village_name(harvest.season, village_id),
     round: move_number,
     portions,
-    lost_cuts: lost.filter(cut => cut.delivery == key).map(cut => cut.portion.number),
+    lost_cuts: ledger.lost_in(db, cuts, key).map(cut => cut.portion.number),
     kg: portions.sum(portion => portion.weight),
     status,
     confirmation: receipt.map(it => confirmation(db, portions, it)),

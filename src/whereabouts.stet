@@ -97,8 +97,7 @@ pub fn delivery_with(harvest_number: Int, move_number: Int, offer: Offer) -> Del
 // This is empty if there's no such delivery.
 pub fn portions_in(harvest: Harvest, moves: [(Int, Move)], key: DeliveryKey) -> List<Portion> {
   offers_made(harvest, moves, key.move_number)
-    .filter(it => it.to.village_id == key.village_id)
-    .map(it => it.portion)
+    .filter_map(it => if it.to.village_id == key.village_id { copy it.portion } else { none })
 }
 
 fn offers_made(harvest: Harvest, moves: [(Int, Move)], move_number: Int) -> [Offer] {
