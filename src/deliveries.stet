@@ -36,6 +36,9 @@ export mutation confirm(
 
 // Nobody checks a 0 kg, and for a prized cut it wins another turn, so members have to see it.
 fn record_loss(edit db: State, tx: Tx, key: DeliveryKey, harvest: Harvest, note: Str) {
+  proved require identical(db.harvests.row(key.harvest_number), some(harvest))
+
+  proof history.cuts_of_misses_none(db, key.harvest_number, harvest)
   moves = whereabouts.moves_of(db, key.harvest_number)
   lost = ledger.lost_in(db, ledger.cuts_of(key.harvest_number, harvest, moves), key)
   if lost.is_empty() { return }

@@ -47,6 +47,7 @@ pub spec fn cuts_in(
 ) -> [PrizedCut] {
   require offers.size <= Int.max_value()  // so that a line fits in a PrizedCut
   claim villages_of(result) == offered_in(offers)
+  claim every cut in result { cut.delivery.harvest_number == number }
 
   offer = offers.last() else return []
   (earlier, id) = (offers[..offers.size - 1], offer.to.village_id)

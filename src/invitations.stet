@@ -28,7 +28,9 @@ pub Invitation is backend.Change {
 
 // Removes someone who hasn't accepted, which ends their link and frees their address.
 pub fn remove_invitee(staff: Staff, edit db: State, edit tx: Tx, invitee: Member) {
-  claim if succeeds { has_new_line(old db, db) }
+  claim if succeeds {
+    has_new_line(old db, db) and only_removes_invitees(old db, db, tx.user_id)
+  }
 
   id = invitee.id
   members.withdraw_invitation(edit tx, id, members.as_staff(staff), database)

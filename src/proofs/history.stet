@@ -265,3 +265,49 @@ proof fn passed_cuts_add_up(db: State, moves: [(Int, Move)], number: Int, id: In
 
   if not moves.is_empty() { passed_cuts_add_up(db, moves[..moves.size - 1], number, id) }
 }
+
+// ## One harvest's cuts
+
+// So to see what a confirmation has lost, it's enough to look at its own harvest.
+pub proof fn cuts_of_misses_none(db: State, number: Int, harvest: Harvest) {
+  require identical(db.harvests.row(number), some(harvest))
+  claim every cut in cuts(db) {
+    if cut.delivery.harvest_number == number {
+      cuts_of(number, harvest, moves_of(db, number)).has(cut)
+    }
+  }
+
+  prove every cut in cuts(db) {
+    if cut.delivery.harvest_number == number {
+      cuts_of(number, harvest, moves_of(db, number)).has(cut)
+    }
+  } by {
+    cut_has_a_source(db.harvests.entries(), db.moves.entries(), cut)
+  }
+}
+
+proof fn cut_has_a_source(harvests: [(Int, Harvest)], moves: [(Int, Move)], cut: PrizedCut) {
+  claim if cuts_among(harvests, moves).has(cut) {
+    is_from_a_move(moves, cut) or any (number, harvest) in harvests {
+      number == cut.delivery.harvest_number and first_cuts(number, harvest).has(cut)
+    }
+  }
+
+  (number, _) = harvests.last() else return
+  cut_has_a_source(harvests[..harvests.size - 1], moves, cut)
+  passed_cut_has_a_source(moves, number, cut)
+}
+
+proof fn passed_cut_has_a_source(moves: [(Int, Move)], number: Int, cut: PrizedCut) {
+  claim if cuts_passed_after(moves, number).has(cut) { is_from_a_move(moves, cut) }
+
+  if not moves.is_empty() {
+    passed_cut_has_a_source(moves[..moves.size - 1], number, cut)
+  }
+}
+
+spec fn is_from_a_move(moves: [(Int, Move)], cut: PrizedCut) -> Bool {
+  any (move_number, move) in moves {
+    move.harvest_number == cut.delivery.harvest_number and passed_cuts(move_number, move).has(cut)
+  }
+}
