@@ -131,9 +131,7 @@ fn cuts_passed_after(moves: [(Int, Move)], number: Int) -> List<PrizedCut> {
   claim result == history.cuts_passed_after(moves, number)
 
   var so_far = List<PrizedCut>()
-  for done, (move_number, move) in moves {
-    invariant so_far == history.cuts_passed_after(moves[..done], number)
-
+  for (move_number, move) in moves {
     if move.newest_harvest == number { so_far += passed_cuts(move_number, move) }
   }
 
@@ -162,8 +160,6 @@ fn cuts_in(number: Int, move_number: Int, offers: [Offer], is_counted: Bool) -> 
 
   var so_far = List<PrizedCut>()
   for done, offer in offers {
-    invariant so_far == history.cuts_in(number, move_number, offers[..done], is_counted)
-
     if not offer.portion.is_prized { continue }
     delivery = whereabouts.delivery_with(number, move_number, offer)
     line = offers[..done].count(it => it.to.village_id == delivery.village_id)

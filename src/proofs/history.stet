@@ -176,7 +176,6 @@ pub proof fn move_is_fair_change(before: State, after: State, harvest: Harvest, 
   spec harvests = before.harvests.entries()
   newest_harvest_is_last(before, move.newest_harvest)
   cuts_of_move_come_last(harvests, before.moves.entries(), number, move)
-  prove keeps_cuts(before, after)
   move_accounts_for_none_twice(before, after, harvest, number, move)
 }
 
@@ -189,9 +188,6 @@ proof fn newest_harvest_is_last(db: State, newest: Int) {
   claim every i in 0..harvests.size - 1 { harvests[i].0 != newest }
 
   prove db.harvests.row(newest) is not none
-  prove any row in harvests { row.0 == newest }
-  prove db.harvests.row(harvests[harvests.size - 1].0) is not none
-  prove every i in 0..harvests.size - 1 { harvests[i].0 < harvests[harvests.size - 1].0 }
 }
 
 proof fn cuts_of_move_come_last(
@@ -207,7 +203,6 @@ proof fn cuts_of_move_come_last(
     == cuts_among(harvests, moves) + if is_newest { passed_cuts(number, move) } else { [] }
 
   if harvests.is_empty() { return }
-  prove identical((moves + [(number, move)])[..moves.size], moves)
   cuts_of_move_come_last(harvests[..harvests.size - 1], moves, number, move)
 }
 
@@ -226,11 +221,6 @@ proof fn move_accounts_for_none_twice(
   require custody.takes_only_waiting(harvest, moves, move.kind)
 
   claim if accounts_for_none_twice(before) { accounts_for_none_twice(after) }
-
-  prove identical(moves_of(after, move.harvest_number), moves + [(number, move)])
-  prove every other: Int {
-    other == move.harvest_number or identical(moves_of(after, other), moves_of(before, other))
-  }
 
   custody.move_accounts_for_none_twice(harvest, moves, number, move)
 }
