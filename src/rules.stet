@@ -211,7 +211,7 @@ fn guard_hand_backs(before: State, after: State, edit tx: Tx) {
     key = DeliveryKey { harvest_number, village_id, move_number }
     not portions_in(before, key).is_empty()
       and not is_handed_back(before, key)
-      and not after.receipts.has(key.receipt_key())
+      and not after.receipts.has((harvest_number, village_id, move_number))
   })
 
   kept_was_awaited = tx.keeps_rule("only a delivery that's awaited is handed back", was_awaited)
