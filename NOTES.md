@@ -1,7 +1,9 @@
 # Notes
 
 ## Open questions
-None.
+- Should the "Season" link in the navigation be mended? It leads nowhere, because its address in
+  site/src/navigation.stet has an empty hole, and "Meat Shares" at the top is the way to the season.
+  This was found during a tidying that was to change no behavior, so it was left as it is.
 
 ## Rules that must always hold
 
@@ -66,8 +68,7 @@ None.
 - Prized cuts are handed out first, heaviest first. A cut's weight counts toward its village's
   kilograms, but kilograms have no say in who gets one.
 - The line begins with the villages that have never been offered a cut, in the order that they were
-  added. The rest go by fewest turns, and then by longest wait. So a resumed village may get several
-  cuts in a row.
+  added. Since the rest go by their turns, a resumed village may get several cuts in a row.
 - A village's wait runs from when it was offered or passed on its last cut that isn't lost. The line
   shows that cut, with its harvest's date. If there's none, the line says "None yet", and the village
   has waited longest. Among several such, the one that was added first has.
@@ -91,16 +92,16 @@ None.
 - If villages have the same per household, the one with more households gets the portion, and then
   the one that was added first. Portions of the same weight go in the order that they were entered.
 - Kilograms per household are compared exactly. They're only rounded for showing.
-- A portion counts at the ranger's weight until its delivery is confirmed, and then at the weight
-  that arrived, even if that's more. So a village that was short catches up later that season.
+- The weight that arrived counts even if it's more than was sent. A village that was short catches up
+  later that season.
 - A representative has to say what happened if the weights differ from what was sent.
 - A delivery can be confirmed late, even after its season has ended. A confirmation can be corrected
   until then. The record keeps the weights and the note that a correction replaced, and who
   gave them.
 
 ### Handing back, passing on and writing off
-- A whole delivery is handed back, while it's unconfirmed. It then counts as 0 kg and is no longer
-  awaited, and its portions wait.
+- A whole delivery is handed back, while it's unconfirmed. It's then no longer awaited, and its
+  portions wait.
 - Handing back and writing off each ask first, and need a reason of up to 300 characters.
 - All of one harvest's waiting portions are passed on together, by the figures at that moment. That
   makes new deliveries, apart from any that those villages already have. Any of the portions can be
